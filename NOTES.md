@@ -1,0 +1,18 @@
+# Notes
+
+## Open questions about the spec
+- **Are objects that no root reaches still live?** The spec calls the buffer one "of live objects",
+  so every object is carried over until the game frees it, and nothing is collected as garbage. The
+  price is that a forgotten object's required link can refuse a migration.
+- **May the game go on between a preview and its commit?** The game is running, so it may. The
+  commit migrates the objects as they are by then, under rule 6.
+- **What about a field whose type was edited?** The spec only says "by name". Numbers are converted,
+  and a value that the new type can't hold is listed as lost, and doesn't refuse the migration.
+
+## Rules that must always hold
+1. Every link and root that survives reaches the same field or element as before.
+2. What was shared stays shared, and what was separate stays separate.
+3. A field or a choice that keeps its name keeps its value, unless the preview lists it as lost.
+4. A migration that would leave a required link pointing at something removed is refused.
+5. A refused migration leaves every old byte, and every root, unchanged.
+6. A commit never loses more data, or needs more memory, than its preview said.

@@ -1,0 +1,3 @@
+// Migrates a running game's objects to edited record definitions.
+
+pub module
