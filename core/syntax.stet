@@ -1,0 +1,103 @@
+// Reads the text of a set of definitions. Names are looked up later, so they can come in any order.
+import scan { ParseError, Scanner }
+
+// How deep types may be nested, which bounds every recursion over them. C promises 63 levels.
+pub const max_nesting = 64
+
+const name_characters = ascii_set_where(c => c is 'a'..='z' | 'A'..='Z' | '0'..='9' | '_')
+const value_characters = ascii_set_where(c => name_characters.has(c) or c is '+' | '-' | '.')
+
+// `at` is where the word is in the text, for error messages.
+pub data Word { text: Text, at: Size }
+
+pub type Type = named(Word) | array(Type, Size) | required_link(Type) | optional_link(Type)
+pub data Field { name: Word, type: Type, default: Word? }
+pub type Body = record(List<Field>) | enum(List<Word>)
+pub data Declaration { name: Word, body: Body }
+
+pub fn parse(text: Str) -> List<Declaration> fails ParseError {
+  var input = scan.new(text, scan.Comments { line: "//" }), declarations = List<Declaration>()
+  while input.skip_to_token() is not none { declarations.push(parse_declaration(edit input)) }
+  declarations
+}
+
+fn parse_declaration(edit input: Scanner) -> Declaration fails ParseError {
+  if input.eat_keyword("record", name_characters) {
+    name = parse_name(edit input)
+    Declaration { name, body: :record(parse_members(edit input, parse_field)) }
+  } else if input.eat_keyword("enum", name_characters) {
+    name = parse_name(edit input)
+    Declaration { name, body: :enum(parse_members(edit input, parse_name)) }
+  } else {
+    fail input.error("expected `record` or `enum`")
+  }
+}
+
+// There has to be at least one member. An empty record would take no room, so two of them could
+// share an address, and a link couldn't say which it meant.
+fn parse_members<T: Owned>(
+  edit input: Scanner,
+  parse_member: fn(edit Scanner) -> T fails ParseError,
+) -> List<T> fails ParseError {
+  input.expect_token("\{")
+  var members = List<T>()
+  loop {
+    members.push(parse_member(edit input))
+    _ = input.eat_token(",")
+    if input.eat_token("}") { return members }
+  }
+}
+
+fn parse_field(edit input: Scanner) -> Field fails ParseError {
+  name = parse_name(edit input)
+  input.expect_token(":")
+  type = parse_type(edit input) catch TooDeep(_) { fail input.error(too_deep_message()) }
+  if not input.eat_token("=") { return Field { name, type, default: none } }
+
+  default = eat_word(edit input, value_characters)
+  if default.text.is_empty() { fail input.error("expected a default value") }
+  Field { name, type, default }
+}
+
+pub fn too_deep_message() -> Text { "types are nested more than {max_nesting} deep" }
+
+fn parse_type(edit input: Scanner) -> Type {
+  max_depth max_nesting
+
+  if input.eat_token("[") {
+    element = parse_type(edit input)
+    input.expect_token(";")
+    length = parse_length(edit input)
+    input.expect_token("]")
+    return :array(element, length)
+  }
+
+  if input.eat_keyword("link", name_characters) { return :required_link(parse_type(edit input)) }
+  if not input.eat_keyword("optional", name_characters) { return :named(parse_name(edit input)) }
+  if not input.eat_keyword("link", name_characters) { fail input.error("expected `link`") }
+  :optional_link(parse_type(edit input))
+}
+
+fn parse_length(edit input: Scanner) -> Size fails ParseError {
+  word = eat_word(edit input, name_characters)
+  if word.text.to_int() is some(number) and Size.of(number) is some(length) and length > 0 {
+    return length
+  }
+
+  fail input.error_at(word.at, "expected a length from 1 to 2^56")
+}
+
+fn parse_name(edit input: Scanner) -> Word fails ParseError {
+  word = eat_word(edit input, name_characters)
+  if word.text.is_empty() or word.text[0].is_digit() {
+    fail input.error_at(word.at, "expected a name")
+  }
+
+  word
+}
+
+fn eat_word(edit input: Scanner, characters: AsciiSet) -> Word {
+  _ = input.skip_to_token()
+  at = input.offset()
+  Word { text: input.eat_while(characters), at }
+}
