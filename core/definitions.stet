@@ -1,0 +1,280 @@
+// A checked set of definitions, with every type laid out as a C compiler would lay it out.
+import fnv
+import scan { ParseError }
+import ./numbers { Number, Width }
+import ./syntax { Declaration, Word }
+
+// The most bytes that a List can hold, and so the most that a value or a whole buffer can take.
+pub const max_bytes = 1 << 48
+
+pub type ByteCount = Int where 0 <= it <= max_bytes
+
+// A position in `Definitions.shapes`.
+pub type ShapeId = Size
+
+pub data Field { name: Text, shape: ShapeId, offset: ByteCount, default_bits: u64 }
+pub data Link { target: ShapeId, is_required: Bool }
+
+pub type Kind =
+  | number(Number)
+  | bool
+  | enum(Set<Text>)
+  | link(Link)
+  | array(ShapeId, Size)
+  | record(List<Field>)
+
+// A type, with its layout. Its name is how it's written, as in "[link Cell; 4]".
+pub data Shape {
+  name: Text,
+  kind: Kind,
+  size: ByteCount = 0,
+  alignment: Width = 1,
+  // How many levels of records and arrays it has, counting the scalar at the bottom.
+  height: Size = 0,
+  // Whether a field somewhere inside it has a default that isn't zero.
+  has_defaults: Bool = false,
+}
+
+// Each type has one shape, so types are equal exactly when their ids are. The records come first,
+// in the order of the text, which makes a record's id the number in its objects' headers.
+pub type Definitions {
+  pub readonly shapes: List<Shape>,
+  pub readonly record_count: Size,
+  // Changes whenever the meaning of a buffer's bytes does.
+  pub readonly fingerprint: u64,
+  ids: Map<Text, ShapeId>,
+}
+
+pub fn Definitions.parse(text: Str) -> Definitions fails ParseError {
+  declarations = syntax.parse(text).sorted_by(declaration => declaration.body is :enum(_))
+  var builder = Builder { text }
+  builder.declare_all(declarations)
+  for id, declaration in declarations {
+    if declaration.body is :record(fields) { builder.define_record(id, fields) }
+  }
+
+  for id in 0..builder.shapes.size { builder.lay_out(id, 1) }
+  Definitions {
+    record_count: declarations.count(declaration => declaration.body is :record(_)),
+    fingerprint: fingerprint(builder.shapes),
+    shapes: builder.shapes,
+    ids: builder.ids,
+  }
+}
+
+pub fn Definitions.find(self, name: Str) -> ShapeId? { @ids.get(name) }
+
+pub fn Definitions.find_record(self, name: Str) -> ShapeId? {
+  id = try @find(name)
+  if id < @record_count { id } else { none }
+}
+
+// Gives a new value its defaults. Its bytes have to be zero. `default_bits` comes from the field
+// that holds it, and is for a scalar, or for each scalar of an array.
+pub fn Definitions.write_defaults(self, edit bytes: [u8], at: Int, id: ShapeId, default_bits: u64) {
+  shape = @shapes[id]
+  if default_bits == 0 and not shape.has_defaults { return }
+
+  match shape.kind {
+    :record(fields) => for field in fields {
+      @write_defaults(edit bytes, at + field.offset, field.shape, field.default_bits)
+    }
+    :array(element, length) => {
+      stride = @shapes[element].size
+      for i in 0..length {
+        @write_defaults(edit bytes, at + i * stride, element, default_bits)
+      }
+    }
+    :number(_) | :bool | :enum(_) | :link(_) => {
+      numbers.store(edit bytes, at, shape.alignment, default_bits)
+    }
+  }
+}
+
+fn fingerprint(shapes: [Shape]) -> u64 {
+  var outline = ""
+  for shape in shapes {
+    outline.add("\n{shape.name}:")
+    if shape.kind is :enum(choices) { outline.add(choices.keys().join(",")) }
+    if shape.kind is :record(fields) {
+      for field in fields { outline.add("{field.name} {field.shape},") }
+    }
+  }
+
+  fnv.hash_64(outline)
+}
+
+type Builder {
+  text: Str,
+  shapes: List<Shape> = [],
+  ids: Map<Text, ShapeId> = Map(),
+  // Where each shape first appears in the text.
+  positions: List<Size> = [],
+  // The shapes whose layout has begun, whether or not it has ended.
+  started: Set<ShapeId> = Set(),
+}
+
+fn Builder.error(self, at: Size, message: Str) -> ParseError {
+  scan.new(@text).error_at(at, message)
+}
+
+fn Builder.intern(edit self, name: Str, take kind: Kind, at: Size) -> ShapeId {
+  if @ids.get(name) is some(id) { return id }
+  id = @shapes.size
+  @ids[name] = id
+  @shapes.push(Shape { name, kind })
+  @positions.push(at)
+  id
+}
+
+fn Builder.declare_all(edit self, declarations: [Declaration]) fails ParseError {
+  for declaration in declarations {
+    name = declaration.name
+    if name.text is "bool" | "link" | "optional" or Number.from_name(name.text) is not none {
+      fail @error(name.at, "{name.text} is a reserved name")
+    }
+
+    if @ids.has(name.text) { fail @error(name.at, "{name.text} is defined twice") }
+    kind: Kind = match declaration.body {
+      :record(_) => :record([])
+      :enum(choices) => :enum(@distinct_names(choices))
+    }
+
+    _ = @intern(name.text, kind, name.at)
+  }
+
+  for number in Number.all { _ = @intern(number.name, :number(number), 0) }
+  _ = @intern("bool", :bool, 0)
+}
+
+fn Builder.distinct_names(self, words: [Word]) -> Set<Text> fails ParseError {
+  var names = Set<Text>()
+  for word in words {
+    if names.has(word.text) { fail @error(word.at, "{word.text} is listed twice") }
+    names.add(word.text)
+  }
+
+  names
+}
+
+fn Builder.define_record(edit self, id: ShapeId, written: [syntax.Field]) fails ParseError {
+  _ = @distinct_names(written.map(field => field.name))
+  var fields = List<Field>()
+  for field in written {
+    shape = @resolve(field.type, field.name.at)
+    default_bits = if field.default is some(word) { @read_default(shape, word) } else { 0 }
+    fields.push(Field { name: field.name.text, shape, offset: 0, default_bits })
+  }
+
+  @shapes[id].kind = :record(fields)
+}
+
+fn Builder.resolve(edit self, type: syntax.Type, at: Size) -> ShapeId fails ParseError {
+  match type {
+    :named(word) => @ids.get(word.text) else fail @error(word.at, "{word.text} isn't defined")
+    :array(inner, length) => {
+      element = @resolve(inner, at)
+      @intern("[{@shapes[element].name}; {length}]", :array(element, length), at)
+    }
+    :required_link(inner) | :optional_link(inner) => {
+      link = Link { target: @resolve(inner, at), is_required: type is :required_link(_) }
+      keyword = if link.is_required { "link" } else { "optional link" }
+      @intern("{keyword} {@shapes[link.target].name}", :link(link), at)
+    }
+  }
+}
+
+fn Builder.read_default(self, id: ShapeId, word: Word) -> u64 fails ParseError {
+  bits: u64? = match @shapes[id].kind {
+    :array(element, _) => @read_default(element, word)
+    :number(number) => read_number(number, word.text)
+    :bool => ["false", "true"].find(word.text).map(position => u64(position))
+    :enum(choices) => choices.position(word.text).map(position => u64(position))
+    :link(_) | :record(_) => none
+  }
+
+  bits else fail @error(word.at, "{word.text} can't be the default for {@shapes[id].name}")
+}
+
+fn read_number(number: Number, text: Str) -> u64? {
+  if number.family is :float {
+    :exact(bits) | :rounded(bits) = number.encode_float(try text.to_float()) else return none
+    return bits
+  }
+
+  value = i128.parse(text) catch _ { return none }
+  :exact(bits) = number.encode_int(value) else return none
+  bits
+}
+
+// Works out a shape's layout, after that of each shape that it holds. `depth` counts the shapes
+// that are waiting for this one, and itself.
+fn Builder.lay_out(edit self, id: ShapeId, depth: Int) fails ParseError {
+  if @shapes[id].height > 0 { return }
+  at = @positions[id]
+  name = copy @shapes[id].name
+  if @started.has(id) { fail @error(at, "{name} contains itself, and needs a link") }
+  if depth > syntax.max_nesting { fail @error(at, syntax.too_deep_message()) }
+
+  @started.add(id)
+  for part in parts(@shapes[id].kind) { @lay_out(part, depth + 1) }
+  shape = laid_out(@shapes[id], @shapes) else fail @error(at, "{name} takes over 2^48 bytes")
+  if shape.height > syntax.max_nesting { fail @error(at, syntax.too_deep_message()) }
+  @shapes[id] = shape
+}
+
+fn parts(kind: Kind) -> List<ShapeId> {
+  match kind {
+    :record(fields) => fields.map(field => field.shape)
+    :array(element, _) => [element]
+    :number(_) | :bool | :enum(_) | :link(_) => []
+  }
+}
+
+// Returns none if the shape would be too large.
+fn laid_out(shape: Shape, shapes: [Shape]) -> Shape? {
+  match shape.kind {
+    :number(number) => scalar(shape, number.width)
+    :bool => scalar(shape, 1)
+    :link(_) => scalar(shape, 8)
+    :enum(choices) => {
+      scalar(
+        shape,
+        if choices.size <= 1 << 8 { 1 } else if choices.size <= 1 << 16 { 2 } else { 4 },
+      )
+    }
+    :array(id, length) => {
+      element = shapes[id]
+      Shape {
+        ..shape,
+        size: try ByteCount.of(try element.size.checked_mul(length)),
+        alignment: element.alignment,
+        height: element.height + 1,
+        has_defaults: element.has_defaults,
+      }
+    }
+    :record(fields) => laid_out_record(shape.name, fields, shapes)
+  }
+}
+
+// A scalar's alignment is its width.
+fn scalar(shape: Shape, width: Width) -> Shape {
+  Shape { ..shape, size: width, alignment: width, height: 1 }
+}
+
+fn laid_out_record(name: Str, fields: [Field], shapes: [Shape]) -> Shape? {
+  var record = Shape { name, kind: :record([]) }, placed = List<Field>()
+  for field in fields {
+    part = shapes[field.shape]
+    offset = try ByteCount.of(record.size.round_up(part.alignment))
+    placed.push(Field { ..field, offset })
+    record.size = try ByteCount.of(offset + part.size)
+    record.alignment = max(record.alignment, part.alignment)
+    record.height = max(record.height, part.height + 1)
+    record.has_defaults = record.has_defaults or part.has_defaults or field.default_bits != 0
+  }
+
+  record.size = try ByteCount.of(record.size.round_up(record.alignment))
+  record.kind = :record(placed)
+  record
+}

@@ -1,0 +1,70 @@
+fn layout(text: Str) -> Text {
+  shape = Definitions.parse(text).shapes[0]
+  :record(fields) = shape.kind else panic("the text has a record")
+  "{fields.map(field => field.offset)} in {shape.size}"
+}
+
+test layout {
+  `record A { a: u8, b: u32, c: u8 }`                               => "[0, 4, 8] in 12"
+  `record A { a: bool, b: [i16; 3], c: link A }`                    => "[0, 2, 8] in 16"
+  `record A { a: u8, b: [B; 2], c: u8 } record B { x: f64, y: u8 }` => "[0, 8, 40] in 48"
+  `enum E { x } record A { a: E, b: optional link [A; 9] }`         => "[0, 8] in 16"
+}
+
+test "an enumeration is as wide as its choices need" {
+  (count, size) = each((256, 1), (257, 2), (65_536, 2), (65_537, 4))
+  choices = List.filled_by(count, i => "c{i}").join(" ")
+  expect Definitions.parse("enum E \{ {choices} }").shapes[0].size == size
+}
+
+test "defaults reach into records and arrays" {
+  definitions = Definitions.parse(`
+    record A { lives: [i8; 2] = -1, parts: [B; 2], speed: f32 = 0.5 }
+    record B { color: Color = green, is_lit: bool = true, wear: u8 }
+    enum Color { red, blue, green }
+    `)
+
+  var bytes = List.filled(12, u8(0))
+  definitions.write_defaults(edit bytes, 0, 0, 0)
+  expect bytes == [255, 255, 2, 1, 0, 2, 1, 0, 0, 0, 0, 0x3f]
+}
+
+fn problem(text: Str) -> Text {
+  _ = Definitions.parse(text) catch e { return "{e.column}: {e.message}" }
+  "none"
+}
+
+test problem {
+  `record A { x: B }`                        => "15: B isn't defined"
+  `record A { x: u8 } enum A { y }`          => "25: A is defined twice"
+  `record A { x: u8, x: u8 }`                => "19: x is listed twice"
+  `enum A { x, x }`                          => "13: x is listed twice"
+  `record u8 { x: i8 }`                      => "8: u8 is a reserved name"
+  `record A { x: [B; 1] } record B { y: A }` => "8: A contains itself, and needs a link"
+  `record A { x: u8 = 256 }`                 => "20: 256 can't be the default for u8"
+  `record A { x: u8 = 1.5 }`                 => "20: 1.5 can't be the default for u8"
+  `record A { x: link A = 8 }`               => "24: 8 can't be the default for link A"
+  `record A { x: E = z } enum E { y }`       => "19: z can't be the default for E"
+  `record A { x: [u64; 99999999999999] }`    => "12: [u64; 99999999999999] takes over 2^48 bytes"
+}
+
+test "a long chain of records is refused, whichever end comes first" {
+  var lines = List.filled_by(5000, i => "record R{i} \{ x: R{i + 1} }")
+  lines.push(`record R5000 { x: u8 }`)
+  if each(false, true) { lines.reverse() }
+  expect problem(lines.join("\n")).ends_with("nested more than 64 deep")
+}
+
+test "the fingerprint follows the meaning of the bytes, and ignores spacing and defaults" {
+  original = Definitions.parse(`record A { x: u8, y: E } enum E { p, q }`).fingerprint
+  expect Definitions.parse(`enum E{p q} record A{x:u8=3 y:E}`).fingerprint == original
+
+  edited = each(
+    `record A { x: i8, y: E } enum E { p, q }`,
+    `record A { z: u8, y: E } enum E { p, q }`,
+    `record A { x: u8, y: E } enum E { q, p }`,
+    `record B { x: u8 } record A { x: u8, y: E } enum E { p, q }`,
+  )
+
+  expect Definitions.parse(edited).fingerprint != original
+}
