@@ -1,3 +1,138 @@
 // Migrates a running game's objects to edited record definitions.
 
 pub module
+
+import scan
+import ./core/buffer { Object }
+import ./core/schema { Schema, ShapeId }
+
+pub type DefinitionError = scan.ParseError
+pub type Damage = buffer.Damage
+pub type Fault = buffer.Fault
+
+// One version of a game's records and enumerations. README.md describes how they're written.
+pub type Definitions { schema: Schema }
+
+pub fn Definitions.parse(text: Str) -> Definitions fails DefinitionError {
+  Definitions { schema: Schema.parse(text) }
+}
+
+// A buffer of objects, the definitions that describe them, and the roots that lead into them.
+pub type World {
+  schema: Schema,
+  buffer: List<u8>,
+  roots: Map<Text, Root> = Map(),
+  // Counts the migrations so far, each of which makes the earlier Places stale.
+  generation: Int = 0,
+}
+
+// An object, a field or an array element in one World. A migration moves them all, so keep a Place
+// as a root if you'll need it afterward.
+pub type Place { pub readonly address: Size, shape: ShapeId, generation: Int }
+
+Place is Equal
+
+data Root { address: Size, shape: ShapeId, is_required: Bool }
+
+pub type Misuse = unknown_type(Text) | outside_buffer(Int) | not_an_object(Int) | stale_place
+
+Misuse is Shown {
+  fn text(self) -> Text {
+    match self {
+      :unknown_type(name) => "the definitions have no {name} that can be used here"
+      :outside_buffer(address) => "a value at byte {address} would be outside the buffer"
+      :not_an_object(address) => "the place at byte {address} isn't a whole, live object"
+      :stale_place => "the place is from before a migration"
+    }
+  }
+}
+
+pub fn World.new(take definitions: Definitions) -> World {
+  World { buffer: buffer.empty(definitions.schema), schema: definitions.schema }
+}
+
+// Takes over a buffer that already has objects in it. Its headers are checked now, and its links
+// when they're followed or migrated.
+pub fn World.adopt(take definitions: Definitions, take bytes: List<u8>) -> World fails Damage {
+  buffer.each_object(definitions.schema, bytes, _ => {})
+  World { schema: definitions.schema, buffer: bytes }
+}
+
+// The buffer itself, which a game can read and write directly at a Place's address.
+pub fn World.bytes(self) -> edit [u8] { @buffer[..] }
+
+// Adds an object whose fields have their defaults. Its links are empty, even the required ones, so
+// that objects can be joined in a cycle.
+pub fn World.create(edit self, record: Str) -> Place fails Misuse {
+  id = @record_named(record)
+  address = @buffer.size + buffer.header_size
+  @buffer.grow_by(buffer.footprint(@schema.shapes[id]), 0)
+  buffer.write_header(edit @buffer, Object { address, record: id, is_live: true })
+  @schema.write_defaults(edit @buffer, address, id, 0)
+  @place(address, id)
+}
+
+// Marks objects as no longer live, and the next migration reclaims their bytes. A call reads every
+// header in the buffer, so free many objects at once.
+pub fn World.free(edit self, objects: [Place]) fails Misuse | Damage {
+  for object in objects { @check_is_current(object) }
+  var unseen = Set.of(objects.map(object => (object.address, object.shape)))
+  buffer.each_object(@schema, @buffer, object => {
+    if object.is_live { _ = unseen.swap_remove((object.address, object.record)) }
+  })
+
+  if not unseen.is_empty() { fail Misuse.not_an_object(unseen.key_at(0).0) }
+  for Place { address, shape, .. } in objects {
+    buffer.write_header(edit @buffer, Object { address, record: shape, is_live: false })
+  }
+}
+
+// Lists a record's live objects, oldest first.
+pub fn World.objects(self, record: Str) -> List<Place> fails Misuse | Damage {
+  id = @record_named(record)
+  var places = List<Place>()
+  buffer.each_object(@schema, @buffer, object => {
+    if object.is_live and object.record == id { places.push(@place(object.address, id)) }
+  })
+
+  places
+}
+
+// Makes a Place from a raw address, and a type such as "Cell" or "[u8; 4]". This takes your word
+// that such a value is there, but a migration doesn't.
+pub fn World.place_at(self, address: Int, type: Str) -> Place fails Misuse {
+  id = @schema.find(type) else fail Misuse.unknown_type(type)
+  if not @has_room(address, id) { fail Misuse.outside_buffer(address) }
+  @place(address, id)
+}
+
+// A root is a link from outside the buffer. If a migration removes its target, a required root
+// refuses the migration, and any other root is removed too.
+pub fn World.set_root(edit self, name: Str, place: Place, is_required: Bool = true) fails Misuse {
+  @check_is_current(place)
+  @roots[name] = Root { address: place.address, shape: place.shape, is_required }
+}
+
+pub fn World.remove_root(edit self, name: Str) { _ = @roots.swap_remove(name) }
+
+pub fn World.root(self, name: Str) -> Place? {
+  root = try @roots.get(name)
+  @place(root.address, root.shape)
+}
+
+fn World.place(self, address: Size, shape: ShapeId) -> Place {
+  Place { address, shape, generation: @generation }
+}
+
+fn World.record_named(self, name: Str) -> ShapeId fails Misuse {
+  @schema.find_record(name) else fail Misuse.unknown_type(name)
+}
+
+fn World.has_room(self, address: Int, shape: ShapeId) -> Bool {
+  first_address = buffer.fingerprint_size + buffer.header_size
+  first_address <= address <= @buffer.size - @schema.shapes[shape].size
+}
+
+fn World.check_is_current(self, place: Place) fails Misuse {
+  if place.generation != @generation { fail Misuse.stale_place }
+}

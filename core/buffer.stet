@@ -3,7 +3,7 @@
 // A buffer starts with its definitions' fingerprint, so no object is at 0, and 0 means "no link".
 // Objects follow, each behind a header and padded to a multiple of 8 bytes. A header is two u32s:
 // the record's number, and whether the object is live or freed.
-import ./definitions { Definitions, Shape, ShapeId }
+import ./schema { Schema, Shape, ShapeId }
 
 pub const fingerprint_size = 8
 pub const header_size = 8
@@ -32,7 +32,7 @@ Damage is Shown {
 // `address` is that of the first field, just after the header.
 pub data Object { address: Size, record: ShapeId, is_live: Bool }
 
-pub fn empty(definitions: Definitions) -> List<u8> { copy definitions.fingerprint.le_bytes()[..] }
+pub fn empty(schema: Schema) -> List<u8> { copy schema.fingerprint.le_bytes()[..] }
 
 // The bytes that an object takes, with its header and padding.
 pub fn footprint(record: Shape) -> Size { header_size + record.size.round_up(8) }
@@ -49,11 +49,8 @@ pub inline fn write_header(edit bytes: [u8], object: Object) {
 }
 
 // Visits the objects in order, including freed ones, and checks each header on the way.
-pub fn each_object<E>(definitions: Definitions, bytes: [u8], visit: fn(Object) fails E)
-    fails Damage | E {
-  if bytes.le64(0) != definitions.fingerprint {
-    fail Damage { address: 0, fault: :wrong_definitions }
-  }
+pub fn each_object<E>(schema: Schema, bytes: [u8], visit: fn(Object) fails E) fails Damage | E {
+  if bytes.le64(0) != schema.fingerprint { fail Damage { address: 0, fault: :wrong_definitions } }
 
   var at = fingerprint_size
   while at < bytes.size {
@@ -62,11 +59,11 @@ pub fn each_object<E>(definitions: Definitions, bytes: [u8], visit: fn(Object) f
     if bytes.size - at < header_size { fail Damage { address: at, fault: :cut_short } }
     object = read_header(bytes, at + header_size)
     is_known_state = object.is_live or bytes.load_le32(at + 4) == freed
-    if object.record >= definitions.record_count or not is_known_state {
+    if object.record >= schema.record_count or not is_known_state {
       fail Damage { address: at, fault: :bad_header }
     }
 
-    size = footprint(definitions.shapes[object.record])
+    size = footprint(schema.shapes[object.record])
     if bytes.size - at < size { fail Damage { address: at, fault: :cut_short } }
     visit(object)
     at += size
@@ -87,12 +84,11 @@ const block_size = 24
 pub data Entry { ordinal: Size, address: Size }
 
 // Also passes each object to `visit`, which saves its caller a pass over the buffer.
-pub fn Directory.build(definitions: Definitions, bytes: [u8], visit: fn(Object)) -> Directory
-    fails Damage {
+pub fn Directory.build(schema: Schema, bytes: [u8], visit: fn(Object)) -> Directory fails Damage {
   var blocks = List<Block>(), next = Block { starts: 0, earlier_count: 0, last_earlier_address: 0 }
   block_count = bytes.size.ceil_div(block_span)
   blocks.reserve_exact(block_count)
-  each_object(definitions, bytes, object => {
+  each_object(schema, bytes, object => {
     index = object.address / block_span
     while blocks.size <= index { blocks.push(next) }
     blocks[index].starts |= u64(1) << (object.address / 8 % 64)

@@ -1,7 +1,7 @@
 type Sample = tiny | medium | large
 
-fn samples() -> Definitions {
-  Definitions.parse(
+fn samples() -> Schema {
+  Schema.parse(
     `record Tiny { x: u8 } record Medium { x: [u8; 100] } record Large { x: [u8; 1200] }`
   )
 }
@@ -53,7 +53,7 @@ test "a buffer can only end where an object does" {
 }
 
 fn damage_in(bytes: [u8]) -> Damage? {
-  definitions = samples() catch _ { panic("the samples are valid") }
-  each_object(definitions, bytes, _ => {}) catch damage { return damage }
+  schema = samples() catch _ { panic("the samples are valid") }
+  each_object(schema, bytes, _ => {}) catch damage { return damage }
   none
 }

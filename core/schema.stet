@@ -9,7 +9,7 @@ pub const max_bytes = 1 << 48
 
 pub type ByteCount = Int where 0 <= it <= max_bytes
 
-// A position in `Definitions.shapes`.
+// A position in `Schema.shapes`.
 pub type ShapeId = Size
 
 pub data Field { name: Text, shape: ShapeId, offset: ByteCount, default_bits: u64 }
@@ -37,7 +37,7 @@ pub data Shape {
 
 // Each type has one shape, so types are equal exactly when their ids are. The records come first,
 // in the order of the text, which makes a record's id the number in its objects' headers.
-pub type Definitions {
+pub type Schema {
   pub readonly shapes: List<Shape>,
   pub readonly record_count: Size,
   // Changes whenever the meaning of a buffer's bytes does.
@@ -45,7 +45,7 @@ pub type Definitions {
   ids: Map<Text, ShapeId>,
 }
 
-pub fn Definitions.parse(text: Str) -> Definitions fails ParseError {
+pub fn Schema.parse(text: Str) -> Schema fails ParseError {
   declarations = syntax.parse(text).sorted_by(declaration => declaration.body is :enum(_))
   var builder = Builder { text }
   builder.declare_all(declarations)
@@ -54,7 +54,7 @@ pub fn Definitions.parse(text: Str) -> Definitions fails ParseError {
   }
 
   for id in 0..builder.shapes.size { builder.lay_out(id, 1) }
-  Definitions {
+  Schema {
     record_count: declarations.count(declaration => declaration.body is :record(_)),
     fingerprint: fingerprint(builder.shapes),
     shapes: builder.shapes,
@@ -62,16 +62,16 @@ pub fn Definitions.parse(text: Str) -> Definitions fails ParseError {
   }
 }
 
-pub fn Definitions.find(self, name: Str) -> ShapeId? { @ids.get(name) }
+pub fn Schema.find(self, name: Str) -> ShapeId? { @ids.get(name) }
 
-pub fn Definitions.find_record(self, name: Str) -> ShapeId? {
+pub fn Schema.find_record(self, name: Str) -> ShapeId? {
   id = try @find(name)
   if id < @record_count { id } else { none }
 }
 
 // Gives a new value its defaults. Its bytes have to be zero. `default_bits` comes from the field
 // that holds it, and is for a scalar, or for each scalar of an array.
-pub fn Definitions.write_defaults(self, edit bytes: [u8], at: Int, id: ShapeId, default_bits: u64) {
+pub fn Schema.write_defaults(self, edit bytes: [u8], at: Int, id: ShapeId, default_bits: u64) {
   shape = @shapes[id]
   if default_bits == 0 and not shape.has_defaults { return }
 

@@ -1,5 +1,5 @@
 fn layout(text: Str) -> Text {
-  shape = Definitions.parse(text).shapes[0]
+  shape = Schema.parse(text).shapes[0]
   :record(fields) = shape.kind else panic("the text has a record")
   "{fields.map(field => field.offset)} in {shape.size}"
 }
@@ -14,23 +14,23 @@ test layout {
 test "an enumeration is as wide as its choices need" {
   (count, size) = each((256, 1), (257, 2), (65_536, 2), (65_537, 4))
   choices = List.filled_by(count, i => "c{i}").join(" ")
-  expect Definitions.parse("enum E \{ {choices} }").shapes[0].size == size
+  expect Schema.parse("enum E \{ {choices} }").shapes[0].size == size
 }
 
 test "defaults reach into records and arrays" {
-  definitions = Definitions.parse(`
+  schema = Schema.parse(`
     record A { lives: [i8; 2] = -1, parts: [B; 2], speed: f32 = 0.5 }
     record B { color: Color = green, is_lit: bool = true, wear: u8 }
     enum Color { red, blue, green }
     `)
 
   var bytes = List.filled(12, u8(0))
-  definitions.write_defaults(edit bytes, 0, 0, 0)
+  schema.write_defaults(edit bytes, 0, 0, 0)
   expect bytes == [255, 255, 2, 1, 0, 2, 1, 0, 0, 0, 0, 0x3f]
 }
 
 fn problem(text: Str) -> Text {
-  _ = Definitions.parse(text) catch e { return "{e.column}: {e.message}" }
+  _ = Schema.parse(text) catch e { return "{e.column}: {e.message}" }
   "none"
 }
 
@@ -56,8 +56,8 @@ test "a long chain of records is refused, whichever end comes first" {
 }
 
 test "the fingerprint follows the meaning of the bytes, and ignores spacing and defaults" {
-  original = Definitions.parse(`record A { x: u8, y: E } enum E { p, q }`).fingerprint
-  expect Definitions.parse(`enum E{p q} record A{x:u8=3 y:E}`).fingerprint == original
+  original = Schema.parse(`record A { x: u8, y: E } enum E { p, q }`).fingerprint
+  expect Schema.parse(`enum E{p q} record A{x:u8=3 y:E}`).fingerprint == original
 
   edited = each(
     `record A { x: i8, y: E } enum E { p, q }`,
@@ -66,5 +66,5 @@ test "the fingerprint follows the meaning of the bytes, and ignores spacing and 
     `record B { x: u8 } record A { x: u8, y: E } enum E { p, q }`,
   )
 
-  expect Definitions.parse(edited).fingerprint != original
+  expect Schema.parse(edited).fingerprint != original
 }
