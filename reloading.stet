@@ -2,8 +2,11 @@
 
 pub module
 
+part access
+
 import scan
 import ./core/buffer { Object }
+import ./core/numbers
 import ./core/schema { Schema, ShapeId }
 
 pub type DefinitionError = scan.ParseError
@@ -34,15 +37,23 @@ Place is Equal
 
 data Root { address: Size, shape: ShapeId, is_required: Bool }
 
-pub type Misuse = unknown_type(Text) | outside_buffer(Int) | not_an_object(Int) | stale_place
+pub type Misuse =
+  | unknown_type(Text)
+  | bad_path(Text)
+  | wrong_type(Text)
+  | outside_buffer(Int)
+  | not_an_object(Int)
+  | stale_place
 
 Misuse is Shown {
   fn text(self) -> Text {
     match self {
       :unknown_type(name) => "the definitions have no {name} that can be used here"
+      :bad_path(path) => "the path {path} leads nowhere"
+      :wrong_type(name) => "that value doesn't suit the place's type, {name}"
       :outside_buffer(address) => "a value at byte {address} would be outside the buffer"
       :not_an_object(address) => "the place at byte {address} isn't a whole, live object"
-      :stale_place => "the place is from before a migration"
+      :stale_place => "the place is from before a migration, or from another world"
     }
   }
 }
@@ -134,5 +145,6 @@ fn World.has_room(self, address: Int, shape: ShapeId) -> Bool {
 }
 
 fn World.check_is_current(self, place: Place) fails Misuse {
-  if place.generation != @generation { fail Misuse.stale_place }
+  fits = place.shape < @schema.shapes.size and @has_room(place.address, place.shape)
+  if place.generation != @generation or not fits { fail Misuse.stale_place }
 }

@@ -21,6 +21,13 @@ pub table Number | width: Width | family: Family {
 // What became of a value that was put into a number type.
 pub type Converted = exact(u64) | rounded(u64) | out_of_range
 
+pub fn Converted.bits(self) -> u64? {
+  match self {
+    :exact(bits) | :rounded(bits) => bits
+    :out_of_range => none
+  }
+}
+
 pub inline fn load(bytes: [u8], at: Int, width: Width) -> u64 {
   match width {
     1 => u64(bytes[at])

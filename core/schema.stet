@@ -7,6 +7,8 @@ import ./syntax { Declaration, Word }
 // The most bytes that a List can hold, and so the most that a value or a whole buffer can take.
 pub const max_bytes = 1 << 48
 
+const path_separators = ascii_set(".[")
+
 pub type ByteCount = Int where 0 <= it <= max_bytes
 
 // A position in `Schema.shapes`.
@@ -67,6 +69,30 @@ pub fn Schema.find(self, name: Str) -> ShapeId? { @ids.get(name) }
 pub fn Schema.find_record(self, name: Str) -> ShapeId? {
   id = try @find(name)
   if id < @record_count { id } else { none }
+}
+
+// Returns the offset and shape of the part of a value that a path such as "rows[2].color" names.
+pub fn Schema.locate(self, start: ShapeId, path: Str) -> (Size, ShapeId)? {
+  var input = scan.new(path), offset = 0, id = start
+  while not input.is_at_end() {
+    match @shapes[id].kind {
+      :record(fields) => {
+        if input.offset() > 0 and not input.eat(".") { return none }
+        name = input.eat_until_one_of(path_separators)
+        field = try fields.first_where(each => each.name == name)
+        (offset, id) = (offset + field.offset, field.shape)
+      }
+      :array(element, length) => {
+        if not input.eat("[") { return none }
+        index = try input.eat_until(']').parse_digits(10)
+        if index >= length or not input.eat("]") { return none }
+        (offset, id) = (offset + index * @shapes[element].size, element)
+      }
+      :number(_) | :bool | :enum(_) | :link(_) => return none
+    }
+  }
+
+  (offset, id)
 }
 
 // Gives a new value its defaults. Its bytes have to be zero. `default_bits` comes from the field
@@ -197,14 +223,9 @@ fn Builder.read_default(self, id: ShapeId, word: Word) -> u64 fails ParseError {
 }
 
 fn read_number(number: Number, text: Str) -> u64? {
-  if number.family is :float {
-    :exact(bits) | :rounded(bits) = number.encode_float(try text.to_float()) else return none
-    return bits
-  }
-
+  if number.family is :float { return number.encode_float(try text.to_float()).bits() }
   value = i128.parse(text) catch _ { return none }
-  :exact(bits) = number.encode_int(value) else return none
-  bits
+  number.encode_int(value).bits()
 }
 
 // Works out a shape's layout, after that of each shape that it holds. `depth` counts the shapes
