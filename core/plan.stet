@@ -1,0 +1,231 @@
+// Matches old definitions with new ones by name. A plan depends on the definitions alone, and says
+// where each part of an old value goes, and what can be lost on the way.
+import ./losses { Cause }
+import ./numbers { Number, Width }
+import ./schema { Field, Link, Schema, ShapeId }
+
+// Positions in `Plan.mappings` and `Plan.risks`.
+pub type MappingId = Size
+pub type RiskId = Size
+
+// A way to lose data, which a migration counts each time that it happens.
+pub data Risk { subject: Text, cause: Cause }
+
+// How a value of an old shape becomes one of a new shape.
+pub data Mapping {
+  old_shape: ShapeId,
+  new_shape: ShapeId,
+  old_size: Size,
+  new_size: Size,
+  // Whether copying its bytes is all that it takes.
+  is_copy: Bool,
+  change: Change,
+}
+
+pub type Change =
+  | same_scalar
+  | number(NumberChange)
+  | choices(ChoiceChange)
+  | link(LinkChange)
+  | array(ArrayChange)
+  | record(RecordChange)
+
+// What becomes of an object or a field.
+pub type Fate = kept(MappingId) | lost(RiskId)
+
+pub data NumberChange {
+  old_type: Number,
+  new_type: Number,
+  default_bits: u64,
+  rounded: RiskId,
+  out_of_range: RiskId,
+}
+
+// `choices` has an entry for each old choice.
+pub data ChoiceChange { old_width: Width, new_width: Width, choices: List<NewChoice> }
+pub data NewChoice { bits: u64, risk: RiskId? }
+pub data LinkChange { old_target: ShapeId, new_link: Link, cleared: RiskId }
+
+pub data ArrayChange {
+  element: MappingId,
+  old_length: Size,
+  kept_length: Size,
+  cut_off: RiskId,
+  addition: Addition?,
+}
+
+// `fields` has every old field, in order.
+pub data RecordChange { fields: List<FieldChange>, additions: List<Addition> }
+pub data FieldChange { old_shape: ShapeId, old_offset: Size, new_offset: Size, fate: Fate }
+
+// A run of new values that no old ones fill.
+pub data Addition { subject: Text, shape: ShapeId, offset: Size, count: Size, default_bits: u64 }
+
+pub type Plan {
+  pub readonly mappings: List<Mapping> = [],
+  pub readonly risks: Set<Risk> = Set(),
+  // The fate of each old record's objects.
+  pub readonly objects: List<Fate> = [],
+  record_mappings: Map<(ShapeId, ShapeId), MappingId> = Map(),
+}
+
+pub data Schemas { before: read Schema, after: read Schema }
+
+pub fn Plan.new(schemas: Schemas) -> Plan {
+  var plan = Plan {}
+  for id, record in schemas.before.shapes[..schemas.before.record_count] {
+    fate: Fate = if schemas.after.find_record(record.name) is some(new_id) {
+      :kept(plan.map(schemas, id, new_id, record.name, 0) else panic("any two records match"))
+    } else {
+      :lost(plan.risk(record.name, :record_removed))
+    }
+
+    plan.objects.push(fate)
+  }
+
+  plan
+}
+
+fn Plan.risk(edit self, subject: Str, cause: Cause) -> RiskId {
+  risk = Risk { subject, cause }
+  @risks.add(risk)
+  @risks.position(risk) else panic("it was just added")
+}
+
+// Returns none if the shapes are of different kinds. `subject` and `default_bits` come from the
+// field that holds the value.
+fn Plan.map(
+  edit self,
+  schemas: Schemas,
+  old_id: ShapeId,
+  new_id: ShapeId,
+  subject: Str,
+  default_bits: u64,
+) -> MappingId? {
+  if @record_mappings.get((old_id, new_id)) is some(known) { return known }
+  before = schemas.before.shapes[old_id]
+  after = schemas.after.shapes[new_id]
+  change: Change = match (before.kind, after.kind) {
+    (:bool, :bool) => :same_scalar
+    (:number(old_type), :number(new_type)) if old_type == new_type => :same_scalar
+    (:number(old_type), :number(new_type)) => {
+      rounded = @risk(subject, :rounded)
+      out_of_range = @risk(subject, :out_of_range)
+      :number(NumberChange { old_type, new_type, default_bits, rounded, out_of_range })
+    }
+    (:enum(old_names), :enum(new_names)) if old_names.keys() == new_names.keys() => :same_scalar
+    (:enum(old_names), :enum(new_names)) => {
+      choices = @match_choices(old_names, new_names, subject, default_bits)
+      :choices(ChoiceChange { old_width: before.alignment, new_width: after.alignment, choices })
+    }
+    (:link(old_link), :link(new_link)) => {
+      :link(LinkChange {
+        old_target: old_link.target,
+        new_link,
+        cleared: @risk(subject, :link_cleared),
+      })
+    }
+    (:array(old_element, old_length), :array(shape, new_length)) => {
+      element = try @map(schemas, old_element, shape, "{subject}[]", default_bits)
+      kept_length = min(old_length, new_length)
+      offset = kept_length * @mappings[element].new_size
+      added = Addition {
+        subject: "{subject}[]",
+        shape,
+        offset,
+        count: new_length - kept_length,
+        default_bits,
+      }
+
+      addition = if added.count > 0 { some(added) } else { none }
+      :array(ArrayChange {
+        element,
+        old_length,
+        kept_length,
+        cut_off: @risk(subject, :elements_removed),
+        addition,
+      })
+    }
+    (:record(old_fields), :record(new_fields)) => {
+      name = if before.name == after.name { before.name } else { "({before.name} as {after.name})" }
+      :record(@match_fields(schemas, name, old_fields, new_fields))
+    }
+    else => return none
+  }
+
+  id = @mappings.size
+  if change is :record(_) { @record_mappings[(old_id, new_id)] = id }
+  @mappings.push(Mapping {
+    old_shape: old_id,
+    new_shape: new_id,
+    old_size: before.size,
+    new_size: after.size,
+    is_copy: before.size == after.size and @moves_nothing(change),
+    change,
+  })
+
+  id
+}
+
+fn Plan.match_choices(
+  edit self,
+  old_names: Set<Text>,
+  new_names: Set<Text>,
+  subject: Str,
+  default_bits: u64,
+) -> List<NewChoice> {
+  var choices = List<NewChoice>()
+  for name in old_names {
+    choices.push(match new_names.position(name) {
+      some(position) => NewChoice { bits: u64(position), risk: none }
+      none => NewChoice { bits: default_bits, risk: @risk(subject, :choice_removed(name)) }
+    })
+  }
+
+  choices
+}
+
+fn Plan.match_fields(
+  edit self,
+  schemas: Schemas,
+  record: Str,
+  old_fields: [Field],
+  new_fields: [Field],
+) -> RecordChange {
+  var unfilled = Map.of(new_fields, field => (field.name, field)), fields = List<FieldChange>()
+  for field in old_fields {
+    subject = "{record}.{field.name}"
+    namesake = unfilled.get(field.name)
+    (fate, new_offset): (Fate, Size) = match namesake {
+      none => (:lost(@risk(subject, :field_removed)), 0)
+      some(new) => match @map(schemas, field.shape, new.shape, subject, new.default_bits) {
+        none => (:lost(@risk(subject, :field_retyped)), 0)
+        some(mapping) => (:kept(mapping), new.offset)
+      }
+    }
+
+    if fate is :kept(_) { _ = unfilled.swap_remove(field.name) }
+    fields.push(FieldChange { old_shape: field.shape, old_offset: field.offset, new_offset, fate })
+  }
+
+  additions = unfilled.map((name, Field { shape, offset, default_bits, .. }) => {
+    Addition { subject: "{record}.{name}", shape, offset, count: 1, default_bits }
+  })
+
+  RecordChange { fields, additions }
+}
+
+fn Plan.moves_nothing(self, change: Change) -> Bool {
+  match change {
+    :same_scalar => true
+    :number(_) | :choices(_) | :link(_) => false
+    :array(array) => {
+      @mappings[array.element].is_copy
+        and array.kept_length == array.old_length
+        and array.addition is none
+    }
+    :record(record) => record.additions.is_empty() and record.fields.all(field => {
+      field.fate is :kept(id) and @mappings[id].is_copy and field.old_offset == field.new_offset
+    })
+  }
+}
