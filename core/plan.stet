@@ -86,6 +86,48 @@ pub fn Plan.new(schemas: Schemas) -> Plan {
   plan
 }
 
+// Where a part of an old object ends up: at an offset in the new object, with a new shape.
+pub type Relocation = moved(Size, ShapeId) | removed | no_such_part
+
+// Follows the part of a record that has the `wanted` shape and is at `offset`.
+pub inline fn Plan.relocate(
+  self,
+  before: Schema,
+  record: ShapeId,
+  offset: Size,
+  wanted: ShapeId,
+) -> Relocation {
+  :kept(start) = @objects[record] else return lost_part(before, record, offset, wanted)
+  var id = start, rest: Int = offset, new_offset = 0
+  while @mappings[id].old_shape != wanted {
+    match @mappings[id].change {
+      :record(change) => {
+        field = change.fields[change.fields.partition_point(each => each.old_offset <= rest) - 1]
+        rest -= field.old_offset
+        :kept(inner) = field.fate else return lost_part(before, field.old_shape, rest, wanted)
+        new_offset += field.new_offset
+        id = inner
+      }
+      :array(change) => {
+        element = @mappings[change.element]
+        index = rest / element.old_size
+        rest -= index * element.old_size
+        if index >= change.old_length { return :no_such_part }
+        if index >= change.kept_length { return lost_part(before, element.old_shape, rest, wanted) }
+        new_offset += index * element.new_size
+        id = change.element
+      }
+      :same_scalar | :number(_) | :choices(_) | :link(_) => return :no_such_part
+    }
+  }
+
+  if rest == 0 { :moved(new_offset, @mappings[id].new_shape) } else { :no_such_part }
+}
+
+fn lost_part(before: Schema, lost: ShapeId, offset: Size, wanted: ShapeId) -> Relocation {
+  if before.has_part(lost, offset, wanted) { :removed } else { :no_such_part }
+}
+
 fn Plan.risk(edit self, subject: Str, cause: Cause) -> RiskId {
   risk = Risk { subject, cause }
   @risks.add(risk)

@@ -95,6 +95,53 @@ pub fn Schema.locate(self, start: ShapeId, path: Str) -> (Size, ShapeId)? {
   (offset, id)
 }
 
+// Whether a value has a part of the `wanted` shape at an offset. A record, its first field and that
+// field's first element share an offset, but no type contains itself, so the shape tells them
+// apart.
+pub fn Schema.has_part(self, start: ShapeId, offset: Size, wanted: ShapeId) -> Bool {
+  @descend(start, offset, wanted, (_, _) => {})
+}
+
+// The path to such a part, as in ".rows[2].color".
+pub fn Schema.path_to(self, start: ShapeId, offset: Size, wanted: ShapeId) -> Text? {
+  var path = ""
+  is_found = @descend(start, offset, wanted, (kind, index) => {
+    if kind is :record(fields) { path.add(".{fields[index].name}") } else { path.add("[{index}]") }
+  })
+
+  if is_found { path } else { none }
+}
+
+// Calls `enter` with each record or array on the way, and the position of the part that's next.
+fn Schema.descend(
+  self,
+  start: ShapeId,
+  offset: Size,
+  wanted: ShapeId,
+  enter: fn(Kind, Int),
+) -> Bool {
+  var id = start, rest: Int = offset
+  while id != wanted {
+    kind = @shapes[id].kind
+    match kind {
+      :record(fields) => {
+        index = fields.partition_point(field => field.offset <= rest) - 1
+        enter(kind, index)
+        (id, rest) = (fields[index].shape, rest - fields[index].offset)
+      }
+      :array(element, length) => {
+        stride = @shapes[element].size
+        if rest / stride >= length { return false }
+        enter(kind, rest / stride)
+        (id, rest) = (element, rest % stride)
+      }
+      :number(_) | :bool | :enum(_) | :link(_) => return false
+    }
+  }
+
+  rest == 0
+}
+
 // Gives a new value its defaults. Its bytes have to be zero. `default_bits` comes from the field
 // that holds it, and is for a scalar, or for each scalar of an array.
 pub fn Schema.write_defaults(self, edit bytes: [u8], at: Int, id: ShapeId, default_bits: u64) {
