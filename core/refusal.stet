@@ -1,0 +1,25 @@
+// The reasons why a migration of a sound buffer can be refused.
+
+// Links and their targets are named by where they are in the old buffer, as in
+// "Board@16.cells[2][3]", which is an element of the Board at byte 16.
+pub type Refusal =
+  // A required link, and its target, which would be removed.
+  | target_removed(Text, Text)
+  // A required link, and its target, whose new type isn't the one that the link is declared with.
+  | target_retyped(Text, Text)
+  // A required link that would be empty, because it's new or is empty now.
+  | link_empty(Text)
+  | too_large
+
+Refusal is Shown {
+  fn text(self) -> Text {
+    match self {
+      :target_removed(link, target) =>
+        "{link} is required, and its target {target} would be removed"
+      :target_retyped(link, target) =>
+        "{link} is required, and its target {target} would have the wrong type"
+      :link_empty(link) => "{link} is required, and would be empty"
+      :too_large => "the new buffer would take over 2^48 bytes"
+    }
+  }
+}
