@@ -2,16 +2,23 @@
 
 pub module
 
-part access
+part access, migrating
 
 import scan
 import ./core/buffer { Object }
+import ./core/carry
+import ./core/losses
 import ./core/numbers
+import ./core/refusal
 import ./core/schema { Schema, ShapeId }
+import ./core/survey { Destination, Survey }
 
 pub type DefinitionError = scan.ParseError
 pub type Damage = buffer.Damage
 pub type Fault = buffer.Fault
+pub type Loss = losses.Loss
+pub type Cause = losses.Cause
+pub type Refusal = refusal.Refusal
 
 // One version of a game's records and enumerations. README.md describes how they're written.
 pub type Definitions { schema: Schema }

@@ -35,6 +35,7 @@ pub data Shape {
   height: Size = 0,
   // Whether a field somewhere inside it has a default that isn't zero.
   has_defaults: Bool = false,
+  has_required_link: Bool = false,
 }
 
 // Each type has one shape, so types are equal exactly when their ids are. The records come first,
@@ -140,6 +141,19 @@ fn Schema.descend(
   }
 
   rest == 0
+}
+
+// The path to a shape's first required link, if it has one.
+pub fn Schema.path_to_required_link(self, id: ShapeId) -> Text? {
+  if not @shapes[id].has_required_link { return none }
+  match @shapes[id].kind {
+    :record(fields) => {
+      field = try fields.first_where(each => @shapes[each.shape].has_required_link)
+      ".{field.name}{try @path_to_required_link(field.shape)}"
+    }
+    :array(element, _) => "[]{try @path_to_required_link(element)}"
+    :number(_) | :bool | :enum(_) | :link(_) => ""
+  }
 }
 
 // Gives a new value its defaults. Its bytes have to be zero. `default_bits` comes from the field
@@ -304,7 +318,7 @@ fn laid_out(shape: Shape, shapes: [Shape]) -> Shape? {
   match shape.kind {
     :number(number) => scalar(shape, number.width)
     :bool => scalar(shape, 1)
-    :link(_) => scalar(shape, 8)
+    :link(link) => Shape { ..scalar(shape, 8), has_required_link: link.is_required }
     :enum(choices) => {
       scalar(
         shape,
@@ -319,6 +333,7 @@ fn laid_out(shape: Shape, shapes: [Shape]) -> Shape? {
         alignment: element.alignment,
         height: element.height + 1,
         has_defaults: element.has_defaults,
+        has_required_link: element.has_required_link,
       }
     }
     :record(fields) => laid_out_record(shape.name, fields, shapes)
@@ -340,6 +355,7 @@ fn laid_out_record(name: Str, fields: [Field], shapes: [Shape]) -> Shape? {
     record.alignment = max(record.alignment, part.alignment)
     record.height = max(record.height, part.height + 1)
     record.has_defaults = record.has_defaults or part.has_defaults or field.default_bits != 0
+    record.has_required_link = record.has_required_link or part.has_required_link
   }
 
   record.size = try ByteCount.of(record.size.round_up(record.alignment))

@@ -1,0 +1,85 @@
+// Previews a World's migration to new definitions, and commits it.
+
+part of reloading
+
+// What a migration would do to a World as it was when this was made.
+pub type Preview {
+  pub readonly losses: List<Loss>,
+  // The sizes of the buffer, in bytes.
+  pub readonly old_size: Size,
+  pub readonly new_size: Size,
+  // The bytes that a commit needs while the old buffer still exists, for the new one and its
+  // tables.
+  pub readonly extra_memory: Int,
+  schema: Schema,
+}
+
+Preview is Shown {
+  fn text(self) -> Text {
+    var lines = [
+      "The buffer goes from {@old_size.with_commas()} to {@new_size.with_commas()} bytes.",
+      "Committing needs {@extra_memory.with_commas()} more bytes until it's done.",
+      if @losses.is_empty() { "Nothing is lost." } else { "Lost:" },
+    ].list()
+
+    for loss in @losses { lines.push("  {loss}") }
+    lines.join("\n")
+  }
+}
+
+// Says what a migration would lose and need, without building anything. It fails if the migration
+// would be refused.
+pub fn World.preview(self, take definitions: Definitions) -> Preview fails Refusal | Damage {
+  survey = Survey(@schema, definitions.schema, @buffer)
+  (_, root_losses) = follow_roots(survey, @roots)
+  Preview {
+    losses: carry.dry_run(survey).losses(survey) + root_losses,
+    old_size: @buffer.size,
+    new_size: survey.new_size,
+    extra_memory: survey.new_size + survey.table_size(),
+    schema: definitions.schema,
+  }
+}
+
+// Migrates the objects and roots to the preview's definitions.
+pub fn World.commit(edit self, preview: Preview) fails Refusal | Damage {
+  // A refused migration leaves every old byte and every root unchanged.
+  claim if fails { identical(self, old self) }
+
+  self = @migrated(preview)
+}
+
+fn World.migrated(self, preview: Preview) -> World fails Refusal | Damage {
+  survey = Survey(@schema, preview.schema, @buffer)
+  (destinations, _) = follow_roots(survey, @roots)
+  output = carry.build(survey)
+
+  var roots = Map<Text, Root>()
+  for name, destination in destinations {
+    roots[name] = Root {
+      ..@roots[name],
+      address: output.address_of(destination),
+      shape: destination.shape,
+    }
+  }
+
+  World { schema: preview.schema, buffer: take output.bytes, roots, generation: @generation + 1 }
+}
+
+// Returns where the surviving roots lead, and a Loss for each of the others. A root has no declared
+// type, so it follows its target whatever that becomes.
+fn follow_roots(survey: Survey, roots: Map<Text, Root>) -> (Map<Text, Destination>, List<Loss>)
+    fails Refusal | Damage {
+  var destinations = Map<Text, Destination>(), cleared = List<Loss>()
+  for name, root in roots {
+    match survey.follow(u64(root.address), root.shape) {
+      :moved(destination) => destinations[name] = destination
+      :removed if root.is_required =>
+        fail Refusal.target_removed("root {name}", survey.describe(root.address, root.shape))
+      :removed => cleared.push(Loss { subject: "root {name}", cause: :link_cleared, count: 1 })
+      :invalid => fail Damage { address: root.address, fault: :bad_root }
+    }
+  }
+
+  (destinations, cleared)
+}

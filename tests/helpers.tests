@@ -1,0 +1,18 @@
+import reloading { Definitions, Place, World }
+
+// A world with one object of the record A, which is also the root "a".
+pub fn world_with_a(text: Str) -> (World, Place) {
+  var world = World(Definitions.parse(text))
+  a = world.create("A")
+  world.set_root("a", a)
+  (world, a)
+}
+
+pub fn root(world: World, name: Str) -> Place { world.root(name) else panic("{name} is a root") }
+
+// Migrates a world, and returns the lines of what was lost.
+pub fn migrate(edit world: World, text: Str) -> List<Text> {
+  preview = world.preview(Definitions.parse(text))
+  world.commit(preview)
+  preview.losses.map(loss => "{loss}")
+}
