@@ -12,6 +12,7 @@ pub type Preview {
   // tables.
   pub readonly extra_memory: Int,
   schema: Schema,
+  generation: Int,
 }
 
 Preview is Shown {
@@ -36,23 +37,37 @@ pub fn World.preview(self, take definitions: Definitions) -> Preview fails Refus
     losses: carry.dry_run(survey).losses(survey) + root_losses,
     old_size: @buffer.size,
     new_size: survey.new_size,
-    extra_memory: survey.new_size + survey.table_size(),
+    extra_memory: survey.extra_memory(),
     schema: definitions.schema,
+    generation: @generation,
   }
 }
 
-// Migrates the objects and roots to the preview's definitions.
-pub fn World.commit(edit self, preview: Preview) fails Refusal | Damage {
+// Migrates the objects and roots to the preview's definitions, and returns what was lost. The game
+// may have gone on since the preview, as long as no more is lost and no more memory is needed.
+pub fn World.commit(edit self, preview: Preview) -> ignorable List<Loss> fails Refusal | Damage {
   // A refused migration leaves every old byte and every root unchanged.
   claim if fails { identical(self, old self) }
+  claim if succeeds {
+    every loss in result { losses.is_covered(loss, preview.losses) }
+  }
 
-  self = @migrated(preview)
+  claim if succeeds { @buffer.size <= preview.extra_memory }
+
+  if preview.generation != @generation { fail Refusal.outdated_preview }
+  (replacement, lost) = @migrated(preview)
+  if losses.first_unapproved(lost, preview.losses) is some(loss) { fail Refusal.loses_more(loss) }
+  self = replacement
+  lost
 }
 
-fn World.migrated(self, preview: Preview) -> World fails Refusal | Damage {
+fn World.migrated(self, preview: Preview) -> (World, List<Loss>) fails Refusal | Damage {
   survey = Survey(@schema, preview.schema, @buffer)
-  (destinations, _) = follow_roots(survey, @roots)
+  needed = survey.extra_memory()
+  if needed > preview.extra_memory { fail Refusal.needs_more_memory(needed) }
+  (destinations, root_losses) = follow_roots(survey, @roots)
   output = carry.build(survey)
+  lost = output.losses(survey) + root_losses
 
   var roots = Map<Text, Root>()
   for name, destination in destinations {
@@ -63,7 +78,10 @@ fn World.migrated(self, preview: Preview) -> World fails Refusal | Damage {
     }
   }
 
-  World { schema: preview.schema, buffer: take output.bytes, roots, generation: @generation + 1 }
+  (
+    World { schema: preview.schema, buffer: take output.bytes, roots, generation: @generation + 1 },
+    lost,
+  )
 }
 
 // Returns where the surviving roots lead, and a Loss for each of the others. A root has no declared

@@ -31,3 +31,22 @@ Loss is Shown {
     "{@subject}: {what}"
   }
 }
+
+// Returns the first loss that the approved ones don't cover.
+pub fn first_unapproved(found: [Loss], approved: [Loss]) -> Loss? {
+  claim (result is none) == every loss in found { is_covered(loss, approved) }
+
+  found.first_where(
+    loss => not approved.any(
+      limit => limit.count >= loss.count
+        and limit.subject == loss.subject
+        and limit.cause == loss.cause
+    )
+  )
+}
+
+pub spec fn is_covered(loss: Loss, approved: [Loss]) -> Bool {
+  any limit in approved {
+    limit.subject == loss.subject and limit.cause == loss.cause and loss.count <= limit.count
+  }
+}

@@ -1,4 +1,5 @@
 // The reasons why a migration of a sound buffer can be refused.
+import ./losses { Loss }
 
 // Links and their targets are named by where they are in the old buffer, as in
 // "Board@16.cells[2][3]", which is an element of the Board at byte 16.
@@ -10,6 +11,12 @@ pub type Refusal =
   // A required link that would be empty, because it's new or is empty now.
   | link_empty(Text)
   | too_large
+  // The world has been migrated since the preview was made.
+  | outdated_preview
+  // The objects have changed since the preview, which doesn't list all of this loss.
+  | loses_more(Loss)
+  // The buffer has grown since the preview, and a commit would now need this many bytes.
+  | needs_more_memory(Int)
 
 Refusal is Shown {
   fn text(self) -> Text {
@@ -20,6 +27,10 @@ Refusal is Shown {
         "{link} is required, and its target {target} would have the wrong type"
       :link_empty(link) => "{link} is required, and would be empty"
       :too_large => "the new buffer would take over 2^48 bytes"
+      :outdated_preview => "the world has been migrated since the preview"
+      :loses_more(loss) => "more would be lost than the preview said ({loss})"
+      :needs_more_memory(size) =>
+        "{size.with_commas()} bytes are needed, which is more than the preview said"
     }
   }
 }

@@ -38,8 +38,10 @@ pub fn Survey.new(before: Schema, after: Schema, bytes: [u8]) -> Survey fails Da
   Survey { before, after, bytes, plan, counts, new_footprints, new_size: Int(total), directory }
 }
 
-// The memory for the directory and the table of new addresses.
-pub fn Survey.table_size(self) -> Int { @directory.size_in_bytes() + 8 * @directory.object_count }
+// The bytes for the new buffer, the directory and the table of new addresses.
+pub fn Survey.extra_memory(self) -> Int {
+  @new_size + @directory.size_in_bytes() + 8 * @directory.object_count
+}
 
 // Each old object's new address, by its ordinal. The objects keep their order, and one that doesn't
 // survive takes no room.
