@@ -1,0 +1,253 @@
+// A slow, plain migration, written from the spec and the README. It calls nothing of the package's.
+// Every field and element is known by a path such as "3.cells[1].color", where 3 is its object, and
+// a link holds a path. So here a link needs no repair, and only laying out the bytes is work.
+import reloading { Cause }
+
+pub type Type =
+  | number(Text)
+  | bool
+  | enum(Text)
+  | record(Text)
+  | array(Type, Int)
+  | link(Type, Bool)
+
+// The default is a number, or a position among the choices.
+pub data Field { name: Text, type: Type, default: Int }
+pub data Types { records: Map<Text, List<Field>>, enums: Map<Text, List<Text>> }
+
+// A bool is the number 0 or 1.
+pub type Value = number(F64) | choice(Text) | link(Text?)
+pub data Object { id: Int, record: Text }
+pub data Game { types: Types, objects: List<Object>, values: Map<Text, Value> }
+pub data Part { type: Type, address: Int, default: Int, parent: Text?, field: Text? }
+
+pub fn Type.text(self) -> Text {
+  match self {
+    :number(name) | :enum(name) | :record(name) => name
+    :bool => "bool"
+    :array(element, length) => "[{element.text()}; {length}]"
+    :link(target, is_required) => "{if is_required { "" } else { "optional " }}link {target.text()}"
+  }
+}
+
+pub fn Types.default_value(self, type: Type, default: Int) -> Value {
+  match type {
+    :number(_) => :number(F64(default))
+    :bool => :number(F64(default % 2))
+    :enum(name) => :choice(@enums[name][default % @enums[name].size])
+    :array(element, _) => @default_value(element, default)
+    :link(_, _) | :record(_) => :link(none)
+  }
+}
+
+pub fn Types.text(self) -> Text {
+  var text = ""
+  for name, choices in @enums { text.add("enum {name} \{ {choices.join(" ")} }\n") }
+  for name, fields in @records {
+    lines = fields.map(
+      field => "{field.name}: {field.type.text()}{@default_text(field.type, field.default)}"
+    )
+    text.add("record {name} \{ {lines.join(", ")} }\n")
+  }
+
+  text
+}
+
+fn Types.default_text(self, type: Type, default: Int) -> Text {
+  if type is :array(element, _) { return @default_text(element, default) }
+  match @default_value(type, default) {
+    :number(number) => if type is :bool { " = {number == 1.0}" } else { " = {number}" }
+    :choice(name) => " = {name}"
+    :link(_) => ""
+  }
+}
+
+fn bit_count(number: Str) -> Int {
+  number[1..].to_int() else panic("a number's name ends in its bits")
+}
+
+fn Types.alignment(self, type: Type) -> Int {
+  match type {
+    :number(name) => bit_count(name) / 8
+    :bool | :enum(_) => 1
+    :link(_, _) => 8
+    :array(element, _) => @alignment(element)
+    :record(name) => @records[name].map(field => @alignment(field.type)).max() else 1
+  }
+}
+
+// Adds a part and all that's in it, and returns the address just after it.
+fn Types.add_parts(self, edit parts: Map<Text, Part>, path: Str, part: Part) -> Int {
+  parts[path] = part
+  var address = part.address
+  match part.type {
+    :array(type, length) => for i in 0..length {
+      element = Part { type, address, default: part.default, parent: path, field: none }
+      address = @add_parts(edit parts, "{path}[{i}]", element)
+    }
+    :record(record) => for Field { name, type, default } in @records[record] {
+      address = address.round_up(@alignment(type))
+      field = Part { type, address, default, parent: path, field: name }
+      address = @add_parts(edit parts, "{path}.{name}", field)
+    }
+    else => address += @alignment(part.type)
+  }
+
+  address.round_up(@alignment(part.type))
+}
+
+// Every object, field and element, and the size of the buffer.
+pub fn Game.layout(self) -> (Map<Text, Part>, Int) {
+  var parts = Map<Text, Part>(), size = 8
+  for object in @objects {
+    part = Part {
+      type: :record(object.record),
+      address: size + 8,
+      default: 0,
+      parent: none,
+      field: none,
+    }
+
+    size = @types.add_parts(edit parts, "{object.id}", part).round_up(8)
+  }
+
+  (parts, size)
+}
+
+// The buffer, with none for the fingerprint and for padding.
+pub fn Game.encode(self) -> List<u8?> {
+  (parts, size) = @layout()
+  var bytes = List<u8?>.filled(size, none)
+  for object in @objects {
+    number = @types.records.keys().find(object.record) else panic("the record is defined")
+    put(edit bytes, parts["{object.id}"].address - 8, 8, u64(number + (1 << 32)))
+  }
+
+  for path, value in @values {
+    part = parts[path]
+    bits: u64 = match (part.type, value) {
+      (:number("f32"), :number(number)) => F32(number).bits()
+      (:number("f64"), :number(number)) => number.bits()
+      (_, :number(number)) => u64.wrap(number.to_int() else panic("it's whole"))
+      (:enum(name), :choice(choice)) =>
+        u64(@types.enums[name].find(choice) else panic("it's a choice"))
+      (_, :link(some(target))) => u64(parts[target].address)
+      else => 0
+    }
+
+    put(edit bytes, part.address, @types.alignment(part.type), bits)
+  }
+
+  bytes
+}
+
+fn put(edit bytes: List<u8?>, at: Int, width: Int, bits: u64) {
+  for i in 0..width { bytes[at + i] = bits.le_bytes()[i] }
+}
+
+// The nearest number that a type holds, or none if the number is beyond its range.
+pub fn nearest(type: Str, number: F64) -> F64? {
+  if type == "f64" { return number }
+  if type == "f32" { return F64(F32(number)) }
+  span = (2.0).powi(bit_count(type))
+  low = if type.starts_with("i") { -span / 2.0 } else { 0.0 }
+
+  // An integer has no negative zero, and adding 0 turns that into the usual one.
+  whole = number.round_half_even() + 0.0
+  if low <= whole < low + span { whole } else { none }
+}
+
+fn is_same_kind(before: Type, after: Type) -> Bool {
+  if before is :array(a, _) and after is :array(b, _) { return is_same_kind(a, b) }
+  before.name == after.name
+}
+
+pub data Layouts { before: Map<Text, Part>, after: Map<Text, Part> }
+
+pub fn Layouts.survives(self, path: Str) -> Bool {
+  @before.get(path) is some(a) and @after.get(path) is some(b) and is_same_kind(a.type, b.type)
+}
+
+fn Layouts.subject(self, path: Str) -> Text {
+  part = @before[path]
+  parent = part.parent else return part.type.text()
+  field = part.field else return "{@subject(parent)}[]"
+  (was, now) = (@before[parent].type.text(), @after[parent].type.text())
+  if was == now { "{was}.{field}" } else { "({was} as {now}).{field}" }
+}
+
+pub data Outcome { game: Game, layouts: Layouts, losses: Map<(Text, Cause), Int> }
+
+// Returns none if the migration has to be refused.
+pub fn Game.migrate(self, types: Types) -> Outcome? {
+  var game = Game {
+    types,
+    objects: @objects.filter(object => types.records.has(object.record)),
+    values: Map(),
+  }
+
+  layouts = Layouts { before: @layout().0, after: game.layout().0 }
+  var losses = Map<(Text, Cause), Int>()
+  for path, part in layouts.before {
+    if layouts.survives(path) { continue }
+    parent = part.parent else {
+      losses.increment((layouts.subject(path), :record_removed))
+      continue
+    }
+
+    if not layouts.survives(parent) { continue }
+    losses.increment(match (part.field, layouts.after.has(path)) {
+      (none, _) => (layouts.subject(parent), Cause.elements_removed)
+      (_, true) => (layouts.subject(path), Cause.field_retyped)
+      (_, false) => (layouts.subject(path), Cause.field_removed)
+    })
+  }
+
+  for path, part in layouts.after {
+    if part.type is :array(_, _) | :record(_) { continue }
+    var value = types.default_value(part.type, part.default)
+    if layouts.survives(path) {
+      (kept, cause) = carry(@values[path], part.type, types, layouts)
+      if kept is some(new_value) { value = new_value }
+      if cause is some(lost) { losses.increment((layouts.subject(path), lost)) }
+    }
+
+    if part.type is :link(_, true) and value == :link(none) { return none }
+    game.values[path] = value
+  }
+
+  Outcome { game, layouts, losses }
+}
+
+// Returns the new value, unless it has to be the default, and what was lost.
+fn carry(value: Value, type: Type, types: Types, layouts: Layouts) -> (Value?, Cause?) {
+  match (type, value) {
+    (:number(name), :number(number)) => match nearest(name, number) {
+      none => (none, :out_of_range)
+      some(near) => (:number(near), if near == number { none } else { :rounded })
+    }
+    (:enum(name), :choice(choice)) if not types.enums[name].has(choice) =>
+      (none, :choice_removed(choice))
+    (:link(wanted, _), :link(some(target))) => {
+      is_kept = layouts.survives(target) and layouts.after[target].type == wanted
+      if is_kept { (value, none) } else { (none, :link_cleared) }
+    }
+    else => (value, none)
+  }
+}
+
+test "the model lays out a small game as worked out by hand" {
+  fields = [
+    Field { name: "x", type: :number("i16"), default: 0 },
+    Field { name: "y", type: :link(:number("i16"), true), default: 0 },
+  ]
+  game = Game {
+    types: Types { records: Map.of_pairs([("A", fields.list())]), enums: Map() },
+    objects: [Object { id: 0, record: "A" }],
+    values: Map.of_pairs([("0.x", Value.number(-2.0)), ("0.y", Value.link("0.x"))]),
+  }
+
+  expect game.types.text() == "record A \{ x: i16 = 0, y: link i16 }\n"
+  expect game.encode()[8..].filter_map(byte => byte)
+    == [0, 0, 0, 0, 1, 0, 0, 0, 254, 255, 16, 0, 0, 0, 0, 0, 0, 0]
+}
