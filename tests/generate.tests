@@ -1,0 +1,146 @@
+// Makes up games, and edits to their definitions.
+import random { Rng }
+import ./model { Field, Game, Object, Type, Types, Value }
+
+const number_names: List<Text> = [
+  "u8", "u16", "u32", "u64", "i8", "i16", "i32", "i64", "f32", "f64",
+]
+
+const field_names: List<Text> = ["a", "b", "c", "d", "e", "f"]
+const choice_names: List<Text> = ["p", "q", "r", "s", "t"]
+const enum_names: List<Text> = ["E", "F"]
+
+const samples = [
+  0.0, 1.0, -1.0, 2.5, 0.1, 127.0, 128.0, 255.0, 256.0, -129.0, 70_000.0, 16_777_217.0, 5e9, -5e9,
+]
+
+// A record only holds those that come after it here, so none contains itself.
+const record_names: List<Text> = ["A", "B", "C"]
+
+fn pick<T: Copy>(edit rng: Rng, items: [T]) -> T {
+  rng.choice(items) else panic("there's a choice")
+}
+
+fn some_of(edit rng: Rng, names: [Text]) -> List<Text> {
+  rng.sample(names, rng.between(1, names.size))
+}
+
+fn new_type(edit rng: Rng, holdable: [Text], depth: Int) -> Type {
+  match rng.below(10) {
+    0 => :bool
+    1 => :enum(pick(edit rng, enum_names))
+    2 | 3 if not holdable.is_empty() => :record(pick(edit rng, holdable))
+    4 | 5 if depth < 2 => :array(new_type(edit rng, holdable, depth + 1), rng.between(1, 3))
+    6 => :link(:record(pick(edit rng, record_names)), rng.chance(0.1))
+    else => :number(pick(edit rng, number_names))
+  }
+}
+
+fn new_field(edit rng: Rng, name: Str, record: Str) -> Field {
+  holdable = record_names.filter(each => each > record)
+  Field { name, type: new_type(edit rng, holdable, 0), default: rng.below(3) }
+}
+
+fn types_in(type: Type) -> List<Type> {
+  if type is :array(element, _) { [type] + types_in(element) } else { [type] }
+}
+
+fn new_types(edit rng: Rng) -> Types {
+  var types = Types { records: Map(), enums: Map() }
+  for name in enum_names { types.enums[name] = some_of(edit rng, choice_names) }
+  for record in record_names {
+    types.records[record] =
+      some_of(edit rng, field_names).map(name => new_field(edit rng, name, record))
+  }
+
+  // These links have the type of some field or element, so that they have something to point at.
+  for i in 0..4 {
+    record = pick(edit rng, record_names)
+    target =
+      pick(edit rng, types_in(pick(edit rng, types.records[pick(edit rng, record_names)]).type))
+    link = Type.link(target, rng.chance(0.3))
+    type = if rng.chance(0.3) { Type.array(link, 2) } else { link }
+    types.records[record].push(Field { name: "to{i}", type, default: 0 })
+  }
+
+  types
+}
+
+pub fn new_game(edit rng: Rng, extra_objects: Int) -> Game {
+  var game = Game { types: new_types(edit rng), objects: [], values: Map() }
+  var records = record_names + List.filled_by(extra_objects, _ => pick(edit rng, record_names))
+  rng.shuffle(edit records)
+  for id, record in records { game.objects.push(Object { id, record }) }
+
+  parts = game.layout().0
+  paths_by_type = parts.keys().group_by(path => parts[path].type.text())
+  for path, part in parts {
+    game.values[path] = match part.type {
+      :number(name) => :number(model.nearest(name, pick(edit rng, samples)) else 7.0)
+      :bool => :number(F64(rng.below(2)))
+      :enum(name) => :choice(pick(edit rng, game.types.enums[name]))
+      :link(_, false) if rng.chance(0.1) => :link(none)
+      :link(target, _) =>
+        :link(paths_by_type.get(target.text()).map(paths => pick(edit rng, paths)))
+      :array(_, _) | :record(_) => continue
+    }
+  }
+
+  game
+}
+
+fn replaced(type: Type, from: Type, to: Type) -> Type {
+  if type == from { return to }
+  match type {
+    :array(element, length) => :array(replaced(element, from, to), length)
+    :link(target, is_required) => :link(replaced(target, from, to), is_required)
+    else => type
+  }
+}
+
+// Changes a type wherever it's written, so that the links to it change along with their targets.
+fn replace_everywhere(edit types: Types, from: Type, to: Type) {
+  for record in types.records.keys() {
+    for edit field in types.records[record] { field.type = replaced(field.type, from, to) }
+  }
+}
+
+fn edit_once(edit rng: Rng, edit types: Types) {
+  record = pick(edit rng, record_names)
+  at = rng.below(types.records[record].size)
+  field = copy types.records[record][at]
+  name = pick(edit rng, field_names)
+  match (rng.below(7), pick(edit rng, types_in(field.type))) {
+    (0, _) => rng.shuffle(edit types.records[record])
+    (1, _) if types.records[record].size > 1 => types.records[record].remove(at)
+    (2, _) => {
+      types.records[record].retain(each => each.name != name)
+      types.records[record].insert(0, new_field(edit rng, name, record))
+    }
+    (3, _) => types.enums[pick(edit rng, enum_names)] = some_of(edit rng, choice_names)
+    (_, :array(element, length)) => {
+      replace_everywhere(edit types, :array(element, length), :array(element, rng.between(1, 4)))
+    }
+    (_, :number(old_name)) => {
+      replace_everywhere(edit types, :number(old_name), :number(pick(edit rng, number_names)))
+    }
+    (_, :link(target, is_required)) => {
+      replace_everywhere(edit types, :link(target, is_required), :link(target, not is_required))
+    }
+    else => types.records[record][at] = new_field(edit rng, field.name, record)
+  }
+}
+
+pub fn edited(edit rng: Rng, original: Types) -> Types {
+  var types = copy original
+  for _ in 0..rng.below(6) { edit_once(edit rng, edit types) }
+  if rng.chance(0.15) {
+    record = pick(edit rng, record_names)
+    replace_everywhere(edit types, :record(record), :record("Renamed"))
+    types.records["Renamed"] = types.records.swap_remove(record) else panic("it's defined")
+  }
+
+  var order = types.records.keys()
+  rng.shuffle(edit order)
+  Types { ..types, records: Map.of(order, name => (name, types.records[name])) }
+}
