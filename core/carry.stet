@@ -107,6 +107,7 @@ fn Output.carry(edit self, survey: Survey, id: MappingId, batch: [Move], offset:
     :number(change) => @carry_numbers(survey.bytes, change, batch, offset)
     :choices(change) => @carry_choices(survey.bytes, change, batch, offset)
     :link(change) => @carry_links(survey, mapping.old_shape, change, batch, offset)
+    // allow(may-not-terminate): It follows a shape, which is at most 64 levels deep.
     :array(change) => @carry_arrays(survey, change, batch, offset)
     :record(change) => @carry_fields(survey, change, batch, offset)
   }

@@ -168,6 +168,7 @@ fn Plan.map(
       })
     }
     (:array(old_element, old_length), :array(shape, new_length)) => {
+      // allow(may-not-terminate): It follows a shape, which is at most 64 levels deep.
       element = try @map(schemas, old_element, shape, "{subject}[]", default_bits)
       kept_length = min(old_length, new_length)
       offset = kept_length * @mappings[element].new_size

@@ -149,6 +149,8 @@ pub fn Schema.path_to_required_link(self, id: ShapeId) -> Text? {
   match @shapes[id].kind {
     :record(fields) => {
       field = try fields.first_where(each => @shapes[each.shape].has_required_link)
+
+      // allow(may-not-terminate): It follows a shape, which is at most 64 levels deep.
       ".{field.name}{try @path_to_required_link(field.shape)}"
     }
     :array(element, _) => "[]{try @path_to_required_link(element)}"
@@ -164,6 +166,7 @@ pub fn Schema.write_defaults(self, edit bytes: [u8], at: Int, id: ShapeId, defau
 
   match shape.kind {
     :record(fields) => for field in fields {
+      // allow(may-not-terminate): It follows a shape, which is at most 64 levels deep.
       @write_defaults(edit bytes, at + field.offset, field.shape, field.default_bits)
     }
     :array(element, length) => {
@@ -273,6 +276,7 @@ fn Builder.resolve(edit self, type: syntax.Type, at: Size) -> ShapeId fails Pars
 
 fn Builder.read_default(self, id: ShapeId, word: Word) -> u64 fails ParseError {
   bits: u64? = match @shapes[id].kind {
+    // allow(may-not-terminate): It follows a type that the parser kept to 64 levels.
     :array(element, _) => @read_default(element, word)
     :number(number) => read_number(number, word.text)
     :bool => ["false", "true"].find(word.text).map(position => u64(position))
@@ -299,6 +303,8 @@ fn Builder.lay_out(edit self, id: ShapeId, depth: Int) fails ParseError {
   if depth > syntax.max_nesting { fail @error(at, syntax.too_deep_message()) }
 
   @started.add(id)
+
+  // allow(may-not-terminate): It fails once `depth` passes 64.
   for part in parts(@shapes[id].kind) { @lay_out(part, depth + 1) }
   shape = laid_out(@shapes[id], @shapes) else fail @error(at, "{name} takes over 2^48 bytes")
   if shape.height > syntax.max_nesting { fail @error(at, syntax.too_deep_message()) }
