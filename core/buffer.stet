@@ -103,6 +103,8 @@ pub fn Directory.build(schema: Schema, bytes: [u8], visit: fn(Object)) -> Direct
 
 pub fn Directory.size_in_bytes(self) -> Int { @blocks.size * block_size }
 
+pub inline fn Directory.prefetch(self, address: Size) { @blocks.prefetch(address / block_span) }
+
 // Returns the last object that starts at or before an address in the buffer. The address may be
 // past that object's last field, in its padding or in the next header.
 pub inline fn Directory.find(self, address: Size) -> Entry? {

@@ -178,6 +178,7 @@ fn Output.carry_links(
   batch: [Move],
   offset: Move,
 ) fails Damage | Refusal {
+  @prefetch_targets(survey, batch, offset)
   for move in batch {
     Move { from, to } = move.plus(offset)
     address = survey.bytes.load_le64(from)
@@ -202,6 +203,20 @@ fn Output.carry_links(
     } else {
       @loss_counts[change.cleared] += 1
     }
+  }
+}
+
+// Following a link can miss the cache in the directory, and then in its target's header and new
+// address. Asking for a whole batch's first lets those misses overlap.
+fn Output.prefetch_targets(self, survey: Survey, batch: [Move], offset: Move) {
+  for move in batch {
+    survey.prefetch(survey.bytes.load_le64(move.from + offset.from))
+  }
+
+  for move in batch {
+    entry = survey.find(survey.bytes.load_le64(move.from + offset.from)) else continue
+    survey.bytes.prefetch(entry.address - buffer.header_size)
+    if @is_building { @new_addresses.prefetch(entry.ordinal) }
   }
 }
 

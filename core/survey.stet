@@ -1,6 +1,6 @@
 // The first pass of a migration, which reads only the objects' headers. After it, any link can be
 // followed to its new place without a search, whether or not its target has been built yet.
-import ./buffer { Damage, Directory, Object }
+import ./buffer { Damage, Directory, Entry, Object }
 import ./plan { Plan, Schemas }
 import ./refusal { Refusal }
 import ./schema { ByteCount, Schema, ShapeId }
@@ -56,10 +56,19 @@ pub fn Survey.new_addresses(self) -> List<Size> fails Damage {
   addresses
 }
 
+// Starts to load what `find` will read.
+pub inline fn Survey.prefetch(self, address: u64) {
+  if address < u64(@bytes.size) { @directory.prefetch(Int(address)) }
+}
+
+// The only object that a link's address could be in.
+pub inline fn Survey.find(self, address: u64) -> Entry? {
+  if address < u64(@bytes.size) { @directory.find(Int(address)) } else { none }
+}
+
 // Finds what becomes of the value of the `wanted` shape at an old address.
 pub inline fn Survey.follow(self, address: u64, wanted: ShapeId) -> Target {
-  if address >= u64(@bytes.size) { return :invalid }
-  entry = @directory.find(Int(address)) else return :invalid
+  entry = @find(address) else return :invalid
   object = buffer.read_header(@bytes, entry.address)
   if not object.is_live { return :invalid }
 
