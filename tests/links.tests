@@ -128,3 +128,12 @@ test "a link or a root that leads to a freed object is damage" {
   world.free(world.objects("A"))
   expect world.preview(Definitions.parse(watcher)) fails Damage { address: 16, fault: :bad_root }
 }
+
+test "a link is repaired at the deepest nesting that's allowed" {
+  text = "record A \{ to: link u8, x: {"[".repeat(62)}u8{"; 1]".repeat(62)} }"
+  path = "x" + "[0]".repeat(62)
+  var (world, a) = world_with_a(text)
+  world.set(a, "to", :link(world.at(a, path)))
+  _ = migrate(edit world, text.replace("u8", "u32").replace("x:", "y: u64, x:"))
+  expect world.follow(root(world, "a"), "to") == world.at(root(world, "a"), path)
+}

@@ -1,4 +1,4 @@
-import reloading { Definitions, Misuse, World }
+import reloading { Damage, Definitions, Misuse, World }
 import ./helpers { migrate, root, world_with_a }
 
 test "fields keep their values by name, and new ones get their defaults" {
@@ -74,4 +74,29 @@ test "a preview can size a migration that's far too large to build" {
 test "an empty world can be migrated, even to no definitions" {
   var world = World(Definitions.parse(`record A { x: link A }`))
   expect migrate(edit world, "").is_empty() and world.bytes().size == 8
+}
+
+test "every element of a long array is carried, wherever its batches end" {
+  length = each(127, 128, 129, 256, 700)
+  var (world, a) = world_with_a("record A \{ x: [u16; {length}] }")
+  for i in 0..length { world.set(a, "x[{i}]", :int(i)) }
+  expect migrate(edit world, "record A \{ x: [u32; {length}] }").is_empty()
+  for i in 0..length { expect world.get(root(world, "a"), "x[{i}]") == :int(i) }
+}
+
+test "choices are carried as an enumeration outgrows a byte, and shrinks again" {
+  small = `enum E { p, q } record A { c: E }`
+  var (world, a) = world_with_a(small)
+  world.set(a, "c", :choice("q"))
+  for text in [small.replace("p,", List.filled_by(300, i => "c{i}").join(" ")), small] {
+    expect migrate(edit world, text).is_empty()
+    expect world.get(root(world, "a"), "c") == :choice("q")
+  }
+}
+
+test "a byte that's no choice isn't turned into one" {
+  var (world, a) = world_with_a(`enum E { p, q } record A { c: E }`)
+  world.bytes()[a.address] = 2
+  edited = Definitions.parse(`enum E { p, q, r } record A { c: E }`)
+  expect world.preview(edited) fails Damage { address: 16, fault: :bad_choice }
 }
