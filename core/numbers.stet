@@ -74,6 +74,15 @@ pub inline fn Number.decode_float(self, bits: u64) -> F64 {
 }
 
 pub inline fn Number.encode_int(self, value: i128) -> Converted {
+  // An integer type takes every value in its range, unchanged, and no other.
+  claim if @family is not :float {
+    if is_in_range(self, value) {
+      result is :exact(stored) and @decode_int(stored) == value
+    } else {
+      result is :out_of_range
+    }
+  }
+
   (fits, bits) = match self {
     :u8 => (0 <= value <= 0xff, u64(u8.wrap(value)))
     :u16 => (0 <= value <= 0xffff, u64(u16.wrap(value)))
@@ -125,4 +134,9 @@ fn whole_to_int(whole: F64) -> i128? {
   // Only a u64 goes beyond an Int, and every float up there is even.
   half = try (whole / 2.0).to_int()
   i128(half) * 2
+}
+
+spec fn is_in_range(number: Number, value: Int) -> Bool {
+  span = 1 << (8 * number.width)
+  if number.family is :signed { -span <= 2 * value < span } else { 0 <= value < span }
 }

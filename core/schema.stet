@@ -352,8 +352,15 @@ fn scalar(shape: Shape, width: Width) -> Shape {
 }
 
 fn laid_out_record(name: Str, fields: [Field], shapes: [Shape]) -> Shape? {
+  // No two fields share a byte, and each is aligned and lies inside the record.
+  claim if result is some(shape) {
+    shape.kind is :record(laid) and laid.size == fields.size and are_apart(laid, shapes, shape.size)
+  }
+
   var record = Shape { name, kind: :record([]) }, placed = List<Field>()
-  for field in fields {
+  for at, field in fields {
+    invariant placed.size == at and are_apart(placed, shapes, record.size)
+
     part = shapes[field.shape]
     offset = try ByteCount.of(record.size.round_up(part.alignment))
     placed.push(Field { ..field, offset })
@@ -367,4 +374,15 @@ fn laid_out_record(name: Str, fields: [Field], shapes: [Shape]) -> Shape? {
   record.size = try ByteCount.of(record.size.round_up(record.alignment))
   record.kind = :record(placed)
   record
+}
+
+spec fn are_apart(fields: [Field], shapes: [Shape], record_size: Int) -> Bool {
+  every i, field in fields {
+    field.shape < shapes.size
+      and field.offset % shapes[field.shape].alignment == 0
+      and field.offset + shapes[field.shape].size <= record_size
+      and every later in i + 1..fields.size {
+        field.offset + shapes[field.shape].size <= fields[later].offset
+      }
+  }
 }
