@@ -16,3 +16,19 @@
 4. A migration that would leave a required link pointing at something removed is refused.
 5. A refused migration leaves every old byte, and every root, unchanged.
 6. A commit never loses more data, or needs more memory, than its preview said.
+
+## Other rules
+- Objects keep their order in a migration, and the bytes of freed ones are reclaimed.
+- A link or a root that leads to a freed object is damage, even if it's optional.
+- A link that's itself being dropped isn't followed, so it can't refuse a migration.
+- Whether a link is required is decided by the new definitions.
+- A root has no declared type, so it follows its target whatever type that gets.
+- A dropped field counts as lost even if it held its default.
+- A number that's halfway between two others is rounded to the even one.
+- An unchanged enumeration's bytes are copied unread, so a bad choice is only reported as damage
+  when its enumeration is edited, or when it's read.
+- A refusal names one problem, though there may be more.
+- `extra_memory` leaves out the plan, the batches and the roots, which don't grow with the buffer.
+- Padding may hold anything after a migration.
+- A Place from another World is refused only where it plainly can't be from this one.
+- No type, and no migrated buffer, may take more than 2^48 bytes, which is all that a List holds.

@@ -1,4 +1,118 @@
 # reloading
 
-Migrates a running game's objects to edited record definitions, and repairs every link, even one
-that points into the middle of another object.
+Migrates a running game's objects to edited record definitions, so that you can change a structure
+without losing the board that you're testing. Fields and enumeration choices are carried over by
+name, and every link is repaired, even one to a field or an array element inside another object. A
+preview lists what would be lost, and the memory that's needed, before you commit.
+
+Add it to a program with `stet add PATH/TO/THIS/FOLDER game/reloading`.
+
+```stet
+import game/reloading { Definitions, World }
+
+fn main() {
+  var world = World(Definitions.parse(`
+    record Cell { charge: u8, age: u8 }
+    record Board { cells: [Cell; 4], cursor: link Cell }
+    `))
+
+  board = world.create("Board")
+  world.set_root("board", board)
+  world.set(board, "cells[2].charge", :int(90))
+  world.set(board, "cursor", :link(world.at(board, "cells[2]")))
+
+  preview = world.preview(Definitions.parse(`
+    record Cell { is_lit: bool = true, charge: u32 }
+    record Board { cursor: link Cell, cells: [Cell; 6] }
+    `))
+
+  Console.print("{preview}")
+  world.commit(preview)
+
+  // Everything has moved, so start again from a root.
+  new_board = world.root("board") else panic("a required root survives")
+  cell = world.follow(new_board, "cursor") else panic("a required link has a target")
+  Console.print("{world.get(cell, "charge") == :int(90)}")
+}
+```
+```text
+The buffer goes from 32 to 72 bytes.
+Committing needs 104 more bytes until it's done.
+Lost:
+  Cell.age: 4 values dropped with the field
+true
+```
+
+demo/main.stet draws a puzzle board before and after an edit, and shows one that's refused. Build it
+with `stet build demo/main.stet -o tmp/demo`, and run tmp/demo.
+
+## Definitions
+```text
+enum Gem { empty, ruby, jade }      // Commas are optional.
+record Cell { gem: Gem = ruby, charge: i16, is_lit: bool }
+record Board {
+  cells: [[Cell; 8]; 8]
+  cursor: link Cell                 // It has to have a target.
+  hint: optional link Gem           // It may be empty.
+}
+```
+The numbers are `u8` to `u64`, `i8` to `i64`, `f32` and `f64`. A link can lead to a value of any
+type. A field's default is zero, false, the first choice or an empty link, unless it gives another,
+and an array's default is for each element. Arrays have fixed lengths, nothing may be empty, and
+types nest at most 64 deep.
+
+## Calls on a World
+| Call | What it does |
+|-|-|
+| `World(definitions)`, `World.adopt(definitions, bytes)` | Starts with no objects, or with a buffer that you already have |
+| `create(record)`, `free(objects)`, `objects(record)` | Adds, retires and lists objects |
+| `at(place, path)`, `place_at(address, type)` | Names an object, a field or an element, as a `Place` |
+| `get(place, path)`, `set(place, path, value)`, `follow(place, path)` | Reads or writes a value, or follows a link |
+| `bytes()` | Lends the buffer, to read and write directly in a game's inner loops |
+| `set_root(name, place, is_required)`, `root(name)`, `remove_root(name)` | Keeps Places across migrations, after which all others are stale |
+| `preview(definitions)` | Returns the `losses`, `old_size`, `new_size` and `extra_memory` |
+| `commit(preview)` | Migrates the objects and roots as they are now, and returns what was lost |
+
+`preview` and `commit` fail with a `Refusal` if the migration can't be allowed, and with a `Damage`
+if the old bytes make no sense. The game may go on between the two calls, but the commit is refused
+if it would then lose more, or need more memory, than the preview said. In that case, preview again.
+
+## What an edit does
+| Edit | Result |
+|-|-|
+| Reorder records, fields or choices | Nothing is lost |
+| Add a field, or lengthen an array | The new values get their defaults. A new required link is refused, so add it as optional, fill it in, and then require it |
+| Remove or rename a record or a field, or shorten an array | Those objects or values are lost |
+| Remove a choice | Values that had it get the field's default |
+| Change a number's type | Each value is kept, or rounded to the nearest, or gets the default if it's out of range |
+| Give a field another record or enumeration as its type | The fields or choices are matched by name |
+| Give a field a type of another kind | The field counts as removed, and added again |
+| Remove a link's target, or change its type and not the link's | An optional link is cleared, and a required one refuses the migration |
+
+The preview lists each of these losses, with a count.
+
+## The buffer
+It starts with an 8-byte fingerprint of its definitions, which is all that a new World's `bytes()`
+holds. Each object follows an 8-byte header, and is padded to a multiple of 8. The header is two
+u32s: the record's position among the records, from 0, and then 1 if it's live or 2 if it's freed.
+Fields are little-endian, and in order with C's alignment. A choice is its position, in the fewest
+of 1, 2 or 4 bytes. A link is its target's offset in the buffer as a u64, or 0 if it's empty.
+
+A migration's time is linear in the size of the buffers. bench/main.stet migrates 93 MB, with 1.1
+million objects and 3 million random links, and takes about 0.25 s to preview and 0.4 s to commit.
+
+## What's proved, and what's tested
+**Proved:**
+- A commit that's refused leaves every byte, every root and the definitions as they were.
+- In a record's layout, no two fields overlap, and each is aligned and inside the record.
+- Encoding an integer for an integer type keeps exactly the values in that type's range, unchanged.
+
+**Checked on every commit,** with a proof that the check can't be skipped: each loss that it counted
+is within the preview's count, and the new buffer fits in the preview's `extra_memory`. The counting
+is only tested.
+
+**Only tested:** that links and roots reach the same field or element, that shared objects stay
+shared, that values are carried by name, that the losses listed are the real ones, and that a
+migration is refused exactly when it should be. Made-up games and edits are compared, field by
+field, with a plain model that knows everything by its path (tests/model.tests). That damaged
+definitions or bytes cause no panic is also only tested.

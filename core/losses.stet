@@ -25,7 +25,8 @@ Loss is Shown {
       :choice_removed(choice) => "{values} reset, as {choice} is no longer a choice"
       :out_of_range => "{values} reset, as the new type's range is too small"
       :rounded => "{values} rounded"
-      :link_cleared => "{@count.with_noun("link", "links")} cleared, as the target is gone"
+      :link_cleared =>
+        "{@count.with_noun("link", "links")} cleared, as the target is gone or retyped"
     }
 
     "{@subject}: {what}"

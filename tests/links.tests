@@ -75,7 +75,7 @@ test "a required link can't lose its target" {
 test "an optional link that loses its target is cleared and listed" {
   var world = watching()
   losses = migrate(edit world, each_harmful_edit().0.replace("link", "optional link"))
-  expect losses.has("A.watched: 1 link cleared, as the target is gone")
+  expect losses.has("A.watched: 1 link cleared, as the target is gone or retyped")
   expect world.follow(root(world, "a"), "watched") is none
 }
 
@@ -110,7 +110,7 @@ test "a root follows its target, and only a required one can refuse" {
   expect world.preview(Definitions.parse(edited)) fails Refusal.target_removed("root x", "A@16.x")
 
   world.set_root("x", world.at(a, "x"), is_required: false)
-  expect migrate(edit world, edited).has("root x: 1 link cleared, as the target is gone")
+  expect migrate(edit world, edited).has("root x: 1 link cleared, as the target is gone or retyped")
   expect world.root("x") is none and world.root("y") == world.at(root(world, "a"), "y")
 }
 
