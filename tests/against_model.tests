@@ -1,7 +1,7 @@
 import random
 import reloading { Cause, Definitions, Refusal, World }
 import ./generate
-import ./model { Game }
+import ./model { Field, Game, Object, Types }
 
 // Padding is filled with noise, which mustn't leak into any field.
 fn world_for(game: Game) -> World {
@@ -16,7 +16,10 @@ fn world_for(game: Game) -> World {
 fn compare(seed: Int, extra_objects: Int) -> List<Text> {
   var rng = random.new(seed)
   game = generate.new_game(edit rng, extra_objects)
-  types = generate.edited(edit rng, game.types)
+  compare_edit(edit rng, game, generate.edited(edit rng, game.types))
+}
+
+fn compare_edit(edit rng: random.Rng, game: Game, types: Types) -> List<Text> {
   var world = world_for(game)
   parts = game.layout().0
   root_paths = rng.sample(parts.keys(), 3)
@@ -74,6 +77,25 @@ test "the made-up games meet every kind of loss and of refused link" {
   ] {
     expect seen.has(name)
   }
+}
+
+fn array_of(number: Str, length: Int) -> Types {
+  field = Field { name: "x", type: :array(:number(number), length), default: 2 }
+  Types { records: Map.of_pairs([("A", [field].list())]), enums: Map() }
+}
+
+test "every edge number goes from each type to each other as the model says" {
+  (from, to) = (each(generate.number_names), each(generate.number_names))
+  numbers = generate.edge_numbers.filter_map(number => model.nearest(from, number))
+  var game = Game {
+    types: array_of(from, numbers.size),
+    objects: [Object { id: 0, record: "A" }],
+    values: Map(),
+  }
+
+  for i, number in numbers { game.values["0.x[{i}]"] = :number(number) }
+  var rng = random.new(0)
+  expect compare_edit(edit rng, game, array_of(to, numbers.size)).has("committed")
 }
 
 test "games with several batches of each record agree with the model too" {

@@ -1,8 +1,8 @@
 // Makes up games, and edits to their definitions.
 import random { Rng }
-import ./model { Field, Game, Object, Type, Types, Value }
+import ./model { Field, Game, Number, Object, Type, Types, Value }
 
-const number_names: List<Text> = [
+pub const number_names: List<Text> = [
   "u8", "u16", "u32", "u64", "i8", "i16", "i32", "i64", "f32", "f64",
 ]
 
@@ -10,9 +10,48 @@ const field_names: List<Text> = ["a", "b", "c", "d", "e", "f"]
 const choice_names: List<Text> = ["p", "q", "r", "s", "t"]
 const enum_names: List<Text> = ["E", "F"]
 
-const samples = [
-  0.0, 1.0, -1.0, 2.5, 0.1, 127.0, 128.0, 255.0, 256.0, -129.0, 70_000.0, 16_777_217.0, 5e9, -5e9,
-]
+pub const edge_numbers: List<Number> = edge_ints() + edge_floats()
+
+// Those around the end of each integer type, and around where each float starts to round.
+fn edge_ints() -> List<Number> {
+  var numbers = List<Number>()
+  for bits in [0, 7, 8, 15, 16, 24, 31, 32, 53, 63, 64] {
+    for step in [-1, 0, 1, 3] {
+      int = (i128(1) << bits) + step
+      numbers.extend([Number.int(int), :int(-int)])
+    }
+  }
+
+  // This one goes the wrong way if it's rounded to an f64 first, and then to an f32.
+  numbers + [Number.int((1 << 60) + (1 << 36) + 1)]
+}
+
+fn edge_floats() -> List<Number> {
+  sizes = [
+    0.0,
+    5e-324,
+    1e-45,
+    0.1,
+    0.5,
+    1.5,
+    2.5,
+    127.5,
+    128.5,
+    255.5,
+    70_000.0,
+    4_294_967_295.5,
+    5e9,
+    1e19,
+    2e19,
+    3.402_823_5e38,
+    3.402_823_6e38,
+    1e300,
+    F64.max_value(),
+    F64.infinity(),
+  ]
+
+  sizes.flat_map(size => [Number.float(size), :float(-size)]) + [Number.float(F64.nan())]
+}
 
 // A record only holds those that come after it here, so none contains itself.
 const record_names: List<Text> = ["A", "B", "C"]
@@ -23,6 +62,18 @@ fn pick<T: Copy>(edit rng: Rng, items: [T]) -> T {
 
 fn some_of(edit rng: Rng, names: [Text]) -> List<Text> {
   rng.sample(names, rng.between(1, names.size))
+}
+
+fn new_number(edit rng: Rng, type: Str) -> Number {
+  loop {
+    number: Number = match rng.below(4) {
+      0 => :int(i128(Int.wrap(rng.next())) >> rng.below(64))
+      1 => :float(rng.normal() * (2.0).powi(rng.below(70)))
+      else => pick(edit rng, edge_numbers)
+    }
+
+    if model.nearest(type, number) is some(held) { return held }
+  }
 }
 
 fn new_type(edit rng: Rng, holdable: [Text], depth: Int) -> Type {
@@ -76,8 +127,8 @@ pub fn new_game(edit rng: Rng, extra_objects: Int) -> Game {
   paths_by_type = parts.keys().group_by(path => parts[path].type.text())
   for path, part in parts {
     game.values[path] = match part.type {
-      :number(name) => :number(model.nearest(name, pick(edit rng, samples)) else 7.0)
-      :bool => :number(F64(rng.below(2)))
+      :number(name) => :number(new_number(edit rng, name))
+      :bool => :number(:int(rng.below(2)))
       :enum(name) => :choice(pick(edit rng, game.types.enums[name]))
       :link(_, false) if rng.chance(0.1) => :link(none)
       :link(target, _) =>

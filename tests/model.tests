@@ -15,8 +15,9 @@ pub type Type =
 pub data Field { name: Text, type: Type, default: Int }
 pub data Types { records: Map<Text, List<Field>>, enums: Map<Text, List<Text>> }
 
-// A bool is the number 0 or 1.
-pub type Value = number(F64) | choice(Text) | link(Text?)
+// A bool is the integer 0 or 1.
+pub type Number = int(i128) | float(F64)
+pub type Value = number(Number) | choice(Text) | link(Text?)
 pub data Object { id: Int, record: Text }
 pub data Game { types: Types, objects: List<Object>, values: Map<Text, Value> }
 pub data Part { type: Type, address: Int, default: Int, parent: Text?, field: Text? }
@@ -32,8 +33,8 @@ pub fn Type.text(self) -> Text {
 
 pub fn Types.default_value(self, type: Type, default: Int) -> Value {
   match type {
-    :number(_) => :number(F64(default))
-    :bool => :number(F64(default % 2))
+    :number(name) => :number(nearest(name, :int(default)) else panic("a default is small"))
+    :bool => :number(:int(default % 2))
     :enum(name) => :choice(@enums[name][default % @enums[name].size])
     :array(element, _) => @default_value(element, default)
     :link(_, _) | :record(_) => :link(none)
@@ -56,7 +57,7 @@ pub fn Types.text(self) -> Text {
 fn Types.default_text(self, type: Type, default: Int) -> Text {
   if type is :array(element, _) { return @default_text(element, default) }
   match @default_value(type, default) {
-    :number(number) => if type is :bool { " = {number == 1.0}" } else { " = {number}" }
+    :number(_) => if type is :bool { " = {default % 2 == 1}" } else { " = {default}" }
     :choice(name) => " = {name}"
     :link(_) => ""
   }
@@ -126,9 +127,9 @@ pub fn Game.encode(self) -> List<u8?> {
   for path, value in @values {
     part = parts[path]
     bits: u64 = match (part.type, value) {
-      (:number("f32"), :number(number)) => F32(number).bits()
-      (:number("f64"), :number(number)) => number.bits()
-      (_, :number(number)) => u64.wrap(number.to_int() else panic("it's whole"))
+      (:number("f32"), :number(:float(float))) => F32(float).bits()
+      (_, :number(:float(float))) => float.bits()
+      (_, :number(:int(int))) => u64.wrap(int)
       (:enum(name), :choice(choice)) =>
         u64(@types.enums[name].find(choice) else panic("it's a choice"))
       (_, :link(some(target))) => u64(parts[target].address)
@@ -146,15 +147,47 @@ fn put(edit bytes: List<u8?>, at: Int, width: Int, bits: u64) {
 }
 
 // The nearest number that a type holds, or none if the number is beyond its range.
-pub fn nearest(type: Str, number: F64) -> F64? {
-  if type == "f64" { return number }
-  if type == "f32" { return F64(F32(number)) }
-  span = (2.0).powi(bit_count(type))
-  low = if type.starts_with("i") { -span / 2.0 } else { 0.0 }
+pub fn nearest(type: Str, number: Number) -> Number? {
+  match (type, number) {
+    ("f64", :float(_)) => number
+    ("f32", :float(float)) => {
+      near = F64(F32(float))
+      if float.is_finite() and not near.is_finite() { none } else { :float(near) }
+    }
+    ("f64", :int(int)) => :float(rounded_to_bits(int, 53))
+    ("f32", :int(int)) => :float(rounded_to_bits(int, 24))
+    (_, :float(float)) => nearest(type, :int(try whole_number(float.round_half_even())))
+    (_, :int(int)) => {
+      span = i128(1) << bit_count(type)
+      low = if type.starts_with("i") { -span / 2 } else { 0 }
+      if low <= int < low + span { number } else { none }
+    }
+  }
+}
 
-  // An integer has no negative zero, and adding 0 turns that into the usual one.
-  whole = number.round_half_even() + 0.0
-  if low <= whole < low + span { whole } else { none }
+// Rounds with integers alone, so that the processor's conversion is checked and not repeated.
+fn rounded_to_bits(int: i128, precision: Int) -> F64 {
+  var exponent = 0
+  while int.abs() >> exponent >= 1 << precision { exponent += 1 }
+  step = i128(1) << exponent
+  (steps, rest) = (Int(int.abs() / step), int.abs() % step)
+  goes_up = 2 * rest > step or (2 * rest == step and steps % 2 == 1)
+  F64((steps + Int(goes_up)) * if int < 0 { -1 } else { 1 }) * (2.0).powi(exponent)
+}
+
+// Returns none for a fraction, NaN, or a number that's far beyond every integer type.
+fn whole_number(float: F64) -> i128? {
+  if float != float.floor() or float.abs() > 1e25 { return none }
+  high = (float / 4_294_967_296.0).floor()
+  (i128(try high.to_int()) * 4_294_967_296) + try (float - high * 4_294_967_296.0).to_int()
+}
+
+fn is_same_number(a: Number, b: Number) -> Bool {
+  match (a, b) {
+    (:int(x), :int(y)) => x == y
+    (:float(x), :float(y)) => x == y or (x.is_nan() and y.is_nan())
+    (:int(int), :float(float)) | (:float(float), :int(int)) => whole_number(float) == int
+  }
 }
 
 fn is_same_kind(before: Type, after: Type) -> Bool {
@@ -224,7 +257,7 @@ fn carry(value: Value, type: Type, types: Types, layouts: Layouts) -> (Value?, C
   match (type, value) {
     (:number(name), :number(number)) => match nearest(name, number) {
       none => (none, :out_of_range)
-      some(near) => (:number(near), if near == number { none } else { :rounded })
+      some(near) => (:number(near), if is_same_number(near, number) { none } else { :rounded })
     }
     (:enum(name), :choice(choice)) if not types.enums[name].has(choice) =>
       (none, :choice_removed(choice))
@@ -244,7 +277,7 @@ test "the model lays out a small game as worked out by hand" {
   game = Game {
     types: Types { records: Map.of_pairs([("A", fields.list())]), enums: Map() },
     objects: [Object { id: 0, record: "A" }],
-    values: Map.of_pairs([("0.x", Value.number(-2.0)), ("0.y", Value.link("0.x"))]),
+    values: Map.of_pairs([("0.x", Value.number(:int(-2))), ("0.y", Value.link("0.x"))]),
   }
 
   expect game.types.text() == "record A \{ x: i16 = 0, y: link i16 }\n"

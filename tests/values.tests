@@ -38,6 +38,22 @@ test "a value that doesn't fit its new type is listed as lost" {
   expect world.bytes()[16..20] == [9, 255, 3, 0]
 }
 
+test "NaN and infinity are kept by a float, and are out of an integer's range" {
+  var (world, a) = world_with_a(`record A { x: [f64; 2], y: [f64; 2] }`)
+  for field in ["x", "y"] {
+    world.set(a, "{field}[0]", :float(F64.nan()))
+    world.set(a, "{field}[1]", :float(-F64.infinity()))
+  }
+
+  losses = migrate(edit world, `record A { x: [f32; 2], y: [i64; 2] = 9 }`)
+  expect losses == ["A.y[]: 2 values reset, as the new type's range is too small"]
+
+  new_a = root(world, "a")
+  expect world.get(new_a, "x[0]") is :float(kept) and kept.is_nan()
+  expect world.get(new_a, "x[1]") == :float(-F64.infinity())
+  expect world.get(new_a, "y[0]") == :int(9) and world.get(new_a, "y[1]") == :int(9)
+}
+
 test "a grid keeps each cell's row and column as it's resized" {
   var (world, a) = world_with_a(`record A { grid: [[u8; 3]; 2] }`)
   world.bytes()[a.address..a.address + 6].copy_from([1, 2, 3, 4, 5, 6])
