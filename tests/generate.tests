@@ -118,12 +118,15 @@ fn new_types(edit rng: Rng) -> Types {
 }
 
 pub fn new_game(edit rng: Rng, extra_objects: Int) -> Game {
-  var game = Game { types: new_types(edit rng), objects: [], values: Map() }
+  var game = Game { types: new_types(edit rng) }
   var records = record_names + List.filled_by(extra_objects, _ => pick(edit rng, record_names))
-  rng.shuffle(edit records)
-  for id, record in records { game.objects.push(Object { id, record }) }
+  for id, record in records {
+    game.objects.push(Object { id, record, is_live: id < record_names.size or rng.chance(0.7) })
+  }
 
-  parts = game.layout().0
+  rng.shuffle(edit game.objects)
+  parts = game.layout().parts
+  for path in rng.sample(parts.keys(), 3) { game.roots[path] = rng.chance(0.4) }
   paths_by_type = parts.keys().group_by(path => parts[path].type.text())
   for path, part in parts {
     game.values[path] = match part.type {
@@ -161,7 +164,7 @@ fn edit_once(edit rng: Rng, edit types: Types) {
   at = rng.below(types.records[record].size)
   field = copy types.records[record][at]
   name = pick(edit rng, field_names)
-  match (rng.below(7), pick(edit rng, types_in(field.type))) {
+  match (rng.below(9), pick(edit rng, types_in(field.type))) {
     (0, _) => rng.shuffle(edit types.records[record])
     (1, _) if types.records[record].size > 1 => types.records[record].remove(at)
     (2, _) => {
@@ -169,6 +172,11 @@ fn edit_once(edit rng: Rng, edit types: Types) {
       types.records[record].insert(0, new_field(edit rng, name, record))
     }
     (3, _) => types.enums[pick(edit rng, enum_names)] = some_of(edit rng, choice_names)
+    (4, :number(old_name)) => {
+      // The links to this field keep their old type.
+      retyped = Type.number(pick(edit rng, number_names))
+      types.records[record][at].type = replaced(field.type, :number(old_name), retyped)
+    }
     (_, :array(element, length)) => {
       replace_everywhere(edit types, :array(element, length), :array(element, rng.between(1, 4)))
     }

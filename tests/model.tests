@@ -18,8 +18,16 @@ pub data Types { records: Map<Text, List<Field>>, enums: Map<Text, List<Text>> }
 // A bool is the integer 0 or 1.
 pub type Number = int(i128) | float(F64)
 pub type Value = number(Number) | choice(Text) | link(Text?)
-pub data Object { id: Int, record: Text }
-pub data Game { types: Types, objects: List<Object>, values: Map<Text, Value> }
+pub data Object { id: Int, record: Text, is_live: Bool = true }
+
+// `roots` says whether each is required. A root is named by the path that it leads to.
+pub data Game {
+  types: Types,
+  objects: List<Object> = [],
+  values: Map<Text, Value> = Map(),
+  roots: Map<Text, Bool> = Map(),
+}
+
 pub data Part { type: Type, address: Int, default: Int, parent: Text?, field: Text? }
 
 pub fn Type.text(self) -> Text {
@@ -97,31 +105,31 @@ fn Types.add_parts(self, edit parts: Map<Text, Part>, path: Str, part: Part) -> 
   address.round_up(@alignment(part.type))
 }
 
-// Every object, field and element, and the size of the buffer.
-pub fn Game.layout(self) -> (Map<Text, Part>, Int) {
-  var parts = Map<Text, Part>(), size = 8
-  for object in @objects {
-    part = Part {
-      type: :record(object.record),
-      address: size + 8,
-      default: 0,
-      parent: none,
-      field: none,
-    }
+// `parts` has every live object, field and element. `addresses` has the freed objects too, by id.
+pub data Layout { parts: Map<Text, Part>, addresses: Map<Int, Int>, size: Int }
 
-    size = @types.add_parts(edit parts, "{object.id}", part).round_up(8)
+pub fn Game.layout(self) -> Layout {
+  var layout = Layout { parts: Map(), addresses: Map(), size: 8 }, freed = Map<Text, Part>()
+  for object in @objects {
+    address = layout.size + 8
+    part = Part { type: :record(object.record), address, default: 0, parent: none, field: none }
+    edit parts = if object.is_live { layout.parts } else { freed }
+    end = @types.add_parts(edit parts, "{object.id}", part)
+    layout.size = end.round_up(8)
+    layout.addresses[object.id] = address
   }
 
-  (parts, size)
+  layout
 }
 
-// The buffer, with none for the fingerprint and for padding.
+// The buffer, with none for the fingerprint, for padding and for a freed object's fields.
 pub fn Game.encode(self) -> List<u8?> {
-  (parts, size) = @layout()
+  Layout { parts, addresses, size } = @layout()
   var bytes = List<u8?>.filled(size, none)
   for object in @objects {
     number = @types.records.keys().find(object.record) else panic("the record is defined")
-    put(edit bytes, parts["{object.id}"].address - 8, 8, u64(number + (1 << 32)))
+    put(edit bytes, addresses[object.id] - 8, 4, u64(number))
+    put(edit bytes, addresses[object.id] - 4, 4, if object.is_live { 1 } else { 2 })
   }
 
   for path, value in @values {
@@ -195,9 +203,9 @@ fn is_same_kind(before: Type, after: Type) -> Bool {
   before.name == after.name
 }
 
-pub data Layouts { before: Map<Text, Part>, after: Map<Text, Part> }
+data Layouts { before: Map<Text, Part>, after: Map<Text, Part> }
 
-pub fn Layouts.survives(self, path: Str) -> Bool {
+fn Layouts.survives(self, path: Str) -> Bool {
   @before.get(path) is some(a) and @after.get(path) is some(b) and is_same_kind(a.type, b.type)
 }
 
@@ -209,17 +217,16 @@ fn Layouts.subject(self, path: Str) -> Text {
   if was == now { "{was}.{field}" } else { "({was} as {now}).{field}" }
 }
 
-pub data Outcome { game: Game, layouts: Layouts, losses: Map<(Text, Cause), Int> }
+pub data Outcome { game: Game, losses: Map<(Text, Cause), Int> }
 
 // Returns none if the migration has to be refused.
 pub fn Game.migrate(self, types: Types) -> Outcome? {
   var game = Game {
     types,
-    objects: @objects.filter(object => types.records.has(object.record)),
-    values: Map(),
+    objects: @objects.filter(object => object.is_live and types.records.has(object.record)),
   }
 
-  layouts = Layouts { before: @layout().0, after: game.layout().0 }
+  layouts = Layouts { before: @layout().parts, after: game.layout().parts }
   var losses = Map<(Text, Cause), Int>()
   for path, part in layouts.before {
     if layouts.survives(path) { continue }
@@ -249,7 +256,17 @@ pub fn Game.migrate(self, types: Types) -> Outcome? {
     game.values[path] = value
   }
 
-  Outcome { game, layouts, losses }
+  for path, is_required in @roots {
+    if layouts.survives(path) {
+      game.roots[path] = is_required
+    } else if is_required {
+      return none
+    } else {
+      losses.increment(("root {path}", :link_cleared))
+    }
+  }
+
+  Outcome { game, losses }
 }
 
 // Returns the new value, unless it has to be the default, and what was lost.
