@@ -6,30 +6,70 @@ import ./model { Field, Game, Object, Part, Types }
 fn place_of(world: World, part: Part) -> Place { world.place_at(part.address, part.type.text()) }
 
 // Padding and freed objects are filled with noise, which mustn't leak into any field.
-fn world_for(game: Game) -> World {
-  definitions = Definitions.parse(game.types.text())
+fn noisy_bytes(game: Game) -> List<u8> {
   var bytes = game.encode().map(byte => byte else 0xaa)
-  bytes[..8].copy_from(World(definitions).bytes())
+  bytes[..8].copy_from(World(Definitions.parse(game.types.text())).bytes())
+  bytes
+}
 
-  var world = World.adopt(definitions, bytes)
-  parts = game.layout().parts
-  for path, is_required in game.roots {
-    world.set_root(path, place_of(world, parts[path]), is_required)
-  }
-
+fn world_for(game: Game) -> World {
+  var world = World.adopt(Definitions.parse(game.types.text()), noisy_bytes(game))
+  set_roots(edit world, Map(), game)
   world
 }
 
-fn compare(seed: Int, extra_objects: Int) -> List<Text> {
+// The roots that are the same as before aren't set again, so they stay as the last commit left
+// them.
+fn set_roots(edit world: World, before: Map<Text, Bool>, game: Game) {
+  for path, _ in before {
+    if not game.roots.has(path) { world.remove_root(path) }
+  }
+
+  parts = game.layout().parts
+  for path, is_required in game.roots {
+    if before.get(path) == is_required { continue }
+    world.set_root(path, place_of(world, parts[path]), is_required)
+  }
+}
+
+// Does to a world what was done to its model, as a game would.
+fn catch_up(edit world: World, before: Game, game: Game) {
+  addresses = game.layout().addresses
+  for i, object in game.objects {
+    if i >= before.objects.size {
+      expect world.create(object.record).address == addresses[object.id]
+    }
+
+    was_live = before.objects.get(i)?.is_live else true
+    if was_live and not object.is_live {
+      world.free([world.place_at(addresses[object.id], object.record)])
+    }
+  }
+
+  world.bytes().copy_from(noisy_bytes(game))
+  set_roots(edit world, before.roots, game)
+}
+
+// Plays a made-up game, and tries to migrate it after each of several edits.
+fn compare(seed: Int, extra_objects: Int, edit_count: Int) -> List<Text> {
   var rng = random.new(seed)
-  game = generate.new_game(edit rng, extra_objects)
-  compare_edit(game, generate.edited(edit rng, game.types))
+  var game = generate.new_game(edit rng, extra_objects)
+  var world = world_for(game), names = List<Text>()
+  for _ in 0..edit_count {
+    names.append(compare_edit(edit world, edit game, generate.edited(edit rng, game.types)))
+    if rng.chance(0.5) {
+      next = generate.played(edit rng, game, 1)
+      catch_up(edit world, game, next)
+      game = next
+    }
+  }
+
+  names
 }
 
 // Migrates a game with both the package and the model, and returns the names of the things that
 // happened, such as "link_empty" or "rounded".
-fn compare_edit(game: Game, types: Types) -> List<Text> {
-  var world = world_for(game)
+fn compare_edit(edit world: World, edit game: Game, types: Types) -> List<Text> {
   expected = game.migrate(types)
   preview = world.preview(Definitions.parse(types.text())) catch Refusal(refusal) {
     expect expected is none
@@ -57,18 +97,19 @@ fn compare_edit(game: Game, types: Types) -> List<Text> {
 
   var names: List<Text> = preview.losses.map(loss => loss.cause.name) + ["committed"]
   if game.objects.any(object => not object.is_live) { names.push("reclaimed") }
+  game = outcome.game
   names
 }
 
-test "a migration gives the model's bytes, roots, losses and refusals" (seed: Int) {
-  expect not compare(seed, 3).is_empty()
+test "each of a game's migrations gives the model's bytes, roots, losses and refusals" (seed: Int) {
+  expect compare(seed, 3, 4).size >= 4
 }
 
 test "the made-up games meet every kind of loss and of refused link" {
   set_time_limit(120s)
   var seen = Map<Text, Int>()
-  for seed in 0..800 {
-    for name in compare(seed, 3) { seen.increment(name) }
+  for seed in 0..300 {
+    for name in compare(seed, 3, 4) { seen.increment(name) }
   }
 
   expect seen["committed"] >= 400
@@ -92,12 +133,14 @@ test "every edge number goes from each type to each other as the model says" {
   var game = Game { types: array_of(from, numbers.size), objects: [Object { id: 0, record: "A" }] }
 
   for i, number in numbers { game.values["0.x[{i}]"] = :number(number) }
-  expect compare_edit(game, array_of(to, numbers.size)).has("committed")
+  var world = world_for(game)
+  expect compare_edit(edit world, edit game, array_of(to, numbers.size)).has("committed")
 }
 
 test "games with several batches of each record agree with the model too" {
   set_time_limit(120s)
-  expect List.filled_by(24, seed => compare(seed, 900)).count(names => names.has("committed")) >= 6
+  expect List.filled_by(24, seed => compare(seed, 900, 1)).count(names => names.has("committed"))
+    >= 6
 }
 
 test "a damaged buffer is migrated or refused, and a refusal changes nothing" (

@@ -1,5 +1,5 @@
-import reloading { Damage, Definitions, Loss, Preview, Refusal, World }
-import ./helpers { root, world_with_a }
+import reloading { Damage, Definitions, Loss, Misuse, Place, Preview, Refusal, World }
+import ./helpers { migrate, root, world_with_a }
 
 // Every score is 300, which is too large for its new type, but the last one is 0.
 fn previewed() -> (World, Preview) {
@@ -59,4 +59,29 @@ test "a preview is good for one migration" {
   var (world, preview) = previewed()
   world.commit(preview)
   expect world.commit(preview) fails Refusal.outdated_preview
+}
+
+test "every earlier Place and preview stays stale, however many migrations follow" {
+  text = `record A { x: u8 }`
+  var world = world_with_a(text).0
+  var places = List<Place>(), previews = List<Preview>()
+  for _ in 0..300 {
+    places.push(root(world, "a"))
+    previews.push(world.preview(Definitions.parse(text)))
+    world.commit(previews[previews.size - 1])
+    for place in places { expect world.get(place, "x") fails Misuse.stale_place }
+    for preview in previews { expect world.commit(preview) fails Refusal.outdated_preview }
+  }
+}
+
+test "a root is as required, or as optional, after a migration as before it" {
+  var (world, a) = world_with_a(`record A { x: u8, y: u8, z: u8 }`)
+  world.set_root("x", world.at(a, "x"))
+  world.set_root("y", world.at(a, "y"), is_required: false)
+  for _ in 0..each(1, 2) { _ = migrate(edit world, `record A { z: u8, y: u8, x: u8 }`) }
+
+  without_x = Definitions.parse(`record A { z: u8, y: u8 }`)
+  expect world.preview(without_x) fails Refusal.target_removed("root x", "A@16.x")
+  expect migrate(edit world, `record A { z: u8, x: u8 }`)
+    .has("root y: 1 link cleared, as the target is gone or retyped")
 }

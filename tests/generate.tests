@@ -53,7 +53,6 @@ fn edge_floats() -> List<Number> {
   sizes.flat_map(size => [Number.float(size), :float(-size)]) + [Number.float(F64.nan())]
 }
 
-// A record only holds those that come after it here, so none contains itself.
 const record_names: List<Text> = ["A", "B", "C"]
 
 fn pick<T: Copy>(edit rng: Rng, items: [T]) -> T {
@@ -76,20 +75,21 @@ fn new_number(edit rng: Rng, type: Str) -> Number {
   }
 }
 
-fn new_type(edit rng: Rng, holdable: [Text], depth: Int) -> Type {
+// A record only holds those whose names sort after its own, so none contains itself.
+fn new_type(edit rng: Rng, records: [Text], holder: Str, depth: Int) -> Type {
+  holdable = records.filter(record => record > holder)
   match rng.below(10) {
     0 => :bool
     1 => :enum(pick(edit rng, enum_names))
     2 | 3 if not holdable.is_empty() => :record(pick(edit rng, holdable))
-    4 | 5 if depth < 2 => :array(new_type(edit rng, holdable, depth + 1), rng.between(1, 3))
-    6 => :link(:record(pick(edit rng, record_names)), rng.chance(0.1))
+    4 | 5 if depth < 2 => :array(new_type(edit rng, records, holder, depth + 1), rng.between(1, 3))
+    6 => :link(:record(pick(edit rng, records)), rng.chance(0.1))
     else => :number(pick(edit rng, number_names))
   }
 }
 
-fn new_field(edit rng: Rng, name: Str, record: Str) -> Field {
-  holdable = record_names.filter(each => each > record)
-  Field { name, type: new_type(edit rng, holdable, 0), default: rng.below(3) }
+fn new_field(edit rng: Rng, name: Str, records: [Text], holder: Str) -> Field {
+  Field { name, type: new_type(edit rng, records, holder, 0), default: rng.below(3) }
 }
 
 fn types_in(type: Type) -> List<Type> {
@@ -101,7 +101,7 @@ fn new_types(edit rng: Rng) -> Types {
   for name in enum_names { types.enums[name] = some_of(edit rng, choice_names) }
   for record in record_names {
     types.records[record] =
-      some_of(edit rng, field_names).map(name => new_field(edit rng, name, record))
+      some_of(edit rng, field_names).map(name => new_field(edit rng, name, record_names, record))
   }
 
   // These links have the type of some field or element, so that they have something to point at.
@@ -118,17 +118,40 @@ fn new_types(edit rng: Rng) -> Types {
 }
 
 pub fn new_game(edit rng: Rng, extra_objects: Int) -> Game {
-  var game = Game { types: new_types(edit rng) }
-  var records = record_names + List.filled_by(extra_objects, _ => pick(edit rng, record_names))
-  for id, record in records {
-    game.objects.push(Object { id, record, is_live: id < record_names.size or rng.chance(0.7) })
+  played(edit rng, Game { types: new_types(edit rng) }, extra_objects)
+}
+
+// Creates and frees objects, and sets roots. The old values stay, apart from links that have lost
+// their targets.
+pub fn played(edit rng: Rng, original: Game, extra_objects: Int) -> Game {
+  var game = copy original
+  for edit object in game.objects {
+    if rng.chance(0.2) { object.is_live = false }
   }
 
-  rng.shuffle(edit game.objects)
+  // Every record gets a live object, so that every required link can have a target.
+  names = game.types.records.keys()
+  first_id = (game.objects.map(object => object.id).max() else 0) + 1
+  var created = List.filled_by(names.size + extra_objects, i => Object {
+    id: first_id + i,
+    record: names.get(i) else pick(edit rng, names),
+    is_live: i < names.size or rng.chance(0.7),
+  })
+
+  rng.shuffle(edit created)
+  game.objects.append(created)
+
   parts = game.layout().parts
+  game.roots.retain((path, _) => parts.has(path))
   for path in rng.sample(parts.keys(), 3) { game.roots[path] = rng.chance(0.4) }
+
+  game.values.retain((path, value) => {
+    parts.has(path) and not (value is :link(some(target)) and not parts.has(target))
+  })
+
   paths_by_type = parts.keys().group_by(path => parts[path].type.text())
   for path, part in parts {
+    if game.values.has(path) { continue }
     game.values[path] = match part.type {
       :number(name) => :number(new_number(edit rng, name))
       :bool => :number(:int(rng.below(2)))
@@ -160,7 +183,8 @@ fn replace_everywhere(edit types: Types, from: Type, to: Type) {
 }
 
 fn edit_once(edit rng: Rng, edit types: Types) {
-  record = pick(edit rng, record_names)
+  records = types.records.keys()
+  record = pick(edit rng, records)
   at = rng.below(types.records[record].size)
   field = copy types.records[record][at]
   name = pick(edit rng, field_names)
@@ -169,7 +193,7 @@ fn edit_once(edit rng: Rng, edit types: Types) {
     (1, _) if types.records[record].size > 1 => types.records[record].remove(at)
     (2, _) => {
       types.records[record].retain(each => each.name != name)
-      types.records[record].insert(0, new_field(edit rng, name, record))
+      types.records[record].insert(0, new_field(edit rng, name, records, record))
     }
     (3, _) => types.enums[pick(edit rng, enum_names)] = some_of(edit rng, choice_names)
     (4, :number(old_name)) => {
@@ -186,7 +210,7 @@ fn edit_once(edit rng: Rng, edit types: Types) {
     (_, :link(target, is_required)) => {
       replace_everywhere(edit types, :link(target, is_required), :link(target, not is_required))
     }
-    else => types.records[record][at] = new_field(edit rng, field.name, record)
+    else => types.records[record][at] = new_field(edit rng, field.name, records, record)
   }
 }
 
@@ -194,9 +218,10 @@ pub fn edited(edit rng: Rng, original: Types) -> Types {
   var types = copy original
   for _ in 0..rng.below(6) { edit_once(edit rng, edit types) }
   if rng.chance(0.15) {
-    record = pick(edit rng, record_names)
-    replace_everywhere(edit types, :record(record), :record("Renamed"))
-    types.records["Renamed"] = types.records.swap_remove(record) else panic("it's defined")
+    record = pick(edit rng, types.records.keys())
+    new_name = "{record}2"
+    replace_everywhere(edit types, :record(record), :record(new_name))
+    types.records[new_name] = types.records.swap_remove(record) else panic("it's defined")
   }
 
   var order = types.records.keys()
