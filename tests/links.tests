@@ -137,3 +137,24 @@ test "a link is repaired at the deepest nesting that's allowed" {
   _ = migrate(edit world, text.replace("u8", "u32").replace("x:", "y: u64, x:"))
   expect world.follow(root(world, "a"), "to") == world.at(root(world, "a"), path)
 }
+
+// Nothing writes to `pad`, so it takes addresses but no real memory.
+test "links and roots are repaired beyond 4 GiB, and from there back again" {
+  set_time_limit(120s)
+  near = `record A { pad: [u8; 1], row: [u16; 3], mark: link u16, next: link B } record B { x: u8 }`
+  var (world, a) = world_with_a(near)
+  b = world.create("B")
+  world.set(a, "mark", :link(world.at(a, "row[2]")))
+  world.set(a, "next", :link(b))
+  world.set_root("b", b)
+  world.set_root("mark", world.at(a, "row[2]"))
+
+  for (text, least_address) in [(near.replace("; 1]", "; 4294967296]"), 1 << 32), (near, 0)] {
+    _ = migrate(edit world, text)
+    (new_a, new_b) = (root(world, "a"), root(world, "b"))
+    element = world.at(new_a, "row[2]")
+    expect element.address > least_address and world.objects("B") == [new_b]
+    expect world.follow(new_a, "mark") == element and root(world, "mark") == element
+    expect world.follow(new_a, "next") == new_b
+  }
+}
