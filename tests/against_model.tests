@@ -1,5 +1,5 @@
 import random
-import reloading { Definitions, Place, Refusal, World }
+import reloading { Damage, Definitions, Place, Refusal, World }
 import ./generate
 import ./model { Field, Game, Object, Part, Types }
 
@@ -165,4 +165,56 @@ test "a damaged buffer is migrated or refused, and a refusal changes nothing" (
   }
 
   expect world.bytes().size <= preview.extra_memory
+}
+
+// Random bytes are nearly always refused at once, so this favors damage that looks plausible.
+fn damage(edit rng: random.Rng, edit bytes: [u8]) {
+  at = 8 * rng.between(1, bytes.size / 8 - 1)
+  match rng.below(6) {
+    0 => bytes[at + rng.below(8)] ^= u8(1 << rng.below(8))
+    1 => bytes.store_le64(at, u64(rng.below(bytes.size + 16)))
+    2 => bytes.store_le64(at, bytes.load_le64(8 * rng.below(bytes.size / 8)))
+    3 => bytes.store_le64(at, bytes.load_le64(at) +% u64.wrap(rng.between(-16, 16)))
+    4 => bytes.store_le64(at, u64(rng.below(4) + (rng.between(1, 2) << 32)))
+    else => bytes.store_le64(at, u64.max_value() >> rng.below(64))
+  }
+}
+
+// Returns "committed", or what was wrong with the bytes. A commit has to leave a sound buffer,
+// whose every link and root can be followed, whatever it was given.
+fn migrate_damaged(edit world: World, definitions: Definitions) -> Text {
+  preview = world.preview(definitions) catch e {
+    return match e {
+      Damage(found) => found.fault.name
+      Refusal(refusal) => refusal.name
+    }
+  }
+
+  expect world.commit(preview) == preview.losses
+  expect world.preview(definitions).losses.is_empty()
+  "committed"
+}
+
+fn try_damage(seed: Int) -> List<Text> {
+  var rng = random.new(seed)
+  game = generate.new_game(edit rng, 3)
+  definitions = Definitions.parse(generate.edited(edit rng, game.types).text())
+  sound = world_for(game)
+  List.filled_by(100, _ => {
+    var world = copy sound
+    for _ in 0..rng.between(1, 4) { damage(edit rng, edit world.bytes()) }
+    migrate_damaged(edit world, definitions)
+  })
+}
+
+test "damage before a preview is reported, or else the commit leaves a sound buffer" (seed: Int) {
+  expect try_damage(seed).size == 100
+}
+
+test "the made-up damage meets every fault behind the fingerprint" {
+  set_time_limit(120s)
+  seen = Set.of(List.filled_by(100, try_damage).flat_map(names => names))
+  for name in ["committed", "bad_header", "cut_short", "bad_choice", "bad_link", "bad_root"] {
+    expect seen.has(name)
+  }
 }
