@@ -28,6 +28,15 @@ pub fn Converted.bits(self) -> u64? {
   }
 }
 
+pub fn fits(bits: u64, width: Width) -> Bool {
+  match width {
+    1 => bits <= 0xff
+    2 => bits <= 0xffff
+    4 => bits <= 0xffff_ffff
+    else => true
+  }
+}
+
 pub inline fn load(bytes: [u8], at: Int, width: Width) -> u64 {
   match width {
     1 => u64(bytes[at])
@@ -83,7 +92,7 @@ pub inline fn Number.encode_int(self, value: i128) -> Converted {
     }
   }
 
-  (fits, bits) = match self {
+  (is_held, bits) = match self {
     :u8 => (0 <= value <= 0xff, u64(u8.wrap(value)))
     :u16 => (0 <= value <= 0xffff, u64(u16.wrap(value)))
     :u32 => (0 <= value <= 0xffff_ffff, u64(u32.wrap(value)))
@@ -95,7 +104,7 @@ pub inline fn Number.encode_int(self, value: i128) -> Converted {
     :f32 | :f64 => return @encode_int_as_float(value)
   }
 
-  if fits { :exact(bits) } else { :out_of_range }
+  if is_held { :exact(bits) } else { :out_of_range }
 }
 
 fn Number.encode_int_as_float(self, value: i128) -> Converted {

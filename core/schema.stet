@@ -1,4 +1,7 @@
 // A checked set of definitions, with every type laid out as a C compiler would lay it out.
+
+part soundness
+
 import fnv
 import scan { ParseError }
 import ./numbers { Number, Width }
@@ -47,6 +50,9 @@ pub type Schema {
   pub readonly fingerprint: u64,
   ids: Map<Text, ShapeId>,
 }
+  claim are_sound(@shapes, @record_count)
+  claim every name, id in @ids { id < @shapes.size and @shapes[id].name == name }
+  claim every id, shape in @shapes { @ids.get(shape.name) == id }
 
 pub fn Schema.parse(text: Str) -> Schema fails ParseError {
   declarations = syntax.parse(text).sorted_by(declaration => declaration.body is :enum(_))
@@ -57,8 +63,13 @@ pub fn Schema.parse(text: Str) -> Schema fails ParseError {
   }
 
   for id in 0..builder.shapes.size { builder.lay_out(id, 1) }
+  record_count = declarations.count(declaration => declaration.body is :record(_))
+  if not check_shapes(builder.shapes, record_count) or not check_ids(builder.shapes, builder.ids) {
+    panic("the definitions were laid out soundly")
+  }
+
   Schema {
-    record_count: declarations.count(declaration => declaration.body is :record(_)),
+    record_count,
     fingerprint: fingerprint(builder.shapes),
     shapes: builder.shapes,
     ids: builder.ids,

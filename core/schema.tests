@@ -68,3 +68,25 @@ test "the fingerprint follows the meaning of the bytes, and ignores spacing and 
 
   expect Schema.parse(edited).fingerprint != original
 }
+
+type Slip = overlap | past_the_end | same_name | large_default | contains_itself | short_array
+
+test "the check refuses a layout that a migration couldn't rely on" {
+  schema = Schema.parse(`record A { x: u16, y: [u8; 2] }`)
+  expect check_shapes(schema.shapes, 1)
+
+  var shapes = copy schema.shapes
+  :record(original) = schema.shapes[0].kind else panic("A is a record")
+  var fields = copy original
+  match each(Slip.all) {
+    :overlap => fields[1].offset = 1
+    :past_the_end => fields[1].offset = 3
+    :same_name => fields[1].name = "x"
+    :large_default => fields[1].default_bits = 256
+    :contains_itself => fields = [Field { ..fields[0], shape: 0 }]
+    :short_array => shapes[fields[1].shape].size = 1
+  }
+
+  shapes[0].kind = :record(fields)
+  expect not check_shapes(shapes, 1)
+}
