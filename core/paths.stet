@@ -1,0 +1,70 @@
+// Names the parts of a value by paths of field names and indexes, for claims. A path means the same
+// field or element under any definitions, wherever those put it.
+
+part proofs/paths
+
+import ./schema { Field, Schema, ShapeId }
+
+pub spec type Step = field(Text) | element(Int)
+
+// A value of some shape, at an offset in a larger value or at an address in a buffer.
+pub spec data Part { at: Int, shape: ShapeId }
+
+pub spec fn Part.moved_by(self, distance: Int) -> Part {
+  Part { at: @at + distance, shape: @shape }
+}
+
+// The field or element that one step leads to, if the shape has it.
+pub spec fn child(schema: Schema, id: ShapeId, step: Step) -> Part? {
+  claim if result is some(part) {
+    is_within(schema, part, id) and schema.shapes[part.shape].height < schema.shapes[id].height
+  }
+
+  shape = try schema.shapes.get(id)
+  match (shape.kind, step) {
+    (:record(fields), :field(name)) => {
+      field = fields[try fields.find_where(each => each.name == name)]
+      Part { at: field.offset, shape: field.shape }
+    }
+    (:array(element, length), :element(index)) if 0 <= index < length => Part {
+      at: index * schema.shapes[element].size,
+      shape: element,
+    }
+    else => none
+  }
+}
+
+// The part that a path leads to, if the shape has it. The empty path leads to the whole value.
+pub spec fn part_at(schema: Schema, id: ShapeId, path: [Step]) -> Part? {
+  decreases path.size
+  claim if result is some(part) { is_within(schema, part, id) }
+  claim if result is some(part) and path.size > 0 {
+    schema.shapes[part.shape].height < schema.shapes[id].height
+  }
+
+  if id >= schema.shapes.size { return none }
+  if path.size == 0 { return Part { at: 0, shape: id } }
+  first = try child(schema, id, path[0])
+  (try part_at(schema, first.shape, path[1..])).moved_by(first.at)
+}
+
+pub spec fn is_within(schema: Schema, part: Part, id: ShapeId) -> Bool {
+  id < schema.shapes.size
+    and part.shape < schema.shapes.size
+    and 0 <= part.at
+    and part.at + schema.shapes[part.shape].size <= schema.shapes[id].size
+}
+
+// Two different parts of a value never have both the same offset and the same shape.
+pub proof fn paths_are_distinct(schema: Schema, id: ShapeId, a: [Step], b: [Step]) {
+  require part_at(schema, id, a) is not none, part_at(schema, id, a) == part_at(schema, id, b)
+  decreases a.size
+  claim a == b
+
+  if a.size > 0 and b.size > 0 {
+    if child(schema, id, a[0]) is some(first) {
+      prove a[0] == b[0] by { children_are_apart(schema, id, a[0], b[0]) }
+      paths_are_distinct(schema, first.shape, a[1..], b[1..])
+    }
+  }
+}
