@@ -72,7 +72,7 @@ pub fn World.new(take definitions: Definitions) -> World {
 // Takes over a buffer that already has objects in it. Its headers are checked now, and its links
 // when they're followed or migrated.
 pub fn World.adopt(take definitions: Definitions, take bytes: List<u8>) -> World fails Damage {
-  buffer.each_object(definitions.schema, bytes, _ => {})
+  buffer.each_object(definitions.schema, bytes, (_, _) => {})
   World { schema: definitions.schema, buffer: bytes }
 }
 
@@ -95,7 +95,7 @@ pub fn World.create(edit self, record: Str) -> Place fails Misuse {
 pub fn World.free(edit self, objects: [Place]) fails Misuse | Damage {
   for object in objects { @check_is_current(object) }
   var unseen = Set.of(objects.map(object => (object.address, object.shape)))
-  buffer.each_object(@schema, @buffer, object => {
+  buffer.each_object(@schema, @buffer, (_, object) => {
     if object.is_live { _ = unseen.swap_remove((object.address, object.record)) }
   })
 
@@ -109,7 +109,7 @@ pub fn World.free(edit self, objects: [Place]) fails Misuse | Damage {
 pub fn World.objects(self, record: Str) -> List<Place> fails Misuse | Damage {
   id = @record_named(record)
   var places = List<Place>()
-  buffer.each_object(@schema, @buffer, object => {
+  buffer.each_object(@schema, @buffer, (_, object) => {
     if object.is_live and object.record == id { places.push(@place(object.address, id)) }
   })
 

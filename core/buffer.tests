@@ -23,7 +23,7 @@ type Samples = List<Sample> where it.size <= 40
 test "the directory agrees with a plain search, at every address" (objects: Samples) {
   (bytes, addresses) = buffer_of(objects)
   var visited = List<Size>()
-  directory = Directory.build(samples(), bytes, object => visited.push(object.address))
+  directory = Directory.build(samples(), bytes, (_, object) => visited.push(object.address))
   expect visited == addresses and directory.object_count == addresses.size
 
   for address in 0..bytes.size {
@@ -54,6 +54,6 @@ test "a buffer can only end where an object does" {
 
 fn damage_in(bytes: [u8]) -> Damage? {
   schema = samples() catch _ { panic("the samples are valid") }
-  each_object(schema, bytes, _ => {}) catch damage { return damage }
+  each_object(schema, bytes, (_, _) => {}) catch damage { return damage }
   none
 }

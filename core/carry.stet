@@ -61,7 +61,7 @@ pub inline fn Output.address_of(self, destination: Destination) -> Size {
 fn Output.carry_objects(edit self, survey: Survey) fails Damage | Refusal {
   var batches = List.filled(survey.before.record_count, List<Move>())
   var to = buffer.fingerprint_size + buffer.header_size
-  buffer.each_object(survey.before, survey.bytes, object => {
+  buffer.each_object(survey.before, survey.bytes, (_, object) => {
     if not object.is_live { return }
     edit batch = batches[object.record]
     batch.push(Move { from: object.address, to })

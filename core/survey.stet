@@ -24,7 +24,8 @@ pub type Target = moved(Destination) | removed | invalid
 
 pub fn Survey.new(before: Schema, after: Schema, bytes: [u8]) -> Survey fails Damage | Refusal {
   var counts = List.filled(before.record_count, 0)
-  directory = Directory.build(before, bytes, object => counts[object.record] += Int(object.is_live))
+  directory =
+    Directory.build(before, bytes, (_, object) => counts[object.record] += Int(object.is_live))
 
   plan = Plan(Schemas { before, after })
   new_footprints: List<Size> = plan.objects.map(fate => match fate {
@@ -48,7 +49,7 @@ pub fn Survey.extra_memory(self) -> Int {
 pub fn Survey.new_addresses(self) -> List<Size> fails Damage {
   var addresses = List<Size>(), next = buffer.fingerprint_size + buffer.header_size
   addresses.reserve_exact(@directory.object_count)
-  buffer.each_object(@before, @bytes, object => {
+  buffer.each_object(@before, @bytes, (_, object) => {
     addresses.push(next)
     if object.is_live { next += @new_footprints[object.record] }
   })
