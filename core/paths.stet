@@ -3,7 +3,7 @@
 
 part proofs/paths
 
-import ./schema { Field, Schema, ShapeId }
+import ./schema { Schema, ShapeId }
 
 pub spec type Step = field(Text) | element(Int)
 
@@ -53,6 +53,28 @@ pub spec fn is_within(schema: Schema, part: Part, id: ShapeId) -> Bool {
     and part.shape < schema.shapes.size
     and 0 <= part.at
     and part.at + schema.shapes[part.shape].size <= schema.shapes[id].size
+}
+
+// The new record that has an old one's name.
+pub spec fn namesake(before: Schema, after: Schema, record: ShapeId) -> ShapeId? {
+  claim if result is some(id) { id < after.record_count }
+
+  name = (try before.shapes.get(record)).name
+  try after.shapes[..after.record_count].find_where(shape => shape.name == name)
+}
+
+// A value only survives as one of its own kind. Any number is of one kind with any other, and so
+// on.
+pub spec fn is_same_kind(before: Schema, after: Schema, old_id: ShapeId, new_id: ShapeId) -> Bool {
+  decreases before.shapes.get(old_id)?.height else 0
+
+  if old_id >= before.shapes.size or new_id >= after.shapes.size { return false }
+  match (before.shapes[old_id].kind, after.shapes[new_id].kind) {
+    (:array(a, _), :array(b, _)) => is_same_kind(before, after, a, b)
+    (:number(_), :number(_)) | (:bool, :bool) | (:enum(_), :enum(_)) => true
+    (:link(_), :link(_)) | (:record(_), :record(_)) => true
+    else => false
+  }
 }
 
 // Two different parts of a value never have both the same offset and the same shape.

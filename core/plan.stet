@@ -1,8 +1,12 @@
 // Matches old definitions with new ones by name. A plan depends on the definitions alone, and says
 // where each part of an old value goes, and what can be lost on the way.
+
+part proofs/plan
+
 import ./losses { Cause }
 import ./numbers { Number, Width }
-import ./schema { Field, Link, Schema, ShapeId }
+import ./paths { Part, child, is_same_kind }
+import ./schema { Field, Kind, Link, Schema, ShapeId }
 
 // Positions in `Plan.mappings` and `Plan.risks`.
 pub type MappingId = Size
@@ -72,8 +76,13 @@ pub type Plan {
 pub data Schemas { before: read Schema, after: read Schema }
 
 pub fn Plan.new(schemas: Schemas) -> Plan {
+  claim result.is_for(schemas.before, schemas.after)
+
   var plan = Plan {}
   for id, record in schemas.before.shapes[..schemas.before.record_count] {
+    invariant plan.is_faithful(schemas.before, schemas.after) and plan.objects.size == id
+    invariant every done in 0..id { plan.is_right_fate(schemas.before, schemas.after, done) }
+
     fate: Fate = if schemas.after.find_record(record.name) is some(new_id) {
       :kept(plan.map(schemas, id, new_id, record.name, 0) else panic("any two records match"))
     } else {
@@ -129,6 +138,8 @@ fn lost_part(before: Schema, lost: ShapeId, offset: Size, wanted: ShapeId) -> Re
 }
 
 fn Plan.risk(edit self, subject: Str, cause: Cause) -> RiskId {
+  claim result < @risks.size and @risks.size >= old @risks.size
+
   risk = Risk { subject, cause }
   @risks.add(risk)
   @risks.position(risk) else panic("it was just added")
@@ -144,6 +155,13 @@ fn Plan.map(
   subject: Str,
   default_bits: u64,
 ) -> MappingId? {
+  proved require @is_faithful(schemas.before, schemas.after)
+  proved require old_id < schemas.before.shapes.size and new_id < schemas.after.shapes.size
+  proved require numbers.fits(default_bits, schemas.after.shapes[new_id].alignment)
+  claim @is_faithful(schemas.before, schemas.after) and @extends(old self)
+  claim (result is not none) == is_same_kind(schemas.before, schemas.after, old_id, new_id)
+  claim if result is some(found) { maps(@mappings, found, old_id, new_id) }
+
   if @record_mappings.get((old_id, new_id)) is some(known) { return known }
   before = schemas.before.shapes[old_id]
   after = schemas.after.shapes[new_id]
@@ -180,6 +198,7 @@ fn Plan.map(
         default_bits,
       }
 
+      prove has_room_for(schemas.after, new_id, added)
       addition = if added.count > 0 { some(added) } else { none }
       :array(ArrayChange {
         element,
@@ -191,22 +210,48 @@ fn Plan.map(
     }
     (:record(old_fields), :record(new_fields)) => {
       name = if before.name == after.name { before.name } else { "({before.name} as {after.name})" }
-      :record(@match_fields(schemas, name, old_fields, new_fields))
+      :record(@match_fields(schemas, name, old_fields, new_fields, proof_only((old_id, new_id))))
     }
     else => return none
   }
 
-  id = @mappings.size
-  if change is :record(_) { @record_mappings[(old_id, new_id)] = id }
-  @mappings.push(Mapping {
-    old_shape: old_id,
-    new_shape: new_id,
-    old_size: before.size,
-    new_size: after.size,
-    is_copy: before.size == after.size and @moves_nothing(change),
-    change,
-  })
+  @add(
+    Mapping {
+      old_shape: old_id,
+      new_shape: new_id,
+      old_size: before.size,
+      new_size: after.size,
+      is_copy: before.size == after.size and @moves_nothing(change),
+      change,
+    },
+    proof_only(schemas.before),
+    proof_only(schemas.after),
+  )
+}
 
+fn Plan.add(
+  edit self,
+  take mapping: Mapping,
+  before: ProofOnly<Schema>,
+  after: ProofOnly<Schema>,
+) -> MappingId {
+  proved require @is_faithful(before, after)
+  proved require is_faithful_mapping(before, after, @mappings, @risks.size, mapping)
+  claim @is_faithful(before, after) and @extends(old self)
+  claim maps(@mappings, result, old mapping.old_shape, old mapping.new_shape)
+
+  prove every each in @mappings + [mapping] {
+    is_faithful_mapping(before, after, @mappings + [mapping], @risks.size, each)
+  } by {
+    stays_faithful(before, after, @mappings, @mappings + [mapping], @risks.size, each)
+  }
+
+  id = @mappings.size
+  if mapping.change is :record(_) {
+    @record_mappings[(mapping.old_shape, mapping.new_shape)] = id
+  }
+
+  @mappings.push(mapping)
   id
 }
 
@@ -217,8 +262,18 @@ fn Plan.match_choices(
   subject: Str,
   default_bits: u64,
 ) -> List<NewChoice> {
+  claim @risks.size >= old @risks.size
+  claim every choice in result {
+    is_known_choice(choice, new_names.size, default_bits, @risks.size)
+  }
+
   var choices = List<NewChoice>()
   for name in old_names {
+    invariant @risks.size >= old @risks.size
+    invariant every choice in choices {
+      is_known_choice(choice, new_names.size, default_bits, @risks.size)
+    }
+
     choices.push(match new_names.position(name) {
       some(position) => NewChoice { bits: u64(position), risk: none }
       none => NewChoice { bits: default_bits, risk: @risk(subject, :choice_removed(name)) }
@@ -234,9 +289,25 @@ fn Plan.match_fields(
   record: Str,
   old_fields: [Field],
   new_fields: [Field],
+  ids: ProofOnly<(ShapeId, ShapeId)>,
 ) -> RecordChange {
+  spec before = schemas.before
+  spec after = schemas.after
+  proved require @is_faithful(before, after)
+  proved require has_fields(before, ids.0, old_fields) and has_fields(after, ids.1, new_fields)
+  claim @is_faithful(before, after) and @extends(old self)
+  claim matches_fields(before, after, @mappings, @risks.size, old_fields, ids.1, result.fields)
+  claim every addition in result.additions { has_room_for(after, ids.1, addition) }
+
   var unfilled = Map.of(new_fields, field => (field.name, field)), fields = List<FieldChange>()
-  for field in old_fields {
+  for at, field in old_fields {
+    invariant @is_faithful(before, after) and @extends(old self)
+    invariant matches_fields(before, after, @mappings, @risks.size, old_fields[..at], ids.1, fields)
+    invariant every name, new in unfilled { new.name == name and new_fields.has(new) }
+    invariant every new in new_fields {
+      unfilled.has(new.name) or any done in 0..at { old_fields[done].name == new.name }
+    }
+
     subject = "{record}.{field.name}"
     namesake = unfilled.get(field.name)
     (fate, new_offset): (Fate, Size) = match namesake {
@@ -259,6 +330,8 @@ fn Plan.match_fields(
 }
 
 fn Plan.moves_nothing(self, change: Change) -> Bool {
+  claim if result { has_only_copies(@mappings, change) }
+
   match change {
     :same_scalar => true
     :number(_) | :choices(_) | :link(_) => false

@@ -79,6 +79,8 @@ pub fn Schema.parse(text: Str) -> Schema fails ParseError {
 pub fn Schema.find(self, name: Str) -> ShapeId? { @ids.get(name) }
 
 pub fn Schema.find_record(self, name: Str) -> ShapeId? {
+  claim result == @shapes[..@record_count].find_where(shape => shape.name == name)
+
   id = try @find(name)
   if id < @record_count { id } else { none }
 }
@@ -336,12 +338,7 @@ fn laid_out(shape: Shape, shapes: [Shape]) -> Shape? {
     :number(number) => scalar(shape, number.width)
     :bool => scalar(shape, 1)
     :link(link) => Shape { ..scalar(shape, 8), has_required_link: link.is_required }
-    :enum(choices) => {
-      scalar(
-        shape,
-        if choices.size <= 1 << 8 { 1 } else if choices.size <= 1 << 16 { 2 } else { 4 },
-      )
-    }
+    :enum(choices) => scalar(shape, choice_width(choices.size))
     :array(id, length) => {
       element = shapes[id]
       Shape {
@@ -355,6 +352,10 @@ fn laid_out(shape: Shape, shapes: [Shape]) -> Shape? {
     }
     :record(fields) => laid_out_record(shape.name, fields, shapes)
   }
+}
+
+fn choice_width(choice_count: Size) -> Width {
+  if choice_count <= 1 << 8 { 1 } else if choice_count <= 1 << 16 { 2 } else { 4 }
 }
 
 // A scalar's alignment is its width.

@@ -16,9 +16,8 @@ pub spec fn is_sound(shape: Shape, shapes: [Shape]) -> Bool {
     :bool => shape.size == 1 and shape.alignment == 1
     :enum(choices) => {
       shape.alignment == shape.size
-        and shape.size <= 4
-        and choices.size > 0
-        and numbers.fits(u64(choices.size - 1), shape.alignment)
+        and 0 < choices.size <= 1 << 32
+        and shape.size == choice_width(choices.size)
     }
     :link(link) => shape.size == 8 and shape.alignment == 8 and link.target < shapes.size
     :array(element, length) => {
@@ -65,7 +64,8 @@ fn check_shape(shape: Shape, shapes: [Shape]) -> Bool {
   match shape.kind {
     :number(number) => is_scalar and shape.size == number.width
     :bool => is_scalar and shape.size == 1
-    :enum(choices) => is_scalar and shape.size <= 4 and 0 < choices.size <= 1 << (8 * shape.size)
+    :enum(choices) =>
+      is_scalar and 0 < choices.size <= 1 << 32 and shape.size == choice_width(choices.size)
     :link(link) => is_scalar and shape.size == 8 and link.target < shapes.size
     :array(id, length) => {
       element = shapes.get(id) else return false

@@ -1,0 +1,175 @@
+// What it means for a plan to match two schemas by name.
+
+part of plan
+
+pub spec fn Plan.is_for(self, before: Schema, after: Schema) -> Bool {
+  @is_faithful(before, after)
+    and @objects.size == before.record_count
+    and every record in 0..before.record_count { @is_right_fate(before, after, record) }
+}
+
+pub spec fn Plan.is_right_fate(self, before: Schema, after: Schema, record: ShapeId) -> Bool {
+  record < @objects.size and match (@objects[record], paths.namesake(before, after, record)) {
+    (:kept(id), some(new_record)) => maps(@mappings, id, record, new_record)
+    (:lost(risk), none) => risk < @risks.size
+    else => false
+  }
+}
+
+pub spec fn Plan.is_faithful(self, before: Schema, after: Schema) -> Bool {
+  (every mapping in @mappings {
+    is_faithful_mapping(before, after, @mappings, @risks.size, mapping)
+  }) and every ids, id in @record_mappings { maps(@mappings, id, ids.0, ids.1) }
+}
+
+spec fn Plan.extends(self, earlier: Plan) -> Bool {
+  earlier.mappings.is_prefix_of(@mappings)
+    and earlier.risks.size <= @risks.size
+    and earlier.objects == @objects
+}
+
+pub spec fn maps(mappings: [Mapping], id: MappingId, old_id: ShapeId, new_id: ShapeId) -> Bool {
+  id < mappings.size and mappings[id].old_shape == old_id and mappings[id].new_shape == new_id
+}
+
+pub spec fn is_faithful_mapping(
+  before: Schema,
+  after: Schema,
+  mappings: [Mapping],
+  risk_count: Int,
+  mapping: Mapping,
+) -> Bool {
+  was = before.shapes.get(mapping.old_shape) else return false
+  now = after.shapes.get(mapping.new_shape) else return false
+  is_right_change = match (mapping.change, was.kind, now.kind) {
+    (:same_scalar, :bool | :number(_) | :enum(_), _) => mapping.is_copy
+    (:number(change), :number(old_type), :number(new_type)) => {
+      change.old_type == old_type
+        and change.new_type == new_type
+        and numbers.fits(change.default_bits, new_type.width)
+        and max(change.rounded, change.out_of_range) < risk_count
+    }
+    (:choices(change), :enum(_), :enum(_)) => {
+      change.old_width == was.size
+        and change.new_width == now.size
+        and every choice in change.choices {
+          numbers.fits(choice.bits, change.new_width) and is_known_risk(choice.risk, risk_count)
+        }
+    }
+    (:link(change), :link(old_link), :link(new_link)) => {
+      change.old_target == old_link.target
+        and change.new_link == new_link
+        and change.cleared < risk_count
+    }
+    (:array(change), :array(old_element, old_length), :array(new_element, new_length)) => {
+      maps(mappings, change.element, old_element, new_element)
+        and change.old_length == old_length
+        and change.kept_length == min(old_length, new_length)
+        and change.cut_off < risk_count
+        and (change.addition is none
+          or change.addition is some(added) and has_room_for(after, mapping.new_shape, added))
+    }
+    (:record(change), :record(fields), :record(_)) => {
+      matches_fields(before, after, mappings, risk_count, fields, mapping.new_shape, change.fields)
+        and every added in change.additions { has_room_for(after, mapping.new_shape, added) }
+    }
+    else => false
+  }
+
+  is_right_change
+    and is_same_kind(before, after, mapping.old_shape, mapping.new_shape)
+    and mapping.old_size == was.size
+    and mapping.new_size == now.size
+    and (not mapping.is_copy
+      or (was.size == now.size and has_only_copies(mappings, mapping.change)))
+}
+
+pub spec fn has_only_copies(mappings: [Mapping], change: Change) -> Bool {
+  match change {
+    :same_scalar => true
+    :number(_) | :choices(_) | :link(_) => false
+    :array(array) => is_copy(mappings, array.element)
+    :record(record) => every field in record.fields {
+      field.fate is :kept(id) and is_copy(mappings, id) and field.old_offset == field.new_offset
+    }
+  }
+}
+
+pub spec fn is_copy(mappings: [Mapping], id: MappingId) -> Bool {
+  id < mappings.size and mappings[id].is_copy
+}
+
+pub spec fn matches_fields(
+  before: Schema,
+  after: Schema,
+  mappings: [Mapping],
+  risk_count: Int,
+  fields: [Field],
+  new_record: ShapeId,
+  changes: [FieldChange],
+) -> Bool {
+  changes.size == fields.size and every i, change in changes {
+    matches_field(before, after, mappings, risk_count, fields[i], new_record, change)
+  }
+}
+
+// A field is kept exactly when the new record has one of the same name and kind.
+pub spec fn matches_field(
+  before: Schema,
+  after: Schema,
+  mappings: [Mapping],
+  risk_count: Int,
+  field: Field,
+  new_record: ShapeId,
+  change: FieldChange,
+) -> Bool {
+  change.old_shape == field.shape
+    and change.old_offset == field.offset
+    and match (change.fate, child(after, new_record, :field(field.name))) {
+      (:kept(id), some(new)) =>
+        maps(mappings, id, field.shape, new.shape) and change.new_offset == new.at
+      (:kept(_), none) => false
+      (:lost(risk), some(new)) =>
+        risk < risk_count and not is_same_kind(before, after, field.shape, new.shape)
+      (:lost(risk), none) => risk < risk_count
+    }
+}
+
+pub spec fn has_room_for(after: Schema, id: ShapeId, addition: Addition) -> Bool {
+  id < after.shapes.size
+    and addition.shape < after.shapes.size
+    and addition.offset + addition.count * after.shapes[addition.shape].size
+      <= after.shapes[id].size
+    and numbers.fits(addition.default_bits, after.shapes[addition.shape].alignment)
+}
+
+spec fn has_fields(schema: Schema, id: ShapeId, fields: [Field]) -> Bool {
+  id < schema.shapes.size and schema.shapes[id].kind is :record(own) and own == fields
+}
+
+pub spec fn is_known_risk(risk: RiskId?, risk_count: Int) -> Bool {
+  risk is none or risk is some(id) and id < risk_count
+}
+
+spec fn is_known_choice(
+  choice: NewChoice,
+  choice_count: Int,
+  default_bits: u64,
+  risk_count: Int,
+) -> Bool {
+  (choice.bits < choice_count or choice.bits == default_bits)
+    and is_known_risk(choice.risk, risk_count)
+}
+
+proof fn stays_faithful(
+  before: Schema,
+  after: Schema,
+  mappings: [Mapping],
+  more: [Mapping],
+  risk_count: Int,
+  mapping: Mapping,
+) {
+  require mappings.is_prefix_of(more),
+    is_faithful_mapping(before, after, mappings, risk_count, mapping)
+  claim is_faithful_mapping(before, after, more, risk_count, mapping)
+}
