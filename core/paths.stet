@@ -77,6 +77,19 @@ pub spec fn is_same_kind(before: Schema, after: Schema, old_id: ShapeId, new_id:
   }
 }
 
+// Where the part that a path names is in the new value, or none if it doesn't survive.
+pub spec fn counterpart(
+  before: Schema,
+  after: Schema,
+  old_id: ShapeId,
+  new_id: ShapeId,
+  path: [Step],
+) -> Part? {
+  was = try part_at(before, old_id, path)
+  now = try part_at(after, new_id, path)
+  if is_same_kind(before, after, was.shape, now.shape) { now } else { none }
+}
+
 // Two different parts of a value never have both the same offset and the same shape.
 pub proof fn paths_are_distinct(schema: Schema, id: ShapeId, a: [Step], b: [Step]) {
   require part_at(schema, id, a) is not none, part_at(schema, id, a) == part_at(schema, id, b)

@@ -1,11 +1,11 @@
 // Matches old definitions with new ones by name. A plan depends on the definitions alone, and says
 // where each part of an old value goes, and what can be lost on the way.
 
-part proofs/plan
+part proofs/plan, proofs/relocate
 
 import ./losses { Cause }
 import ./numbers { Number, Width }
-import ./paths { Part, child, is_same_kind }
+import ./paths { Part, Step, child, counterpart, is_same_kind, part_at }
 import ./schema { Field, Kind, Link, Schema, ShapeId }
 
 // Positions in `Plan.mappings` and `Plan.risks`.
@@ -98,20 +98,59 @@ pub fn Plan.new(schemas: Schemas) -> Plan {
 // Where a part of an old object ends up: at an offset in the new object, with a new shape.
 pub type Relocation = moved(Size, ShapeId) | removed | no_such_part
 
+pub spec fn Relocation.part(self) -> Part? {
+  if self is :moved(offset, shape) { Part { at: offset, shape } } else { none }
+}
+
 // Follows the part of a record that has the `wanted` shape and is at `offset`.
 pub inline fn Plan.relocate(
   self,
-  before: Schema,
+  schemas: Schemas,
   record: ShapeId,
   offset: Size,
   wanted: ShapeId,
 ) -> Relocation {
+  spec after = schemas.after
+  spec new_record = paths.namesake(schemas.before, after, record)
+  proved require @is_for(schemas.before, after) and record < schemas.before.record_count
+
+  // Whichever path leads to the part, it goes where that path leads in the new record.
+  claim every path: List<Step> {
+    if part_at(schemas.before, record, path) == Part { at: offset, shape: wanted } {
+      result.part()
+        == if new_record is some(id) {
+          counterpart(schemas.before, after, record, id, path)
+        } else {
+          none
+        }
+    }
+  }
+
+  claim if result.part() is some(part) {
+    new_record is some(id) and paths.is_within(after, part, id)
+  }
+
+  before = schemas.before
+  prove @is_right_fate(before, after, record)
   :kept(start) = @objects[record] else return lost_part(before, record, offset, wanted)
   var id = start, rest: Int = offset, new_offset = 0
+  spec var depth = 0
+  spec whole = @mappings[start]
+  spec goal = Part { at: offset, shape: wanted }
   while @mappings[id].old_shape != wanted {
+    invariant id < @mappings.size and 0 <= rest <= offset and depth >= 0
+    invariant 0 <= new_offset and new_offset + @mappings[id].new_size <= whole.new_size
+    invariant is_on_the_way(before, after, whole, goal, depth, @mappings[id], rest, new_offset)
+
+    spec mapping = @mappings[id]
+    prove is_faithful_mapping(before, after, @mappings, @risks.size, mapping)
     match @mappings[id].change {
       :record(change) => {
-        field = change.fields[change.fields.partition_point(each => each.old_offset <= rest) - 1]
+        index = change.fields.partition_point(each => each.old_offset <= rest) - 1
+        field = change.fields[index]
+        proof enters_field(
+          before, after, self, whole, goal, depth, mapping, rest, new_offset, change, index,
+        )
         rest -= field.old_offset
         :kept(inner) = field.fate else return lost_part(before, field.old_shape, rest, wanted)
         new_offset += field.new_offset
@@ -120,6 +159,9 @@ pub inline fn Plan.relocate(
       :array(change) => {
         element = @mappings[change.element]
         index = rest / element.old_size
+        proof enters_element(
+          before, after, self, whole, goal, depth, mapping, rest, new_offset, change, index,
+        )
         rest -= index * element.old_size
         if index >= change.old_length { return :no_such_part }
         if index >= change.kept_length { return lost_part(before, element.old_shape, rest, wanted) }
@@ -128,12 +170,17 @@ pub inline fn Plan.relocate(
       }
       :same_scalar | :number(_) | :choices(_) | :link(_) => return :no_such_part
     }
+
+    spec depth += 1
   }
 
+  prove is_faithful_mapping(before, after, @mappings, @risks.size, @mappings[id])
   if rest == 0 { :moved(new_offset, @mappings[id].new_shape) } else { :no_such_part }
 }
 
 fn lost_part(before: Schema, lost: ShapeId, offset: Size, wanted: ShapeId) -> Relocation {
+  claim result.part() is none
+
   if before.has_part(lost, offset, wanted) { :removed } else { :no_such_part }
 }
 

@@ -58,7 +58,7 @@ test "a part is followed to its namesake, and an address that names no part is t
   for record in 0..before.record_count {
     for offset in 0..40 {
       for wanted in 0..before.shapes.size {
-        relocation = plan.relocate(before, record, offset, wanted)
+        relocation = plan.relocate(Schemas { before, after }, record, offset, wanted)
         path = before.path_to(record, offset, wanted)?.trim_prefix(".") else {
           expect relocation == :no_such_part
           continue

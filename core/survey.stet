@@ -17,6 +17,8 @@ pub type Survey {
   pub readonly new_size: ByteCount,
   directory: Directory,
 }
+  claim @plan.is_for(@before, @after)
+  claim identical(@directory.schema, @before) and @directory.bytes == @bytes
 
 // Where a link's target will be. `ordinal` is its object's position in the old buffer.
 pub data Destination { ordinal: Size, offset: Size, shape: ShapeId }
@@ -73,7 +75,12 @@ pub inline fn Survey.follow(self, address: u64, wanted: ShapeId) -> Target {
   object = buffer.read_header(@bytes, entry.address)
   if not object.is_live { return :invalid }
 
-  match @plan.relocate(@before, object.record, Int(address) - object.address, wanted) {
+  match @plan.relocate(
+    Schemas { before: @before, after: @after },
+    object.record,
+    Int(address) - object.address,
+    wanted,
+  ) {
     :moved(offset, shape) => :moved(Destination { ordinal: entry.ordinal, offset, shape })
     :removed => :removed
     :no_such_part => :invalid
