@@ -38,8 +38,8 @@ pub spec fn child(schema: Schema, id: ShapeId, step: Step) -> Part? {
 pub spec fn part_at(schema: Schema, id: ShapeId, path: [Step]) -> Part? {
   decreases path.size
   claim if result is some(part) { is_within(schema, part, id) }
-  claim if result is some(part) and path.size > 0 {
-    schema.shapes[part.shape].height < schema.shapes[id].height
+  claim if result is some(part) {
+    schema.shapes[part.shape].height + path.size <= schema.shapes[id].height and path.size <= 64
   }
 
   if id >= schema.shapes.size { return none }

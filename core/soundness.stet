@@ -11,7 +11,7 @@ pub spec fn are_sound(shapes: [Shape], record_count: Int) -> Bool {
 
 // Heights fall on the way in, so no shape contains itself.
 pub spec fn is_sound(shape: Shape, shapes: [Shape]) -> Bool {
-  shape.size > 0 and match shape.kind {
+  shape.size > 0 and shape.height <= syntax.max_nesting and match shape.kind {
     :number(number) => shape.size == number.width and shape.alignment == shape.size
     :bool => shape.size == 1 and shape.alignment == 1
     :enum(choices) => {
@@ -60,6 +60,7 @@ fn check_shapes(shapes: [Shape], record_count: Size) -> Bool {
 fn check_shape(shape: Shape, shapes: [Shape]) -> Bool {
   claim if result { is_sound(shape, shapes) }
 
+  if shape.height > syntax.max_nesting { return false }
   is_scalar = shape.size == shape.alignment
   match shape.kind {
     :number(number) => is_scalar and shape.size == number.width

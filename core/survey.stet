@@ -1,8 +1,13 @@
 // The first pass of a migration, which reads only the objects' headers. After it, any link can be
 // followed to its new place without a search, whether or not its target has been built yet.
+
+part proofs/survey
+
 import ./buffer { Damage, Directory, Entry, Object }
+import ./paths { Part }
 import ./plan { Plan, Schemas }
 import ./refusal { Refusal }
+import ./rules { Migration, Name }
 import ./schema { ByteCount, Schema, ShapeId }
 
 pub type Survey {
@@ -10,8 +15,6 @@ pub type Survey {
   pub readonly after: read Schema,
   pub readonly bytes: [u8],
   pub readonly plan: Plan,
-  // How many live objects each old record has.
-  pub readonly counts: List<Int>,
   // The bytes that each old record's objects will take, which is 0 if it's removed.
   pub readonly new_footprints: List<Size>,
   pub readonly new_size: ByteCount,
@@ -19,15 +22,26 @@ pub type Survey {
 }
   claim @plan.is_for(@before, @after)
   claim identical(@directory.schema, @before) and @directory.bytes == @bytes
+  claim are_footprints(@migration(), @new_footprints)
+  claim @new_size + 8 == @migration().new_address(@directory.object_count)
+
+pub spec fn Survey.migration(self) -> Migration {
+  Migration { before: @before, after: @after, bytes: @bytes }
+}
+
+spec fn are_footprints(migration: Migration, footprints: [Size]) -> Bool {
+  footprints.size == migration.before.record_count and every record, footprint in footprints {
+    footprint == migration.room_for(paths.namesake(migration.before, migration.after, record))
+  }
+}
 
 // Where a link's target will be. `ordinal` is its object's position in the old buffer.
 pub data Destination { ordinal: Size, offset: Size, shape: ShapeId }
 pub type Target = moved(Destination) | removed | invalid
 
 pub fn Survey.new(before: Schema, after: Schema, bytes: [u8]) -> Survey fails Damage | Refusal {
-  var counts = List.filled(before.record_count, 0)
-  directory =
-    Directory.build(before, bytes, (_, object) => counts[object.record] += Int(object.is_live))
+  spec migration = Migration { before, after, bytes }
+  claim if succeeds { identical(result.migration(), migration) }
 
   plan = Plan(Schemas { before, after })
   new_footprints: List<Size> = plan.objects.map(fate => match fate {
@@ -35,10 +49,16 @@ pub fn Survey.new(before: Schema, after: Schema, bytes: [u8]) -> Survey fails Da
     :lost(_) => 0
   })
 
+  prove are_footprints(migration, new_footprints)
   var total = i128(buffer.fingerprint_size)
-  for record, count in counts { total += i128(count) * new_footprints[record] }
+  directory = Directory.build(before, bytes, (ordinal, object) => {
+    invariant total + 8 == migration.new_address(ordinal)
+
+    if object.is_live { total += new_footprints[object.record] }
+  })
+
   if total > schema.max_bytes { fail Refusal.too_large }
-  Survey { before, after, bytes, plan, counts, new_footprints, new_size: Int(total), directory }
+  Survey { before, after, bytes, plan, new_footprints, new_size: Int(total), directory }
 }
 
 // The bytes for the new buffer, the directory and the table of new addresses.
@@ -49,15 +69,27 @@ pub fn Survey.extra_memory(self) -> Int {
 // Each old object's new address, by its ordinal. The objects keep their order, and one that doesn't
 // survive takes no room.
 pub fn Survey.new_addresses(self) -> List<Size> fails Damage {
+  claim if succeeds { @are_new_addresses(result) }
+
   var addresses = List<Size>(), next = buffer.fingerprint_size + buffer.header_size
   addresses.reserve_exact(@directory.object_count)
-  buffer.each_object(@before, @bytes, (_, object) => {
+  buffer.each_object(@before, @bytes, (ordinal, object) => {
+    invariant addresses.size == ordinal and next == @migration().new_address(ordinal)
+    invariant every done, address in addresses { address == @migration().new_address(done) }
+
     addresses.push(next)
     if object.is_live { next += @new_footprints[object.record] }
   })
 
   addresses
 }
+
+pub spec fn Survey.are_new_addresses(self, addresses: [Size]) -> Bool {
+  addresses.size == @object_count()
+    and every ordinal, address in addresses { address == @migration().new_address(ordinal) }
+}
+
+pub fn Survey.object_count(self) -> Size { @directory.object_count }
 
 // Starts to load what `find` will read.
 pub inline fn Survey.prefetch(self, address: u64) {
@@ -71,20 +103,48 @@ pub inline fn Survey.find(self, address: u64) -> Entry? {
 
 // Finds what becomes of the value of the `wanted` shape at an old address.
 pub inline fn Survey.follow(self, address: u64, wanted: ShapeId) -> Target {
-  entry = @find(address) else return :invalid
+  // Whichever value is there, this is where it belongs.
+  claim every name: Name {
+    if @migration().old_part(name) == Part { at: address, shape: wanted } {
+      @new_part(result) == @migration().new_part(name)
+    }
+  }
+
+  claim if result is :moved(destination) {
+    destination.ordinal < @object_count()
+      and destination.shape < @after.shapes.size
+      and @migration().new_address(destination.ordinal)
+          + destination.offset
+          + @after.shapes[destination.shape].size
+        <= @new_size
+  }
+
+  found = @find(address)
+  prove every name: Name {
+    if @migration().old_part(name) == Part { at: address, shape: wanted } {
+      found is some(owner) and owner.ordinal == name.object
+    }
+  } by {
+    finds_owner(self, name, Part { at: address, shape: wanted }, found)
+  }
+
+  entry = found else return :invalid
+  proof rules.new_objects_are_apart(@migration(), entry.ordinal, @object_count())
+  prove buffer.is_whole(@before, @bytes, entry.ordinal)
   object = buffer.read_header(@bytes, entry.address)
   if not object.is_live { return :invalid }
 
-  match @plan.relocate(
-    Schemas { before: @before, after: @after },
-    object.record,
-    Int(address) - object.address,
-    wanted,
-  ) {
+  schemas = Schemas { before: @before, after: @after }
+  match @plan.relocate(schemas, object.record, Int(address) - object.address, wanted) {
     :moved(offset, shape) => :moved(Destination { ordinal: entry.ordinal, offset, shape })
     :removed => :removed
     :no_such_part => :invalid
   }
+}
+
+pub spec fn Survey.new_part(self, target: Target) -> Part? {
+  :moved(Destination { ordinal, offset, shape }) = target else return none
+  Part { at: @migration().new_address(ordinal) + offset, shape }
 }
 
 // Names a value that's known to be in the old buffer, as in "Board@16.cells[2][3]".

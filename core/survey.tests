@@ -17,7 +17,7 @@ test "surviving objects are packed in their old order" {
   bytes = sample(before)
   survey = Survey(before, after, bytes)
   addresses = survey.new_addresses()
-  expect survey.counts == [2, 1] and survey.new_size == 8 + 2 * 24
+  expect survey.object_count() == 4 and survey.new_size == 8 + 2 * 24
   expect addresses[0] == 16 and addresses[3] == 40
 }
 

@@ -1,0 +1,34 @@
+part of survey
+
+// There are no objects but those that the directory counted.
+pub proof fn is_counted(survey: Survey, ordinal: Int) {
+  require ordinal >= 0
+  claim buffer.is_whole(survey.before, survey.bytes, ordinal) == (ordinal < survey.object_count())
+
+  count = survey.object_count()
+  if ordinal > count {
+    buffer.objects_are_apart(survey.before, survey.bytes, count, ordinal)
+  }
+}
+
+proof fn finds_owner(survey: Survey, name: Name, part: Part, found: Entry?) {
+  require survey.migration().old_part(name) == part
+  require part.at >= survey.bytes.size
+    or buffer.is_last_before(survey.before, survey.bytes, survey.object_count(), part.at, found)
+  claim part.at < survey.bytes.size and found is some(owner) and owner.ordinal == name.object
+
+  is_counted(survey, name.object)
+  if name.object > 0 {
+    buffer.objects_are_apart(survey.before, survey.bytes, 0, name.object)
+  }
+
+  if found is some(owner) {
+    if owner.ordinal + 1 < name.object {
+      buffer.objects_are_apart(survey.before, survey.bytes, owner.ordinal + 1, name.object)
+    }
+
+    if name.object < owner.ordinal {
+      buffer.objects_are_apart(survey.before, survey.bytes, name.object, owner.ordinal)
+    }
+  }
+}
