@@ -3,15 +3,21 @@
 //
 // Values of one shape are carried in batches. The plan is walked once for a whole batch, and each
 // field is then a tight loop over it.
+
+part proofs/carry, proofs/carry_arrays, proofs/carry_objects, proofs/carry_records
+part proofs/carry_scalars
+
 import ./buffer { Damage, Object }
 import ./losses { Loss }
 import ./numbers { Width }
+import ./paths { Part, Step, counterpart, part_at }
 import ./plan {
-  Addition, ArrayChange, ChoiceChange, LinkChange, MappingId, NumberChange, RecordChange,
+  Addition, ArrayChange, ChoiceChange, LinkChange, Mapping, MappingId, NumberChange, RecordChange,
 }
 import ./refusal { Refusal }
+import ./rules { Migration, bits_at }
 import ./schema { ShapeId }
-import ./survey { Destination, Survey }
+import ./survey { Destination, Survey, is_counted }
 
 // Small enough that a batch's old and new bytes stay in the cache from one field to the next.
 const batch_size = 128
@@ -26,7 +32,7 @@ inline fn Move.plus(self, other: Move) -> Move {
 const no_offset = Move { from: 0, to: 0 }
 
 pub type Output {
-  is_building: Bool,
+  pub readonly is_building: Bool,
   new_addresses: List<Size>,
   pub bytes: List<u8>,
   // How often each of the plan's risks has come true.
@@ -41,6 +47,11 @@ pub fn dry_run(survey: Survey) -> Output fails Damage | Refusal {
 }
 
 pub fn build(survey: Survey) -> Output fails Damage | Refusal {
+  claim if succeeds { result.is_building and result.is_for(survey) }
+  claim if succeeds {
+    every object in 0..survey.object_count() { survey.migration().has_object(result.bytes, object) }
+  }
+
   var output = Output {
     is_building: true,
     new_addresses: survey.new_addresses(),
@@ -59,37 +70,83 @@ pub inline fn Output.address_of(self, destination: Destination) -> Size {
 }
 
 fn Output.carry_objects(edit self, survey: Survey) fails Damage | Refusal {
+  proved require @is_for(survey)
+  claim if succeeds and @is_building {
+    every object in 0..survey.object_count() { survey.migration().has_object(@bytes, object) }
+  }
+
   var batches = List.filled(survey.before.record_count, List<Move>())
-  var to = buffer.fingerprint_size + buffer.header_size
-  buffer.each_object(survey.before, survey.bytes, (_, object) => {
-    if not object.is_live { return }
+
+  // The survey has checked the headers.
+  var from = buffer.fingerprint_size + buffer.header_size, to = from
+  for ordinal in 0..survey.object_count() {
+    invariant from == buffer.address_of(survey.before, survey.bytes, ordinal)
+    invariant @is_for(survey) and to == survey.migration().new_address(ordinal)
+    invariant are_waiting(survey, ordinal, batches)
+    invariant if @is_building { are_done_or_waiting(survey, ordinal, batches, @bytes) }
+
+    proof is_counted(survey, ordinal)
+    object = buffer.read_header(survey.bytes, from)
+    from += buffer.footprint(survey.before.shapes[object.record])
+    if not object.is_live { continue }
+
     edit batch = batches[object.record]
+    proof joins_batch(survey, ordinal, object.record, batch, Move { from: object.address, to })
     batch.push(Move { from: object.address, to })
     to += survey.new_footprints[object.record]
     if batch.size == batch_size {
       @carry_records(survey, object.record, batch)
       batch.clear()
     }
-  })
+  }
 
   for record, batch in batches {
+    invariant @is_for(survey)
+    invariant if @is_building {
+      every object in 0..survey.object_count() {
+        is_done_or_waiting(survey, object, batches, record, @bytes)
+      }
+    }
+
     if not batch.is_empty() { @carry_records(survey, record, batch) }
   }
 }
 
 fn Output.carry_records(edit self, survey: Survey, old_record: ShapeId, batch: [Move])
     fails Damage | Refusal {
+  spec migration = survey.migration()
+  proved require @is_for(survey)
+    and is_object_batch(survey, survey.object_count(), old_record, batch)
+  claim if succeeds and @is_building {
+    every object in 0..survey.object_count() {
+      if migration.has_object(old @bytes, object) or is_in(survey, batch, object) {
+        migration.has_object(@bytes, object)
+      }
+    }
+  }
+
+  spec unwritten = @bytes
+  prove survey.plan.is_right_fate(survey.before, survey.after, old_record)
   match survey.plan.objects[old_record] {
     :lost(risk) => @loss_counts[risk] += batch.size
     :kept(id) => {
+      spec mapping = survey.plan.mappings[id]
+      proof objects_make_a_batch(survey, old_record, batch, mapping)
       if @is_building {
         record = survey.plan.mappings[id].new_shape
-        for move in batch {
+        for at, move in batch {
+          invariant changes_only(unwritten, @bytes, batch, -8, 8)
+            and have_headers(@bytes, batch[..at], record)
+
           buffer.write_header(edit @bytes, Object { address: move.to, record, is_live: true })
         }
       }
 
+      spec headed = @bytes
       @carry(survey, id, batch, no_offset)
+      proof if @is_building {
+        objects_arrive(survey, old_record, batch, mapping, unwritten, headed, @bytes)
+      }
     }
   }
 }
@@ -97,9 +154,21 @@ fn Output.carry_records(edit self, survey: Survey, old_record: ShapeId, batch: [
 // Carries the part at `offset` of each value in a batch, which is never empty.
 fn Output.carry(edit self, survey: Survey, id: MappingId, batch: [Move], offset: Move)
     fails Damage | Refusal {
+  proved require @is_for(survey) and id < survey.plan.mappings.size
+  proved require is_batch(survey, batch, offset, survey.plan.mappings[id])
+  claim if succeeds and @is_building {
+    has_carried(survey, old @bytes, @bytes, batch, offset, survey.plan.mappings[id])
+  }
+
   mapping = survey.plan.mappings[id]
+  prove is_planned(survey, mapping)
   if mapping.is_copy {
-    return @copy_bytes(survey.bytes, batch, offset, mapping.old_size)
+    @copy_bytes(survey.bytes, batch, offset, mapping.old_size)
+    prove if @is_building { have_arrived(survey, @bytes, batch, offset, mapping) } by {
+      copies_arrive(survey, @bytes, batch, offset, mapping)
+    }
+
+    return
   }
 
   match mapping.change {
@@ -108,12 +177,18 @@ fn Output.carry(edit self, survey: Survey, id: MappingId, batch: [Move], offset:
     :choices(change) => @carry_choices(survey.bytes, change, batch, offset)
     :link(change) => @carry_links(survey, mapping.old_shape, change, batch, offset)
     // allow(may-not-terminate): It follows a shape, which is at most 64 levels deep.
-    :array(change) => @carry_arrays(survey, change, batch, offset)
-    :record(change) => @carry_fields(survey, change, batch, offset)
+    :array(change) => return @carry_arrays(survey, change, batch, offset, proof_only(mapping))
+    :record(change) => return @carry_fields(survey, change, batch, offset, proof_only(mapping))
   }
+
+  proof if @is_building { scalars_arrive(survey, @bytes, batch, offset, mapping) }
 }
 
 fn Output.copy_bytes(edit self, source: [u8], batch: [Move], offset: Move, size: Size) {
+  proved require are_apart(batch, size)
+  claim changes_only(old @bytes, @bytes, batch, offset.to, size)
+  claim if @is_building { are_copied(source, @bytes, batch, offset, size) }
+
   if not @is_building { return }
 
   // With a constant size, a copy is one instruction and not a call.
@@ -127,7 +202,14 @@ fn Output.copy_bytes(edit self, source: [u8], batch: [Move], offset: Move, size:
 }
 
 inline fn copy_each(source: [u8], edit bytes: [u8], batch: [Move], offset: Move, size: Size) {
-  for move in batch {
+  proved require are_apart(batch, size)
+  claim changes_only(old bytes, bytes, batch, offset.to, size)
+  claim are_copied(source, bytes, batch, offset, size)
+
+  for at, move in batch {
+    invariant changes_only(old bytes, bytes, batch, offset.to, size)
+    invariant are_copied(source, bytes, batch[..at], offset, size)
+
     Move { from, to } = move.plus(offset)
     bytes[to..to + size].copy_from(source[from..from + size])
   }
@@ -144,7 +226,11 @@ fn Output.carry_numbers(
   batch: [Move],
   offset: Move,
 ) {
+  claim changes_only(old @bytes, @bytes, batch, offset.to, change.new_type.width)
+
   for move in batch {
+    invariant changes_only(old @bytes, @bytes, batch, offset.to, change.new_type.width)
+
     Move { from, to } = move.plus(offset)
     old_bits = numbers.load(source, from, change.old_type.width)
     converted = numbers.convert(old_bits, change.old_type, change.new_type)
@@ -160,7 +246,11 @@ fn Output.carry_numbers(
 
 fn Output.carry_choices(edit self, source: [u8], change: ChoiceChange, batch: [Move], offset: Move)
     fails Damage {
+  claim changes_only(old @bytes, @bytes, batch, offset.to, change.new_width)
+
   for move in batch {
+    invariant changes_only(old @bytes, @bytes, batch, offset.to, change.new_width)
+
     Move { from, to } = move.plus(offset)
     position = Int(numbers.load(source, from, change.old_width))
     choice = change.choices.get(position) else fail Damage { address: from, fault: :bad_choice }
@@ -169,7 +259,6 @@ fn Output.carry_choices(edit self, source: [u8], change: ChoiceChange, batch: [M
   }
 }
 
-// The new buffer starts as zeros, so a link that isn't written is empty.
 fn Output.carry_links(
   edit self,
   survey: Survey,
@@ -178,32 +267,58 @@ fn Output.carry_links(
   batch: [Move],
   offset: Move,
 ) fails Damage | Refusal {
-  @prefetch_targets(survey, batch, offset)
-  for move in batch {
-    Move { from, to } = move.plus(offset)
-    address = survey.bytes.load_le64(from)
-    if address == 0 {
-      if change.new_link.is_required { fail Refusal.link_empty(survey.describe(from, shape)) }
-      continue
-    }
+  proved require @is_for(survey) and are_apart(batch, 8)
+  claim changes_only(old @bytes, @bytes, batch, offset.to, 8)
+  claim if succeeds and @is_building { are_repaired(survey, @bytes, batch, offset, change) }
 
-    target = survey.follow(address, change.old_target)
-    if target is :moved(destination) and destination.shape == change.new_link.target {
-      if @is_building { @bytes.store_le64(to, u64(@address_of(destination))) }
-    } else if target is :invalid {
-      fail Damage { address: from, fault: :bad_link }
-    } else if change.new_link.is_required {
-      link = survey.describe(from, shape)
-      lost = survey.describe(Int(address), change.old_target)
-      fail if target is :removed {
-        Refusal.target_removed(link, lost)
-      } else {
-        Refusal.target_retyped(link, lost)
-      }
+  @prefetch_targets(survey, batch, offset)
+  for at, move in batch {
+    invariant @is_for(survey) and changes_only(old @bytes, @bytes, batch, offset.to, 8)
+    invariant if @is_building { are_repaired(survey, @bytes, batch[..at], offset, change) }
+
+    Move { from, to } = move.plus(offset)
+    @store(to, 8, @repaired(survey, shape, change, from))
+  }
+}
+
+// Returns what the link at `from` holds in the new buffer, or 0 in a dry run.
+inline fn Output.repaired(
+  edit self,
+  survey: Survey,
+  shape: ShapeId,
+  change: LinkChange,
+  from: Size,
+) -> u64 fails Damage | Refusal {
+  proved require @is_for(survey)
+  claim if succeeds and @is_building {
+    survey.migration()
+      .is_repaired(change.old_target, bits_at(survey.bytes, from, 8), change.new_link, result)
+  }
+
+  address = survey.bytes.load_le64(from)
+  if address == 0 {
+    if change.new_link.is_required { fail Refusal.link_empty(survey.describe(from, shape)) }
+    return 0
+  }
+
+  target = survey.follow(address, change.old_target)
+  if target is :moved(destination) and destination.shape == change.new_link.target {
+    return if @is_building { u64(@address_of(destination)) } else { 0 }
+  }
+
+  if target is :invalid { fail Damage { address: from, fault: :bad_link } }
+  if change.new_link.is_required {
+    link = survey.describe(from, shape)
+    lost = survey.describe(Int(address), change.old_target)
+    fail if target is :removed {
+      Refusal.target_removed(link, lost)
     } else {
-      @loss_counts[change.cleared] += 1
+      Refusal.target_retyped(link, lost)
     }
   }
+
+  @loss_counts[change.cleared] += 1
+  0
 }
 
 // Following a link can miss the cache in the directory, and then in its target's header and new
@@ -220,48 +335,157 @@ fn Output.prefetch_targets(self, survey: Survey, batch: [Move], offset: Move) {
   }
 }
 
-fn Output.carry_arrays(edit self, survey: Survey, change: ArrayChange, batch: [Move], offset: Move)
-    fails Damage | Refusal {
+fn Output.carry_arrays(
+  edit self,
+  survey: Survey,
+  change: ArrayChange,
+  batch: [Move],
+  offset: Move,
+  mapping: ProofOnly<Mapping>,
+) fails Damage | Refusal {
+  proved require @is_for(survey)
+    and is_planned(survey, mapping)
+    and mapping.change == :array(change)
+  proved require is_batch(survey, batch, offset, mapping)
+  claim if succeeds and @is_building {
+    has_carried(survey, old @bytes, @bytes, batch, offset, mapping)
+  }
+
   @loss_counts[change.cut_off] += (change.old_length - change.kept_length) * batch.size
   if change.addition is some(addition) { @add(survey, addition, batch, offset) }
 
   element = survey.plan.mappings[change.element]
+  spec run = Run { batch, offset, element, length: change.kept_length }
+  proof is_a_run(survey, mapping, change, run)
+  prove changes_only(old @bytes, @bytes, batch, offset.to, mapping.new_size)
   if element.is_copy {
-    return @copy_bytes(survey.bytes, batch, offset, change.kept_length * element.old_size)
+    @copy_bytes(survey.bytes, batch, offset, change.kept_length * element.old_size)
+    proof if @is_building { copied_elements_arrive(survey, @bytes, run) }
+  } else {
+    @carry_elements(survey, change, batch, offset)
   }
 
-  // The elements of all the arrays are gathered into batches of their own.
+  proof if @is_building { arrays_arrive(survey, @bytes, mapping, change, run) }
+}
+
+// The elements of all the arrays are gathered into batches of their own.
+inline fn Output.carry_elements(
+  edit self,
+  survey: Survey,
+  change: ArrayChange,
+  batch: [Move],
+  offset: Move,
+) fails Damage | Refusal {
+  proved require @is_for(survey) and change.element < survey.plan.mappings.size
+  spec run = Run {
+    batch,
+    offset,
+    element: survey.plan.mappings[change.element],
+    length: change.kept_length,
+  }
+
+  proved require run.is_sound(survey)
+  claim if succeeds and @is_building {
+    run.is_carried(survey, old @bytes, @bytes, batch.size, 0, [])
+  }
+
+  element = survey.plan.mappings[change.element]
   var elements = [no_offset; batch_size], count = 0
-  for move in batch {
+  for at, move in batch {
+    invariant @is_for(survey) and 0 <= count < batch_size and run.has(at, 0, elements[..count])
+    invariant if @is_building {
+      run.is_carried(survey, old @bytes, @bytes, at, 0, elements[..count])
+    }
+
     for i in 0..change.kept_length {
+      invariant @is_for(survey) and 0 <= count < batch_size and run.has(at, i, elements[..count])
+      invariant if @is_building {
+        run.is_carried(survey, old @bytes, @bytes, at, i, elements[..count])
+      }
+
+      spec waiting = elements[..count]
+      spec bytes = @bytes
       elements[count] = move.plus(Move { from: i * element.old_size, to: i * element.new_size })
       count += 1
+      proof gathers(survey, run, old @bytes, bytes, at, i, waiting, elements[..count])
       if count == batch_size {
+        prove elements[..count] == elements
         @carry(survey, change.element, elements, offset)
+        proof if @is_building {
+          flushes(survey, run, old @bytes, bytes, @bytes, at, i + 1, elements)
+        }
+
         count = 0
       }
     }
   }
 
-  if count > 0 { @carry(survey, change.element, elements[..count], offset) }
+  if count > 0 {
+    spec bytes = @bytes
+    proof elements_make_a_batch(survey, run, batch.size, 0, elements[..count])
+    @carry(survey, change.element, elements[..count], offset)
+    proof if @is_building {
+      flushes(survey, run, old @bytes, bytes, @bytes, batch.size, 0, elements[..count])
+    }
+  }
 }
 
-fn Output.carry_fields(edit self, survey: Survey, change: RecordChange, batch: [Move], offset: Move)
-    fails Damage | Refusal {
-  for addition in change.additions { @add(survey, addition, batch, offset) }
-  for field in change.fields {
+fn Output.carry_fields(
+  edit self,
+  survey: Survey,
+  change: RecordChange,
+  batch: [Move],
+  offset: Move,
+  mapping: ProofOnly<Mapping>,
+) fails Damage | Refusal {
+  proved require @is_for(survey)
+    and is_planned(survey, mapping)
+    and mapping.change == :record(change)
+  proved require is_batch(survey, batch, offset, mapping)
+  claim if succeeds and @is_building {
+    has_carried(survey, old @bytes, @bytes, batch, offset, mapping)
+  }
+
+  for addition in change.additions {
+    invariant @is_for(survey)
+      and changes_only(old @bytes, @bytes, batch, offset.to, mapping.new_size)
+
+    @add(survey, addition, batch, offset)
+  }
+
+  for at, field in change.fields {
+    invariant @is_for(survey)
+    invariant if @is_building {
+      changes_only(old @bytes, @bytes, batch, offset.to, mapping.new_size)
+        and have_fields(survey, @bytes, batch, offset, change.fields[..at])
+    }
+
+    spec bytes = @bytes
+    proof field_is_inside(survey, mapping, change, at)
     match field.fate {
       :lost(risk) => @loss_counts[risk] += batch.size
-      :kept(id) => @carry(survey, id, batch, offset.plus(Move {
-        from: field.old_offset,
-        to: field.new_offset,
-      }))
+      :kept(id) => {
+        inner = offset.plus(Move { from: field.old_offset, to: field.new_offset })
+        @carry(survey, id, batch, inner)
+        proof if @is_building {
+          field_arrives(survey, bytes, @bytes, batch, offset, inner, mapping, change, at, id)
+        }
+      }
     }
+  }
+
+  proof if @is_building {
+    records_arrive(survey, @bytes, batch, offset, mapping, change)
   }
 }
 
 fn Output.add(edit self, survey: Survey, addition: Addition, batch: [Move], offset: Move)
     fails Refusal {
+  proved require addition.shape < survey.after.shapes.size
+  spec start = offset.to + addition.offset
+  spec size = addition.count * survey.after.shapes[addition.shape].size
+  claim changes_only(old @bytes, @bytes, batch, start, size)
+
   if survey.after.path_to_required_link(addition.shape) is some(path) {
     fail Refusal.link_empty("the new {addition.subject}{path}")
   }
@@ -269,7 +493,17 @@ fn Output.add(edit self, survey: Survey, addition: Addition, batch: [Move], offs
   shape = survey.after.shapes[addition.shape]
   if not @is_building or (addition.default_bits == 0 and not shape.has_defaults) { return }
   for move in batch {
+    invariant changes_only(old @bytes, @bytes, batch, start, size)
+
+    spec bytes = @bytes
     for i in 0..addition.count {
+      invariant schema.changes_between(
+        bytes,
+        @bytes,
+        move.to + start,
+        move.to + start + i * shape.size,
+      )
+
       at = move.to + offset.to + addition.offset + i * shape.size
       survey.after.write_defaults(edit @bytes, at, addition.shape, addition.default_bits)
     }

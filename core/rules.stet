@@ -54,6 +54,67 @@ pub spec fn Migration.new_part(self, name: Name) -> Part? {
   part.moved_by(@new_address(name.object))
 }
 
+// Whether a link that held `old_bits` may hold `new_bits` under its new type.
+pub spec fn Migration.is_repaired(
+  self,
+  old_target: ShapeId,
+  old_bits: u64,
+  new_link: Link,
+  new_bits: u64,
+) -> Bool {
+  (new_bits != 0 or not new_link.is_required)
+    and (new_bits == 0 or old_bits != 0)
+    and every target: Name {
+      if @old_part(target) == Part { at: old_bits, shape: old_target } {
+        new_bits
+          == if @new_part(target) is some(part) and part.shape == new_link.target {
+            part.at
+          } else {
+            0
+          }
+      }
+    }
+}
+
+// Whether one value of the old buffer has become the right one in the new buffer.
+pub spec fn Migration.is_carried(self, new_bytes: [u8], was: Part, now: Part) -> Bool {
+  old_shape = @before.shapes.get(was.shape) else return false
+  new_shape = @after.shapes.get(now.shape) else return false
+  old_bits = bits_at(@bytes, was.at, old_shape.size)
+  new_bits = bits_at(new_bytes, now.at, new_shape.size)
+  match (old_shape.kind, new_shape.kind) {
+    (:link(old_link), :link(new_link)) =>
+      @is_repaired(old_link.target, old_bits, new_link, new_bits)
+    else => true
+  }
+}
+
+// The scalar of this size that a buffer has at an address.
+pub spec fn bits_at(bytes: [u8], at: Int, size: Int) -> u64 {
+  if at < 0 or at + size > bytes.size { return 0 }
+  match size {
+    1 => bytes[at]
+    2 => bytes.load_le16(at)
+    4 => bytes.load_le32(at)
+    8 => bytes.load_le64(at)
+    else => 0
+  }
+}
+
+// A surviving object is live at its new address, and all that survives in it has been carried.
+pub spec fn Migration.has_object(self, new_bytes: [u8], object: Int) -> Bool {
+  record = @new_record(object) else return true
+  record_at(new_bytes, @new_address(object)) == record
+    and is_live_at(new_bytes, @new_address(object))
+    and every path: List<Step> { @has_value(new_bytes, Name { object, path }) }
+}
+
+pub spec fn Migration.has_value(self, new_bytes: [u8], name: Name) -> Bool {
+  was = @old_part(name) else return true
+  now = @new_part(name) else return true
+  @is_carried(new_bytes, was, now)
+}
+
 // What was separate stays separate: two values never get the same address and type.
 pub proof fn separate_values_stay_separate(migration: Migration, a: Name, b: Name) {
   require a != b, migration.new_part(a) is not none

@@ -174,17 +174,24 @@ pub fn Schema.path_to_required_link(self, id: ShapeId) -> Text? {
 // Gives a new value its defaults. Its bytes have to be zero. `default_bits` comes from the field
 // that holds it, and is for a scalar, or for each scalar of an array.
 pub fn Schema.write_defaults(self, edit bytes: [u8], at: Int, id: ShapeId, default_bits: u64) {
+  proved require id < @shapes.size
+  claim changes_between(old bytes, bytes, at, at + @shapes[id].size)
+
   shape = @shapes[id]
   if default_bits == 0 and not shape.has_defaults { return }
 
   match shape.kind {
     :record(fields) => for field in fields {
+      invariant changes_between(old bytes, bytes, at, at + shape.size)
+
       // allow(may-not-terminate): It follows a shape, which is at most 64 levels deep.
       @write_defaults(edit bytes, at + field.offset, field.shape, field.default_bits)
     }
     :array(element, length) => {
       stride = @shapes[element].size
       for i in 0..length {
+        invariant changes_between(old bytes, bytes, at, at + i * stride)
+
         @write_defaults(edit bytes, at + i * stride, element, default_bits)
       }
     }
@@ -192,6 +199,11 @@ pub fn Schema.write_defaults(self, edit bytes: [u8], at: Int, id: ShapeId, defau
       numbers.store(edit bytes, at, shape.alignment, default_bits)
     }
   }
+}
+
+pub spec fn changes_between(before: [u8], after: [u8], start: Int, end: Int) -> Bool {
+  after.size == before.size
+    and every at in 0..before.size { start <= at < end or after[at] == before[at] }
 }
 
 fn fingerprint(shapes: [Shape]) -> u64 {
