@@ -46,6 +46,21 @@ pub fn World.preview(self, take definitions: Definitions) -> Preview fails Refus
 // Migrates the objects and roots to the preview's definitions, and returns what was lost. The game
 // may have gone on since the preview, as long as no more is lost and no more memory is needed.
 pub fn World.commit(edit self, preview: Preview) -> ignorable List<Loss> fails Refusal | Damage {
+  spec migration = Migration { before: old @schema, after: preview.schema, bytes: old @buffer }
+
+  // Every link and root reaches the same field or element as before, and no required one has lost
+  // its target. core/rules.stet spells that out.
+  claim if succeeds {
+    identical(@schema, preview.schema) and migration.is_done(@buffer)
+  }
+
+  claim if succeeds { are_roots_repaired(migration, old @roots, @roots) }
+
+  // Only a preview of this generation is accepted, and it leaves all earlier Places stale.
+  claim if succeeds {
+    preview.generation == old @generation and @generation == old @generation + 1
+  }
+
   // A refused migration leaves every old byte and every root unchanged.
   claim if fails { identical(self, old self) }
   claim if succeeds {
@@ -62,6 +77,13 @@ pub fn World.commit(edit self, preview: Preview) -> ignorable List<Loss> fails R
 }
 
 fn World.migrated(self, preview: Preview) -> (World, List<Loss>) fails Refusal | Damage {
+  spec migration = Migration { before: @schema, after: preview.schema, bytes: @buffer }
+  claim if succeeds {
+    identical(result.0.schema, preview.schema) and migration.is_done(result.0.buffer)
+  }
+
+  claim if succeeds { are_roots_repaired(migration, @roots, result.0.roots) }
+
   survey = Survey(@schema, preview.schema, @buffer)
   needed = survey.extra_memory()
   if needed > preview.extra_memory { fail Refusal.needs_more_memory(needed) }
@@ -71,6 +93,16 @@ fn World.migrated(self, preview: Preview) -> (World, List<Loss>) fails Refusal |
 
   var roots = Map<Text, Root>()
   for name, destination in destinations {
+    invariant every key: Text {
+      roots.has(key) == (destinations.has(key) and not _rest.has(key))
+    }
+
+    invariant every key, root in roots {
+      @roots.get(key)?.is_required == root.is_required
+        and destinations.get(key) is some(found)
+        and survey.new_part(:moved(found)) == root.part()
+    }
+
     roots[name] = Root {
       ..@roots[name],
       address: output.address_of(destination),
@@ -88,8 +120,24 @@ fn World.migrated(self, preview: Preview) -> (World, List<Loss>) fails Refusal |
 // type, so it follows its target whatever that becomes.
 fn follow_roots(survey: Survey, roots: Map<Text, Root>) -> (Map<Text, Destination>, List<Loss>)
     fails Refusal | Damage {
+  claim if succeeds {
+    every name, destination in result.0 { roots.has(name) and survey.is_inside(destination) }
+  }
+
+  claim if succeeds {
+    every name, root in roots { is_followed(survey, root, result.0.get(name)) }
+  }
+
   var destinations = Map<Text, Destination>(), cleared = List<Loss>()
   for name, root in roots {
+    invariant every key, destination in destinations {
+      roots.has(key) and not _rest.has(key) and survey.is_inside(destination)
+    }
+
+    invariant every key, done in roots {
+      _rest.has(key) or is_followed(survey, done, destinations.get(key))
+    }
+
     match survey.follow(u64(root.address), root.shape) {
       :moved(destination) => destinations[name] = destination
       :removed if root.is_required =>
@@ -100,4 +148,32 @@ fn follow_roots(survey: Survey, roots: Map<Text, Root>) -> (Map<Text, Destinatio
   }
 
   (destinations, cleared)
+}
+
+// A root follows its target, and stays as required as it was. It's only removed if it's optional
+// and its target is gone.
+spec fn are_roots_repaired(
+  migration: Migration,
+  before: Map<Text, Root>,
+  after: Map<Text, Root>,
+) -> Bool {
+  (every name, root in after { before.get(name)?.is_required == root.is_required })
+    and every name, root in before {
+      (after.has(name) or not root.is_required) and every target: Name {
+        if migration.old_part(target) == root.part() {
+          after.get(name)?.part() == migration.new_part(target)
+        }
+      }
+    }
+}
+
+spec fn Root.part(self) -> Part { Part { at: @address, shape: @shape } }
+
+spec fn is_followed(survey: Survey, root: Root, destination: Destination?) -> Bool {
+  part = if destination is some(found) { survey.new_part(:moved(found)) } else { none }
+  (destination is not none or not root.is_required) and every target: Name {
+    if survey.migration().old_part(target) == root.part() {
+      part == survey.migration().new_part(target)
+    }
+  }
 }

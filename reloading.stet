@@ -9,7 +9,9 @@ import ./core/buffer { Object }
 import ./core/carry
 import ./core/losses
 import ./core/numbers
+import ./core/paths { Part }
 import ./core/refusal
+import ./core/rules { Migration, Name }
 import ./core/schema { Schema, ShapeId }
 import ./core/survey { Destination, Survey }
 
@@ -35,6 +37,7 @@ pub type World {
   // Counts the migrations so far, each of which makes the earlier Places stale.
   generation: Int = 0,
 }
+  claim every method except [bytes] { @generation >= old @generation }
 
 // An object, a field or an array element in one World. A migration moves them all, so keep a Place
 // as a root if you'll need it afterward.

@@ -15,7 +15,7 @@ import ./plan {
   Addition, ArrayChange, ChoiceChange, LinkChange, Mapping, MappingId, NumberChange, RecordChange,
 }
 import ./refusal { Refusal }
-import ./rules { Migration, bits_at }
+import ./rules { Migration, Name, bits_at }
 import ./schema { ShapeId }
 import ./survey { Destination, Survey, is_counted }
 
@@ -48,9 +48,7 @@ pub fn dry_run(survey: Survey) -> Output fails Damage | Refusal {
 
 pub fn build(survey: Survey) -> Output fails Damage | Refusal {
   claim if succeeds { result.is_building and result.is_for(survey) }
-  claim if succeeds {
-    every object in 0..survey.object_count() { survey.migration().has_object(result.bytes, object) }
-  }
+  claim if succeeds { survey.migration().is_done(result.bytes) }
 
   var output = Output {
     is_building: true,
@@ -61,6 +59,10 @@ pub fn build(survey: Survey) -> Output fails Damage | Refusal {
 
   output.bytes.store_le64(0, survey.after.fingerprint)
   output.carry_objects(survey)
+  prove every name: Name { survey.migration().has_object(output.bytes, name.object) } by {
+    if name.object >= 0 { is_counted(survey, name.object) }
+  }
+
   output
 }
 
@@ -86,13 +88,15 @@ fn Output.carry_objects(edit self, survey: Survey) fails Damage | Refusal {
     invariant if @is_building { are_done_or_waiting(survey, ordinal, batches, @bytes) }
 
     proof is_counted(survey, ordinal)
+    proof rules.new_objects_are_apart(survey.migration(), ordinal, survey.object_count())
     object = buffer.read_header(survey.bytes, from)
     from += buffer.footprint(survey.before.shapes[object.record])
     if not object.is_live { continue }
 
     edit batch = batches[object.record]
-    proof joins_batch(survey, ordinal, object.record, batch, Move { from: object.address, to })
-    batch.push(Move { from: object.address, to })
+    move = Move { from: object.address, to }
+    proof joins_batch(survey, ordinal, object.record, batch, move)
+    batch.push(move)
     to += survey.new_footprints[object.record]
     if batch.size == batch_size {
       @carry_records(survey, object.record, batch)

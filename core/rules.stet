@@ -115,6 +115,73 @@ pub spec fn Migration.has_value(self, new_bytes: [u8], name: Name) -> Bool {
   @is_carried(new_bytes, was, now)
 }
 
+// The new buffer has every surviving object, and nothing after them.
+pub spec fn Migration.is_done(self, new_bytes: [u8]) -> Bool {
+  (every name: Name { @has_object(new_bytes, name.object) }) and any count: Size {
+    buffer.has_objects(@before, @bytes, count) and new_bytes.size + 8 == @new_address(count)
+  }
+}
+
+// The rest of this file says what that means for a game.
+
+// The link that's at `place`, if that's a link.
+pub spec data Held { link: Link, target: Part }
+
+pub spec fn link_at(schema: Schema, bytes: [u8], place: Part?) -> Held? {
+  part = try place
+  :link(link) = (try schema.shapes.get(part.shape)).kind else return none
+  Held { link, target: Part { at: bits_at(bytes, part.at, 8), shape: link.target } }
+}
+
+pub spec fn Migration.old_link(self, link: Name) -> Held? {
+  link_at(@before, @bytes, @old_part(link))
+}
+
+pub spec fn Migration.new_link(self, new_bytes: [u8], link: Name) -> Held? {
+  link_at(@after, new_bytes, @new_part(link))
+}
+
+// A link that survives reaches the same object, field or element as before. It's only emptied if
+// that's gone or has another type than the link, and then it isn't a required one.
+pub proof fn links_reach_the_same_value(
+  migration: Migration,
+  new_bytes: [u8],
+  link: Name,
+  target: Name,
+) {
+  require migration.is_done(new_bytes)
+  require migration.old_link(link) is some(was) and was.target == migration.old_part(target)
+  claim if migration.new_link(new_bytes, link) is some(now) {
+    if migration.new_part(target)?.shape == now.link.target {
+      now.target == migration.new_part(target)
+    } else {
+      now.target.at == 0 and not now.link.is_required
+    }
+  }
+
+  has_every_value(migration, new_bytes, link)
+}
+
+// What was shared stays shared: two links of one type that held one address still do.
+pub proof fn shared_values_stay_shared(
+  migration: Migration,
+  new_bytes: [u8],
+  a: Name,
+  b: Name,
+  target: Name,
+) {
+  require migration.is_done(new_bytes), migration.old_part(target) is not none
+  require migration.old_link(a)?.target == migration.old_part(target)
+  require migration.old_link(b)?.target == migration.old_part(target)
+  claim if migration.new_link(new_bytes, a) is some(x)
+      and migration.new_link(new_bytes, b) is some(y) {
+    x.link.target != y.link.target or x.target == y.target
+  }
+
+  links_reach_the_same_value(migration, new_bytes, a, target)
+  links_reach_the_same_value(migration, new_bytes, b, target)
+}
+
 // What was separate stays separate: two values never get the same address and type.
 pub proof fn separate_values_stay_separate(migration: Migration, a: Name, b: Name) {
   require a != b, migration.new_part(a) is not none

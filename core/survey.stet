@@ -110,14 +110,7 @@ pub inline fn Survey.follow(self, address: u64, wanted: ShapeId) -> Target {
     }
   }
 
-  claim if result is :moved(destination) {
-    destination.ordinal < @object_count()
-      and destination.shape < @after.shapes.size
-      and @migration().new_address(destination.ordinal)
-          + destination.offset
-          + @after.shapes[destination.shape].size
-        <= @new_size
-  }
+  claim if result is :moved(destination) { @is_inside(destination) }
 
   found = @find(address)
   prove every name: Name {
@@ -140,6 +133,13 @@ pub inline fn Survey.follow(self, address: u64, wanted: ShapeId) -> Target {
     :removed => :removed
     :no_such_part => :invalid
   }
+}
+
+pub spec fn Survey.is_inside(self, destination: Destination) -> Bool {
+  address = @migration().new_address(destination.ordinal) + destination.offset
+  destination.ordinal < @object_count()
+    and destination.shape < @after.shapes.size
+    and address + @after.shapes[destination.shape].size <= @new_size
 }
 
 pub spec fn Survey.new_part(self, target: Target) -> Part? {

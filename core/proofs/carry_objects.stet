@@ -152,7 +152,7 @@ proof fn object_arrives(survey: Survey, bytes: [u8], mapping: Mapping, move: Mov
 
   claim migration.has_object(bytes, object)
 
-  prove every path: List<Step> { migration.has_value(bytes, rules.Name { object, path }) } by {
+  prove every path: List<Step> { migration.has_value(bytes, Name { object, path }) } by {
     has_part(migration, bytes, mapping, move.from, move.to, path)
   }
 }
@@ -205,8 +205,8 @@ proof fn object_stays(migration: Migration, before: [u8], after: [u8], object: I
 
   if migration.new_record(object) is some(record) {
     same_header(before, after, address)
-    prove every path: List<Step> { migration.has_value(after, rules.Name { object, path }) } by {
-      prove migration.has_value(before, rules.Name { object, path })
+    prove every path: List<Step> { migration.has_value(after, Name { object, path }) } by {
+      prove migration.has_value(before, Name { object, path })
       if part_at(migration.after, record, path) is some(now) {
         same_bits(before, after, address + now.at, migration.after.shapes[now.shape].size)
       }

@@ -9,3 +9,13 @@ pub proof fn new_objects_are_apart(migration: Migration, earlier: Int, later: In
 
   if earlier < later - 1 { new_objects_are_apart(migration, earlier, later - 1) }
 }
+
+proof fn has_every_value(migration: Migration, new_bytes: [u8], name: Name) {
+  require migration.is_done(new_bytes)
+  claim migration.has_value(new_bytes, name)
+
+  if migration.old_part(name) is not none {
+    prove migration.has_object(new_bytes, name.object)
+    prove migration.has_value(new_bytes, Name { object: name.object, path: name.path })
+  }
+}
