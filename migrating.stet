@@ -159,11 +159,13 @@ spec fn are_roots_repaired(
 ) -> Bool {
   (every name, root in after { before.get(name)?.is_required == root.is_required })
     and every name, root in before {
-      (after.has(name) or not root.is_required) and every target: Name {
-        if migration.old_part(target) == root.part() {
-          after.get(name)?.part() == migration.new_part(target)
+      migration.has_old(root.part())
+        and (after.has(name) or not root.is_required)
+        and every target: Name {
+          if migration.old_part(target) == root.part() {
+            after.get(name)?.part() == migration.new_part(target)
+          }
         }
-      }
     }
 }
 
@@ -171,9 +173,11 @@ spec fn Root.part(self) -> Part { Part { at: @address, shape: @shape } }
 
 spec fn is_followed(survey: Survey, root: Root, destination: Destination?) -> Bool {
   part = if destination is some(found) { survey.new_part(:moved(found)) } else { none }
-  (destination is not none or not root.is_required) and every target: Name {
-    if survey.migration().old_part(target) == root.part() {
-      part == survey.migration().new_part(target)
+  survey.migration().has_old(root.part())
+    and (destination is not none or not root.is_required)
+    and every target: Name {
+      if survey.migration().old_part(target) == root.part() {
+        part == survey.migration().new_part(target)
+      }
     }
-  }
 }

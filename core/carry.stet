@@ -271,7 +271,9 @@ fn Output.carry_links(
   batch: [Move],
   offset: Move,
 ) fails Damage | Refusal {
-  proved require @is_for(survey) and are_apart(batch, 8)
+  proved require @is_for(survey)
+    and are_apart(batch, 8)
+    and are_values(survey, batch, offset, shape)
   claim changes_only(old @bytes, @bytes, batch, offset.to, 8)
   claim if succeeds and @is_building { are_repaired(survey, @bytes, batch, offset, change) }
 
@@ -293,7 +295,7 @@ inline fn Output.repaired(
   change: LinkChange,
   from: Size,
 ) -> u64 fails Damage | Refusal {
-  proved require @is_for(survey)
+  proved require @is_for(survey) and survey.migration().has_old(Part { at: from, shape })
   claim if succeeds and @is_building {
     survey.migration()
       .is_repaired(change.old_target, bits_at(survey.bytes, from, 8), change.new_link, result)
@@ -470,6 +472,7 @@ fn Output.carry_fields(
       :lost(risk) => @loss_counts[risk] += batch.size
       :kept(id) => {
         inner = offset.plus(Move { from: field.old_offset, to: field.new_offset })
+        proof fields_are_values(survey, batch, offset, inner, mapping, change, at)
         @carry(survey, id, batch, inner)
         proof if @is_building {
           field_arrives(survey, bytes, @bytes, batch, offset, inner, mapping, change, at, id)

@@ -3,7 +3,7 @@
 
 part proofs/paths
 
-import ./schema { Schema, ShapeId }
+import ./schema { Field, Schema, ShapeId }
 
 pub spec type Step = field(Text) | element(Int)
 
@@ -46,6 +46,13 @@ pub spec fn part_at(schema: Schema, id: ShapeId, path: [Step]) -> Part? {
   if path.size == 0 { return Part { at: 0, shape: id } }
   first = try child(schema, id, path[0])
   (try part_at(schema, first.shape, path[1..])).moved_by(first.at)
+}
+
+// Whether some path leads to this part.
+pub spec fn has_part(schema: Schema, id: ShapeId, part: Part) -> Bool {
+  opaque
+
+  any path: List<Step> { part_at(schema, id, path) == part }
 }
 
 pub spec fn is_within(schema: Schema, part: Part, id: ShapeId) -> Bool {

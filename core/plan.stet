@@ -130,6 +130,9 @@ pub inline fn Plan.relocate(
     new_record is some(id) and paths.is_within(after, part, id)
   }
 
+  spec is_there = paths.has_part(schemas.before, record, Part { at: offset, shape: wanted })
+  claim (result is not :no_such_part) == is_there
+
   before = schemas.before
   prove @is_right_fate(before, after, record)
   :kept(start) = @objects[record] else return lost_part(before, record, offset, wanted)
@@ -141,8 +144,11 @@ pub inline fn Plan.relocate(
     invariant id < @mappings.size and 0 <= rest <= offset and depth >= 0
     invariant 0 <= new_offset and new_offset + @mappings[id].new_size <= whole.new_size
     invariant is_on_the_way(before, after, whole, goal, depth, @mappings[id], rest, new_offset)
+    invariant is_there
+      == paths.has_part(before, @mappings[id].old_shape, Part { at: rest, shape: wanted })
 
     spec mapping = @mappings[id]
+    spec inside = Part { at: rest, shape: wanted }
     prove is_faithful_mapping(before, after, @mappings, @risks.size, mapping)
     match @mappings[id].change {
       :record(change) => {
@@ -151,6 +157,7 @@ pub inline fn Plan.relocate(
         proof enters_field(
           before, after, self, whole, goal, depth, mapping, rest, new_offset, change, index,
         )
+        proof looks_in_field(before, after, self, mapping, change, index, inside)
         rest -= field.old_offset
         :kept(inner) = field.fate else return lost_part(before, field.old_shape, rest, wanted)
         new_offset += field.new_offset
@@ -158,9 +165,13 @@ pub inline fn Plan.relocate(
       }
       :array(change) => {
         element = @mappings[change.element]
+        prove is_faithful_mapping(before, after, @mappings, @risks.size, element)
         index = rest / element.old_size
         proof enters_element(
           before, after, self, whole, goal, depth, mapping, rest, new_offset, change, index,
+        )
+        proof paths.part_of_element(
+          before, mapping.old_shape, element.old_shape, change.old_length, inside,
         )
         rest -= index * element.old_size
         if index >= change.old_length { return :no_such_part }
@@ -168,18 +179,24 @@ pub inline fn Plan.relocate(
         new_offset += index * element.new_size
         id = change.element
       }
-      :same_scalar | :number(_) | :choices(_) | :link(_) => return :no_such_part
+      :same_scalar | :number(_) | :choices(_) | :link(_) => {
+        proof paths.own_part(before, mapping.old_shape, inside)
+        return :no_such_part
+      }
     }
 
     spec depth += 1
   }
 
   prove is_faithful_mapping(before, after, @mappings, @risks.size, @mappings[id])
+  proof paths.own_part(before, wanted, Part { at: rest, shape: wanted })
   if rest == 0 { :moved(new_offset, @mappings[id].new_shape) } else { :no_such_part }
 }
 
 fn lost_part(before: Schema, lost: ShapeId, offset: Size, wanted: ShapeId) -> Relocation {
+  proved require lost < before.shapes.size
   claim result.part() is none
+  claim (result is :removed) == paths.has_part(before, lost, Part { at: offset, shape: wanted })
 
   if before.has_part(lost, offset, wanted) { :removed } else { :no_such_part }
 }

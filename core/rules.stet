@@ -47,6 +47,13 @@ pub spec fn Migration.old_part(self, name: Name) -> Part? {
   (try part_at(@before, object.shape, name.path)).moved_by(object.at)
 }
 
+// Whether the old buffer has a live value of this shape at this address.
+pub spec fn Migration.has_old(self, part: Part) -> Bool {
+  opaque
+
+  any name: Name { @old_part(name) == part }
+}
+
 // Where it belongs in the new buffer, or none if it doesn't survive.
 pub spec fn Migration.new_part(self, name: Name) -> Part? {
   object = try @old_object(name.object)
@@ -63,7 +70,11 @@ pub spec fn Migration.is_repaired(
   new_bits: u64,
 ) -> Bool {
   (new_bits != 0 or not new_link.is_required)
-    and (new_bits == 0 or old_bits != 0)
+    and (if old_bits == 0 {
+      new_bits == 0
+    } else {
+      @has_old(Part { at: old_bits, shape: old_target })
+    })
     and every target: Name {
       if @old_part(target) == Part { at: old_bits, shape: old_target } {
         new_bits

@@ -5,6 +5,7 @@ part soundness
 import fnv
 import scan { ParseError }
 import ./numbers { Number, Width }
+import ./paths { Part }
 import ./syntax { Declaration, Word }
 
 // The most bytes that a List can hold, and so the most that a value or a whole buffer can take.
@@ -113,11 +114,17 @@ pub fn Schema.locate(self, start: ShapeId, path: Str) -> (Size, ShapeId)? {
 // field's first element share an offset, but no type contains itself, so the shape tells them
 // apart.
 pub fn Schema.has_part(self, start: ShapeId, offset: Size, wanted: ShapeId) -> Bool {
+  proved require start < @shapes.size
+  claim result == paths.has_part(self, start, Part { at: offset, shape: wanted })
+
   @descend(start, offset, wanted, (_, _) => {})
 }
 
 // The path to such a part, as in ".rows[2].color".
 pub fn Schema.path_to(self, start: ShapeId, offset: Size, wanted: ShapeId) -> Text? {
+  proved require start < @shapes.size
+  claim (result is not none) == paths.has_part(self, start, Part { at: offset, shape: wanted })
+
   var path = ""
   is_found = @descend(start, offset, wanted, (kind, index) => {
     if kind is :record(fields) { path.add(".{fields[index].name}") } else { path.add("[{index}]") }
@@ -134,25 +141,39 @@ fn Schema.descend(
   wanted: ShapeId,
   enter: fn(Kind, Int),
 ) -> Bool {
+  proved require start < @shapes.size
+  spec is_there = paths.has_part(self, start, Part { at: offset, shape: wanted })
+  claim result == is_there
+
   var id = start, rest: Int = offset
   while id != wanted {
+    invariant id < @shapes.size and 0 <= rest <= offset
+    invariant is_there == paths.has_part(self, id, Part { at: rest, shape: wanted })
+
+    spec goal = Part { at: rest, shape: wanted }
     kind = @shapes[id].kind
     match kind {
       :record(fields) => {
         index = fields.partition_point(field => field.offset <= rest) - 1
+        proof paths.part_of_field(self, id, fields, index, goal)
         enter(kind, index)
         (id, rest) = (fields[index].shape, rest - fields[index].offset)
       }
       :array(element, length) => {
         stride = @shapes[element].size
+        proof paths.part_of_element(self, id, element, length, goal)
         if rest / stride >= length { return false }
         enter(kind, rest / stride)
         (id, rest) = (element, rest % stride)
       }
-      :number(_) | :bool | :enum(_) | :link(_) => return false
+      :number(_) | :bool | :enum(_) | :link(_) => {
+        proof paths.own_part(self, id, goal)
+        return false
+      }
     }
   }
 
+  proof paths.own_part(self, id, Part { at: rest, shape: wanted })
   rest == 0
 }
 

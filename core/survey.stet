@@ -111,6 +111,7 @@ pub inline fn Survey.follow(self, address: u64, wanted: ShapeId) -> Target {
   }
 
   claim if result is :moved(destination) { @is_inside(destination) }
+  claim (result is not :invalid) == @migration().has_old(Part { at: address, shape: wanted })
 
   found = @find(address)
   prove every name: Name {
@@ -121,6 +122,7 @@ pub inline fn Survey.follow(self, address: u64, wanted: ShapeId) -> Target {
     finds_owner(self, name, Part { at: address, shape: wanted }, found)
   }
 
+  proof is_in_owner(self, Part { at: address, shape: wanted }, found)
   entry = found else return :invalid
   proof rules.new_objects_are_apart(@migration(), entry.ordinal, @object_count())
   prove buffer.is_whole(@before, @bytes, entry.ordinal)
@@ -149,7 +151,12 @@ pub spec fn Survey.new_part(self, target: Target) -> Part? {
 
 // Names a value that's known to be in the old buffer, as in "Board@16.cells[2][3]".
 pub fn Survey.describe(self, address: Size, shape: ShapeId) -> Text {
-  entry = @directory.find(address) else panic("the value is in an object")
+  spec part = Part { at: address, shape }
+  proved require @migration().has_old(part)
+
+  found = @find(u64(address))
+  proof is_in_owner(self, part, found)
+  entry = found else panic("the value is in an object")
   record = buffer.read_header(@bytes, entry.address).record
   path =
     @before.path_to(record, address - entry.address, shape) else panic("the value is a part of it")

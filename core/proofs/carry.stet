@@ -17,9 +17,18 @@ spec fn is_planned(survey: Survey, mapping: Mapping) -> Bool {
 
 // The values are inside both buffers, and don't overlap in the new one.
 spec fn is_batch(survey: Survey, batch: [Move], offset: Move, mapping: Mapping) -> Bool {
-  batch.size <= batch_size and are_apart(batch, mapping.new_size) and every move in batch {
-    move.from + offset.from + mapping.old_size <= survey.bytes.size
-      and move.to + offset.to + mapping.new_size <= survey.new_size
+  batch.size <= batch_size
+    and are_apart(batch, mapping.new_size)
+    and are_values(survey, batch, offset, mapping.old_shape)
+    and every move in batch {
+      move.from + offset.from + mapping.old_size <= survey.bytes.size
+        and move.to + offset.to + mapping.new_size <= survey.new_size
+    }
+}
+
+spec fn are_values(survey: Survey, batch: [Move], offset: Move, shape: ShapeId) -> Bool {
+  every move in batch {
+    survey.migration().has_old(Part { at: move.from + offset.from, shape })
   }
 }
 

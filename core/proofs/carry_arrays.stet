@@ -14,6 +14,12 @@ spec fn Run.to(self, at: Int, i: Int) -> Int { (@batch.get(at)?.to else 0) + i *
 spec fn Run.is_sound(self, survey: Survey) -> Bool {
   is_planned(survey, @element)
     and @length >= 0
+    and (every j in 0..@batch.size {
+      every k in 0..@length {
+        survey.migration()
+          .has_old(Part { at: @from(j, k) + @offset.from, shape: @element.old_shape })
+      }
+    })
     and are_apart(@batch, @length * @element.new_size)
     and every move in @batch {
       move.from + @offset.from + @length * @element.old_size <= survey.bytes.size
@@ -77,6 +83,16 @@ proof fn is_a_run(survey: Survey, mapping: Mapping, change: ArrayChange, run: Ru
   claim run.is_sound(survey) and run.length * run.element.new_size <= mapping.new_size
 
   prove is_planned(survey, run.element)
+  prove every j in 0..run.batch.size {
+    every k in 0..run.length {
+      survey.migration()
+        .has_old(Part { at: run.from(j, k) + run.offset.from, shape: run.element.old_shape })
+    }
+  } by {
+    array = Part { at: run.batch[j].from + run.offset.from, shape: mapping.old_shape }
+    rules.child_gives_value(survey.migration(), array, :element(k))
+  }
+
   prove run.length * run.element.old_size <= mapping.old_size
   prove run.length * run.element.new_size <= mapping.new_size
 }

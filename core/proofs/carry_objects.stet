@@ -90,6 +90,12 @@ proof fn objects_make_a_batch(survey: Survey, record: ShapeId, batch: [Move], ma
   } by {
     rules.new_objects_are_apart(migration, object, survey.object_count())
   }
+
+  prove every object in 0..survey.object_count() {
+    if migration.old_object(object) is some(part) { migration.has_old(part) }
+  } by {
+    rules.name_gives_value(migration, Name { object, path: [] })
+  }
 }
 
 proof fn objects_arrive(

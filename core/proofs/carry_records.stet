@@ -44,6 +44,7 @@ proof fn field_is_inside(survey: Survey, mapping: Mapping, change: RecordChange,
   claim if field.fate is :kept(id) {
     survey.plan.mappings.get(id) is some(inner)
       and is_planned(survey, inner)
+      and inner.old_shape == field.old_shape
       and field.old_offset + inner.old_size <= mapping.old_size
       and field.new_offset + inner.new_size <= mapping.new_size
       and survey.before.shapes[inner.old_shape].height
@@ -224,4 +225,31 @@ proof fn has_part(
   claim part_has_arrived(migration, bytes, mapping, from, to, path)
 
   unfold has_arrived(migration, bytes, mapping, from, to)
+}
+
+proof fn fields_are_values(
+  survey: Survey,
+  batch: [Move],
+  offset: Move,
+  inner: Move,
+  mapping: Mapping,
+  change: RecordChange,
+  index: Int,
+) {
+  require is_planned(survey, mapping),
+    mapping.change == :record(change),
+    0 <= index < change.fields.size
+  require are_values(survey, batch, offset, mapping.old_shape),
+    inner.from == offset.from + change.fields[index].old_offset
+  claim are_values(survey, batch, inner, change.fields[index].old_shape)
+
+  if survey.before.shapes[mapping.old_shape].kind is :record(fields) {
+    paths.field_is_child(survey.before, mapping.old_shape, index)
+    prove every move in batch {
+      survey.migration().has_old(Part { at: move.from + inner.from, shape: fields[index].shape })
+    } by {
+      record = Part { at: move.from + offset.from, shape: mapping.old_shape }
+      rules.child_gives_value(survey.migration(), record, :field(fields[index].name))
+    }
+  }
 }

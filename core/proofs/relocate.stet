@@ -212,3 +212,29 @@ proof fn finds_element(schema: Schema, id: ShapeId, path: [Step], goal: Part) {
     path.size > 0 and path[0] == :element(goal.at / schema.shapes[element].size)
   }
 }
+
+proof fn looks_in_field(
+  before: Schema,
+  after: Schema,
+  plan: Plan,
+  mapping: Mapping,
+  change: RecordChange,
+  index: Int,
+  goal: Part,
+) {
+  require is_faithful_mapping(before, after, plan.mappings, plan.risks.size, mapping)
+  require mapping.old_shape != goal.shape, mapping.change == :record(change)
+  require 0 <= index < change.fields.size, change.fields[index].old_offset <= goal.at
+  require index + 1 == change.fields.size or goal.at < change.fields[index + 1].old_offset
+
+  spec field = change.fields[index]
+  claim field.old_shape < before.shapes.size
+  claim paths.has_part(before, mapping.old_shape, goal)
+    == paths.has_part(before, field.old_shape, goal.moved_by(-field.old_offset))
+
+  if before.shapes[mapping.old_shape].kind is :record(fields) {
+    prove index + 1 == fields.size
+      or change.fields[index + 1].old_offset == fields[index + 1].offset
+    paths.part_of_field(before, mapping.old_shape, fields, index, goal)
+  }
+}

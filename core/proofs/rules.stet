@@ -19,3 +19,47 @@ proof fn has_every_value(migration: Migration, new_bytes: [u8], name: Name) {
     prove migration.has_value(new_bytes, Name { object: name.object, path: name.path })
   }
 }
+
+pub proof fn name_gives_value(migration: Migration, name: Name) {
+  claim if migration.old_part(name) is some(part) { migration.has_old(part) }
+
+  if migration.old_part(name) is some(part) { unfold migration.has_old(part) }
+}
+
+pub proof fn part_gives_value(migration: Migration, ordinal: Int, part: Part) {
+  claim if migration.old_object(ordinal) is some(object)
+      and paths.has_part(migration.before, object.shape, part) {
+    migration.has_old(part.moved_by(object.at))
+  }
+
+  if migration.old_object(ordinal) is some(object) {
+    unfold paths.has_part(migration.before, object.shape, part)
+    prove every path: List<Step> {
+      if part_at(migration.before, object.shape, path) == part {
+        migration.has_old(part.moved_by(object.at))
+      }
+    } by {
+      name_gives_value(migration, Name { object: ordinal, path })
+    }
+  }
+}
+
+pub proof fn child_gives_value(migration: Migration, outer: Part, step: Step) {
+  require migration.has_old(outer)
+  claim if paths.child(migration.before, outer.shape, step) is some(inner) {
+    migration.has_old(inner.moved_by(outer.at))
+  }
+
+  unfold migration.has_old(outer)
+  if paths.child(migration.before, outer.shape, step) is some(inner) {
+    prove every name: Name {
+      if migration.old_part(name) == outer { migration.has_old(inner.moved_by(outer.at)) }
+    } by {
+      if migration.old_object(name.object) is some(object) {
+        paths.paths_join(migration.before, object.shape, name.path, step)
+      }
+
+      name_gives_value(migration, Name { object: name.object, path: name.path + [step] })
+    }
+  }
+}

@@ -32,3 +32,35 @@ proof fn finds_owner(survey: Survey, name: Name, part: Part, found: Entry?) {
     }
   }
 }
+
+// A value is there exactly if it's a part of the live object that the directory finds.
+proof fn is_in_owner(survey: Survey, part: Part, found: Entry?) {
+  spec migration = survey.migration()
+
+  require part.at >= survey.bytes.size
+    or buffer.is_last_before(survey.before, survey.bytes, survey.object_count(), part.at, found)
+  require part.at < survey.bytes.size or found is none
+
+  claim migration.has_old(part)
+    == (found is some(entry)
+      and migration.old_object(entry.ordinal) is some(object)
+      and paths.has_part(survey.before, object.shape, part.moved_by(-object.at)))
+
+  if found is some(entry) {
+    rules.part_gives_value(migration, entry.ordinal, part.moved_by(-entry.address))
+  }
+
+  unfold migration.has_old(part)
+  prove every name: Name {
+    if migration.old_part(name) == part {
+      found is some(entry)
+        and migration.old_object(entry.ordinal) is some(object)
+        and paths.has_part(survey.before, object.shape, part.moved_by(-object.at))
+    }
+  } by {
+    finds_owner(survey, name, part, found)
+    if migration.old_object(name.object) is some(object) {
+      paths.path_gives_part(survey.before, object.shape, name.path)
+    }
+  }
+}
