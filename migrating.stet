@@ -31,6 +31,8 @@ Preview is Shown {
 // Says what a migration would lose and need, without building anything. It fails if the migration
 // would be refused.
 pub fn World.preview(self, take definitions: Definitions) -> Preview fails Refusal | Damage {
+  claim never panics except ["deep recursion", losses.count_is_full]
+
   survey = Survey(@schema, definitions.schema, @buffer)
   (_, root_losses) = follow_roots(survey, @roots)
   Preview {
@@ -60,6 +62,9 @@ pub fn World.commit(edit self, preview: Preview) -> ignorable List<Loss> fails R
   claim if succeeds {
     preview.generation == old @generation and @generation == old @generation + 1
   }
+
+  // A panic would cost the game its board, and the bytes may hold anything.
+  claim never panics except ["deep recursion", losses.count_is_full]
 
   // A refused migration leaves every old byte and every root unchanged.
   claim if fails { identical(self, old self) }
@@ -111,7 +116,12 @@ fn World.migrated(self, preview: Preview) -> (World, List<Loss>) fails Refusal |
   }
 
   (
-    World { schema: preview.schema, buffer: take output.bytes, roots, generation: @generation + 1 },
+    World {
+      schema: preview.schema,
+      buffer: take output.bytes,
+      roots,
+      generation: losses.counted(@generation, 1),
+    },
     lost,
   )
 }

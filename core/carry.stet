@@ -13,6 +13,7 @@ import ./numbers { Width }
 import ./paths { Part, Step, counterpart, part_at }
 import ./plan {
   Addition, ArrayChange, ChoiceChange, LinkChange, Mapping, MappingId, NumberChange, RecordChange,
+  RiskId,
 }
 import ./refusal { Refusal }
 import ./rules { Migration, Name, bits_at }
@@ -73,6 +74,7 @@ pub inline fn Output.address_of(self, destination: Destination) -> Size {
 
 fn Output.carry_objects(edit self, survey: Survey) fails Damage | Refusal {
   proved require @is_for(survey)
+  claim never panics except ["deep recursion", losses.count_is_full]
   claim if succeeds and @is_building {
     every object in 0..survey.object_count() { survey.migration().has_object(@bytes, object) }
   }
@@ -119,8 +121,9 @@ fn Output.carry_objects(edit self, survey: Survey) fails Damage | Refusal {
 fn Output.carry_records(edit self, survey: Survey, old_record: ShapeId, batch: [Move])
     fails Damage | Refusal {
   spec migration = survey.migration()
-  proved require @is_for(survey)
-    and is_object_batch(survey, survey.object_count(), old_record, batch)
+  proved require @is_for(survey) and batch.size > 0
+  proved require is_object_batch(survey, survey.object_count(), old_record, batch)
+  claim never panics except ["deep recursion", losses.count_is_full]
   claim if succeeds and @is_building {
     every object in 0..survey.object_count() {
       if migration.has_object(old @bytes, object) or is_in(survey, batch, object) {
@@ -132,7 +135,7 @@ fn Output.carry_records(edit self, survey: Survey, old_record: ShapeId, batch: [
   spec unwritten = @bytes
   prove survey.plan.is_right_fate(survey.before, survey.after, old_record)
   match survey.plan.objects[old_record] {
-    :lost(risk) => @loss_counts[risk] += batch.size
+    :lost(risk) => @count(risk, batch.size)
     :kept(id) => {
       spec mapping = survey.plan.mappings[id]
       proof objects_make_a_batch(survey, old_record, batch, mapping)
@@ -160,6 +163,7 @@ fn Output.carry(edit self, survey: Survey, id: MappingId, batch: [Move], offset:
     fails Damage | Refusal {
   proved require @is_for(survey) and id < survey.plan.mappings.size
   proved require is_batch(survey, batch, offset, survey.plan.mappings[id])
+  claim never panics except ["deep recursion", losses.count_is_full]
   claim if succeeds and @is_building {
     has_carried(survey, old @bytes, @bytes, batch, offset, survey.plan.mappings[id])
   }
@@ -190,6 +194,8 @@ fn Output.carry(edit self, survey: Survey, id: MappingId, batch: [Move], offset:
 
 fn Output.copy_bytes(edit self, source: [u8], batch: [Move], offset: Move, size: Size) {
   proved require are_apart(batch, size)
+  proved require @has_room(source, batch, offset, size, size)
+  claim never panics
   claim changes_only(old @bytes, @bytes, batch, offset.to, size)
   claim if @is_building { are_copied(source, @bytes, batch, offset, size) }
 
@@ -207,6 +213,8 @@ fn Output.copy_bytes(edit self, source: [u8], batch: [Move], offset: Move, size:
 
 inline fn copy_each(source: [u8], edit bytes: [u8], batch: [Move], offset: Move, size: Size) {
   proved require are_apart(batch, size)
+  proved require are_inside(batch, offset, source.size - size, bytes.size - size)
+  claim never panics
   claim changes_only(old bytes, bytes, batch, offset.to, size)
   claim are_copied(source, bytes, batch, offset, size)
 
@@ -217,6 +225,10 @@ inline fn copy_each(source: [u8], edit bytes: [u8], batch: [Move], offset: Move,
     Move { from, to } = move.plus(offset)
     bytes[to..to + size].copy_from(source[from..from + size])
   }
+}
+
+inline fn Output.count(edit self, risk: RiskId, more: Int) {
+  @loss_counts[risk] = losses.counted(@loss_counts[risk], more)
 }
 
 inline fn Output.store(edit self, at: Size, width: Width, bits: u64) {
@@ -230,6 +242,10 @@ fn Output.carry_numbers(
   batch: [Move],
   offset: Move,
 ) {
+  proved require @has_room(source, batch, offset, change.old_type.width, change.new_type.width)
+  proved require numbers.fits(change.default_bits, change.new_type.width)
+  proved require max(change.rounded, change.out_of_range) < @loss_counts.size
+  claim never panics except [losses.count_is_full]
   claim changes_only(old @bytes, @bytes, batch, offset.to, change.new_type.width)
 
   for move in batch {
@@ -240,8 +256,8 @@ fn Output.carry_numbers(
     converted = numbers.convert(old_bits, change.old_type, change.new_type)
     match converted {
       :exact(_) => {}
-      :rounded(_) => @loss_counts[change.rounded] += 1
-      :out_of_range => @loss_counts[change.out_of_range] += 1
+      :rounded(_) => @count(change.rounded, 1)
+      :out_of_range => @count(change.out_of_range, 1)
     }
 
     @store(to, change.new_type.width, converted.bits() else change.default_bits)
@@ -250,6 +266,9 @@ fn Output.carry_numbers(
 
 fn Output.carry_choices(edit self, source: [u8], change: ChoiceChange, batch: [Move], offset: Move)
     fails Damage {
+  proved require @has_room(source, batch, offset, change.old_width, change.new_width)
+  proved require plan.are_usable_choices(change, @loss_counts.size)
+  claim never panics except [losses.count_is_full]
   claim changes_only(old @bytes, @bytes, batch, offset.to, change.new_width)
 
   for move in batch {
@@ -258,7 +277,7 @@ fn Output.carry_choices(edit self, source: [u8], change: ChoiceChange, batch: [M
     Move { from, to } = move.plus(offset)
     position = Int(numbers.load(source, from, change.old_width))
     choice = change.choices.get(position) else fail Damage { address: from, fault: :bad_choice }
-    if choice.risk is some(risk) { @loss_counts[risk] += 1 }
+    if choice.risk is some(risk) { @count(risk, 1) }
     @store(to, change.new_width, choice.bits)
   }
 }
@@ -274,6 +293,8 @@ fn Output.carry_links(
   proved require @is_for(survey)
     and are_apart(batch, 8)
     and are_values(survey, batch, offset, shape)
+  proved require @has_room(survey.bytes, batch, offset, 8, 8) and change.cleared < @loss_counts.size
+  claim never panics except [losses.count_is_full]
   claim changes_only(old @bytes, @bytes, batch, offset.to, 8)
   claim if succeeds and @is_building { are_repaired(survey, @bytes, batch, offset, change) }
 
@@ -296,6 +317,8 @@ inline fn Output.repaired(
   from: Size,
 ) -> u64 fails Damage | Refusal {
   proved require @is_for(survey) and survey.migration().has_old(Part { at: from, shape })
+  proved require from + 8 <= survey.bytes.size and change.cleared < @loss_counts.size
+  claim never panics except [losses.count_is_full]
   claim if succeeds and @is_building {
     survey.migration()
       .is_repaired(change.old_target, bits_at(survey.bytes, from, 8), change.new_link, result)
@@ -323,13 +346,16 @@ inline fn Output.repaired(
     }
   }
 
-  @loss_counts[change.cleared] += 1
+  @count(change.cleared, 1)
   0
 }
 
 // Following a link can miss the cache in the directory, and then in its target's header and new
 // address. Asking for a whole batch's first lets those misses overlap.
 fn Output.prefetch_targets(self, survey: Survey, batch: [Move], offset: Move) {
+  proved require @has_room(survey.bytes, batch, offset, 8, 8)
+  claim never panics
+
   for move in batch {
     survey.prefetch(survey.bytes.load_le64(move.from + offset.from))
   }
@@ -353,11 +379,12 @@ fn Output.carry_arrays(
     and is_planned(survey, mapping)
     and mapping.change == :array(change)
   proved require is_batch(survey, batch, offset, mapping)
+  claim never panics except ["deep recursion", losses.count_is_full]
   claim if succeeds and @is_building {
     has_carried(survey, old @bytes, @bytes, batch, offset, mapping)
   }
 
-  @loss_counts[change.cut_off] += (change.old_length - change.kept_length) * batch.size
+  @count(change.cut_off, (change.old_length - change.kept_length) * batch.size)
   if change.addition is some(addition) { @add(survey, addition, batch, offset) }
 
   element = survey.plan.mappings[change.element]
@@ -391,6 +418,7 @@ inline fn Output.carry_elements(
   }
 
   proved require run.is_sound(survey)
+  claim never panics except ["deep recursion", losses.count_is_full]
   claim if succeeds and @is_building {
     run.is_carried(survey, old @bytes, @bytes, batch.size, 0, [])
   }
@@ -411,6 +439,7 @@ inline fn Output.carry_elements(
 
       spec waiting = elements[..count]
       spec bytes = @bytes
+      proof element_is_inside(run, at, i)
       elements[count] = move.plus(Move { from: i * element.old_size, to: i * element.new_size })
       count += 1
       proof gathers(survey, run, old @bytes, bytes, at, i, waiting, elements[..count])
@@ -448,6 +477,7 @@ fn Output.carry_fields(
     and is_planned(survey, mapping)
     and mapping.change == :record(change)
   proved require is_batch(survey, batch, offset, mapping)
+  claim never panics except ["deep recursion", losses.count_is_full]
   claim if succeeds and @is_building {
     has_carried(survey, old @bytes, @bytes, batch, offset, mapping)
   }
@@ -469,7 +499,7 @@ fn Output.carry_fields(
     spec bytes = @bytes
     proof field_is_inside(survey, mapping, change, at)
     match field.fate {
-      :lost(risk) => @loss_counts[risk] += batch.size
+      :lost(risk) => @count(risk, batch.size)
       :kept(id) => {
         inner = offset.plus(Move { from: field.old_offset, to: field.new_offset })
         proof fields_are_values(survey, batch, offset, inner, mapping, change, at)
@@ -491,6 +521,9 @@ fn Output.add(edit self, survey: Survey, addition: Addition, batch: [Move], offs
   proved require addition.shape < survey.after.shapes.size
   spec start = offset.to + addition.offset
   spec size = addition.count * survey.after.shapes[addition.shape].size
+  proved require @has_room(survey.bytes, batch, offset, 0, addition.offset + size)
+  proved require numbers.fits(addition.default_bits, survey.after.shapes[addition.shape].alignment)
+  claim never panics except ["deep recursion"]
   claim changes_only(old @bytes, @bytes, batch, start, size)
 
   if survey.after.path_to_required_link(addition.shape) is some(path) {

@@ -57,6 +57,8 @@ pub inline fn store(edit bytes: [u8], at: Int, width: Width, bits: u64) {
 
 // Converts the bits of one number type to those of another.
 pub inline fn convert(bits: u64, from: Number, to: Number) -> Converted {
+  claim if fits(bits, from.width) and result.bits() is some(converted) { fits(converted, to.width) }
+
   if from.family is :float {
     to.encode_float(from.decode_float(bits))
   } else {

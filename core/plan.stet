@@ -76,6 +76,7 @@ pub type Plan {
 pub data Schemas { before: read Schema, after: read Schema }
 
 pub fn Plan.new(schemas: Schemas) -> Plan {
+  claim never panics except ["deep recursion"]
   claim result.is_for(schemas.before, schemas.after)
 
   var plan = Plan {}
@@ -115,6 +116,7 @@ pub inline fn Plan.relocate(
   proved require @is_for(schemas.before, after) and record < schemas.before.record_count
 
   // Whichever path leads to the part, it goes where that path leads in the new record.
+  claim never panics
   claim every path: List<Step> {
     if part_at(schemas.before, record, path) == Part { at: offset, shape: wanted } {
       result.part()

@@ -115,6 +115,7 @@ pub fn Schema.locate(self, start: ShapeId, path: Str) -> (Size, ShapeId)? {
 // apart.
 pub fn Schema.has_part(self, start: ShapeId, offset: Size, wanted: ShapeId) -> Bool {
   proved require start < @shapes.size
+  claim never panics
   claim result == paths.has_part(self, start, Part { at: offset, shape: wanted })
 
   @descend(start, offset, wanted, (_, _) => {})
@@ -123,6 +124,7 @@ pub fn Schema.has_part(self, start: ShapeId, offset: Size, wanted: ShapeId) -> B
 // The path to such a part, as in ".rows[2].color".
 pub fn Schema.path_to(self, start: ShapeId, offset: Size, wanted: ShapeId) -> Text? {
   proved require start < @shapes.size
+  claim never panics
   claim (result is not none) == paths.has_part(self, start, Part { at: offset, shape: wanted })
 
   var path = ""
@@ -179,6 +181,9 @@ fn Schema.descend(
 
 // The path to a shape's first required link, if it has one.
 pub fn Schema.path_to_required_link(self, id: ShapeId) -> Text? {
+  proved require id < @shapes.size
+  claim never panics except ["deep recursion"]
+
   if not @shapes[id].has_required_link { return none }
   match @shapes[id].kind {
     :record(fields) => {
@@ -196,6 +201,9 @@ pub fn Schema.path_to_required_link(self, id: ShapeId) -> Text? {
 // that holds it, and is for a scalar, or for each scalar of an array.
 pub fn Schema.write_defaults(self, edit bytes: [u8], at: Int, id: ShapeId, default_bits: u64) {
   proved require id < @shapes.size
+  proved require numbers.fits(default_bits, @shapes[id].alignment)
+  proved require 0 <= at and at + @shapes[id].size <= bytes.size
+  claim never panics except ["deep recursion"]
   claim changes_between(old bytes, bytes, at, at + @shapes[id].size)
 
   shape = @shapes[id]

@@ -41,6 +41,7 @@ pub type Target = moved(Destination) | removed | invalid
 
 pub fn Survey.new(before: Schema, after: Schema, bytes: [u8]) -> Survey fails Damage | Refusal {
   spec migration = Migration { before, after, bytes }
+  claim never panics except ["deep recursion"]
   claim if succeeds { identical(result.migration(), migration) }
 
   plan = Plan(Schemas { before, after })
@@ -53,6 +54,7 @@ pub fn Survey.new(before: Schema, after: Schema, bytes: [u8]) -> Survey fails Da
   var total = i128(buffer.fingerprint_size)
   directory = Directory.build(before, bytes, (ordinal, object) => {
     invariant total + 8 == migration.new_address(ordinal)
+    invariant total <= (ordinal + 1) * 2 * schema.max_bytes
 
     if object.is_live { total += new_footprints[object.record] }
   })
@@ -69,6 +71,7 @@ pub fn Survey.extra_memory(self) -> Int {
 // Each old object's new address, by its ordinal. The objects keep their order, and one that doesn't
 // survive takes no room.
 pub fn Survey.new_addresses(self) -> List<Size> fails Damage {
+  claim never panics
   claim if succeeds { @are_new_addresses(result) }
 
   var addresses = List<Size>(), next = buffer.fingerprint_size + buffer.header_size
@@ -77,6 +80,8 @@ pub fn Survey.new_addresses(self) -> List<Size> fails Damage {
     invariant addresses.size == ordinal and next == @migration().new_address(ordinal)
     invariant every done, address in addresses { address == @migration().new_address(done) }
 
+    proof is_counted(self, ordinal)
+    proof rules.new_objects_are_apart(@migration(), ordinal, @object_count())
     addresses.push(next)
     if object.is_live { next += @new_footprints[object.record] }
   })
@@ -104,6 +109,7 @@ pub inline fn Survey.find(self, address: u64) -> Entry? {
 // Finds what becomes of the value of the `wanted` shape at an old address.
 pub inline fn Survey.follow(self, address: u64, wanted: ShapeId) -> Target {
   // Whichever value is there, this is where it belongs.
+  claim never panics
   claim every name: Name {
     if @migration().old_part(name) == Part { at: address, shape: wanted } {
       @new_part(result) == @migration().new_part(name)
@@ -153,6 +159,7 @@ pub spec fn Survey.new_part(self, target: Target) -> Part? {
 pub fn Survey.describe(self, address: Size, shape: ShapeId) -> Text {
   spec part = Part { at: address, shape }
   proved require @migration().has_old(part)
+  claim never panics
 
   found = @find(u64(address))
   proof is_in_owner(self, part, found)

@@ -17,13 +17,31 @@ spec fn is_planned(survey: Survey, mapping: Mapping) -> Bool {
 
 // The values are inside both buffers, and don't overlap in the new one.
 spec fn is_batch(survey: Survey, batch: [Move], offset: Move, mapping: Mapping) -> Bool {
-  batch.size <= batch_size
+  0 < batch.size <= batch_size
     and are_apart(batch, mapping.new_size)
     and are_values(survey, batch, offset, mapping.old_shape)
     and every move in batch {
       move.from + offset.from + mapping.old_size <= survey.bytes.size
         and move.to + offset.to + mapping.new_size <= survey.new_size
     }
+}
+
+spec fn Output.has_room(
+  self,
+  source: [u8],
+  batch: [Move],
+  offset: Move,
+  old_size: Int,
+  new_size: Int,
+) -> Bool {
+  end = if @is_building { @bytes.size } else { schema.max_bytes }
+  are_inside(batch, offset, source.size - old_size, end - new_size)
+}
+
+spec fn are_inside(batch: [Move], offset: Move, last_from: Int, last_to: Int) -> Bool {
+  every move in batch {
+    move.from + offset.from <= last_from and move.to + offset.to <= last_to
+  }
 }
 
 spec fn are_values(survey: Survey, batch: [Move], offset: Move, shape: ShapeId) -> Bool {

@@ -153,7 +153,7 @@ proof fn gathers(
 }
 
 proof fn elements_make_a_batch(survey: Survey, run: Run, at: Int, i: Int, waiting: [Move]) {
-  require run.is_sound(survey), run.has(at, i, waiting), waiting.size <= batch_size
+  require run.is_sound(survey), run.has(at, i, waiting), 0 < waiting.size <= batch_size
   claim is_batch(survey, waiting, run.offset, run.element)
 
   prove every j in 0..run.batch.size {

@@ -80,6 +80,7 @@ proof fn objects_make_a_batch(survey: Survey, record: ShapeId, batch: [Move], ma
   require is_object_batch(survey, survey.object_count(), record, batch), is_planned(survey, mapping)
   require mapping.old_shape == record,
     paths.namesake(survey.before, survey.after, record) == mapping.new_shape
+  require batch.size > 0
   claim is_batch(survey, batch, no_offset, mapping) and are_apart(batch, 8 + mapping.new_size)
   claim every move in batch { move.to >= 16 }
 
@@ -112,6 +113,7 @@ proof fn objects_arrive(
   require is_object_batch(survey, survey.object_count(), record, batch), is_planned(survey, mapping)
   require mapping.old_shape == record,
     paths.namesake(survey.before, survey.after, record) == mapping.new_shape
+  require batch.size > 0
   require changes_only(before, headed, batch, -8, 8), have_headers(headed, batch, mapping.new_shape)
   require has_carried(survey, headed, after, batch, no_offset, mapping)
 

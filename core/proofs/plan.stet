@@ -52,9 +52,7 @@ pub spec fn is_faithful_mapping(
     (:choices(change), :enum(_), :enum(_)) => {
       change.old_width == was.size
         and change.new_width == now.size
-        and every choice in change.choices {
-          numbers.fits(choice.bits, change.new_width) and is_known_risk(choice.risk, risk_count)
-        }
+        and are_usable_choices(change, risk_count)
     }
     (:link(change), :link(old_link), :link(new_link)) => {
       change.old_target == old_link.target
@@ -82,6 +80,12 @@ pub spec fn is_faithful_mapping(
     and mapping.new_size == now.size
     and (not mapping.is_copy
       or (was.size == now.size and has_only_copies(mappings, mapping.change)))
+}
+
+pub spec fn are_usable_choices(change: ChoiceChange, risk_count: Int) -> Bool {
+  change.old_width <= 4 and every choice in change.choices {
+    numbers.fits(choice.bits, change.new_width) and is_known_risk(choice.risk, risk_count)
+  }
 }
 
 pub spec fn has_only_copies(mappings: [Mapping], change: Change) -> Bool {
