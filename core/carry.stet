@@ -9,7 +9,7 @@ part proofs/carry_scalars
 
 import ./buffer { Damage, Object }
 import ./losses { Loss }
-import ./numbers { Width }
+import ./numbers { Number, Width }
 import ./paths { Part, Step, counterpart, part_at }
 import ./plan {
   Addition, ArrayChange, ChoiceChange, LinkChange, Mapping, MappingId, NumberChange, RecordChange,
@@ -243,17 +243,29 @@ fn Output.carry_numbers(
   offset: Move,
 ) {
   proved require @has_room(source, batch, offset, change.old_type.width, change.new_type.width)
+  proved require are_apart(batch, change.new_type.width) and change.old_type != change.new_type
   proved require numbers.fits(change.default_bits, change.new_type.width)
   proved require max(change.rounded, change.out_of_range) < @loss_counts.size
   claim never panics except [losses.count_is_full]
   claim changes_only(old @bytes, @bytes, batch, offset.to, change.new_type.width)
+  claim if @is_building { are_converted(source, @bytes, batch, offset, change) }
 
-  for move in batch {
+  for at, move in batch {
     invariant changes_only(old @bytes, @bytes, batch, offset.to, change.new_type.width)
+    invariant if @is_building { are_converted(source, @bytes, batch[..at], offset, change) }
 
     Move { from, to } = move.plus(offset)
     old_bits = numbers.load(source, from, change.old_type.width)
     converted = numbers.convert(old_bits, change.old_type, change.new_type)
+    prove rules.keeps_number(
+      change.old_type,
+      old_bits,
+      change.new_type,
+      converted.bits() else change.default_bits,
+    ) by {
+      conversion_keeps(change.old_type, old_bits, change.new_type, change.default_bits)
+    }
+
     match converted {
       :exact(_) => {}
       :rounded(_) => @count(change.rounded, 1)
@@ -267,12 +279,15 @@ fn Output.carry_numbers(
 fn Output.carry_choices(edit self, source: [u8], change: ChoiceChange, batch: [Move], offset: Move)
     fails Damage {
   proved require @has_room(source, batch, offset, change.old_width, change.new_width)
-  proved require plan.are_usable_choices(change, @loss_counts.size)
+  proved require are_apart(batch, change.new_width)
+    and plan.are_usable_choices(change, @loss_counts.size)
   claim never panics except [losses.count_is_full]
   claim changes_only(old @bytes, @bytes, batch, offset.to, change.new_width)
+  claim if succeeds and @is_building { are_chosen(source, @bytes, batch, offset, change) }
 
-  for move in batch {
+  for at, move in batch {
     invariant changes_only(old @bytes, @bytes, batch, offset.to, change.new_width)
+    invariant if @is_building { are_chosen(source, @bytes, batch[..at], offset, change) }
 
     Move { from, to } = move.plus(offset)
     position = Int(numbers.load(source, from, change.old_width))

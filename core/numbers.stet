@@ -147,7 +147,7 @@ fn whole_to_int(whole: F64) -> i128? {
   i128(half) * 2
 }
 
-spec fn is_in_range(number: Number, value: Int) -> Bool {
+pub spec fn is_in_range(number: Number, value: Int) -> Bool {
   span = 1 << (8 * number.width)
   if number.family is :signed { -span <= 2 * value < span } else { 0 <= value < span }
 }

@@ -6,6 +6,7 @@ part proofs/plan, proofs/relocate
 import ./losses { Cause }
 import ./numbers { Number, Width }
 import ./paths { Part, Step, child, counterpart, is_same_kind, part_at }
+import ./rules
 import ./schema { Field, Kind, Link, Schema, ShapeId }
 
 // Positions in `Plan.mappings` and `Plan.risks`.
@@ -333,13 +334,17 @@ fn Plan.match_choices(
     is_known_choice(choice, new_names.size, default_bits, @risks.size)
   }
 
+  claim result.size == old_names.size and matches_choices(old_names, new_names, result)
+
   var choices = List<NewChoice>()
-  for name in old_names {
+  for i in 0..old_names.size {
+    invariant choices.size == i and matches_choices(old_names, new_names, choices)
     invariant @risks.size >= old @risks.size
     invariant every choice in choices {
       is_known_choice(choice, new_names.size, default_bits, @risks.size)
     }
 
+    name = old_names.key_at(i)
     choices.push(match new_names.position(name) {
       some(position) => NewChoice { bits: u64(position), risk: none }
       none => NewChoice { bits: default_bits, risk: @risk(subject, :choice_removed(name)) }

@@ -1,9 +1,11 @@
-// What a migration has to do with links, for claims. It speaks only of the two schemas and the
-// bytes, and knows every value by name, so it shares nothing with the code that does the work.
+// What a migration has to do with links and values, for claims. It speaks only of the two schemas
+// and the bytes, and knows every value by name, so it shares nothing with the code that does the
+// work.
 
 part proofs/rules
 
 import ./buffer { address_of, is_live_at, is_whole, record_at }
+import ./numbers { Number }
 import ./paths { Part, Step, counterpart, part_at }
 import ./schema { Link, Schema, ShapeId }
 
@@ -96,8 +98,36 @@ pub spec fn Migration.is_carried(self, new_bytes: [u8], was: Part, now: Part) ->
   match (old_shape.kind, new_shape.kind) {
     (:link(old_link), :link(new_link)) =>
       @is_repaired(old_link.target, old_bits, new_link, new_bits)
+    (:bool, :bool) => new_bits == old_bits
+    (:number(old_type), :number(new_type)) => keeps_number(old_type, old_bits, new_type, new_bits)
+    (:enum(old_names), :enum(new_names)) => keeps_choice(old_names, old_bits, new_names, new_bits)
     else => true
   }
+}
+
+// A number is kept if its type is, and so is an integer that its new integer type can hold. This
+// says nothing about other conversions.
+pub spec fn keeps_number(old_type: Number, old_bits: u64, new_type: Number, new_bits: u64) -> Bool {
+  if old_type == new_type { return new_bits == old_bits }
+  if old_type.family is :float or new_type.family is :float { return true }
+  value = integer(old_type, old_bits)
+  not numbers.is_in_range(new_type, value) or integer(new_type, new_bits) == value
+}
+
+spec fn integer(number: Number, bits: u64) -> Int {
+  span = 1 << (8 * number.width)
+  if number.family is :signed and 2 * bits >= span { bits - span } else { bits }
+}
+
+// A choice is kept if the new enumeration has its name.
+pub spec fn keeps_choice(
+  old_names: Set<Text>,
+  old_bits: u64,
+  new_names: Set<Text>,
+  new_bits: u64,
+) -> Bool {
+  name = old_names.keys().get(old_bits) else return true
+  not new_names.has(name) or new_names.keys().get(new_bits) == name
 }
 
 // The scalar of this size that a buffer has at an address.

@@ -16,6 +16,45 @@ spec fn are_repaired(
   }
 }
 
+spec fn are_converted(
+  source: [u8],
+  bytes: [u8],
+  batch: [Move],
+  offset: Move,
+  change: NumberChange,
+) -> Bool {
+  every move in batch {
+    old_bits = bits_at(source, move.from + offset.from, change.old_type.width)
+    new_bits = bits_at(bytes, move.to + offset.to, change.new_type.width)
+    rules.keeps_number(change.old_type, old_bits, change.new_type, new_bits)
+  }
+}
+
+proof fn conversion_keeps(from: Number, bits: u64, to: Number, default_bits: u64) {
+  require from != to, numbers.fits(bits, from.width)
+  claim rules.keeps_number(
+    from,
+    bits,
+    to,
+    numbers.convert(bits, from, to).bits() else default_bits,
+  ) by {
+    cases from, to
+  }
+}
+
+spec fn are_chosen(
+  source: [u8],
+  bytes: [u8],
+  batch: [Move],
+  offset: Move,
+  change: ChoiceChange,
+) -> Bool {
+  every move in batch {
+    position = bits_at(source, move.from + offset.from, change.old_width)
+    change.choices.get(position)?.bits == bits_at(bytes, move.to + offset.to, change.new_width)
+  }
+}
+
 proof fn scalars_arrive(
   survey: Survey,
   bytes: [u8],
@@ -26,7 +65,8 @@ proof fn scalars_arrive(
   require is_planned(survey, mapping)
   require match mapping.change {
     :link(change) => are_repaired(survey, bytes, batch, offset, change)
-    :number(_) | :choices(_) => true
+    :number(change) => are_converted(survey.bytes, bytes, batch, offset, change)
+    :choices(change) => are_chosen(survey.bytes, bytes, batch, offset, change)
     :same_scalar | :array(_) | :record(_) => false
   }
 
@@ -72,6 +112,11 @@ proof fn copies_arrive(survey: Survey, bytes: [u8], batch: [Move], offset: Move,
   }
 }
 
+proof fn copied_bits(source: [u8], bytes: [u8], from: Int, to: Int, size: Int) {
+  require is_copied(source, bytes, from, to, size)
+  claim bits_at(source, from, size) == bits_at(bytes, to, size)
+}
+
 proof fn copy_arrives(survey: Survey, bytes: [u8], mapping: Mapping, from: Int, to: Int) {
   require is_planned(survey, mapping),
     mapping.is_copy,
@@ -80,6 +125,7 @@ proof fn copy_arrives(survey: Survey, bytes: [u8], mapping: Mapping, from: Int, 
   claim has_arrived(survey.migration(), bytes, mapping, from, to)
 
   if mapping.change is :same_scalar {
+    copied_bits(survey.bytes, bytes, from, to, mapping.old_size)
     unfold has_arrived(survey.migration(), bytes, mapping, from, to)
   }
 

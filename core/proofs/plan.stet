@@ -42,15 +42,20 @@ pub spec fn is_faithful_mapping(
   was = before.shapes.get(mapping.old_shape) else return false
   now = after.shapes.get(mapping.new_shape) else return false
   is_right_change = match (mapping.change, was.kind, now.kind) {
-    (:same_scalar, :bool | :number(_) | :enum(_), _) => mapping.is_copy
+    (:same_scalar, :bool, :bool) => mapping.is_copy
+    (:same_scalar, :number(a), :number(b)) => mapping.is_copy and a == b
+    (:same_scalar, :enum(a), :enum(b)) => mapping.is_copy and a.keys() == b.keys()
     (:number(change), :number(old_type), :number(new_type)) => {
-      change.old_type == old_type
+      old_type != new_type
+        and change.old_type == old_type
         and change.new_type == new_type
         and numbers.fits(change.default_bits, new_type.width)
         and max(change.rounded, change.out_of_range) < risk_count
     }
-    (:choices(change), :enum(_), :enum(_)) => {
-      change.old_width == was.size
+    (:choices(change), :enum(old_names), :enum(new_names)) => {
+      matches_choices(old_names, new_names, change.choices)
+        and change.choices.size == old_names.size
+        and change.old_width == was.size
         and change.new_width == now.size
         and are_usable_choices(change, risk_count)
     }
@@ -80,6 +85,16 @@ pub spec fn is_faithful_mapping(
     and mapping.new_size == now.size
     and (not mapping.is_copy
       or (was.size == now.size and has_only_copies(mappings, mapping.change)))
+}
+
+pub spec fn matches_choices(
+  old_names: Set<Text>,
+  new_names: Set<Text>,
+  choices: [NewChoice],
+) -> Bool {
+  every i, choice in choices {
+    rules.keeps_choice(old_names, u64.wrap(i), new_names, choice.bits)
+  }
 }
 
 pub spec fn are_usable_choices(change: ChoiceChange, risk_count: Int) -> Bool {
