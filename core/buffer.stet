@@ -155,12 +155,10 @@ pub inline fn Directory.build(schema: Schema, bytes: [u8], visit: fn(Int, Object
   blocks.reserve_exact(block_count)
   each_object(schema, bytes, (ordinal, object) => {
     invariant are_right(schema, bytes, ordinal, blocks) and blocks.size <= block_count
-    invariant is_next(schema, bytes, ordinal, blocks.size, next)
 
     index = object.address / block_span
     while blocks.size <= index {
       invariant are_right(schema, bytes, ordinal, blocks) and blocks.size <= index + 1
-      invariant is_next(schema, bytes, ordinal, blocks.size, next)
 
       proof next_is_right(schema, bytes, ordinal, blocks.size, next)
       blocks.push(next)

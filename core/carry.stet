@@ -133,7 +133,6 @@ fn Output.carry_records(edit self, survey: Survey, old_record: ShapeId, batch: [
   }
 
   spec unwritten = @bytes
-  prove survey.plan.is_right_fate(survey.before, survey.after, old_record)
   match survey.plan.objects[old_record] {
     :lost(risk) => @count(risk, batch.size)
     :kept(id) => {
@@ -169,7 +168,6 @@ fn Output.carry(edit self, survey: Survey, id: MappingId, batch: [Move], offset:
   }
 
   mapping = survey.plan.mappings[id]
-  prove is_planned(survey, mapping)
   if mapping.is_copy {
     @copy_bytes(survey.bytes, batch, offset, mapping.old_size)
     prove if @is_building { have_arrived(survey, @bytes, batch, offset, mapping) } by {
@@ -218,10 +216,7 @@ inline fn copy_each(source: [u8], edit bytes: [u8], batch: [Move], offset: Move,
   claim changes_only(old bytes, bytes, batch, offset.to, size)
   claim are_copied(source, bytes, batch, offset, size)
 
-  for at, move in batch {
-    invariant changes_only(old bytes, bytes, batch, offset.to, size)
-    invariant are_copied(source, bytes, batch[..at], offset, size)
-
+  for move in batch {
     Move { from, to } = move.plus(offset)
     bytes[to..to + size].copy_from(source[from..from + size])
   }
@@ -251,7 +246,6 @@ fn Output.carry_numbers(
   claim if @is_building { are_converted(source, @bytes, batch, offset, change) }
 
   for at, move in batch {
-    invariant changes_only(old @bytes, @bytes, batch, offset.to, change.new_type.width)
     invariant if @is_building { are_converted(source, @bytes, batch[..at], offset, change) }
 
     Move { from, to } = move.plus(offset)
@@ -286,7 +280,6 @@ fn Output.carry_choices(edit self, source: [u8], change: ChoiceChange, batch: [M
   claim if succeeds and @is_building { are_chosen(source, @bytes, batch, offset, change) }
 
   for at, move in batch {
-    invariant changes_only(old @bytes, @bytes, batch, offset.to, change.new_width)
     invariant if @is_building { are_chosen(source, @bytes, batch[..at], offset, change) }
 
     Move { from, to } = move.plus(offset)
@@ -315,7 +308,6 @@ fn Output.carry_links(
 
   @prefetch_targets(survey, batch, offset)
   for at, move in batch {
-    invariant @is_for(survey) and changes_only(old @bytes, @bytes, batch, offset.to, 8)
     invariant if @is_building { are_repaired(survey, @bytes, batch[..at], offset, change) }
 
     Move { from, to } = move.plus(offset)
@@ -447,7 +439,6 @@ inline fn Output.carry_elements(
     }
 
     for i in 0..change.kept_length {
-      invariant @is_for(survey) and 0 <= count < batch_size and run.has(at, i, elements[..count])
       invariant if @is_building {
         run.is_carried(survey, old @bytes, @bytes, at, i, elements[..count])
       }
@@ -459,7 +450,6 @@ inline fn Output.carry_elements(
       count += 1
       proof gathers(survey, run, old @bytes, bytes, at, i, waiting, elements[..count])
       if count == batch_size {
-        prove elements[..count] == elements
         @carry(survey, change.element, elements, offset)
         proof if @is_building {
           flushes(survey, run, old @bytes, bytes, @bytes, at, i + 1, elements)
@@ -548,17 +538,7 @@ fn Output.add(edit self, survey: Survey, addition: Addition, batch: [Move], offs
   shape = survey.after.shapes[addition.shape]
   if not @is_building or (addition.default_bits == 0 and not shape.has_defaults) { return }
   for move in batch {
-    invariant changes_only(old @bytes, @bytes, batch, start, size)
-
-    spec bytes = @bytes
     for i in 0..addition.count {
-      invariant schema.changes_between(
-        bytes,
-        @bytes,
-        move.to + start,
-        move.to + start + i * shape.size,
-      )
-
       at = move.to + offset.to + addition.offset + i * shape.size
       survey.after.write_defaults(edit @bytes, at, addition.shape, addition.default_bits)
     }

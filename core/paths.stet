@@ -105,6 +105,7 @@ pub proof fn paths_are_distinct(schema: Schema, id: ShapeId, a: [Step], b: [Step
 
   if a.size > 0 and b.size > 0 {
     if child(schema, id, a[0]) is some(first) {
+      // The two paths start alike, since a value's fields or elements don't overlap.
       prove a[0] == b[0] by { children_are_apart(schema, id, a[0], b[0]) }
       paths_are_distinct(schema, first.shape, a[1..], b[1..])
     }

@@ -339,10 +339,6 @@ fn Plan.match_choices(
   var choices = List<NewChoice>()
   for i in 0..old_names.size {
     invariant choices.size == i and matches_choices(old_names, new_names, choices)
-    invariant @risks.size >= old @risks.size
-    invariant every choice in choices {
-      is_known_choice(choice, new_names.size, default_bits, @risks.size)
-    }
 
     name = old_names.key_at(i)
     choices.push(match new_names.position(name) {

@@ -232,7 +232,6 @@ pub proof fn separate_values_stay_separate(migration: Migration, a: Name, b: Nam
   if b.object < a.object and b.object >= 0 { new_objects_are_apart(migration, b.object, a.object) }
   if migration.new_part(a) == migration.new_part(b)
       and migration.new_record(a.object) is some(record) {
-    prove a.object == b.object
     paths.paths_are_distinct(migration.after, record, a.path, b.path)
   }
 }

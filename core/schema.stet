@@ -168,14 +168,10 @@ fn Schema.descend(
         enter(kind, rest / stride)
         (id, rest) = (element, rest % stride)
       }
-      :number(_) | :bool | :enum(_) | :link(_) => {
-        proof paths.own_part(self, id, goal)
-        return false
-      }
+      :number(_) | :bool | :enum(_) | :link(_) => return false
     }
   }
 
-  proof paths.own_part(self, id, Part { at: rest, shape: wanted })
   rest == 0
 }
 
@@ -211,16 +207,12 @@ pub fn Schema.write_defaults(self, edit bytes: [u8], at: Int, id: ShapeId, defau
 
   match shape.kind {
     :record(fields) => for field in fields {
-      invariant changes_between(old bytes, bytes, at, at + shape.size)
-
       // allow(may-not-terminate): It follows a shape, which is at most 64 levels deep.
       @write_defaults(edit bytes, at + field.offset, field.shape, field.default_bits)
     }
     :array(element, length) => {
       stride = @shapes[element].size
       for i in 0..length {
-        invariant changes_between(old bytes, bytes, at, at + i * stride)
-
         @write_defaults(edit bytes, at + i * stride, element, default_bits)
       }
     }

@@ -53,29 +53,11 @@ spec fn are_right(schema: Schema, bytes: [u8], count: Int, blocks: [Block]) -> B
   every index, block in blocks { is_right(schema, bytes, count, index, block) }
 }
 
-// `next` suits the blocks from `index` on, since the first `count` objects all start before those.
-spec fn is_next(schema: Schema, bytes: [u8], count: Int, index: Int, next: Block) -> Bool {
-  next.starts == 0
-    and next.earlier_count == count
-    and 512 * (index - 1) <= address_of(schema, bytes, count)
-    and (count == 0 or next.last_earlier_address == address_of(schema, bytes, count - 1))
-    and (count == 0 or next.last_earlier_address < 512 * index)
-}
-
 proof fn next_is_right(schema: Schema, bytes: [u8], count: Int, index: Int, next: Block) {
   require next.starts == 0, next.earlier_count == count
   require count == 0 or next.last_earlier_address == address_of(schema, bytes, count - 1)
   require count == 0 or next.last_earlier_address < 512 * index
   claim is_right(schema, bytes, count, index, next)
-
-  prove every bit in 0..64 { is_right_at(schema, bytes, count, index, next, bit) } by {
-    no_bits(bit)
-  }
-}
-
-proof fn no_bits(bit: Int) {
-  require 0 <= bit < 64
-  claim bits_to(0, bit) == 0 and bits_to(0, bit).count_ones() == 0 and u64(0) >> bit == 0
 }
 
 // What a new highest bit does to a lookup.
@@ -93,7 +75,6 @@ proof fn marking_bit(starts: u64, mark: Int, bit: Int) {
 
   if bit >= mark {
     top = 63 - bit + mark
-    prove bits_to(starts, bit) >> top == 0 by bits
     prove bits_to(with_mark, bit) == bits_to(starts, bit) | (u64(1) << top) by bits
     new_top_bit(bits_to(starts, bit), top)
   }
@@ -127,7 +108,6 @@ proof fn marking_is_right(schema: Schema, bytes: [u8], count: Int, before: [Bloc
   prove is_right_at(schema, bytes, count, last, before[last], mark)
   prove every index, block in after { is_right(schema, bytes, count + 1, index, block) } by {
     prove every bit in 0..64 { is_right_at(schema, bytes, count + 1, index, block, bit) } by {
-      prove is_right_at(schema, bytes, count, index, before[index], bit)
       if index == last { marking_bit(before[last].starts, mark, bit) }
     }
   }

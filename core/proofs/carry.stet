@@ -120,12 +120,9 @@ proof fn stays(survey: Survey, before: [u8], after: [u8], mapping: Mapping, from
   require is_unchanged(before, after, to, to + mapping.new_size)
   claim has_arrived(survey.migration(), after, mapping, from, to)
 
-  unfold has_arrived(survey.migration(), before, mapping, from, to)
-  unfold has_arrived(survey.migration(), after, mapping, from, to)
   prove every path: List<Step> {
     part_has_arrived(survey.migration(), after, mapping, from, to, path)
   } by {
-    prove part_has_arrived(survey.migration(), before, mapping, from, to, path)
     if part_at(survey.after, mapping.new_shape, path) is some(now) {
       same_bits(before, after, to + now.at, survey.after.shapes[now.shape].size)
     }

@@ -93,7 +93,6 @@ proof fn is_a_run(survey: Survey, mapping: Mapping, change: ArrayChange, run: Ru
     rules.child_gives_value(survey.migration(), array, :element(k))
   }
 
-  prove run.length * run.element.old_size <= mapping.old_size
   prove run.length * run.element.new_size <= mapping.new_size
 }
 
@@ -104,15 +103,6 @@ proof fn element_is_inside(run: Run, j: Int, k: Int) {
     <= run.batch[j].from + run.length * run.element.old_size
   claim run.batch[j].to <= run.to(j, k)
   claim run.to(j, k) + run.element.new_size <= run.batch[j].to + run.length * run.element.new_size
-}
-
-proof fn elements_are_apart(run: Run, j: Int, k: Int, at: Int, i: Int) {
-  require are_apart(run.batch, run.length * run.element.new_size)
-  claim if run.is_before(j, k, at, i) and at < run.batch.size and i >= 0 {
-    run.to(j, k) + run.element.new_size <= run.to(at, i)
-  }
-
-  if run.is_before(j, k, at, i) { element_is_inside(run, j, k) }
 }
 
 proof fn gathers(
@@ -142,28 +132,12 @@ proof fn gathers(
     every k in 0..run.length {
       if run.is_before(j, k, at, i) { run.to(j, k) + run.element.new_size <= run.to(at, i) }
     }
-  } by {
-    elements_are_apart(run, j, k, at, i)
   }
-
-  prove run.is_before(at, i, at, i + 1)
-  prove run.has(at, i + 1, more)
-
-  elements_make_a_batch(survey, run, at, i + 1, more)
 }
 
 proof fn elements_make_a_batch(survey: Survey, run: Run, at: Int, i: Int, waiting: [Move]) {
   require run.is_sound(survey), run.has(at, i, waiting), 0 < waiting.size <= batch_size
   claim is_batch(survey, waiting, run.offset, run.element)
-
-  prove every j in 0..run.batch.size {
-    every k in 0..run.length {
-      run.from(j, k) + run.offset.from + run.element.old_size <= survey.bytes.size
-        and run.to(j, k) + run.offset.to + run.element.new_size <= survey.new_size
-    }
-  } by {
-    element_is_inside(run, j, k)
-  }
 }
 
 proof fn flushes(
@@ -182,17 +156,6 @@ proof fn flushes(
   require has_carried(survey, before, after, waiting, run.offset, run.element)
   claim run.is_carried(survey, first, after, at, i, [])
 
-  prove every j in 0..run.batch.size {
-    every k in 0..run.length {
-      run.batch[j].to <= run.to(j, k)
-        and run.to(j, k) + run.element.new_size
-          <= run.batch[j].to + run.length * run.element.new_size
-    }
-  } by {
-    element_is_inside(run, j, k)
-  }
-
-  prove changes_only(first, after, run.batch, run.offset.to, run.length * run.element.new_size)
   prove every j in 0..run.batch.size {
     every k in 0..run.length {
       if run.is_before(j, k, at, i) { run.has_element(survey, after, j, k) }
@@ -224,22 +187,6 @@ proof fn element_stays(
     every move in waiting { not run.is_element(move, j, k) }
   claim run.has_element(survey, after, j, k)
 
-  size = run.element.new_size
-  prove every a in 0..run.batch.size {
-    every b in 0..run.length {
-      (a == j and b == k)
-        or run.to(a, b) + size <= run.to(j, k)
-        or run.to(j, k) + size <= run.to(a, b)
-    }
-  } by {
-    elements_are_apart(run, a, b, j, k)
-    elements_are_apart(run, j, k, a, b)
-  }
-
-  prove every move in waiting {
-    move.to + size <= run.to(j, k) or run.to(j, k) + size <= move.to
-  }
-
   stays(
     survey,
     before,
@@ -264,7 +211,6 @@ proof fn copied_elements_arrive(survey: Survey, bytes: [u8], run: Run) {
   prove every j in 0..run.batch.size {
     every k in 0..run.length { run.has_element(survey, bytes, j, k) }
   } by {
-    element_is_inside(run, j, k)
     copy_arrives(
       survey,
       bytes,
@@ -338,8 +284,6 @@ proof fn array_arrives(
 
   claim has_arrived(survey.migration(), bytes, mapping, from, to)
 
-  prove is_planned(survey, element)
-  unfold has_arrived(survey.migration(), bytes, mapping, from, to)
   prove every path: List<Step> {
     part_has_arrived(survey.migration(), bytes, mapping, from, to, path)
   } by {

@@ -124,7 +124,6 @@ proof fn objects_arrive(
   }
 
   objects_make_a_batch(survey, record, batch, mapping)
-  prove changes_only(before, after, batch, -8, 8 + mapping.new_size)
   prove every object in 0..survey.object_count() {
     if migration.has_object(before, object) or is_in(survey, batch, object) {
       migration.has_object(after, object)
@@ -132,22 +131,12 @@ proof fn objects_arrive(
   } by {
     if batch.find_where(move => is_move_of(survey, move, object)) is some(at) {
       prove is_unchanged(headed, after, batch[at].to - 8, batch[at].to)
-      same_header(headed, after, batch[at].to)
       object_arrives(survey, after, mapping, batch[at], object)
     } else {
       others_are_unchanged(survey, record, batch, mapping, before, after, object)
       object_stays(migration, before, after, object)
     }
   }
-}
-
-proof fn same_header(before: [u8], after: [u8], address: Int) {
-  require is_unchanged(before, after, address - 8, address)
-  claim buffer.record_at(after, address) == buffer.record_at(before, address)
-  claim buffer.is_live_at(after, address) == buffer.is_live_at(before, address)
-
-  same_bits(before, after, address - 8, 4)
-  same_bits(before, after, address - 4, 4)
 }
 
 proof fn object_arrives(survey: Survey, bytes: [u8], mapping: Mapping, move: Move, object: Int) {
@@ -159,10 +148,6 @@ proof fn object_arrives(survey: Survey, bytes: [u8], mapping: Mapping, move: Mov
   require has_arrived(migration, bytes, mapping, move.from, move.to)
 
   claim migration.has_object(bytes, object)
-
-  prove every path: List<Step> { migration.has_value(bytes, Name { object, path }) } by {
-    has_part(migration, bytes, mapping, move.from, move.to, path)
-  }
 }
 
 proof fn others_are_unchanged(
@@ -212,12 +197,6 @@ proof fn object_stays(migration: Migration, before: [u8], after: [u8], object: I
   claim migration.has_object(after, object)
 
   if migration.new_record(object) is some(record) {
-    same_header(before, after, address)
-    prove every path: List<Step> { migration.has_value(after, Name { object, path }) } by {
-      prove migration.has_value(before, Name { object, path })
-      if part_at(migration.after, record, path) is some(now) {
-        same_bits(before, after, address + now.at, migration.after.shapes[now.shape].size)
-      }
-    }
+    prove every path: List<Step> { migration.has_value(after, Name { object, path }) }
   }
 }

@@ -50,19 +50,6 @@ proof fn field_is_inside(survey: Survey, mapping: Mapping, change: RecordChange,
       and survey.before.shapes[inner.old_shape].height
         < survey.before.shapes[mapping.old_shape].height
   }
-
-  if survey.before.shapes[mapping.old_shape].kind is :record(fields) {
-    prove plan.matches_field(
-      survey.before,
-      survey.after,
-      survey.plan.mappings,
-      survey.plan.risks.size,
-      fields[index],
-      mapping.new_shape,
-      field,
-    )
-    if field.fate is :kept(id) { prove is_planned(survey, survey.plan.mappings[id]) }
-  }
 }
 
 // Fields with different names have different places in the new record.
@@ -76,17 +63,6 @@ proof fn fields_are_apart(survey: Survey, mapping: Mapping, change: RecordChange
   claim if a.fate is :kept(x) and b.fate is :kept(y) {
     a.new_offset + survey.plan.mappings[x].new_size <= b.new_offset
       or b.new_offset + survey.plan.mappings[y].new_size <= a.new_offset
-  }
-
-  field_is_inside(survey, mapping, change, i)
-  field_is_inside(survey, mapping, change, j)
-  if survey.before.shapes[mapping.old_shape].kind is :record(fields) {
-    paths.children_are_apart(
-      survey.after,
-      mapping.new_shape,
-      :field(fields[i].name),
-      :field(fields[j].name),
-    )
   }
 }
 
@@ -123,7 +99,6 @@ proof fn field_arrives(
     if field.fate is :kept(earlier) {
       field_is_inside(survey, mapping, change, i)
       fields_are_apart(survey, mapping, change, i, index)
-      prove has_field(survey, before, field, move.from + offset.from, move.to + offset.to)
       stays(
         survey,
         before,
@@ -167,7 +142,6 @@ proof fn record_arrives(
   require every field in change.fields { has_field(survey, bytes, field, from, to) }
   claim has_arrived(survey.migration(), bytes, mapping, from, to)
 
-  unfold has_arrived(survey.migration(), bytes, mapping, from, to)
   prove every path: List<Step> {
     part_has_arrived(survey.migration(), bytes, mapping, from, to, path)
   } by {
@@ -198,7 +172,6 @@ proof fn record_arrives(
         }
 
         if field.fate is :kept(id) {
-          prove has_field(survey, bytes, field, from, to)
           has_part(
             survey.migration(),
             bytes,
@@ -223,8 +196,6 @@ proof fn has_part(
 ) {
   require has_arrived(migration, bytes, mapping, from, to)
   claim part_has_arrived(migration, bytes, mapping, from, to, path)
-
-  unfold has_arrived(migration, bytes, mapping, from, to)
 }
 
 proof fn fields_are_values(
@@ -244,7 +215,6 @@ proof fn fields_are_values(
   claim are_values(survey, batch, inner, change.fields[index].old_shape)
 
   if survey.before.shapes[mapping.old_shape].kind is :record(fields) {
-    paths.field_is_child(survey.before, mapping.old_shape, index)
     prove every move in batch {
       survey.migration().has_old(Part { at: move.from + inner.from, shape: fields[index].shape })
     } by {

@@ -71,18 +71,6 @@ proof fn scalars_arrive(
   }
 
   claim have_arrived(survey, bytes, batch, offset, mapping)
-
-  prove every move in batch {
-    has_arrived(survey.migration(), bytes, mapping, move.from + offset.from, move.to + offset.to)
-  } by {
-    unfold has_arrived(
-      survey.migration(),
-      bytes,
-      mapping,
-      move.from + offset.from,
-      move.to + offset.to,
-    )
-  }
 }
 
 spec fn is_copied(source: [u8], bytes: [u8], from: Int, to: Int, size: Int) -> Bool {
@@ -112,11 +100,6 @@ proof fn copies_arrive(survey: Survey, bytes: [u8], batch: [Move], offset: Move,
   }
 }
 
-proof fn copied_bits(source: [u8], bytes: [u8], from: Int, to: Int, size: Int) {
-  require is_copied(source, bytes, from, to, size)
-  claim bits_at(source, from, size) == bits_at(bytes, to, size)
-}
-
 proof fn copy_arrives(survey: Survey, bytes: [u8], mapping: Mapping, from: Int, to: Int) {
   require is_planned(survey, mapping),
     mapping.is_copy,
@@ -124,14 +107,8 @@ proof fn copy_arrives(survey: Survey, bytes: [u8], mapping: Mapping, from: Int, 
   decreases survey.before.shapes.get(mapping.old_shape)?.height else 0
   claim has_arrived(survey.migration(), bytes, mapping, from, to)
 
-  if mapping.change is :same_scalar {
-    copied_bits(survey.bytes, bytes, from, to, mapping.old_size)
-    unfold has_arrived(survey.migration(), bytes, mapping, from, to)
-  }
-
   if mapping.change is :array(change) {
     element = survey.plan.mappings[change.element]
-    prove is_planned(survey, element)
     prove every i in 0..change.kept_length {
       has_arrived(
         survey.migration(),

@@ -34,8 +34,6 @@ pub proof fn field_is_child(schema: Schema, id: ShapeId, index: Int) {
 
 pub proof fn path_gives_part(schema: Schema, id: ShapeId, path: [Step]) {
   claim if part_at(schema, id, path) is some(part) { has_part(schema, id, part) }
-
-  if part_at(schema, id, path) is some(part) { unfold has_part(schema, id, part) }
 }
 
 // A value is its only part of its own shape, and a scalar has no others.
@@ -43,9 +41,6 @@ pub proof fn own_part(schema: Schema, id: ShapeId, part: Part) {
   require id < schema.shapes.size
   require part.shape == id or schema.shapes[id].kind is not :record(_) | :array(_, _)
   claim has_part(schema, id, part) == (part.at == 0 and part.shape == id)
-
-  path_gives_part(schema, id, [])
-  unfold has_part(schema, id, part)
 }
 
 // A part that's inside a field or an element is also a part of what holds that.
@@ -55,14 +50,12 @@ pub proof fn inner_part(schema: Schema, id: ShapeId, step: Step, part: Part) {
   }
 
   if child(schema, id, step) is some(first) {
-    unfold has_part(schema, first.shape, part)
     prove every path: List<Step> {
       if part_at(schema, first.shape, path) == part {
         has_part(schema, id, part.moved_by(first.at))
       }
     } by {
       prove ([step] + path)[1..] == path
-      path_gives_part(schema, id, [step] + path)
     }
   }
 }
@@ -76,9 +69,7 @@ pub proof fn part_of_field(schema: Schema, id: ShapeId, fields: [Field], index: 
   spec inner = part.moved_by(-fields[index].offset)
   claim has_part(schema, id, part) == has_part(schema, fields[index].shape, inner)
 
-  field_is_child(schema, id, index)
   inner_part(schema, id, :field(fields[index].name), inner)
-  unfold has_part(schema, id, part)
   prove every path: List<Step> {
     if part_at(schema, id, path) == part { has_part(schema, fields[index].shape, inner) }
   } by {
@@ -103,15 +94,6 @@ pub proof fn part_of_element(
     == (part.at / stride < length and has_part(schema, element, inner))
 
   inner_part(schema, id, :element(part.at / stride), inner)
-  unfold has_part(schema, id, part)
-  prove every path: List<Step> {
-    if part_at(schema, id, path) == part {
-      part.at / stride < length and has_part(schema, element, inner)
-    }
-  } by {
-    prove path.size > 0 and path[0] == :element(part.at / stride)
-    path_gives_part(schema, element, path[1..])
-  }
 }
 
 pub proof fn paths_join(schema: Schema, id: ShapeId, path: [Step], step: Step) {
@@ -122,7 +104,6 @@ pub proof fn paths_join(schema: Schema, id: ShapeId, path: [Step], step: Step) {
   }
 
   if path.size > 0 and child(schema, id, path[0]) is some(first) {
-    prove (path + [step])[1..] == path[1..] + [step]
     paths_join(schema, first.shape, path[1..], step)
   }
 }

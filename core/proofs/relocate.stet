@@ -88,8 +88,6 @@ proof fn enters_field(
       at: rest,
       shape: goal.shape,
     })
-
-    prove path[depth..][1..] == path[depth + 1..]
   }
 }
 
@@ -130,20 +128,7 @@ proof fn finds_field(
   claim path.size > 0
     and goes_into_field(before, after, plan, mapping, change.fields[index], path, path[1..])
 
-  prove path.size > 0
-
   if before.shapes[mapping.old_shape].kind is :record(fields) {
-    prove matches_field(
-      before,
-      after,
-      plan.mappings,
-      plan.risks.size,
-      fields[index],
-      mapping.new_shape,
-      change.fields[index],
-    )
-    prove index + 1 == fields.size
-      or change.fields[index + 1].old_offset == fields[index + 1].offset
     prove path[0] == :field(fields[index].name)
     paths.field_is_child(before, mapping.old_shape, index)
     if child(after, mapping.new_shape, path[0]) is some(new)
@@ -200,10 +185,6 @@ proof fn enters_element(
   } by {
     finds_element(before, mapping.old_shape, path[depth..], Part { at: rest, shape: goal.shape })
   }
-
-  prove every path: List<Step> {
-    if 0 <= depth < path.size { path[depth..][1..] == path[depth + 1..] }
-  }
 }
 
 proof fn finds_element(schema: Schema, id: ShapeId, path: [Step], goal: Part) {
@@ -233,8 +214,6 @@ proof fn looks_in_field(
     == paths.has_part(before, field.old_shape, goal.moved_by(-field.old_offset))
 
   if before.shapes[mapping.old_shape].kind is :record(fields) {
-    prove index + 1 == fields.size
-      or change.fields[index + 1].old_offset == fields[index + 1].offset
     paths.part_of_field(before, mapping.old_shape, fields, index, goal)
   }
 }

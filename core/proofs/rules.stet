@@ -13,17 +13,10 @@ pub proof fn new_objects_are_apart(migration: Migration, earlier: Int, later: In
 proof fn has_every_value(migration: Migration, new_bytes: [u8], name: Name) {
   require migration.is_done(new_bytes)
   claim migration.has_value(new_bytes, name)
-
-  if migration.old_part(name) is not none {
-    prove migration.has_object(new_bytes, name.object)
-    prove migration.has_value(new_bytes, Name { object: name.object, path: name.path })
-  }
 }
 
 pub proof fn name_gives_value(migration: Migration, name: Name) {
   claim if migration.old_part(name) is some(part) { migration.has_old(part) }
-
-  if migration.old_part(name) is some(part) { unfold migration.has_old(part) }
 }
 
 pub proof fn part_gives_value(migration: Migration, ordinal: Int, part: Part) {
@@ -50,7 +43,6 @@ pub proof fn child_gives_value(migration: Migration, outer: Part, step: Step) {
     migration.has_old(inner.moved_by(outer.at))
   }
 
-  unfold migration.has_old(outer)
   if paths.child(migration.before, outer.shape, step) is some(inner) {
     prove every name: Name {
       if migration.old_part(name) == outer { migration.has_old(inner.moved_by(outer.at)) }

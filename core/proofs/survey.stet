@@ -17,11 +17,6 @@ proof fn finds_owner(survey: Survey, name: Name, part: Part, found: Entry?) {
     or buffer.is_last_before(survey.before, survey.bytes, survey.object_count(), part.at, found)
   claim part.at < survey.bytes.size and found is some(owner) and owner.ordinal == name.object
 
-  is_counted(survey, name.object)
-  if name.object > 0 {
-    buffer.objects_are_apart(survey.before, survey.bytes, 0, name.object)
-  }
-
   if found is some(owner) {
     if owner.ordinal + 1 < name.object {
       buffer.objects_are_apart(survey.before, survey.bytes, owner.ordinal + 1, name.object)
@@ -50,7 +45,6 @@ proof fn is_in_owner(survey: Survey, part: Part, found: Entry?) {
     rules.part_gives_value(migration, entry.ordinal, part.moved_by(-entry.address))
   }
 
-  unfold migration.has_old(part)
   prove every name: Name {
     if migration.old_part(name) == part {
       found is some(entry)
@@ -59,8 +53,5 @@ proof fn is_in_owner(survey: Survey, part: Part, found: Entry?) {
     }
   } by {
     finds_owner(survey, name, part, found)
-    if migration.old_object(name.object) is some(object) {
-      paths.path_gives_part(survey.before, object.shape, name.path)
-    }
   }
 }
