@@ -16,15 +16,20 @@
 4. A migration that would leave a required link pointing at something removed is refused.
 5. A refused migration leaves every old byte, and every root, unchanged.
 6. A commit never loses more data, or needs more memory, than its preview said.
+7. No Place or preview from before a commit is accepted after it, however many commits follow.
+8. No bytes in the buffer can make a preview or a commit panic.
 
 ## Other rules
 - Objects keep their order in a migration, and the bytes of freed ones are reclaimed.
 - A link or a root that leads to a freed object is damage, even if it's optional.
 - A link that's itself being dropped isn't followed, so it can't refuse a migration.
 - Whether a link is required is decided by the new definitions.
-- A root has no declared type, so it follows its target whatever type that gets.
+- A root has no declared type, so it follows its target whatever type that gets. It stays required
+  or optional until it's set again.
 - A dropped field counts as lost even if it held its default.
 - A number that's halfway between two others is rounded to the even one.
+- NaN and infinity are kept by either float type, and are out of every integer type's range.
+- A finite number that would become infinite as an f32 is out of its range.
 - An unchanged enumeration's bytes are copied unread, so a bad choice is only reported as damage
   when its enumeration is edited, or when it's read.
 - A refusal names one problem, though there may be more.

@@ -102,17 +102,46 @@ A migration's time is linear in the size of the buffers. bench/main.stet migrate
 million objects and 3 million random links, and takes about 0.25 s to preview and 0.4 s to commit.
 
 ## What's proved, and what's tested
-**Proved:**
+**Proved of every commit that succeeds,** for any definitions and any bytes. The claims are on
+`World.commit`, and core/rules.stet defines their terms, knowing each value only by its object and
+its path of field names and indexes.
+- Each live object whose record keeps its name is in the new buffer, in order, and no other is.
+- A link or a root that survives reaches the same object, field or element as before. A link is only
+  emptied if its target is gone or no longer has the link's type, and a root is only removed if its
+  target is gone. An empty link stays empty.
+- Two links that shared a target, and still have one type, still share it. Two separate values never
+  end up with the same address and type.
+- No required link or root that survives has lost its target, or is empty. None that led to anything
+  but a live value of its type is accepted. Each root stays required or optional, as it was.
+- A field that keeps its name keeps its value if it's a bool, a number of an unchanged type, an
+  integer that its new integer type can hold, or a choice that's still in its enumeration.
+- The preview was made since the last commit, going by a count of commits that only grows.
+
+**Also proved:**
 - A commit that's refused leaves every byte, every root and the definitions as they were.
+- `preview` and `commit` don't panic, whatever the buffer holds. That leaves out running out of
+  memory or stack, and a count of losses or commits that reaches 2^63. The guards on their way stay
+  in the built code, so `stet add` still counts them.
 - In a record's layout, no two fields overlap, and each is aligned and inside the record.
 - Encoding an integer for an integer type keeps exactly the values in that type's range, unchanged.
 
-**Checked on every commit,** with a proof that the check can't be skipped: each loss that it counted
-is within the preview's count, and the new buffer fits in the preview's `extra_memory`. The counting
-is only tested.
+**Checked at run time,** with a proof that the check can't be skipped:
+- On every commit, each loss that it counted is within the preview's count, and the new buffer fits
+  in the preview's `extra_memory`.
+- On every parse, the layout is sound: its parts fit inside each other, and no type contains itself.
+  The proofs above start from that, and a layout that failed it would be a panic in `parse`.
 
-**Only tested:** that links and roots reach the same field or element, that shared objects stay
-shared, that values are carried by name, that the losses listed are the real ones, and that a
-migration is refused exactly when it should be. Made-up games and edits are compared, field by
-field, with a plain model that knows everything by its path (tests/model.tests). That damaged
-definitions or bytes cause no panic is also only tested.
+**Only tested:**
+- That a migration which should be allowed is, and that it ends. The proofs would all hold if every
+  commit were refused.
+- That the losses listed are the real ones, that new fields and lost values get their defaults, that
+  a newly added required link is refused, and conversions to or from a float.
+- That the text of the definitions is read rightly, that the new buffer gets their fingerprint, and
+  that the other calls, such as `get`, `set` and `free`, do what they say, refuse a stale Place and
+  don't panic.
+- That a commit allocates just its `extra_memory`, and a fixed amount for the definitions and roots
+  (tests/memory.tests), and that the stack is enough for the deepest nesting.
+
+Made-up games are edited and migrated several times over, and compared, byte by byte, with a plain
+model (tests/model.tests). They have freed objects, required roots, the extremes of every number
+type, NaN and infinity. Other tests damage their bytes, and move links beyond 4 GiB.

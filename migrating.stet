@@ -50,15 +50,15 @@ pub fn World.preview(self, take definitions: Definitions) -> Preview fails Refus
 pub fn World.commit(edit self, preview: Preview) -> ignorable List<Loss> fails Refusal | Damage {
   spec migration = Migration { before: old @schema, after: preview.schema, bytes: old @buffer }
 
-  // Every link and root reaches the same field or element as before, and no required one has lost
-  // its target. core/rules.stet spells that out.
+  // Every link and root that survives reaches the same field or element as before, and no required
+  // one has lost its target. core/rules.stet spells that out.
   claim if succeeds {
     identical(@schema, preview.schema) and migration.is_done(@buffer)
   }
 
   claim if succeeds { are_roots_repaired(migration, old @roots, @roots) }
 
-  // Only a preview of this generation is accepted, and it leaves all earlier Places stale.
+  // Only a preview of this generation is accepted, and a commit starts the next one.
   claim if succeeds {
     preview.generation == old @generation and @generation == old @generation + 1
   }

@@ -116,8 +116,9 @@ pub inline fn Plan.relocate(
   spec new_record = paths.namesake(schemas.before, after, record)
   proved require @is_for(schemas.before, after) and record < schemas.before.record_count
 
-  // Whichever path leads to the part, it goes where that path leads in the new record.
   claim never panics
+
+  // Whichever path leads to the part, it goes where that path leads in the new record.
   claim every path: List<Step> {
     if part_at(schemas.before, record, path) == Part { at: offset, shape: wanted } {
       result.part()

@@ -1,6 +1,5 @@
 // What a migration has to do with links and values, for claims. It speaks only of the two schemas
-// and the bytes, and knows every value by name, so it shares nothing with the code that does the
-// work.
+// and the bytes, and knows every value by name. It calls none of the code that does the work.
 
 part proofs/rules
 
@@ -165,9 +164,10 @@ pub spec fn Migration.is_done(self, new_bytes: [u8]) -> Bool {
 
 // The rest of this file says what that means for a game.
 
-// The link that's at `place`, if that's a link.
+// A link's type, and where it leads.
 pub spec data Held { link: Link, target: Part }
 
+// Returns none unless there's a link at `place`.
 pub spec fn link_at(schema: Schema, bytes: [u8], place: Part?) -> Held? {
   part = try place
   :link(link) = (try schema.shapes.get(part.shape)).kind else return none

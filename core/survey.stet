@@ -108,8 +108,9 @@ pub inline fn Survey.find(self, address: u64) -> Entry? {
 
 // Finds what becomes of the value of the `wanted` shape at an old address.
 pub inline fn Survey.follow(self, address: u64, wanted: ShapeId) -> Target {
-  // Whichever value is there, this is where it belongs.
   claim never panics
+
+  // Whichever value is there, this is where it belongs.
   claim every name: Name {
     if @migration().old_part(name) == Part { at: address, shape: wanted } {
       @new_part(result) == @migration().new_part(name)
