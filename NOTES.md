@@ -36,4 +36,5 @@
 - `extra_memory` leaves out the plan, the batches and the roots, which don't grow with the buffer.
 - Padding may hold anything after a migration.
 - A Place from another World is refused only where it plainly can't be from this one.
+- A preview from another World is accepted if both have had as many commits, and rule 6 still holds.
 - No type, and no migrated buffer, may take more than 2^48 bytes, which is all that a List holds.
