@@ -1,0 +1,22 @@
+# Reviews
+
+## 2027-01-07: an independent review
+Read the spec, the code and the claims, and called the package from a separate, optimized program.
+Tried saving and adopting, rolling back to a copy, Places and previews from other Worlds, freed and
+damaged targets, odd definitions and paths, 200,000 roots, wide enumerations in many fields, and a
+migration too large for memory. `stet test --for 3m` found nothing. No link went astray in any
+migration, and no refusal changed a byte.
+
+### Bugs, worst first
+1. **A Place or a preview that was made under other definitions is accepted.** Keep the Place of
+   `score` in `record A { score: u32, lives: u32 }`, migrate to the fields' other order, adopt the
+   bytes, and set the Place to 900. It should be refused as stale, by rule 7. It overwrote `lives`.
+   Rolling back to a copy and committing another edit does the same. An empty World also took an
+   unrelated World's preview, and lost its own definitions.
+2. **A commit's time is quadratic in the number of losses.** Give each of 200,000 objects an
+   optional root, and remove their record. README.md says that the time is linear, and the preview
+   took 8 ms. The commit took 19 s.
+3. **An f32's default can be one step off.** `x: f32 = 16777217.000000001` should be the nearest
+   f32, 16777218. It was 16777216.
+4. **`set` refuses a large integer for a float field.** An f64 should take `:int(10^20)`, since a
+   float field "takes the nearest number that it can hold". It failed with `wrong_type`.
