@@ -85,3 +85,21 @@ test "a root is as required, or as optional, after a migration as before it" {
   expect migrate(edit world, `record A { z: u8, x: u8 }`)
     .has("root y: 1 link cleared, as the target is gone or retyped")
 }
+
+test "a Place from before a migration is still stale once the bytes are saved and adopted" {
+  var (world, a) = world_with_a(`record A { score: u32, lives: u32 = 3 }`)
+  score = world.at(a, "score")
+  edited = `record A { lives: u32, score: u32 }`
+  _ = migrate(edit world, edited)
+
+  var loaded = World.adopt(Definitions.parse(edited), copy world.bytes())
+  expect loaded.set(score, "", :int(900)) fails Misuse.stale_place
+  expect loaded.get(loaded.objects("A")[0], "lives") == :int(3)
+}
+
+test "a World refuses the preview of one that has other definitions" {
+  menu = World(Definitions.parse(`record Menu { x: u8 }`))
+  preview = menu.preview(Definitions.parse(`record Menu { x: u16 }`))
+  var game = World(Definitions.parse(`record Board { x: u8 }`))
+  expect game.commit(preview) fails Refusal.outdated_preview
+}
