@@ -1,0 +1,65 @@
+// A game can migrate, save and load, and go back to a copy, in any order. It keeps every Place and
+// preview that it ever had, and tries them all after each step.
+import reloading { Definitions, Misuse, Place, Preview, Refusal, World }
+
+table Version | text: Str {
+  first       | `record A { score: u32 = 90, lives: u32 = 3 }`
+  swapped     | `record A { lives: u32, score: u32 }`
+  narrowed    | `record A { score: u8, lives: u8 }`
+  second      | `record B { x: u8 } record A { score: u32, lives: u32 }`
+}
+
+type Step = migrate(Version) | save_and_load | back_up | roll_back
+type Steps = List<Step> where it.size <= 12
+
+data Game { world: World, version: Version }
+
+fn new_game() -> Game {
+  var world = World(Definitions.parse(Version.first.text))
+  _ = world.create("A")
+  Game { world, version: :first }
+}
+
+fn Game.take_step(edit self, edit backup: Game, step: Step) {
+  match step {
+    :migrate(version) => {
+      @world.commit(@world.preview(Definitions.parse(version.text)))
+      @version = version
+    }
+    :save_and_load => @world = World.adopt(Definitions.parse(@version.text), copy @world.bytes())
+    :back_up => backup = copy self
+    :roll_back => self = copy backup
+  }
+}
+
+fn Game.score(self) -> Place { @world.at(@world.objects("A")[0], "score") }
+
+test "a Place that's accepted leads to the field that it was made for" (steps: Steps) {
+  var game = new_game(), backup = new_game(), scores = [game.score()].list()
+  for step in steps {
+    game.take_step(edit backup, step)
+    scores.push(game.score())
+    for score in scores {
+      if score == game.score() {
+        expect game.world.get(score) == :int(90)
+      } else {
+        expect game.world.get(score) fails Misuse.stale_place
+        expect game.world.set(score, "", :int(0)) fails Misuse.stale_place
+        expect game.world.set_root("score", score) fails Misuse.stale_place
+        expect game.world.free([score]) fails Misuse.stale_place
+      }
+    }
+  }
+}
+
+test "a preview that's accepted was made under the definitions that it replaces" (steps: Steps) {
+  var game = new_game(), backup = new_game(), previews = List<(Version, Preview)>()
+  for step in steps {
+    previews.push((game.version, game.world.preview(Definitions.parse(Version.first.text))))
+    game.take_step(edit backup, step)
+    for (version, preview) in previews {
+      var world = copy game.world
+      if version != game.version { expect world.commit(preview) fails Refusal.outdated_preview }
+    }
+  }
+}
