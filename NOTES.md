@@ -35,6 +35,6 @@
 - A refusal names one problem, though there may be more.
 - `extra_memory` leaves out the plan, the batches and the roots, which don't grow with the buffer.
 - Padding may hold anything after a migration.
-- A Place from another World is refused only where it plainly can't be from this one.
-- A preview from another World is accepted if both have had as many commits, and rule 6 still holds.
+- A Place or a preview from another World is refused, unless that World had the same definitions and
+  as many commits. A World that adopts a buffer has had none. Rule 6 holds either way.
 - No type, and no migrated buffer, may take more than 2^48 bytes, which is all that a List holds.

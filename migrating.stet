@@ -12,7 +12,7 @@ pub type Preview {
   // tables.
   pub readonly extra_memory: Int,
   schema: Schema,
-  generation: Int,
+  epoch: Epoch,
 }
 
 Preview is Shown {
@@ -32,6 +32,9 @@ Preview is Shown {
 // would be refused.
 pub fn World.preview(self, take definitions: Definitions) -> Preview fails Refusal | Damage {
   claim never panics except ["deep recursion", losses.count_is_full]
+  claim if succeeds {
+    identical(result.schema, old definitions.schema) and is_current(result, self)
+  }
 
   survey = Survey(@schema, definitions.schema, @buffer)
   (_, root_losses) = follow_roots(survey, @roots)
@@ -41,7 +44,7 @@ pub fn World.preview(self, take definitions: Definitions) -> Preview fails Refus
     new_size: survey.new_size,
     extra_memory: survey.extra_memory(),
     schema: definitions.schema,
-    generation: @generation,
+    epoch: @epoch(),
   }
 }
 
@@ -58,9 +61,9 @@ pub fn World.commit(edit self, preview: Preview) -> ignorable List<Loss> fails R
 
   claim if succeeds { are_roots_repaired(migration, old @roots, @roots) }
 
-  // Only a preview of this generation is accepted, and a commit starts the next one.
+  // Only a current preview is accepted, and a commit starts the next generation.
   claim if succeeds {
-    preview.generation == old @generation and @generation == old @generation + 1
+    is_current(preview, old self) and @generation == old @generation + 1
   }
 
   // A panic would cost the game its board, and the bytes may hold anything.
@@ -74,7 +77,7 @@ pub fn World.commit(edit self, preview: Preview) -> ignorable List<Loss> fails R
 
   claim if succeeds { @buffer.size <= preview.extra_memory }
 
-  if preview.generation != @generation { fail Refusal.outdated_preview }
+  if preview.epoch != @epoch() { fail Refusal.outdated_preview }
   (replacement, lost) = @migrated(preview)
   if losses.first_unapproved(lost, preview.losses) is some(loss) { fail Refusal.loses_more(loss) }
   self = replacement
@@ -158,6 +161,12 @@ fn follow_roots(survey: Survey, roots: Map<Text, Root>) -> (Map<Text, Destinatio
   }
 
   (destinations, cleared)
+}
+
+// The preview is of the World's generation, and of its present definitions.
+spec fn is_current(preview: Preview, world: World) -> Bool {
+  preview.epoch.generation == world.generation
+    and preview.epoch.fingerprint == world.schema.fingerprint
 }
 
 // A root follows its target, and stays as required as it was. It's only removed if it's optional

@@ -39,9 +39,13 @@ pub type World {
 }
   claim every method except [bytes] { @generation >= old @generation }
 
+// When a Place or a preview was made. The generation isn't enough, since it starts again in a World
+// that adopts a buffer, and two copies of a World can each commit a different edit.
+data Epoch { generation: Int, fingerprint: u64 }
+
 // An object, a field or an array element in one World. A migration moves them all, so keep a Place
 // as a root if you'll need it afterward.
-pub type Place { pub readonly address: Size, shape: ShapeId, generation: Int }
+pub type Place { pub readonly address: Size, shape: ShapeId, epoch: Epoch }
 
 Place is Equal
 
@@ -141,8 +145,12 @@ pub fn World.root(self, name: Str) -> Place? {
   @place(root.address, root.shape)
 }
 
+fn World.epoch(self) -> Epoch {
+  Epoch { generation: @generation, fingerprint: @schema.fingerprint }
+}
+
 fn World.place(self, address: Size, shape: ShapeId) -> Place {
-  Place { address, shape, generation: @generation }
+  Place { address, shape, epoch: @epoch() }
 }
 
 fn World.record_named(self, name: Str) -> ShapeId fails Misuse {
@@ -156,5 +164,5 @@ fn World.has_room(self, address: Int, shape: ShapeId) -> Bool {
 
 fn World.check_is_current(self, place: Place) fails Misuse {
   fits = place.shape < @schema.shapes.size and @has_room(place.address, place.shape)
-  if place.generation != @generation or not fits { fail Misuse.stale_place }
+  if place.epoch != @epoch() or not fits { fail Misuse.stale_place }
 }

@@ -11,7 +11,7 @@ pub type Refusal =
   // A required link that would be empty, because it's new or is empty now.
   | link_empty(Text)
   | too_large
-  // The world has been migrated since the preview was made.
+  // The world has been migrated since the preview was made, or isn't the one that it was made for.
   | outdated_preview
   // The objects have changed since the preview, which doesn't list all of this loss.
   | loses_more(Loss)
@@ -27,7 +27,7 @@ Refusal is Shown {
         "{link} is required, and its target {target} would have the wrong type"
       :link_empty(link) => "{link} is required, and would be empty"
       :too_large => "the new buffer would take over 2^48 bytes"
-      :outdated_preview => "the world has been migrated since the preview"
+      :outdated_preview => "the preview is from before a migration, or from another world"
       :loses_more(loss) => "more would be lost than the preview said ({loss})"
       :needs_more_memory(size) =>
         "{size.with_commas()} bytes are needed, which is more than the preview said"
