@@ -1,0 +1,46 @@
+// The benchmark grows the buffer. These grow everything else that a game can have many of, so far
+// that work which is quadratic in it passes the limit on a test's steps.
+import reloading { Definitions, World }
+
+const many = 250_000
+
+fn numbered(item: fn(Int) -> Text) -> Text { List.filled_by(many, item).join(" ") }
+
+// Each of the edits that are tried either keeps all of them, or makes each a loss of its own.
+fn loss_count(edit world: World, edited: Str) -> Int {
+  world.commit(world.preview(Definitions.parse(edited))).size
+}
+
+test "a migration keeps or loses any number of roots" {
+  var world = World(Definitions.parse(`record A { x: u8 }`))
+  for i in 0..many {
+    world.set_root("{i}", world.at(world.create("A"), "x"), is_required: false)
+  }
+
+  expect loss_count(edit world, `record A { x: u16 }`) == 0
+  expect loss_count(edit world, `record A { y: u16 }`) == many + 1
+}
+
+test "a migration keeps or loses any number of fields" {
+  text = "record A \{ {numbered(i => "x{i}: u8")} }"
+  var world = World(Definitions.parse(text))
+  _ = world.create("A")
+  expect loss_count(edit world, text.replace("u8", "u16")) == 0
+  expect loss_count(edit world, text.replace("x", "y")) == many
+}
+
+test "a migration keeps or loses any number of records" {
+  text = numbered(i => "record A{i} \{ x: u8 }")
+  var world = World(Definitions.parse(text))
+  for i in 0..many { _ = world.create("A{i}") }
+  expect loss_count(edit world, text.replace("u8", "u16")) == 0
+  expect loss_count(edit world, "") == many
+}
+
+test "a migration keeps or loses any number of choices" {
+  text = "record A \{ e: E } enum E \{ {numbered(i => "x{i}")} }"
+  var world = World(Definitions.parse(text))
+  for i in 0..many { world.set(world.create("A"), "e", :choice("x{i}")) }
+  expect loss_count(edit world, text.replace("x0", "y x0")) == 0
+  expect loss_count(edit world, text.replace("x", "y")) == many
+}
