@@ -33,7 +33,7 @@
 - An unchanged enumeration's bytes are copied unread, so a bad choice is only reported as damage
   when its enumeration is edited, or when it's read.
 - A refusal names one problem, though there may be more.
-- `extra_memory` leaves out the plan, the batches and the roots, which don't grow with the buffer.
+- `extra_memory` leaves out the plan, the batches, the roots and the list of losses.
 - Padding may hold anything after a migration.
 - A Place or a preview from another World is refused, unless that World had the same definitions and
   as many commits. A World that adopts a buffer has had none. Rule 6 holds either way.

@@ -37,13 +37,19 @@ Loss is Shown {
 pub fn first_unapproved(found: [Loss], approved: [Loss]) -> Loss? {
   claim (result is none) == every loss in found { is_covered(loss, approved) }
 
-  found.first_where(
-    loss => not approved.any(
-      limit => limit.count >= loss.count
-        and limit.subject == loss.subject
-        and limit.cause == loss.cause
-    )
-  )
+  // Each root, field, record and choice can be a loss of its own, so there may be very many.
+  var limits = Map<(Text, Cause), Int>()
+  for at, limit in approved {
+    invariant every loss: Loss { is_within(loss, limits) == is_covered(loss, approved[..at]) }
+
+    if not is_within(limit, limits) { limits[(limit.subject, limit.cause)] = limit.count }
+  }
+
+  found.first_where(loss => not is_within(loss, limits))
+}
+
+fn is_within(loss: Loss, limits: Map<(Text, Cause), Int>) -> Bool {
+  limits.get((loss.subject, loss.cause)) is some(limit) and loss.count <= limit
 }
 
 pub spec fn is_covered(loss: Loss, approved: [Loss]) -> Bool {
