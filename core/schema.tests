@@ -29,6 +29,19 @@ test "defaults reach into records and arrays" {
   expect bytes == [255, 255, 2, 1, 0, 2, 1, 0, 0, 0, 0, 0x3f]
 }
 
+fn default_of(type: Str, text: Str) -> u64 {
+  :record(fields) =
+    Schema.parse("record A \{ x: {type} = {text} }").shapes[0].kind else panic("A is a record")
+  fields[0].default_bits
+}
+
+// As f64s, these are all exactly halfway between two f32s, though they aren't as they're written.
+test "an f32's default is the nearest f32 to its text" {
+  expect default_of("f32", "16777217.000000001") == u64(F32(16_777_218.0).bits())
+  expect default_of("f32", "7.038531e-26") == 0x15ae_43fd
+  expect default_of("f32", "340282356779733661637539395458142568447") == u64(F32.max_value().bits())
+}
+
 fn problem(text: Str) -> Text {
   _ = Schema.parse(text) catch e { return "{e.column}: {e.message}" }
   "none"
