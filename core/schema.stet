@@ -334,7 +334,8 @@ fn Builder.read_default(self, id: ShapeId, word: Word) -> u64 fails ParseError {
 }
 
 fn read_number(number: Number, text: Str) -> u64? {
-  if number.family is :float { return number.encode_float(try text.to_float()).bits() }
+  if number is :f32 { return u64((try text.to_f32()).bits()) }
+  if number is :f64 { return (try text.to_float()).bits() }
   value = i128.parse(text) catch _ { return none }
   number.encode_int(value).bits()
 }
