@@ -87,3 +87,9 @@ test "a place that can't be in this world is refused" {
   other = World(Definitions.parse(`record Gem { worth: u8 }`))
   expect other.get(board, "seed") fails Misuse.stale_place
 }
+
+test "a float field takes an integer of more than 64 bits" {
+  var (world, board) = new_board()
+  world.set(board, "speed", :int(i128(1) << 70))
+  expect world.get(board, "speed") == :float((2.0).powi(70))
+}
