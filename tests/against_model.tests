@@ -1,5 +1,5 @@
 import random
-import reloading { Damage, Definitions, Place, Refusal, World }
+import reloading { Damage, Definitions, Misuse, Place, Refusal, Value, World }
 import ./generate
 import ./model { Field, Game, Object, Part, Types }
 
@@ -135,6 +135,25 @@ test "every edge number goes from each type to each other as the model says" {
   for i, number in numbers { game.values["0.x[{i}]"] = :number(number) }
   var world = world_for(game)
   expect compare_edit(edit world, edit game, array_of(to, numbers.size)).has("committed")
+}
+
+test "an integer of any size is set as the model says" (high: Int, low: u64, shift: u8) {
+  int = (i128(high) * (i128(1) << 63) + i128(low >> 1)) >> (Int(shift) % 127)
+  for type in generate.number_names {
+    var world = World(Definitions.parse("record A \{ x: {type} }"))
+    a = world.create("A")
+    expected: Value = match model.nearest(type, :int(int)) {
+      some(:int(held)) => :int(held)
+      some(:float(held)) => :float(held)
+      none => {
+        expect world.set(a, "x", :int(int)) fails Misuse.wrong_type(type)
+        continue
+      }
+    }
+
+    world.set(a, "x", :int(int))
+    expect world.get(a, "x") == expected
+  }
 }
 
 test "games with several batches of each record agree with the model too" {
