@@ -42,7 +42,8 @@ pub fn World.follow(self, start: Place, path: Str = "") -> Place? fails Misuse |
   }
 }
 
-// A float field takes the nearest number that it can hold. Any other value has to fit exactly.
+// A float field takes the nearest number that it can hold, unless a finite one would become
+// infinite. Any other value has to fit exactly.
 pub fn World.set(edit self, start: Place, path: Str, value: Value) fails Misuse {
   place = @at(start, path)
   if value is :link(target) { @check_is_current(target) }

@@ -110,8 +110,11 @@ pub inline fn Number.encode_int(self, value: i128) -> Converted {
 }
 
 fn Number.encode_int_as_float(self, value: i128) -> Converted {
-  // No field holds an integer of more than 64 bits.
-  if not -(1 << 64) < value < 1 << 64 { return :out_of_range }
+  // Only `set` can give more than 64 bits, and it doesn't ask whether they were kept exactly.
+  if not -(1 << 64) < value < 1 << 64 {
+    return :rounded(if self is :f32 { u64(F32(value).bits()) } else { F64(value).bits() })
+  }
+
   magnitude = u64(value.abs())
   sign = if value < 0 { -1.0 } else { 1.0 }
   (bits, precision) = if self is :f32 {
