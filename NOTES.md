@@ -8,6 +8,16 @@
   commit migrates the objects as they are by then, under rule 6.
 - **What about a field whose type was edited?** The spec only says "by name". Numbers are converted,
   and a value that the new type can't hold is listed as lost, and doesn't refuse the migration.
+- **Should `get`, `set` and `follow` check that they reach a live value?** They don't, since a World
+  keeps no index of its objects. Only a migration does.
+- **Should a saved buffer remember its commits?** It doesn't, so rule 7 only holds across `adopt`,
+  or a return to a copy, if the definitions or the counts of commits differ.
+- **Should the preview's memory include the roots and the definitions?** It doesn't, so rule 6 is
+  only about the memory that grows with the buffer.
+- **Should a commit have a limit on its memory?** It has none but its preview's, so the caller has
+  to read that. A commit that runs out of memory ends the game.
+
+REVIEWS.md shows what the last four can cost.
 
 ## Rules that must always hold
 1. Every link and root that survives reaches the same field or element as before.
@@ -21,11 +31,12 @@
 
 ## Other rules
 - Objects keep their order in a migration, and the bytes of freed ones are reclaimed.
-- A link or a root that leads to a freed object is damage, even if it's optional.
+- A migration reports a link or a root that leads to a freed object as damage, even if it's
+  optional. Until then, the freed object can still be reached, read and set.
 - A link that's itself being dropped isn't followed, so it can't refuse a migration.
 - Whether a link is required is decided by the new definitions.
-- A root has no declared type, so it follows its target whatever type that gets. It stays required
-  or optional until it's set again.
+- A root has no declared type, so it follows its target to any type of the same kind. It stays
+  required or optional until it's set again.
 - A dropped field counts as lost even if it held its default.
 - A number that's halfway between two others is rounded to the even one.
 - NaN and infinity are kept by either float type, and are out of every integer type's range.

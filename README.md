@@ -65,7 +65,7 @@ types nest at most 64 deep.
 | Call | What it does |
 |-|-|
 | `World(definitions)`, `World.adopt(definitions, bytes)` | Starts with no objects, or with a buffer that you already have |
-| `create(record)`, `free(objects)`, `objects(record)` | Adds, retires and lists objects |
+| `create(record)`, `free(objects)`, `objects(record)` | Adds, retires and lists objects. The last two read every header, so free many at once |
 | `at(place, path)`, `place_at(address, type)` | Names an object, a field or an element, as a `Place` |
 | `get(place, path)`, `set(place, path, value)`, `follow(place, path)` | Reads or writes a value, or follows a link |
 | `bytes()` | Lends the buffer, to read and write directly in a game's inner loops |
@@ -76,6 +76,10 @@ types nest at most 64 deep.
 `preview` and `commit` fail with a `Refusal` if the migration can't be allowed, and with a `Damage`
 if the old bytes make no sense. The game may go on between the two calls, but the commit is refused
 if it would then lose more, or need more memory, than the preview said. In that case, preview again.
+
+`extra_memory` leaves out what the roots, the definitions and the list of losses take, which is
+little unless you have many thousands of them. Check it before you commit, since running out of
+memory ends the program.
 
 ## What an edit does
 | Edit | Result |
@@ -98,8 +102,9 @@ u32s: the record's position among the records, from 0, and then 1 if it's live o
 Fields are little-endian, and in order with C's alignment. A choice is its position, in the fewest
 of 1, 2 or 4 bytes. A link is its target's offset in the buffer as a u64, or 0 if it's empty.
 
-A migration's time is linear in the size of the buffers. bench/main.stet migrates 93 MB, with 1.1
-million objects and 3 million random links, and takes about 0.25 s to preview and 0.4 s to commit.
+A migration's time is linear in the size of the buffers and the number of roots. bench/main.stet
+migrates 93 MB, with 1.1 million objects and 3 million random links, and takes about 0.25 s to
+preview and 0.4 s to commit.
 
 ## What's proved, and what's tested
 **Proved of every commit that succeeds,** for any definitions and any bytes. The claims are on

@@ -20,3 +20,24 @@ migration, and no refusal changed a byte.
    f32, 16777218. It was 16777216.
 4. **`set` refuses a large integer for a float field.** An f64 should take `:int(10^20)`, since a
    float field "takes the nearest number that it can hold". It failed with `wrong_type`.
+
+All four are fixed.
+
+### For the owner to decide
+Each of these was tried, and is left as it was. NOTES.md has them as open questions.
+- **Only a migration checks a link's target.** `follow` returns a freed object, and every preview
+  then fails until the game empties that link, even an optional one. After a bad raw write, `follow`
+  returned a Place in a header, and `set` destroyed the header. An index of the objects would catch
+  both, for some memory and a slower `follow`. It would also speed up `free`, which took 8 s for
+  40,000 objects, one at a time. A migration could instead clear optional links to freed objects.
+- **A stale Place can still pass after `adopt`, if the definitions are the same.** Create three
+  objects, free the first, commit the same definitions and adopt the bytes. The second object's old
+  Place then reads the third. Counting commits in the buffer would stop that, but changes its
+  format. Likewise, two Worlds with the same definitions accept each other's Places and previews.
+- **The preview can understate memory several times over.** With 200,000 roots it said 5 MB, and
+  the commit's peak was 27 MB above the preview's. With one choice added to an enumeration of 5,000
+  that 500 fields use, it said 56 bytes, and the program reached 47 MB.
+- **Committing more than the machine has ends the game.** A mistyped array length is shown in the
+  preview, but a game that commits without reading it stops, and its board is lost.
+- **One unfinished or forgotten object refuses every migration,** even an unrelated one, if its
+  required link is empty. The refusal names the object, so it can be freed.

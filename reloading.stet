@@ -77,7 +77,7 @@ pub fn World.new(take definitions: Definitions) -> World {
 }
 
 // Takes over a buffer that already has objects in it. Its headers are checked now, and its links
-// when they're followed or migrated.
+// when they're migrated. Until then, `follow` only checks that a link stays inside the buffer.
 pub fn World.adopt(take definitions: Definitions, take bytes: List<u8>) -> World fails Damage {
   buffer.each_object(definitions.schema, bytes, (_, _) => {})
   World { schema: definitions.schema, buffer: bytes }
