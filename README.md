@@ -107,27 +107,29 @@ migrates 93 MB, with 1.1 million objects and 3 million random links, and takes a
 preview and 0.4 s to commit.
 
 ## What's proved, and what's tested
-**Proved of every commit that succeeds,** for any definitions and any bytes. The claims are on
-`World.commit`, and core/rules.stet defines their terms, knowing each value only by its object and
-its path of field names and indexes.
+**Proved of every commit that succeeds,** for any definitions and any bytes. A value *survives* if
+its object's record keeps its name, and the same field names and indexes still lead to a value of
+the same kind. The claims are on `World.commit`, and core/rules.stet defines their terms.
 - Each live object whose record keeps its name is in the new buffer, in order, and no other is.
-- A link or a root that survives reaches the same object, field or element as before. A link is only
-  emptied if its target is gone or no longer has the link's type, and a root is only removed if its
-  target is gone. An empty link stays empty.
+- Each root, and each surviving link that isn't empty, led to a live value of its type.
+- It reaches the same object, field or element afterward. A link is only emptied if its target is
+  gone or no longer has the link's type, and a root is only removed if its target is gone. An empty
+  link stays empty.
 - Two links that shared a target, and still have one type, still share it. Two separate values never
   end up with the same address and type.
-- No required link or root that survives has lost its target, or is empty. None that led to anything
-  but a live value of its type is accepted. Each root stays required or optional, as it was.
-- A field that keeps its name keeps its value if it's a bool, a number of an unchanged type, an
-  integer that its new integer type can hold, or a choice that's still in its enumeration.
-- The preview was made since the last commit, going by a count of commits that only grows.
+- No required root is removed, and no surviving link that's now required is empty. Each root stays
+  required or optional, as it was.
+- A surviving value is unchanged if it's a bool, a number of an unchanged type, an integer that its
+  new integer type can hold, or a choice that's still in its enumeration.
+- The World gets the definitions that were previewed. The preview came from a World with the same
+  fingerprint and as many commits, though that may have been another World.
 
 **Also proved:**
 - A commit that's refused leaves every byte, every root and the definitions as they were.
 - `preview` and `commit` don't panic, whatever the buffer holds. That leaves out running out of
   memory or stack, and a count of losses or commits that reaches 2^63. The guards on their way stay
   in the built code, so `stet add` still counts them.
-- In a record's layout, no two fields overlap, and each is aligned and inside the record.
+- In a record's layout, no two fields overlap, and each is inside the record.
 - Encoding an integer for an integer type keeps exactly the values in that type's range, unchanged.
 
 **Checked at run time,** with a proof that the check can't be skipped:
@@ -141,12 +143,15 @@ its path of field names and indexes.
   commit were refused.
 - That the losses listed are the real ones, that new fields and lost values get their defaults, that
   a newly added required link is refused, and conversions to or from a float.
-- That the text of the definitions is read rightly, that the new buffer gets their fingerprint, and
-  that the other calls, such as `get`, `set` and `free`, do what they say, refuse a stale Place and
+- That the definitions are read rightly and laid out as C would, that an edit changes their
+  fingerprint, and that the new buffer gets it.
+- That the other calls, such as `get`, `set` and `free`, do what they say, refuse a stale Place and
   don't panic.
-- That a commit allocates just its `extra_memory`, and a fixed amount for the definitions and roots
+- That what a commit allocates beyond its `extra_memory` doesn't grow with the buffer
   (tests/memory.tests), and that the stack is enough for the deepest nesting.
+- That a migration stays quick with 250,000 roots, fields, records or choices (tests/scale.tests).
 
 Made-up games are edited and migrated several times over, and compared, byte by byte, with a plain
 model (tests/model.tests). They have freed objects, required roots, the extremes of every number
-type, NaN and infinity. Other tests damage their bytes, and move links beyond 4 GiB.
+type, NaN and infinity. Other tests damage their bytes, move links beyond 4 GiB, and try old Places
+and previews after a game is saved, loaded or rolled back.
