@@ -25,10 +25,10 @@ fn set_roots(edit world: World, before: Map<Text, Bool>, game: Game) {
     if not game.roots.has(path) { world.remove_root(path) }
   }
 
-  parts = game.layout().parts
+  layout = game.layout()
   for path, is_required in game.roots {
     if before.get(path) == is_required { continue }
-    world.set_root(path, place_of(world, parts[path]), is_required)
+    world.set_root(path, place_of(world, layout.target(path)), is_required)
   }
 }
 
@@ -73,8 +73,8 @@ fn compare_edit(edit world: World, edit game: Game, types: Types) -> List<Text> 
   expected = game.migrate(types)
   preview = world.preview(Definitions.parse(types.text())) catch Refusal(refusal) {
     expect expected is none
-    is_root = refusal is :target_removed(link, _) and link.starts_with("root ")
-    return [if is_root { "root_removed" } else { refusal.name }]
+    is_root = "{refusal}".starts_with("root ")
+    return [if is_root { refusal.name.replace("target", "root") } else { refusal.name }]
   }
 
   outcome = expected else panic("the model refused a migration that the package allowed")
@@ -97,6 +97,12 @@ fn compare_edit(edit world: World, edit game: Game, types: Types) -> List<Text> 
 
   var names: List<Text> = preview.losses.map(loss => loss.cause.name) + ["committed"]
   if game.objects.any(object => not object.is_live) { names.push("reclaimed") }
+  freed = game.layout().freed
+  if game.roots.any((path, _) => freed.has(path)) { names.push("freed_root_cleared") }
+  if game.values.any((_, value) => value is :link(some(target)) and freed.has(target)) {
+    names.push("freed_link_cleared")
+  }
+
   game = outcome.game
   names
 }
@@ -116,7 +122,8 @@ test "the made-up games meet every kind of loss and of refused link" {
   for name in [
     "record_removed", "field_removed", "field_retyped", "elements_removed", "choice_removed",
     "out_of_range", "rounded", "link_cleared", "target_removed", "target_retyped", "link_empty",
-    "root_removed", "reclaimed",
+    "root_removed", "reclaimed", "target_freed", "root_freed", "freed_link_cleared",
+    "freed_root_cleared",
   ] {
     expect (seen.get(name) else 0) >= 3
   }

@@ -1,6 +1,6 @@
 // Makes up games, and edits to their definitions.
 import random { Rng }
-import ./model { Field, Game, Number, Object, Type, Types, Value }
+import ./model { Field, Game, Layout, Number, Object, Type, Types, Value }
 
 pub const number_names: List<Text> = [
   "u8", "u16", "u32", "u64", "i8", "i16", "i32", "i64", "f32", "f64",
@@ -121,8 +121,8 @@ pub fn new_game(edit rng: Rng, extra_objects: Int) -> Game {
   played(edit rng, Game { types: new_types(edit rng) }, extra_objects)
 }
 
-// Creates and frees objects, and sets roots. The old values stay, apart from links that have lost
-// their targets.
+// Creates and frees objects, and sets roots. The old values stay, apart from some of the links
+// whose targets were freed.
 pub fn played(edit rng: Rng, original: Game, extra_objects: Int) -> Game {
   var game = copy original
   for edit object in game.objects {
@@ -141,15 +141,22 @@ pub fn played(edit rng: Rng, original: Game, extra_objects: Int) -> Game {
   rng.shuffle(edit created)
   game.objects.append(created)
 
-  parts = game.layout().parts
-  game.roots.retain((path, _) => parts.has(path))
+  Layout { parts, freed, .. } = game.layout()
+  game.roots.retain((path, is_required) => parts.has(path) or is_forgotten(edit rng, is_required))
   for path in rng.sample(parts.keys(), 3) { game.roots[path] = rng.chance(0.4) }
+  for path in rng.sample(freed.keys(), min(freed.size, 1)) {
+    is_required = rng.chance(0.4)
+    if is_forgotten(edit rng, is_required) { game.roots[path] = is_required }
+  }
 
   game.values.retain((path, value) => {
-    parts.has(path) and not (value is :link(some(target)) and not parts.has(target))
+    part = parts.get(path) else return false
+    is_dangling = value is :link(some(target)) and freed.has(target)
+    not is_dangling or is_forgotten(edit rng, part.type is :link(_, true))
   })
 
   paths_by_type = parts.keys().group_by(path => parts[path].type.text())
+  freed_by_type = freed.keys().group_by(path => freed[path].type.text())
   for path, part in parts {
     if game.values.has(path) { continue }
     game.values[path] = match part.type {
@@ -157,6 +164,9 @@ pub fn played(edit rng: Rng, original: Game, extra_objects: Int) -> Game {
       :bool => :number(:int(rng.below(2)))
       :enum(name) => :choice(pick(edit rng, game.types.enums[name]))
       :link(_, false) if rng.chance(0.1) => :link(none)
+      :link(target, is_required)
+          if freed_by_type.has(target.text()) and is_forgotten(edit rng, is_required) =>
+        :link(pick(edit rng, freed_by_type[target.text()]))
       :link(target, _) =>
         :link(paths_by_type.get(target.text()).map(paths => pick(edit rng, paths)))
       :array(_, _) | :record(_) => continue
@@ -164,6 +174,12 @@ pub fn played(edit rng: Rng, original: Game, extra_objects: Int) -> Game {
   }
 
   game
+}
+
+// Whether the game leaves a link or a root leading into a freed object. A required one refuses
+// every migration, so it's rarer.
+fn is_forgotten(edit rng: Rng, is_required: Bool) -> Bool {
+  rng.chance(if is_required { 0.02 } else { 0.25 })
 }
 
 fn replaced(type: Type, from: Type, to: Type) -> Type {

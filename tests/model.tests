@@ -105,15 +105,24 @@ fn Types.add_parts(self, edit parts: Map<Text, Part>, path: Str, part: Part) -> 
   address.round_up(@alignment(part.type))
 }
 
-// `parts` has every live object, field and element. `addresses` has the freed objects too, by id.
-pub data Layout { parts: Map<Text, Part>, addresses: Map<Int, Int>, size: Int }
+// `parts` has every live object, field and element, and `freed` has the others. `addresses` has all
+// the objects, by id.
+pub data Layout {
+  parts: Map<Text, Part>,
+  freed: Map<Text, Part>,
+  addresses: Map<Int, Int>,
+  size: Int,
+}
+
+// What a link or a root leads to, which may have been freed.
+pub fn Layout.target(self, path: Str) -> Part { @parts.get(path) else @freed[path] }
 
 pub fn Game.layout(self) -> Layout {
-  var layout = Layout { parts: Map(), addresses: Map(), size: 8 }, freed = Map<Text, Part>()
+  var layout = Layout { parts: Map(), freed: Map(), addresses: Map(), size: 8 }
   for object in @objects {
     address = layout.size + 8
     part = Part { type: :record(object.record), address, default: 0, parent: none, field: none }
-    edit parts = if object.is_live { layout.parts } else { freed }
+    edit parts = if object.is_live { layout.parts } else { layout.freed }
     end = @types.add_parts(edit parts, "{object.id}", part)
     layout.size = end.round_up(8)
     layout.addresses[object.id] = address
@@ -124,7 +133,8 @@ pub fn Game.layout(self) -> Layout {
 
 // The buffer, with none for the fingerprint, for padding and for a freed object's fields.
 pub fn Game.encode(self) -> List<u8?> {
-  Layout { parts, addresses, size } = @layout()
+  layout = @layout()
+  Layout { parts, addresses, size, .. } = layout
   var bytes = List<u8?>.filled(size, none)
   for object in @objects {
     number = @types.records.keys().find(object.record) else panic("the record is defined")
@@ -140,7 +150,7 @@ pub fn Game.encode(self) -> List<u8?> {
       (_, :number(:int(int))) => u64.wrap(int)
       (:enum(name), :choice(choice)) =>
         u64(@types.enums[name].find(choice) else panic("it's a choice"))
-      (_, :link(some(target))) => u64(parts[target].address)
+      (_, :link(some(target))) => u64(layout.target(target).address)
       else => 0
     }
 
@@ -205,6 +215,7 @@ fn is_same_kind(before: Type, after: Type) -> Bool {
 
 data Layouts { before: Map<Text, Part>, after: Map<Text, Part> }
 
+// Nothing in a freed object survives, since neither side has it.
 fn Layouts.survives(self, path: Str) -> Bool {
   @before.get(path) is some(a) and @after.get(path) is some(b) and is_same_kind(a.type, b.type)
 }
