@@ -28,12 +28,16 @@ REVIEWS.md shows what the last four can cost.
 6. A commit never loses more data, or needs more memory, than its preview said.
 7. No Place or preview from before a commit is accepted after it, however many commits follow.
 8. No bytes in the buffer can make a preview or a commit panic.
+9. After a commit, no link or root leads into another object in place of a freed one, and each that
+   was cleared is counted in the preview.
 
 ## Other rules
 - Objects keep their order in a migration, and the bytes of freed ones are reclaimed.
-- A migration reports a link or a root that leads to a freed object as damage, even if it's
-  optional. Until then, the freed object can still be reached, read and set.
-- A link that's itself being dropped isn't followed, so it can't refuse a migration.
+- A migration treats a target in a freed object as removed, and its refusal says that it was freed,
+  whatever the edit does to it. Until then, the freed object can still be reached, read and set.
+- A link or a root is damage if no value of its type is there, in a live object or a freed one.
+- A link that's itself being dropped, or is in a freed object, isn't followed, so it can't refuse a
+  migration.
 - Whether a link is required is decided by the new definitions.
 - A root has no declared type, so it follows its target to any type of the same kind. It stays
   required or optional until it's set again.

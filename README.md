@@ -93,7 +93,8 @@ memory ends the program.
 | Give a field a type of another kind | The field counts as removed, and added again |
 | Remove a link's target, or change its type and not the link's | An optional link is cleared, and a required one refuses the migration |
 
-The preview lists each of these losses, with a count.
+The preview lists each of these losses, with a count. A target in a freed object counts as removed,
+under any edit or none. An optional root is removed with its target, and listed as a cleared link.
 
 ## The buffer
 It starts with an 8-byte fingerprint of its definitions, which is all that a new World's `bytes()`
@@ -111,10 +112,11 @@ preview and 0.4 s to commit.
 its object's record keeps its name, and the same field names and indexes still lead to a value of
 the same kind. The claims are on `World.commit`, and core/rules.stet defines their terms.
 - Each live object whose record keeps its name is in the new buffer, in order, and no other is.
-- Each root, and each surviving link that isn't empty, led to a live value of its type.
-- It reaches the same object, field or element afterward. A link is only emptied if its target is
-  gone or no longer has the link's type, and a root is only removed if its target is gone. An empty
-  link stays empty.
+- Each root, and each surviving link that isn't empty, led to a value of its type, live or freed.
+- If that was freed, the link is now empty or the root is removed.
+- Otherwise it reaches the same object, field or element afterward. A link is only emptied if its
+  target is gone or no longer has the link's type, and a root is only removed if its target is gone.
+  An empty link stays empty.
 - Two links that shared a target, and still have one type, still share it. Two separate values never
   end up with the same address and type.
 - No required root is removed, and no surviving link that's now required is empty. Each root stays
@@ -152,6 +154,6 @@ the same kind. The claims are on `World.commit`, and core/rules.stet defines the
 - That a migration stays quick with 250,000 roots, fields, records or choices (tests/scale.tests).
 
 Made-up games are edited and migrated several times over, and compared, byte by byte, with a plain
-model (tests/model.tests). They have freed objects, required roots, the extremes of every number
-type, NaN and infinity. Other tests damage their bytes, move links beyond 4 GiB, and try old Places
-and previews after a game is saved, loaded or rolled back.
+model (tests/model.tests). They have freed objects and links into them, required roots, the extremes
+of every number type, NaN and infinity. Other tests damage their bytes, move links beyond 4 GiB, and
+try old Places and previews after a game is saved, loaded or rolled back.

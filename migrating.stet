@@ -155,7 +155,10 @@ fn follow_roots(survey: Survey, roots: Map<Text, Root>) -> (Map<Text, Destinatio
       :moved(destination) => destinations[name] = destination
       :removed if root.is_required =>
         fail Refusal.target_removed("root {name}", survey.describe(root.address, root.shape))
-      :removed => cleared.push(Loss { subject: "root {name}", cause: :link_cleared, count: 1 })
+      :freed if root.is_required =>
+        fail Refusal.target_freed("root {name}", survey.describe(root.address, root.shape))
+      :removed | :freed =>
+        cleared.push(Loss { subject: "root {name}", cause: :link_cleared, count: 1 })
       :invalid => fail Damage { address: root.address, fault: :bad_root }
     }
   }
@@ -170,7 +173,7 @@ spec fn is_current(preview: Preview, world: World) -> Bool {
 }
 
 // A root follows its target, and stays as required as it was. It's only removed if it's optional
-// and its target is gone.
+// and its target is gone, and one that leads into a freed object always is.
 spec fn are_roots_repaired(
   migration: Migration,
   before: Map<Text, Root>,
@@ -178,7 +181,11 @@ spec fn are_roots_repaired(
 ) -> Bool {
   (every name, root in after { before.get(name)?.is_required == root.is_required })
     and every name, root in before {
-      migration.has_old(root.part())
+      (if migration.has_freed(root.part()) {
+        not after.has(name)
+      } else {
+        migration.has_old(root.part())
+      })
         and (after.has(name) or not root.is_required)
         and every target: Name {
           if migration.old_part(target) == root.part() {
@@ -192,7 +199,11 @@ spec fn Root.part(self) -> Part { Part { at: @address, shape: @shape } }
 
 spec fn is_followed(survey: Survey, root: Root, destination: Destination?) -> Bool {
   part = if destination is some(found) { survey.new_part(:moved(found)) } else { none }
-  survey.migration().has_old(root.part())
+  (if survey.migration().has_freed(root.part()) {
+    destination is none
+  } else {
+    survey.migration().has_old(root.part())
+  })
     and (destination is not none or not root.is_required)
     and every target: Name {
       if survey.migration().old_part(target) == root.part() {

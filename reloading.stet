@@ -97,8 +97,8 @@ pub fn World.create(edit self, record: Str) -> Place fails Misuse {
   @place(address, id)
 }
 
-// Marks objects as no longer live, and the next migration reclaims their bytes. A call reads every
-// header in the buffer, so free many objects at once.
+// Marks objects as no longer live. The next migration reclaims their bytes, and treats the links
+// into them as having lost their targets. A call reads every header, so free many objects at once.
 pub fn World.free(edit self, objects: [Place]) fails Misuse | Damage {
   for object in objects { @check_is_current(object) }
   var unseen = Set.of(objects.map(object => (object.address, object.shape)))
@@ -131,8 +131,8 @@ pub fn World.place_at(self, address: Int, type: Str) -> Place fails Misuse {
   @place(address, id)
 }
 
-// A root is a link from outside the buffer. If a migration removes its target, a required root
-// refuses the migration, and any other root is removed too.
+// A root is a link from outside the buffer. If a migration removes its target, or that was freed, a
+// required root refuses the migration, and any other root is removed too.
 pub fn World.set_root(edit self, name: Str, place: Place, is_required: Bool = true) fails Misuse {
   @check_is_current(place)
   @roots[name] = Root { address: place.address, shape: place.shape, is_required }

@@ -348,6 +348,8 @@ inline fn Output.repaired(
     lost = survey.describe(Int(address), change.old_target)
     fail if target is :removed {
       Refusal.target_removed(link, lost)
+    } else if target is :freed {
+      Refusal.target_freed(link, lost)
     } else {
       Refusal.target_retyped(link, lost)
     }

@@ -6,6 +6,8 @@ import ./losses { Loss }
 pub type Refusal =
   // A required link, and its target, which would be removed.
   | target_removed(Text, Text)
+  // A required link, and its target, which is in an object that was freed.
+  | target_freed(Text, Text)
   // A required link, and its target, whose new type isn't the one that the link is declared with.
   | target_retyped(Text, Text)
   // A required link that would be empty, because it's new or is empty now.
@@ -23,6 +25,7 @@ Refusal is Shown {
     match self {
       :target_removed(link, target) =>
         "{link} is required, and its target {target} would be removed"
+      :target_freed(link, target) => "{link} is required, and its target {target} was freed"
       :target_retyped(link, target) =>
         "{link} is required, and its target {target} would have the wrong type"
       :link_empty(link) => "{link} is required, and would be empty"

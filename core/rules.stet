@@ -22,6 +22,13 @@ pub spec fn Migration.old_object(self, ordinal: Int) -> Part? {
   if is_there { Part { at: address, shape: record_at(@bytes, address) } } else { none }
 }
 
+// Returns none unless the old buffer has a freed object with this ordinal.
+pub spec fn Migration.freed_object(self, ordinal: Int) -> Part? {
+  address = address_of(@before, @bytes, ordinal)
+  is_there = ordinal >= 0 and is_whole(@before, @bytes, ordinal) and not is_live_at(@bytes, address)
+  if is_there { Part { at: address, shape: record_at(@bytes, address) } } else { none }
+}
+
 // Returns none unless the object survives.
 pub spec fn Migration.new_record(self, ordinal: Int) -> ShapeId? {
   paths.namesake(@before, @after, (try @old_object(ordinal)).shape)
@@ -55,7 +62,20 @@ pub spec fn Migration.has_old(self, part: Part) -> Bool {
   any name: Name { @old_part(name) == part }
 }
 
-// Where it belongs in the new buffer, or none if it doesn't survive.
+// Where a value of a freed object is in the old buffer.
+pub spec fn Migration.freed_part(self, name: Name) -> Part? {
+  object = try @freed_object(name.object)
+  (try part_at(@before, object.shape, name.path)).moved_by(object.at)
+}
+
+// Whether a freed object has a value of this shape at this address.
+pub spec fn Migration.has_freed(self, part: Part) -> Bool {
+  opaque
+
+  any name: Name { @freed_part(name) == part }
+}
+
+// Where a value belongs in the new buffer, or none if it doesn't survive.
 pub spec fn Migration.new_part(self, name: Name) -> Part? {
   object = try @old_object(name.object)
   part = try counterpart(@before, @after, object.shape, try @new_record(name.object), name.path)
@@ -71,7 +91,7 @@ pub spec fn Migration.is_repaired(
   new_bits: u64,
 ) -> Bool {
   (new_bits != 0 or not new_link.is_required)
-    and (if old_bits == 0 {
+    and (if old_bits == 0 or @has_freed(Part { at: old_bits, shape: old_target }) {
       new_bits == 0
     } else {
       @has_old(Part { at: old_bits, shape: old_target })
@@ -201,6 +221,24 @@ pub proof fn links_reach_the_same_value(
   }
 
   has_every_value(migration, new_bytes, link)
+}
+
+// A link into a freed object never comes to lead into another. If it survives, it's empty, and it
+// isn't a required one.
+pub proof fn links_to_freed_values_are_emptied(
+  migration: Migration,
+  new_bytes: [u8],
+  link: Name,
+  target: Name,
+) {
+  require migration.is_done(new_bytes)
+  require migration.old_link(link) is some(was) and was.target == migration.freed_part(target)
+  claim if migration.new_link(new_bytes, link) is some(now) {
+    now.target.at == 0 and not now.link.is_required
+  }
+
+  has_every_value(migration, new_bytes, link)
+  name_gives_value(migration, target)
 }
 
 // What was shared stays shared: two links of one type that held one address still do.

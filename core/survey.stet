@@ -37,7 +37,7 @@ spec fn are_footprints(migration: Migration, footprints: [Size]) -> Bool {
 
 // Where a link's target will be. `ordinal` is its object's position in the old buffer.
 pub data Destination { ordinal: Size, offset: Size, shape: ShapeId }
-pub type Target = moved(Destination) | removed | invalid
+pub type Target = moved(Destination) | removed | freed | invalid
 
 pub fn Survey.new(before: Schema, after: Schema, bytes: [u8]) -> Survey fails Damage | Refusal {
   spec migration = Migration { before, after, bytes }
@@ -118,7 +118,9 @@ pub inline fn Survey.follow(self, address: u64, wanted: ShapeId) -> Target {
   }
 
   claim if result is :moved(destination) { @is_inside(destination) }
-  claim (result is not :invalid) == @migration().has_old(Part { at: address, shape: wanted })
+  claim (result is :moved(_) | :removed)
+    == @migration().has_old(Part { at: address, shape: wanted })
+  claim (result is :freed) == @migration().has_freed(Part { at: address, shape: wanted })
 
   found = @find(address)
   prove every name: Name {
@@ -130,15 +132,19 @@ pub inline fn Survey.follow(self, address: u64, wanted: ShapeId) -> Target {
   }
 
   proof is_in_owner(self, Part { at: address, shape: wanted }, found)
+  proof is_in_freed_owner(self, Part { at: address, shape: wanted }, found)
   entry = found else return :invalid
   proof rules.new_objects_are_apart(@migration(), entry.ordinal, @object_count())
   prove buffer.is_whole(@before, @bytes, entry.ordinal)
   object = buffer.read_header(@bytes, entry.address)
-  if not object.is_live { return :invalid }
+  offset = Int(address) - object.address
+  if not object.is_live {
+    return if @before.has_part(object.record, offset, wanted) { :freed } else { :invalid }
+  }
 
   schemas = Schemas { before: @before, after: @after }
-  match @plan.relocate(schemas, object.record, Int(address) - object.address, wanted) {
-    :moved(offset, shape) => :moved(Destination { ordinal: entry.ordinal, offset, shape })
+  match @plan.relocate(schemas, object.record, offset, wanted) {
+    :moved(at, shape) => :moved(Destination { ordinal: entry.ordinal, offset: at, shape })
     :removed => :removed
     :no_such_part => :invalid
   }
@@ -159,11 +165,12 @@ pub spec fn Survey.new_part(self, target: Target) -> Part? {
 // Names a value that's known to be in the old buffer, as in "Board@16.cells[2][3]".
 pub fn Survey.describe(self, address: Size, shape: ShapeId) -> Text {
   spec part = Part { at: address, shape }
-  proved require @migration().has_old(part)
+  proved require @migration().has_old(part) or @migration().has_freed(part)
   claim never panics
 
   found = @find(u64(address))
   proof is_in_owner(self, part, found)
+  proof is_in_freed_owner(self, part, found)
   entry = found else panic("the value is in an object")
   record = buffer.read_header(@bytes, entry.address).record
   path =

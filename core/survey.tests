@@ -21,7 +21,7 @@ test "surviving objects are packed in their old order" {
   expect addresses[0] == 16 and addresses[3] == 40
 }
 
-test "only the address of a live value can be followed" {
+test "only the address of a value can be followed, and a freed one is told apart" {
   (before, after) = (Schema.parse(old_text), Schema.parse(new_text))
   bytes = sample(before)
   survey = Survey(before, after, bytes)
@@ -29,6 +29,7 @@ test "only the address of a live value can be followed" {
     right = Destination { ordinal: 0, offset: 8, shape: try after.find("u32") }
     expect survey.follow(u64(address), try before.find("u32")) == match address {
       16 | 64 => :removed
+      48 | 52 => :freed
       20 => :moved(right)
       68 => :moved(Destination { ..right, ordinal: 3 })
       else => :invalid
@@ -36,6 +37,7 @@ test "only the address of a live value can be followed" {
   }
 
   expect survey.describe(68, try before.find("u32")) == "Pair@64.right"
+  expect survey.describe(52, try before.find("u32")) == "Pair@48.right"
   expect survey.describe(64, 0) == "Pair@64"
 }
 

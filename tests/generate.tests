@@ -142,17 +142,18 @@ pub fn played(edit rng: Rng, original: Game, extra_objects: Int) -> Game {
   game.objects.append(created)
 
   Layout { parts, freed, .. } = game.layout()
-  game.roots.retain((path, is_required) => parts.has(path) or is_forgotten(edit rng, is_required))
+  habit: Habit = if rng.chance(0.15) { :forgets_any } else { :forgets_optional }
+  game.roots.retain((path, is_required) => parts.has(path) or habit.forgets(edit rng, is_required))
   for path in rng.sample(parts.keys(), 3) { game.roots[path] = rng.chance(0.4) }
   for path in rng.sample(freed.keys(), min(freed.size, 1)) {
     is_required = rng.chance(0.4)
-    if is_forgotten(edit rng, is_required) { game.roots[path] = is_required }
+    if habit.forgets(edit rng, is_required) { game.roots[path] = is_required }
   }
 
   game.values.retain((path, value) => {
     part = parts.get(path) else return false
     is_dangling = value is :link(some(target)) and freed.has(target)
-    not is_dangling or is_forgotten(edit rng, part.type is :link(_, true))
+    not is_dangling or habit.forgets(edit rng, part.type is :link(_, true))
   })
 
   paths_by_type = parts.keys().group_by(path => parts[path].type.text())
@@ -165,8 +166,8 @@ pub fn played(edit rng: Rng, original: Game, extra_objects: Int) -> Game {
       :enum(name) => :choice(pick(edit rng, game.types.enums[name]))
       :link(_, false) if rng.chance(0.1) => :link(none)
       :link(target, is_required)
-          if freed_by_type.has(target.text()) and is_forgotten(edit rng, is_required) =>
-        :link(pick(edit rng, freed_by_type[target.text()]))
+        if freed_by_type.has(target.text()) and habit.forgets(edit rng, is_required) =>
+          :link(pick(edit rng, freed_by_type[target.text()]))
       :link(target, _) =>
         :link(paths_by_type.get(target.text()).map(paths => pick(edit rng, paths)))
       :array(_, _) | :record(_) => continue
@@ -176,10 +177,12 @@ pub fn played(edit rng: Rng, original: Game, extra_objects: Int) -> Game {
   game
 }
 
-// Whether the game leaves a link or a root leading into a freed object. A required one refuses
-// every migration, so it's rarer.
-fn is_forgotten(edit rng: Rng, is_required: Bool) -> Bool {
-  rng.chance(if is_required { 0.02 } else { 0.25 })
+// One required link into a freed object refuses every migration, so few turns leave any.
+type Habit = forgets_optional | forgets_any
+
+// Whether the game leaves a link or a root leading into a freed object.
+fn Habit.forgets(self, edit rng: Rng, is_required: Bool) -> Bool {
+  (self is :forgets_any or not is_required) and rng.chance(0.25)
 }
 
 fn replaced(type: Type, from: Type, to: Type) -> Type {

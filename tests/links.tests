@@ -121,12 +121,17 @@ test "a link to a header, to padding, past the end or to another type is damage"
   expect world.preview(Definitions.parse(edited)) fails Damage { address: 16, fault: :bad_link }
 }
 
-test "a link or a root that leads to a freed object is damage" {
+test "a required link or root can't lead into a freed object, unless the link is in one too" {
   var world = watching()
   world.free(world.objects("B"))
-  expect world.preview(Definitions.parse(watcher)) fails Damage { address: 16, fault: :bad_link }
+  expect world.preview(Definitions.parse(watcher)) fails Refusal.target_freed(
+    "A@16.watched",
+    "B@32.row[2]",
+  )
   world.free(world.objects("A"))
-  expect world.preview(Definitions.parse(watcher)) fails Damage { address: 16, fault: :bad_root }
+  expect world.preview(Definitions.parse(watcher)) fails Refusal.target_freed("root a", "A@16")
+  world.remove_root("a")
+  expect migrate(edit world, watcher).is_empty()
 }
 
 test "a link is repaired at the deepest nesting that's allowed" {

@@ -17,6 +17,7 @@ proof fn has_every_value(migration: Migration, new_bytes: [u8], name: Name) {
 
 pub proof fn name_gives_value(migration: Migration, name: Name) {
   claim if migration.old_part(name) is some(part) { migration.has_old(part) }
+  claim if migration.freed_part(name) is some(part) { migration.has_freed(part) }
 }
 
 pub proof fn part_gives_value(migration: Migration, ordinal: Int, part: Part) {
@@ -30,6 +31,24 @@ pub proof fn part_gives_value(migration: Migration, ordinal: Int, part: Part) {
     prove every path: List<Step> {
       if part_at(migration.before, object.shape, path) == part {
         migration.has_old(part.moved_by(object.at))
+      }
+    } by {
+      name_gives_value(migration, Name { object: ordinal, path })
+    }
+  }
+}
+
+pub proof fn part_gives_freed_value(migration: Migration, ordinal: Int, part: Part) {
+  claim if migration.freed_object(ordinal) is some(object)
+      and paths.has_part(migration.before, object.shape, part) {
+    migration.has_freed(part.moved_by(object.at))
+  }
+
+  if migration.freed_object(ordinal) is some(object) {
+    unfold paths.has_part(migration.before, object.shape, part)
+    prove every path: List<Step> {
+      if part_at(migration.before, object.shape, path) == part {
+        migration.has_freed(part.moved_by(object.at))
       }
     } by {
       name_gives_value(migration, Name { object: ordinal, path })

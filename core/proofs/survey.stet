@@ -12,7 +12,7 @@ pub proof fn is_counted(survey: Survey, ordinal: Int) {
 }
 
 proof fn finds_owner(survey: Survey, name: Name, part: Part, found: Entry?) {
-  require survey.migration().old_part(name) == part
+  require survey.migration().old_part(name) == part or survey.migration().freed_part(name) == part
   require part.at >= survey.bytes.size
     or buffer.is_last_before(survey.before, survey.bytes, survey.object_count(), part.at, found)
   claim part.at < survey.bytes.size and found is some(owner) and owner.ordinal == name.object
@@ -49,6 +49,34 @@ proof fn is_in_owner(survey: Survey, part: Part, found: Entry?) {
     if migration.old_part(name) == part {
       found is some(entry)
         and migration.old_object(entry.ordinal) is some(object)
+        and paths.has_part(survey.before, object.shape, part.moved_by(-object.at))
+    }
+  } by {
+    finds_owner(survey, name, part, found)
+  }
+}
+
+// The same goes for a value of a freed object.
+proof fn is_in_freed_owner(survey: Survey, part: Part, found: Entry?) {
+  spec migration = survey.migration()
+
+  require part.at >= survey.bytes.size
+    or buffer.is_last_before(survey.before, survey.bytes, survey.object_count(), part.at, found)
+  require part.at < survey.bytes.size or found is none
+
+  claim migration.has_freed(part)
+    == (found is some(entry)
+      and migration.freed_object(entry.ordinal) is some(object)
+      and paths.has_part(survey.before, object.shape, part.moved_by(-object.at)))
+
+  if found is some(entry) {
+    rules.part_gives_freed_value(migration, entry.ordinal, part.moved_by(-entry.address))
+  }
+
+  prove every name: Name {
+    if migration.freed_part(name) == part {
+      found is some(entry)
+        and migration.freed_object(entry.ordinal) is some(object)
         and paths.has_part(survey.before, object.shape, part.moved_by(-object.at))
     }
   } by {
