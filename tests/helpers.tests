@@ -16,3 +16,8 @@ pub fn migrate(edit world: World, text: Str) -> List<Text> {
   world.commit(preview)
   preview.losses.map(loss => "{loss}")
 }
+
+pub fn numbered(count: Int, item: fn(Int) -> Text) -> Text { List.filled_by(count, item).join(" ") }
+
+// What a commit may hold beyond its preview's `extra_memory`.
+pub const memory_margin = 64 << 10
