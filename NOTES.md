@@ -12,12 +12,10 @@
   keeps no index of its objects. Only a migration does.
 - **Should a saved buffer remember its commits?** It doesn't, so rule 7 only holds across `adopt`,
   or a return to a copy, if the definitions or the counts of commits differ.
-- **Should the preview's memory include the roots and the definitions?** It doesn't, so rule 6 is
-  only about the memory that grows with the buffer.
 - **Should a commit have a limit on its memory?** It has none but its preview's, so the caller has
   to read that. A commit that runs out of memory ends the game.
 
-REVIEWS.md shows what the last four can cost.
+REVIEWS.md shows what the last three can cost.
 
 ## Rules that must always hold
 1. Every link and root that survives reaches the same field or element as before.
@@ -25,7 +23,8 @@ REVIEWS.md shows what the last four can cost.
 3. A field or a choice that keeps its name keeps its value, unless the preview lists it as lost.
 4. A migration that would leave a required link pointing at something removed is refused.
 5. A refused migration leaves every old byte, and every root, unchanged.
-6. A commit never loses more data, or needs more memory, than its preview said.
+6. A commit never loses more data than its preview said. It never holds more than the preview's
+   memory plus 64 KiB, however many roots, fields, choices or losses there are.
 7. No Place or preview from before a commit is accepted after it, however many commits follow.
 8. No bytes in the buffer can make a preview or a commit panic.
 9. After a commit, no link or root leads into another object in place of a freed one, and each that
@@ -48,7 +47,10 @@ REVIEWS.md shows what the last four can cost.
 - An unchanged enumeration's bytes are copied unread, so a bad choice is only reported as damage
   when its enumeration is edited, or when it's read.
 - A refusal names one problem, though there may be more.
-- `extra_memory` leaves out the plan, the batches, the roots and the list of losses.
+- `extra_memory` is about the heap, and allows for every loss that the edit could cause. It leaves
+  the first 48 KiB of the work on the definitions to the 64 KiB of rule 6.
+- Roots that are added after a preview count as added objects do. If they need more memory, that's
+  the refusal, even when more would be lost too.
 - Padding may hold anything after a migration.
 - A Place or a preview from another World is refused, unless that World had the same definitions and
   as many commits. A World that adopts a buffer has had none. Rule 6 holds either way.

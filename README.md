@@ -37,7 +37,7 @@ fn main() {
 ```
 ```text
 The buffer goes from 32 to 72 bytes.
-Committing needs 104 more bytes until it's done.
+Committing needs 358 more bytes until it's done.
 Lost:
   Cell.age: 4 values dropped with the field
 true
@@ -77,9 +77,10 @@ types nest at most 64 deep.
 if the old bytes make no sense. The game may go on between the two calls, but the commit is refused
 if it would then lose more, or need more memory, than the preview said. In that case, preview again.
 
-`extra_memory` leaves out what the roots, the definitions and the list of losses take, which is
-little unless you have many thousands of them. Check it before you commit, since running out of
-memory ends the program.
+A commit never holds more than `extra_memory` plus 64 KiB, beyond what the program held before it.
+That covers the new buffer, the roots, the work on the definitions and every loss that the edit could
+cause. It's close for a large buffer, and can be a few times the real peak if the rest outweighs that.
+Check it before you commit, since running out of memory ends the program.
 
 ## What an edit does
 | Edit | Result |
@@ -149,8 +150,8 @@ the same kind. The claims are on `World.commit`, and core/rules.stet defines the
   fingerprint, and that the new buffer gets it.
 - That the other calls, such as `get`, `set` and `free`, do what they say, refuse a stale Place and
   don't panic.
-- That what a commit allocates beyond its `extra_memory` doesn't grow with the buffer
-  (tests/memory.tests), and that the stack is enough for the deepest nesting.
+- That all that a commit allocates, even one that's refused, fits in its `extra_memory` plus 64 KiB
+  (tests/memory.tests and tests/bulk.tests), and that the stack is enough for the deepest nesting.
 - That a migration stays quick with 250,000 roots, fields, records or choices (tests/scale.tests).
 
 Made-up games are edited and migrated several times over, and compared, byte by byte, with a plain

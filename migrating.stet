@@ -8,9 +8,11 @@ pub type Preview {
   // The sizes of the buffer, in bytes.
   pub readonly old_size: Size,
   pub readonly new_size: Size,
-  // The bytes that a commit needs while the old buffer still exists, for the new one and its
-  // tables.
+  // A commit never holds more than this many bytes, plus 64 KiB, beyond what the program held
+  // before it.
   pub readonly extra_memory: Int,
+  // The part of that which doesn't depend on how the game goes on.
+  work_memory: Size,
   schema: Schema,
   epoch: Epoch,
 }
@@ -37,12 +39,15 @@ pub fn World.preview(self, take definitions: Definitions) -> Preview fails Refus
   }
 
   survey = Survey(@schema, definitions.schema, @buffer)
-  (_, root_losses) = follow_roots(survey, @roots)
+  destinations = follow_roots(survey, @roots)
+  lost = @list_losses(survey, carry.dry_run(survey), destinations)
+  work_memory = memory.for_work(survey, lost)
   Preview {
-    losses: carry.dry_run(survey).losses(survey) + root_losses,
+    losses: lost,
     old_size: @buffer.size,
     new_size: survey.new_size,
-    extra_memory: survey.extra_memory(),
+    extra_memory: memory.for_commit(work_memory, survey.extent(), @roots),
+    work_memory,
     schema: definitions.schema,
     epoch: @epoch(),
   }
@@ -92,14 +97,19 @@ fn World.migrated(self, preview: Preview) -> (World, List<Loss>) fails Refusal |
 
   claim if succeeds { are_roots_repaired(migration, @roots, result.0.roots) }
 
+  // Even the survey of a buffer that has grown could take more than the preview said.
+  if @buffer.size > preview.old_size {
+    @check_memory(preview, measure(@schema, preview.schema, @buffer))
+  }
+
   survey = Survey(@schema, preview.schema, @buffer)
-  needed = survey.extra_memory()
-  if needed > preview.extra_memory { fail Refusal.needs_more_memory(needed) }
-  (destinations, root_losses) = follow_roots(survey, @roots)
+  @check_memory(preview, survey.extent())
+  destinations = follow_roots(survey, @roots)
   output = carry.build(survey)
-  lost = output.losses(survey) + root_losses
+  lost = @list_losses(survey, output, destinations)
 
   var roots = Map<Text, Root>()
+  roots.reserve(destinations.size)
   for name, destination in destinations {
     invariant every key: Text {
       roots.has(key) == (destinations.has(key) and not _rest.has(key))
@@ -129,19 +139,45 @@ fn World.migrated(self, preview: Preview) -> (World, List<Loss>) fails Refusal |
   )
 }
 
-// Returns where the surviving roots lead, and a Loss for each of the others. A root has no declared
-// type, so it follows its target whatever that becomes.
-fn follow_roots(survey: Survey, roots: Map<Text, Root>) -> (Map<Text, Destination>, List<Loss>)
+fn World.check_memory(self, preview: Preview, extent: Extent) fails Refusal {
+  needed = memory.for_commit(preview.work_memory, extent, @roots)
+  if needed > preview.extra_memory { fail Refusal.needs_more_memory(needed) }
+}
+
+// What was lost from the buffer, and then each root that has no destination.
+fn World.list_losses(
+  self,
+  survey: Survey,
+  output: Output,
+  destinations: Map<Text, Destination>,
+) -> List<Loss> {
+  proved require output.is_for(survey)
+
+  var lost = output.losses(survey)
+  lost.reserve_exact(@roots.size - destinations.size)
+  for name, _ in @roots {
+    if not destinations.has(name) {
+      lost.push(Loss { subject: "root {name}", cause: :link_cleared, count: 1 })
+    }
+  }
+
+  lost
+}
+
+// Returns where the surviving roots lead. A root has no declared type, so it follows its target
+// whatever that becomes.
+fn follow_roots(survey: Survey, roots: Map<Text, Root>) -> Map<Text, Destination>
     fails Refusal | Damage {
   claim if succeeds {
-    every name, destination in result.0 { roots.has(name) and survey.is_inside(destination) }
+    every name, destination in result { roots.has(name) and survey.is_inside(destination) }
   }
 
   claim if succeeds {
-    every name, root in roots { is_followed(survey, root, result.0.get(name)) }
+    every name, root in roots { is_followed(survey, root, result.get(name)) }
   }
 
-  var destinations = Map<Text, Destination>(), cleared = List<Loss>()
+  var destinations = Map<Text, Destination>()
+  destinations.reserve(roots.size)
   for name, root in roots {
     invariant every key, destination in destinations {
       roots.has(key) and not _rest.has(key) and survey.is_inside(destination)
@@ -157,13 +193,12 @@ fn follow_roots(survey: Survey, roots: Map<Text, Root>) -> (Map<Text, Destinatio
         fail Refusal.target_removed("root {name}", survey.describe(root.address, root.shape))
       :freed if root.is_required =>
         fail Refusal.target_freed("root {name}", survey.describe(root.address, root.shape))
-      :removed | :freed =>
-        cleared.push(Loss { subject: "root {name}", cause: :link_cleared, count: 1 })
+      :removed | :freed => {}
       :invalid => fail Damage { address: root.address, fault: :bad_root }
     }
   }
 
-  (destinations, cleared)
+  destinations
 }
 
 // The preview is of the World's generation, and of its present definitions.

@@ -6,14 +6,15 @@ part access, migrating
 
 import scan
 import ./core/buffer { Object }
-import ./core/carry
+import ./core/carry { Output }
 import ./core/losses
+import ./core/memory
 import ./core/numbers
 import ./core/paths { Part }
 import ./core/refusal
 import ./core/rules { Migration, Name }
 import ./core/schema { Schema, ShapeId }
-import ./core/survey { Destination, Survey }
+import ./core/survey { Destination, Extent, Survey, measure }
 
 pub type DefinitionError = scan.ParseError
 pub type Damage = buffer.Damage

@@ -186,7 +186,8 @@ pub inline fn Directory.build(schema: Schema, bytes: [u8], visit: fn(Int, Object
   }
 }
 
-pub fn Directory.size_in_bytes(self) -> Int { @blocks.size * block_size }
+// The bytes that a buffer's directory takes.
+pub fn directory_size(buffer_size: Size) -> Size { buffer_size.ceil_div(block_span) * block_size }
 
 pub inline fn Directory.prefetch(self, address: Size) { @blocks.prefetch(address / block_span) }
 

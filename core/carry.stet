@@ -21,7 +21,7 @@ import ./schema { ShapeId }
 import ./survey { Destination, Survey, is_counted }
 
 // Small enough that a batch's old and new bytes stay in the cache from one field to the next.
-const batch_size = 128
+pub const batch_size = 128
 
 // A position in each buffer: the addresses of one value, or the offsets of one of its parts.
 data Move { from: Size, to: Size }
@@ -41,6 +41,8 @@ pub type Output {
 }
 
 pub fn dry_run(survey: Survey) -> Output fails Damage | Refusal {
+  claim if succeeds { result.is_for(survey) }
+
   loss_counts = List.filled(survey.plan.risks.size, 0)
   var output = Output { is_building: false, new_addresses: [], bytes: [], loss_counts }
   output.carry_objects(survey)
@@ -549,7 +551,11 @@ fn Output.add(edit self, survey: Survey, addition: Addition, batch: [Move], offs
 
 // Lists the risks that came true.
 pub fn Output.losses(self, survey: Survey) -> List<Loss> {
+  proved require @is_for(survey)
+  claim never panics
+
   var found = List<Loss>()
+  found.reserve_exact(@loss_counts.count(count => count > 0))
   for id, count in @loss_counts {
     risk = survey.plan.risks.key_at(id)
     if count > 0 {

@@ -39,6 +39,7 @@ pub fn first_unapproved(found: [Loss], approved: [Loss]) -> Loss? {
 
   // Each root, field, record and choice can be a loss of its own, so there may be very many.
   var limits = Map<(Text, Cause), Int>()
+  limits.reserve(approved.size)
   for at, limit in approved {
     invariant every loss: Loss { is_within(loss, limits) == is_covered(loss, approved[..at]) }
 

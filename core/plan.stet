@@ -241,7 +241,7 @@ fn Plan.map(
       out_of_range = @risk(subject, :out_of_range)
       :number(NumberChange { old_type, new_type, default_bits, rounded, out_of_range })
     }
-    (:enum(old_names), :enum(new_names)) if old_names.keys() == new_names.keys() => :same_scalar
+    (:enum(old_names), :enum(new_names)) if are_same_choices(old_names, new_names) => :same_scalar
     (:enum(old_names), :enum(new_names)) => {
       choices = @match_choices(old_names, new_names, subject, default_bits)
       :choices(ChoiceChange { old_width: before.alignment, new_width: after.alignment, choices })
@@ -323,6 +323,13 @@ fn Plan.add(
   id
 }
 
+// Whether they have the same order too. This runs for each field, so it copies nothing.
+fn are_same_choices(a: Set<Text>, b: Set<Text>) -> Bool {
+  claim result == (a.keys() == b.keys())
+
+  a.size == b.size and every i in 0..a.size { a.key_at(i) == b.key_at(i) }
+}
+
 fn Plan.match_choices(
   edit self,
   old_names: Set<Text>,
@@ -338,6 +345,7 @@ fn Plan.match_choices(
   claim result.size == old_names.size and matches_choices(old_names, new_names, result)
 
   var choices = List<NewChoice>()
+  choices.reserve_exact(old_names.size)
   for i in 0..old_names.size {
     invariant choices.size == i and matches_choices(old_names, new_names, choices)
 
@@ -368,6 +376,7 @@ fn Plan.match_fields(
   claim every addition in result.additions { has_room_for(after, ids.1, addition) }
 
   var unfilled = Map.of(new_fields, field => (field.name, field)), fields = List<FieldChange>()
+  fields.reserve_exact(old_fields.size)
   for at, field in old_fields {
     invariant @is_faithful(before, after) and @extends(old self)
     invariant matches_fields(before, after, @mappings, @risks.size, old_fields[..at], ids.1, fields)

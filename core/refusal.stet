@@ -17,7 +17,7 @@ pub type Refusal =
   | outdated_preview
   // The objects have changed since the preview, which doesn't list all of this loss.
   | loses_more(Loss)
-  // The buffer has grown since the preview, and a commit would now need this many bytes.
+  // Objects or roots were added since the preview, and a commit would now need this many bytes.
   | needs_more_memory(Int)
 
 Refusal is Shown {

@@ -178,18 +178,26 @@ fn Schema.descend(
 // The path to a shape's first required link, if it has one.
 pub fn Schema.path_to_required_link(self, id: ShapeId) -> Text? {
   proved require id < @shapes.size
-  claim never panics except ["deep recursion"]
+  claim never panics
 
   if not @shapes[id].has_required_link { return none }
-  match @shapes[id].kind {
-    :record(fields) => {
-      field = try fields.first_where(each => @shapes[each.shape].has_required_link)
+  var path = "", inner = id
+  loop {
+    invariant inner < @shapes.size
+    decreases @shapes[inner].height
 
-      // allow(may-not-terminate): It follows a shape, which is at most 64 levels deep.
-      ".{field.name}{try @path_to_required_link(field.shape)}"
+    match @shapes[inner].kind {
+      :record(fields) => {
+        field = try fields.first_where(each => @shapes[each.shape].has_required_link)
+        path.add(".{field.name}")
+        inner = field.shape
+      }
+      :array(element, _) => {
+        path.add("[]")
+        inner = element
+      }
+      :number(_) | :bool | :enum(_) | :link(_) => return path
     }
-    :array(element, _) => "[]{try @path_to_required_link(element)}"
-    :number(_) | :bool | :enum(_) | :link(_) => ""
   }
 }
 

@@ -45,11 +45,7 @@ pub fn Survey.new(before: Schema, after: Schema, bytes: [u8]) -> Survey fails Da
   claim if succeeds { identical(result.migration(), migration) }
 
   plan = Plan(Schemas { before, after })
-  new_footprints: List<Size> = plan.objects.map(fate => match fate {
-    :kept(id) => buffer.footprint(after.shapes[plan.mappings[id].new_shape])
-    :lost(_) => 0
-  })
-
+  new_footprints = footprints(before, after)
   prove are_footprints(migration, new_footprints)
   var total = i128(buffer.fingerprint_size)
   directory = Directory.build(before, bytes, (ordinal, object) => {
@@ -63,9 +59,45 @@ pub fn Survey.new(before: Schema, after: Schema, bytes: [u8]) -> Survey fails Da
   Survey { before, after, bytes, plan, new_footprints, new_size: Int(total), directory }
 }
 
-// The bytes for the new buffer, the directory and the table of new addresses.
-pub fn Survey.extra_memory(self) -> Int {
-  @new_size + @directory.size_in_bytes() + 8 * @directory.object_count
+fn footprints(before: Schema, after: Schema) -> List<Size> {
+  before.shapes[..before.record_count].map(record => match after.find_record(record.name) {
+    some(id) => buffer.footprint(after.shapes[id])
+    none => 0
+  })
+}
+
+// How large a migration's two buffers are, and how many objects and records the old one has.
+pub data Extent { old_size: Size, new_size: ByteCount, object_count: Size, record_count: Size }
+
+pub fn Survey.extent(self) -> Extent {
+  Extent {
+    old_size: @bytes.size,
+    new_size: @new_size,
+    object_count: @object_count(),
+    record_count: @before.record_count,
+  }
+}
+
+// Finds what a survey's extent would be, with no memory that grows with the buffer.
+pub fn measure(before: Schema, after: Schema, bytes: [u8]) -> Extent fails Damage | Refusal {
+  claim never panics
+
+  new_footprints = footprints(before, after)
+  var total = i128(buffer.fingerprint_size), object_count = 0
+  buffer.each_object(before, bytes, (ordinal, object) => {
+    invariant object_count == ordinal and 0 <= total <= (ordinal + 1) * 2 * schema.max_bytes
+
+    object_count += 1
+    if object.is_live { total += new_footprints[object.record] }
+  })
+
+  if total > schema.max_bytes { fail Refusal.too_large }
+  Extent {
+    old_size: bytes.size,
+    new_size: Int(total),
+    object_count,
+    record_count: before.record_count,
+  }
 }
 
 // Each old object's new address, by its ordinal. The objects keep their order, and one that doesn't

@@ -8,7 +8,7 @@ Refused: Beam@72.power is required, and its target Board@16.cells[2][3].charge w
 
 Growing the board, and reworking its cells...
 The buffer goes from 80 to 248 bytes.
-Committing needs 296 more bytes until it's done.
+Committing needs 1,058 more bytes until it's done.
 Lost:
   Cell.gem: 2 values reset, as opal is no longer a choice
   Board.combo: 1 value dropped with the field

@@ -6,6 +6,7 @@ fn previewed() -> (World, Preview) {
   var (world, a) = world_with_a(`record A { scores: [u16; 3], x: u8, y: u8, mark: link u8 }`)
   for i in 0..2 { world.set(a, "scores[{i}]", :int(300)) }
   world.set(a, "mark", :link(world.at(a, "y")))
+  world.set_root("y", world.at(a, "y"), is_required: false)
   preview = world.preview(Definitions.parse(`record A { scores: [u8; 3], y: u8, mark: link u8 }`))
   (world, preview)
 }
@@ -18,7 +19,7 @@ test "a commit migrates the objects as they are by then, and may lose less" {
   expect world.get(root(world, "a"), "scores[0]") == :int(7)
 }
 
-type Turn = raise_score | mark_removed_field | add_root | add_object | scribble
+type Turn = raise_score | mark_removed_field | move_root | add_root | add_object | scribble
 
 test "a commit that's refused after the game went on changes nothing" {
   var (world, preview) = previewed()
@@ -32,13 +33,17 @@ test "a commit that's refused after the game went on changes nothing" {
       world.set(a, "mark", :link(world.at(a, "x")))
       "A@16.mark is required, and its target A@16.x would be removed"
     }
+    :move_root => {
+      world.set_root("y", world.at(a, "x"), is_required: false)
+      "more would be lost than the preview said (root y: 1 link cleared"
+    }
     :add_root => {
       world.set_root("x", world.at(a, "x"), is_required: false)
-      "more would be lost than the preview said (root x: 1 link cleared"
+      "790 bytes are needed, which is more than the preview said"
     }
     :add_object => {
       _ = world.create("A")
-      "96 bytes are needed, which is more than the preview said"
+      "580 bytes are needed, which is more than the preview said"
     }
     :scribble => {
       world.bytes()[12] = 9

@@ -5,8 +5,8 @@ import ./helpers { memory_margin, numbered }
 const before = `record A { x: [u16; 3], next: link A, mark: link u16 } record B { y: u8 }`
 const after = `record A { mark: link u32, x: [u32; 5], next: link A }`
 
-// What the plan, the batches and the roots may take for these definitions. `extra_memory` leaves
-// them out, since they don't grow with the buffer.
+// What the plan and the batches may take for these definitions. That's well within the margin, so
+// `extra_memory` leaves it out.
 const fixed_memory = 24_000
 
 // Half of the objects are Bs, which the edit removes, and half of those are freed already.
@@ -55,11 +55,12 @@ test "a commit that would need more memory is refused before it takes it" {
   expect allocated <= world.bytes().size / 20 + fixed_memory
 }
 
-// Commits an edit, checks what that allocated, and returns how many losses there were.
+// Commits an edit, and returns how many losses there were. The figure has to cover what that
+// allocates, and one that's far above it would be no use either.
 fn commit_within_preview(edit world: World, edited: Str) -> Int {
   preview = world.preview(Definitions.parse(edited))
-  expect sim.bytes_allocated(() => { world.commit(preview) })
-    <= preview.extra_memory + memory_margin
+  allocated = sim.bytes_allocated(() => { world.commit(preview) })
+  expect allocated - memory_margin <= preview.extra_memory <= 3 * allocated
   preview.losses.size
 }
 
@@ -91,4 +92,75 @@ test "a commit stays within the memory of a preview that the game has far outgro
   })
 
   expect allocated <= preview.extra_memory + memory_margin
+}
+
+test "the preview's memory covers a loss of each choice in each field, listed or not" {
+  choices = numbered(200, i => "c{i}")
+  fields = numbered(100, i => "x{i}: E")
+  var world = World(Definitions.parse("enum E \{ {choices} } record A \{ {fields} }"))
+  objects = List.filled_by(200, _ => world.create("A"))
+  edited = "enum E \{ c0 } record A \{ {fields} }"
+  early = world.preview(Definitions.parse(edited))
+  for choice, a in objects {
+    for i in 0..100 { world.set(a, "x{i}", :choice("c{choice}")) }
+  }
+
+  allocated = sim.bytes_allocated(() => { expect world.commit(early) fails Refusal.loses_more(_) })
+
+  expect early.losses.is_empty() and allocated <= early.extra_memory + memory_margin
+  expect commit_within_preview(edit world, edited) == 199 * 100
+}
+
+test "the preview's memory covers a full batch for each of many records" {
+  text = numbered(500, i => "record A{i} \{ x: u8 }")
+  var world = World(Definitions.parse(text))
+  for i in 0..500 * 65 { _ = world.create("A{i % 500}") }
+  expect commit_within_preview(edit world, text) == 0
+}
+
+test "the preview's memory covers a refusal that has two long paths" {
+  (to, x) = ("t".repeat(100_000), "x".repeat(100_000))
+  text = "record A \{ {to}: [link u8; 1] } record B \{ {x}: [u8; 1] }"
+  var world = World(Definitions.parse(text))
+  (a, b) = (world.create("A"), world.create("B"))
+  world.set(a, "{to}[0]", :link(world.at(b, "{x}[0]")))
+  preview = world.preview(Definitions.parse(text))
+  world.free([b])
+  allocated = sim.bytes_allocated(() => {
+    expect world.commit(preview) fails Refusal.target_freed(_, _)
+  })
+
+  expect allocated <= preview.extra_memory + memory_margin
+}
+
+test "a root that's added after the preview has to fit in its memory, as an object does" {
+  text = `record A { x: u8 }`
+  var world = World(Definitions.parse(text))
+  a = world.create("A")
+  world.set_root("first", a)
+  preview = world.preview(Definitions.parse(text))
+  world.set_root("later", a)
+  needed = world.preview(Definitions.parse(text)).extra_memory
+  expect world.commit(preview) fails Refusal.needs_more_memory(needed)
+  world.remove_root("first")
+  expect world.commit(preview) succeeds
+}
+
+test "a buffer that has grown is refused with the figure that a new preview gives" {
+  var world = world_of(100)
+  preview = world.preview(Definitions.parse(after))
+  _ = world.create("B")
+  needed = world.preview(Definitions.parse(after)).extra_memory
+  expect world.commit(preview) fails Refusal.needs_more_memory(needed)
+}
+
+test "a buffer may grow after the preview, if enough of it is freed" {
+  text = `record A { x: [u8; 1000] } record B { x: u8 }`
+  var world = World(Definitions.parse(text))
+  a = world.create("A")
+  preview = world.preview(Definitions.parse(text))
+  _ = world.create("B")
+  world.free([a])
+  world.commit(preview)
+  expect world.objects("B").size == 1 and world.bytes().size == 24
 }

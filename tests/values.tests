@@ -82,7 +82,7 @@ test "a preview can size a migration that's far too large to build" {
   (world, _) = world_with_a(`record A { x: [u8; 8] }`)
   expect "{world.preview(Definitions.parse(`record A { x: [u8; 1000000000000] = 1 }`))}" == """
     The buffer goes from 24 to 1,000,000,000,016 bytes.
-    Committing needs 1,000,000,000,048 more bytes until it's done.
+    Committing needs 1,000,000,000,290 more bytes until it's done.
     Nothing is lost.
     """
 }
