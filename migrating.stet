@@ -53,9 +53,16 @@ pub fn World.preview(self, take definitions: Definitions) -> Preview fails Refus
   }
 }
 
+pub const default_memory_limit = 2 << 30
+
 // Migrates the objects and roots to the preview's definitions, and returns what was lost. The game
-// may have gone on since the preview, as long as no more is lost and no more memory is needed.
-pub fn World.commit(edit self, preview: Preview) -> ignorable List<Loss> fails Refusal | Damage {
+// may have gone on since the preview, as long as no more is lost and no more memory is needed. It's
+// refused if the preview's `extra_memory` is above `memory_limit`, which is in bytes.
+pub fn World.commit(
+  edit self,
+  preview: Preview,
+  memory_limit: Int = default_memory_limit,
+) -> ignorable List<Loss> fails Refusal | Damage {
   spec migration = Migration { before: old @schema, after: preview.schema, bytes: old @buffer }
 
   // Every link and root that survives reaches the same field or element as before, and no required
@@ -80,7 +87,12 @@ pub fn World.commit(edit self, preview: Preview) -> ignorable List<Loss> fails R
     every loss in result { losses.is_covered(loss, preview.losses) }
   }
 
-  claim if succeeds { @buffer.size <= preview.extra_memory }
+  claim if succeeds { @buffer.size <= preview.extra_memory <= memory_limit }
+
+  // Running out of memory would cost the game its board too, so no work starts above the limit.
+  claim if preview.extra_memory > memory_limit {
+    fails and Survey.new never called and measure never called
+  }
 
   if preview.epoch != @epoch() { fail Refusal.outdated_preview }
   (replacement, lost) = @migrated(preview)
