@@ -12,23 +12,22 @@
   keeps no index of its objects. Only a migration does.
 - **Should a saved buffer remember its commits?** It doesn't, so rule 7 only holds across `adopt`,
   or a return to a copy, if the definitions or the counts of commits differ.
-- **Should a commit have a limit on its memory?** It has none but its preview's, so the caller has
-  to read that. A commit that runs out of memory ends the game.
 
-REVIEWS.md shows what the last three can cost.
+REVIEWS.md shows what the last two can cost.
 
 ## Rules that must always hold
 1. Every link and root that survives reaches the same field or element as before.
 2. What was shared stays shared, and what was separate stays separate.
 3. A field or a choice that keeps its name keeps its value, unless the preview lists it as lost.
 4. A migration that would leave a required link pointing at something removed is refused.
-5. A refused migration leaves every old byte, and every root, unchanged.
+5. A refused migration leaves every old byte and every root unchanged, and the game running.
 6. A commit never loses more data than its preview said. It never holds more than the preview's
    memory plus 64 KiB, however many roots, fields, choices or losses there are.
 7. No Place or preview from before a commit is accepted after it, however many commits follow.
 8. No bytes in the buffer can make a preview or a commit panic.
 9. After a commit, no link or root leads into another object in place of a freed one, and each that
    was cleared is counted in the preview.
+10. A commit whose preview's memory is above its limit is refused before it takes that memory.
 
 ## Other rules
 - Objects keep their order in a migration, and the bytes of freed ones are reclaimed.
@@ -51,6 +50,7 @@ REVIEWS.md shows what the last three can cost.
   the first 48 KiB of the work on the definitions to the 64 KiB of rule 6.
 - Roots that are added after a preview count as added objects do. If they need more memory, that's
   the refusal, even when more would be lost too.
+- An outdated preview is refused as that, whatever the limit. A negative limit refuses every commit.
 - Padding may hold anything after a migration.
 - A Place or a preview from another World is refused, unless that World had the same definitions and
   as many commits. A World that adopts a buffer has had none. Rule 6 holds either way.

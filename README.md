@@ -71,16 +71,22 @@ types nest at most 64 deep.
 | `bytes()` | Lends the buffer, to read and write directly in a game's inner loops |
 | `set_root(name, place, is_required)`, `root(name)`, `remove_root(name)` | Keeps Places across migrations, after which all others are stale |
 | `preview(definitions)` | Returns the `losses`, `old_size`, `new_size` and `extra_memory` |
-| `commit(preview)` | Migrates the objects and roots as they are now, and returns what was lost |
+| `commit(preview, memory_limit)` | Migrates the objects and roots as they are now, and returns what was lost |
 
 `preview` and `commit` fail with a `Refusal` if the migration can't be allowed, and with a `Damage`
 if the old bytes make no sense. The game may go on between the two calls, but the commit is refused
 if it would then lose more, or need more memory, than the preview said. In that case, preview again.
 
 A commit never holds more than `extra_memory` plus 64 KiB, beyond what the program held before it.
-That covers the new buffer, the roots, the work on the definitions and every loss that the edit could
-cause. It's close for a large buffer, and can be a few times the real peak if the rest outweighs that.
-Check it before you commit, since running out of memory ends the program.
+That covers the new buffer, the roots, the work on the definitions and every loss that the edit
+could cause. The figure is close when the buffer is most of it, and otherwise can be several times
+the real peak. Objects and roots that are added after the preview have to fit in it.
+
+If `extra_memory` is above `memory_limit`, which is 2 GiB unless you give another number of bytes,
+the commit is refused before it takes the memory. The same preview can then be committed with a
+higher limit. **A limit above what the machine has free is no protection,** since running out of
+memory still ends the program. The limit doesn't cover `preview`, which builds no buffer but does
+the same work on the definitions and the roots.
 
 ## What an edit does
 | Edit | Result |
@@ -137,7 +143,8 @@ the same kind. The claims are on `World.commit`, and core/rules.stet defines the
 
 **Checked at run time,** with a proof that the check can't be skipped:
 - On every commit, each loss that it counted is within the preview's count, and the new buffer fits
-  in the preview's `extra_memory`.
+  in the preview's `extra_memory`. A commit whose preview is over its limit is refused before it
+  starts its work.
 - On every parse, the layout is sound: its parts fit inside each other, and no type contains itself.
   The proofs above start from that, and a layout that failed it would be a panic in `parse`.
 

@@ -53,7 +53,8 @@ pub fn World.preview(self, take definitions: Definitions) -> Preview fails Refus
   }
 }
 
-pub const default_memory_limit = 2 << 30
+// This is 2 GiB.
+const default_memory_limit = 2 << 30
 
 // Migrates the objects and roots to the preview's definitions, and returns what was lost. The game
 // may have gone on since the preview, as long as no more is lost and no more memory is needed. It's
@@ -95,6 +96,10 @@ pub fn World.commit(
   }
 
   if preview.epoch != @epoch() { fail Refusal.outdated_preview }
+  if preview.extra_memory > memory_limit {
+    fail Refusal.over_memory_limit(preview.extra_memory, memory_limit)
+  }
+
   (replacement, lost) = @migrated(preview)
   if losses.first_unapproved(lost, preview.losses) is some(loss) { fail Refusal.loses_more(loss) }
   self = replacement

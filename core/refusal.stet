@@ -19,6 +19,8 @@ pub type Refusal =
   | loses_more(Loss)
   // Objects or roots were added since the preview, and a commit would now need this many bytes.
   | needs_more_memory(Int)
+  // The preview's `extra_memory`, and the commit's limit, which is lower.
+  | over_memory_limit(Int, Int)
 
 Refusal is Shown {
   fn text(self) -> Text {
@@ -34,6 +36,8 @@ Refusal is Shown {
       :loses_more(loss) => "more would be lost than the preview said ({loss})"
       :needs_more_memory(size) =>
         "{size.with_commas()} bytes are needed, which is more than the preview said"
+      :over_memory_limit(size, limit) =>
+        "{size.with_commas()} bytes are needed, which is over the limit of {limit.with_commas()}"
     }
   }
 }

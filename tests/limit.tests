@@ -44,3 +44,24 @@ test "a commit is refused just when it's over its limit, and takes no more than 
   expect is_committed or (world.bytes() == before and root(world, "a") == a)
   expect world.get(root(world, "a"), "x[3]") == :int(7)
 }
+
+test "a preview that was over its limit commits with a limit that's equal to it" {
+  var (world, a) = board()
+  expect world.commit(with_length(world, 8_000_000_000_000)) fails Refusal.over_memory_limit(_, _)
+
+  preview = with_length(world, 16)
+  needed = preview.extra_memory
+  limit = each(needed - 1, 0, Int.min_value())
+  expect world.commit(preview, limit) fails Refusal.over_memory_limit(needed, limit)
+  expect world.get(a, "x[3]") == :int(7)
+
+  world.commit(preview, needed)
+  expect world.bytes().size == 32 and world.get(root(world, "a"), "x[3]") == :int(7)
+}
+
+test "an outdated preview is refused as that, since no limit would help it" {
+  var world = board().0
+  preview = with_length(world, 16)
+  world.commit(preview)
+  expect world.commit(preview, 0) fails Refusal.outdated_preview
+}

@@ -155,7 +155,7 @@ test "links and roots are repaired beyond 4 GiB, and from there back again" {
   world.set_root("mark", world.at(a, "row[2]"))
 
   for (text, least_address) in [(near.replace("; 1]", "; 4294967296]"), 1 << 32), (near, 0)] {
-    _ = migrate(edit world, text)
+    world.commit(world.preview(Definitions.parse(text)), memory_limit: 5 << 30)
     (new_a, new_b) = (root(world, "a"), root(world, "b"))
     element = world.at(new_a, "row[2]")
     expect element.address > least_address and world.objects("B") == [new_b]
