@@ -1,19 +1,9 @@
 # Notes
 
 ## Open questions about the spec
-- **Are objects that no root reaches still live?** The spec calls the buffer one "of live objects",
-  so every object is carried over until the game frees it, and nothing is collected as garbage. The
-  price is that a forgotten object's required link can refuse a migration.
-- **May the game go on between a preview and its commit?** The game is running, so it may. The
-  commit migrates the objects as they are by then, under rule 6.
-- **What about a field whose type was edited?** The spec only says "by name". Numbers are converted,
-  and a value that the new type can't hold is listed as lost, and doesn't refuse the migration.
-- **Should `get`, `set` and `follow` check that they reach a live value?** They don't, since a World
-  keeps no index of its objects. Only a migration does.
-- **Should a saved buffer remember its commits?** It doesn't, so rule 7 only holds across `adopt`,
-  or a return to a copy, if the definitions or the counts of commits differ.
-
-REVIEWS.md shows what the last two can cost.
+- **Should a preview have a limit on its memory too?** It has none. It builds no buffer, so a
+  mistyped length costs it nothing. But its plan has an entry for each choice of an edited
+  enumeration in each field of that type, so very large definitions could end the game there.
 
 ## Rules that must always hold
 1. Every link and root that survives reaches the same field or element as before.
@@ -23,13 +13,21 @@ REVIEWS.md shows what the last two can cost.
 5. A refused migration leaves every old byte and every root unchanged, and the game running.
 6. A commit never loses more data than its preview said. It never holds more than the preview's
    memory plus 64 KiB, however many roots, fields, choices or losses there are.
-7. No Place or preview from before a commit is accepted after it, however many commits follow.
+7. A World never accepts a Place or a preview from before one of its own commits, however many
+   commits follow.
 8. No bytes in the buffer can make a preview or a commit panic.
 9. After a commit, no link or root leads into another object in place of a freed one, and each that
    was cleared is counted in the preview.
 10. A commit whose preview's memory is above its limit is refused before it takes that memory.
 
 ## Other rules
+- An object is live until it's freed, whether or not anything reaches it. So a forgotten object's
+  required link can refuse a migration.
+- The game may go on between a preview and its commit, which migrates the objects as they are by
+  then, under rule 6.
+- A number that its new type can't hold is a listed loss, and doesn't refuse the migration.
+- `get`, `set` and `follow` don't check that a value is live, and `free` may read every header.
+- The buffer has no count of commits, so rule 7 doesn't reach across `adopt` or a return to a copy.
 - Objects keep their order in a migration, and the bytes of freed ones are reclaimed.
 - A migration treats a target in a freed object as removed, and its refusal says that it was freed,
   whatever the edit does to it. Until then, the freed object can still be reached, read and set.

@@ -88,6 +88,10 @@ higher limit. **A limit above what the machine has free is no protection,** sinc
 memory still ends the program. The limit doesn't cover `preview`, which builds no buffer but does
 the same work on the definitions and the roots.
 
+**Drop your Places and previews when you load a game or go back to a copy.** A World refuses those
+from before its own commits, but the buffer doesn't count commits. So one from before the load isn't
+always refused, and such a Place may lead to another object.
+
 ## What an edit does
 | Edit | Result |
 |-|-|

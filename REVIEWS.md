@@ -24,7 +24,8 @@ migration, and no refusal changed a byte.
 All four are fixed.
 
 ### For the owner to decide
-Each of these was tried, and is left as it was. NOTES.md has them as open questions.
+Each of these was tried, and was left as it was. The owner has since decided them all, and NOTES.md
+has the rules that hold now.
 - **Only a migration checks a link's target.** `follow` returns a freed object, and every preview
   then fails until the game empties that link, even an optional one. After a bad raw write, `follow`
   returned a Place in a header, and `set` destroyed the header. An index of the objects would catch
