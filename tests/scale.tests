@@ -1,10 +1,9 @@
 // The benchmark grows the buffer. These grow everything else that a game can have many of, so far
 // that work which is quadratic in it passes the limit on a test's steps.
 import reloading { Definitions, World }
+import ./helpers { numbered }
 
 const many = 250_000
-
-fn numbered(item: fn(Int) -> Text) -> Text { List.filled_by(many, item).join(" ") }
 
 // Each of the edits that are tried either keeps all of them, or makes each a loss of its own.
 fn loss_count(edit world: World, edited: Str) -> Int {
@@ -22,7 +21,7 @@ test "a migration keeps or loses any number of roots" {
 }
 
 test "a migration keeps or loses any number of fields" {
-  text = "record A \{ {numbered(i => "x{i}: u8")} }"
+  text = "record A \{ {numbered(many, i => "x{i}: u8")} }"
   var world = World(Definitions.parse(text))
   _ = world.create("A")
   expect loss_count(edit world, text.replace("u8", "u16")) == 0
@@ -30,7 +29,7 @@ test "a migration keeps or loses any number of fields" {
 }
 
 test "a migration keeps or loses any number of records" {
-  text = numbered(i => "record A{i} \{ x: u8 }")
+  text = numbered(many, i => "record A{i} \{ x: u8 }")
   var world = World(Definitions.parse(text))
   for i in 0..many { _ = world.create("A{i}") }
   expect loss_count(edit world, text.replace("u8", "u16")) == 0
@@ -38,7 +37,7 @@ test "a migration keeps or loses any number of records" {
 }
 
 test "a migration keeps or loses any number of choices" {
-  text = "record A \{ e: E } enum E \{ {numbered(i => "x{i}")} }"
+  text = "record A \{ e: E } enum E \{ {numbered(many, i => "x{i}")} }"
   var world = World(Definitions.parse(text))
   for i in 0..many { world.set(world.create("A"), "e", :choice("x{i}")) }
   expect loss_count(edit world, text.replace("x0", "y x0")) == 0
