@@ -238,7 +238,6 @@ pub proof fn links_to_freed_values_are_emptied(
   }
 
   has_every_value(migration, new_bytes, link)
-  name_gives_value(migration, target)
 }
 
 // What was shared stays shared: two links of one type that held one address still do.

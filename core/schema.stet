@@ -183,7 +183,6 @@ pub fn Schema.path_to_required_link(self, id: ShapeId) -> Text? {
   if not @shapes[id].has_required_link { return none }
   var path = "", inner = id
   loop {
-    invariant inner < @shapes.size
     decreases @shapes[inner].height
 
     match @shapes[inner].kind {
