@@ -1,24 +1,31 @@
 # Notes
 
 ## Open questions about the spec
-- **Should a preview have a limit on its memory too?** It has none. It builds no buffer, so a
-  mistyped length costs it nothing. But its plan has an entry for each choice of an edited
-  enumeration in each field of that type, so very large definitions could end the game there.
+- **Does a note that has lost to an outer one still do anything?** Here it doesn't: in that value it
+  neither takes nor fills, so its two names match as if it weren't there. That keeps the most data.
+- **Where is "there", when a field is given another record as its type?** Here it's the record that
+  the value comes from. So a note that `Pos` has had for a while still acts on a `Vec` that becomes
+  a `Pos`, unless `Vec` had it too. The preview lists it. The same goes for enumerations.
 
 ## Rules that must always hold
-1. Every link and root that survives reaches the same field or element as before.
+1. Every link and root that survives reaches the same field or element as before, wherever a note
+   has moved that.
 2. What was shared stays shared, and what was separate stays separate.
-3. A field or a choice that keeps its name keeps its value, unless the preview lists it as lost.
+3. Every old value arrives in exactly one place, or the preview lists it as lost. That place is the
+   one that a note gives, or else its namesake.
 4. A migration that would leave a required link pointing at something removed is refused.
 5. A refused migration leaves every old byte and every root unchanged, and the game running.
 6. A commit never loses more data than its preview said. It never holds more than the preview's
-   memory plus 64 KiB, however many roots, fields, choices or losses there are.
+   memory plus 64 KiB, however many roots, fields, choices, notes or losses there are.
 7. A World never accepts a Place or a preview from before one of its own commits, however many
    commits follow.
 8. No bytes in the buffer can make a preview or a commit panic.
 9. After a commit, no link or root leads into another object in place of a freed one, and each that
    was cleared is counted in the preview.
 10. A commit whose preview's memory is above its limit is refused before it takes that memory.
+11. A note acts once. Reloading the definitions that a World already has moves no value to another
+    name, whatever notes they hold.
+12. Notes change neither the layout nor the fingerprint.
 
 ## Other rules
 - An object is live until it's freed, whether or not anything reaches it. So a forgotten object's
@@ -50,6 +57,16 @@
   the refusal, even when more would be lost too.
 - An outdated preview is refused as that, whatever the limit. A negative limit refuses every commit.
 - Padding may hold anything after a migration.
-- A Place or a preview from another World is refused, unless that World had the same definitions and
-  as many commits. A World that adopts a buffer has had none. Rule 6 holds either way.
+- A Place or a preview from another World is refused, unless that World had the same definitions,
+  the same notes and as many commits. A World that adopts a buffer has had none. Rule 6 holds either
+  way.
 - No type, and no migrated buffer, may take more than 2^48 bytes, which is all that a List holds.
+- A record, like a field, can have only one old name. A choice can have any number.
+- An old path that goes through an array or a link isn't a mistake. It just doesn't apply.
+- Two notes also compete if the nested one's value or place is inside the outer one's.
+- A preview lists a rename that applies even where an outer note wins, or the value is then reset.
+  The records' come first and then the enumerations', each in the order of the new text.
+- A loss is named from the record that had the field, as in `Pos.x`, even if an outer note filled its
+  place. A moved value's is named from the record that has the note, as in `Unit.pos.x`.
+- What's left of a nested record that some fields were moved out of is dropped with the field, even
+  if the record went because its field has a type of another kind.
