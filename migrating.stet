@@ -4,6 +4,7 @@ part of reloading
 
 // What a migration would do to a World as it was when this was made.
 pub type Preview {
+  pub readonly renames: List<Rename>,
   pub readonly losses: List<Loss>,
   // The sizes of the buffer, in bytes.
   pub readonly old_size: Size,
@@ -22,9 +23,11 @@ Preview is Shown {
     var lines = [
       "The buffer goes from {@old_size.with_commas()} to {@new_size.with_commas()} bytes.",
       "Committing needs {@extra_memory.with_commas()} more bytes until it's done.",
-      if @losses.is_empty() { "Nothing is lost." } else { "Lost:" },
     ].list()
 
+    if not @renames.is_empty() { lines.push("Renamed:") }
+    for rename in @renames { lines.push("  {rename}") }
+    lines.push(if @losses.is_empty() { "Nothing is lost." } else { "Lost:" })
     for loss in @losses { lines.push("  {loss}") }
     lines.join("\n")
   }
@@ -43,6 +46,7 @@ pub fn World.preview(self, take definitions: Definitions) -> Preview fails Refus
   lost = @list_losses(survey, carry.dry_run(survey), destinations)
   work_memory = memory.for_work(survey, lost)
   Preview {
+    renames: renames.list(survey),
     losses: lost,
     old_size: @buffer.size,
     new_size: survey.new_size,

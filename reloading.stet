@@ -12,6 +12,7 @@ import ./core/memory
 import ./core/numbers
 import ./core/paths { Part }
 import ./core/refusal
+import ./core/renames
 import ./core/rules { Migration, Name }
 import ./core/schema { Schema, ShapeId }
 import ./core/survey { Destination, Extent, Survey, measure }
@@ -22,6 +23,7 @@ pub type Fault = buffer.Fault
 pub type Loss = losses.Loss
 pub type Cause = losses.Cause
 pub type Refusal = refusal.Refusal
+pub type Rename = renames.Rename
 
 // One version of a game's records and enumerations. README.md describes how they're written.
 pub type Definitions { schema: Schema }

@@ -4,6 +4,7 @@
 part proofs/plan, proofs/relocate
 
 import ./losses { Cause }
+import ./matching
 import ./numbers { Number, Width }
 import ./paths { Part, Step, child, counterpart, is_same_kind, part_at }
 import ./rules
@@ -85,7 +86,7 @@ pub fn Plan.new(schemas: Schemas) -> Plan {
     invariant plan.is_faithful(schemas.before, schemas.after) and plan.objects.size == id
     invariant every done in 0..id { plan.is_right_fate(schemas.before, schemas.after, done) }
 
-    fate: Fate = if schemas.after.find_record(record.name) is some(new_id) {
+    fate: Fate = if matching.successor(schemas.before, schemas.after, id) is some(new_id) {
       :kept(plan.map(schemas, id, new_id, record.name, 0) else panic("any two records match"))
     } else {
       :lost(plan.risk(record.name, :record_removed))
@@ -277,7 +278,9 @@ fn Plan.map(
       })
     }
     (:record(old_fields), :record(new_fields)) => {
-      name = if before.name == after.name { before.name } else { "({before.name} as {after.name})" }
+      is_renamed = matching.successor(schemas.before, schemas.after, old_id) == new_id
+      is_same = is_renamed or before.name == after.name
+      name = if is_same { before.name } else { "({before.name} as {after.name})" }
       :record(@match_fields(schemas, name, old_fields, new_fields, proof_only((old_id, new_id))))
     }
     else => return none

@@ -4,6 +4,7 @@ part soundness
 
 import fnv
 import scan { ParseError }
+import ./notes { Clash, Notes }
 import ./numbers { Number, Width }
 import ./paths { Part }
 import ./syntax { Declaration, Word }
@@ -49,6 +50,7 @@ pub type Schema {
   pub readonly record_count: Size,
   // Changes whenever the meaning of a buffer's bytes does.
   pub readonly fingerprint: u64,
+  pub readonly notes: Notes,
   ids: Map<Text, ShapeId>,
 }
   claim are_sound(@shapes, @record_count)
@@ -72,6 +74,7 @@ pub fn Schema.parse(text: Str) -> Schema fails ParseError {
   Schema {
     record_count,
     fingerprint: fingerprint(builder.shapes),
+    notes: builder.read_notes(declarations),
     shapes: builder.shapes,
     ids: builder.ids,
   }
@@ -310,6 +313,24 @@ fn Builder.define_record(edit self, id: ShapeId, written: [syntax.Field]) fails 
   }
 
   @shapes[id].kind = :record(fields)
+}
+
+fn Builder.read_notes(self, declarations: [Declaration]) -> Notes fails ParseError {
+  var notes = Notes {}
+  for Declaration { name, old_names, .. } in declarations {
+    for was in old_names {
+      notes.records.add(was.text, name.text) catch clash { fail @clash_error(clash, was, name) }
+    }
+  }
+
+  notes
+}
+
+fn Builder.clash_error(self, clash: Clash, was: Word, now: Word) -> ParseError {
+  @error(was.at, match clash {
+    :same_old_name => "{was.text} is in two notes"
+    :same_new_name => "{now.text} has two notes"
+  })
 }
 
 fn Builder.resolve(edit self, type: syntax.Type, at: Size) -> ShapeId fails ParseError {

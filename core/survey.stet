@@ -4,6 +4,7 @@
 part proofs/survey
 
 import ./buffer { Damage, Directory, Entry, Object }
+import ./matching
 import ./paths { Part }
 import ./plan { Plan, Schemas }
 import ./refusal { Refusal }
@@ -60,7 +61,7 @@ pub fn Survey.new(before: Schema, after: Schema, bytes: [u8]) -> Survey fails Da
 }
 
 fn footprints(before: Schema, after: Schema) -> List<Size> {
-  before.shapes[..before.record_count].map(record => match after.find_record(record.name) {
+  List.filled_by(before.record_count, record => match matching.successor(before, after, record) {
     some(id) => buffer.footprint(after.shapes[id])
     none => 0
   })

@@ -13,7 +13,7 @@ pub data Word { text: Text, at: Size }
 pub type Type = named(Word) | array(Type, Size) | required_link(Type) | optional_link(Type)
 pub data Field { name: Word, type: Type, default: Word? }
 pub type Body = record(List<Field>) | enum(List<Word>)
-pub data Declaration { name: Word, body: Body }
+pub data Declaration { name: Word, old_names: List<Word>, body: Body }
 
 pub fn parse(text: Str) -> List<Declaration> fails ParseError {
   var input = scan.new(text, scan.Comments { line: "//" }), declarations = List<Declaration>()
@@ -24,10 +24,12 @@ pub fn parse(text: Str) -> List<Declaration> fails ParseError {
 fn parse_declaration(edit input: Scanner) -> Declaration fails ParseError {
   if input.eat_keyword("record", name_characters) {
     name = parse_name(edit input)
-    Declaration { name, body: :record(parse_members(edit input, parse_field)) }
+    old_names = parse_old_names(edit input)
+    Declaration { name, old_names, body: :record(parse_members(edit input, parse_field)) }
   } else if input.eat_keyword("enum", name_characters) {
     name = parse_name(edit input)
-    Declaration { name, body: :enum(parse_members(edit input, parse_name)) }
+    if input.skip_to_token() == '(' { fail input.error("an enumeration's name takes no note") }
+    Declaration { name, old_names: [], body: :enum(parse_members(edit input, parse_name)) }
   } else {
     fail input.error("expected `record` or `enum`")
   }
@@ -40,12 +42,32 @@ fn parse_members<T: Owned>(
   parse_member: fn(edit Scanner) -> T fails ParseError,
 ) -> List<T> fails ParseError {
   input.expect_token("\{")
-  var members = List<T>()
+  parse_list(edit input, "}", parse_member)
+}
+
+// Reads one or more items, and then the bracket that closes them. Commas are optional.
+fn parse_list<T: Owned>(
+  edit input: Scanner,
+  bracket: Str,
+  parse_item: fn(edit Scanner) -> T fails ParseError,
+) -> List<T> fails ParseError {
+  var items = List<T>()
   loop {
-    members.push(parse_member(edit input))
+    items.push(parse_item(edit input))
     _ = input.eat_token(",")
-    if input.eat_token("}") { return members }
+    if input.eat_token(bracket) { return items }
   }
+}
+
+// Reads a note such as "(was garnet, rose)", if one comes next.
+fn parse_old_names(edit input: Scanner) -> List<Word> fails ParseError {
+  if not input.eat_token("(") { return [] }
+  expect_was(edit input)
+  parse_list(edit input, ")", parse_name)
+}
+
+fn expect_was(edit input: Scanner) fails ParseError {
+  if not input.eat_keyword("was", name_characters) { fail input.error("expected `was`") }
 }
 
 fn parse_field(edit input: Scanner) -> Field fails ParseError {

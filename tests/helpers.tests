@@ -17,6 +17,11 @@ pub fn migrate(edit world: World, text: Str) -> List<Text> {
   preview.losses.map(loss => "{loss}")
 }
 
+// The lines of the renames that a preview lists.
+pub fn renames(world: World, text: Str) -> List<Text> {
+  world.preview(Definitions.parse(text)).renames.map(rename => "{rename}")
+}
+
 pub fn numbered(count: Int, item: fn(Int) -> Text) -> Text { List.filled_by(count, item).join(" ") }
 
 // What a commit may hold beyond its preview's `extra_memory`.

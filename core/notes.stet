@@ -1,0 +1,22 @@
+// The notes of one set of definitions, each of which says what a name was.
+
+pub data Notes { records: Renaming<Text> = Renaming.new() }
+
+// Old names with their new ones, where no name on either side is there twice.
+pub type Renaming<Name: Key + Copy + Owned> {
+  pub readonly new_names: Map<Name, Name>,
+  pub readonly old_names: Map<Name, Name>,
+}
+  claim every was, now in @new_names { @old_names.get(now) == was }
+  claim every now, was in @old_names { @new_names.get(was) == now }
+
+pub type Clash = same_old_name | same_new_name
+
+pub fn Renaming.new() -> Renaming<Name> { Renaming { new_names: Map(), old_names: Map() } }
+
+pub fn Renaming.add(edit self, was: Name, now: Name) fails Clash {
+  if @new_names.has(was) { fail Clash.same_old_name }
+  if @old_names.has(now) { fail Clash.same_new_name }
+  @new_names[was] = now
+  @old_names[now] = was
+}
