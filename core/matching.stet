@@ -18,3 +18,25 @@ pub fn successor(before: Schema, after: Schema, record: ShapeId) -> ShapeId? {
 pub fn renames_record(before: Schema, was: Text, now: Text) -> Bool {
   before.find_record(was) is not none and before.notes.records.new_names.get(was) != now
 }
+
+// The notes of an old enumeration, and those of the new one that its values become.
+pub data ChoiceNotes { before: read Map<Text, Text>, after: read Map<Text, Text> }
+
+pub fn ChoiceNotes.new(
+  before: Schema,
+  after: Schema,
+  old_id: ShapeId,
+  new_id: ShapeId,
+) -> ChoiceNotes {
+  ChoiceNotes { before: before.notes.on_choices(old_id), after: after.notes.on_choices(new_id) }
+}
+
+// The name that a note gives to an old choice, if one applies.
+pub fn ChoiceNotes.new_name(self, was: Str) -> Str? {
+  now = try @after.get(was)
+  if @before.get(was) == now { none } else { now[..] }
+}
+
+pub fn ChoiceNotes.rename_any(self, old_names: Set<Text>) -> Bool {
+  @after.any((was, _) => old_names.has(was) and @new_name(was) is not none)
+}

@@ -1,6 +1,18 @@
 // The notes of one set of definitions, each of which says what a name was.
 
-pub data Notes { records: Renaming<Text> = Renaming.new() }
+import ./schema { ShapeId }
+
+pub data Notes {
+  records: Renaming<Text> = Renaming.new(),
+  // From old names to new ones, for each enumeration that has notes. Several may have one new name.
+  choices: Map<ShapeId, Map<Text, Text>> = Map(),
+}
+
+const no_choices: Map<Text, Text> = Map()
+
+pub fn Notes.on_choices(self, id: ShapeId) -> read Map<Text, Text> {
+  @choices.get(id) else no_choices
+}
 
 // Old names with their new ones, where no name on either side is there twice.
 pub type Renaming<Name: Key + Copy + Owned> {

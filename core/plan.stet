@@ -4,7 +4,7 @@
 part proofs/plan, proofs/relocate
 
 import ./losses { Cause }
-import ./matching
+import ./matching { ChoiceNotes }
 import ./numbers { Number, Width }
 import ./paths { Part, Step, child, counterpart, is_same_kind, part_at }
 import ./rules
@@ -242,10 +242,14 @@ fn Plan.map(
       out_of_range = @risk(subject, :out_of_range)
       :number(NumberChange { old_type, new_type, default_bits, rounded, out_of_range })
     }
-    (:enum(old_names), :enum(new_names)) if are_same_choices(old_names, new_names) => :same_scalar
     (:enum(old_names), :enum(new_names)) => {
-      choices = @match_choices(old_names, new_names, subject, default_bits)
-      :choices(ChoiceChange { old_width: before.alignment, new_width: after.alignment, choices })
+      notes = ChoiceNotes(schemas.before, schemas.after, old_id, new_id)
+      if are_same_choices(old_names, new_names) and not notes.rename_any(old_names) {
+        :same_scalar
+      } else {
+        choices = @match_choices(old_names, new_names, notes, subject, default_bits)
+        :choices(ChoiceChange { old_width: before.alignment, new_width: after.alignment, choices })
+      }
     }
     (:link(old_link), :link(new_link)) => {
       :link(LinkChange {
@@ -337,6 +341,7 @@ fn Plan.match_choices(
   edit self,
   old_names: Set<Text>,
   new_names: Set<Text>,
+  notes: ChoiceNotes,
   subject: Str,
   default_bits: u64,
 ) -> List<NewChoice> {
@@ -353,7 +358,7 @@ fn Plan.match_choices(
     invariant choices.size == i and matches_choices(old_names, new_names, choices)
 
     name = old_names.key_at(i)
-    choices.push(match new_names.position(name) {
+    choices.push(match new_names.position(notes.new_name(name) else name) {
       some(position) => NewChoice { bits: u64(position), risk: none }
       none => NewChoice { bits: default_bits, risk: @risk(subject, :choice_removed(name)) }
     })

@@ -1,9 +1,10 @@
 // Lists the notes that apply to a migration, for its preview.
 
-import ./matching
+import ./matching { ChoiceNotes }
+import ./schema { ShapeId }
 import ./survey { Survey }
 
-// The names are those of a record ("Cell").
+// The names are those of a record ("Cell") or a choice ("Gem.ruby").
 pub data Rename { old_name: Text, new_name: Text }
 
 Rename is Shown {
@@ -11,12 +12,54 @@ Rename is Shown {
 }
 
 pub fn list(survey: Survey) -> List<Rename> {
+  (before, after) = (survey.before, survey.after)
+  sources = find_sources(survey)
   var renames = List<Rename>()
-  for was, now in survey.after.notes.records.new_names {
-    if matching.renames_record(survey.before, was, now) {
-      renames.push(Rename { old_name: was, new_name: now })
+  for new_id, shape in after.shapes {
+    if after.notes.records.old_names.get(shape.name) is some(was)
+        and matching.renames_record(before, was, shape.name) {
+      renames.push(Rename { old_name: was, new_name: shape.name })
+    }
+
+    old_ids = sources.get(new_id) else continue
+    for old_id in old_ids {
+      for Rename { old_name, new_name } in renamed_members(survey, old_id, new_id) {
+        renames.push(Rename {
+          old_name: "{before.shapes[old_id].name}.{old_name}",
+          new_name: "{shape.name}.{new_name}",
+        })
+      }
     }
   }
 
   renames
+}
+
+// For each new type that has notes on its members, the old types that it's matched with.
+fn find_sources(survey: Survey) -> Map<ShapeId, Set<ShapeId>> {
+  var sources = Map<ShapeId, Set<ShapeId>>()
+
+  // The plan only has the enumerations that some field uses.
+  for id, _ in survey.after.notes.choices {
+    sources[id] = Set()
+    if survey.before.find(survey.after.shapes[id].name) is some(old_id) { sources[id].add(old_id) }
+  }
+
+  for mapping in survey.plan.mappings {
+    if edit sources.get(mapping.new_shape) is some(old_ids) { old_ids.add(mapping.old_shape) }
+  }
+
+  sources
+}
+
+fn renamed_members(survey: Survey, old_id: ShapeId, new_id: ShapeId) -> List<Rename> {
+  :enum(old_names) = survey.before.shapes[old_id].kind else return []
+  notes = ChoiceNotes(survey.before, survey.after, old_id, new_id)
+  notes.after.filter_map((was, _) => {
+    if old_names.has(was) {
+      Rename { old_name: was, new_name: try notes.new_name(was) }
+    } else {
+      none
+    }
+  })
 }

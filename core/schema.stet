@@ -7,7 +7,7 @@ import scan { ParseError }
 import ./notes { Clash, Notes }
 import ./numbers { Number, Width }
 import ./paths { Part }
-import ./syntax { Declaration, Word }
+import ./syntax { Declaration, Note, Word }
 
 // The most bytes that a List can hold, and so the most that a value or a whole buffer can take.
 pub const max_bytes = 1 << 48
@@ -317,13 +317,25 @@ fn Builder.define_record(edit self, id: ShapeId, written: [syntax.Field]) fails 
 
 fn Builder.read_notes(self, declarations: [Declaration]) -> Notes fails ParseError {
   var notes = Notes {}
-  for Declaration { name, old_names, .. } in declarations {
+  for id, Declaration { name, old_names, notes: written, .. } in declarations {
     for was in old_names {
       notes.records.add(was.text, name.text) catch clash { fail @clash_error(clash, was, name) }
     }
+
+    if not written.is_empty() { notes.choices[id] = @read_choice_notes(written) }
   }
 
   notes
+}
+
+fn Builder.read_choice_notes(self, written: [Note]) -> Map<Text, Text> fails ParseError {
+  var new_names = Map<Text, Text>()
+  for Note { was, now } in written {
+    if new_names.has(was.text) { fail @clash_error(:same_old_name, was, now) }
+    new_names[was.text] = now.text
+  }
+
+  new_names
 }
 
 fn Builder.clash_error(self, clash: Clash, was: Word, now: Word) -> ParseError {

@@ -13,7 +13,10 @@ pub data Word { text: Text, at: Size }
 pub type Type = named(Word) | array(Type, Size) | required_link(Type) | optional_link(Type)
 pub data Field { name: Word, type: Type, default: Word? }
 pub type Body = record(List<Field>) | enum(List<Word>)
-pub data Declaration { name: Word, old_names: List<Word>, body: Body }
+pub data Note { was: Word, now: Word }
+
+// `old_names` is from the note on its own name, and `notes` are those on its members.
+pub data Declaration { name: Word, old_names: List<Word>, body: Body, notes: List<Note> }
 
 pub fn parse(text: Str) -> List<Declaration> fails ParseError {
   var input = scan.new(text, scan.Comments { line: "//" }), declarations = List<Declaration>()
@@ -22,14 +25,16 @@ pub fn parse(text: Str) -> List<Declaration> fails ParseError {
 }
 
 fn parse_declaration(edit input: Scanner) -> Declaration fails ParseError {
+  var notes = List<Note>()
   if input.eat_keyword("record", name_characters) {
     name = parse_name(edit input)
     old_names = parse_old_names(edit input)
-    Declaration { name, old_names, body: :record(parse_members(edit input, parse_field)) }
+    Declaration { name, old_names, body: :record(parse_members(edit input, parse_field)), notes }
   } else if input.eat_keyword("enum", name_characters) {
     name = parse_name(edit input)
     if input.skip_to_token() == '(' { fail input.error("an enumeration's name takes no note") }
-    Declaration { name, old_names: [], body: :enum(parse_members(edit input, parse_name)) }
+    choices = parse_members(edit input, (edit rest) => parse_choice(edit rest, edit notes))
+    Declaration { name, old_names: [], body: :enum(choices), notes }
   } else {
     fail input.error("expected `record` or `enum`")
   }
@@ -68,6 +73,12 @@ fn parse_old_names(edit input: Scanner) -> List<Word> fails ParseError {
 
 fn expect_was(edit input: Scanner) fails ParseError {
   if not input.eat_keyword("was", name_characters) { fail input.error("expected `was`") }
+}
+
+fn parse_choice(edit input: Scanner, edit notes: List<Note>) -> Word fails ParseError {
+  now = parse_name(edit input)
+  for was in parse_old_names(edit input) { notes.push(Note { was, now }) }
+  now
 }
 
 fn parse_field(edit input: Scanner) -> Field fails ParseError {

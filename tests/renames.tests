@@ -67,6 +67,66 @@ test "a link has to follow its target's new name" {
   expect world.preview(edited) fails Refusal.target_retyped("A@16.me", "A@16")
 }
 
+// A world whose A has each of the choices of Gem, in order.
+fn with_gems(choices: Str) -> World {
+  names = choices.words().list()
+  var (world, a) = world_with_a("enum Gem \{ {choices} } record A \{ g: [Gem; {names.size}] }")
+  for i, name in names { world.set(a, "g[{i}]", :choice(name)) }
+  world
+}
+
+fn gems(world: World, count: Int) -> Text {
+  List
+    .filled_by(count, i => {
+      :choice(name) = world.get(root(world, "a"), "g[{i}]") else panic("it's a Gem")
+      name
+    })
+    .join(" ")
+}
+
+test "choices are renamed and merged, which loses nothing" {
+  var world = with_gems("empty ruby garnet rose jade")
+  edited =
+    `enum Gem { empty, emerald (was jade), ruby (was garnet, rose) } record A { g: [Gem; 5] }`
+  expect renames(world, edited)
+    == ["Gem.jade -> Gem.emerald", "Gem.garnet -> Gem.ruby", "Gem.rose -> Gem.ruby"]
+  expect migrate(edit world, edited).is_empty()
+  expect gems(world, 5) == "empty ruby ruby ruby emerald"
+}
+
+test "two choices swap once, though the enumeration looks the same" {
+  var world = with_gems("a b c")
+  for _ in 0..2 {
+    expect migrate(edit world, `enum Gem { a (was b), b (was a), c } record A { g: [Gem; 3] }`)
+      .is_empty()
+    expect gems(world, 3) == "b a c"
+  }
+}
+
+test "each old name in a choice's note is judged separately" {
+  var world = with_gems("a b c")
+  _ = migrate(edit world, `enum Gem { a (was b), b (was c), c } record A { g: [Gem; 3] }`)
+  edited = `enum Gem { a (was b, z), b (was c, a), c } record A { g: [Gem; 3] }`
+  expect gems(world, 3) == "a a b" and renames(world, edited) == ["Gem.a -> Gem.b"]
+  expect migrate(edit world, edited).is_empty() and gems(world, 3) == "b b b"
+}
+
+test "a choice's note holds for a value that comes from another enumeration" {
+  var world = with_gems("a b")
+  edited = `enum Stone { c, d (was a) } record A { g: [Stone; 2] }`
+  expect renames(world, edited) == ["Gem.a -> Stone.d"]
+  expect migrate(edit world, edited) == ["A.g[]: 1 value reset, as b is no longer a choice"]
+  expect gems(world, 2) == "d c"
+}
+
+test "a choice's rename is listed once, however many fields have it" {
+  record = each("", `record A { x: E, y: [E; 2] }`)
+  world = World(Definitions.parse("enum E \{ a } {record}"))
+  expect renames(world, "enum E \{ b (was a) } {record}") == ["E.a -> E.b"]
+}
+
+test "was is still a name" { expect gems(with_gems("is was will"), 3) == "is was will" }
+
 fn mistake(text: Str) -> Text {
   _ = Definitions.parse(text) catch e { return "{e.column}: {e.message}" }
   "none"
@@ -75,6 +135,8 @@ fn mistake(text: Str) -> Text {
 test mistake {
   `record B (was A) { n: u8 } record C (was A) { n: u8 }` => "42: A is in two notes"
   `record C (was A, B) { n: u8 }`                         => "18: C has two notes"
+  `enum E { a (was x), b (was x) }`                       => "28: x is in two notes"
+  `enum E { a (was x.y) }`                                => "18: expected a name"
   `record B (A) { n: u8 }`                                => "11: expected `was`"
   `record B (was) { n: u8 }`                              => "14: expected a name"
   `enum F (was E) { a }`                                  => "8: an enumeration's name takes no note"
