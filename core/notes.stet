@@ -2,10 +2,15 @@
 
 import ./schema { ShapeId }
 
+// The names that lead from a record to a field, which may be in a nested record.
+pub type Path = List<Text>
+
 pub data Notes {
   records: Renaming<Text> = Renaming.new(),
   // From old names to new ones, for each enumeration that has notes. Several may have one new name.
   choices: Map<ShapeId, Map<Text, Text>> = Map(),
+  // For each record that has notes on its fields.
+  fields: Map<ShapeId, Renaming<Path>> = Map(),
 }
 
 const no_choices: Map<Text, Text> = Map()

@@ -4,7 +4,8 @@ part soundness
 
 import fnv
 import scan { ParseError }
-import ./notes { Clash, Notes }
+import ./fields { FieldIndex }
+import ./notes { Clash, Notes, Path, Renaming }
 import ./numbers { Number, Width }
 import ./paths { Part }
 import ./syntax { Declaration, Note, Word }
@@ -71,14 +72,35 @@ pub fn Schema.parse(text: Str) -> Schema fails ParseError {
     panic("the definitions were laid out soundly")
   }
 
-  Schema {
+  schema = Schema {
     record_count,
     fingerprint: fingerprint(builder.shapes),
     notes: builder.read_notes(declarations),
     shapes: builder.shapes,
     ids: builder.ids,
   }
+
+  if find_stray_path(schema, declarations) is some(path) {
+    fail scan.new(text).error_at(path.at, "{path.text} isn't a field")
+  }
+
+  schema
 }
+
+// The first new path in a note that leads to no field.
+fn find_stray_path(schema: Schema, declarations: [Declaration]) -> Word? {
+  if schema.notes.fields.is_empty() { return none }
+  index = FieldIndex(schema)
+  for id, record in declarations[..schema.record_count] {
+    for note in record.notes {
+      if index.find(schema, id, split_path(note.now)) is none { return note.now }
+    }
+  }
+
+  none
+}
+
+fn split_path(word: Word) -> Path { word.text.split('.').map(name => "{name}") }
 
 pub fn Schema.find(self, name: Str) -> ShapeId? { @ids.get(name) }
 
@@ -317,15 +339,28 @@ fn Builder.define_record(edit self, id: ShapeId, written: [syntax.Field]) fails 
 
 fn Builder.read_notes(self, declarations: [Declaration]) -> Notes fails ParseError {
   var notes = Notes {}
-  for id, Declaration { name, old_names, notes: written, .. } in declarations {
+  for id, Declaration { name, old_names, body, notes: written } in declarations {
     for was in old_names {
       notes.records.add(was.text, name.text) catch clash { fail @clash_error(clash, was, name) }
     }
 
-    if not written.is_empty() { notes.choices[id] = @read_choice_notes(written) }
+    if written.is_empty() { continue }
+    match body {
+      :record(_) => notes.fields[id] = @read_field_notes(written)
+      :enum(_) => notes.choices[id] = @read_choice_notes(written)
+    }
   }
 
   notes
+}
+
+fn Builder.read_field_notes(self, written: [Note]) -> Renaming<Path> fails ParseError {
+  var paths = Renaming<Path>.new()
+  for Note { was, now } in written {
+    paths.add(split_path(was), split_path(now)) catch clash { fail @clash_error(clash, was, now) }
+  }
+
+  paths
 }
 
 fn Builder.read_choice_notes(self, written: [Note]) -> Map<Text, Text> fails ParseError {

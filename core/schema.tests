@@ -103,3 +103,26 @@ test "the check refuses a layout that a migration couldn't rely on" {
   shapes[0].kind = :record(fields)
   expect not check_shapes(shapes, 1)
 }
+
+fn field_notes(field: Str) -> Text {
+  schema = Schema.parse("record A \{ {field}: B } record B \{ x: u8, was: C } record C \{ y: u8 }")
+  schema.notes.fields[0].new_names.map((was, now) => "{was.join(".")}>{now.join(".")}").join(" ")
+}
+
+test field_notes {
+  `b (was a)`                  => "a>b"
+  `b (was m.n, x was k,)`      => "m.n>b k>b.x"
+  `b (x was k was a)`          => "k>b.x a>b"
+  `b (was was)`                => "was>b"
+  `b (was was was)`            => "was>b.was"
+  `b (was was.x, was.y was k)` => "was.x>b k>b.was.y"
+}
+
+test "notes change neither the layout nor the fingerprint" {
+  plain = Schema.parse(`record A { x: u8, y: B } record B { z: E } enum E { p, q }`)
+  noted = Schema.parse(`
+    record A (was B) { x (was y): u8, y (z was x): B } record B { z: E } enum E { p (was q), q }
+    `)
+
+  expect noted.fingerprint == plain.fingerprint and noted.shapes == plain.shapes
+}

@@ -13,6 +13,8 @@ pub data Word { text: Text, at: Size }
 pub type Type = named(Word) | array(Type, Size) | required_link(Type) | optional_link(Type)
 pub data Field { name: Word, type: Type, default: Word? }
 pub type Body = record(List<Field>) | enum(List<Word>)
+
+// In a field's note, both are paths from its record, such as "pos.x".
 pub data Note { was: Word, now: Word }
 
 // `old_names` is from the note on its own name, and `notes` are those on its members.
@@ -29,7 +31,8 @@ fn parse_declaration(edit input: Scanner) -> Declaration fails ParseError {
   if input.eat_keyword("record", name_characters) {
     name = parse_name(edit input)
     old_names = parse_old_names(edit input)
-    Declaration { name, old_names, body: :record(parse_members(edit input, parse_field)), notes }
+    fields = parse_members(edit input, (edit rest) => parse_field(edit rest, edit notes))
+    Declaration { name, old_names, body: :record(fields), notes }
   } else if input.eat_keyword("enum", name_characters) {
     name = parse_name(edit input)
     if input.skip_to_token() == '(' { fail input.error("an enumeration's name takes no note") }
@@ -81,8 +84,12 @@ fn parse_choice(edit input: Scanner, edit notes: List<Note>) -> Word fails Parse
   now
 }
 
-fn parse_field(edit input: Scanner) -> Field fails ParseError {
+fn parse_field(edit input: Scanner, edit notes: List<Note>) -> Field fails ParseError {
   name = parse_name(edit input)
+  if input.eat_token("(") {
+    notes.append(parse_list(edit input, ")", (edit rest) => parse_field_note(edit rest, name)))
+  }
+
   input.expect_token(":")
   type = parse_type(edit input) catch TooDeep(_) { fail input.error(too_deep_message()) }
   if not input.eat_token("=") { return Field { name, type, default: none } }
@@ -90,6 +97,32 @@ fn parse_field(edit input: Scanner) -> Field fails ParseError {
   default = eat_word(edit input, value_characters)
   if default.text.is_empty() { fail input.error("expected a default value") }
   Field { name, type, default }
+}
+
+// Reads "was size", which is about the field itself, or "depth was height", about one inside it.
+fn parse_field_note(edit input: Scanner, field: Word) -> Note fails ParseError {
+  first = parse_path(edit input)
+  if first.text == "was" and not has_was_and_name(input) {
+    return Note { was: parse_path(edit input), now: field }
+  }
+
+  expect_was(edit input)
+  Note { was: parse_path(edit input), now: Word { ..first, text: "{field.text}.{first.text}" } }
+}
+
+// A field can be called "was", on either side of a note.
+fn has_was_and_name(input: Scanner) -> Bool {
+  var ahead = copy input
+  ahead.eat_keyword("was", name_characters)
+    and ahead.skip_to_token() is some(next)
+    and name_characters.has(next)
+}
+
+fn parse_path(edit input: Scanner) -> Word fails ParseError {
+  var path = parse_name(edit input)
+  while input.eat_token(".") { path.text.add(".{parse_name(edit input).text}") }
+  if input.skip_to_token() == '[' { fail input.error("a note's path can't have an index") }
+  path
 }
 
 pub fn too_deep_message() -> Text { "types are nested more than {max_nesting} deep" }
