@@ -498,6 +498,7 @@ fn Output.carry_fields(
     @add(survey, addition, batch, offset)
   }
 
+  for risk in change.remnants { @count(risk, batch.size) }
   for at, field in change.fields {
     invariant @is_for(survey)
     invariant if @is_building {
@@ -508,6 +509,7 @@ fn Output.carry_fields(
     spec bytes = @bytes
     proof field_is_inside(survey, mapping, change, at)
     match field.fate {
+      :taken => {}
       :lost(risk) => @count(risk, batch.size)
       :kept(id) => {
         inner = offset.plus(Move { from: field.old_offset, to: field.new_offset })

@@ -2,10 +2,19 @@
 // fields, so searching its list for each would take too long.
 
 import ./notes { Path }
-import ./schema { Schema, ShapeId }
+import ./schema { Field, Schema, ShapeId }
 
 // A field at any depth. Its offset is from the start of the outermost record.
 pub data Slot { shape: ShapeId, offset: Size, default_bits: u64 }
+
+pub fn Slot.new(field: Field) -> Slot {
+  Slot { shape: field.shape, offset: field.offset, default_bits: field.default_bits }
+}
+
+// One of the fields of the record that's in this slot.
+pub fn Slot.of(self, field: Field) -> Slot {
+  Slot { ..Slot(field), offset: @offset + field.offset }
+}
 
 // The position of each field in each record, by name.
 pub data FieldIndex { positions: List<Map<Text, Size>> = [] }
@@ -27,12 +36,7 @@ pub fn FieldIndex.find(self, schema: Schema, record: ShapeId, path: Path) -> Slo
   var slot = Slot { shape: record, offset: 0, default_bits: 0 }
   for name in path {
     :record(fields) = schema.shapes[slot.shape].kind else return none
-    field = fields[try @positions[slot.shape].get(name)]
-    slot = Slot {
-      shape: field.shape,
-      offset: slot.offset + field.offset,
-      default_bits: field.default_bits,
-    }
+    slot = slot.of(fields[try @positions[slot.shape].get(name)])
   }
 
   slot

@@ -19,6 +19,10 @@ pub fn Notes.on_choices(self, id: ShapeId) -> read Map<Text, Text> {
   @choices.get(id) else no_choices
 }
 
+pub fn Notes.has_field_note(self, record: ShapeId, was: Path, now: Path) -> Bool {
+  @fields.get(record) is some(paths) and paths.new_names.get(was) == now
+}
+
 // Old names with their new ones, where no name on either side is there twice.
 pub type Renaming<Name: Key + Copy + Owned> {
   pub readonly new_names: Map<Name, Name>,

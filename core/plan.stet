@@ -1,14 +1,17 @@
-// Matches old definitions with new ones by name. A plan depends on the definitions alone, and says
-// where each part of an old value goes, and what can be lost on the way.
+// Matches old definitions with new ones by their names and notes. A plan depends on the definitions
+// alone, and says where each part of an old value goes, and what can be lost on the way.
 
 part proofs/plan, proofs/relocate
 
+import ./fields { Slot }
 import ./losses { Cause }
 import ./matching { ChoiceNotes }
+import ./notes { Path }
 import ./numbers { Number, Width }
 import ./paths { Part, Step, child, counterpart, is_same_kind, part_at }
 import ./rules
 import ./schema { Field, Kind, Link, Schema, ShapeId }
+import ./scope { Holes, Matcher, Move, Piece, Scope }
 
 // Positions in `Plan.mappings` and `Plan.risks`.
 pub type MappingId = Size
@@ -36,8 +39,11 @@ pub type Change =
   | array(ArrayChange)
   | record(RecordChange)
 
-// What becomes of an object or a field.
+// What becomes of an object.
 pub type Fate = kept(MappingId) | lost(RiskId)
+
+// A field is `taken` if it doesn't stay as a whole, and notes have taken all or some of it.
+pub type FieldFate = kept(MappingId) | lost(RiskId) | taken
 
 pub data NumberChange {
   old_type: Number,
@@ -60,9 +66,18 @@ pub data ArrayChange {
   addition: Addition?,
 }
 
-// `fields` has every old field, in order.
-pub data RecordChange { fields: List<FieldChange>, additions: List<Addition> }
-pub data FieldChange { old_shape: ShapeId, old_offset: Size, new_offset: Size, fate: Fate }
+pub data RecordChange {
+  // Each of the old record's own fields, in order, and then each field that a note moves.
+  fields: List<FieldChange>,
+  own_count: Size,
+  // Where each moved field is in that list, by its old offset and shape.
+  moves: Box<Map<(Size, ShapeId), Size>>?,
+  additions: List<Addition>,
+  // The fields that are lost from nested records which notes have taken the rest of.
+  remnants: List<RiskId>,
+}
+
+pub data FieldChange { old_shape: ShapeId, old_offset: Size, new_offset: Size, fate: FieldFate }
 
 // A run of new values that no old ones fill.
 pub data Addition { subject: Text, shape: ShapeId, offset: Size, count: Size, default_bits: u64 }
@@ -73,6 +88,8 @@ pub type Plan {
   // The fate of each old record's objects.
   pub readonly objects: List<Fate> = [],
   record_mappings: Map<(ShapeId, ShapeId), MappingId> = Map(),
+  // The mappings of nested records that an outer note reaches into.
+  pub readonly holed_mappings: Map<(ShapeId, ShapeId, Holes), MappingId> = Map(),
 }
 
 pub data Schemas { before: read Schema, after: read Schema }
@@ -81,13 +98,16 @@ pub fn Plan.new(schemas: Schemas) -> Plan {
   claim never panics except ["deep recursion"]
   claim result.is_for(schemas.before, schemas.after)
 
+  matcher = Matcher(schemas.before, schemas.after)
   var plan = Plan {}
   for id, record in schemas.before.shapes[..schemas.before.record_count] {
     invariant plan.is_faithful(schemas.before, schemas.after) and plan.objects.size == id
     invariant every done in 0..id { plan.is_right_fate(schemas.before, schemas.after, done) }
 
     fate: Fate = if matching.successor(schemas.before, schemas.after, id) is some(new_id) {
-      :kept(plan.map(schemas, id, new_id, record.name, 0) else panic("any two records match"))
+      :kept(
+        plan.map(matcher, id, new_id, Holes {}, record.name, 0) else panic("any two records match")
+      )
     } else {
       :lost(plan.risk(record.name, :record_removed))
     }
@@ -157,7 +177,7 @@ pub inline fn Plan.relocate(
     prove is_faithful_mapping(before, after, @mappings, @risks.size, mapping)
     match @mappings[id].change {
       :record(change) => {
-        index = change.fields.partition_point(each => each.old_offset <= rest) - 1
+        index = change.find(before, @mappings[id].old_shape, rest, wanted)
         field = change.fields[index]
         proof enters_field(
           before, after, self, whole, goal, depth, mapping, rest, new_offset, change, index,
@@ -198,6 +218,39 @@ pub inline fn Plan.relocate(
   if rest == 0 { :moved(new_offset, @mappings[id].new_shape) } else { :no_such_part }
 }
 
+// The position of the field that carries a part of the `record`. That's the innermost moved field
+// around it, or else the record's own.
+inline fn RecordChange.find(
+  self,
+  before: Schema,
+  record: ShapeId,
+  offset: Size,
+  wanted: ShapeId,
+) -> Size {
+  if @moves is some(moves) and find_move(before, moves, record, offset, wanted) is some(index) {
+    return index
+  }
+
+  @fields[..@own_count].partition_point(each => each.old_offset <= offset) - 1
+}
+
+fn find_move(
+  before: Schema,
+  moves: Map<(Size, ShapeId), Size>,
+  record: ShapeId,
+  offset: Size,
+  wanted: ShapeId,
+) -> Size? {
+  var found: Size? = none, id = record, start = 0
+  while id != wanted and before.shapes[id].kind is :record(fields) {
+    field = fields[fields.partition_point(each => each.offset <= offset - start) - 1]
+    (id, start) = (field.shape, start + field.offset)
+    if moves.get((start, id)) is some(index) { found = index }
+  }
+
+  found
+}
+
 fn lost_part(before: Schema, lost: ShapeId, offset: Size, wanted: ShapeId) -> Relocation {
   proved require lost < before.shapes.size
   claim result.part() is none
@@ -218,22 +271,23 @@ fn Plan.risk(edit self, subject: Str, cause: Cause) -> RiskId {
 // field that holds the value.
 fn Plan.map(
   edit self,
-  schemas: Schemas,
+  matcher: Matcher,
   old_id: ShapeId,
   new_id: ShapeId,
+  take holes: Holes,
   subject: Str,
   default_bits: u64,
 ) -> MappingId? {
-  proved require @is_faithful(schemas.before, schemas.after)
-  proved require old_id < schemas.before.shapes.size and new_id < schemas.after.shapes.size
-  proved require numbers.fits(default_bits, schemas.after.shapes[new_id].alignment)
-  claim @is_faithful(schemas.before, schemas.after) and @extends(old self)
-  claim (result is not none) == is_same_kind(schemas.before, schemas.after, old_id, new_id)
+  proved require @is_faithful(matcher.before, matcher.after)
+  proved require old_id < matcher.before.shapes.size and new_id < matcher.after.shapes.size
+  proved require numbers.fits(default_bits, matcher.after.shapes[new_id].alignment)
+  claim @is_faithful(matcher.before, matcher.after) and @extends(old self)
+  claim (result is not none) == is_same_kind(matcher.before, matcher.after, old_id, new_id)
   claim if result is some(found) { maps(@mappings, found, old_id, new_id) }
 
-  if @record_mappings.get((old_id, new_id)) is some(known) { return known }
-  before = schemas.before.shapes[old_id]
-  after = schemas.after.shapes[new_id]
+  if @find_mapping(old_id, new_id, holes) is some(known) { return known }
+  before = matcher.before.shapes[old_id]
+  after = matcher.after.shapes[new_id]
   change: Change = match (before.kind, after.kind) {
     (:bool, :bool) => :same_scalar
     (:number(old_type), :number(new_type)) if old_type == new_type => :same_scalar
@@ -243,7 +297,7 @@ fn Plan.map(
       :number(NumberChange { old_type, new_type, default_bits, rounded, out_of_range })
     }
     (:enum(old_names), :enum(new_names)) => {
-      notes = ChoiceNotes(schemas.before, schemas.after, old_id, new_id)
+      notes = ChoiceNotes(matcher.before, matcher.after, old_id, new_id)
       if are_same_choices(old_names, new_names) and not notes.rename_any(old_names) {
         :same_scalar
       } else {
@@ -260,7 +314,7 @@ fn Plan.map(
     }
     (:array(old_element, old_length), :array(shape, new_length)) => {
       // allow(may-not-terminate): It follows a shape, which is at most 64 levels deep.
-      element = try @map(schemas, old_element, shape, "{subject}[]", default_bits)
+      element = try @map(matcher, old_element, shape, Holes {}, "{subject}[]", default_bits)
       kept_length = min(old_length, new_length)
       offset = kept_length * @mappings[element].new_size
       added = Addition {
@@ -271,7 +325,7 @@ fn Plan.map(
         default_bits,
       }
 
-      prove has_room_for(schemas.after, new_id, added)
+      prove has_room_for(matcher.after, new_id, added)
       addition = if added.count > 0 { some(added) } else { none }
       :array(ArrayChange {
         element,
@@ -282,10 +336,12 @@ fn Plan.map(
       })
     }
     (:record(old_fields), :record(new_fields)) => {
-      is_renamed = matching.successor(schemas.before, schemas.after, old_id) == new_id
+      is_renamed = matching.successor(matcher.before, matcher.after, old_id) == new_id
       is_same = is_renamed or before.name == after.name
       name = if is_same { before.name } else { "({before.name} as {after.name})" }
-      :record(@match_fields(schemas, name, old_fields, new_fields, proof_only((old_id, new_id))))
+      scope = Scope(matcher, old_id, new_id, holes)
+      spec ids = (old_id, new_id)
+      :record(@match_fields(matcher, scope, name, old_fields, new_fields, proof_only(ids)))
     }
     else => return none
   }
@@ -296,17 +352,25 @@ fn Plan.map(
       new_shape: new_id,
       old_size: before.size,
       new_size: after.size,
-      is_copy: before.size == after.size and @moves_nothing(change),
+      // A copy could put old padding in a hole, and a new field's zero default isn't written.
+      is_copy: before.size == after.size and holes.is_empty() and @moves_nothing(change),
       change,
     },
-    proof_only(schemas.before),
-    proof_only(schemas.after),
+    holes,
+    proof_only(matcher.before),
+    proof_only(matcher.after),
   )
+}
+
+fn Plan.find_mapping(self, old_id: ShapeId, new_id: ShapeId, holes: Holes) -> MappingId? {
+  if holes.is_empty() { return @record_mappings.get((old_id, new_id)) }
+  @holed_mappings.get((old_id, new_id, holes))
 }
 
 fn Plan.add(
   edit self,
   take mapping: Mapping,
+  take holes: Holes,
   before: ProofOnly<Schema>,
   after: ProofOnly<Schema>,
 ) -> MappingId {
@@ -323,7 +387,11 @@ fn Plan.add(
 
   id = @mappings.size
   if mapping.change is :record(_) {
-    @record_mappings[(mapping.old_shape, mapping.new_shape)] = id
+    if holes.is_empty() {
+      @record_mappings[(mapping.old_shape, mapping.new_shape)] = id
+    } else {
+      @holed_mappings.put((mapping.old_shape, mapping.new_shape, holes), id)
+    }
   }
 
   @mappings.push(mapping)
@@ -369,49 +437,146 @@ fn Plan.match_choices(
 
 fn Plan.match_fields(
   edit self,
-  schemas: Schemas,
+  matcher: Matcher,
+  scope: Scope,
   record: Str,
   old_fields: [Field],
   new_fields: [Field],
   ids: ProofOnly<(ShapeId, ShapeId)>,
 ) -> RecordChange {
-  spec before = schemas.before
-  spec after = schemas.after
+  spec before = matcher.before
+  spec after = matcher.after
   proved require @is_faithful(before, after)
   proved require has_fields(before, ids.0, old_fields) and has_fields(after, ids.1, new_fields)
   claim @is_faithful(before, after) and @extends(old self)
   claim matches_fields(before, after, @mappings, @risks.size, old_fields, ids.1, result.fields)
   claim every addition in result.additions { has_room_for(after, ids.1, addition) }
 
-  var unfilled = Map.of(new_fields, field => (field.name, field)), fields = List<FieldChange>()
-  fields.reserve_exact(old_fields.size)
-  for at, field in old_fields {
-    invariant @is_faithful(before, after) and @extends(old self)
-    invariant matches_fields(before, after, @mappings, @risks.size, old_fields[..at], ids.1, fields)
-    invariant every name, new in unfilled { new.name == name and new_fields.has(new) }
-    invariant every new in new_fields {
-      unfilled.has(new.name) or any done in 0..at { old_fields[done].name == new.name }
-    }
+  var unfilled = Map.of(new_fields, field => (field.name, field))
+  var change = RecordChange {
+    fields: [],
+    own_count: old_fields.size,
+    moves: none,
+    additions: [],
+    remnants: [],
+  }
 
-    subject = "{record}.{field.name}"
-    namesake = unfilled.get(field.name)
-    (fate, new_offset): (Fate, Size) = match namesake {
-      none => (:lost(@risk(subject, :field_removed)), 0)
-      some(new) => match @map(schemas, field.shape, new.shape, subject, new.default_bits) {
-        none => (:lost(@risk(subject, :field_retyped)), 0)
-        some(mapping) => (:kept(mapping), new.offset)
+  change.fields.reserve_exact(old_fields.size + scope.moves.size)
+  for field in old_fields {
+    path = scope.key(field.name)
+    was = Piece { subject: "{record}.{field.name}", slot: Slot(field) }
+    namesake = if scope.filled.has(path) { none } else { unfilled.get(field.name) }
+    (fate, new_offset): (FieldFate, Size) = match namesake {
+      _ if scope.taken.has(path) => (:taken, 0)
+      none => (@lose(matcher, scope, path, was, :field_removed, edit change.remnants), 0)
+      some(new) => {
+        (@keep(matcher, scope, path, path, was, Slot(new), edit change.remnants), new.offset)
       }
     }
 
     if fate is :kept(_) { _ = unfilled.swap_remove(field.name) }
-    fields.push(FieldChange { old_shape: field.shape, old_offset: field.offset, new_offset, fate })
+    change.fields.push(FieldChange {
+      old_shape: field.shape,
+      old_offset: field.offset,
+      new_offset,
+      fate,
+    })
   }
 
-  additions = unfilled.map((name, Field { shape, offset, default_bits, .. }) => {
-    Addition { subject: "{record}.{name}", shape, offset, count: 1, default_bits }
-  })
+  change.additions.reserve_exact(unfilled.size)
+  for name, field in unfilled {
+    path = scope.key(name)
+    if scope.filled.has(path) { continue }
+    now = Piece { subject: "{record}.{name}", slot: Slot(field) }
+    add_defaults(matcher, scope, path, now, edit change.additions)
+  }
 
-  RecordChange { fields, additions }
+  if not scope.moves.is_empty() { @match_moves(matcher, scope, record, edit change) }
+  change
+}
+
+fn Plan.match_moves(
+  edit self,
+  matcher: Matcher,
+  scope: Scope,
+  record: Str,
+  edit change: RecordChange,
+) {
+  var positions = Map<(Size, ShapeId), Size>()
+  positions.reserve(scope.moves.size)
+  for Move { old_path, new_path, was, now } in scope.moves {
+    piece = Piece { subject: "{record}.{old_path.join(".")}", slot: was }
+    fate = @keep(matcher, scope, old_path, new_path, piece, now, edit change.remnants)
+    if fate is not :kept(_) {
+      place = Piece { subject: "{record}.{new_path.join(".")}", slot: now }
+      add_defaults(matcher, scope, new_path, place, edit change.additions)
+    }
+
+    positions[(was.offset, was.shape)] = change.fields.size
+    change.fields.push(FieldChange {
+      old_shape: was.shape,
+      old_offset: was.offset,
+      new_offset: now.offset,
+      fate,
+    })
+  }
+
+  change.moves = Box.of(positions)
+}
+
+// Sends an old field to its new place, unless that's of another kind.
+fn Plan.keep(
+  edit self,
+  matcher: Matcher,
+  scope: Scope,
+  old_path: Path,
+  new_path: Path,
+  was: Piece,
+  now: Slot,
+  edit remnants: List<RiskId>,
+) -> FieldFate {
+  holes = scope.holes(old_path, new_path)
+  match @map(matcher, was.slot.shape, now.shape, holes, was.subject, now.default_bits) {
+    some(mapping) => :kept(mapping)
+    none => @lose(matcher, scope, old_path, was, :field_retyped, edit remnants)
+  }
+}
+
+// If notes have taken some of the field, only the rest of it is lost.
+fn Plan.lose(
+  edit self,
+  matcher: Matcher,
+  scope: Scope,
+  path: Path,
+  was: Piece,
+  cause: Cause,
+  edit remnants: List<RiskId>,
+) -> FieldFate {
+  if not scope.taken.has_inside(path) { return :lost(@risk(was.subject, cause)) }
+  for piece in scope.taken.rest_of(matcher.before, path, was) {
+    remnants.push(@risk(piece.subject, :field_removed))
+  }
+
+  :taken
+}
+
+// Gives a new field its defaults, apart from what notes fill in it.
+fn add_defaults(
+  matcher: Matcher,
+  scope: Scope,
+  path: Path,
+  take now: Piece,
+  edit additions: List<Addition>,
+) {
+  if not scope.filled.has_inside(path) { return additions.push(addition_for(now)) }
+  for piece in take scope.filled.rest_of(matcher.after, path, now) {
+    additions.push(addition_for(piece))
+  }
+}
+
+fn addition_for(take piece: Piece) -> Addition {
+  Slot { shape, offset, default_bits } = piece.slot
+  Addition { subject: take piece.subject, shape, offset, count: 1, default_bits }
 }
 
 fn Plan.moves_nothing(self, change: Change) -> Bool {

@@ -2,9 +2,10 @@
 
 import ./matching { ChoiceNotes }
 import ./schema { ShapeId }
+import ./scope { Matcher }
 import ./survey { Survey }
 
-// The names are those of a record ("Cell") or a choice ("Gem.ruby").
+// The names are those of a record ("Cell"), a field ("Unit.pos.x") or a choice ("Gem.ruby").
 pub data Rename { old_name: Text, new_name: Text }
 
 Rename is Shown {
@@ -13,7 +14,7 @@ Rename is Shown {
 
 pub fn list(survey: Survey) -> List<Rename> {
   (before, after) = (survey.before, survey.after)
-  sources = find_sources(survey)
+  (matcher, sources) = (Matcher(before, after), find_sources(survey))
   var renames = List<Rename>()
   for new_id, shape in after.shapes {
     if after.notes.records.old_names.get(shape.name) is some(was)
@@ -23,7 +24,7 @@ pub fn list(survey: Survey) -> List<Rename> {
 
     old_ids = sources.get(new_id) else continue
     for old_id in old_ids {
-      for Rename { old_name, new_name } in renamed_members(survey, old_id, new_id) {
+      for Rename { old_name, new_name } in renamed_members(matcher, old_id, new_id) {
         renames.push(Rename {
           old_name: "{before.shapes[old_id].name}.{old_name}",
           new_name: "{shape.name}.{new_name}",
@@ -38,11 +39,13 @@ pub fn list(survey: Survey) -> List<Rename> {
 // For each new type that has notes on its members, the old types that it's matched with.
 fn find_sources(survey: Survey) -> Map<ShapeId, Set<ShapeId>> {
   var sources = Map<ShapeId, Set<ShapeId>>()
+  for id, _ in survey.after.notes.fields { sources[id] = Set() }
 
   // The plan only has the enumerations that some field uses.
   for id, _ in survey.after.notes.choices {
     sources[id] = Set()
-    if survey.before.find(survey.after.shapes[id].name) is some(old_id) { sources[id].add(old_id) }
+    old_id = survey.before.find(survey.after.shapes[id].name) else continue
+    if survey.before.shapes[old_id].kind is :enum(_) { sources[id].add(old_id) }
   }
 
   for mapping in survey.plan.mappings {
@@ -52,9 +55,13 @@ fn find_sources(survey: Survey) -> Map<ShapeId, Set<ShapeId>> {
   sources
 }
 
-fn renamed_members(survey: Survey, old_id: ShapeId, new_id: ShapeId) -> List<Rename> {
-  :enum(old_names) = survey.before.shapes[old_id].kind else return []
-  notes = ChoiceNotes(survey.before, survey.after, old_id, new_id)
+fn renamed_members(matcher: Matcher, old_id: ShapeId, new_id: ShapeId) -> List<Rename> {
+  :enum(old_names) = matcher.before.shapes[old_id].kind
+    else return matcher.moves(old_id, new_id).map(move => {
+      Rename { old_name: move.old_path.join("."), new_name: move.new_path.join(".") }
+    })
+
+  notes = ChoiceNotes(matcher.before, matcher.after, old_id, new_id)
   notes.after.filter_map((was, _) => {
     if old_names.has(was) {
       Rename { old_name: was, new_name: try notes.new_name(was) }

@@ -151,6 +151,7 @@ pub spec fn matches_field(
       (:lost(risk), some(new)) =>
         risk < risk_count and not is_same_kind(before, after, field.shape, new.shape)
       (:lost(risk), none) => risk < risk_count
+      (:taken, _) => true
     }
 }
 

@@ -106,7 +106,7 @@ spec fn goes_into_field(
       :kept(id) => maps(plan.mappings, id, field.old_shape, plan.mappings.get(id)?.new_shape else 0)
         and new_part(before, after, mapping, path, 0)
           == new_part(before, after, plan.mappings[id], tail, field.new_offset)
-      :lost(_) => new_part(before, after, mapping, path, 0) is none
+      :lost(_) | :taken => new_part(before, after, mapping, path, 0) is none
     }
 }
 

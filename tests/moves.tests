@@ -1,0 +1,132 @@
+// Notes on fields, which rename them and move them into and out of nested records.
+import reloading { Definitions, Refusal, World }
+import ./helpers { migrate, renames, root }
+
+// A world with one object, which is the root "a". Each setting is a number, or else the path of a
+// link's target.
+fn world_with(text: Str, record: Str, settings: Str) -> World {
+  var world = World(Definitions.parse(text))
+  a = world.create(record)
+  world.set_root("a", a)
+  for setting in settings.words() {
+    (path, some(value)) = setting.cut('=') else panic("a setting has a value")
+    world.set(a, path, if value.to_int() is some(n) { :int(n) } else { :link(world.at(a, value)) })
+  }
+
+  world
+}
+
+// The numbers at some paths, where a link counts as the address that it holds.
+fn values(world: World, paths: Str) -> List<Int> {
+  paths.words().map(path => match world.get(root(world, "a"), path) {
+    :int(n) => Int(n)
+    :link(target) => target.address
+    :no_link => 0
+    else => panic("it's a number or a link")
+  })
+}
+
+test "a record, its field and a field of its elements are renamed at once" {
+  var world = world_with(
+    `record Cell { chg: i16, age: u8 } record Board { cells: [Cell; 4], meter: link i16 }`,
+    "Board",
+    "cells[2].chg=90 meter=cells[2].chg",
+  )
+
+  edited = `
+    record Cell { age: u8, charge (was chg): i16 }
+    record Level (was Board) { meter: link i16, grid (was cells): [Cell; 4] }
+    `
+
+  expect renames(world, edited)
+    == ["Cell.chg -> Cell.charge", "Board -> Level", "Board.cells -> Level.grid"]
+  expect migrate(edit world, edited).is_empty() and world.objects("Level") == [root(world, "a")]
+  expect world.follow(root(world, "a"), "meter") == world.at(root(world, "a"), "grid[2].charge")
+  expect values(world, "meter grid[2].charge") == [34, 90]
+}
+
+test "two fields swap once, and their notes can then stay or go" {
+  var world = world_with(`record A { a: u8, b: u8, p: link u8 }`, "A", "a=1 b=2 p=a")
+  swapped = `record A { a (was b): u8, b (was a): u8, p: link u8 }`
+  expect migrate(edit world, swapped).is_empty() and values(world, "a b p") == [2, 1, 17]
+  for text in [
+    swapped,
+    swapped.replace(" }", ", c: u8 }"),
+    `record A { a: u8, b: u8, p: link u8, c: u8 }`,
+  ] {
+    expect renames(world, text).is_empty() and migrate(edit world, text).is_empty()
+    expect values(world, "a b p") == [2, 1, 17]
+  }
+}
+
+test "a field that a note fills loses its own value, and one that's taken is new" {
+  var world =
+    world_with(`record A { hp: u8, max: u8, p: optional link u8 }`, "A", "hp=3 max=9 p=hp")
+  edited = `record A { hp (was max): u8, max: u8 = 7, p: optional link u8 }`
+  expect world.preview(
+    Definitions.parse(edited.replace("optional", ""))
+  ) fails Refusal.target_removed("A@16.p", "A@16.hp")
+  expect migrate(edit world, edited) == [
+    "A.hp: 1 value dropped with the field",
+    "A.p: 1 link cleared, as the target is gone or retyped",
+  ]
+
+  expect values(world, "hp max p") == [9, 7, 0]
+}
+
+test "fields are gathered into new records" {
+  var world = world_with(
+    `record Unit { col: u16, row: u16, foe: link Unit, watch: link u16 }`,
+    "Unit",
+    "col=300 row=4 foe= watch=row",
+  )
+
+  edited = `
+    record Pos { x: u8, y: u16, z: u16 = 1 }
+    record Aim { at: link Unit }
+    record Unit { watch: link u16, aim (at was foe): Aim, pos (x was col, y was row): Pos }
+    `
+
+  expect renames(world, edited)
+    == ["Unit.foe -> Unit.aim.at", "Unit.col -> Unit.pos.x", "Unit.row -> Unit.pos.y"]
+  expect migrate(edit world, edited)
+    == ["Unit.col: 1 value reset, as the new type's range is too small"]
+  expect values(world, "pos.x pos.y pos.z aim.at watch") == [0, 4, 1, 16, 34]
+}
+
+const pos = `record Pos { x: u16, y: u16 }`
+const links = `whole: optional link Pos, part: link u16`
+
+fn unit() -> World {
+  world_with(
+    "{pos} record Unit \{ pos: Pos, {links} }",
+    "Unit",
+    "pos.x=3 pos.y=4 whole=pos part=pos.x",
+  )
+}
+
+test "only the rest of a nested record is lost with it" {
+  var world = unit()
+  expect migrate(edit world, "{pos} record Unit \{ {links}, col (was pos.x): u16 }") == [
+    "Unit.pos.y: 1 value dropped with the field",
+    "Unit.whole: 1 link cleared, as the target is gone or retyped",
+  ]
+
+  expect values(world, "whole part col") == [0, 32, 3]
+}
+
+test "a field that's moved out doesn't stay in its record too, whatever that record's notes say" {
+  var world = unit()
+  (new_pos, first) = each((pos, "x"), (`record Pos { u (was x): u16, y: u16 }`, "u"))
+  edited = "{new_pos} record Unit \{ {links}, col (was pos.x): u16, pos: Pos }"
+  expect migrate(edit world, edited).is_empty()
+  expect values(world, "col pos.{first} pos.y part whole") == [3, 0, 4, 32, 34]
+}
+
+test "a mistyped note is ignored" {
+  var world = world_with(`record A { chg: u8 }`, "A", "chg=5")
+  edited = `record A { charge (was chgg): u8 }`
+  expect renames(world, edited).is_empty()
+  expect migrate(edit world, edited) == ["A.chg: 1 value dropped with the field"]
+  expect World.adopt(Definitions.parse(`record A { charge: u8 }`), copy world.bytes()) succeeds
+}
