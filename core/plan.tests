@@ -39,6 +39,19 @@ test "a record that's used many times is planned once" {
   expect plan_for(text, text).mappings.size == 42
 }
 
+test "a record that many notes reach into is planned once for each set of holes" {
+  var before = `record R0 { x: u8, y: u8 }`, after = copy before
+  for i in 1..=40 {
+    inner = "R{i - 1}"
+    before.add(" record R{i} \{ left: {inner}, right: {inner}, x: u8, y: u8 }")
+    after.add(
+      " record R{i} \{ left (x was x): {inner}, right: {inner}, x: u8, y (was right.y): u8 }"
+    )
+  }
+
+  expect plan_for(before, after).mappings.count(each => each.change is :record(_)) == 41 + 2 * 40
+}
+
 const old_board = `
   record Board { cells: [[Cell; 3]; 2], turn: u8, score: u16 }
   record Cell { charge: u16, age: u8 }

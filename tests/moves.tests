@@ -130,3 +130,72 @@ test "a mistyped note is ignored" {
   expect migrate(edit world, edited) == ["A.chg: 1 value dropped with the field"]
   expect World.adopt(Definitions.parse(`record A { charge: u8 }`), copy world.bytes()) succeeds
 }
+
+test "a record is renamed and filled at once, and loses the field whose place is filled" {
+  box = `record Box { width: u8, depth: u8 }`
+  var world = world_with(
+    "{box} record A \{ size: Box, height: u8 }",
+    "A",
+    "size.width=1 size.depth=2 height=3",
+  )
+  note = each("was size, depth was height", "depth was height, was size")
+  expect migrate(edit world, "{box} record A \{ span ({note}): Box }")
+    == ["Box.depth: 1 value dropped with the field"]
+  expect values(world, "span.width span.depth") == [1, 3]
+}
+
+test "a value is wrapped in a record of its own name, and unwrapped again" {
+  var world = world_with(`record A { n: u8, p: link u8 }`, "A", "n=5 p=n")
+  expect migrate(
+    edit world,
+    `record W { k: u8 = 1, n: u8 } record A { n (n was n): W, p: link u8 }`,
+  ).is_empty()
+  expect values(world, "n.k n.n p") == [1, 5, 17]
+  expect migrate(edit world, `record A { n (was n.n): u8, p: link u8 }`)
+    == ["A.n.k: 1 value dropped with the field"]
+  expect values(world, "n p") == [5, 16]
+}
+
+test "an outer note wins a place, but only in the value that it reaches into" {
+  var world =
+    world_with(`record P { x: u8 } record A { p: P, q: P, n: u8 }`, "A", "p.x=1 q.x=2 n=3")
+
+  expect migrate(edit world, `record P { u (was x): u8 } record A { p (u was n): P, q: P }`)
+    == ["P.x: 1 value dropped with the field"]
+  expect values(world, "p.u q.u") == [3, 2]
+}
+
+test "a nested note can't take a part of what an outer one has taken" {
+  inner = `record I { x: u8 }`
+  var world = world_with("{inner} record P \{ i: I } record A \{ p: P }", "A", "p.i.x=4")
+  edited = "{inner} record P \{ x (was i.x): u8 } record A \{ p: P, i (was p.i): I }"
+  expect migrate(edit world, edited).is_empty() and values(world, "p.x i.x") == [0, 4]
+}
+
+test "a moved value of another kind is lost by its old path, and its place is new" {
+  var world = world_with(`record P { x: u16, y: u8 } record A { p: P, q: P }`, "A", "q.y=9")
+
+  // The new flag is where P had padding.
+  world.bytes()[19] = 0xaa
+  edited = `record P { x: u16, y: u8, flag: bool } record A { p (flag was q.y): P, q: P }`
+  expect migrate(edit world, edited) == ["A.q.y: 1 value reset, as the new type is of another kind"]
+  expect world.get(root(world, "a"), "p.flag") == :bool(false) and values(world, "q.y") == [0]
+}
+
+test "a required link that no note fills is new, and is refused" {
+  world = world_with(`record A { foe: link A }`, "A", "foe=")
+  edited = `record Aim { at: link A, next: link A } record A { aim (at was foe): Aim }`
+  expect world.preview(Definitions.parse(edited)) fails Refusal.link_empty("the new A.aim.next")
+}
+
+test "a note that has acted doesn't take a new field that has the old name" {
+  var world = world_with(`record A { old: u8 }`, "A", "old=1")
+  _ = migrate(edit world, `record A { new (was old): u8, old: u8 = 2 }`)
+  expect migrate(edit world, `record B (was A) { old: u8, new (was old): u8 }`).is_empty()
+  expect values(world, "new old") == [1, 2]
+}
+
+test "an old path doesn't go through an array or a link" {
+  world = World(Definitions.parse(`record P { x: u8 } record A { row: [P; 1], to: link P }`))
+  expect renames(world, `record A { a (was row.x): u8, b (was to.x): u8 }`).is_empty()
+}
