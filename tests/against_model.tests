@@ -1,5 +1,5 @@
 import random
-import reloading { Damage, Definitions, Misuse, Place, Refusal, Value, World }
+import reloading { Damage, Definitions, Misuse, Place, Refusal, Rename, Value, World }
 import ./generate
 import ./model { Field, Game, Object, Part, Types }
 
@@ -67,6 +67,24 @@ fn compare(seed: Int, extra_objects: Int, edit_count: Int) -> List<Text> {
   names
 }
 
+fn expect_bytes(world: World, game: Game) {
+  bytes = game.encode()
+  expect world.bytes().size == bytes.size
+  for at, byte in bytes {
+    if byte is some(value) { expect world.bytes()[at] == value }
+  }
+}
+
+fn kind_of(rename: Rename, types: Types) -> Text {
+  match (rename.old_name.count("."), rename.new_name.count(".")) {
+    (0, _) => "record_renamed"
+    _ if types.enums.has(rename.new_name.cut('.').0) => "choice_renamed"
+    (1, 1) => "field_renamed"
+    (_, 1) => "moved_out"
+    else => "moved_in"
+  }
+}
+
 // Migrates a game with both the package and the model, and returns the names of the things that
 // happened, such as "link_empty" or "rounded".
 fn compare_edit(edit world: World, edit game: Game, types: Types) -> List<Text> {
@@ -80,22 +98,34 @@ fn compare_edit(edit world: World, edit game: Game, types: Types) -> List<Text> 
   outcome = expected else panic("the model refused a migration that the package allowed")
   expect world.commit(preview) == preview.losses
 
-  bytes = outcome.game.encode()
-  expect world.bytes().size == bytes.size and preview.new_size == bytes.size
-  for at, byte in bytes {
-    if byte is some(value) { expect world.bytes()[at] == value }
-  }
+  expect_bytes(world, outcome.game)
+  expect preview.new_size == world.bytes().size
 
   parts = outcome.game.layout().parts
   for path, _ in game.roots {
-    place = if outcome.game.roots.has(path) { some(place_of(world, parts[path])) } else { none }
-    expect world.root(path) == place
+    expect world.root(path) == outcome.homes.get(path).map(home => place_of(world, parts[home]))
   }
+
+  // A root is named by its path, so one that has moved is set again.
+  for path, _ in game.roots {
+    if outcome.homes.get(path) != path { world.remove_root(path) }
+  }
+
+  unmoved = game.roots.filter((path, _) => outcome.homes.get(path) == path)
+  set_roots(edit world, unmoved, outcome.game)
+  renames = Set.of(preview.renames.map(rename => "{rename}"))
+  expect renames.size == preview.renames.size and renames.has_all(outcome.renames)
+  expect renames.is_empty() or not types.notes.is_empty()
 
   expect Map.of(preview.losses, loss => ((loss.subject, loss.cause), loss.count)) == outcome.losses
   expect preview.losses.size == outcome.losses.size
 
   var names: List<Text> = preview.losses.map(loss => loss.cause.name) + ["committed"]
+  names.append(preview.renames.map(rename => kind_of(rename, types)))
+  if game.roots.any((path, _) => (outcome.homes.get(path) else path) != path) {
+    names.push("root_moved")
+  }
+
   if game.objects.any(object => not object.is_live) { names.push("reclaimed") }
   freed = game.layout().freed
   if game.roots.any((path, _) => freed.has(path)) { names.push("freed_root_cleared") }
@@ -124,6 +154,48 @@ test "the made-up games meet every kind of loss and of refused link" {
     "out_of_range", "rounded", "link_cleared", "target_removed", "target_retyped", "link_empty",
     "root_removed", "reclaimed", "target_freed", "root_freed", "freed_link_cleared",
     "freed_root_cleared",
+  ] {
+    expect (seen.get(name) else 0) >= 3
+  }
+}
+
+// Like `compare`, but the edits have notes, and each is reloaded once more when it's been made.
+fn compare_with_notes(seed: Int) -> List<Text> {
+  var rng = random.new(seed)
+  var game = generate.new_nested_game(edit rng, 1)
+  var world = world_for(game), names = List<Text>()
+  for _ in 0..4 {
+    events = compare_edit(edit world, edit game, generate.regrouped(edit rng, game.types))
+    names.extend(events)
+
+    // After a refusal there may still be freed objects, which a reload would reclaim.
+    if not events.has("committed") { continue }
+    reload = world.preview(Definitions.parse(game.types.text()))
+    expect reload.renames.is_empty() and world.commit(reload).is_empty()
+    expect_bytes(world, game)
+  }
+
+  names
+}
+
+test "migrations with notes agree with the model, and a note acts only once" (seed: Int) {
+  set_time_limit(120s)
+  expect compare_with_notes(seed).size >= 4
+}
+
+test "the made-up notes meet every kind of rename, loss and refused link" {
+  set_time_limit(120s)
+  var seen = Map<Text, Int>()
+  for seed in 0..200 {
+    for name in compare_with_notes(seed) { seen.increment(name) }
+  }
+
+  expect seen["committed"] >= 250
+  for name in [
+    "record_renamed", "choice_renamed", "field_renamed", "moved_out", "moved_in", "root_moved",
+    "record_removed", "field_removed", "field_retyped", "elements_removed", "choice_removed",
+    "out_of_range", "rounded", "link_cleared", "target_removed", "target_retyped", "link_empty",
+    "root_removed",
   ] {
     expect (seen.get(name) else 0) >= 3
   }
@@ -224,7 +296,11 @@ fn migrate_damaged(edit world: World, definitions: Definitions) -> Text {
 fn try_damage(seed: Int) -> List<Text> {
   var rng = random.new(seed)
   game = generate.new_game(edit rng, 3)
-  definitions = Definitions.parse(generate.edited(edit rng, game.types).text())
+  damage_before(edit rng, game, generate.edited(edit rng, game.types))
+}
+
+fn damage_before(edit rng: random.Rng, game: Game, types: Types) -> List<Text> {
+  definitions = Definitions.parse(types.text())
   sound = world_for(game)
   List.filled_by(100, _ => {
     var world = copy sound
@@ -235,6 +311,12 @@ fn try_damage(seed: Int) -> List<Text> {
 
 test "damage before a preview is reported, or else the commit leaves a sound buffer" (seed: Int) {
   expect try_damage(seed).size == 100
+}
+
+test "the same goes for damage before an edit with notes" (seed: Int) {
+  var rng = random.new(seed)
+  game = generate.new_nested_game(edit rng, 1)
+  expect damage_before(edit rng, game, generate.regrouped(edit rng, game.types)).size == 100
 }
 
 test "the made-up damage meets every fault behind the fingerprint" {

@@ -1,6 +1,6 @@
 // Makes up games, and edits to their definitions.
 import random { Rng }
-import ./model { Field, Game, Layout, Number, Object, Type, Types, Value }
+import ./model { Field, Game, Layout, Note, Number, Object, Type, Types, Value }
 
 pub const number_names: List<Text> = [
   "u8", "u16", "u32", "u64", "i8", "i16", "i32", "i64", "f32", "f64",
@@ -246,4 +246,107 @@ pub fn edited(edit rng: Rng, original: Types) -> Types {
   var order = types.records.keys()
   rng.shuffle(edit order)
   Types { ..types, records: Map.of(order, name => (name, types.records[name])) }
+}
+
+// Notes that reach into nested records only meet each other if there are many of those.
+pub fn new_nested_game(edit rng: Rng, extra_objects: Int) -> Game {
+  var types = new_types(edit rng)
+  for (holder, name, held) in [("A", "g", "B"), ("A", "h", "C"), ("B", "g", "C"), ("B", "h", "C")] {
+    if rng.chance(0.3) { continue }
+    types.records[holder].push(Field { name, type: :record(held), default: 0 })
+  }
+
+  played(edit rng, Game { types }, extra_objects)
+}
+
+// Each field of a record, at any depth, with the path that a note would give.
+fn fields_in(types: Types, record: Str) -> List<(Text, Type)> {
+  var found = List<(Text, Type)>()
+  for Field { name, type, .. } in types.records.get(record) else [] {
+    found.push((name, type))
+    :record(inner) = type else continue
+    found.append(fields_in(types, inner).map(((path, held)) => ("{name}.{path}", held)))
+  }
+
+  found
+}
+
+// Whether a field of this type would name only records that there are, and not contain its holder.
+fn can_hold(types: Types, holder: Str, type: Type) -> Bool {
+  match type {
+    :record(name) => types.records.has(name) and name > holder
+    :array(element, _) => can_hold(types, holder, element)
+    :link(target, _) => can_hold(types, "", target)
+    else => true
+  }
+}
+
+fn add_field_note(edit rng: Rng, original: Types, edit types: Types) {
+  owner = pick(edit rng, types.records.keys())
+  source = if original.records.has(owner) {
+    copy owner
+  } else {
+    pick(edit rng, original.records.keys())
+  }
+
+  (was, type) = pick(edit rng, fields_in(original, source))
+  places = fields_in(types, owner)
+  alike = places.filter(((_, held)) => model.is_same_kind(type, held))
+  var now = pick(edit rng, if alike.is_empty() or rng.chance(0.15) { places } else { alike }).0
+  name = "n{rng.below(4)}"
+  match rng.below(4) {
+    0 | 1 if can_hold(types, owner, type) and not places.any(((path, _)) => path == name) => {
+      types.records[owner].push(Field { name, type, default: 1 })
+      now = name
+    }
+    2 => types.notes.push(Note { owner, was: now, now: was })
+    else => {}
+  }
+
+  types.notes.push(Note { owner, was, now })
+  if rng.chance(0.3) and types.records[owner].size > 1 {
+    types.records[owner].retain(field => field.name != was.cut('.').0)
+  }
+}
+
+fn add_note(edit rng: Rng, original: Types, edit types: Types) {
+  match rng.below(16) {
+    0 => {
+      (was, now) = (pick(edit rng, original.records.keys()), pick(edit rng, types.records.keys()))
+      types.notes.extend([Note { owner: "", was: now, now: was }, Note { owner: "", was, now }])
+    }
+    1 | 2 | 3 => {
+      owner = pick(edit rng, enum_names)
+      now = pick(edit rng, types.enums[owner])
+      types.notes.push(Note { owner, was: pick(edit rng, choice_names), now })
+    }
+    else => add_field_note(edit rng, original, edit types)
+  }
+}
+
+// Whether a note would be a mistake, beside those that the types have.
+fn is_mistake(types: Types, note: Note) -> Bool {
+  others = types.notes.filter(other => other.owner == note.owner)
+  if others.any(other => other.was == note.was) { return true }
+  if types.enums.get(note.owner) is some(choices) { return not choices.has(note.now) }
+  if others.any(other => other.now == note.now) { return true }
+  if note.owner == "" { return not types.records.has(note.now) }
+  not fields_in(types, note.owner).any(((path, _)) => path == note.now)
+}
+
+// Makes an edit with notes. Those of earlier edits often stay in.
+pub fn regrouped(edit rng: Rng, original: Types) -> Types {
+  var types = if rng.chance(0.5) { edited(edit rng, original) } else { copy original }
+  if rng.chance(0.3) { types.notes.clear() }
+  for now in types.records.keys() {
+    if original.records.has(now) or rng.chance(0.25) { continue }
+    types.notes.push(Note { owner: "", was: now.trim_suffix("2"), now })
+  }
+
+  for _ in 0..rng.below(8) { add_note(edit rng, original, edit types) }
+  for note in replace(edit types.notes, []).reversed() {
+    if not is_mistake(types, note) { types.notes.push(note) }
+  }
+
+  types
 }

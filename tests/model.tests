@@ -1,6 +1,6 @@
 // A slow, plain migration, written from the spec and the README. It calls nothing of the package's.
 // Every field and element is known by a path such as "3.cells[1].color", where 3 is its object, and
-// a link holds a path. So here a link needs no repair, and only laying out the bytes is work.
+// a link holds a path. So here a migration only has to say where each path goes.
 import reloading { Cause }
 
 pub type Type =
@@ -13,7 +13,15 @@ pub type Type =
 
 // The default is a number, or a position among the choices.
 pub data Field { name: Text, type: Type, default: Int }
-pub data Types { records: Map<Text, List<Field>>, enums: Map<Text, List<Text>> }
+
+// The `owner` is the record or the enumeration that has the note, or is "" for a record's own.
+pub data Note { owner: Text, was: Text, now: Text }
+
+pub data Types {
+  records: Map<Text, List<Field>>,
+  enums: Map<Text, List<Text>>,
+  notes: List<Note> = [],
+}
 
 // A bool is the integer 0 or 1.
 pub type Number = int(i128) | float(F64)
@@ -51,15 +59,29 @@ pub fn Types.default_value(self, type: Type, default: Int) -> Value {
 
 pub fn Types.text(self) -> Text {
   var text = ""
-  for name, choices in @enums { text.add("enum {name} \{ {choices.join(" ")} }\n") }
+  for name, choices in @enums {
+    text.add("enum {name} \{ {choices.map(choice => @with_notes(name, choice)).join(" ")} }\n")
+  }
+
   for name, fields in @records {
-    lines = fields.map(
-      field => "{field.name}: {field.type.text()}{@default_text(field.type, field.default)}"
-    )
-    text.add("record {name} \{ {lines.join(", ")} }\n")
+    lines = fields.map(field => {
+      "{@with_notes(name, field.name)}: {field.type.text()}{@default_text(field.type, field.default)}"
+    })
+
+    text.add("record {@with_notes("", name)} \{ {lines.join(", ")} }\n")
   }
 
   text
+}
+
+fn Types.with_notes(self, owner: Str, name: Str) -> Text {
+  notes = @notes.filter(note => note.owner == owner and note.now.cut('.').0 == name)
+  if notes.is_empty() { return name }
+  if @enums.has(owner) {
+    return "{name} (was {notes.map(note => note.was).join(", ")})"
+  }
+
+  "{name} ({notes.map(note => "{note.now.cut('.').1 else ""} was {note.was}").join(", ")})"
 }
 
 fn Types.default_text(self, type: Type, default: Int) -> Text {
@@ -208,59 +230,148 @@ fn is_same_number(a: Number, b: Number) -> Bool {
   }
 }
 
-fn is_same_kind(before: Type, after: Type) -> Bool {
+pub fn is_same_kind(before: Type, after: Type) -> Bool {
   if before is :array(a, _) and after is :array(b, _) { return is_same_kind(a, b) }
   before.name == after.name
 }
 
-data Layouts { before: Map<Text, Part>, after: Map<Text, Part> }
-
-// Nothing in a freed object survives, since neither side has it.
-fn Layouts.survives(self, path: Str) -> Bool {
-  @before.get(path) is some(a) and @after.get(path) is some(b) and is_same_kind(a.type, b.type)
+// Where each part of the old game goes.
+type Routes {
+  old_types: Types,
+  new_types: Types,
+  before: Map<Text, Part>,
+  after: Map<Text, Part> = Map(),
+  // The new path of each part that survives. Nothing in a freed object does.
+  homes: Map<Text, Text> = Map(),
+  // The parts that were sent to a place of another kind.
+  retyped: Set<Text> = Set(),
+  // The parts that notes have taken, with what their losses are called, and the places they fill.
+  taken: Map<Text, Text> = Map(),
+  filled: Set<Text> = Set(),
+  renames: Set<Text> = Set(),
 }
 
-fn Layouts.subject(self, path: Str) -> Text {
+// The new owner's notes that apply to the old one, which has the names that `has` accepts.
+fn Routes.notes(self, old_owner: Str, new_owner: Str, has: fn(Str) -> Bool) -> List<Note> {
+  @new_types.notes.filter(note => {
+    note.owner == new_owner
+      and has(note.was)
+      and not @old_types.notes.has(Note { ..note, owner: old_owner })
+  })
+}
+
+fn Routes.new_record(self, name: Str) -> Text? {
+  notes = @notes("", "", was => @old_types.records.has(was))
+  if notes.first_where(note => note.was == name) is some(note) { return note.now }
+  if @new_types.records.has(name) and not notes.any(note => note.now == name) { name } else { none }
+}
+
+fn is_within(path: Str, outer: Str) -> Bool { path == outer or path.starts_with("{outer}.") }
+
+// Outer records are sent first, so all the notes that are known here are outer ones.
+fn Routes.is_overruled(self, note: Note, from: Str, to: Str) -> Bool {
+  @taken.any((path, _) => path.size > from.size and is_within("{from}.{note.was}", path))
+    or @filled.any(path => path.size > to.size and is_within("{to}.{note.now}", path))
+}
+
+fn Routes.send(edit self, from: Text, to: Text) {
+  was = copy @before[from].type
+  now = copy (@after.get(to) else return).type
+  if not is_same_kind(was, now) {
+    @retyped.add(from)
+    return
+  }
+
+  expect not @homes.has(from)
+  @homes[from] = to
+  if was is :array(_, length) {
+    for i in 0..length { @send("{from}[{i}]", "{to}[{i}]") }
+  }
+
+  :record(record) = was else return
+  notes = @notes(record, now.text(), path => @before.has("{from}.{path}"))
+  for note in notes {
+    @renames.add("{record}.{note.was} -> {note.owner}.{note.now}")
+  }
+
+  winners = notes.filter(note => not @is_overruled(note, from, to))
+  for note in winners {
+    @taken["{from}.{note.was}"] = "{@record_name(from)}.{note.was}"
+    @filled.add("{to}.{note.now}")
+  }
+
+  for note in winners { @send("{from}.{note.was}", "{to}.{note.now}") }
+  for Field { name, .. } in copy @old_types.records[record] {
+    if not @taken.has("{from}.{name}") and not @filled.has("{to}.{name}") {
+      @send("{from}.{name}", "{to}.{name}")
+    }
+  }
+}
+
+fn Routes.record_name(self, path: Str) -> Text {
+  (was, now) = (@before[path].type.text(), @after[@homes[path]].type.text())
+  if was == now or @new_record(was) == now { was } else { "({was} as {now})" }
+}
+
+fn Routes.subject(self, path: Str) -> Text {
+  if @taken.get(path) is some(subject) { return subject }
   part = @before[path]
   parent = part.parent else return part.type.text()
   field = part.field else return "{@subject(parent)}[]"
-  (was, now) = (@before[parent].type.text(), @after[parent].type.text())
-  if was == now { "{was}.{field}" } else { "({was} as {now}).{field}" }
+  "{if @homes.has(parent) { @record_name(parent) } else { @subject(parent) }}.{field}"
 }
 
-pub data Outcome { game: Game, losses: Map<(Text, Cause), Int> }
+fn Routes.has_taken_part(self, path: Str) -> Bool {
+  @taken.any((taken, _) => taken.starts_with("{path}."))
+}
+
+// Returns none if the part survives, or if it's listed with what holds it, or by its pieces.
+fn Routes.loss(self, path: Str) -> (Text, Cause)? {
+  if @homes.has(path) or @has_taken_part(path) { return none }
+  if @retyped.has(path) { return (@subject(path), :field_retyped) }
+  parent = @before[path].parent else return (@subject(path), :record_removed)
+  if not @homes.has(parent) and not @has_taken_part(parent) { return none }
+  if @before[path].field is none { return (@subject(parent), :elements_removed) }
+  (@subject(path), :field_removed)
+}
+
+// `homes` has the new path of each old part that survives. `renames` only has those that some
+// object met.
+pub data Outcome {
+  game: Game,
+  losses: Map<(Text, Cause), Int>,
+  homes: Map<Text, Text>,
+  renames: Set<Text>,
+}
 
 // Returns none if the migration has to be refused.
 pub fn Game.migrate(self, types: Types) -> Outcome? {
-  var game = Game {
-    types,
-    objects: @objects.filter(object => object.is_live and types.records.has(object.record)),
-  }
-
-  layouts = Layouts { before: @layout().parts, after: game.layout().parts }
-  var losses = Map<(Text, Cause), Int>()
-  for path, part in layouts.before {
-    if layouts.survives(path) { continue }
-    parent = part.parent else {
-      losses.increment((layouts.subject(path), :record_removed))
-      continue
+  var routes = Routes { old_types: @types, new_types: types, before: @layout().parts }
+  var game = Game { types }
+  for object in @objects {
+    if object.is_live and routes.new_record(object.record) is some(record) {
+      game.objects.push(Object { ..object, record })
+      if record != object.record { routes.renames.add("{object.record} -> {record}") }
     }
-
-    if not layouts.survives(parent) { continue }
-    losses.increment(match (part.field, layouts.after.has(path)) {
-      (none, _) => (layouts.subject(parent), Cause.elements_removed)
-      (_, true) => (layouts.subject(path), Cause.field_retyped)
-      (_, false) => (layouts.subject(path), Cause.field_removed)
-    })
   }
 
-  for path, part in layouts.after {
+  routes.after = game.layout().parts
+  for object in game.objects { routes.send("{object.id}", "{object.id}") }
+  sources = Map.of_pairs(routes.homes.map((from, to) => (to, from)))
+  expect sources.size == routes.homes.size
+
+  var losses = Map<(Text, Cause), Int>()
+  for path, _ in routes.before {
+    if routes.loss(path) is some(loss) { losses.increment(loss) }
+  }
+
+  for path, part in copy routes.after {
     if part.type is :array(_, _) | :record(_) { continue }
     var value = types.default_value(part.type, part.default)
-    if layouts.survives(path) {
-      (kept, cause) = carry(@values[path], part.type, types, layouts)
+    if sources.get(path) is some(source) {
+      (kept, cause) = routes.carry(@values[source], routes.before[source].type.text(), part.type)
       if kept is some(new_value) { value = new_value }
-      if cause is some(lost) { losses.increment((layouts.subject(path), lost)) }
+      if cause is some(lost) { losses.increment((routes.subject(source), lost)) }
     }
 
     if part.type is :link(_, true) and value == :link(none) { return none }
@@ -268,8 +379,8 @@ pub fn Game.migrate(self, types: Types) -> Outcome? {
   }
 
   for path, is_required in @roots {
-    if layouts.survives(path) {
-      game.roots[path] = is_required
+    if routes.homes.get(path) is some(home) {
+      game.roots[home] = is_required
     } else if is_required {
       return none
     } else {
@@ -277,21 +388,31 @@ pub fn Game.migrate(self, types: Types) -> Outcome? {
     }
   }
 
-  Outcome { game, losses }
+  Outcome { game, losses, homes: routes.homes, renames: routes.renames }
 }
 
 // Returns the new value, unless it has to be the default, and what was lost.
-fn carry(value: Value, type: Type, types: Types, layouts: Layouts) -> (Value?, Cause?) {
+fn Routes.carry(edit self, value: Value, old_type: Text, type: Type) -> (Value?, Cause?) {
   match (type, value) {
     (:number(name), :number(number)) => match nearest(name, number) {
       none => (none, :out_of_range)
       some(near) => (:number(near), if is_same_number(near, number) { none } else { :rounded })
     }
-    (:enum(name), :choice(choice)) if not types.enums[name].has(choice) =>
-      (none, :choice_removed(choice))
+    (:enum(name), :choice(choice)) => {
+      if @notes(old_type, name, was => was == choice) is [note] {
+        @renames.add("{old_type}.{choice} -> {name}.{note.now}")
+        return (:choice(note.now), none)
+      }
+
+      if @new_types.enums[name].has(choice) {
+        (value, none)
+      } else {
+        (none, :choice_removed(choice))
+      }
+    }
     (:link(wanted, _), :link(some(target))) => {
-      is_kept = layouts.survives(target) and layouts.after[target].type == wanted
-      if is_kept { (value, none) } else { (none, :link_cleared) }
+      home = @homes.get(target) else return (none, :link_cleared)
+      if @after[home].type == wanted { (:link(home), none) } else { (none, :link_cleared) }
     }
     else => (value, none)
   }
