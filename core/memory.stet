@@ -5,8 +5,10 @@
 import ./buffer
 import ./carry
 import ./losses { Loss }
-import ./plan { Plan, RecordChange }
-import ./schema { Field, Schema }
+import ./notes { Notes, Path }
+import ./plan { Mapping, Plan, RecordChange }
+import ./schema { Field, Schema, Shape }
+import ./scope { Holes, Matcher }
 import ./survey { Extent, Survey }
 
 // A commit may hold 64 KiB beyond its figure. Most of that goes to the work that even a small set
@@ -28,6 +30,9 @@ const addition_size = 56
 const move_size = 16
 const loss_size = 64
 const root_size = 24
+const map_size = 56
+const piece_size = 48
+const noted_move_size = 96
 
 // A preview's `extra_memory`. `work` is from `for_work`, and the rest can change as a game goes on.
 pub fn for_commit<Root>(work: Size, extent: Extent, roots: Map<Text, Root>) -> Size {
@@ -57,6 +62,7 @@ pub fn for_work(survey: Survey, approved: [Loss]) -> Size {
   var tally = Tally {}
   tally.add_schema_copy(survey.after)
   tally.add_plan(survey)
+  tally.add_noted_fields(survey)
   tally.add_possible_losses(survey.plan)
   tally.add_approved_losses(approved)
 
@@ -94,6 +100,38 @@ fn Tally.add_schema_copy(edit self, schema: Schema) {
       for choice in choices { @add_texts(1, choice.size) }
     }
   }
+
+  @add_notes_copy(schema.notes)
+}
+
+// A `Renaming` has each of its names twice.
+fn Tally.add_notes_copy(edit self, notes: Notes) {
+  @add_names_copy(notes.records.new_names)
+  @add_names_copy(notes.records.old_names)
+  if not notes.choices.is_empty() { @add_table(notes.choices.size, int_size + map_size) }
+  for _, new_names in notes.choices { @add_names_copy(new_names) }
+  if not notes.fields.is_empty() { @add_table(notes.fields.size, int_size + 2 * map_size) }
+  for _, paths in notes.fields {
+    @add_table(paths.new_names.size, 2 * list_size)
+    @add_table(paths.old_names.size, 2 * list_size)
+    for was, now in paths.new_names {
+      @add_path_copies(2, was)
+      @add_path_copies(2, now)
+    }
+  }
+}
+
+fn Tally.add_names_copy(edit self, names: Map<Text, Text>) {
+  if not names.is_empty() { @add_table(names.size, 2 * text_size) }
+  for name, other in names {
+    @add_texts(1, name.size)
+    @add_texts(1, other.size)
+  }
+}
+
+fn Tally.add_path_copies(edit self, count: Int, path: [Text]) {
+  @add(count, max(path.size, least_room) * text_size)
+  for name in path { @add_texts(count, name.size) }
 }
 
 // `Plan.new`. Each field has mappings of its own, so a plan can be far larger than its definitions.
@@ -108,8 +146,7 @@ fn Tally.add_plan(edit self, survey: Survey) {
     (was, now) = (before.shapes[mapping.old_shape], after.shapes[mapping.new_shape])
     if mapping.change is :choices(change) { @add_list(change.choices.size, new_choice_size) }
     if was.kind is :record(old_fields) and now.kind is :record(new_fields) {
-      name_size = was.name.size
-        + if was.name == now.name { 0 } else { "( as )".size + now.name.size }
+      name_size = record_name_size(was.name, now.name)
       @add_texts(1, name_size)
       @add_old_fields(before, name_size, old_fields)
       @add_new_fields(name_size, new_fields)
@@ -117,24 +154,114 @@ fn Tally.add_plan(edit self, survey: Survey) {
   }
 }
 
+fn record_name_size(old_name: Str, new_name: Str) -> Int {
+  old_name.size + if old_name == new_name { 0 } else { "( as )".size + new_name.size }
+}
+
 // `Plan.match_fields` makes a subject for each old field, and more for each level of its arrays.
-fn Tally.add_old_fields(edit self, before: Schema, record_name_size: Size, fields: [Field]) {
+fn Tally.add_old_fields(edit self, before: Schema, name_size: Size, fields: [Field]) {
   @add_list(fields.size, field_change_size)
   for field in fields {
-    levels = before.shapes[field.shape].name.skip(0, "[")
-    subject_size = record_name_size + ".".size + field.name.size + "[]".size * levels
-    @add_texts(1 + 2 * levels, subject_size)
+    @add_subjects(before.shapes[field.shape], name_size + ".".size + field.name.size)
   }
 }
 
+fn Tally.add_subjects(edit self, shape: Shape, subject_size: Int) {
+  levels = shape.name.skip(0, "[")
+  @add_texts(1 + 2 * levels, subject_size + "[]".size * levels)
+}
+
 // It keeps the new fields in a table, and any of them may become an Addition, and be refused.
-fn Tally.add_new_fields(edit self, record_name_size: Size, fields: [Field]) {
+fn Tally.add_new_fields(edit self, name_size: Size, fields: [Field]) {
   @add_table(fields.size, text_size + field_size)
   @add_list(fields.size, addition_size)
   for field in fields {
     @add_texts(3, field.name.size)
-    @add_texts(2, record_name_size + ".".size + field.name.size)
+    @add_texts(2, name_size + ".".size + field.name.size)
   }
+}
+
+// What `Plan.new` takes beyond that, if there's a note on some field.
+fn Tally.add_noted_fields(edit self, survey: Survey) {
+  if survey.after.notes.fields.is_empty() { return }
+  @add_field_index(survey.before)
+  @add_field_index(survey.after)
+  @add_grown_table(survey.plan.holed_mappings.size, 3 * int_size + 2 * list_size)
+  matcher = Matcher(survey.before, survey.after)
+  for _, id in survey.plan.record_mappings {
+    @add_scope(matcher, survey.plan.mappings[id], Holes {})
+  }
+
+  for (_, _, holes), id in survey.plan.holed_mappings {
+    @add_scope(matcher, survey.plan.mappings[id], holes)
+  }
+}
+
+fn Tally.add_field_index(edit self, schema: Schema) {
+  @add_list(schema.shapes.size, map_size)
+  for shape in schema.shapes {
+    :record(fields) = shape.kind else continue
+    @add_table(fields.size, text_size + int_size)
+    for field in fields { @add_texts(1, field.name.size) }
+  }
+}
+
+// `Scope.new`, and the matching of a record's fields under its notes and around its holes.
+fn Tally.add_scope(edit self, matcher: Matcher, mapping: Mapping, holes: Holes) {
+  :record(change) = mapping.change else return
+  moves = matcher.moves(mapping.old_shape, mapping.new_shape)
+  if moves.is_empty() and holes.is_empty() { return }
+  (was, now) = (matcher.before.shapes[mapping.old_shape], matcher.after.shapes[mapping.new_shape])
+  name_size = record_name_size(was.name, now.name)
+  @add_keys(was)
+  @add_keys(now)
+  for path in holes.taken { @add_hole(name_size, path) }
+  for path in holes.filled { @add_hole(name_size, path) }
+
+  // The moves are listed and sorted, and each gets a change and an entry in a boxed table.
+  @add_grown_list(moves.size, noted_move_size)
+  @add_list(moves.size, noted_move_size)
+  @add_list(moves.size, field_change_size)
+  @add_table(moves.size, 3 * int_size)
+  @add_list(1, map_size)
+  for move in moves {
+    @add_hole(name_size, move.old_path)
+    @add_hole(name_size, move.new_path)
+    @add_subjects(matcher.before.shapes[move.was.shape], subject_size(name_size, move.old_path))
+  }
+
+  // The rest of a nested record is listed piece by piece. A remnant's texts are those of its risk.
+  @add_grown_list(change.remnants.size, piece_size + int_size)
+  @add_grown_list(change.additions.size, piece_size + addition_size)
+  for addition in change.additions { @add_texts(4, addition.subject.size) }
+}
+
+// `Scope.key` makes a path for each field.
+fn Tally.add_keys(edit self, record: Shape) {
+  :record(fields) = record.kind else return
+  for field in fields {
+    @add_list(1, text_size)
+    @add_texts(1, field.name.size)
+  }
+}
+
+// A path is in a `Move` and a `PathSet`, and is joined for a subject. The set also has its two
+// parts for each record on its way. That record may be named, and have the rest of its fields
+// listed, and the path's tail may be handed on as a hole and looked up.
+fn Tally.add_hole(edit self, name_size: Int, path: Path) {
+  @add_path_copies(2, path)
+  @add(least_room, list_size + slot_size)
+  @add_texts(2, subject_size(name_size, path))
+  for cut in 1..path.size {
+    @add_path_copies(1, path[..cut])
+    @add_path_copies(3, path[cut..])
+    @add(least_room, 2 * list_size + piece_size)
+    @add_texts(1, subject_size(name_size, path[..cut]))
+  }
+}
+
+fn subject_size(name_size: Int, path: [Text]) -> Int {
+  path.sum(name => ".".size + name.size).saturating_add(name_size)
 }
 
 // Each risk has a count. Its Loss is listed, moved to make room for the roots', looked up, and

@@ -87,7 +87,7 @@ pub type Plan {
   pub readonly risks: Set<Risk> = Set(),
   // The fate of each old record's objects.
   pub readonly objects: List<Fate> = [],
-  record_mappings: Map<(ShapeId, ShapeId), MappingId> = Map(),
+  pub readonly record_mappings: Map<(ShapeId, ShapeId), MappingId> = Map(),
   // The mappings of nested records that an outer note reaches into.
   pub readonly holed_mappings: Map<(ShapeId, ShapeId, Holes), MappingId> = Map(),
 }

@@ -31,26 +31,34 @@ data Version {
   choice: Text = "c",
   element: Text,
   length: Int = 1,
+  has_notes: Bool = false,
+}
+
+// With notes, a name that's been edited says what it was.
+fn Version.name(self, sizes: Sizes, bulk: Bulk, letter: Str, old_letter: Str, i: Int) -> Text {
+  name = sizes.name(bulk, letter, i)
+  if letter == old_letter or not @has_notes { return name }
+  "{name} (was {sizes.name(bulk, old_letter, i)})"
 }
 
 const elements: List<Text> = ["u8", "f32", "E", "optional link u8", "link u8", "Inner0"]
 
 fn Version.text(self, sizes: Sizes) -> Text {
   depth = sizes.of(:depth)
-  choices = numbered(sizes.of(:choices), i => sizes.name(:choice_name, @choice, i))
+  choices = numbered(sizes.of(:choices), i => @name(sizes, :choice_name, @choice, "c", i))
 
   // A type is nested either by records, which end in a link, or by arrays.
   is_inner = @element == "Inner0"
   inner = numbered(if is_inner { depth } else { 0 }, i => {
     next = if i + 1 < depth { "Inner{i + 1}" } else { "link u8" }
-    "record Inner{i} \{ {sizes.name(:field_name, @field, 0)}: {next} }"
+    "record Inner{i} \{ {@name(sizes, :field_name, @field, "f", 0)}: {next} }"
   })
 
   arrays = if is_inner { 0 } else { depth - 1 }
   type = "{"[".repeat(arrays)}[{@element}; {@length}]{"; 1]".repeat(arrays)}"
-  fields = numbered(sizes.of(:fields), i => "{sizes.name(:field_name, @field, i)}: {type}")
+  fields = numbered(sizes.of(:fields), i => "{@name(sizes, :field_name, @field, "f", i)}: {type}")
   records = numbered(sizes.of(:records), i => {
-    "record {sizes.name(:record_name, @record, i)} \{ mark: u8 {fields} }"
+    "record {@name(sizes, :record_name, @record, "R", i)} \{ mark: u8 {fields} }"
   })
 
   "enum E \{ {choices} } {inner} {records}"
@@ -120,7 +128,7 @@ fn Game.take_turn(edit self, turn: Turn) {
 }
 
 // Returns "committed", or the name of the commit's refusal, or none if the preview was refused.
-fn try_commit(seed: Int) -> Text? {
+fn try_commit(seed: Int, has_notes: Bool = false) -> Text? {
   var rng = random.new(seed)
   large = rng.sample(Bulk.all, rng.between(1, 2))
   sizes = Sizes {
@@ -128,7 +136,7 @@ fn try_commit(seed: Int) -> Text? {
   }
 
   before = Version { element: elements[rng.below(elements.size)], length: rng.between(1, 2) }
-  after = edited(edit rng, before)
+  after = Version { ..edited(edit rng, before), has_notes }
   var game = Game {
     world: World(Definitions.parse(before.text(sizes) + ` record Spare { x: [u8; 1] }`)),
     sizes,
@@ -162,9 +170,14 @@ test "a commit stays within its preview's memory, however it ends" (seed: Int) {
   _ = try_commit(seed)
 }
 
+test "the same goes for a commit whose renames have notes" (seed: Int) {
+  set_time_limit(120s)
+  _ = try_commit(seed, has_notes: true)
+}
+
 test "the bulky games meet each way that a commit can end" {
   set_time_limit(120s)
-  seen = Set.of(List.filled_by(300, try_commit).filter_map(outcome => outcome))
+  seen = Set.of(List.filled_by(300, seed => try_commit(seed)).filter_map(outcome => outcome))
   for name in ["committed", "needs_more_memory", "loses_more", "link_empty", "target_freed"] {
     expect seen.has(name)
   }

@@ -82,6 +82,20 @@ test "the preview's memory covers a wide enumeration in many fields" {
   expect commit_within_preview(edit world, "enum E \{ new {choices} } record A \{ {fields} }") == 0
 }
 
+test "the preview's memory covers many fields that notes rename, or move in or out" {
+  fields = numbered(5000, i => "x{i}: u8")
+  var world = World(Definitions.parse("record A \{ {fields} }"))
+  _ = world.create("A")
+  gathered = List.filled_by(5000, i => "x{i} was x{i}").join(", ")
+  for edited in [
+    "record A \{ b ({gathered}): B } record B \{ {fields} }",
+    "record A \{ {numbered(5000, i => "y{i} (was b.x{i}): u8")} }",
+    "record A \{ {numbered(5000, i => "z{i} (was y{i}): u8")} }",
+  ] {
+    expect commit_within_preview(edit world, edited) == 0
+  }
+}
+
 test "a commit stays within the memory of a preview that the game has far outgrown" {
   text = `record A { x: [u8; 1000000] }`
   var world = World(Definitions.parse(text))

@@ -43,3 +43,27 @@ test "a migration keeps or loses any number of choices" {
   expect loss_count(edit world, text.replace("x0", "y x0")) == 0
   expect loss_count(edit world, text.replace("x", "y")) == many
 }
+
+test "notes rename any number of records" {
+  var world = World(Definitions.parse(numbered(many, i => "record A{i} \{ x: u8 }")))
+  for i in 0..many { _ = world.create("A{i}") }
+  expect loss_count(edit world, numbered(many, i => "record B{i} (was A{i}) \{ x: u8 }")) == 0
+}
+
+test "a note merges any number of choices" {
+  names = List.filled_by(many, i => "x{i}")
+  var world = World(Definitions.parse("record A \{ e: E } enum E \{ {names.join(" ")} }"))
+  for name in names { world.set(world.create("A"), "e", :choice(name)) }
+  expect loss_count(edit world, "record A \{ e: E } enum E \{ y (was {names.join(", ")}) }") == 0
+}
+
+test "notes move any number of fields into a nested record, and out again with their roots" {
+  set_time_limit(120s)
+  fields = numbered(many, i => "x{i}: u8")
+  var world = World(Definitions.parse("record A \{ {fields} }"))
+  a = world.create("A")
+  for i in 0..many { world.set_root("{i}", world.place_at(a.address + i, "u8")) }
+  gathered = List.filled_by(many, i => "x{i} was x{i}").join(", ")
+  expect loss_count(edit world, "record A \{ b ({gathered}): B } record B \{ {fields} }") == 0
+  expect loss_count(edit world, "record A \{ {numbered(many, i => "y{i} (was b.x{i}): u8")} }") == 0
+}
