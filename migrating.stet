@@ -226,6 +226,7 @@ fn follow_roots(survey: Survey, roots: Map<Text, Root>) -> Map<Text, Destination
 spec fn is_current(preview: Preview, world: World) -> Bool {
   preview.epoch.generation == world.generation
     and preview.epoch.fingerprint == world.schema.fingerprint
+    and preview.epoch.notes_hash == world.schema.notes_hash
 }
 
 // A root follows its target, and stays as required as it was. It's only removed if it's optional

@@ -44,7 +44,7 @@ pub type World {
 
 // When a Place or a preview was made. The generation isn't enough, since it starts again in a World
 // that adopts a buffer, and two copies of a World can each commit a different edit.
-data Epoch { generation: Int, fingerprint: u64 }
+data Epoch { generation: Int, fingerprint: u64, notes_hash: u64 }
 
 // An object, a field or an array element in one World. A migration moves them all, so keep a Place
 // as a root if you'll need it afterward.
@@ -149,7 +149,11 @@ pub fn World.root(self, name: Str) -> Place? {
 }
 
 fn World.epoch(self) -> Epoch {
-  Epoch { generation: @generation, fingerprint: @schema.fingerprint }
+  Epoch {
+    generation: @generation,
+    fingerprint: @schema.fingerprint,
+    notes_hash: @schema.notes_hash,
+  }
 }
 
 fn World.place(self, address: Size, shape: ShapeId) -> Place {

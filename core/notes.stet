@@ -1,5 +1,6 @@
 // The notes of one set of definitions, each of which says what a name was.
 
+import fnv
 import ./schema { ShapeId }
 
 // The names that lead from a record to a field, which may be in a nested record.
@@ -21,6 +22,12 @@ pub fn Notes.on_choices(self, id: ShapeId) -> read Map<Text, Text> {
 
 pub fn Notes.has_field_note(self, record: ShapeId, was: Path, now: Path) -> Bool {
   @fields.get(record) is some(paths) and paths.new_names.get(was) == now
+}
+
+pub fn Notes.hash(self) -> u64 {
+  var outline = "{@records.new_names} {@choices}"
+  for id, paths in @fields { outline.add(" {id} {paths.new_names}") }
+  fnv.hash_64(outline)
 }
 
 // Old names with their new ones, where no name on either side is there twice.

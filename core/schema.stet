@@ -52,6 +52,8 @@ pub type Schema {
   // Changes whenever the meaning of a buffer's bytes does.
   pub readonly fingerprint: u64,
   pub readonly notes: Notes,
+  // Tells apart definitions that have one fingerprint, such as those before and after a swap.
+  pub readonly notes_hash: u64,
   ids: Map<Text, ShapeId>,
 }
   claim are_sound(@shapes, @record_count)
@@ -72,10 +74,12 @@ pub fn Schema.parse(text: Str) -> Schema fails ParseError {
     panic("the definitions were laid out soundly")
   }
 
+  notes = builder.read_notes(declarations)
   schema = Schema {
     record_count,
     fingerprint: fingerprint(builder.shapes),
-    notes: builder.read_notes(declarations),
+    notes_hash: notes.hash(),
+    notes,
     shapes: builder.shapes,
     ids: builder.ids,
   }

@@ -63,3 +63,16 @@ test "a preview that's accepted was made under the definitions that it replaces"
     }
   }
 }
+
+test "a swap keeps the fingerprint, but what's from before it is still refused after a load" {
+  swap = Definitions.parse(`record A { score (was lives): u32, lives (was score): u32 }`)
+  var game = new_game()
+  (score, preview) = (game.score(), game.world.preview(swap))
+  fingerprint = copy game.world.bytes()[..8]
+  game.world.commit(preview)
+  expect game.world.bytes()[..8] == fingerprint
+
+  var loaded = World.adopt(swap, copy game.world.bytes())
+  expect loaded.get(score) fails Misuse.stale_place
+  expect loaded.commit(preview) fails Refusal.outdated_preview
+}
