@@ -2,8 +2,9 @@
 
 Migrates a running game's objects to edited record definitions, so that you can change a structure
 without losing the board that you're testing. Fields and enumeration choices are carried over by
-name, and every link is repaired, even one to a field or an array element inside another object. A
-preview lists what would be lost, and the memory that's needed, before you commit.
+name, or by a note of what they were called, and every link is repaired, even one to a field or an
+array element inside another object. A preview lists what would be renamed or lost, and the memory
+that's needed, before you commit.
 
 Add it to a program with `stet add PATH/TO/THIS/FOLDER game/reloading`.
 
@@ -61,6 +62,35 @@ type. A field's default is zero, false, the first choice or an empty link, unles
 and an array's default is for each element. Arrays have fixed lengths, nothing may be empty, and
 types nest at most 64 deep.
 
+## Renaming and regrouping
+A note after a name says what it was. The value goes to its new place with all that's in it, and so
+do the links and roots that lead to it or into it.
+```text
+enum Gem { empty, ruby (was garnet, rose) }   // Merged. Old rubies stay rubies too.
+record Tile (was Cell) {
+  charge (was chg): i16                       // Renamed.
+  speed (was motion.speed): u8                // Moved out of a nested record.
+  pos (x was col, y was row): Pos             // Moved into one.
+  span (was size, depth was height): Box      // Both forms.
+}
+```
+A path may go through nested records, but not through an array or a link. A record's notes hold
+wherever a value is carried into that record. An enumeration's own name takes no note.
+- **A note acts once, so it can stay in.** It's ignored if the old definitions have the same note
+  there, or don't have its old name. So a misspelled one does nothing: look for it in the preview,
+  under "Renamed:". To swap two names back, first reload once without their notes.
+- All notes act at once, so two names can swap. If an outer and a nested record's notes compete for
+  a value or a place, the outer one wins.
+- What a note takes goes nowhere else, and a place that's left unfilled counts as new. What a note
+  fills gets nothing else, so an old field or record of that name is lost unless a note takes it.
+- When a nested record goes, only the fields that weren't moved out of it are listed as lost. A link
+  to the whole record has lost its target. Losses and refusals use the old names.
+- It's a mistake in the definitions if two notes have one old name, or one new place, or if a new
+  path leads to no field, or a path has an index.
+
+**Open a saved game with the definitions that it was saved under,** and then migrate it. Notes don't
+change the fingerprint, so after a swap `adopt` may accept an older buffer, and mix up its values.
+
 ## Calls on a World
 | Call | What it does |
 |-|-|
@@ -70,7 +100,7 @@ types nest at most 64 deep.
 | `get(place, path)`, `set(place, path, value)`, `follow(place, path)` | Reads or writes a value, or follows a link |
 | `bytes()` | Lends the buffer, to read and write directly in a game's inner loops |
 | `set_root(name, place, is_required)`, `root(name)`, `remove_root(name)` | Keeps Places across migrations, after which all others are stale |
-| `preview(definitions)` | Returns the `losses`, `old_size`, `new_size` and `extra_memory` |
+| `preview(definitions)` | Returns the `renames`, `losses`, `old_size`, `new_size` and `extra_memory` |
 | `commit(preview, memory_limit)` | Migrates the objects and roots as they are now, and returns what was lost |
 
 `preview` and `commit` fail with a `Refusal` if the migration can't be allowed, and with a `Damage`
@@ -85,8 +115,8 @@ the real peak. Objects and roots that are added after the preview have to fit in
 If `extra_memory` is above `memory_limit`, which is 2 GiB unless you give another number of bytes,
 the commit is refused before it takes the memory. The same preview can then be committed with a
 higher limit. **A limit above what the machine has free is no protection,** since running out of
-memory still ends the program. The limit doesn't cover `preview`, which builds no buffer but does
-the same work on the definitions and the roots.
+memory still ends the program. Previews and new objects have no memory limit. A preview builds no
+buffer, but does the same work as a commit on the definitions and the roots.
 
 **Drop your Places and previews when you load a game or go back to a copy.** A World refuses those
 from before its own commits, but the buffer doesn't count commits. So one from before the load isn't
@@ -97,10 +127,11 @@ always refused, and such a Place may lead to another object.
 |-|-|
 | Reorder records, fields or choices | Nothing is lost |
 | Add a field, or lengthen an array | The new values get their defaults. A new required link is refused, so add it as optional, fill it in, and then require it |
-| Remove or rename a record or a field, or shorten an array | Those objects or values are lost |
+| Rename a record, a field or a choice, or move a field, with a note | Nothing is lost. The rows below hold for it as if it had kept its name |
+| Remove a record or a field, rename one without a note, or shorten an array | Those objects or values are lost |
 | Remove a choice | Values that had it get the field's default |
 | Change a number's type | Each value is kept, or rounded to the nearest, or gets the default if it's out of range |
-| Give a field another record or enumeration as its type | The fields or choices are matched by name |
+| Give a field another record or enumeration as its type | The fields or choices are matched by their names and notes |
 | Give a field a type of another kind | The field counts as removed, and added again |
 | Remove a link's target, or change its type and not the link's | An optional link is cleared, and a required one refuses the migration |
 
