@@ -16,6 +16,7 @@ import ./plan {
   RiskId,
 }
 import ./refusal { Refusal }
+import ./routes
 import ./rules { Migration, Name, bits_at }
 import ./schema { ShapeId }
 import ./survey { Destination, Survey, is_counted }

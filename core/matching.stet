@@ -1,10 +1,15 @@
 // Decides which notes of the new definitions apply to the old ones, and what they do. A note never
 // applies where the old definitions have it too, since then it has already acted.
 
+import ./routes
 import ./schema { Schema, ShapeId }
 
 // The new record that an old one's objects become.
 pub fn successor(before: Schema, after: Schema, record: ShapeId) -> ShapeId? {
+  proved require record < before.shapes.size
+  claim never panics
+  claim result == routes.successor(before, after, record)
+
   name = before.shapes[record].name
   notes = after.notes.records
   if notes.new_names.get(name) is some(now) and renames_record(before, name, now) {
@@ -28,7 +33,25 @@ pub fn ChoiceNotes.new(
   old_id: ShapeId,
   new_id: ShapeId,
 ) -> ChoiceNotes {
+  claim result.are_for(before, after, old_id, new_id)
+
   ChoiceNotes { before: before.notes.on_choices(old_id), after: after.notes.on_choices(new_id) }
+}
+
+pub spec fn ChoiceNotes.are_for(
+  self,
+  before: Schema,
+  after: Schema,
+  old_id: ShapeId,
+  new_id: ShapeId,
+) -> Bool {
+  every name: Text {
+    routes.choice_name(before, after, old_id, new_id, name) == @final_name(name)
+  }
+}
+
+pub spec fn ChoiceNotes.final_name(self, was: Text) -> Text {
+  if @after.get(was) is some(now) and @before.get(was) != now { now } else { was }
 }
 
 // The name that a note gives to an old choice, if one applies.
@@ -38,5 +61,7 @@ pub fn ChoiceNotes.new_name(self, was: Str) -> Str? {
 }
 
 pub fn ChoiceNotes.rename_any(self, old_names: Set<Text>) -> Bool {
+  claim result or every name in old_names { @final_name(name) == name }
+
   @after.any((was, _) => old_names.has(was) and @new_name(was) is not none)
 }

@@ -62,14 +62,6 @@ pub spec fn is_within(schema: Schema, part: Part, id: ShapeId) -> Bool {
     and part.at + schema.shapes[part.shape].size <= schema.shapes[id].size
 }
 
-// The new record that has an old one's name.
-pub spec fn namesake(before: Schema, after: Schema, record: ShapeId) -> ShapeId? {
-  claim if result is some(id) { id < after.record_count }
-
-  name = (try before.shapes.get(record)).name
-  try after.shapes[..after.record_count].find_where(shape => shape.name == name)
-}
-
 // A value only survives as one of its own kind. Any number is of one kind with any other, and so
 // on.
 pub spec fn is_same_kind(before: Schema, after: Schema, old_id: ShapeId, new_id: ShapeId) -> Bool {

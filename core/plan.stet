@@ -9,6 +9,7 @@ import ./matching { ChoiceNotes }
 import ./notes { Path }
 import ./numbers { Number, Width }
 import ./paths { Part, Step, child, counterpart, is_same_kind, part_at }
+import ./routes
 import ./rules
 import ./schema { Field, Kind, Link, Schema, ShapeId }
 import ./scope { Holes, Matcher, Move, Piece, Scope }
@@ -134,7 +135,7 @@ pub inline fn Plan.relocate(
   wanted: ShapeId,
 ) -> Relocation {
   spec after = schemas.after
-  spec new_record = paths.namesake(schemas.before, after, record)
+  spec new_record = routes.successor(schemas.before, after, record)
   proved require @is_for(schemas.before, after) and record < schemas.before.record_count
 
   claim never panics
@@ -418,12 +419,12 @@ fn Plan.match_choices(
     is_known_choice(choice, new_names.size, default_bits, @risks.size)
   }
 
-  claim result.size == old_names.size and matches_choices(old_names, new_names, result)
+  claim result.size == old_names.size and follows_notes(old_names, new_names, notes, result)
 
   var choices = List<NewChoice>()
   choices.reserve_exact(old_names.size)
   for i in 0..old_names.size {
-    invariant choices.size == i and matches_choices(old_names, new_names, choices)
+    invariant choices.size == i and follows_notes(old_names, new_names, notes, choices)
 
     name = old_names.key_at(i)
     choices.push(match new_names.position(notes.new_name(name) else name) {

@@ -6,6 +6,7 @@ part proofs/rules
 import ./buffer { address_of, is_live_at, is_whole, record_at }
 import ./numbers { Number }
 import ./paths { Part, Step, counterpart, part_at }
+import ./routes
 import ./schema { Link, Schema, ShapeId }
 
 // `bytes` is the old buffer.
@@ -31,7 +32,7 @@ pub spec fn Migration.freed_object(self, ordinal: Int) -> Part? {
 
 // Returns none unless the object survives.
 pub spec fn Migration.new_record(self, ordinal: Int) -> ShapeId? {
-  paths.namesake(@before, @after, (try @old_object(ordinal)).shape)
+  routes.successor(@before, @after, (try @old_object(ordinal)).shape)
 }
 
 // The survivors are packed in their old order.
@@ -119,7 +120,7 @@ pub spec fn Migration.is_carried(self, new_bytes: [u8], was: Part, now: Part) ->
       @is_repaired(old_link.target, old_bits, new_link, new_bits)
     (:bool, :bool) => new_bits == old_bits
     (:number(old_type), :number(new_type)) => keeps_number(old_type, old_bits, new_type, new_bits)
-    (:enum(old_names), :enum(new_names)) => keeps_choice(old_names, old_bits, new_names, new_bits)
+    (:enum(_), :enum(_)) => keeps_choice(@before, @after, was.shape, old_bits, now.shape, new_bits)
     else => true
   }
 }
@@ -138,14 +139,19 @@ spec fn integer(number: Number, bits: u64) -> Int {
   if number.family is :signed and 2 * bits >= span { bits - span } else { bits }
 }
 
-// A choice is kept if the new enumeration has its name.
+// A choice is kept if the new enumeration has its name, or the one that a note gives it.
 pub spec fn keeps_choice(
-  old_names: Set<Text>,
+  before: Schema,
+  after: Schema,
+  old_id: ShapeId,
   old_bits: u64,
-  new_names: Set<Text>,
+  new_id: ShapeId,
   new_bits: u64,
 ) -> Bool {
-  name = old_names.keys().get(old_bits) else return true
+  some(:enum(old_names)) = before.shapes.get(old_id)?.kind else return false
+  some(:enum(new_names)) = after.shapes.get(new_id)?.kind else return false
+  was = old_names.keys().get(old_bits) else return true
+  name = routes.choice_name(before, after, old_id, new_id, was)
   not new_names.has(name) or new_names.keys().get(new_bits) == name
 }
 

@@ -8,6 +8,7 @@ import ./matching
 import ./paths { Part }
 import ./plan { Plan, Schemas }
 import ./refusal { Refusal }
+import ./routes
 import ./rules { Migration, Name }
 import ./schema { ByteCount, Schema, ShapeId }
 
@@ -32,7 +33,7 @@ pub spec fn Survey.migration(self) -> Migration {
 
 spec fn are_footprints(migration: Migration, footprints: [Size]) -> Bool {
   footprints.size == migration.before.record_count and every record, footprint in footprints {
-    footprint == migration.room_for(paths.namesake(migration.before, migration.after, record))
+    footprint == migration.room_for(routes.successor(migration.before, migration.after, record))
   }
 }
 

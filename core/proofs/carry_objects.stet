@@ -79,7 +79,7 @@ proof fn joins_batch(survey: Survey, object: Int, record: ShapeId, batch: [Move]
 proof fn objects_make_a_batch(survey: Survey, record: ShapeId, batch: [Move], mapping: Mapping) {
   require is_object_batch(survey, survey.object_count(), record, batch), is_planned(survey, mapping)
   require mapping.old_shape == record,
-    paths.namesake(survey.before, survey.after, record) == mapping.new_shape
+    routes.successor(survey.before, survey.after, record) == mapping.new_shape
   require batch.size > 0
   claim is_batch(survey, batch, no_offset, mapping) and are_apart(batch, 8 + mapping.new_size)
   claim every move in batch { move.to >= 16 }
@@ -112,7 +112,7 @@ proof fn objects_arrive(
 
   require is_object_batch(survey, survey.object_count(), record, batch), is_planned(survey, mapping)
   require mapping.old_shape == record,
-    paths.namesake(survey.before, survey.after, record) == mapping.new_shape
+    routes.successor(survey.before, survey.after, record) == mapping.new_shape
   require batch.size > 0
   require changes_only(before, headed, batch, -8, 8), have_headers(headed, batch, mapping.new_shape)
   require has_carried(survey, headed, after, batch, no_offset, mapping)
@@ -163,7 +163,7 @@ proof fn others_are_unchanged(
   spec start = migration.new_address(object) - 8
 
   require is_object_batch(survey, survey.object_count(), record, batch), is_planned(survey, mapping)
-  require paths.namesake(survey.before, survey.after, record) == mapping.new_shape
+  require routes.successor(survey.before, survey.after, record) == mapping.new_shape
   require changes_only(before, after, batch, -8, 8 + mapping.new_size),
     object >= 0,
     not is_in(survey, batch, object)

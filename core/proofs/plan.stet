@@ -9,7 +9,7 @@ pub spec fn Plan.is_for(self, before: Schema, after: Schema) -> Bool {
 }
 
 pub spec fn Plan.is_right_fate(self, before: Schema, after: Schema, record: ShapeId) -> Bool {
-  record < @objects.size and match (@objects[record], paths.namesake(before, after, record)) {
+  record < @objects.size and match (@objects[record], routes.successor(before, after, record)) {
     (:kept(id), some(new_record)) => maps(@mappings, id, record, new_record)
     (:lost(risk), none) => risk < @risks.size
     else => false
@@ -44,7 +44,11 @@ pub spec fn is_faithful_mapping(
   is_right_change = match (mapping.change, was.kind, now.kind) {
     (:same_scalar, :bool, :bool) => mapping.is_copy
     (:same_scalar, :number(a), :number(b)) => mapping.is_copy and a == b
-    (:same_scalar, :enum(a), :enum(b)) => mapping.is_copy and a.keys() == b.keys()
+    (:same_scalar, :enum(a), :enum(b)) => {
+      mapping.is_copy and a.keys() == b.keys() and every name in a {
+        routes.choice_name(before, after, mapping.old_shape, mapping.new_shape, name) == name
+      }
+    }
     (:number(change), :number(old_type), :number(new_type)) => {
       old_type != new_type
         and change.old_type == old_type
@@ -52,8 +56,8 @@ pub spec fn is_faithful_mapping(
         and numbers.fits(change.default_bits, new_type.width)
         and max(change.rounded, change.out_of_range) < risk_count
     }
-    (:choices(change), :enum(old_names), :enum(new_names)) => {
-      matches_choices(old_names, new_names, change.choices)
+    (:choices(change), :enum(old_names), :enum(_)) => {
+      matches_choices(before, after, mapping.old_shape, mapping.new_shape, change.choices)
         and change.choices.size == old_names.size
         and change.old_width == was.size
         and change.new_width == now.size
@@ -88,12 +92,26 @@ pub spec fn is_faithful_mapping(
 }
 
 pub spec fn matches_choices(
-  old_names: Set<Text>,
-  new_names: Set<Text>,
+  before: Schema,
+  after: Schema,
+  old_id: ShapeId,
+  new_id: ShapeId,
   choices: [NewChoice],
 ) -> Bool {
   every i, choice in choices {
-    rules.keeps_choice(old_names, u64.wrap(i), new_names, choice.bits)
+    rules.keeps_choice(before, after, old_id, u64.wrap(i), new_id, choice.bits)
+  }
+}
+
+spec fn follows_notes(
+  old_names: Set<Text>,
+  new_names: Set<Text>,
+  notes: ChoiceNotes,
+  choices: [NewChoice],
+) -> Bool {
+  choices.size <= old_names.size and every i, choice in choices {
+    name = notes.final_name(old_names.keys()[i])
+    not new_names.has(name) or new_names.keys().get(choice.bits) == name
   }
 }
 
