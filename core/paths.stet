@@ -48,6 +48,26 @@ pub spec fn part_at(schema: Schema, id: ShapeId, path: [Step]) -> Part? {
   (try part_at(schema, first.shape, path[1..])).moved_by(first.at)
 }
 
+// The field that some names lead to, through nested records.
+pub spec fn field_at(schema: Schema, id: ShapeId, names: [Text]) -> Part? {
+  decreases names.size
+  claim if result is some(part) {
+    is_within(schema, part, id)
+      and schema.shapes[part.shape].height + names.size <= schema.shapes[id].height
+      and (names.size == 0 or schema.shapes[id].kind is :record(_))
+  }
+
+  if id >= schema.shapes.size { return none }
+  if names.size == 0 { return Part { at: 0, shape: id } }
+  outer = try field_at(schema, id, names[..names.size - 1])
+  (try child(schema, outer.shape, :field(names[names.size - 1]))).moved_by(outer.at)
+}
+
+// Whether a path leads to the field that has these names, or into it.
+pub spec fn starts_with(path: [Step], names: [Text]) -> Bool {
+  names.size <= path.size and every i, name in names { path[i] == :field(name) }
+}
+
 // Whether some path leads to this part.
 pub spec fn has_part(schema: Schema, id: ShapeId, part: Part) -> Bool {
   opaque

@@ -107,3 +107,71 @@ pub proof fn paths_join(schema: Schema, id: ShapeId, path: [Step], step: Step) {
     paths_join(schema, first.shape, path[1..], step)
   }
 }
+
+pub spec fn are_apart(schema: Schema, a: Part, b: Part) -> Bool {
+  a.at + (schema.shapes.get(a.shape)?.size else 0) <= b.at
+    or b.at + (schema.shapes.get(b.shape)?.size else 0) <= a.at
+}
+
+pub proof fn path_splits(schema: Schema, id: ShapeId, path: [Step], names: [Text]) {
+  require starts_with(path, names)
+  decreases names.size
+  claim part_at(schema, id, path) == match field_at(schema, id, names) {
+    some(field) => part_at(schema, field.shape, path[names.size..])?.moved_by(field.at)
+    none => none
+  }
+
+  if names.size > 0 {
+    path_splits(schema, id, path, names[..names.size - 1])
+    prove path[names.size - 1..][1..] == path[names.size..]
+  }
+}
+
+pub proof fn names_split(schema: Schema, id: ShapeId, names: [Text], start: [Text]) {
+  require start.is_prefix_of(names)
+  decreases names.size
+  claim field_at(schema, id, names) == match field_at(schema, id, start) {
+    some(field) => field_at(schema, field.shape, names[start.size..])?.moved_by(field.at)
+    none => none
+  }
+
+  if names.size > start.size {
+    names_split(schema, id, names[..names.size - 1], start)
+    rest = names[start.size..]
+    prove rest[..rest.size - 1] == names[..names.size - 1][start.size..]
+  }
+}
+
+// Two fields only overlap if one is inside the other.
+pub proof fn fields_are_apart(schema: Schema, id: ShapeId, a: [Text], b: [Text]) {
+  require not a.is_prefix_of(b), not b.is_prefix_of(a)
+  decreases a.size + b.size
+  claim if field_at(schema, id, a) is some(x) and field_at(schema, id, b) is some(y) {
+    are_apart(schema, x, y)
+  }
+
+  (outer_a, outer_b) = (a[..a.size - 1], b[..b.size - 1])
+  if a.size > b.size {
+    fields_are_apart(schema, id, outer_a, b)
+  } else if b.size > a.size {
+    fields_are_apart(schema, id, a, outer_b)
+  } else if outer_a != outer_b {
+    fields_are_apart(schema, id, outer_a, outer_b)
+  } else if field_at(schema, id, outer_a) is some(outer) {
+    prove a[a.size - 1] != b[b.size - 1]
+    children_are_apart(schema, outer.shape, :field(a[a.size - 1]), :field(b[b.size - 1]))
+  }
+}
+
+pub proof fn fields_are_distinct(schema: Schema, id: ShapeId, a: [Text], b: [Text]) {
+  require field_at(schema, id, a) is not none, field_at(schema, id, a) == field_at(schema, id, b)
+  claim a == b
+
+  if a.is_prefix_of(b) {
+    names_split(schema, id, b, a)
+  } else if b.is_prefix_of(a) {
+    names_split(schema, id, a, b)
+  } else {
+    fields_are_apart(schema, id, a, b)
+  }
+}
