@@ -2,7 +2,9 @@
 // fields, so searching its list for each would take too long.
 
 import ./notes { Path }
-import ./schema { Field, Schema, ShapeId }
+import ./numbers
+import ./paths { Part, field_at }
+import ./schema { Field, Schema, Shape, ShapeId }
 
 // A field at any depth. Its offset is from the start of the outermost record.
 pub data Slot { shape: ShapeId, offset: Size, default_bits: u64 }
@@ -16,25 +18,68 @@ pub fn Slot.of(self, field: Field) -> Slot {
   Slot { ..Slot(field), offset: @offset + field.offset }
 }
 
+pub spec fn Slot.part(self) -> Part { Part { at: @offset, shape: @shape } }
+
+// Its default suits it, and it's within the first `size` bytes of the outermost record.
+pub spec fn Slot.fits(self, schema: Schema, size: Int) -> Bool {
+  shape = schema.shapes.get(@shape) else return false
+  @offset + shape.size <= size and numbers.fits(@default_bits, shape.alignment)
+}
+
+pub spec fn Slot.is_at(self, schema: Schema, record: ShapeId, names: [Text]) -> Bool {
+  names.size > 0
+    and field_at(schema, record, names) == @part()
+    and @fits(schema, schema.shapes.get(record)?.size else 0)
+}
+
 // The position of each field in each record, by name.
 pub data FieldIndex { positions: List<Map<Text, Size>> = [] }
 
 pub fn FieldIndex.new(schema: Schema) -> FieldIndex {
-  FieldIndex {
-    positions: schema.shapes.map(shape => {
-      var positions = Map<Text, Size>()
-      :record(fields) = shape.kind else return positions
-      positions.reserve(fields.size)
-      for at, field in fields { positions[field.name] = at }
-      positions
-    }),
-  }
+  claim result.is_for(schema)
+
+  FieldIndex { positions: schema.shapes.map(field_positions) }
+}
+
+fn field_positions(shape: Shape) -> Map<Text, Size> {
+  claim are_positions(result, shape)
+
+  var positions = Map<Text, Size>()
+  :record(fields) = shape.kind else return positions
+  positions.reserve(fields.size)
+  for at, field in fields { positions[field.name] = at }
+  positions
+}
+
+pub spec fn FieldIndex.is_for(self, schema: Schema) -> Bool {
+  @positions.size == schema.shapes.size
+    and every id, shape in schema.shapes { are_positions(@positions[id], shape) }
+}
+
+spec fn are_positions(positions: Map<Text, Size>, shape: Shape) -> Bool {
+  :record(fields) = shape.kind else return true
+  (every name, at in positions { fields.get(at)?.name == name })
+    and every field in fields { positions.has(field.name) }
 }
 
 // A path only goes through records, and not through an array or a link.
 pub fn FieldIndex.find(self, schema: Schema, record: ShapeId, path: Path) -> Slot? {
+  proved require @is_for(schema) and record < schema.shapes.size
+  claim never panics
+  claim if result is some(slot) {
+    slot.is_at(schema, record, path)
+  } else {
+    path.size == 0 or field_at(schema, record, path) is none
+  }
+
+  if path.is_empty() { return none }
   var slot = Slot { shape: record, offset: 0, default_bits: 0 }
-  for name in path {
+  for at, name in path {
+    invariant field_at(schema, record, path[..at]) == slot.part()
+    invariant slot.fits(schema, schema.shapes[record].size)
+
+    proof paths.names_split(schema, record, path, path[..at + 1])
+    prove path[..at + 1][..at] == path[..at]
     :record(fields) = schema.shapes[slot.shape].kind else return none
     slot = slot.of(fields[try @positions[slot.shape].get(name)])
   }

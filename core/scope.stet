@@ -3,9 +3,12 @@
 // A note can reach into nested records. It then leaves a *hole* in the old one, where it takes a
 // value, or in the new one, where it fills a place. A nested record is matched around its holes.
 
+part proofs/scope
+
 import ./fields { FieldIndex, Slot }
 import ./notes { Path }
-import ./schema { Schema, ShapeId }
+import ./routes { Names, Pair, Route, are_same }
+import ./schema { Schema, ShapeId, max_bytes }
 
 // The paths are from the nested record, and are never empty.
 pub data Holes { taken: List<Path> = [], filled: List<Path> = [] }
@@ -22,17 +25,31 @@ pub type Matcher {
   old_index: FieldIndex = FieldIndex {},
   new_index: FieldIndex = FieldIndex {},
 }
+  claim @after.notes.fields.is_empty() or (@old_index.is_for(@before) and @new_index.is_for(@after))
 
 pub fn Matcher.new(before: Schema, after: Schema) -> Matcher {
+  claim identical(result.before, before) and identical(result.after, after)
+
   if after.notes.fields.is_empty() { return Matcher { before, after } }
   Matcher { before, after, old_index: FieldIndex(before), new_index: FieldIndex(after) }
 }
 
 // The new record's notes that apply to the old one, in the order of the text.
 pub fn Matcher.moves(self, old_id: ShapeId, new_id: ShapeId) -> List<Move> {
+  spec pair = Pair { before: @before, after: @after, old_id, new_id }
+  proved require old_id < @before.shapes.size and new_id < @after.shapes.size
+  claim never panics
+  claim are_moves_of(pair, result)
+
   var moves = List<Move>()
   notes = @after.notes.fields.get(new_id) else return moves
   for old_path, new_path in notes.new_names {
+    invariant every move in moves { move.acts_in(pair) and not _rest.has(move.old_path) }
+    invariant are_distinct(moves)
+    invariant every was, now in notes.new_names {
+      _rest.has(was) or not pair.applies(Route { was, now }) or has_move(moves, Route { was, now })
+    }
+
     if @before.notes.has_field_note(old_id, old_path, new_path) { continue }
     if @old_index.find(@before, old_id, old_path) is some(was)
         and @new_index.find(@after, new_id, new_path) is some(now) {
@@ -53,14 +70,32 @@ pub type Scope {
 }
 
 pub fn Scope.new(matcher: Matcher, old_id: ShapeId, new_id: ShapeId, holes: Holes) -> Scope {
-  var taken = PathSet {}, filled = PathSet {}
-  for path in holes.taken { taken.add(path) }
-  for path in holes.filled { filled.add(path) }
+  spec pair = holes.pair(matcher.before, matcher.after, old_id, new_id)
+  proved require old_id < matcher.before.shapes.size and new_id < matcher.after.shapes.size
+  claim never panics
+  claim result.is_for(pair)
 
+  var taken = PathSet.of(holes.taken), filled = PathSet.of(holes.filled)
   var moves = matcher.moves(old_id, new_id)
   moves.retain(move => not taken.covers(move.old_path) and not filled.covers(move.new_path))
+  prove are_moves_of(pair, moves)
   moves.sort_by(move => move.new_path.size)
-  for move in moves {
+  prove are_moves_of(pair, moves)
+  for at, move in moves {
+    invariant every path in taken.paths {
+      holes.taken.has(path) or any done in moves[..at] { done.old_path == path }
+    }
+
+    invariant every path in filled.paths {
+      holes.filled.has(path) or any done in moves[..at] { done.new_path == path }
+    }
+
+    invariant every path in holes.taken { taken.paths.has(path) }
+    invariant every path in holes.filled { filled.paths.has(path) }
+    invariant every done in moves[..at] {
+      taken.paths.has(done.old_path) and filled.paths.has(done.new_path)
+    }
+
     taken.add(move.old_path)
     filled.add(move.new_path)
   }
@@ -71,6 +106,8 @@ pub fn Scope.new(matcher: Matcher, old_id: ShapeId, new_id: ShapeId, holes: Hole
 // The path to one of the record's own fields, to look up in this scope. Most scopes have nothing to
 // find, and then an empty path does as well, and takes no memory.
 pub fn Scope.key(self, name: Str) -> Path {
+  claim @is_key(result, [name])
+
   if @taken.is_empty() and @filled.is_empty() { [] } else { [name] }
 }
 
@@ -84,10 +121,33 @@ pub type PathSet {
   // For each record that a path goes through, the rest of each such path.
   tails: Map<Path, List<Path>> = Map(),
 }
+  claim are_only_tails(@tails, @paths)
+  claim every path in @paths { has_tails(@tails, path, path.size) }
+
+fn PathSet.of(paths: [Path]) -> PathSet {
+  claim result.is_of(paths)
+
+  var set = PathSet {}
+  for at, path in paths {
+    invariant set.is_of(paths[..at])
+
+    set.add(path)
+  }
+
+  set
+}
 
 fn PathSet.add(edit self, path: Path) {
+  claim @paths.has(path) and every other in old @paths { @paths.has(other) }
+  claim every other in @paths { other == path or (old @paths).has(other) }
+
   @paths.add(path)
-  for cut in 1..path.size { @tails.get_or_insert(path[..cut], []).push(path[cut..]) }
+  for cut in 1..path.size {
+    invariant are_only_tails(@tails, @paths) and has_tails(@tails, path, cut)
+    invariant every other in old @paths { has_tails(@tails, other, other.size) }
+
+    @tails.get_or_insert(path[..cut], []).push(path[cut..])
+  }
 }
 
 fn PathSet.is_empty(self) -> Bool { @paths.is_empty() }
@@ -96,26 +156,48 @@ pub fn PathSet.has(self, path: Path) -> Bool { @paths.has(path) }
 
 // Whether it has this path, or that of a record on the way there.
 fn PathSet.covers(self, path: Path) -> Bool {
+  claim result == any other in @paths { other.size > 0 and other.is_prefix_of(path) }
+
   any cut in 1..=path.size { @paths.has(path[..cut]) }
 }
 
 pub fn PathSet.has_inside(self, path: Path) -> Bool { @tails.has(path) }
 
-fn PathSet.inside(self, path: Path) -> List<Path> { @tails.get(path) else [] }
+fn PathSet.inside(self, path: Path) -> List<Path> {
+  claim every tail in result {
+    any whole in @paths { routes.splits(whole, path, tail) }
+  }
+
+  claim every whole in @paths {
+    if 0 < path.size < whole.size and path.is_prefix_of(whole) { result.has(whole[path.size..]) }
+  }
+
+  @tails.get(path) else []
+}
 
 // A field, with the name that a loss or a refusal gives it.
 pub data Piece { subject: Text, slot: Slot }
 
 // The largest parts of the record at `path` that have none of the set's paths in them.
 pub fn PathSet.rest_of(self, schema: Schema, path: Path, record: Piece) -> List<Piece> {
+  proved require record.slot.fits(schema, max_bytes)
+  claim never panics except ["deep recursion"]
+  claim every piece in result { piece.is_in(schema, record) }
+
   var rest = List<Piece>(), inner_path = copy path
   @add_rest(schema, edit inner_path, record, edit rest)
   rest
 }
 
 fn PathSet.add_rest(self, schema: Schema, edit path: Path, record: Piece, edit rest: List<Piece>) {
+  proved require record.slot.fits(schema, max_bytes)
+  claim never panics except ["deep recursion"]
+  claim every piece in rest { (old rest).has(piece) or piece.is_in(schema, record) }
+
   :record(fields) = schema.shapes[record.slot.shape].kind else return
   for field in fields {
+    invariant every piece in rest { (old rest).has(piece) or piece.is_in(schema, record) }
+
     path.push(field.name)
     if not @has(path) {
       piece = Piece { subject: "{record.subject}.{field.name}", slot: record.slot.of(field) }

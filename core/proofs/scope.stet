@@ -1,0 +1,89 @@
+// What it means for a scope to have just the notes that act in a pair of records.
+
+part of scope
+
+pub spec fn Holes.pair(
+  self,
+  before: Schema,
+  after: Schema,
+  old_id: ShapeId,
+  new_id: ShapeId,
+) -> Pair {
+  Pair { before, after, old_id, new_id, taken: @taken, filled: @filled }
+}
+
+pub spec fn Move.route(self) -> Route { Route { was: @old_path, now: @new_path } }
+
+pub spec fn Move.acts_in(self, pair: Pair) -> Bool {
+  pair.acts(@route())
+    and @was.is_at(pair.before, pair.old_id, @old_path)
+    and @now.is_at(pair.after, pair.new_id, @new_path)
+}
+
+pub spec fn has_move(moves: [Move], note: Route) -> Bool {
+  any move in moves { move.route() == note }
+}
+
+spec fn are_distinct(moves: [Move]) -> Bool {
+  every j in 0..moves.size {
+    every i in 0..j { moves[i].old_path != moves[j].old_path }
+  }
+}
+
+spec fn are_moves_of(pair: Pair, moves: [Move]) -> Bool {
+  (every move in moves { move.acts_in(pair) }) and are_distinct(moves) and every note: Route {
+    if pair.acts(note) { has_move(moves, note) }
+  }
+}
+
+pub spec fn Scope.is_for(self, pair: Pair) -> Bool {
+  @taken.is_of(pair.all_taken())
+    and @filled.is_of(pair.all_filled())
+    and are_moves_of(pair, @moves)
+    and every j in 0..@moves.size {
+      every i in 0..j { @moves[i].new_path.size <= @moves[j].new_path.size }
+    }
+}
+
+// Whether looking up the `key` finds what looking up the names would.
+pub spec fn Scope.is_key(self, key: Path, names: [Text]) -> Bool {
+  key == names or (@taken.paths.is_empty() and @filled.paths.is_empty())
+}
+
+pub spec fn PathSet.is_of(self, fields: [Names]) -> Bool {
+  (every path in @paths { fields.has(path) }) and every names in fields {
+    any path in @paths { path == names }
+  }
+}
+
+spec fn are_only_tails(tails: Map<Path, List<Path>>, paths: Set<Path>) -> Bool {
+  every start, rests in tails {
+    every tail in rests {
+      any whole in paths { routes.splits(whole, start, tail) }
+    }
+  }
+}
+
+// Whether they have the path's tails from each of the first `count` places where it can be cut.
+spec fn has_tails(tails: Map<Path, List<Path>>, path: Path, count: Int) -> Bool {
+  every cut in 1..min(count, path.size) {
+    tails.get(path[..cut]) is some(rests) and rests.has(path[cut..])
+  }
+}
+
+pub spec fn Piece.is_in(self, schema: Schema, record: Piece) -> Bool {
+  @slot.fits(schema, record.slot.offset + (schema.shapes.get(record.slot.shape)?.size else 0))
+}
+
+// The holes that a scope finds along a route are those of the fields at its ends.
+pub proof fn finds_holes(scope: Scope, pair: Pair, route: Route, old_key: Path, new_key: Path) {
+  require scope.is_for(pair), route.was.size > 0, route.now.size > 0
+  require scope.is_key(old_key, route.was), scope.is_key(new_key, route.now)
+  claim are_same(scope.holes(old_key, new_key).taken, routes.tails(pair.all_taken(), route.was))
+  claim are_same(scope.holes(old_key, new_key).filled, routes.tails(pair.all_filled(), route.now))
+}
+
+pub proof fn finds_free_name(scope: Scope, pair: Pair, key: Path, name: Text) {
+  require scope.is_for(pair), scope.is_key(key, [name])
+  claim pair.is_free(name) == (not scope.taken.has(key) and not scope.filled.has(key))
+}
