@@ -10,7 +10,7 @@ part proofs/carry_scalars
 import ./buffer { Damage, Object }
 import ./losses { Loss }
 import ./numbers { Number, Width }
-import ./paths { Part, Step, counterpart, part_at }
+import ./paths { Part, Step, part_at }
 import ./plan {
   Addition, ArrayChange, ChoiceChange, LinkChange, Mapping, MappingId, NumberChange, RecordChange,
   RiskId,
@@ -389,7 +389,7 @@ fn Output.carry_arrays(
 ) fails Damage | Refusal {
   proved require @is_for(survey)
     and is_planned(survey, mapping)
-    and mapping.change == :array(change)
+    and identical(mapping.change, :array(change))
   proved require is_batch(survey, batch, offset, mapping)
   claim never panics except ["deep recursion", losses.count_is_full]
   claim if succeeds and @is_building {
@@ -485,7 +485,7 @@ fn Output.carry_fields(
 ) fails Damage | Refusal {
   proved require @is_for(survey)
     and is_planned(survey, mapping)
-    and mapping.change == :record(change)
+    and identical(mapping.change, :record(change))
   proved require is_batch(survey, batch, offset, mapping)
   claim never panics except ["deep recursion", losses.count_is_full]
   claim if succeeds and @is_building {

@@ -129,7 +129,7 @@ fn Tally.add_names_copy(edit self, names: Map<Text, Text>) {
   }
 }
 
-fn Tally.add_path_copies(edit self, count: Int, path: [Text]) {
+fn Tally.add_path_copies(edit self, count: Size, path: [Text]) {
   @add(count, max(path.size, least_room) * text_size)
   for name in path { @add_texts(count, name.size) }
 }
@@ -154,7 +154,7 @@ fn Tally.add_plan(edit self, survey: Survey) {
   }
 }
 
-fn record_name_size(old_name: Str, new_name: Str) -> Int {
+fn record_name_size(old_name: Str, new_name: Str) -> Size {
   old_name.size + if old_name == new_name { 0 } else { "( as )".size + new_name.size }
 }
 
@@ -166,9 +166,9 @@ fn Tally.add_old_fields(edit self, before: Schema, name_size: Size, fields: [Fie
   }
 }
 
-fn Tally.add_subjects(edit self, shape: Shape, subject_size: Int) {
+fn Tally.add_subjects(edit self, shape: Shape, size: Size) {
   levels = shape.name.skip(0, "[")
-  @add_texts(1 + 2 * levels, subject_size + "[]".size * levels)
+  @add_texts(1 + 2 * levels, size + "[]".size * levels)
 }
 
 // It keeps the new fields in a table, and any of them may become an Addition, and be refused.
@@ -208,6 +208,9 @@ fn Tally.add_field_index(edit self, schema: Schema) {
 
 // `Scope.new`, and the matching of a record's fields under its notes and around its holes.
 fn Tally.add_scope(edit self, matcher: Matcher, mapping: Mapping, holes: Holes) {
+  proved require mapping.old_shape < matcher.before.shapes.size
+  proved require mapping.new_shape < matcher.after.shapes.size
+
   :record(change) = mapping.change else return
   moves = matcher.moves(mapping.old_shape, mapping.new_shape)
   if moves.is_empty() and holes.is_empty() { return }
@@ -248,7 +251,7 @@ fn Tally.add_keys(edit self, record: Shape) {
 // A path is in a `Move` and a `PathSet`, and is joined for a subject. The set also has its two
 // parts for each record on its way. That record may be named, and have the rest of its fields
 // listed, and the path's tail may be handed on as a hole and looked up.
-fn Tally.add_hole(edit self, name_size: Int, path: Path) {
+fn Tally.add_hole(edit self, name_size: Size, path: Path) {
   @add_path_copies(2, path)
   @add(least_room, list_size + slot_size)
   @add_texts(2, subject_size(name_size, path))
@@ -260,8 +263,10 @@ fn Tally.add_hole(edit self, name_size: Int, path: Path) {
   }
 }
 
-fn subject_size(name_size: Int, path: [Text]) -> Int {
-  path.sum(name => ".".size + name.size).saturating_add(name_size)
+fn subject_size(name_size: Size, path: [Text]) -> Size {
+  var tally = Tally { bytes: name_size }
+  for name in path { tally.add(1, ".".size + name.size) }
+  tally.bytes
 }
 
 // Each risk has a count. Its Loss is listed, moved to make room for the roots', looked up, and
@@ -316,7 +321,7 @@ fn Tally.add_grown_table(edit self, count: Size, entry_size: Size) {
 }
 
 // A text's block is rounded up to a multiple of 16.
-fn Tally.add_texts(edit self, count: Size, size: Size) { @add(count, size + 16) }
+fn Tally.add_texts(edit self, count: Size, size: Int) { @add(count, size + 16) }
 
 fn Tally.add(edit self, count: Int, size: Int) {
   @bytes = min(count.saturating_mul(size).saturating_add(@bytes), Size.largest())

@@ -95,31 +95,3 @@ pub spec fn is_same_kind(before: Schema, after: Schema, old_id: ShapeId, new_id:
     else => false
   }
 }
-
-// Where the part that a path names is in the new value, or none if it doesn't survive.
-pub spec fn counterpart(
-  before: Schema,
-  after: Schema,
-  old_id: ShapeId,
-  new_id: ShapeId,
-  path: [Step],
-) -> Part? {
-  was = try part_at(before, old_id, path)
-  now = try part_at(after, new_id, path)
-  if is_same_kind(before, after, was.shape, now.shape) { now } else { none }
-}
-
-// Two different parts of a value never have both the same offset and the same shape.
-pub proof fn paths_are_distinct(schema: Schema, id: ShapeId, a: [Step], b: [Step]) {
-  require part_at(schema, id, a) is not none, part_at(schema, id, a) == part_at(schema, id, b)
-  decreases a.size
-  claim a == b
-
-  if a.size > 0 and b.size > 0 {
-    if child(schema, id, a[0]) is some(first) {
-      // The two paths start alike, since a value's fields or elements don't overlap.
-      prove a[0] == b[0] by { children_are_apart(schema, id, a[0], b[0]) }
-      paths_are_distinct(schema, first.shape, a[1..], b[1..])
-    }
-  }
-}

@@ -1,18 +1,18 @@
 // Matches old definitions with new ones by their names and notes. A plan depends on the definitions
 // alone, and says where each part of an old value goes, and what can be lost on the way.
 
-part proofs/plan, proofs/relocate
+part proofs/plan, proofs/plan_records, proofs/relocate
 
 import ./fields { Slot }
 import ./losses { Cause }
 import ./matching { ChoiceNotes }
 import ./notes { Path }
 import ./numbers { Number, Width }
-import ./paths { Part, Step, child, counterpart, is_same_kind, part_at }
-import ./routes
+import ./paths { Part, Step, field_at, is_same_kind, part_at, starts_with }
+import ./routes { Pair, Route }
 import ./rules
 import ./schema { Field, Kind, Link, Schema, ShapeId }
-import ./scope { Holes, Matcher, Move, Piece, Scope }
+import ./scope { Holes, Matcher, Move, Piece, Scope, finds_free_name, finds_holes }
 
 // Positions in `Plan.mappings` and `Plan.risks`.
 pub type MappingId = Size
@@ -29,6 +29,7 @@ pub data Mapping {
   new_size: Size,
   // Whether copying its bytes is all that it takes.
   is_copy: Bool,
+  holes: ProofOnly<Holes>,
   change: Change,
 }
 
@@ -70,7 +71,9 @@ pub data ArrayChange {
 pub data RecordChange {
   // Each of the old record's own fields, in order, and then each field that a note moves.
   fields: List<FieldChange>,
-  own_count: Size,
+  // How many of those are its own, and the route that each follows.
+  own_count: ProofOnly<Size>,
+  routes: ProofOnly<List<Route>>,
   // Where each moved field is in that list, by its old offset and shape.
   moves: Box<Map<(Size, ShapeId), Size>>?,
   additions: List<Addition>,
@@ -145,7 +148,7 @@ pub inline fn Plan.relocate(
     if part_at(schemas.before, record, path) == Part { at: offset, shape: wanted } {
       result.part()
         == if new_record is some(id) {
-          counterpart(schemas.before, after, record, id, path)
+          Pair { before: schemas.before, after, old_id: record, new_id: id }.counterpart(path)
         } else {
           none
         }
@@ -183,8 +186,8 @@ pub inline fn Plan.relocate(
         proof enters_field(
           before, after, self, whole, goal, depth, mapping, rest, new_offset, change, index,
         )
-        proof looks_in_field(before, after, self, mapping, change, index, inside)
         rest -= field.old_offset
+        spec depth += change.routes[index].was.size
         :kept(inner) = field.fate else return lost_part(before, field.old_shape, rest, wanted)
         new_offset += field.new_offset
         id = inner
@@ -203,6 +206,7 @@ pub inline fn Plan.relocate(
         if index >= change.old_length { return :no_such_part }
         if index >= change.kept_length { return lost_part(before, element.old_shape, rest, wanted) }
         new_offset += index * element.new_size
+        spec depth += 1
         id = change.element
       }
       :same_scalar | :number(_) | :choices(_) | :link(_) => {
@@ -210,8 +214,6 @@ pub inline fn Plan.relocate(
         return :no_such_part
       }
     }
-
-    spec depth += 1
   }
 
   prove is_faithful_mapping(before, after, @mappings, @risks.size, @mappings[id])
@@ -228,27 +230,55 @@ inline fn RecordChange.find(
   offset: Size,
   wanted: ShapeId,
 ) -> Size {
-  if @moves is some(moves) and find_move(before, moves, record, offset, wanted) is some(index) {
+  spec goal = Part { at: offset, shape: wanted }
+  proved require @has_old_fields(before, record) and record != wanted
+  claim never panics
+  claim @carries(before, record, result, goal)
+
+  if @moves is not none and @find_move(before, record, offset, wanted) is some(index) {
     return index
   }
 
-  @fields[..@own_count].partition_point(each => each.old_offset <= offset) - 1
+  own_fields = @fields[..@fields.size - (@moves?.size else 0)]
+  index = own_fields.partition_point(each => each.old_offset <= offset) - 1
+  proof finds_own_field(self, before, record, index, goal)
+  index
 }
 
-fn find_move(
+fn RecordChange.find_move(
+  self,
   before: Schema,
-  moves: Map<(Size, ShapeId), Size>,
   record: ShapeId,
   offset: Size,
   wanted: ShapeId,
 ) -> Size? {
-  var found: Size? = none, id = record, start = 0
-  while id != wanted and before.shapes[id].kind is :record(fields) {
-    field = fields[fields.partition_point(each => each.offset <= offset - start) - 1]
-    (id, start) = (field.shape, start + field.offset)
-    if moves.get((start, id)) is some(index) { found = index }
+  spec goal = Part { at: offset, shape: wanted }
+  proved require @has_old_fields(before, record)
+  claim never panics
+  claim if result is some(index) {
+    @carries(before, record, index, goal)
+  } else {
+    @leaves(before, record, goal)
   }
 
+  some(moves) = @moves else return none
+  var found: Size? = none, id = record, start = 0
+  spec var names = List<Text>()
+  while id != wanted and before.shapes[id].kind is :record(fields) {
+    invariant is_around(before, record, names, Part { at: start, shape: id }, goal)
+    invariant @is_innermost(names, found)
+    invariant if found is some(index) { holds(before, record, @fields[index].old_part(), goal) }
+
+    index = fields.partition_point(each => each.offset <= offset - start) - 1
+    field = fields[index]
+    proof steps_inward(before, record, names, Part { at: start, shape: id }, index, goal)
+    (id, start) = (field.shape, start + field.offset)
+    proof meets_move(self, before, record, names, field.name, found, start, id)
+    spec names = names + [field.name]
+    if moves.get((start, id)) is some(moved) { found = moved }
+  }
+
+  proof ends_at_innermost(self, before, record, names, Part { at: start, shape: id }, found, goal)
   found
 }
 
@@ -284,7 +314,7 @@ fn Plan.map(
   proved require numbers.fits(default_bits, matcher.after.shapes[new_id].alignment)
   claim @is_faithful(matcher.before, matcher.after) and @extends(old self)
   claim (result is not none) == is_same_kind(matcher.before, matcher.after, old_id, new_id)
-  claim if result is some(found) { maps(@mappings, found, old_id, new_id) }
+  claim if result is some(found) { maps_around(@mappings, found, old_id, new_id, old holes) }
 
   if @find_mapping(old_id, new_id, holes) is some(known) { return known }
   before = matcher.before.shapes[old_id]
@@ -341,8 +371,8 @@ fn Plan.map(
       is_same = is_renamed or before.name == after.name
       name = if is_same { before.name } else { "({before.name} as {after.name})" }
       scope = Scope(matcher, old_id, new_id, holes)
-      spec ids = (old_id, new_id)
-      :record(@match_fields(matcher, scope, name, old_fields, new_fields, proof_only(ids)))
+      spec pair = holes.pair(matcher.before, matcher.after, old_id, new_id)
+      :record(@match_fields(matcher, scope, name, old_fields, new_fields, proof_only(pair)))
     }
     else => return none
   }
@@ -353,9 +383,9 @@ fn Plan.map(
       new_shape: new_id,
       old_size: before.size,
       new_size: after.size,
-      // A copy could put old padding in a hole, and a new field's zero default isn't written.
-      is_copy: before.size == after.size and holes.is_empty() and @moves_nothing(change),
+      is_copy: before.size == after.size and @moves_nothing(change, holes),
       change,
+      holes: proof_only(holes),
     },
     holes,
     proof_only(matcher.before),
@@ -377,8 +407,9 @@ fn Plan.add(
 ) -> MappingId {
   proved require @is_faithful(before, after)
   proved require is_faithful_mapping(before, after, @mappings, @risks.size, mapping)
+  proved require mapping.holes == holes
   claim @is_faithful(before, after) and @extends(old self)
-  claim maps(@mappings, result, old mapping.old_shape, old mapping.new_shape)
+  claim maps_around(@mappings, result, old mapping.old_shape, old mapping.new_shape, old holes)
 
   prove every each in @mappings + [mapping] {
     is_faithful_mapping(before, after, @mappings + [mapping], @risks.size, each)
@@ -443,34 +474,49 @@ fn Plan.match_fields(
   record: Str,
   old_fields: [Field],
   new_fields: [Field],
-  ids: ProofOnly<(ShapeId, ShapeId)>,
+  pair: ProofOnly<Pair>,
 ) -> RecordChange {
   spec before = matcher.before
   spec after = matcher.after
-  proved require @is_faithful(before, after)
-  proved require has_fields(before, ids.0, old_fields) and has_fields(after, ids.1, new_fields)
+  proved require @is_faithful(before, after) and is_scope(matcher, scope, pair)
+  proved require has_fields(before, pair.old_id, old_fields)
+  proved require has_fields(after, pair.new_id, new_fields)
   claim @is_faithful(before, after) and @extends(old self)
-  claim matches_fields(before, after, @mappings, @risks.size, old_fields, ids.1, result.fields)
-  claim every addition in result.additions { has_room_for(after, ids.1, addition) }
+  claim matches_record(pair, @mappings, @risks.size, result)
 
   var unfilled = Map.of(new_fields, field => (field.name, field))
   var change = RecordChange {
     fields: [],
-    own_count: old_fields.size,
+    own_count: proof_only(old_fields.size),
+    routes: proof_only([]),
     moves: none,
     additions: [],
     remnants: [],
   }
 
   change.fields.reserve_exact(old_fields.size + scope.moves.size)
-  for field in old_fields {
+  for at, field in old_fields {
+    invariant @is_faithful(before, after) and @extends(old self)
+    invariant change.fields.size == change.routes.size == at
+    invariant are_known_risks(change.remnants, @risks.size)
+    invariant matches_fields(pair, @mappings, @risks.size, old_fields[..at], change)
+    invariant every name, new in unfilled { new.name == name and new_fields.has(new) }
+    invariant every new in new_fields {
+      unfilled.has(new.name) or any done in 0..at { old_fields[done].name == new.name }
+    }
+
     path = scope.key(field.name)
     was = Piece { subject: "{record}.{field.name}", slot: Slot(field) }
+    spec route = Route.namesake(field.name)
+    proof finds_free_name(scope, pair, path, field.name)
+    proof paths.own_field(before, pair.old_id, field.name)
+    proof paths.own_field(after, pair.new_id, field.name)
     namesake = if scope.filled.has(path) { none } else { unfilled.get(field.name) }
     (fate, new_offset): (FieldFate, Size) = match namesake {
       _ if scope.taken.has(path) => (:taken, 0)
       none => (@lose(matcher, scope, path, was, :field_removed, edit change.remnants), 0)
       some(new) => {
+        proof finds_holes(scope, pair, route, path, path)
         (@keep(matcher, scope, path, path, was, Slot(new), edit change.remnants), new.offset)
       }
     }
@@ -482,17 +528,24 @@ fn Plan.match_fields(
       new_offset,
       fate,
     })
+
+    change.routes = proof_only(change.routes + [route])
+
+    prove matches_field(pair, @mappings, @risks.size, field, change.fields[at], route)
   }
 
   change.additions.reserve_exact(unfilled.size)
   for name, field in unfilled {
+    invariant have_room(after, pair.new_id, change.additions)
+
     path = scope.key(name)
     if scope.filled.has(path) { continue }
     now = Piece { subject: "{record}.{name}", slot: Slot(field) }
-    add_defaults(matcher, scope, path, now, edit change.additions)
+    add_defaults(matcher, scope, path, now, edit change.additions, proof_only(pair.new_id))
   }
 
-  if not scope.moves.is_empty() { @match_moves(matcher, scope, record, edit change) }
+  if not scope.moves.is_empty() { @match_moves(matcher, scope, record, edit change, pair) }
+  proof fields_make_a_record(scope, pair, @mappings, @risks.size, old_fields, change)
   change
 }
 
@@ -502,17 +555,44 @@ fn Plan.match_moves(
   scope: Scope,
   record: Str,
   edit change: RecordChange,
+  pair: ProofOnly<Pair>,
 ) {
+  spec before = matcher.before
+  spec after = matcher.after
+  proved require @is_faithful(before, after) and is_scope(matcher, scope, pair)
+  proved require change.fields.size == change.routes.size == change.own_count
+  proved require has_sound_extras(pair, @risks.size, change)
+  claim @is_faithful(before, after) and @extends(old self)
+  claim change.extends(old change)
+  claim matches_moves(pair, @mappings, @risks.size, scope.moves, change)
+  claim has_sound_extras(pair, @risks.size, change) and change.has_positions()
+
   var positions = Map<(Size, ShapeId), Size>()
   positions.reserve(scope.moves.size)
-  for Move { old_path, new_path, was, now } in scope.moves {
+  for at, Move { old_path, new_path, was, now } in scope.moves {
+    invariant @is_faithful(before, after) and @extends(old self)
+    invariant change.extends(old change)
+    invariant matches_moves(pair, @mappings, @risks.size, scope.moves[..at], change)
+    invariant has_sound_extras(pair, @risks.size, change)
+    invariant are_positions(positions, change.own_count, change.fields)
+
+    spec route = scope.moves[at].route()
+    prove scope.moves[at].acts_in(pair)
+    proof finds_holes(scope, pair, route, old_path, new_path)
     piece = Piece { subject: "{record}.{old_path.join(".")}", slot: was }
     fate = @keep(matcher, scope, old_path, new_path, piece, now, edit change.remnants)
     if fate is not :kept(_) {
       place = Piece { subject: "{record}.{new_path.join(".")}", slot: now }
-      add_defaults(matcher, scope, new_path, place, edit change.additions)
+      add_defaults(matcher, scope, new_path, place, edit change.additions, proof_only(pair.new_id))
     }
 
+    prove every earlier in scope.moves[..at] { earlier.was.part() != was.part() } by {
+      if earlier.was.part() == was.part() {
+        paths.fields_are_distinct(before, pair.old_id, earlier.old_path, old_path)
+      }
+    }
+
+    prove not positions.has((was.offset, was.shape))
     positions[(was.offset, was.shape)] = change.fields.size
     change.fields.push(FieldChange {
       old_shape: was.shape,
@@ -520,6 +600,10 @@ fn Plan.match_moves(
       new_offset: now.offset,
       fate,
     })
+
+    change.routes = proof_only(change.routes + [route])
+
+    prove follows(pair, @mappings, change.fields[change.own_count + at], route)
   }
 
   change.moves = Box.of(positions)
@@ -536,6 +620,17 @@ fn Plan.keep(
   now: Slot,
   edit remnants: List<RiskId>,
 ) -> FieldFate {
+  spec before = matcher.before
+  spec after = matcher.after
+  proved require @is_faithful(before, after) and are_known_risks(remnants, @risks.size)
+  proved require was.slot.fits(before, schema.max_bytes) and now.fits(after, schema.max_bytes)
+  claim @is_faithful(before, after) and @extends(old self)
+  claim is_known_fate(result, @risks.size) and are_known_risks(remnants, @risks.size)
+  claim (result is :kept(_)) == is_same_kind(before, after, was.slot.shape, now.shape)
+  claim if result is :kept(id) {
+    maps_around(@mappings, id, was.slot.shape, now.shape, scope.holes(old_path, new_path))
+  }
+
   holes = scope.holes(old_path, new_path)
   match @map(matcher, was.slot.shape, now.shape, holes, was.subject, now.default_bits) {
     some(mapping) => :kept(mapping)
@@ -553,6 +648,11 @@ fn Plan.lose(
   cause: Cause,
   edit remnants: List<RiskId>,
 ) -> FieldFate {
+  proved require was.slot.fits(matcher.before, schema.max_bytes)
+  proved require are_known_risks(remnants, @risks.size)
+  claim result is not :kept(_) and @risks.size >= old @risks.size
+  claim is_known_fate(result, @risks.size) and are_known_risks(remnants, @risks.size)
+
   if not scope.taken.has_inside(path) { return :lost(@risk(was.subject, cause)) }
   for piece in scope.taken.rest_of(matcher.before, path, was) {
     remnants.push(@risk(piece.subject, :field_removed))
@@ -561,14 +661,20 @@ fn Plan.lose(
   :taken
 }
 
-// Gives a new field its defaults, apart from what notes fill in it.
+// Gives a new field of the `record` its defaults, apart from what notes fill in it.
 fn add_defaults(
   matcher: Matcher,
   scope: Scope,
   path: Path,
   take now: Piece,
   edit additions: List<Addition>,
+  record: ProofOnly<ShapeId>,
 ) {
+  spec after = matcher.after
+  proved require after.shapes.get(record) is some(shape) and now.slot.fits(after, shape.size)
+  proved require have_room(after, record, additions)
+  claim have_room(after, record, additions)
+
   if not scope.filled.has_inside(path) { return additions.push(addition_for(now)) }
   for piece in take scope.filled.rest_of(matcher.after, path, now) {
     additions.push(addition_for(piece))
@@ -580,7 +686,7 @@ fn addition_for(take piece: Piece) -> Addition {
   Addition { subject: take piece.subject, shape, offset, count: 1, default_bits }
 }
 
-fn Plan.moves_nothing(self, change: Change) -> Bool {
+fn Plan.moves_nothing(self, change: Change, holes: Holes) -> Bool {
   claim if result { has_only_copies(@mappings, change) }
 
   match change {
@@ -591,6 +697,8 @@ fn Plan.moves_nothing(self, change: Change) -> Bool {
         and array.kept_length == array.old_length
         and array.addition is none
     }
+    // A copy could put old padding in a hole, and a new field's zero default isn't written.
+    :record(_) if not holes.is_empty() => false
     :record(record) => record.additions.is_empty() and record.fields.all(field => {
       field.fate is :kept(id) and @mappings[id].is_copy and field.old_offset == field.new_offset
     })

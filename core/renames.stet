@@ -13,6 +13,8 @@ Rename is Shown {
 }
 
 pub fn list(survey: Survey) -> List<Rename> {
+  claim never panics
+
   (before, after) = (survey.before, survey.after)
   (matcher, sources) = (Matcher(before, after), find_sources(survey))
   var renames = List<Rename>()
@@ -38,13 +40,18 @@ pub fn list(survey: Survey) -> List<Rename> {
 
 // For each new type that has notes on its members, the old types that it's matched with.
 fn find_sources(survey: Survey) -> Map<ShapeId, Set<ShapeId>> {
+  claim every _, old_ids in result {
+    every id in old_ids { id < survey.before.shapes.size }
+  }
+
   var sources = Map<ShapeId, Set<ShapeId>>()
   for id, _ in survey.after.notes.fields { sources[id] = Set() }
 
   // The plan only has the enumerations that some field uses.
-  for id, _ in survey.after.notes.choices {
+  for id, shape in survey.after.shapes {
+    if not survey.after.notes.choices.has(id) { continue }
     sources[id] = Set()
-    old_id = survey.before.find(survey.after.shapes[id].name) else continue
+    old_id = survey.before.find(shape.name) else continue
     if survey.before.shapes[old_id].kind is :enum(_) { sources[id].add(old_id) }
   }
 
@@ -56,6 +63,8 @@ fn find_sources(survey: Survey) -> Map<ShapeId, Set<ShapeId>> {
 }
 
 fn renamed_members(matcher: Matcher, old_id: ShapeId, new_id: ShapeId) -> List<Rename> {
+  proved require old_id < matcher.before.shapes.size and new_id < matcher.after.shapes.size
+
   :enum(old_names) = matcher.before.shapes[old_id].kind
     else return matcher.moves(old_id, new_id).map(move => {
       Rename { old_name: move.old_path.join("."), new_name: move.new_path.join(".") }

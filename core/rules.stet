@@ -5,8 +5,8 @@ part proofs/rules
 
 import ./buffer { address_of, is_live_at, is_whole, record_at }
 import ./numbers { Number }
-import ./paths { Part, Step, counterpart, part_at }
-import ./routes
+import ./paths { Part, Step, part_at }
+import ./routes { Pair }
 import ./schema { Link, Schema, ShapeId }
 
 // `bytes` is the old buffer.
@@ -76,11 +76,15 @@ pub spec fn Migration.has_freed(self, part: Part) -> Bool {
   any name: Name { @freed_part(name) == part }
 }
 
+// Returns none unless the object survives.
+pub spec fn Migration.pair(self, ordinal: Int) -> Pair? {
+  object = try @old_object(ordinal)
+  Pair { before: @before, after: @after, old_id: object.shape, new_id: try @new_record(ordinal) }
+}
+
 // Where a value belongs in the new buffer, or none if it doesn't survive.
 pub spec fn Migration.new_part(self, name: Name) -> Part? {
-  object = try @old_object(name.object)
-  part = try counterpart(@before, @after, object.shape, try @new_record(name.object), name.path)
-  part.moved_by(@new_address(name.object))
+  (try (try @pair(name.object)).counterpart(name.path)).moved_by(@new_address(name.object))
 }
 
 // Whether a link that held `old_bits` may hold `new_bits` under its new type.
@@ -273,8 +277,7 @@ pub proof fn separate_values_stay_separate(migration: Migration, a: Name, b: Nam
 
   if a.object < b.object { new_objects_are_apart(migration, a.object, b.object) }
   if b.object < a.object and b.object >= 0 { new_objects_are_apart(migration, b.object, a.object) }
-  if migration.new_part(a) == migration.new_part(b)
-      and migration.new_record(a.object) is some(record) {
-    paths.paths_are_distinct(migration.after, record, a.path, b.path)
+  if migration.new_part(a) == migration.new_part(b) and migration.pair(a.object) is some(pair) {
+    routes.counterparts_are_distinct(pair, a.path, b.path)
   }
 }

@@ -85,8 +85,7 @@ spec fn part_has_arrived(
   path: [Step],
 ) -> Bool {
   was = part_at(migration.before, mapping.old_shape, path) else return true
-  now = counterpart(migration.before, migration.after, mapping.old_shape, mapping.new_shape, path)
-    else return true
+  now = mapping.pair(migration.before, migration.after).counterpart(path) else return true
   migration.is_carried(bytes, was.moved_by(from), now.moved_by(to))
 }
 
@@ -123,7 +122,7 @@ proof fn stays(survey: Survey, before: [u8], after: [u8], mapping: Mapping, from
   prove every path: List<Step> {
     part_has_arrived(survey.migration(), after, mapping, from, to, path)
   } by {
-    if part_at(survey.after, mapping.new_shape, path) is some(now) {
+    if mapping.pair(survey.before, survey.after).counterpart(path) is some(now) {
       same_bits(before, after, to + now.at, survey.after.shapes[now.shape].size)
     }
   }

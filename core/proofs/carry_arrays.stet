@@ -77,9 +77,10 @@ spec fn Run.is_carried(
 
 proof fn is_a_run(survey: Survey, mapping: Mapping, change: ArrayChange, run: Run) {
   require is_planned(survey, mapping),
-    mapping.change == :array(change),
+    identical(mapping.change, :array(change)),
     is_batch(survey, run.batch, run.offset, mapping)
-  require survey.plan.mappings.get(change.element) == run.element, run.length == change.kept_length
+  require identical(survey.plan.mappings.get(change.element), run.element),
+    run.length == change.kept_length
   claim run.is_sound(survey) and run.length * run.element.new_size <= mapping.new_size
 
   prove is_planned(survey, run.element)
@@ -228,8 +229,11 @@ proof fn arrays_arrive(
   change: ArrayChange,
   run: Run,
 ) {
-  require is_planned(survey, mapping), mapping.change == :array(change), run.has_all(survey, bytes)
-  require survey.plan.mappings.get(change.element) == run.element, run.length == change.kept_length
+  require is_planned(survey, mapping),
+    identical(mapping.change, :array(change)),
+    run.has_all(survey, bytes)
+  require identical(survey.plan.mappings.get(change.element), run.element),
+    run.length == change.kept_length
   claim have_arrived(survey, bytes, run.batch, run.offset, mapping)
 
   prove every j, move in run.batch {
@@ -267,7 +271,7 @@ proof fn array_arrives(
   to: Int,
 ) {
   require is_planned(survey, mapping),
-    mapping.change == :array(change),
+    identical(mapping.change, :array(change)),
     change.element < survey.plan.mappings.size
 
   spec element = survey.plan.mappings[change.element]

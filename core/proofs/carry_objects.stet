@@ -113,7 +113,7 @@ proof fn objects_arrive(
   require is_object_batch(survey, survey.object_count(), record, batch), is_planned(survey, mapping)
   require mapping.old_shape == record,
     routes.successor(survey.before, survey.after, record) == mapping.new_shape
-  require batch.size > 0
+  require batch.size > 0, mapping.holes.is_empty()
   require changes_only(before, headed, batch, -8, 8), have_headers(headed, batch, mapping.new_shape)
   require has_carried(survey, headed, after, batch, no_offset, mapping)
 
@@ -143,7 +143,7 @@ proof fn object_arrives(survey: Survey, bytes: [u8], mapping: Mapping, move: Mov
   spec migration = survey.migration()
 
   require is_move_of(survey, move, object), migration.old_object(object)?.shape == mapping.old_shape
-  require migration.new_record(object) == mapping.new_shape
+  require migration.new_record(object) == mapping.new_shape, mapping.holes.is_empty()
   require buffer.record_at(bytes, move.to) == mapping.new_shape, buffer.is_live_at(bytes, move.to)
   require has_arrived(migration, bytes, mapping, move.from, move.to)
 

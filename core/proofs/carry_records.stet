@@ -36,7 +36,7 @@ spec fn have_fields(
 
 proof fn field_is_inside(survey: Survey, mapping: Mapping, change: RecordChange, index: Int) {
   require is_planned(survey, mapping),
-    mapping.change == :record(change),
+    identical(mapping.change, :record(change)),
     0 <= index < change.fields.size
 
   spec field = change.fields[index]
@@ -52,17 +52,47 @@ proof fn field_is_inside(survey: Survey, mapping: Mapping, change: RecordChange,
   }
 }
 
-// Fields with different names have different places in the new record.
-proof fn fields_are_apart(survey: Survey, mapping: Mapping, change: RecordChange, i: Int, j: Int) {
-  require is_planned(survey, mapping),
-    mapping.change == :record(change),
-    0 <= i < j < change.fields.size
+// Carrying a field doesn't undo an earlier one, though a note may put it inside that.
+proof fn field_stays(
+  survey: Survey,
+  before: [u8],
+  after: [u8],
+  mapping: Mapping,
+  change: RecordChange,
+  i: Int,
+  j: Int,
+  from: Int,
+  to: Int,
+) {
+  require is_planned(survey, mapping), identical(mapping.change, :record(change))
+  require 0 <= i < j < change.fields.size
 
-  spec a = change.fields[i]
-  spec b = change.fields[j]
-  claim if a.fate is :kept(x) and b.fate is :kept(y) {
-    a.new_offset + survey.plan.mappings[x].new_size <= b.new_offset
-      or b.new_offset + survey.plan.mappings[y].new_size <= a.new_offset
+  spec field = change.fields[i]
+  spec start = to + change.fields[j].new_offset
+
+  require has_field(survey, before, field, from, to)
+  require is_unchanged(before, after, to, start)
+  require change.fields[j].fate is :kept(id)
+    and survey.plan.mappings.get(id) is some(later)
+    and is_unchanged(before, after, start + later.new_size, to + mapping.new_size)
+
+  claim has_field(survey, after, field, from, to)
+
+  field_is_inside(survey, mapping, change, i)
+  field_is_inside(survey, mapping, change, j)
+  if field.fate is :kept(id) {
+    (pair, inner) = (mapping.pair(survey.before, survey.after), survey.plan.mappings[id])
+    (old_at, new_at) = (from + field.old_offset, to + field.new_offset)
+    prove every path: List<Step> {
+      part_has_arrived(survey.migration(), after, inner, old_at, new_at, path)
+    } by {
+      has_part(survey.migration(), before, inner, old_at, new_at, path)
+      plan.changes_are_apart(pair, survey.plan.mappings, survey.plan.risks.size, change, i, j, path)
+      if inner.pair(survey.before, survey.after).counterpart(path) is some(now)
+          and survey.after.shapes[now.shape].kind is not :record(_) {
+        same_bits(before, after, new_at + now.at, survey.after.shapes[now.shape].size)
+      }
+    }
   }
 }
 
@@ -79,7 +109,7 @@ proof fn field_arrives(
   id: MappingId,
 ) {
   require is_planned(survey, mapping),
-    mapping.change == :record(change),
+    identical(mapping.change, :record(change)),
     are_apart(batch, mapping.new_size)
   require 0 <= index < change.fields.size,
     change.fields[index].fate == :kept(id),
@@ -96,18 +126,8 @@ proof fn field_arrives(
       has_field(survey, after, field, move.from + offset.from, move.to + offset.to)
     }
   } by {
-    if field.fate is :kept(earlier) {
-      field_is_inside(survey, mapping, change, i)
-      fields_are_apart(survey, mapping, change, i, index)
-      stays(
-        survey,
-        before,
-        after,
-        survey.plan.mappings[earlier],
-        move.from + offset.from + field.old_offset,
-        move.to + offset.to + field.new_offset,
-      )
-    }
+    (from, to) = (move.from + offset.from, move.to + offset.to)
+    field_stays(survey, before, after, mapping, change, i, index, from, to)
   }
 }
 
@@ -119,7 +139,7 @@ proof fn records_arrive(
   mapping: Mapping,
   change: RecordChange,
 ) {
-  require is_planned(survey, mapping), mapping.change == :record(change)
+  require is_planned(survey, mapping), identical(mapping.change, :record(change))
   require have_fields(survey, bytes, batch, offset, change.fields)
   claim have_arrived(survey, bytes, batch, offset, mapping)
 
@@ -138,39 +158,22 @@ proof fn record_arrives(
   from: Int,
   to: Int,
 ) {
-  require is_planned(survey, mapping), mapping.change == :record(change)
+  require is_planned(survey, mapping), identical(mapping.change, :record(change))
   require every field in change.fields { has_field(survey, bytes, field, from, to) }
   claim has_arrived(survey.migration(), bytes, mapping, from, to)
 
   prove every path: List<Step> {
     part_has_arrived(survey.migration(), bytes, mapping, from, to, path)
   } by {
-    if path.size > 0
-        and path[0] is :field(name)
-        and survey.before.shapes[mapping.old_shape].kind is :record(fields) {
-      if fields.find_where(each => each.name == name) is some(index)
-          and paths.child(survey.after, mapping.new_shape, path[0]) is some(new) {
-        field = change.fields[index]
-        prove plan.matches_field(
-          survey.before,
-          survey.after,
-          survey.plan.mappings,
-          survey.plan.risks.size,
-          fields[index],
-          mapping.new_shape,
-          field,
-        )
-        if counterpart(survey.before, survey.after, field.old_shape, new.shape, path[1..])
-            is not none {
-          paths.survivors_have_one_kind(
-            survey.before,
-            survey.after,
-            field.old_shape,
-            new.shape,
-            path[1..],
-          )
+    if path.size > 0 and part_at(survey.before, mapping.old_shape, path) is not none {
+      pair = mapping.pair(survey.before, survey.after)
+      plan.has_carrier(pair, survey.plan.mappings, survey.plan.risks.size, change, path)
+      prove every i, field in change.fields {
+        if change.sends(pair, survey.plan.mappings, i, path) {
+          part_has_arrived(survey.migration(), bytes, mapping, from, to, path)
         }
-
+      } by {
+        field_is_inside(survey, mapping, change, i)
         if field.fate is :kept(id) {
           has_part(
             survey.migration(),
@@ -178,7 +181,7 @@ proof fn record_arrives(
             survey.plan.mappings[id],
             from + field.old_offset,
             to + field.new_offset,
-            path[1..],
+            path[change.routes[i].was.size..],
           )
         }
       }
@@ -208,18 +211,17 @@ proof fn fields_are_values(
   index: Int,
 ) {
   require is_planned(survey, mapping),
-    mapping.change == :record(change),
+    identical(mapping.change, :record(change)),
     0 <= index < change.fields.size
   require are_values(survey, batch, offset, mapping.old_shape),
     inner.from == offset.from + change.fields[index].old_offset
   claim are_values(survey, batch, inner, change.fields[index].old_shape)
 
-  if survey.before.shapes[mapping.old_shape].kind is :record(fields) {
-    prove every move in batch {
-      survey.migration().has_old(Part { at: move.from + inner.from, shape: fields[index].shape })
-    } by {
-      record = Part { at: move.from + offset.from, shape: mapping.old_shape }
-      rules.child_gives_value(survey.migration(), record, :field(fields[index].name))
-    }
+  field = change.fields[index]
+  prove every move in batch {
+    survey.migration().has_old(Part { at: move.from + inner.from, shape: field.old_shape })
+  } by {
+    record = Part { at: move.from + offset.from, shape: mapping.old_shape }
+    rules.field_gives_value(survey.migration(), record, change.routes[index].was)
   }
 }

@@ -1,4 +1,4 @@
-// What it means for a plan to match two schemas by name.
+// What it means for a plan to match two schemas by their names and notes.
 
 part of plan
 
@@ -19,7 +19,9 @@ pub spec fn Plan.is_right_fate(self, before: Schema, after: Schema, record: Shap
 pub spec fn Plan.is_faithful(self, before: Schema, after: Schema) -> Bool {
   (every mapping in @mappings {
     is_faithful_mapping(before, after, @mappings, @risks.size, mapping)
-  }) and every ids, id in @record_mappings { maps(@mappings, id, ids.0, ids.1) }
+  })
+    and (every ids, id in @record_mappings { maps(@mappings, id, ids.0, ids.1) })
+    and every key, id in @holed_mappings { maps_around(@mappings, id, key.0, key.1, key.2) }
 }
 
 spec fn Plan.extends(self, earlier: Plan) -> Bool {
@@ -29,7 +31,24 @@ spec fn Plan.extends(self, earlier: Plan) -> Bool {
 }
 
 pub spec fn maps(mappings: [Mapping], id: MappingId, old_id: ShapeId, new_id: ShapeId) -> Bool {
-  id < mappings.size and mappings[id].old_shape == old_id and mappings[id].new_shape == new_id
+  maps_around(mappings, id, old_id, new_id, Holes {})
+}
+
+spec fn maps_around(
+  mappings: [Mapping],
+  id: MappingId,
+  old_id: ShapeId,
+  new_id: ShapeId,
+  holes: Holes,
+) -> Bool {
+  id < mappings.size
+    and mappings[id].old_shape == old_id
+    and mappings[id].new_shape == new_id
+    and mappings[id].holes == holes
+}
+
+pub spec fn Mapping.pair(self, before: Schema, after: Schema) -> Pair {
+  @holes.pair(before, after, @old_shape, @new_shape)
 }
 
 pub spec fn is_faithful_mapping(
@@ -76,9 +95,8 @@ pub spec fn is_faithful_mapping(
         and (change.addition is none
           or change.addition is some(added) and has_room_for(after, mapping.new_shape, added))
     }
-    (:record(change), :record(fields), :record(_)) => {
-      matches_fields(before, after, mappings, risk_count, fields, mapping.new_shape, change.fields)
-        and every added in change.additions { has_room_for(after, mapping.new_shape, added) }
+    (:record(change), :record(_), :record(_)) => {
+      matches_record(mapping.pair(before, after), mappings, risk_count, change)
     }
     else => false
   }
@@ -134,43 +152,6 @@ pub spec fn has_only_copies(mappings: [Mapping], change: Change) -> Bool {
 
 pub spec fn is_copy(mappings: [Mapping], id: MappingId) -> Bool {
   id < mappings.size and mappings[id].is_copy
-}
-
-pub spec fn matches_fields(
-  before: Schema,
-  after: Schema,
-  mappings: [Mapping],
-  risk_count: Int,
-  fields: [Field],
-  new_record: ShapeId,
-  changes: [FieldChange],
-) -> Bool {
-  changes.size == fields.size and every i, change in changes {
-    matches_field(before, after, mappings, risk_count, fields[i], new_record, change)
-  }
-}
-
-// A field is kept exactly when the new record has one of the same name and kind.
-pub spec fn matches_field(
-  before: Schema,
-  after: Schema,
-  mappings: [Mapping],
-  risk_count: Int,
-  field: Field,
-  new_record: ShapeId,
-  change: FieldChange,
-) -> Bool {
-  change.old_shape == field.shape
-    and change.old_offset == field.offset
-    and match (change.fate, child(after, new_record, :field(field.name))) {
-      (:kept(id), some(new)) =>
-        maps(mappings, id, field.shape, new.shape) and change.new_offset == new.at
-      (:kept(_), none) => false
-      (:lost(risk), some(new)) =>
-        risk < risk_count and not is_same_kind(before, after, field.shape, new.shape)
-      (:lost(risk), none) => risk < risk_count
-      (:taken, _) => true
-    }
 }
 
 pub spec fn has_room_for(after: Schema, id: ShapeId, addition: Addition) -> Bool {

@@ -39,7 +39,7 @@ spec fn new_part(
   path: [Step],
   start: Int,
 ) -> Part? {
-  (try counterpart(before, after, mapping.old_shape, mapping.new_shape, path)).moved_by(start)
+  (try mapping.pair(before, after).counterpart(path)).moved_by(start)
 }
 
 proof fn enters_field(
@@ -57,84 +57,36 @@ proof fn enters_field(
 ) {
   require is_faithful_mapping(before, after, plan.mappings, plan.risks.size, mapping)
   require is_on_the_way(before, after, whole, goal, depth, mapping, rest, new_offset)
-  require mapping.old_shape != goal.shape, mapping.change == :record(change)
-  require 0 <= index < change.fields.size, change.fields[index].old_offset <= rest
-  require index + 1 == change.fields.size or rest < change.fields[index + 1].old_offset
+  require identical(mapping.change, :record(change))
+  require change.carries(before, mapping.old_shape, index, Part { at: rest, shape: goal.shape })
 
   spec field = change.fields[index]
+  spec width = change.routes[index].was.size
   claim if field.fate is :kept(id) {
     id < plan.mappings.size
+      and plan.mappings[id].old_shape == field.old_shape
       and is_on_the_way(
         before,
         after,
         whole,
         goal,
-        depth + 1,
+        depth + width,
         plan.mappings[id],
         rest - field.old_offset,
         new_offset + field.new_offset,
       )
   }
 
-  claim if field.fate is :lost(_) { is_gone(before, after, whole, goal) }
+  claim if field.fate is not :kept(_) { is_gone(before, after, whole, goal) }
 
+  pair = mapping.pair(before, after)
   prove every path: List<Step> {
     if part_at(before, whole.old_shape, path) == goal {
-      depth < path.size
-        and goes_into_field(before, after, plan, mapping, field, path[depth..], path[depth + 1..])
+      change.sends(pair, plan.mappings, index, path[depth..])
+        and path[depth..][width..] == path[depth + width..]
     }
   } by {
-    finds_field(before, after, plan, mapping, change, index, path[depth..], Part {
-      at: rest,
-      shape: goal.shape,
-    })
-  }
-}
-
-spec fn goes_into_field(
-  before: Schema,
-  after: Schema,
-  plan: Plan,
-  mapping: Mapping,
-  field: FieldChange,
-  path: [Step],
-  tail: [Step],
-) -> Bool {
-  inner = part_at(before, field.old_shape, tail) else return false
-  part_at(before, mapping.old_shape, path) == inner.moved_by(field.old_offset)
-    and match field.fate {
-      :kept(id) => maps(plan.mappings, id, field.old_shape, plan.mappings.get(id)?.new_shape else 0)
-        and new_part(before, after, mapping, path, 0)
-          == new_part(before, after, plan.mappings[id], tail, field.new_offset)
-      :lost(_) | :taken => new_part(before, after, mapping, path, 0) is none
-    }
-}
-
-proof fn finds_field(
-  before: Schema,
-  after: Schema,
-  plan: Plan,
-  mapping: Mapping,
-  change: RecordChange,
-  index: Int,
-  path: [Step],
-  goal: Part,
-) {
-  require is_faithful_mapping(before, after, plan.mappings, plan.risks.size, mapping)
-  require part_at(before, mapping.old_shape, path) == goal
-  require mapping.old_shape != goal.shape, mapping.change == :record(change)
-  require 0 <= index < change.fields.size, change.fields[index].old_offset <= goal.at
-  require index + 1 == change.fields.size or goal.at < change.fields[index + 1].old_offset
-  claim path.size > 0
-    and goes_into_field(before, after, plan, mapping, change.fields[index], path, path[1..])
-
-  if before.shapes[mapping.old_shape].kind is :record(fields) {
-    prove path[0] == :field(fields[index].name)
-    paths.field_is_child(before, mapping.old_shape, index)
-    if child(after, mapping.new_shape, path[0]) is some(new)
-        and counterpart(before, after, fields[index].shape, new.shape, path[1..]) is not none {
-      paths.survivors_have_one_kind(before, after, fields[index].shape, new.shape, path[1..])
-    }
+    follows_carrier(pair, plan.mappings, plan.risks.size, change, index, path[depth..])
   }
 }
 
@@ -155,7 +107,7 @@ proof fn enters_element(
   require is_faithful_mapping(before, after, plan.mappings, plan.risks.size, mapping)
   require is_on_the_way(before, after, whole, goal, depth, mapping, rest, new_offset)
   require mapping.old_shape != goal.shape,
-    mapping.change == :array(change),
+    identical(mapping.change, :array(change)),
     change.element < plan.mappings.size
 
   spec element = plan.mappings[change.element]
@@ -194,26 +146,163 @@ proof fn finds_element(schema: Schema, id: ShapeId, path: [Step], goal: Part) {
   }
 }
 
-proof fn looks_in_field(
+// The rest of this file says why `RecordChange.find` finds the change that carries a part.
+
+// The record has the goal exactly if this field of it does.
+spec fn holds(before: Schema, record: ShapeId, field: Part, goal: Part) -> Bool {
+  field.at <= goal.at
+    and field.shape < before.shapes.size
+    and paths.has_part(before, record, goal)
+      == paths.has_part(before, field.shape, goal.moved_by(-field.at))
+}
+
+spec fn RecordChange.carries(
+  self,
   before: Schema,
-  after: Schema,
-  plan: Plan,
-  mapping: Mapping,
+  record: ShapeId,
+  index: Int,
+  goal: Part,
+) -> Bool {
+  0 <= index < @fields.size == @routes.size
+    and holds(before, record, @fields[index].old_part(), goal)
+    and every path: List<Step> {
+      if part_at(before, record, path) == goal { @is_carrier(index, path) }
+    }
+}
+
+// No moved field is on the way to the goal.
+spec fn RecordChange.leaves(self, before: Schema, record: ShapeId, goal: Part) -> Bool {
+  every path: List<Step> {
+    if part_at(before, record, path) == goal {
+      every i in @own_count..@routes.size { not starts_with(path, @routes[i].was) }
+    }
+  }
+}
+
+proof fn finds_own_field(
   change: RecordChange,
+  before: Schema,
+  record: ShapeId,
   index: Int,
   goal: Part,
 ) {
-  require is_faithful_mapping(before, after, plan.mappings, plan.risks.size, mapping)
-  require mapping.old_shape != goal.shape, mapping.change == :record(change)
-  require 0 <= index < change.fields.size, change.fields[index].old_offset <= goal.at
-  require index + 1 == change.fields.size or goal.at < change.fields[index + 1].old_offset
+  require change.has_old_fields(before, record), change.leaves(before, record, goal)
+  require record != goal.shape, 0 <= index < change.own_count
+  require change.fields[index].old_offset <= goal.at
+  require index + 1 == change.own_count or goal.at < change.fields[index + 1].old_offset
+  claim change.carries(before, record, index, goal)
 
-  spec field = change.fields[index]
-  claim field.old_shape < before.shapes.size
-  claim paths.has_part(before, mapping.old_shape, goal)
-    == paths.has_part(before, field.old_shape, goal.moved_by(-field.old_offset))
+  steps_inward(before, record, [], Part { at: 0, shape: record }, index, goal)
+}
 
-  if before.shapes[mapping.old_shape].kind is :record(fields) {
-    paths.part_of_field(before, mapping.old_shape, fields, index, goal)
+// The names lead to this field, and every path to the goal starts with them.
+spec fn is_around(before: Schema, record: ShapeId, names: [Text], field: Part, goal: Part) -> Bool {
+  field_at(before, record, names) == field
+    and holds(before, record, field, goal)
+    and every path: List<Step> {
+      if part_at(before, record, path) == goal { starts_with(path, names) }
+    }
+}
+
+proof fn steps_inward(
+  before: Schema,
+  record: ShapeId,
+  names: [Text],
+  outer: Part,
+  index: Int,
+  goal: Part,
+) {
+  spec fields = if before.shapes.get(outer.shape)?.kind is some(:record(own)) { own } else { [] }
+  spec inside = goal.moved_by(-outer.at)
+
+  require is_around(before, record, names, outer, goal), outer.shape != goal.shape
+  require 0 <= index < fields.size, fields[index].offset <= inside.at
+  require index + 1 == fields.size or inside.at < fields[index + 1].offset
+
+  spec field = fields[index]
+  spec inner = Part { at: outer.at + field.offset, shape: field.shape }
+  claim is_around(before, record, names + [field.name], inner, goal)
+
+  paths.field_is_child(before, outer.shape, index)
+  paths.part_of_field(before, outer.shape, fields, index, inside)
+  prove (names + [field.name])[..names.size] == names
+  prove every path: List<Step> {
+    if part_at(before, record, path) == goal { starts_with(path, names + [field.name]) }
+  } by {
+    paths.path_splits(before, record, path, names)
+    prove path.size > names.size and path[names.size..][0] == :field(field.name)
+  }
+}
+
+// `found` is the innermost of the moved fields that the names lead to or into.
+spec fn RecordChange.is_innermost(self, names: [Text], found: Size?) -> Bool {
+  (if found is some(index) {
+    @own_count <= index < @routes.size and @routes[index].was.is_prefix_of(names)
+  } else {
+    true
+  })
+    and every i in @own_count..@routes.size {
+      if @routes[i].was.is_prefix_of(names) {
+        found is some(index) and @routes[i].was.size <= @routes[index].was.size
+      }
+    }
+}
+
+proof fn meets_move(
+  change: RecordChange,
+  before: Schema,
+  record: ShapeId,
+  names: [Text],
+  name: Text,
+  found: Size?,
+  offset: Size,
+  shape: ShapeId,
+) {
+  require change.has_old_fields(before, record), change.is_innermost(names, found)
+  require field_at(before, record, names + [name]) == Part { at: offset, shape }
+  claim if change.moves is some(moves) {
+    change.is_innermost(names + [name], moves.get((offset, shape)) else found)
+  }
+
+  if change.moves is some(moves) and moves.get((offset, shape)) is some(index) {
+    paths.fields_are_distinct(before, record, change.routes[index].was, names + [name])
+  }
+
+  prove every route in change.routes {
+    if route.was.is_prefix_of(names + [name]) {
+      route.was.is_prefix_of(names) or route.was == names + [name]
+    }
+  }
+}
+
+proof fn ends_at_innermost(
+  change: RecordChange,
+  before: Schema,
+  record: ShapeId,
+  names: [Text],
+  last: Part,
+  found: Size?,
+  goal: Part,
+) {
+  require change.has_old_fields(before, record), change.is_innermost(names, found)
+  require is_around(before, record, names, last, goal)
+  require last.shape == goal.shape or before.shapes[last.shape].kind is not :record(_)
+  claim if found is some(index) {
+    every path: List<Step> {
+      if part_at(before, record, path) == goal { change.is_carrier(index, path) }
+    }
+  } else {
+    change.leaves(before, record, goal)
+  }
+
+  prove every path: List<Step> {
+    every route in change.routes {
+      if part_at(before, record, path) == goal and starts_with(path, route.was) {
+        route.was.is_prefix_of(names)
+      }
+    }
+  } by {
+    paths.path_splits(before, record, path, names)
+    prove route.was.size <= names.size
   }
 }

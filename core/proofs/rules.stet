@@ -74,3 +74,19 @@ pub proof fn child_gives_value(migration: Migration, outer: Part, step: Step) {
     }
   }
 }
+
+pub proof fn field_gives_value(migration: Migration, record: Part, names: [Text]) {
+  require migration.has_old(record)
+  decreases names.size
+  claim if paths.field_at(migration.before, record.shape, names) is some(field) {
+    migration.has_old(field.moved_by(record.at))
+  }
+
+  if names.last() is some(name) {
+    start = names[..names.size - 1]
+    field_gives_value(migration, record, start)
+    if paths.field_at(migration.before, record.shape, start) is some(outer) {
+      child_gives_value(migration, outer.moved_by(record.at), :field(name))
+    }
+  }
+}
