@@ -219,3 +219,35 @@ pub spec fn Pair.counterpart(self, path: [Step]) -> Part? {
   now = try field_at(@after, @new_id, route.now)
   (try (try @inner(route)).counterpart(path[route.was.size..])).moved_by(now.at)
 }
+
+// The rest of this file says what that means for a game.
+
+// A note acts once. Whatever notes the definitions hold, reloading them keeps every record, and
+// leaves every value and every choice under its own name.
+pub proof fn reloading_moves_nothing(schema: Schema, id: ShapeId, path: [Step], choice: Text) {
+  spec pair = Pair { before: schema, after: schema, old_id: id, new_id: id }
+  claim if id < schema.record_count { successor(schema, schema, id) == id }
+  claim pair.counterpart(path) == part_at(schema, id, path)
+  claim choice_name(schema, schema, id, id, choice) == choice
+
+  keeps_own_paths(schema, id, path)
+}
+
+// Without notes on fields, a value survives exactly if its own path still leads to one of its kind.
+pub proof fn unnoted_values_keep_their_paths(pair: Pair, path: [Step]) {
+  require pair.after.notes.fields.is_empty(), pair.taken.is_empty(), pair.filled.is_empty()
+  decreases path.size
+  claim pair.counterpart(path)
+    == if part_at(pair.before, pair.old_id, path) is some(was)
+        and part_at(pair.after, pair.new_id, path) is some(now)
+        and is_same_kind(pair.before, pair.after, was.shape, now.shape) {
+          now
+        } else {
+          none
+        }
+
+  if path.size > 0 {
+    takes_plain_step(pair, path)
+    if pair.step(path[0]) is some(inner) { unnoted_values_keep_their_paths(inner, path[1..]) }
+  }
+}

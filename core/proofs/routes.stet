@@ -162,3 +162,56 @@ pub proof fn counterparts_are_distinct(pair: Pair, a: [Step], b: [Step]) {
     }
   }
 }
+
+// The rest of this file is about pairs in which no note applies.
+
+// The pair that a step leads to, if no note has a say in it.
+spec fn Pair.step(self, step: Step) -> Pair? {
+  (was, now) = (try child(@before, @old_id, step), try child(@after, @new_id, step))
+  Pair { before: @before, after: @after, old_id: was.shape, new_id: now.shape }
+}
+
+proof fn takes_plain_step(pair: Pair, path: [Step]) {
+  require path.size > 0, pair.taken.is_empty(), pair.filled.is_empty()
+  require every note: Route { not pair.applies(note) }
+  claim pair.counterpart(path)
+    == if is_same_kind(pair.before, pair.after, pair.old_id, pair.new_id)
+        and child(pair.after, pair.new_id, path[0]) is some(now) {
+          pair.step(path[0])?.counterpart(path[1..])?.moved_by(now.at)
+        } else {
+          none
+        }
+
+  prove pair.all_taken().first() is none and pair.all_filled().first() is none
+
+  if path[0] is :field(name) {
+    prove pair.route(path) == Route.namesake(name)
+    paths.own_field(pair.before, pair.old_id, name)
+    paths.own_field(pair.after, pair.new_id, name)
+    if pair.inner(Route.namesake(name)) is some(inner) and pair.step(path[0]) is some(plain) {
+      like_pairs_agree(inner, plain, path[1..])
+    }
+  }
+}
+
+proof fn is_of_own_kind(schema: Schema, id: ShapeId) {
+  require id < schema.shapes.size
+  decreases schema.shapes[id].height
+  claim is_same_kind(schema, schema, id, id)
+
+  if schema.shapes[id].kind is :array(element, _) { is_of_own_kind(schema, element) }
+}
+
+proof fn keeps_own_paths(schema: Schema, id: ShapeId, path: [Step]) {
+  spec pair = Pair { before: schema, after: schema, old_id: id, new_id: id }
+
+  decreases path.size
+
+  claim pair.counterpart(path) == part_at(schema, id, path)
+
+  if id < schema.shapes.size { is_of_own_kind(schema, id) }
+  if path.size > 0 {
+    takes_plain_step(pair, path)
+    if child(schema, id, path[0]) is some(first) { keeps_own_paths(schema, first.shape, path[1..]) }
+  }
+}
