@@ -151,9 +151,10 @@ preview and 0.4 s to commit.
 
 ## What's proved, and what's tested
 **Proved of every commit that succeeds,** for any definitions and any bytes. A value *survives* if
-its object's record keeps its name, and the same field names and indexes still lead to a value of
-the same kind. The claims are on `World.commit`, and core/rules.stet defines their terms.
-- Each live object whose record keeps its name is in the new buffer, in order, and no other is.
+its object's record keeps its name or is renamed by a note, and its field names and indexes, as the
+notes change them, still lead to a value of the same kind. The claims are on `World.commit`.
+core/rules.stet defines their terms, and core/routes.stet says where the notes send each value.
+- Each live object whose record survives is in the new buffer, in order, and no other is.
 - Each root, and each surviving link that isn't empty, led to a value of its type, live or freed.
 - If that was freed, the link is now empty or the root is removed.
 - Otherwise it reaches the same object, field or element afterward. A link is only emptied if its
@@ -164,11 +165,14 @@ the same kind. The claims are on `World.commit`, and core/rules.stet defines the
 - No required root is removed, and no surviving link that's now required is empty. Each root stays
   required or optional, as it was.
 - A surviving value is unchanged if it's a bool, a number of an unchanged type, an integer that its
-  new integer type can hold, or a choice that's still in its enumeration.
+  new integer type can hold, or a choice that's still in its enumeration. One that a note renames
+  or merges becomes the choice that the note gives.
 - The World gets the definitions that were previewed. The preview came from a World with the same
-  fingerprint and as many commits, though that may have been another World.
+  fingerprint, the same hash of its notes and as many commits, though that may have been another.
 
 **Also proved:**
+- Under the definitions that a World already has, every record, value and choice stays under its own
+  name, whatever notes they hold. Without notes on fields, no value moves to another path.
 - A commit that's refused leaves every byte, every root and the definitions as they were.
 - `preview` and `commit` don't panic, whatever the buffer holds. That leaves out running out of
   memory or stack, and a count of losses or commits that reaches 2^63. The guards on their way stay
@@ -188,15 +192,19 @@ the same kind. The claims are on `World.commit`, and core/rules.stet defines the
   commit were refused.
 - That the losses listed are the real ones, that new fields and lost values get their defaults, that
   a newly added required link is refused, and conversions to or from a float.
-- That the definitions are read rightly and laid out as C would, that an edit changes their
-  fingerprint, and that the new buffer gets it.
+- That the renames listed are the ones that apply, and that a value which doesn't survive is listed.
+- That the definitions and their notes are read rightly, that their mistakes are reported, that
+  they're laid out as C would, that an edit changes their fingerprint and a note doesn't, and that
+  the new buffer gets it.
 - That the other calls, such as `get`, `set` and `free`, do what they say, refuse a stale Place and
   don't panic.
 - That all that a commit allocates, even one that's refused, fits in its `extra_memory` plus 64 KiB
   (tests/memory.tests and tests/bulk.tests), and that the stack is enough for the deepest nesting.
-- That a migration stays quick with 250,000 roots, fields, records or choices (tests/scale.tests).
+- That a migration stays quick with 250,000 roots, fields, records, choices or notes
+  (tests/scale.tests).
 
 Made-up games are edited and migrated several times over, and compared, byte by byte, with a plain
 model (tests/model.tests). They have freed objects and links into them, required roots, the extremes
-of every number type, NaN and infinity. Other tests damage their bytes, move links beyond 4 GiB, and
-try old Places and previews after a game is saved, loaded or rolled back.
+of every number type, NaN and infinity, and notes that swap, compete or stay in. Other tests damage
+their bytes, move links beyond 4 GiB, and try old Places and previews after a game is saved, loaded
+or rolled back.
