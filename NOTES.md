@@ -66,7 +66,7 @@
 - Two notes also compete if the nested one's value or place is inside the outer one's.
 - A preview lists a rename that applies even where an outer note wins, or the value is then reset.
   The records' come first and then the enumerations', each in the order of the new text.
-- A loss is named from the record that had the field, as in `Pos.x`, even if an outer note filled its
-  place. A moved value's is named from the record that has the note, as in `Unit.pos.x`.
+- A loss is named from the record that had the field, as in `Pos.x`, even if an outer note filled
+  its place. A moved value's is named from the record that has the note, as in `Unit.pos.x`.
 - What's left of a nested record that some fields were moved out of is dropped with the field, even
   if the record went because its field has a type of another kind.

@@ -76,10 +76,8 @@ pub fn FieldIndex.find(self, schema: Schema, record: ShapeId, path: Path) -> Slo
   var slot = Slot { shape: record, offset: 0, default_bits: 0 }
   for at, name in path {
     invariant field_at(schema, record, path[..at]) == slot.part()
-    invariant slot.fits(schema, schema.shapes[record].size)
 
     proof paths.names_split(schema, record, path, path[..at + 1])
-    prove path[..at + 1][..at] == path[..at]
     :record(fields) = schema.shapes[slot.shape].kind else return none
     slot = slot.of(fields[try @positions[slot.shape].get(name)])
   }

@@ -1,5 +1,5 @@
 // Names the parts of a value by paths of field names and indexes, for claims. A path means the same
-// field or element under any definitions, wherever those put it.
+// field or element under any definitions, wherever those put it, unless a note gives it another.
 
 part proofs/paths
 

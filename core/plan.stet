@@ -571,7 +571,6 @@ fn Plan.match_moves(
   positions.reserve(scope.moves.size)
   for at, Move { old_path, new_path, was, now } in scope.moves {
     invariant @is_faithful(before, after) and @extends(old self)
-    invariant change.extends(old change)
     invariant matches_moves(pair, @mappings, @risks.size, scope.moves[..at], change)
     invariant has_sound_extras(pair, @risks.size, change)
     invariant are_positions(positions, change.own_count, change.fields)

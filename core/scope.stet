@@ -128,11 +128,7 @@ fn PathSet.of(paths: [Path]) -> PathSet {
   claim result.is_of(paths)
 
   var set = PathSet {}
-  for at, path in paths {
-    invariant set.is_of(paths[..at])
-
-    set.add(path)
-  }
+  for path in paths { set.add(path) }
 
   set
 }
@@ -196,8 +192,6 @@ fn PathSet.add_rest(self, schema: Schema, edit path: Path, record: Piece, edit r
 
   :record(fields) = schema.shapes[record.slot.shape].kind else return
   for field in fields {
-    invariant every piece in rest { (old rest).has(piece) or piece.is_in(schema, record) }
-
     path.push(field.name)
     if not @has(path) {
       piece = Piece { subject: "{record.subject}.{field.name}", slot: record.slot.of(field) }

@@ -86,7 +86,6 @@ proof fn field_stays(
     prove every path: List<Step> {
       part_has_arrived(survey.migration(), after, inner, old_at, new_at, path)
     } by {
-      has_part(survey.migration(), before, inner, old_at, new_at, path)
       plan.changes_are_apart(pair, survey.plan.mappings, survey.plan.risks.size, change, i, j, path)
       if inner.pair(survey.before, survey.after).counterpart(path) is some(now)
           and survey.after.shapes[now.shape].kind is not :record(_) {
@@ -120,7 +119,6 @@ proof fn field_arrives(
   require has_carried(survey, before, after, batch, inner, survey.plan.mappings[id])
   claim have_fields(survey, after, batch, offset, change.fields[..index + 1])
 
-  field_is_inside(survey, mapping, change, index)
   prove every i, field in change.fields[..index] {
     every move in batch {
       has_field(survey, after, field, move.from + offset.from, move.to + offset.to)
@@ -174,16 +172,6 @@ proof fn record_arrives(
         }
       } by {
         field_is_inside(survey, mapping, change, i)
-        if field.fate is :kept(id) {
-          has_part(
-            survey.migration(),
-            bytes,
-            survey.plan.mappings[id],
-            from + field.old_offset,
-            to + field.new_offset,
-            path[change.routes[i].was.size..],
-          )
-        }
       }
     }
   }

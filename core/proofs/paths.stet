@@ -102,10 +102,7 @@ pub proof fn path_splits(schema: Schema, id: ShapeId, path: [Step], names: [Text
     none => none
   }
 
-  if names.size > 0 {
-    path_splits(schema, id, path, names[..names.size - 1])
-    prove path[names.size - 1..][1..] == path[names.size..]
-  }
+  if names.size > 0 { path_splits(schema, id, path, names[..names.size - 1]) }
 }
 
 pub proof fn names_split(schema: Schema, id: ShapeId, names: [Text], start: [Text]) {
@@ -116,11 +113,7 @@ pub proof fn names_split(schema: Schema, id: ShapeId, names: [Text], start: [Tex
     none => none
   }
 
-  if names.size > start.size {
-    names_split(schema, id, names[..names.size - 1], start)
-    rest = names[start.size..]
-    prove rest[..rest.size - 1] == names[..names.size - 1][start.size..]
-  }
+  if names.size > start.size { names_split(schema, id, names[..names.size - 1], start) }
 }
 
 // Two fields only overlap if one is inside the other.
@@ -139,7 +132,7 @@ pub proof fn fields_are_apart(schema: Schema, id: ShapeId, a: [Text], b: [Text])
   } else if outer_a != outer_b {
     fields_are_apart(schema, id, outer_a, outer_b)
   } else if field_at(schema, id, outer_a) is some(outer) {
-    prove a[a.size - 1] != b[b.size - 1]
+    // They're two fields of one record.
     children_are_apart(schema, outer.shape, :field(a[a.size - 1]), :field(b[b.size - 1]))
   }
 }

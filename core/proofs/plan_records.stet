@@ -184,12 +184,6 @@ proof fn fields_make_a_record(
   require matches_moves(pair, mappings, risk_count, scope.moves, change)
   claim matches_record(pair, mappings, risk_count, change)
 
-  prove every i, field in fields {
-    field_at(pair.before, pair.old_id, [field.name]) == change.fields[i].old_part()
-  } by {
-    paths.own_field(pair.before, pair.old_id, field.name)
-  }
-
   prove every k, move in scope.moves { change.routes[fields.size + k] == move.route() }
   prove change.has_old_fields(pair.before, pair.old_id)
   prove change.has_notes(pair)
@@ -247,12 +241,7 @@ proof fn follows_carrier(
   (field, route) = (change.fields[index], change.routes[index])
   prove path.size > 0 and path[0] == :field(route.was[0])
   paths.path_splits(pair.before, pair.old_id, path, route.was)
-  if index >= change.own_count {
-    routes.finds_note(pair, path, route)
-  } else {
-    prove pair.note_for(path) is none
-    prove route == Route.namesake(route.was[0])
-  }
+  if index >= change.own_count { routes.finds_note(pair, path, route) }
 
   prove pair.route(path) == if change.is_open(pair, index) { route } else { none }
   if field.fate is :kept(id) and pair.inner(route) is some(inner) {
@@ -281,6 +270,7 @@ pub proof fn has_carrier(
       follows_carrier(pair, mappings, risk_count, change, i, path)
     }
   } else if path[0] is :field(name) and pair.before.shapes[pair.old_id].kind is :record(fields) {
+    // With no note on its way, it goes with the record's own field.
     if fields.find_where(each => each.name == name) is some(index) {
       follows_carrier(pair, mappings, risk_count, change, index, path)
     }

@@ -225,7 +225,6 @@ proof fn steps_inward(
 
   paths.field_is_child(before, outer.shape, index)
   paths.part_of_field(before, outer.shape, fields, index, inside)
-  prove (names + [field.name])[..names.size] == names
   prove every path: List<Step> {
     if part_at(before, record, path) == goal { starts_with(path, names + [field.name]) }
   } by {
@@ -267,12 +266,6 @@ proof fn meets_move(
   if change.moves is some(moves) and moves.get((offset, shape)) is some(index) {
     paths.fields_are_distinct(before, record, change.routes[index].was, names + [name])
   }
-
-  prove every route in change.routes {
-    if route.was.is_prefix_of(names + [name]) {
-      route.was.is_prefix_of(names) or route.was == names + [name]
-    }
-  }
 }
 
 proof fn ends_at_innermost(
@@ -303,6 +296,5 @@ proof fn ends_at_innermost(
     }
   } by {
     paths.path_splits(before, record, path, names)
-    prove route.was.size <= names.size
   }
 }

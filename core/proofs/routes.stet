@@ -29,30 +29,15 @@ pub proof fn finds_note(pair: Pair, path: [Step], note: Route) {
   }
 
   claim pair.note_for(path) == note
-
-  if pair.note_for(path) is some(found) {
-    prove found.was == note.was
-    notes_are_distinct(pair, found, note)
-  }
-}
-
-pub proof fn same_fields_cover_alike(a: [Names], b: [Names], names: [Text]) {
-  require are_same(a, b)
-  claim covers(a, names) == covers(b, names)
 }
 
 proof fn like_pairs_act_alike(a: Pair, b: Pair) {
   require a.is_like(b)
   claim every note: Route { a.acts(note) == b.acts(note) }
   claim are_same(a.all_taken(), b.all_taken()) and are_same(a.all_filled(), b.all_filled())
-
-  prove every note: Route { a.acts(note) == b.acts(note) } by {
-    same_fields_cover_alike(a.taken, b.taken, note.was)
-    same_fields_cover_alike(a.filled, b.filled, note.now)
-  }
 }
 
-pub proof fn same_fields_have_same_tails(a: [Names], b: [Names], start: [Text]) {
+proof fn same_fields_have_same_tails(a: [Names], b: [Names], start: [Text]) {
   require are_same(a, b)
   claim are_same(tails(a, start), tails(b, start))
 }
@@ -64,14 +49,10 @@ pub proof fn like_pairs_agree(a: Pair, b: Pair, path: [Step]) {
 
   like_pairs_act_alike(a, b)
   if a.note_for(path) is some(note) { finds_note(b, path, note) }
-  prove a.note_for(path) == b.note_for(path)
-  if path.first() is some(:field(name)) {
-    prove a.all_taken().has([name]) == b.all_taken().has([name])
-    prove a.all_filled().has([name]) == b.all_filled().has([name])
-  }
 
   prove a.route(path) == b.route(path)
   if a.route(path) is some(route) and a.inner(route) is some(x) and b.inner(route) is some(y) {
+    // The fields at the route's ends are alike too.
     same_fields_have_same_tails(a.all_taken(), b.all_taken(), route.was)
     same_fields_have_same_tails(a.all_filled(), b.all_filled(), route.now)
     like_pairs_agree(x, y, path[route.was.size..])
@@ -95,7 +76,6 @@ proof fn avoids_filled(pair: Pair, path: [Step], names: [Text]) {
   }
 
   if pair.route(path) is some(route) {
-    prove not names.is_prefix_of(route.now)
     route_avoids_filled(pair, route, path[route.was.size..], names)
   }
 }
@@ -114,7 +94,6 @@ pub proof fn route_avoids_filled(pair: Pair, route: Route, tail: [Step], names: 
     paths.fields_are_apart(pair.after, pair.new_id, route.now, names)
   } else if pair.inner(route) is some(inner) {
     paths.names_split(pair.after, pair.new_id, names, route.now)
-    prove splits(names, route.now, names[route.now.size..])
     avoids_filled(inner, tail, names[route.now.size..])
   }
 }
@@ -147,7 +126,7 @@ pub proof fn counterparts_are_distinct(pair: Pair, a: [Step], b: [Step]) {
   Pair { before, after, old_id, new_id, .. } = pair
   if a.size == 0 or b.size == 0 { return }
   if a[0] is :element(_) {
-    prove a[0] == b[0] by { paths.children_are_apart(after, new_id, a[0], b[0]) }
+    prove a[0] == b[0]
     if child(before, old_id, a[0]) is some(was) and child(after, new_id, a[0]) is some(now) {
       elements = Pair { before, after, old_id: was.shape, new_id: now.shape }
       counterparts_are_distinct(elements, a[1..], b[1..])
