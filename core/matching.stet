@@ -60,8 +60,9 @@ pub fn ChoiceNotes.new_name(self, was: Str) -> Str? {
   if @before.get(was) == now { none } else { now[..] }
 }
 
+// This runs for each field, and a merge can leave far more notes than there are choices.
 pub fn ChoiceNotes.rename_any(self, old_names: Set<Text>) -> Bool {
   claim result or every name in old_names { @final_name(name) == name }
 
-  @after.any((was, _) => old_names.has(was) and @new_name(was) is not none)
+  not @after.is_empty() and old_names.any(was => @new_name(was) is not none)
 }

@@ -67,3 +67,11 @@ test "notes move any number of fields into a nested record, and out again with t
   expect loss_count(edit world, "record A \{ b ({gathered}): B } record B \{ {fields} }") == 0
   expect loss_count(edit world, "record A \{ {numbered(many, i => "y{i} (was b.x{i}): u8")} }") == 0
 }
+
+test "any number of merged choices can stay in a note, whatever number of fields have that type" {
+  names = List.filled_by(many, i => "x{i}").join(", ")
+  text = "enum E \{ y (was {names}) } record A \{ {numbered(many, i => "e{i}: E")} }"
+  var world = World(Definitions.parse(text))
+  _ = world.create("A")
+  expect loss_count(edit world, text) == 0
+}
