@@ -1,11 +1,9 @@
 # Notes
 
 ## Open questions about the spec
-- **Does a note that has lost to an outer one still do anything?** Here it doesn't: in that value it
-  neither takes nor fills, so its two names match as if it weren't there. That keeps the most data.
-- **Where is "there", when a field is given another record as its type?** Here it's the record that
-  the value comes from. So a note that `Pos` has had for a while still acts on a `Vec` that becomes
-  a `Pos`, unless `Vec` had it too. The preview lists it. The same goes for enumerations.
+- **Should a Place or a preview from before a commit work again once that commit is undone?** The
+  game is to go on "as if the commit had never been made", but rule 7 says that they're never
+  accepted. Here rule 7 wins, so after an undo the game needs new Places and a new preview.
 
 ## Rules that must always hold
 1. Every link and root that survives reaches the same field or element as before, wherever a note
@@ -18,7 +16,8 @@
 6. A commit never loses more data than its preview said. It never holds more than the preview's
    memory plus 64 KiB, however many roots, fields, choices, notes or losses there are.
 7. A World never accepts a Place or a preview from before one of its own commits, however many
-   commits follow.
+   commits follow, and even if that commit is undone. Nor does it accept one from between a commit
+   and its undo.
 8. No bytes in the buffer can make a preview or a commit panic.
 9. After a commit, no link or root leads into another object in place of a freed one, and each that
    was cleared is counted in the preview.
@@ -26,6 +25,10 @@
 11. A note acts once. Reloading the definitions that a World already has moves no value to another
     name, whatever notes they hold.
 12. Notes change neither the layout nor the fingerprint.
+13. After an undo, the definitions, every byte and every root are exactly as they were just before
+    the commit, whatever the game did in between.
+14. A game that never asks for an undoable commit pays nothing for undo, in time or in memory. Its
+    World keeps nothing of the past.
 
 ## Other rules
 - An object is live until it's freed, whether or not anything reaches it. So a forgotten object's
@@ -58,12 +61,17 @@
 - An outdated preview is refused as that, whatever the limit. A negative limit refuses every commit.
 - Padding may hold anything after a migration.
 - A Place or a preview from another World is refused, unless that World had the same definitions,
-  the same notes and as many commits. A World that adopts a buffer has had none. Rule 6 holds either
-  way.
+  the same notes and as many commits. An undo that undid something counts as one more, and a World
+  that adopts a buffer has had none. Rule 6 holds either way.
+- A copy of a World has its own copy of the undo step, so each of the two can undo once.
 - No type, and no migrated buffer, may take more than 2^48 bytes, which is all that a List holds.
 - A record, like a field, can have only one old name. A choice can have any number.
 - An old path that goes through an array or a link isn't a mistake. It just doesn't apply.
 - Two notes also compete if the nested one's value or place is inside the outer one's.
+- A note that has lost to an outer one neither takes nor fills in that value, so its two names match
+  as if it weren't there.
+- A note is ignored if the record or enumeration that the value comes from has the same note. So one
+  that `Pos` has long had still acts on a `Vec` that becomes a `Pos`, unless `Vec` had it too.
 - A preview lists a rename that applies even where an outer note wins, or the value is then reset.
   The records' come first and then the enumerations', each in the order of the new text.
 - A loss is named from the record that had the field, as in `Pos.x`, even if an outer note filled
