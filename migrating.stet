@@ -1,4 +1,4 @@
-// Previews a World's migration to new definitions, and commits it.
+// Previews a World's migration to new definitions, commits it, and takes it back.
 
 part of reloading
 
@@ -62,11 +62,13 @@ const default_memory_limit = 2 << 30
 
 // Migrates the objects and roots to the preview's definitions, and returns what was lost. The game
 // may have gone on since the preview, as long as no more is lost and no more memory is needed. It's
-// refused if the preview's `extra_memory` is above `memory_limit`, which is in bytes.
+// refused if the preview's `extra_memory` is above `memory_limit`, which is in bytes. An undoable
+// commit keeps the old buffer, roots and definitions for `undo`, until the next commit succeeds.
 pub fn World.commit(
   edit self,
   preview: Preview,
   memory_limit: Int = default_memory_limit,
+  is_undoable: Bool = false,
 ) -> ignorable List<Loss> fails Refusal | Damage {
   spec migration = Migration { before: old @schema, after: preview.schema, bytes: old @buffer }
 
@@ -106,8 +108,31 @@ pub fn World.commit(
 
   (replacement, lost) = @migrated(preview)
   if losses.first_unapproved(lost, preview.losses) is some(loss) { fail Refusal.loses_more(loss) }
-  self = replacement
+
+  // The old parts are moved into the step, since the preview's memory has no room for a copy.
+  replaced = replace(edit self, replacement)
+  if is_undoable {
+    @undo_step = Box.of(UndoStep {
+      schema: take replaced.schema,
+      buffer: take replaced.buffer,
+      roots: take replaced.roots,
+    })
+  }
+
   lost
+}
+
+// Puts back the definitions, bytes and roots from just before the latest commit, and throws away
+// what the game has done since. All earlier Places and previews are then stale. If that commit
+// wasn't undoable or is already undone, or there's been none, this returns false and does nothing.
+pub fn World.undo(edit self) -> ignorable Bool {
+  step = @undo_step.take() else return false
+  UndoStep { schema, buffer: bytes, roots } = take step.value
+
+  // The generation doesn't go back. If it did, the next commit would use the undone one's number
+  // again, and a Place from the undone buffer could lead to another object.
+  self = World { schema, buffer: bytes, roots, generation: losses.counted(@generation, 1) }
+  true
 }
 
 fn World.migrated(self, preview: Preview) -> (World, List<Loss>) fails Refusal | Damage {

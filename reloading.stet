@@ -37,10 +37,15 @@ pub type World {
   schema: Schema,
   buffer: List<u8>,
   roots: Map<Text, Root> = Map(),
-  // Counts the migrations so far, each of which makes the earlier Places stale.
+  // Counts the commits and undos so far, each of which makes the earlier Places stale.
   generation: Int = 0,
+  // It's boxed so that a World with nothing to undo has no room for one.
+  undo_step: Box<UndoStep>? = none,
 }
   claim every method except [bytes] { @generation >= old @generation }
+
+// What the latest commit replaced, if that was undoable.
+data UndoStep { schema: Schema, buffer: List<u8>, roots: Map<Text, Root> }
 
 // When a Place or a preview was made. The generation isn't enough, since it starts again in a World
 // that adopts a buffer, and two copies of a World can each commit a different edit.

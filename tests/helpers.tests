@@ -17,6 +17,10 @@ pub fn migrate(edit world: World, text: Str) -> List<Text> {
   preview.losses.map(loss => "{loss}")
 }
 
+pub fn migrate_undoably(edit world: World, text: Str) {
+  world.commit(world.preview(Definitions.parse(text)), is_undoable: true)
+}
+
 // The lines of the renames that a preview lists.
 pub fn renames(world: World, text: Str) -> List<Text> {
   world.preview(Definitions.parse(text)).renames.map(rename => "{rename}")
