@@ -1,7 +1,7 @@
 import random
 import reloading { Damage, Definitions, Misuse, Place, Refusal, Rename, Value, World }
 import ./generate
-import ./model { Field, Game, Object, Part, Types }
+import ./model { Field, Game, History, Object, Part, Types }
 
 fn place_of(world: World, part: Part) -> Place { world.place_at(part.address, part.type.text()) }
 
@@ -87,7 +87,12 @@ fn kind_of(rename: Rename, types: Types) -> Text {
 
 // Migrates a game with both the package and the model, and returns the names of the things that
 // happened, such as "link_empty" or "rounded".
-fn compare_edit(edit world: World, edit game: Game, types: Types) -> List<Text> {
+fn compare_edit(
+  edit world: World,
+  edit game: Game,
+  types: Types,
+  is_undoable: Bool = false,
+) -> List<Text> {
   expected = game.migrate(types)
   preview = world.preview(Definitions.parse(types.text())) catch Refusal(refusal) {
     expect expected is none
@@ -96,7 +101,7 @@ fn compare_edit(edit world: World, edit game: Game, types: Types) -> List<Text> 
   }
 
   outcome = expected else panic("the model refused a migration that the package allowed")
-  expect world.commit(preview) == preview.losses
+  expect world.commit(preview, is_undoable: is_undoable) == preview.losses
 
   expect_bytes(world, outcome.game)
   expect preview.new_size == world.bytes().size
@@ -199,6 +204,66 @@ test "the made-up notes meet every kind of rename, loss and refused link" {
   ] {
     expect (seen.get(name) else 0) >= 3
   }
+}
+
+// Plays, edits and undoes in any order. The edits that follow an undo show whether it put back the
+// notes, and which roots are required.
+fn compare_with_undos(seed: Int) -> List<Text> {
+  var rng = random.new(seed)
+  var game = generate.new_nested_game(edit rng, 1), history = History {}
+  var world = world_for(game), names = List<Text>()
+
+  // The model has no padding, so these are the real bytes from before the latest commit.
+  var committed_bytes = List<u8>()
+  for _ in 0..10 {
+    (before, bytes) = (copy game, copy world.bytes())
+    match rng.below(5) {
+      0 => {
+        game = generate.played(edit rng, before, 1)
+        catch_up(edit world, before, game)
+      }
+      1 | 2 => {
+        (types, is_undoable) = (generate.regrouped(edit rng, game.types), rng.chance(0.75))
+        if compare_edit(edit world, edit game, types, is_undoable).has("committed") {
+          history.add_commit(before, is_undoable)
+          committed_bytes = bytes
+        }
+      }
+      else => {
+        restored = history.undo()
+        expect world.undo() == (restored is not none)
+        expect world.bytes() == if restored is none { bytes } else { committed_bytes }
+        if restored is some(earlier) { game = copy earlier }
+        expect_bytes(world, game)
+        expect_roots(world, game, before.roots.keys() + game.roots.keys())
+        names.push(if restored is none { "nothing_undone" } else { "undone" })
+      }
+    }
+  }
+
+  names
+}
+
+fn expect_roots(world: World, game: Game, paths: [Text]) {
+  layout = game.layout()
+  for path in paths {
+    if game.roots.has(path) {
+      expect world.root(path) == place_of(world, layout.target(path))
+    } else {
+      expect world.root(path) is none
+    }
+  }
+}
+
+test "undos agree with the model, and so does all that follows them" (seed: Int) {
+  set_time_limit(120s)
+  _ = compare_with_undos(seed)
+}
+
+test "the made-up undos often have something to undo, and often don't" {
+  set_time_limit(120s)
+  names = List.filled_by(60, compare_with_undos).flat_map(each => each)
+  for name in ["undone", "nothing_undone"] { expect names.count(each => each == name) >= 20 }
 }
 
 fn array_of(number: Str, length: Int) -> Types {

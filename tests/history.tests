@@ -1,5 +1,5 @@
-// A game can migrate, save and load, and go back to a copy, in any order. It keeps every Place and
-// preview that it ever had, and tries them all after each step.
+// A game can migrate, undo, save and load, and go back to a copy, in any order. It keeps every
+// Place and preview that it ever had, and tries them all after each step.
 import reloading { Definitions, Misuse, Place, Preview, Refusal, World }
 
 table Version | text: Str {
@@ -9,10 +9,17 @@ table Version | text: Str {
   second      | `record B { x: u8 } record A { score: u32, lives: u32 }`
 }
 
-type Step = migrate(Version) | save_and_load | back_up | roll_back
+type Step =
+  | migrate(Version)
+  | migrate_undoably(Version)
+  | undo
+  | save_and_load
+  | back_up
+  | roll_back
+
 type Steps = List<Step> where it.size <= 12
 
-data Game { world: World, version: Version }
+data Game { world: World, version: Version, previous: Version = :first }
 
 fn new_game() -> Game {
   var world = World(Definitions.parse(Version.first.text))
@@ -22,10 +29,12 @@ fn new_game() -> Game {
 
 fn Game.take_step(edit self, edit backup: Game, step: Step) {
   match step {
-    :migrate(version) => {
-      @world.commit(@world.preview(Definitions.parse(version.text)))
-      @version = version
+    :migrate(version) | :migrate_undoably(version) => {
+      preview = @world.preview(Definitions.parse(version.text))
+      @world.commit(preview, is_undoable: step is :migrate_undoably(_))
+      @previous = replace(edit @version, version)
     }
+    :undo => if @world.undo() { @version = @previous }
     :save_and_load => @world = World.adopt(Definitions.parse(@version.text), copy @world.bytes())
     :back_up => backup = copy self
     :roll_back => self = copy backup

@@ -36,6 +36,21 @@ pub data Game {
   roots: Map<Text, Bool> = Map(),
 }
 
+// What an undo goes back to: the game just before its latest commit, if that was undoable.
+pub data History { commits: List<(Game, Bool)> = [], is_latest_undone: Bool = false }
+
+pub fn History.add_commit(edit self, before: Game, is_undoable: Bool) {
+  @commits.push((before, is_undoable))
+  @is_latest_undone = false
+}
+
+pub fn History.undo(edit self) -> Game? {
+  (before, is_undoable) = try @commits.last()
+  if not is_undoable or @is_latest_undone { return none }
+  @is_latest_undone = true
+  before
+}
+
 pub data Part { type: Type, address: Int, default: Int, parent: Text?, field: Text? }
 
 pub fn Type.text(self) -> Text {
