@@ -1,7 +1,9 @@
 // Times the migration of a large world, and then checks every link in it.
 //
 // Its argument is a number of boards. Each has 64 cells and comes with 10 pieces, and each piece
-// links to a random piece, a random cell and another random cell's charge.
+// links to a random piece, a random cell and another random cell's charge. If "undo" follows the
+// number, the commit is undoable, and is then taken back.
+import fnv
 import random
 import reloading { Definitions, Place, World }
 
@@ -80,17 +82,26 @@ fn main() -> u8 {
     return 2
   }
 
+  is_undoable = Env.args().get(1) == "undo"
   var world = new_world(board_count)
-  expected = checksum(world)
+  (expected, old_hash) = (checksum(world), fnv.hash_64(world.bytes()))
   start = Clock.monotonic()
   preview = world.preview(Definitions.parse(after))
   previewed = Clock.monotonic()
-  world.commit(preview)
+  world.commit(preview, is_undoable: is_undoable)
   committed = Clock.monotonic()
 
   Console.print("{preview}")
   Console.print("preview: {(previewed - start).ms()} ms, commit: {(committed - previewed).ms()} ms")
   is_intact = checksum(world) == expected
   Console.print(if is_intact { "Every link is intact." } else { "Some link went astray." })
-  if is_intact { 0 } else { 1 }
+  if not is_intact { return 1 }
+  if not is_undoable { return 0 }
+
+  undo_start = Clock.monotonic()
+  world.undo()
+  Console.print("undo: {(Clock.monotonic() - undo_start).ms()} ms")
+  is_restored = fnv.hash_64(world.bytes()) == old_hash and checksum(world) == expected
+  Console.print(if is_restored { "Every byte is back." } else { "The undo changed something." })
+  if is_restored { 0 } else { 1 }
 }

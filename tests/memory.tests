@@ -1,6 +1,6 @@
 import reloading { Definitions, Refusal, World }
 import sim
-import ./helpers { memory_margin, numbered }
+import ./helpers { memory_margin, migrate, migrate_undoably, numbered, root }
 
 const before = `record A { x: [u16; 3], next: link A, mark: link u16 } record B { y: u8 }`
 const after = `record A { mark: link u32, x: [u32; 5], next: link A }`
@@ -177,4 +177,42 @@ test "a buffer may grow after the preview, if enough of it is freed" {
   world.free([a])
   world.commit(preview)
   expect world.objects("B").size == 1 and world.bytes().size == 24
+}
+
+test "an undoable commit copies nothing, and an undo allocates nothing" {
+  var world = world_of(20_000)
+  for i in 0..1000 { world.set_root("root {i}", root(world, "newest")) }
+  var ordinary = copy world
+  preview = world.preview(Definitions.parse(after))
+  usual = sim.bytes_allocated(() => { ordinary.commit(preview) })
+  allocated = sim.bytes_allocated(() => { world.commit(preview, is_undoable: true) })
+  expect allocated <= min(usual + 1000, preview.extra_memory + memory_margin)
+
+  var is_undone = false
+  expect sim.bytes_allocated(() => { is_undone = world.undo() }) == 0
+  expect is_undone
+}
+
+// A copy allocates all that a World holds, apart from spare room.
+fn held_memory(world: World) -> Int {
+  var copies = List<World>()
+  copies.reserve(1)
+  sim.bytes_allocated(() => copies.push(world))
+}
+
+test "a World holds one old state after an undoable commit, and otherwise none" {
+  var world = world_of(1000)
+  _ = migrate(edit world, before)
+  var loaded = World.adopt(Definitions.parse(before), copy world.bytes())
+  loaded.set_root("newest", loaded.place_at(root(world, "newest").address, "A"))
+  alone = held_memory(loaded)
+  expect held_memory(world) == alone > world.bytes().size
+
+  for _ in 0..3 {
+    migrate_undoably(edit world, before)
+    expect 2 * alone <= held_memory(world) <= 2 * alone + 1000
+  }
+
+  if each(false, true) { expect world.undo() } else { _ = migrate(edit world, before) }
+  expect held_memory(world) == alone
 }
