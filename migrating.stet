@@ -85,6 +85,15 @@ pub fn World.commit(
     is_current(preview, old self) and @generation == old @generation + 1
   }
 
+  // An undoable commit keeps just what it replaced, and any other keeps nothing of the past.
+  claim if succeeds {
+    if is_undoable {
+      @undo_step is some(step) and holds(step.value, old self)
+    } else {
+      @undo_step is none
+    }
+  }
+
   // A panic would cost the game its board, and the bytes may hold anything.
   claim never panics except ["deep recursion", losses.count_is_full]
 
@@ -126,6 +135,21 @@ pub fn World.commit(
 // what the game has done since. All earlier Places and previews are then stale. If that commit
 // wasn't undoable or is already undone, or there's been none, this returns false and does nothing.
 pub fn World.undo(edit self) -> ignorable Bool {
+  claim result == (old @undo_step is not none)
+  claim if old @undo_step is some(step) {
+    holds(step.value, self)
+  } else {
+    identical(self, old self)
+  }
+
+  // There's no second step and no redo.
+  claim @undo_step is none
+
+  // No Place or preview comes back to life.
+  claim if result { @generation == old @generation + 1 }
+  claim never panics except [losses.count_is_full]
+  claim never allocates
+
   step = @undo_step.take() else return false
   UndoStep { schema, buffer: bytes, roots } = take step.value
 
@@ -252,6 +276,13 @@ spec fn is_current(preview: Preview, world: World) -> Bool {
   preview.epoch.generation == world.generation
     and preview.epoch.fingerprint == world.schema.fingerprint
     and preview.epoch.notes_hash == world.schema.notes_hash
+}
+
+// The step has the World's definitions with their notes, each of its bytes and each of its roots.
+spec fn holds(step: UndoStep, world: World) -> Bool {
+  identical(step.schema, world.schema)
+    and identical(step.buffer, world.buffer)
+    and identical(step.roots, world.roots)
 }
 
 // A root follows its target, and stays as required as it was. It's only removed if it's optional

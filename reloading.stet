@@ -43,6 +43,8 @@ pub type World {
   undo_step: Box<UndoStep>? = none,
 }
   claim every method except [bytes] { @generation >= old @generation }
+  // Nothing that the game does between a commit and its undo changes what the undo puts back.
+  claim every method except [bytes, commit, undo] { identical(@undo_step, old @undo_step) }
 
 // What the latest commit replaced, if that was undoable.
 data UndoStep { schema: Schema, buffer: List<u8>, roots: Map<Text, Root> }
@@ -81,12 +83,16 @@ Misuse is Shown {
 }
 
 pub fn World.new(take definitions: Definitions) -> World {
+  claim result.undo_step is none
+
   World { buffer: buffer.empty(definitions.schema), schema: definitions.schema }
 }
 
 // Takes over a buffer that already has objects in it. Its headers are checked now, and its links
 // when they're migrated. Until then, `follow` only checks that a link stays inside the buffer.
 pub fn World.adopt(take definitions: Definitions, take bytes: List<u8>) -> World fails Damage {
+  claim if succeeds { result.undo_step is none }
+
   buffer.each_object(definitions.schema, bytes, (_, _) => {})
   World { schema: definitions.schema, buffer: bytes }
 }
