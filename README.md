@@ -4,7 +4,7 @@ Migrates a running game's objects to edited record definitions, so that you can 
 without losing the board that you're testing. Fields and enumeration choices are carried over by
 name, or by a note of what they were called, and every link is repaired, even one to a field or an
 array element inside another object. A preview lists what would be renamed or lost, and the memory
-that's needed, before you commit.
+that's needed, before you commit. If you ask, a commit can be undone.
 
 Add it to a program with `stet add PATH/TO/THIS/FOLDER game/reloading`.
 
@@ -91,6 +91,37 @@ wherever a value is carried into that record. An enumeration's own name takes no
 **Open a saved game with the definitions that it was saved under,** and then migrate it. Notes don't
 change the fingerprint, so after a swap `adopt` may accept an older buffer, and mix up its values.
 
+## Undoing a commit
+Reloading the old text doesn't bring back what a commit dropped, but an undo does.
+```stet
+var world = World(Definitions.parse(`record Cell { chg: u8 }`))
+world.set_root("cell", world.create("Cell"))
+world.set(world.root("cell") else panic("it was just set"), "chg", :int(90))
+
+misspelled = world.preview(Definitions.parse(`record Cell { charge (was chgg): u8 }`))
+world.commit(misspelled, is_undoable: true)  // The 90 is lost.
+Console.print("{world.undo()}")              // true
+
+// As after a commit, start again from a root.
+cell = world.root("cell") else panic("an undo puts the roots back")
+Console.print("{world.get(cell, "chg") == :int(90)}")  // true
+```
+An undo puts back the definitions with their notes, the bytes and the roots, as they were just
+before the commit. **What the game has done since is thrown away.**
+- There's one step, and no redo. Only the latest commit that succeeded can be undone, and only if it
+  was undoable. Previews and refused commits leave the step in place.
+- An undo is never refused. With nothing to undo, it returns false and changes nothing.
+- After an undo that returns true, every earlier Place and preview is stale, even one from before
+  the commit.
+- The step isn't in the buffer, so a World that adopts one has nothing to undo.
+
+**The step keeps the whole old buffer, the old roots and the old definitions,** until it's undone,
+another commit succeeds or the World is dropped. The buffer takes the size that it had at the
+commit, plus any spare room, which can be as much again if `create` has grown it. None of that is
+copied, so `extra_memory` covers an undoable commit too, and an undo allocates nothing. But the next
+commit holds three buffers until it's done: the step's, the present one and the new one. Its
+`extra_memory` and `memory_limit` only count the new one. An ordinary commit keeps no step.
+
 ## Calls on a World
 | Call | What it does |
 |-|-|
@@ -101,7 +132,8 @@ change the fingerprint, so after a swap `adopt` may accept an older buffer, and 
 | `bytes()` | Lends the buffer, to read and write directly in a game's inner loops |
 | `set_root(name, place, is_required)`, `root(name)`, `remove_root(name)` | Keeps Places across migrations, after which all others are stale |
 | `preview(definitions)` | Returns the `renames`, `losses`, `old_size`, `new_size` and `extra_memory` |
-| `commit(preview, memory_limit)` | Migrates the objects and roots as they are now, and returns what was lost |
+| `commit(preview, memory_limit, is_undoable)` | Migrates the objects and roots as they are now, and returns what was lost. It's only undoable if you ask |
+| `undo()` | Takes back the latest commit, if that was undoable, and returns whether it did |
 
 `preview` and `commit` fail with a `Refusal` if the migration can't be allowed, and with a `Damage`
 if the old bytes make no sense. The game may go on between the two calls, but the commit is refused
@@ -119,8 +151,8 @@ memory still ends the program. Previews and new objects have no memory limit. A 
 buffer, but does the same work as a commit on the definitions and the roots.
 
 **Drop your Places and previews when you load a game or go back to a copy.** A World refuses those
-from before its own commits, but the buffer doesn't count commits. So one from before the load isn't
-always refused, and such a Place may lead to another object.
+from before its own commits and undos, but the buffer doesn't count them. So one from before the
+load isn't always refused, and such a Place may lead to another object.
 
 ## What an edit does
 | Edit | Result |
@@ -168,7 +200,18 @@ core/rules.stet defines their terms, and core/routes.stet says where the notes s
   new integer type can hold, or a choice that's still in its enumeration. One that a note renames
   or merges becomes the choice that the note gives.
 - The World gets the definitions that were previewed. The preview came from a World with the same
-  fingerprint, the same hash of its notes and as many commits, though that may have been another.
+  fingerprint, the same hash of its notes and as many commits and undos, though that may have been
+  another.
+
+**Proved of undo:**
+- An undoable commit that succeeds keeps exactly the definitions, notes, bytes and roots that it
+  replaced. After any other that succeeds there's no step, and a new or adopting World has none.
+- No other call changes the step, and nor does a refused commit. That leaves out `bytes()`, which
+  only lends the present buffer. Writes through it are only tested.
+- An undo returns true just when there's a step. The World then has exactly what the step kept, and
+  no step. Otherwise nothing changes.
+- Such an undo adds one to the count of commits and undos, which no call lowers.
+- An undo doesn't fail or allocate, and doesn't panic unless that count reaches 2^63.
 
 **Also proved:**
 - Under the definitions that a World already has, every record, value and choice stays under its own
@@ -200,11 +243,12 @@ core/rules.stet defines their terms, and core/routes.stet says where the notes s
   don't panic.
 - That all that a commit allocates, even one that's refused, fits in its `extra_memory` plus 64 KiB
   (tests/memory.tests and tests/bulk.tests), and that the stack is enough for the deepest nesting.
+- That a step isn't a copy, and how much memory it keeps apart from spare room (tests/memory.tests).
 - That a migration stays quick with 250,000 roots, fields, records, choices or notes
   (tests/scale.tests).
 
 Made-up games are edited and migrated several times over, and compared, byte by byte, with a plain
 model (tests/model.tests). They have freed objects and links into them, required roots, the extremes
-of every number type, NaN and infinity, and notes that swap, compete or stay in. Other tests damage
-their bytes, move links beyond 4 GiB, and try old Places and previews after a game is saved, loaded
-or rolled back.
+of every number type, NaN and infinity, notes that swap, compete or stay in, and undos. Other tests
+damage their bytes, move links beyond 4 GiB, and try old Places and previews after an undo, and
+after a game is saved, loaded or rolled back.
