@@ -42,3 +42,37 @@ has the rules that hold now.
   preview, but a game that commits without reading it stops, and its board is lost.
 - **One unfinished or forgotten object refuses every migration,** even an unrelated one, if its
   required link is empty. The refusal names the object, so it can be freed.
+
+## 2027-01-08: a review after notes and undo
+Called the package from a separate, optimized program, and compared it with a new model that was
+written from the tickets. In 32,000 made-up games with nested, swapped, competing and spent notes,
+the two agreed on every value, default, link, loss count and refusal, over 122,000 commits and
+24,000 undos. Also tried odd definitions, defaults and paths, the deepest nesting, buffers cut
+short, 20 million objects, a 2 GB commit and its undo, and 900 commits and undos for leaks.
+
+**No bug was found.**
+
+### For the owner to decide
+Each of these was tried, and follows the rules as they're written.
+- **A note that was left in acts again if its field or choice is renamed.** README.md says that a
+  note "acts once, so it can stay in". Under `record A { p (x was p.y, y was p.x): P }`, with `p` at
+  1, 2, rename the field to `q (was p, x was p.y, y was p.x): P`. Then `q.x` is 2. Likewise, going
+  from `enum Gem { ruby (was garnet), garnet }` to `enum Gem { red (was ruby, garnet), garnet }`
+  turns today's garnets red. Both previews list the renames, and say "Nothing is lost." Renaming the
+  record leaves its notes spent.
+- **Reloading the same text again uses up the undo.** From `record A { hp: u8 }`, make two undoable
+  commits of `record A { health (was hpp): u8 }`, as a game that reloads on every save would. The
+  second changes nothing, but replaces the step. `undo` returns true, and `hp` is gone for good.
+- **After an undo, a Place or a preview from before the commit is still refused,** though the ticket
+  has the game go on as if there had been no commit. That's the open question in NOTES.md. The
+  message blames "a migration", and doesn't mention the undo.
+- **A saved buffer that's cut between two objects is adopted without a word.** Two objects take 56
+  bytes under `record A { n: u8, p: optional link A }`, and the first 32 open as a game with one. A
+  link to the missing one is damage, but only until a new A is created at that address.
+- **The limit doesn't count the step.** Three undoable commits of a 500 MB buffer peaked at 1.45 GB,
+  and three ordinary ones at 0.98 GB. Every preview said 523 MB. README.md says so, but there's no
+  call that just drops a step to make room.
+
+These gaps were decided earlier, and are still there. A Place from before a commit read another
+object after `adopt`. A buffer from before a swap opened under the swapped definitions. A record
+with a mistyped length and no objects was committed, and its first `create` ended the program.
