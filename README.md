@@ -182,26 +182,33 @@ migrates 93 MB, with 1.1 million objects and 3 million random links, and takes a
 preview and 0.4 s to commit.
 
 ## What's proved, and what's tested
-**Proved of every commit that succeeds,** for any definitions and any bytes. A value *survives* if
-its object's record keeps its name or is renamed by a note, and its field names and indexes, as the
-notes change them, still lead to a value of the same kind. The claims are on `World.commit`.
-core/rules.stet defines their terms, and core/routes.stet says where the notes send each value.
+A record or a field *survives* if a note renames or moves it. It also survives if its old name is
+still there, unless a note gives that name to another. A value survives if it's in a live object
+whose record survives, and its field or element survives with a type of the same kind. A note only
+counts here if it acts.
+
+The main claims are on `World.commit` and `World.undo`. core/rules.stet defines their terms, and
+core/routes.stet says where the notes send each value.
+
+**Proved of every commit that succeeds,** for any definitions and any bytes:
 - Each live object whose record survives is in the new buffer, in order, and no other is.
-- Each root, and each surviving link that isn't empty, led to a value of its type, live or freed.
-- If that was freed, the link is now empty or the root is removed.
-- Otherwise it reaches the same object, field or element afterward. A link is only emptied if its
-  target is gone or no longer has the link's type, and a root is only removed if its target is gone.
-  An empty link stays empty.
+- Each root and each surviving link reaches the same object, field or element as before, if that
+  survives too and still has the link's type. An empty link stays empty.
+- If its target was freed, doesn't survive or no longer has the link's type, the link is emptied or
+  the root is removed. A root has no declared type, so it only needs its target to survive.
+- No root or surviving link was damaged. Each that wasn't empty led to a value of its type, live or
+  freed.
 - Two links that shared a target, and still have one type, still share it. Two separate values never
   end up with the same address and type.
 - No required root is removed, and no surviving link that's now required is empty. Each root stays
   required or optional, as it was.
-- A surviving value is unchanged if it's a bool, a number of an unchanged type, an integer that its
-  new integer type can hold, or a choice that's still in its enumeration. One that a note renames
-  or merges becomes the choice that the note gives.
-- The World gets the definitions that were previewed. The preview came from a World with the same
-  fingerprint, the same hash of its notes and as many commits and undos, though that may have been
-  another.
+- A surviving value is unchanged if it's a bool, a number of an unchanged type, or an integer that
+  its new integer type can hold.
+- A surviving choice becomes the one that a note gives it. With no such note, it keeps its name if
+  the new enumeration has that.
+- The World gets the definitions that were previewed.
+- The preview wasn't from before one of this World's commits or undos. It may have come from another
+  World, or from before a load, if the fingerprint and the hash of the notes were the same.
 
 **Proved of undo:**
 - An undoable commit that succeeds keeps exactly the definitions, notes, bytes and roots that it
@@ -210,18 +217,18 @@ core/rules.stet defines their terms, and core/routes.stet says where the notes s
   only lends the present buffer. Writes through it are only tested.
 - An undo returns true just when there's a step. The World then has exactly what the step kept, and
   no step. Otherwise nothing changes.
-- Such an undo adds one to the count of commits and undos, which no call lowers.
-- An undo doesn't fail or allocate, and doesn't panic unless that count reaches 2^63.
+- An undo doesn't fail or allocate, and doesn't panic before a World's 2^63rd commit or undo.
 
 **Also proved:**
 - Under the definitions that a World already has, every record, value and choice stays under its own
   name, whatever notes they hold. Without notes on fields, no value moves to another path.
 - A commit that's refused leaves every byte, every root and the definitions as they were.
 - `preview` and `commit` don't panic, whatever the buffer holds. That leaves out running out of
-  memory or stack, and a count of losses or commits that reaches 2^63. The guards on their way stay
-  in the built code, so `stet add` still counts them.
+  memory or stack, and a count of losses or commits that reaches 2^63. Their run-time checks stay in
+  the built code, so `stet add` still counts those as unproved guards.
 - In a record's layout, no two fields overlap, and each is inside the record.
-- Encoding an integer for an integer type keeps exactly the values in that type's range, unchanged.
+- The range check for an integer type passes just the integers that it can hold, and doesn't change
+  them. That `set` refuses the others, and a commit resets and lists them, is only tested.
 
 **Checked at run time,** with a proof that the check can't be skipped:
 - On every commit, each loss that it counted is within the preview's count, and the new buffer fits
