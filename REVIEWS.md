@@ -76,3 +76,44 @@ Each of these was tried, and follows the rules as they're written.
 These gaps were decided earlier, and are still there. A Place from before a commit read another
 object after `adopt`. A buffer from before a swap opened under the swapped definitions. A record
 with a mistyped length and no objects was committed, and its first `create` ended the program.
+
+## 2027-01-08: a second review, of what the last one left out
+Added the package to new programs, and built, proved and released those. Compared it with another
+new model, this time with floats in exact arithmetic, freed objects, and play between a preview and
+its commit. In 14,000 made-up games with 58,000 commits, the two agreed on every value, link and
+root, on each loss's name and count, and on what each refusal names. The renames were right too.
+Also tried 180,000 garbled definitions, a grid of 16 million cells, a million roots into freed
+objects, wide enumerations in many fields, and notes through 45 levels of nested records. None of
+those panicked, and no preview or commit took over 4 s.
+
+### Bugs, worst first
+1. **A game that previews a migration can't be released.** Make a program with `stet new game tool`,
+   and remove its src/rules.stet, src/main.tests and test/run.sh. Run `stet add` as README.md says,
+   put README.md's first example in src/main.stet, and run `stet release`.
+
+   It should write out/main, since SPEC.md asks for "a package that other programs import", and the
+   example has no claims of its own. The same steps do write it with the package as it was before
+   notes, at 7d351a5. Instead nothing is built, and it ends with:
+   ```text
+   release: FAILED: 4 claims aren't proved
+   ```
+   They're the package's own, at core/proofs/scope.stet:82 and 88, core/plan.stet:481 and
+   core/scope.stet:125. The game's `stet prove` fails on the same four, even with
+   `--fresh --thorough`. One call of `preview`, with no notes and no commit, is enough. A program
+   that only creates an object is released, and `stet build` works on the example.
+
+   Nothing in this project shows it. `stet prove --thorough`, `stet release` and
+   `stet release demo/main.stet` all pass here, and so does `stet prove deps` in the game. This was
+   with stet 20270105-b000e3838.
+
+### For the owner to decide
+- **By the system's count, a large commit can hold a few MB more than it said.** Edit
+  `record A { g: [[C; 6000]; 6000] } record C { a: u8, b: f32 }`, with one A, to lengths of 6001 and
+  `record C { b: f64, n: u8 = 1, a: f32 }`. The preview said 589,692,064 bytes, and the process grew
+  by 2.5 MB more than that, where README.md allows 64 KiB. With huge pages off, it stayed within the
+  figure. README.md doesn't say that it leaves out rounding to pages.
+- **Removing many choices can bring a tiny game close to the default limit.** Give one object 500
+  fields of an enumeration with 5,000 choices, named like `reward_slot_0` and `item_sword_0`, and
+  remove all but the first choice. The buffer is 1 KB and nothing is lost, but the preview said
+  2.02 GB, of the 2.15 GB that's allowed. The commit took 340 MB. The preview, which has no limit,
+  took 330 MB.
