@@ -1,5 +1,5 @@
 #!/bin/sh
-# Proves and releases a program that adds the package as a game would. That has to prove some of
+# Proves and releases two programs that add the package as a game would. Each has to prove some of
 # the package's claims again, without proofs/found, so they can fail there and pass here.
 set -e
 package=$PWD
@@ -26,3 +26,40 @@ try_game() (
 )
 
 first_block stet | try_game example "$(first_block text)"
+
+try_game every_call 'Cell.chg -> Tile.charge: true
+0 losses, and 1 root
+undone: true
+adopted 1 cell' <<'END'
+import game/reloading { Definitions, World }
+
+const before = `enum Gem { ruby } record Cell { chg: u8, gem: Gem, next: optional link Cell }`
+const after = `
+  enum Gem { red (was ruby) }
+  record Tile (was Cell) { next: link Tile, gem: Gem, charge (was chg): u16 }
+  `
+
+fn main() {
+  var world = World(Definitions.parse(before))
+  (cell, spare) = (world.create("Cell"), world.create("Cell"))
+  world.set_root("cell", cell)
+  world.set_root("spare", spare, is_required: false)
+  world.remove_root("spare")
+  world.free([spare])
+  world.set(cell, "next", :link(world.place_at(cell.address, "Cell")))
+  charge = world.at(cell, "chg")
+  world.bytes()[charge.address] = 90
+
+  preview = world.preview(Definitions.parse(after))
+  losses = world.commit(preview, memory_limit: preview.extra_memory, is_undoable: true)
+  tile = world.root("cell") else panic("a required root survives")
+  next = world.follow(tile, "next") else panic("a required link has a target")
+  Console.print("{preview.renames[1]}: {world.get(next, "charge") == :int(90)}")
+  root_count = ["cell", "spare"].count(name => world.root(name) is not none)
+  Console.print("{losses.size} losses, and {root_count} root")
+  Console.print("undone: {world.undo()}")
+
+  loaded = World.adopt(Definitions.parse(before), copy world.bytes())
+  Console.print("adopted {loaded.objects("Cell").size} cell")
+}
+END
