@@ -6,7 +6,8 @@ name, or by a note of what they were called, and every link is repaired, even on
 array element inside another object. A preview lists what would be renamed or lost, and the memory
 that's needed, before you commit. If you ask, a commit can be undone.
 
-Add it to a program with `stet add PATH/TO/THIS/FOLDER game/reloading`.
+Add it to a program with `stet add PATH/TO/THIS/FOLDER game/reloading`. The program's first
+`stet prove` or `stet release` proves some of the package's claims again, which takes about a minute.
 
 ```stet
 import game/reloading { Definitions, World }
@@ -253,6 +254,8 @@ core/routes.stet says where the notes send each value.
 - That a step isn't a copy, and how much memory it keeps apart from spare room (tests/memory.tests).
 - That a migration stays quick with 250,000 roots, fields, records, choices or notes
   (tests/scale.tests).
+- That a separate program can add the package, make every call, and be proved and released. That's
+  too slow for `stet test`, so run `sh slow/importer.sh`.
 
 Made-up games are edited and migrated several times over, and compared, byte by byte, with a plain
 model (tests/model.tests). They have freed objects and links into them, required roots, the extremes

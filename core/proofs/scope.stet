@@ -65,9 +65,10 @@ spec fn are_only_tails(tails: Map<Path, List<Path>>, paths: Set<Path>) -> Bool {
 }
 
 // Whether they have the path's tails from each of the first `count` places where it can be cut.
+// It can't use `get`, since a proof's list may be too large for a key.
 spec fn has_tails(tails: Map<Path, List<Path>>, path: Path, count: Int) -> Bool {
   every cut in 1..min(count, path.size) {
-    tails.get(path[..cut]) is some(rests) and rests.has(path[cut..])
+    any start, rests in tails { start == path[..cut] and rests.has(path[cut..]) }
   }
 }
 
