@@ -195,6 +195,50 @@ test "a note that has acted doesn't take a new field that has the old name" {
   expect values(world, "new old") == [1, 2]
 }
 
+fn with_points(fields: Str) -> Text { "record P \{ x: u8, y: u8 } record A \{ {fields} }" }
+
+test "the notes on a field's parts stay spent, however often the field is renamed" {
+  swap = "x was p.y, y was p.x"
+  var world = world_with(with_points("p ({swap}): P"), "A", "p.x=1 p.y=2")
+  world.set_root("x", world.at(root(world, "a"), "p.x"))
+  for (was, now) in [("p", "q"), ("q", "p"), ("p", "r")] {
+    edited = with_points("{now} (was {was}, {swap}): P")
+    expect renames(world, edited) == ["A.{was} -> A.{now}"]
+    expect migrate(edit world, edited).is_empty() and values(world, "{now}.x {now}.y") == [1, 2]
+    expect root(world, "x") == world.at(root(world, "a"), "{now}.x")
+    expect root(world, "x").address == 16
+  }
+}
+
+fn renames_after_gathering(fields: Str) -> Text {
+  world = World(Definitions.parse(with_points("p (x was n): P, n: u8, o: P")))
+  renames(world, with_points("{fields}, n: u8")).join(", ")
+}
+
+test renames_after_gathering {
+  "q (x was n, was p): P"            => "A.p -> A.q"
+  "q (was p, x was n): P, p: P"      => "A.p -> A.q"
+  "q (was p, x was n, y was p.x): P" => "A.p -> A.q, A.p.x -> A.q.y"
+  "q (was p, y was n): P"            => "A.p -> A.q, A.n -> A.q.y"
+  "q (was p, x was o.x): P"          => "A.p -> A.q, A.o.x -> A.q.x"
+  "q (was o, x was n): P"            => "A.o -> A.q, A.n -> A.q.x"
+  "q (x was n): P"                   => "A.n -> A.q.x"
+}
+
+test "a note that's handed to another field acts, if that one's rename is itself spent" {
+  var world = world_with(with_points("q (was p): P, p (x was n): P, n: u8"), "A", "n=5 q.y=2")
+  edited = with_points("q (was p, x was n): P, p: P, n: u8")
+  expect renames(world, edited) == ["A.n -> A.q.x"]
+  _ = migrate(edit world, edited)
+  expect values(world, "q.x q.y") == [5, 2]
+}
+
+test "a note acts again if its field is moved into another record, and not just renamed" {
+  world = World(Definitions.parse(with_points("p (x was n): P, n: u8")))
+  edited = with_points("w (p was p, p.x was n): W, n: u8") + ` record W { p: P }`
+  expect renames(world, edited) == ["A.p -> A.w.p", "A.n -> A.w.p.x"]
+}
+
 test "an old path doesn't go through an array or a link" {
   world = World(Definitions.parse(`record P { x: u8 } record A { row: [P; 1], to: link P }`))
   expect renames(world, `record A { a (was row.x): u8, b (was to.x): u8 }`).is_empty()

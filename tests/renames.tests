@@ -111,6 +111,50 @@ test "each old name in a choice's note is judged separately" {
   expect migrate(edit world, edited).is_empty() and gems(world, 3) == "b b b"
 }
 
+// An A with a ruby and a garnet.
+fn ruby_and_garnet(choices: Str) -> World {
+  var (world, a) = world_with_a(two_gems(choices))
+  world.set(a, "g[0]", :choice("ruby"))
+  world.set(a, "g[1]", :choice("garnet"))
+  world
+}
+
+fn two_gems(choices: Str) -> Text { "enum Gem \{ {choices} } record A \{ g: [Gem; 2] }" }
+
+test "a choice's note stays spent when the choice is renamed" {
+  var world = ruby_and_garnet("ruby (was garnet), garnet")
+  edited = two_gems("red (was ruby, garnet), garnet")
+  expect renames(world, edited) == ["Gem.ruby -> Gem.red"]
+  for _ in 0..2 {
+    expect migrate(edit world, edited).is_empty() and gems(world, 2) == "red garnet"
+  }
+}
+
+test "a renamed choice still merges if its note is new, or names a choice that's gone" {
+  (before, after) = each(
+    ("ruby, garnet", "red (was ruby, garnet), garnet"),
+    ("ruby (was garnet), garnet", "red (was ruby, garnet)"),
+    ("ruby, garnet, jade (was garnet)", "red (was ruby, garnet), garnet"),
+  )
+
+  var world = ruby_and_garnet(before)
+  expect renames(world, two_gems(after)) == ["Gem.ruby -> Gem.red", "Gem.garnet -> Gem.red"]
+  expect migrate(edit world, two_gems(after)).is_empty() and gems(world, 2) == "red red"
+}
+
+test "a renamed choice's note acts again if its former name is still a choice" {
+  var world = ruby_and_garnet("ruby (was garnet), garnet")
+  expect migrate(edit world, two_gems("red (was ruby, garnet), garnet, ruby")).is_empty()
+  expect gems(world, 2) == "red red"
+}
+
+test "a note that's handed to another choice acts, if that one's rename is itself spent" {
+  var world = ruby_and_garnet("ruby (was garnet), garnet, red (was ruby)")
+  expect migrate(edit world, two_gems("empty, garnet, red (was ruby, garnet)"))
+    == ["A.g[]: 1 value reset, as ruby is no longer a choice"]
+  expect gems(world, 2) == "empty red"
+}
+
 test "a choice's note holds for a value that comes from another enumeration" {
   var world = with_gems("a b")
   edited = `enum Stone { c, d (was a) } record A { g: [Stone; 2] }`
