@@ -36,6 +36,10 @@ spec fn choice_note(schema: Schema, id: ShapeId, was: Text) -> Text? {
   (try schema.notes.choices.get(id)).get(was)
 }
 
+pub spec fn has_choice(schema: Schema, id: ShapeId, name: Text) -> Bool {
+  schema.shapes.get(id)?.kind is some(:enum(names)) and names.has(name)
+}
+
 // What an old enumeration's choice is called in a new one, if that has it at all.
 pub spec fn choice_name(
   before: Schema,
@@ -44,8 +48,15 @@ pub spec fn choice_name(
   new_id: ShapeId,
   name: Text,
 ) -> Text {
-  note = choice_note(after, new_id, name)
-  if note is some(now) and note != choice_note(before, old_id, name) { now } else { name }
+  now = choice_note(after, new_id, name) else return name
+  former = choice_note(before, old_id, name) else return now
+  if former == now { return name }
+
+  // The note is also spent if it has only followed its choice to a new name.
+  is_renamed = choice_note(after, new_id, former) == now
+    and choice_note(before, old_id, former) != now
+    and not has_choice(after, new_id, former)
+  if is_renamed and has_choice(after, new_id, name) { name } else { now }
 }
 
 // What leads to a field, through nested records.
@@ -79,10 +90,25 @@ pub spec fn has_note(schema: Schema, id: ShapeId, note: Route) -> Bool {
     and any was, now in notes.new_names { was == note.was and now == note.now }
 }
 
-// Whether the new record has this note, and the old one has its old path but not the note itself.
+pub spec fn Pair.is_new(self, note: Route) -> Bool {
+  has_note(@after, @new_id, note) and not has_note(@before, @old_id, note)
+}
+
+// Whether a note is on a part of a field that's being renamed, and had it under its former name.
+pub spec fn Pair.follows_rename(self, note: Route) -> Bool {
+  notes = @before.notes.fields.get(@old_id) else return false
+  any was, former in notes.new_names {
+    was == note.was
+      and former.size == note.now.size > 1
+      and former[1..] == note.now[1..]
+      and @is_new(Route { was: former[..1], now: note.now[..1] })
+  }
+}
+
+// Whether the new record has this note, it isn't spent, and the old record has its old path.
 pub spec fn Pair.applies(self, note: Route) -> Bool {
-  has_note(@after, @new_id, note)
-    and not has_note(@before, @old_id, note)
+  @is_new(note)
+    and not @follows_rename(note)
     and note.was.size > 0
     and note.now.size > 0
     and field_at(@before, @old_id, note.was) is not none

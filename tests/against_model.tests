@@ -206,6 +206,46 @@ test "the made-up notes meet every kind of rename, loss and refused link" {
   }
 }
 
+// Makes edits with notes, and after each renames some of the fields and choices that have those.
+// Returns the kind of each rename that took other notes along.
+fn rename_after_notes(seed: Int) -> List<Text> {
+  var rng = random.new(seed)
+  var game = generate.new_nested_game(edit rng, 1)
+  var world = world_for(game), kinds = List<Text>()
+  for _ in 0..3 {
+    edited = generate.regrouped(edit rng, game.types)
+    if not compare_edit(edit world, edit game, edited).has("committed") { continue }
+
+    // This much doesn't rely on the model's rule for spent notes.
+    rename = generate.new_rename(edit rng, game.types) else continue
+    (types, bytes) = (generate.renamed(game.types, rename), game.encode())
+    renames = world.preview(Definitions.parse(types.text())).renames
+    expect renames.map(each => "{each}")
+      == ["{rename.owner}.{rename.was} -> {rename.owner}.{rename.now}"]
+    expect compare_edit(edit world, edit game, types)[0] == "committed" and game.encode() == bytes
+    if types.notes.count(note => note.now.starts_with(rename.now)) > 1 {
+      kinds.push(kind_of(renames[0], types))
+    }
+
+    // The next rename comes with other edits.
+    next = generate.renamed(types, generate.new_rename(edit rng, types) else panic("it has a note"))
+    _ = compare_edit(edit world, edit game, generate.regrouped(edit rng, next))
+  }
+
+  kinds
+}
+
+test "renaming a field or a choice changes no value, whatever notes were left in" (seed: Int) {
+  set_time_limit(120s)
+  _ = rename_after_notes(seed)
+}
+
+test "the made-up renames often take notes along, for both fields and choices" {
+  set_time_limit(120s)
+  kinds = List.filled_by(150, rename_after_notes).flat_map(each => each)
+  for kind in ["field_renamed", "choice_renamed"] { expect kinds.count(each => each == kind) >= 5 }
+}
+
 // Plays, edits and undoes in any order. The edits that follow an undo show whether it put back the
 // notes, and which roots are required.
 fn compare_with_undos(seed: Int) -> List<Text> {

@@ -350,3 +350,34 @@ pub fn regrouped(edit rng: Rng, original: Types) -> Types {
 
   types
 }
+
+// Gives a field or a choice a name that's new, and leaves in each note that then isn't a mistake.
+pub fn renamed(original: Types, rename: Note) -> Types {
+  var types = Types { ..original, notes: [rename] }
+  if edit types.enums.get(rename.owner) is some(choices) {
+    for edit choice in choices {
+      if choice == rename.was { choice = rename.now }
+    }
+  } else {
+    for edit field in types.records[rename.owner] {
+      if field.name == rename.was { field.name = rename.now }
+    }
+  }
+
+  for note in original.notes {
+    var kept = copy note
+    if note.owner == rename.owner and note.now.cut('.').0 == rename.was {
+      kept.now = rename.now + note.now[rename.was.size..]
+    }
+
+    if not is_mistake(types, kept) { types.notes.push(kept) }
+  }
+
+  types
+}
+
+// A rename of one of the fields or choices that have notes, if there are any.
+pub fn new_rename(edit rng: Rng, types: Types) -> Note? {
+  note = try rng.choice(types.notes.filter(each => each.owner != ""))
+  Note { ..note, was: note.now.cut('.').0, now: "m{rng.next()}" }
+}

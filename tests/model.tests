@@ -268,10 +268,28 @@ type Routes {
 
 // The new owner's notes that apply to the old one, which has the names that `has` accepts.
 fn Routes.notes(self, old_owner: Str, new_owner: Str, has: fn(Str) -> Bool) -> List<Note> {
-  @new_types.notes.filter(note => {
-    note.owner == new_owner
-      and has(note.was)
-      and not @old_types.notes.has(Note { ..note, owner: old_owner })
+  added = @new_types.notes.filter(note => {
+    note.owner == new_owner and not @old_types.notes.has(Note { ..note, owner: old_owner })
+  })
+
+  spent = added.flat_map(rename => @spent_by(rename, old_owner))
+  added.filter(note => has(note.was) and not spent.has(note))
+}
+
+// The notes that stay spent when a field or a choice is renamed, as they read under its new name.
+fn Routes.spent_by(self, rename: Note, old_owner: Str) -> List<Note> {
+  old_notes = @old_types.notes.filter(note => note.owner == old_owner)
+  if @new_types.enums.get(rename.owner) is some(choices) {
+    if choices.has(rename.was) { return [] }
+    return old_notes
+      .filter(note => note.now == rename.was and choices.has(note.was))
+      .map(note => Note { ..rename, was: note.was })
+  }
+
+  if rename.was.has('.') or rename.now.has('.') { return [] }
+  old_notes.filter_map(note => {
+    part = try note.now.strip_prefix("{rename.was}.")
+    Note { ..rename, was: note.was, now: "{rename.now}.{part}" }
   })
 }
 
