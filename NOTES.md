@@ -23,7 +23,8 @@
    was cleared is counted in the preview.
 10. A commit whose preview's memory is above its limit is refused before it takes that memory.
 11. A note acts once. Reloading the definitions that a World already has moves no value to another
-    name, whatever notes they hold.
+    name, whatever notes they hold. Renaming a field or a choice doesn't bring back a note that's
+    spent, as README.md defines that.
 12. Notes change neither the layout nor the fingerprint.
 13. After an undo, the definitions, every byte and every root are exactly as they were just before
     the commit, whatever the game did in between.
@@ -72,6 +73,8 @@
   as if it weren't there.
 - A note is ignored if the record or enumeration that the value comes from has the same note. So one
   that `Pos` has long had still acts on a `Vec` that becomes a `Pos`, unless `Vec` had it too.
+- A field or a choice only counts as renamed, and so keeps its notes spent, if the note that renames
+  it applies. An outer note may still win over that one. A merge into another choice counts too.
 - A preview lists a rename that applies even where an outer note wins, or the value is then reset.
   The records' come first and then the enumerations', each in the order of the new text.
 - A loss is named from the record that had the field, as in `Pos.x`, even if an outer note filled

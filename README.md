@@ -79,7 +79,7 @@ A path may go through nested records, but not through an array or a link. A reco
 wherever a value is carried into that record. An enumeration's own name takes no note.
 - **A note acts once, so it can stay in.** It's ignored if the old definitions have the same note
   there, or don't have its old name. So a misspelled one does nothing: look for it in the preview,
-  under "Renamed:". To swap two names back, first reload once without their notes.
+  under "Renamed:".
 - All notes act at once, so two names can swap. If an outer and a nested record's notes compete for
   a value or a place, the outer one wins.
 - What a note takes goes nowhere else, and a place that's left unfilled counts as new. What a note
@@ -88,6 +88,21 @@ wherever a value is carried into that record. An enumeration's own name takes no
   to the whole record has lost its target. Losses and refusals use the old names.
 - It's a mistake in the definitions if two notes have one old name, or one new place, or if a new
   path leads to no field, or a path has an index.
+
+A note that the old definitions already have is *spent*. It moves nothing, and the preview doesn't
+list it. It stays spent when you rename its record, and in these two cases:
+- **A field is renamed within its record,** and keeps a note on one of its parts, with the same
+  paths. So going from `p (x was col)` to `q (was p, x was col)` only renames `p`.
+- **A choice is renamed and its former name is gone,** and it keeps a note that names a choice
+  that's still there. So going from `ruby (was garnet), garnet` to `red (was ruby, garnet), garnet`
+  leaves garnets as garnets.
+
+**Take a spent note out before you make any other edit that changes where it leads,** or it will
+act again if its old name is still in use. That's when you move its field into or out of a nested
+record, or rename the part that it fills, as in `p (u was col)`. It's also when you rename its
+choice and either keep the former name as a choice, or remove the choice that the note names, which
+merges that one in. A renamed field's own note has to go too, since a field has only one old name.
+To swap two names back, first reload once without their notes.
 
 **Open a saved game with the definitions that it was saved under,** and then migrate it. Notes don't
 change the fingerprint, so after a swap `adopt` may accept an older buffer, and mix up its values.

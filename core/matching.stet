@@ -1,5 +1,6 @@
 // Decides which notes of the new definitions apply to the old ones, and what they do. A note never
-// applies where the old definitions have it too, since then it has already acted.
+// applies where the old definitions have it too, since then it's *spent*. It may stay spent when
+// the field or the choice that has it is renamed.
 
 import ./routes
 import ./schema { Schema, ShapeId }
@@ -25,17 +26,30 @@ pub fn renames_record(before: Schema, was: Text, now: Text) -> Bool {
 }
 
 // The notes of an old enumeration, and those of the new one that its values become.
-pub data ChoiceNotes { before: read Map<Text, Text>, after: read Map<Text, Text> }
+pub data ChoiceNotes {
+  before: read Map<Text, Text>,
+  after: read Map<Text, Text>,
+  new_choices: read Set<Text>,
+}
 
 pub fn ChoiceNotes.new(
   before: Schema,
   after: Schema,
   old_id: ShapeId,
   new_id: ShapeId,
+  new_choices: Set<Text>,
 ) -> ChoiceNotes {
+  proved require every name: Text {
+    new_choices.has(name) == routes.has_choice(after, new_id, name)
+  }
+
   claim result.are_for(before, after, old_id, new_id)
 
-  ChoiceNotes { before: before.notes.on_choices(old_id), after: after.notes.on_choices(new_id) }
+  ChoiceNotes {
+    before: before.notes.on_choices(old_id),
+    after: after.notes.on_choices(new_id),
+    new_choices,
+  }
 }
 
 pub spec fn ChoiceNotes.are_for(
@@ -51,13 +65,21 @@ pub spec fn ChoiceNotes.are_for(
 }
 
 pub spec fn ChoiceNotes.final_name(self, was: Text) -> Text {
-  if @after.get(was) is some(now) and @before.get(was) != now { now } else { was }
+  if @after.get(was) is some(now) and not @is_spent(was, now) { now } else { was }
 }
 
 // The name that a note gives to an old choice, if one applies.
 pub fn ChoiceNotes.new_name(self, was: Str) -> Str? {
   now = try @after.get(was)
-  if @before.get(was) == now { none } else { now[..] }
+  if @is_spent(was, now) { none } else { now[..] }
+}
+
+// Whether the choice already had this note, under its present name or the one it's giving up.
+fn ChoiceNotes.is_spent(self, was: Str, now: Str) -> Bool {
+  former = @before.get(was) else return false
+  if former == now { return true }
+  is_renamed = @after.get(former) == now and @before.get(former) != now
+  is_renamed and not @new_choices.has(former) and @new_choices.has(was)
 }
 
 // This runs for each field, and a merge can leave far more notes than there are choices.

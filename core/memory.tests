@@ -87,11 +87,13 @@ test "many notes, with long paths or short ones, take no more than is counted" {
   out = List.filled_by(count, i => "x{i} (was n.{path}x{i}): u8").join(" ")
   into = List.filled_by(count, i => "{path}x{i} was x{i}").join(", ")
   across = List.filled_by(count, i => "{path}x{i} was m.{path}x{i}").join(", ")
+  long = "n".repeat(1000)
   (old_top, new_top) = each(
     ("n: N0", copy out),
     ("n: N0", "n: N0 {out}"),
     (copy flat, "n ({into}): N0"),
     ("n: N0 m: N0", "n ({across}): N0 m: N0"),
+    ("{long} ({into}): N0 {flat}", "{long}2 (was {long}, {into}): N0 {flat}"),
   )
 
   (before, after) = (nested(count, depth, old_top), nested(count, depth, new_top))

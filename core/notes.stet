@@ -20,10 +20,6 @@ pub fn Notes.on_choices(self, id: ShapeId) -> read Map<Text, Text> {
   @choices.get(id) else no_choices
 }
 
-pub fn Notes.has_field_note(self, record: ShapeId, was: Path, now: Path) -> Bool {
-  @fields.get(record) is some(paths) and paths.new_names.get(was) == now
-}
-
 pub fn Notes.hash(self) -> u64 {
   var outline = "{@records.new_names} {@choices}"
   for id, paths in @fields { outline.add(" {id} {paths.new_names}") }

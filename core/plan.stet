@@ -328,7 +328,7 @@ fn Plan.map(
       :number(NumberChange { old_type, new_type, default_bits, rounded, out_of_range })
     }
     (:enum(old_names), :enum(new_names)) => {
-      notes = ChoiceNotes(matcher.before, matcher.after, old_id, new_id)
+      notes = ChoiceNotes(matcher.before, matcher.after, old_id, new_id, new_names)
       if are_same_choices(old_names, new_names) and not notes.rename_any(old_names) {
         :same_scalar
       } else {

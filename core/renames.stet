@@ -65,12 +65,13 @@ fn find_sources(survey: Survey) -> Map<ShapeId, Set<ShapeId>> {
 fn renamed_members(matcher: Matcher, old_id: ShapeId, new_id: ShapeId) -> List<Rename> {
   proved require old_id < matcher.before.shapes.size and new_id < matcher.after.shapes.size
 
-  :enum(old_names) = matcher.before.shapes[old_id].kind
+  (old_shape, new_shape) = (matcher.before.shapes[old_id], matcher.after.shapes[new_id])
+  (:enum(old_names), :enum(new_names)) = (old_shape.kind, new_shape.kind)
     else return matcher.moves(old_id, new_id).map(move => {
       Rename { old_name: move.old_path.join("."), new_name: move.new_path.join(".") }
     })
 
-  notes = ChoiceNotes(matcher.before, matcher.after, old_id, new_id)
+  notes = ChoiceNotes(matcher.before, matcher.after, old_id, new_id, new_names)
   notes.after.filter_map((was, _) => {
     if old_names.has(was) {
       Rename { old_name: was, new_name: try notes.new_name(was) }

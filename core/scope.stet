@@ -50,7 +50,11 @@ pub fn Matcher.moves(self, old_id: ShapeId, new_id: ShapeId) -> List<Move> {
       _rest.has(was) or not pair.applies(Route { was, now }) or has_move(moves, Route { was, now })
     }
 
-    if @before.notes.has_field_note(old_id, old_path, new_path) { continue }
+    if @before.notes.fields.get(old_id) is some(old_notes)
+        and is_spent(old_notes.new_names, notes.new_names, old_path, new_path) {
+      continue
+    }
+
     if @old_index.find(@before, old_id, old_path) is some(was)
         and @new_index.find(@after, new_id, new_path) is some(now) {
       moves.push(Move { old_path, new_path, was, now })
@@ -58,6 +62,15 @@ pub fn Matcher.moves(self, old_id: ShapeId, new_id: ShapeId) -> List<Move> {
   }
 
   moves
+}
+
+// Whether a field already had this note. One on a part of it may be under the field's former name.
+// `before` and `after` go from old paths to new ones, for the notes of the two records.
+fn is_spent(before: Map<Path, Path>, after: Map<Path, Path>, was: Path, now: Path) -> Bool {
+  former = before.get(was) else return false
+  if former == now { return true }
+  is_same_part = former.size == now.size > 1 and former[1..] == now[1..]
+  is_same_part and after.get(former[..1]) == now[..1] and before.get(former[..1]) != now[..1]
 }
 
 pub type Scope {

@@ -75,3 +75,19 @@ test "any number of merged choices can stay in a note, whatever number of fields
   _ = world.create("A")
   expect loss_count(edit world, text) == 0
 }
+
+test "any number of notes stay spent when their field or choice is renamed" {
+  set_time_limit(120s)
+  names = List.filled_by(many, i => "x{i}")
+  (merged, gathered) = (names.join(", "), names.map(name => "{name} was {name}").join(", "))
+  fields = numbered(many, i => "x{i}: u8")
+  (text, edited) = each(
+    ("enum E \{ a (was {merged}) {merged} }", "enum E \{ b (was a, {merged}) {merged} }"),
+    ("record E \{ a ({gathered}): B {fields} }", "record E \{ b (was a, {gathered}): B {fields} }"),
+  )
+
+  rest = " record A \{ e: E } record B \{ {fields} }"
+  var world = World(Definitions.parse(text + rest))
+  preview = world.preview(Definitions.parse(edited + rest))
+  expect preview.renames.size == 1 and world.commit(preview).is_empty()
+}
