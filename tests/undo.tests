@@ -96,6 +96,51 @@ test "only the latest commit is undone, and only once" {
   expect world.get(a, "n") == :int(300)
 }
 
+test "saving the same definitions again doesn't use up the undo" {
+  var (world, a) = world_with_a(`record A { hp: u8 }`)
+  world.set(a, "hp", :int(90))
+  before = copy world.bytes()
+  misspelled = `record A { health (was hpp): u8 }`
+  migrate_undoably(edit world, misspelled)
+  world.set(root(world, "a"), "health", :int(7))
+
+  migrate_undoably(edit world, misspelled)
+  a = root(world, "a")
+  migrate_undoably(edit world, "{misspelled} // Saved again.")
+  expect world.get(root(world, "a"), "health") == :int(7)
+  expect world.get(a, "health") fails Misuse.stale_place
+
+  expect world.undo()
+  expect world.bytes() == before and before.size == 24
+  expect world.get(root(world, "a"), "hp") == :int(90)
+  expect not world.undo()
+}
+
+test "a changed default or note is an edit, and gets its own step" {
+  var world = world_with_a(`record A { n: u8 }`).0
+  migrate_undoably(edit world, `record A { n: u16 }`)
+  migrate_undoably(edit world, each(`record A { n: u16 = 3 }`, `record A { n (was m): u16 }`))
+
+  expect world.undo()
+  a = world.create("A")
+  expect world.get(a, "n") == :int(0)
+  expect world.set(a, "n", :int(300)) succeeds
+}
+
+test "an unchanged commit makes a step if there's none, and drops it unless it's undoable" {
+  var world = world_with_a(`record A { n: u8 }`).0
+  world.free([world.create("A")])
+  before = copy world.bytes()
+  for _ in 0..each(1, 2) { migrate_undoably(edit world, `record A { n: u8 }`) }
+  expect world.bytes().size == 24
+  expect world.undo()
+  expect world.bytes() == before and before.size == 40
+
+  migrate_undoably(edit world, `record A { n: u16 }`)
+  _ = migrate(edit world, `record A { n: u16 }`)
+  expect not world.undo()
+}
+
 test "a preview and a refused commit leave the step in place" {
   var world = world_with_a(`record A { n: u8 }`).0
   migrate_undoably(edit world, `record A { n: u16 }`)
