@@ -85,9 +85,12 @@ pub fn World.commit(
     is_current(preview, old self) and @generation == old @generation + 1
   }
 
-  // An undoable commit keeps just what it replaced, and any other keeps nothing of the past.
+  // An undoable reload of unchanged definitions leaves an existing step alone. Any other undoable
+  // commit keeps just what it replaced, and an ordinary one keeps nothing of the past.
   claim if succeeds {
-    if is_undoable {
+    if is_undoable and old @undo_step is not none and schema.are_same(old @schema, preview.schema) {
+      identical(@undo_step, old @undo_step)
+    } else if is_undoable {
       @undo_step is some(step) and holds(step.value, old self)
     } else {
       @undo_step is none

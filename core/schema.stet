@@ -91,6 +91,11 @@ pub fn Schema.parse(text: Str) -> Schema fails ParseError {
   schema
 }
 
+// They have the same types, defaults and notes. Only the order of the notes may differ.
+pub spec fn are_same(a: Schema, b: Schema) -> Bool {
+  identical(a.shapes, b.shapes) and a.notes == b.notes
+}
+
 // The first new path in a note that leads to no field.
 fn find_stray_path(schema: Schema, declarations: [Declaration]) -> Word? {
   if schema.notes.fields.is_empty() { return none }

@@ -246,27 +246,35 @@ test "the made-up renames often take notes along, for both fields and choices" {
   for kind in ["field_renamed", "choice_renamed"] { expect kinds.count(each => each == kind) >= 5 }
 }
 
-// Plays, edits and undoes in any order. The edits that follow an undo show whether it put back the
-// notes, and which roots are required.
+// Plays, edits, reloads and undoes in any order. The edits that follow an undo show whether it put
+// back the notes, and which roots are required.
 fn compare_with_undos(seed: Int) -> List<Text> {
   var rng = random.new(seed)
   var game = generate.new_nested_game(edit rng, 1), history = History {}
   var world = world_for(game), names = List<Text>()
 
-  // The model has no padding, so these are the real bytes from before the latest commit.
+  // The model has no padding, so these are the real bytes from before the step's commit.
   var committed_bytes = List<u8>()
-  for _ in 0..10 {
+  for _ in 0..14 {
     (before, bytes) = (copy game, copy world.bytes())
-    match rng.below(5) {
+    match rng.below(7) {
       0 => {
         game = generate.played(edit rng, before, 1)
         catch_up(edit world, before, game)
       }
-      1 | 2 => {
-        (types, is_undoable) = (generate.regrouped(edit rng, game.types), rng.chance(0.75))
-        if compare_edit(edit world, edit game, types, is_undoable).has("committed") {
-          history.add_commit(before, is_undoable)
+      1..=4 => {
+        types = if rng.chance(0.5) {
+          generate.regrouped(edit rng, game.types)
+        } else {
+          copy game.types
+        }
+
+        is_undoable = rng.chance(0.75)
+        if not compare_edit(edit world, edit game, types, is_undoable).has("committed") { continue }
+        if history.add_commit(before, types, is_undoable) {
           committed_bytes = bytes
+        } else {
+          names.push("step_kept")
         }
       }
       else => {
@@ -303,7 +311,9 @@ test "undos agree with the model, and so does all that follows them" (seed: Int)
 test "the made-up undos often have something to undo, and often don't" {
   set_time_limit(120s)
   names = List.filled_by(60, compare_with_undos).flat_map(each => each)
-  for name in ["undone", "nothing_undone"] { expect names.count(each => each == name) >= 20 }
+  for name in ["undone", "nothing_undone", "step_kept"] {
+    expect names.count(each => each == name) >= 20
+  }
 }
 
 fn array_of(number: Str, length: Int) -> Types {

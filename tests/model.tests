@@ -39,9 +39,14 @@ pub data Game {
 // What an undo goes back to: the game just before its latest commit, if that was undoable.
 pub data History { commits: List<(Game, Bool)> = [], is_latest_undone: Bool = false }
 
-pub fn History.add_commit(edit self, before: Game, is_undoable: Bool) {
+// Returns false if the commit doesn't count, since it's an undoable one that edits nothing, and
+// there's an earlier one to undo.
+pub fn History.add_commit(edit self, before: Game, types: Types, is_undoable: Bool) -> Bool {
+  can_undo = @commits.last() is some((_, true)) and not @is_latest_undone
+  if can_undo and is_undoable and types.tidy_text() == before.types.tidy_text() { return false }
   @commits.push((before, is_undoable))
   @is_latest_undone = false
+  true
 }
 
 pub fn History.undo(edit self) -> Game? {
@@ -87,6 +92,10 @@ pub fn Types.text(self) -> Text {
   }
 
   text
+}
+
+fn Types.tidy_text(self) -> Text {
+  Types { ..self, notes: @notes.sorted_by(note => note.was) }.text()
 }
 
 fn Types.with_notes(self, owner: Str, name: Str) -> Text {

@@ -141,6 +141,43 @@ test "an unchanged commit makes a step if there's none, and drops it unless it's
   expect not world.undo()
 }
 
+const saved = `
+  enum E { p (was r, s), q }
+  record A (was Z) { n (was m): f32 = 0, e: [E; 2], b (x was k): B, to: optional link A }
+  record B { x: u8, y: u8 }
+  `
+
+// Whether the step outlasts an undoable commit that changes this much of the `saved` text.
+fn keeps_step(from: Str, to: Str) -> Bool {
+  expect saved.contains(from)
+  var world = World(Definitions.parse(`record First { n: u8 }`))
+  first = copy world.bytes()
+  migrate_undoably(edit world, saved)
+  migrate_undoably(edit world, saved.replace(from, to))
+  expect world.undo()
+  world.bytes() == first
+}
+
+test keeps_step {
+  " ", "\n\t"                               => true
+  ",", ""                                   => true
+  "q }", "q, } // A comment."               => true
+  "r, s", "s, r"                            => true
+  " = 0", ""                                => true
+  "= 0", "= -0.0"                           => false
+  "2]", "2] = q"                            => false
+  "2]", "3]"                                => false
+  "optional", ""                            => false
+  "x: u8, y: u8", "y: u8, x: u8"            => false
+  "p (was r, s), q", "q, p (was r, s)"      => false
+  "p (was r, s), q", "p (was r), q (was s)" => false
+  "r, s", "r"                               => false
+  "was Z", "was Y"                          => false
+  "(was m)", ""                             => false
+  "x was k", "y was k"                      => false
+  "y: u8", "y (was w): u8"                  => false
+}
+
 test "a preview and a refused commit leave the step in place" {
   var world = world_with_a(`record A { n: u8 }`).0
   migrate_undoably(edit world, `record A { n: u16 }`)
