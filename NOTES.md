@@ -1,9 +1,7 @@
 # Notes
 
 ## Open questions about the spec
-- **Should a Place or a preview from before a commit work again once that commit is undone?** The
-  game is to go on "as if the commit had never been made", but rule 7 says that they're never
-  accepted. Here rule 7 wins, so after an undo the game needs new Places and a new preview.
+There are none.
 
 ## Rules that must always hold
 1. Every link and root that survives reaches the same field or element as before, wherever a note
@@ -27,9 +25,12 @@
     spent, as README.md defines that.
 12. Notes change neither the layout nor the fingerprint.
 13. After an undo, the definitions, every byte and every root are exactly as they were just before
-    the commit, whatever the game did in between.
+    the commit that made the step, whatever the game did in between.
 14. A game that never asks for an undoable commit pays nothing for undo, in time or in memory. Its
     World keeps nothing of the past.
+15. Undoable reloads of unchanged definitions, however many, never change what an existing step puts
+    back.
+16. A program that imports the package can be proved and released, whichever calls it uses.
 
 ## Other rules
 - An object is live until it's freed, whether or not anything reaches it. So a forgotten object's
@@ -64,6 +65,9 @@
 - A Place or a preview from another World is refused, unless that World had the same definitions,
   the same notes and as many commits. An undo that undid something counts as one more, and a World
   that adopts a buffer has had none. Rule 6 holds either way.
+- Definitions are unchanged if they have the same types, defaults and notes. So it's no edit to
+  write out a default that was implied, to reorder the notes, or to move an enumeration past a
+  record. It is one to reorder the records, the enumerations, the fields or the choices.
 - A copy of a World has its own copy of the undo step, so each of the two can undo once.
 - No type, and no migrated buffer, may take more than 2^48 bytes, which is all that a List holds.
 - A record, like a field, can have only one old name. A choice can have any number.

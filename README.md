@@ -126,13 +126,17 @@ An undo puts back the definitions with their notes, the bytes and the roots, as 
 before the commit. **What the game has done since is thrown away.**
 - There's one step, and no redo. Only the latest commit that succeeded can be undone, and only if it
   was undoable. Previews and refused commits leave the step in place.
+- **So does an undoable commit of the definitions that the World already has,** so you can commit on
+  every save. An undo then goes back to just before the commit that made the step. Spacing, optional
+  commas and comments make no difference, but a changed default or note is an edit. Such a commit
+  still reclaims freed objects, makes Places and previews stale, and makes a step if there's none.
 - An undo is never refused. With nothing to undo, it returns false and changes nothing.
 - After an undo that returns true, every earlier Place and preview is stale, even one from before
   the commit.
 - The step isn't in the buffer, so a World that adopts one has nothing to undo.
 
 **The step keeps the whole old buffer, the old roots and the old definitions,** until it's undone,
-another commit succeeds or the World is dropped. The buffer takes the size that it had at the
+a commit replaces or drops it, or the World is dropped. The buffer takes the size that it had at the
 commit, plus any spare room, which can be as much again if `create` has grown it. None of that is
 copied, so `extra_memory` covers an undoable commit too, and an undo allocates nothing. But the next
 commit holds three buffers until it's done: the step's, the present one and the new one. Its
@@ -149,7 +153,7 @@ commit holds three buffers until it's done: the step's, the present one and the 
 | `set_root(name, place, is_required)`, `root(name)`, `remove_root(name)` | Keeps Places across migrations, after which all others are stale |
 | `preview(definitions)` | Returns the `renames`, `losses`, `old_size`, `new_size` and `extra_memory` |
 | `commit(preview, memory_limit, is_undoable)` | Migrates the objects and roots as they are now, and returns what was lost. It's only undoable if you ask |
-| `undo()` | Takes back the latest commit, if that was undoable, and returns whether it did |
+| `undo()` | Goes back to just before the commit that made the step, and returns whether there was one |
 
 `preview` and `commit` fail with a `Refusal` if the migration can't be allowed, and with a `Damage`
 if the old bytes make no sense. The game may go on between the two calls, but the commit is refused
@@ -227,8 +231,10 @@ core/routes.stet says where the notes send each value.
   World, or from before a load, if the fingerprint and the hash of the notes were the same.
 
 **Proved of undo:**
-- An undoable commit that succeeds keeps exactly the definitions, notes, bytes and roots that it
-  replaced. After any other that succeeds there's no step, and a new or adopting World has none.
+- An undoable commit of the types, defaults and notes that the World already has leaves an existing
+  step exactly as it was. That spacing, commas and comments don't change those is only tested.
+- Any other undoable commit that succeeds keeps exactly the definitions, notes, bytes and roots that
+  it replaced. After an ordinary one there's no step, and a new or adopting World has none.
 - No other call changes the step, and nor does a refused commit. That leaves out `bytes()`, which
   only lends the present buffer. Writes through it are only tested.
 - An undo returns true just when there's a step. The World then has exactly what the step kept, and

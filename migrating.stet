@@ -64,6 +64,7 @@ const default_memory_limit = 2 << 30
 // may have gone on since the preview, as long as no more is lost and no more memory is needed. It's
 // refused if the preview's `extra_memory` is above `memory_limit`, which is in bytes. An undoable
 // commit keeps the old buffer, roots and definitions for `undo`, until the next commit succeeds.
+// If that's an undoable one too, and doesn't edit the definitions, they're still kept.
 pub fn World.commit(
   edit self,
   preview: Preview,
@@ -123,7 +124,10 @@ pub fn World.commit(
 
   // The old parts are moved into the step, since the preview's memory has no room for a copy.
   replaced = replace(edit self, replacement)
-  if is_undoable {
+  if not is_undoable { return lost }
+  if replaced.undo_step is not none and replaced.schema.is_same_as(preview.schema) {
+    @undo_step = take replaced.undo_step
+  } else {
     @undo_step = Box.of(UndoStep {
       schema: take replaced.schema,
       buffer: take replaced.buffer,
@@ -134,8 +138,8 @@ pub fn World.commit(
   lost
 }
 
-// Puts back the definitions, bytes and roots from just before the latest commit, and throws away
-// what the game has done since. All earlier Places and previews are then stale. If that commit
+// Puts back the definitions, bytes and roots that an undoable commit kept, and throws away what
+// the game has done since. All earlier Places and previews are then stale. If the latest commit
 // wasn't undoable or is already undone, or there's been none, this returns false and does nothing.
 pub fn World.undo(edit self) -> ignorable Bool {
   claim result == (old @undo_step is not none)

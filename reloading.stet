@@ -46,7 +46,7 @@ pub type World {
   // Nothing that the game does between a commit and its undo changes what the undo puts back.
   claim every method except [bytes, commit, undo] { identical(@undo_step, old @undo_step) }
 
-// What the latest commit replaced, if that was undoable.
+// What an undoable commit replaced.
 data UndoStep { schema: Schema, buffer: List<u8>, roots: Map<Text, Root> }
 
 // When a Place or a preview was made. The generation isn't enough, since it starts again in a World

@@ -11,7 +11,7 @@ import ./numbers { Number, Width }
 import ./paths { Part, Step, field_at, is_same_kind, part_at, starts_with }
 import ./routes { Pair, Route }
 import ./rules
-import ./schema { Field, Kind, Link, Schema, ShapeId }
+import ./schema { Field, Kind, Link, Schema, ShapeId, are_same_choices }
 import ./scope { Holes, Matcher, Move, Piece, Scope, finds_free_name, finds_holes }
 
 // Positions in `Plan.mappings` and `Plan.risks`.
@@ -428,13 +428,6 @@ fn Plan.add(
 
   @mappings.push(mapping)
   id
-}
-
-// Whether they have the same order too. This runs for each field, so it copies nothing.
-fn are_same_choices(a: Set<Text>, b: Set<Text>) -> Bool {
-  claim result == (a.keys() == b.keys())
-
-  a.size == b.size and every i in 0..a.size { a.key_at(i) == b.key_at(i) }
 }
 
 fn Plan.match_choices(

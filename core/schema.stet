@@ -96,6 +96,32 @@ pub spec fn are_same(a: Schema, b: Schema) -> Bool {
   identical(a.shapes, b.shapes) and a.notes == b.notes
 }
 
+// The hashes won't do for this, since they leave out the defaults, and could collide.
+pub fn Schema.is_same_as(self, other: Schema) -> Bool {
+  claim result == are_same(self, other)
+
+  @notes == other.notes
+    and @shapes.size == other.shapes.size
+    and every id, shape in @shapes { are_same_shapes(shape, other.shapes[id]) }
+}
+
+fn are_same_shapes(a: Shape, b: Shape) -> Bool {
+  claim result == identical(a, b)
+
+  proof maps_go_by_entries()
+
+  // `==` ignores the order of a Set.
+  if a.kind is :enum(x) and b.kind is :enum(y) and not are_same_choices(x, y) { return false }
+  a == b
+}
+
+// Whether they have the same order too. This runs for each field, so it copies nothing.
+pub fn are_same_choices(a: Set<Text>, b: Set<Text>) -> Bool {
+  claim result == (a.keys() == b.keys())
+
+  a.size == b.size and every i in 0..a.size { a.key_at(i) == b.key_at(i) }
+}
+
 // The first new path in a note that leads to no field.
 fn find_stray_path(schema: Schema, declarations: [Declaration]) -> Word? {
   if schema.notes.fields.is_empty() { return none }

@@ -193,6 +193,17 @@ test "an undoable commit copies nothing, and an undo allocates nothing" {
   expect is_undone
 }
 
+test "seeing that the definitions are unchanged allocates nothing" {
+  text = "enum E \{ {numbered(1000, i => "c{i} (was d{i})")} } "
+    + numbered(1000, i => "record A{i} (was B{i}) \{ x (was y.z): E }")
+  var world = World(Definitions.parse(text))
+  migrate_undoably(edit world, text)
+  var ordinary = copy world
+  preview = world.preview(Definitions.parse(text))
+  expect sim.bytes_allocated(() => { world.commit(preview, is_undoable: true) })
+    == sim.bytes_allocated(() => { ordinary.commit(preview) })
+}
+
 // A copy allocates all that a World holds, apart from spare room.
 fn held_memory(world: World) -> Int {
   var copies = List<World>()
