@@ -1,0 +1,46 @@
+// What a message gives as its reason has to be true.
+import reloading { Damage, Definitions, World }
+import ./helpers { migrate_undoably, root, world_with_a }
+
+fn parse_message(text: Str) -> Text {
+  _ = Definitions.parse(text) catch e { return "{e.message}" }
+  "accepted"
+}
+
+test "a Place or a preview from between a commit and its undo is refused for the undo" {
+  text = `record A { n: u8 }`
+  var world = world_with_a(text).0
+  migrate_undoably(edit world, text)
+  (a, preview) = (root(world, "a"), world.preview(Definitions.parse(text)))
+  expect world.undo()
+
+  var messages = List<Text>()
+  _ = world.get(a, "n") catch e { messages.push("{e}") }
+  _ = world.commit(preview) catch e { messages.push("{e}") }
+  expect messages == [
+    "the place is from before a migration or an undo, or from another world",
+    "the preview is from before a migration or an undo, or from another world",
+  ]
+}
+
+test "an empty array is refused with the real limit" {
+  expect parse_message(`record A { a: [u8; 0] }`) == "expected a length from 1 to 2^48"
+}
+
+fn damage_message(world: World, text: Str) -> Text {
+  _ = world.preview(Definitions.parse(text)) catch Damage(damage) { return "{damage}" }
+  "sound"
+}
+
+test "a damaged link or root isn't said to need a live target" {
+  text = `record A { n: u8, p: optional link A }`
+  var world = world_with_a(text).0
+  world.bytes()[24] = 17
+  expect damage_message(world, text)
+    == "the buffer is damaged at byte 24: this link doesn't lead to a value of its type"
+
+  world.bytes()[24] = 0
+  world.set_root("padding", world.place_at(17, "u8"))
+  expect damage_message(world, text)
+    == "the buffer is damaged at byte 17: a root leads here, but there's no value of its type"
+}
