@@ -1,5 +1,5 @@
 // What a message gives as its reason has to be true.
-import reloading { Damage, Definitions, World }
+import reloading { Damage, Definitions, Fault, World }
 import ./helpers { migrate_undoably, root, world_with_a }
 
 fn parse_message(text: Str) -> Text {
@@ -43,4 +43,16 @@ test "a damaged link or root isn't said to need a live target" {
   world.set_root("padding", world.place_at(17, "u8"))
   expect damage_message(world, text)
     == "the buffer is damaged at byte 17: a root leads here, but there's no value of its type"
+}
+
+test "no kind of damage is about being live, since a freed object is sound" {
+  expect not "{Damage { address: 16, fault: each(Fault.all) }}".contains("live")
+}
+
+test "whichever length is refused, the limit that's named is the largest that's accepted" {
+  length = each("0", "many", "{(1 << 48) + 1}", "{(1 << 56) + 1}", "9".repeat(30))
+  message = parse_message("record A \{ a: [u8; {length}] }")
+  limit = 1 << (message.cut('^').1?.first_bytes(2).to_int() else panic("it names a power of two"))
+  expect parse_message("record A \{ a: [u8; {limit}] }") == "accepted"
+  expect parse_message("record A \{ a: [u8; {limit + 1}] }") != "accepted"
 }
