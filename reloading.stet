@@ -77,7 +77,7 @@ Misuse is Shown {
       :wrong_type(name) => "that value doesn't suit the place's type, {name}"
       :outside_buffer(address) => "a value at byte {address} would be outside the buffer"
       :not_an_object(address) => "the place at byte {address} isn't a whole, live object"
-      :stale_place => "the place is from before a migration, or from another world"
+      :stale_place => "the place is from before a migration or an undo, or from another world"
     }
   }
 }

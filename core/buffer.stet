@@ -22,8 +22,8 @@ pub table Fault     | description: Str {
   bad_header        | "this isn't an object's header"
   cut_short         | "this object runs past the end"
   bad_choice        | "this isn't one of its enumeration's choices"
-  bad_link          | "this link doesn't lead to a live value of its type"
-  bad_root          | "a root leads here, but there's no live value of its type"
+  bad_link          | "this link doesn't lead to a value of its type"
+  bad_root          | "a root leads here, but there's no value of its type"
 }
 
 Damage is Shown {

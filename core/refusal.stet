@@ -13,7 +13,7 @@ pub type Refusal =
   // A required link that would be empty, because it's new or is empty now.
   | link_empty(Text)
   | too_large
-  // The world has been migrated since the preview was made, or isn't the one that it was made for.
+  // There's been a commit or an undo since the preview was made, or it's for another world.
   | outdated_preview
   // The objects have changed since the preview, which doesn't list all of this loss.
   | loses_more(Loss)
@@ -32,7 +32,8 @@ Refusal is Shown {
         "{link} is required, and its target {target} would have the wrong type"
       :link_empty(link) => "{link} is required, and would be empty"
       :too_large => "the new buffer would take over 2^48 bytes"
-      :outdated_preview => "the preview is from before a migration, or from another world"
+      :outdated_preview =>
+        "the preview is from before a migration or an undo, or from another world"
       :loses_more(loss) => "more would be lost than the preview said ({loss})"
       :needs_more_memory(size) =>
         "{size.with_commas()} bytes are needed, which is more than the preview said"

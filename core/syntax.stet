@@ -150,7 +150,7 @@ fn parse_length(edit input: Scanner) -> Size fails ParseError {
     return length
   }
 
-  fail input.error_at(word.at, "expected a length from 1 to 2^56")
+  fail input.error_at(word.at, "expected a length from 1 to 2^48")
 }
 
 fn parse_name(edit input: Scanner) -> Word fails ParseError {

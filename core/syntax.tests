@@ -26,7 +26,7 @@ test problem {
   `record A { }`                => "12: expected a name"
   `enum A { 1st }`              => "10: expected a name"
   `record A { x: u8`            => "17: expected a name"
-  `record A { x: [u8; 0] }`     => "20: expected a length from 1 to 2^56"
+  `record A { x: [u8; 0] }`     => "20: expected a length from 1 to 2^48"
   `record A { x: optional u8 }` => "24: expected `link`"
   `record A { x: u8 = }`        => "20: expected a default value"
 }
