@@ -12,7 +12,8 @@ There are none.
 4. A migration that would leave a required link pointing at something removed is refused.
 5. A refused migration leaves every old byte and every root unchanged, and the game running.
 6. A commit never loses more data than its preview said. It never holds more than the preview's
-   memory plus 64 KiB, however many roots, fields, choices, notes or losses there are.
+   memory plus 64 KiB, however many roots, fields, choices, notes or losses there are. That counts
+   the bytes that it asks for, which the system may round up to whole pages.
 7. A World never accepts a Place or a preview from before one of its own commits, however many
    commits follow, and even if that commit is undone. Nor does it accept one from between a commit
    and its undo.

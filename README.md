@@ -7,7 +7,7 @@ array element inside another object. A preview lists what would be renamed or lo
 that's needed, before you commit. If you ask, a commit can be undone.
 
 Add it to a program with `stet add PATH/TO/THIS/FOLDER game/reloading`. The program's first
-`stet prove` or `stet release` proves some of the package's claims again, which takes about a minute.
+`stet prove` or `stet release` takes a minute or two, since it proves some of the package again.
 
 ```stet
 import game/reloading { Definitions, World }
@@ -162,7 +162,9 @@ if it would then lose more, or need more memory, than the preview said. In that 
 A commit never holds more than `extra_memory` plus 64 KiB, beyond what the program held before it.
 That covers the new buffer, the roots, the work on the definitions and every loss that the edit
 could cause. The figure is close when the buffer is most of it, and otherwise can be several times
-the real peak. Objects and roots that are added after the preview have to fit in it.
+the real peak. Objects and roots that are added after the preview have to fit in it. **This promise is
+about the bytes that are asked for.** The system may round those up to whole pages, so the process
+can grow by more. With huge pages, that can be a few MB.
 
 If `extra_memory` is above `memory_limit`, which is 2 GiB unless you give another number of bytes,
 the commit is refused before it takes the memory. The same preview can then be committed with a
@@ -196,6 +198,10 @@ holds. Each object follows an 8-byte header, and is padded to a multiple of 8. T
 u32s: the record's position among the records, from 0, and then 1 if it's live or 2 if it's freed.
 Fields are little-endian, and in order with C's alignment. A choice is its position, in the fewest
 of 1, 2 or 4 bytes. A link is its target's offset in the buffer as a u64, or 0 if it's empty.
+
+**Check a saved buffer's length yourself,** since the buffer doesn't record it. If it was cut short
+between two objects, `adopt` accepts it without a word. A link to a missing object then leads to the
+next one that's created there.
 
 A migration's time is linear in the size of the buffers and the number of roots. bench/main.stet
 migrates 93 MB, with 1.1 million objects and 3 million random links, and takes about 0.25 s to

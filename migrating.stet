@@ -10,7 +10,7 @@ pub type Preview {
   pub readonly old_size: Size,
   pub readonly new_size: Size,
   // A commit never holds more than this many bytes, plus 64 KiB, beyond what the program held
-  // before it.
+  // before it. The system may round what it asks for up to whole pages.
   pub readonly extra_memory: Int,
   // The part of that which doesn't depend on how the game goes on.
   work_memory: Size,

@@ -27,6 +27,17 @@ test "a buffer is adopted only under the definitions that it was written with" {
   expect World.adopt(other, copy world.bytes()) fails Damage { fault: :wrong_definitions, .. }
 }
 
+test "a buffer that's cut between two objects is adopted, as the README warns" {
+  definitions = Definitions.parse(`record A { n: u8, p: optional link A }`)
+  var world = World(definitions)
+  (first, second) = (world.create("A"), world.create("A"))
+  world.set(first, "p", :link(second))
+
+  var loaded = World.adopt(definitions, copy world.bytes()[..32])
+  stranger = loaded.create("A")
+  expect loaded.follow(loaded.objects("A")[0], "p") == stranger
+}
+
 test "only whole, live objects can be freed, and a refusal frees none" {
   var world = gems()
   (first, second, bag) = (world.create("Gem"), world.create("Gem"), world.create("Bag"))
