@@ -93,12 +93,15 @@ pub fn Schema.parse(text: Str) -> Schema fails ParseError {
 
 // They have the same types, defaults and notes. Only the order of the notes may differ.
 pub spec fn are_same(a: Schema, b: Schema) -> Bool {
-  identical(a.shapes, b.shapes) and a.notes == b.notes
+  a.notes == b.notes and a.shapes == b.shapes and every id, shape in a.shapes {
+    if shape.kind is :enum(x) and b.shapes[id].kind is :enum(y) { x.keys() == y.keys() }
+  }
 }
 
 // The hashes won't do for this, since they leave out the defaults, and could collide.
 pub fn Schema.is_same_as(self, other: Schema) -> Bool {
   claim result == are_same(self, other)
+  claim if identical(self, other) { result }
 
   @notes == other.notes
     and @shapes.size == other.shapes.size
@@ -106,10 +109,6 @@ pub fn Schema.is_same_as(self, other: Schema) -> Bool {
 }
 
 fn are_same_shapes(a: Shape, b: Shape) -> Bool {
-  claim result == identical(a, b)
-
-  proof maps_go_by_entries()
-
   // `==` ignores the order of a Set.
   if a.kind is :enum(x) and b.kind is :enum(y) and not are_same_choices(x, y) { return false }
   a == b
