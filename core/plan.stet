@@ -12,7 +12,7 @@ import ./paths { Part, Step, field_at, is_same_kind, part_at, starts_with }
 import ./routes { Pair, Route }
 import ./rules
 import ./schema { Field, Kind, Link, Schema, ShapeId, are_same_choices }
-import ./scope { Holes, Matcher, Move, Piece, Scope, finds_free_name, finds_holes }
+import ./scope { Holes, Matcher, Move, Piece, Scope, finds_holes, finds_name }
 
 // Positions in `Plan.mappings` and `Plan.risks`.
 pub type MappingId = Size
@@ -501,7 +501,8 @@ fn Plan.match_fields(
     path = scope.key(field.name)
     was = Piece { subject: "{record}.{field.name}", slot: Slot(field) }
     spec route = Route.namesake(field.name)
-    proof finds_free_name(scope, pair, path, field.name)
+    proof finds_name(scope.taken, pair.all_taken(), field.name, scope.taken.has(path))
+    proof finds_name(scope.filled, pair.all_filled(), field.name, scope.filled.has(path))
     proof paths.own_field(before, pair.old_id, field.name)
     proof paths.own_field(after, pair.new_id, field.name)
     namesake = if scope.filled.has(path) { none } else { unfilled.get(field.name) }
@@ -509,7 +510,7 @@ fn Plan.match_fields(
       _ if scope.taken.has(path) => (:taken, 0)
       none => (@lose(matcher, scope, path, was, :field_removed, edit change.remnants), 0)
       some(new) => {
-        proof finds_holes(scope, pair, route, path, path)
+        proof finds_holes(scope, pair, route, scope.holes(path, path))
         (@keep(matcher, scope, path, path, was, Slot(new), edit change.remnants), new.offset)
       }
     }
@@ -570,7 +571,7 @@ fn Plan.match_moves(
 
     spec route = scope.moves[at].route()
     prove scope.moves[at].acts_in(pair)
-    proof finds_holes(scope, pair, route, old_path, new_path)
+    proof finds_holes(scope, pair, route, scope.holes(old_path, new_path))
     piece = Piece { subject: "{record}.{old_path.join(".")}", slot: was }
     fate = @keep(matcher, scope, old_path, new_path, piece, now, edit change.remnants)
     if fate is not :kept(_) {

@@ -96,6 +96,8 @@ pub spec fn Pair.is_new(self, note: Route) -> Bool {
 
 // Whether a note is on a part of a field that's being renamed, and had it under its former name.
 pub spec fn Pair.follows_rename(self, note: Route) -> Bool {
+  opaque
+
   notes = @before.notes.fields.get(@old_id) else return false
   any was, former in notes.new_names {
     was == note.was

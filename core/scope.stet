@@ -90,7 +90,21 @@ pub fn Scope.new(matcher: Matcher, old_id: ShapeId, new_id: ShapeId, holes: Hole
 
   var taken = PathSet.of(holes.taken), filled = PathSet.of(holes.filled)
   var moves = matcher.moves(old_id, new_id)
+
+  // These steps aren't needed, but save a long search in each program that imports the package.
+  prove every move in moves {
+    taken.covers(move.old_path) == routes.covers(holes.taken, move.old_path)
+      and filled.covers(move.new_path) == routes.covers(holes.filled, move.new_path)
+  }
+
+  prove every note: Route {
+    if pair.applies(note) { has_move(moves, note) }
+  }
+
+  prove every move in moves { pair.applies(move.route()) }
   moves.retain(move => not taken.covers(move.old_path) and not filled.covers(move.new_path))
+  prove are_distinct(moves)
+  prove every move in moves { move.acts_in(pair) }
   prove are_moves_of(pair, moves)
   moves.sort_by(move => move.new_path.size)
   prove are_moves_of(pair, moves)
@@ -113,6 +127,12 @@ pub fn Scope.new(matcher: Matcher, old_id: ShapeId, new_id: ShapeId, holes: Hole
     filled.add(move.new_path)
   }
 
+  // So do these.
+  prove every note: Route {
+    if pair.acts(note) { taken.has_names(note.was) and filled.has_names(note.now) }
+  }
+
+  prove taken.is_of(pair.all_taken()) and filled.is_of(pair.all_filled())
   Scope { moves, taken, filled }
 }
 
@@ -173,13 +193,7 @@ fn PathSet.covers(self, path: Path) -> Bool {
 pub fn PathSet.has_inside(self, path: Path) -> Bool { @tails.has(path) }
 
 fn PathSet.inside(self, path: Path) -> List<Path> {
-  claim every tail in result {
-    any whole in @paths { routes.splits(whole, path, tail) }
-  }
-
-  claim every whole in @paths {
-    if 0 < path.size < whole.size and path.is_prefix_of(whole) { result.has(whole[path.size..]) }
-  }
+  claim @has_just_inside(path, result)
 
   @tails.get(path) else []
 }

@@ -56,6 +56,22 @@ pub spec fn PathSet.is_of(self, fields: [Names]) -> Bool {
   }
 }
 
+pub spec fn PathSet.has_names(self, names: [Text]) -> Bool {
+  any path in @paths { path == names }
+}
+
+// Whether these are the rest of each of its paths that goes through `start`.
+pub spec fn PathSet.has_just_inside(self, start: [Text], tails: [Names]) -> Bool {
+  (every tail in tails {
+    any whole in @paths { routes.splits(whole, start, tail) }
+  })
+    and every whole in @paths {
+      if 0 < start.size < whole.size and start.is_prefix_of(whole) {
+        tails.has(whole[start.size..])
+      }
+    }
+}
+
 spec fn are_only_tails(tails: Map<Path, List<Path>>, paths: Set<Path>) -> Bool {
   every start, rests in tails {
     every tail in rests {
@@ -76,15 +92,25 @@ pub spec fn Piece.is_in(self, schema: Schema, record: Piece) -> Bool {
   @slot.fits(schema, record.slot.offset + (schema.shapes.get(record.slot.shape)?.size else 0))
 }
 
-// The holes that a scope finds along a route are those of the fields at its ends.
-pub proof fn finds_holes(scope: Scope, pair: Pair, route: Route, old_key: Path, new_key: Path) {
+// The holes that a scope finds along a route are those of the fields at its ends. This lemma and
+// the next are given what the code found, since a proof's lists may be too large to pass to it.
+pub proof fn finds_holes(scope: Scope, pair: Pair, route: Route, holes: Holes) {
   require scope.is_for(pair), route.was.size > 0, route.now.size > 0
-  require scope.is_key(old_key, route.was), scope.is_key(new_key, route.now)
-  claim are_same(scope.holes(old_key, new_key).taken, routes.tails(pair.all_taken(), route.was))
-  claim are_same(scope.holes(old_key, new_key).filled, routes.tails(pair.all_filled(), route.now))
+  require scope.taken.has_just_inside(route.was, holes.taken)
+  require scope.filled.has_just_inside(route.now, holes.filled)
+  claim are_same(holes.taken, routes.tails(pair.all_taken(), route.was))
+  claim are_same(holes.filled, routes.tails(pair.all_filled(), route.now))
+
+  finds_tails(scope.taken, pair.all_taken(), route.was, holes.taken)
+  finds_tails(scope.filled, pair.all_filled(), route.now, holes.filled)
 }
 
-pub proof fn finds_free_name(scope: Scope, pair: Pair, key: Path, name: Text) {
-  require scope.is_for(pair), scope.is_key(key, [name])
-  claim pair.is_free(name) == (not scope.taken.has(key) and not scope.filled.has(key))
+pub proof fn finds_name(set: PathSet, fields: [Names], name: Text, is_found: Bool) {
+  require set.is_of(fields), is_found == set.has_names([name])
+  claim is_found == fields.has([name])
+}
+
+proof fn finds_tails(set: PathSet, fields: [Names], start: [Text], found: [Names]) {
+  require set.is_of(fields), start.size > 0, set.has_just_inside(start, found)
+  claim are_same(found, routes.tails(fields, start))
 }
