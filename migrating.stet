@@ -173,7 +173,9 @@ fn World.migrated(self, preview: Preview) -> (World, List<Loss>) fails Refusal |
   }
 
   claim if succeeds { are_roots_repaired(migration, @roots, result.0.roots) }
-  claim if succeeds { result.0.generation == @generation + 1 and result.0.undo_step is none }
+  claim if succeeds {
+    result.0.generation == @generation + 1 and result.0.undo_step is none
+  }
 
   // Even the survey of a buffer that has grown could take more than the preview said.
   if @buffer.size > preview.old_size {

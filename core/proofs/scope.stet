@@ -100,17 +100,9 @@ pub proof fn finds_holes(scope: Scope, pair: Pair, route: Route, holes: Holes) {
   require scope.filled.has_just_inside(route.now, holes.filled)
   claim are_same(holes.taken, routes.tails(pair.all_taken(), route.was))
   claim are_same(holes.filled, routes.tails(pair.all_filled(), route.now))
-
-  finds_tails(scope.taken, pair.all_taken(), route.was, holes.taken)
-  finds_tails(scope.filled, pair.all_filled(), route.now, holes.filled)
 }
 
 pub proof fn finds_name(set: PathSet, fields: [Names], name: Text, is_found: Bool) {
   require set.is_of(fields), is_found == set.has_names([name])
   claim is_found == fields.has([name])
-}
-
-proof fn finds_tails(set: PathSet, fields: [Names], start: [Text], found: [Names]) {
-  require set.is_of(fields), start.size > 0, set.has_just_inside(start, found)
-  claim are_same(found, routes.tails(fields, start))
 }
