@@ -1,7 +1,7 @@
 // The benchmark grows the buffer. These grow everything else that a game can have many of, so far
 // that work which is quadratic in it passes the limit on a test's steps.
 import reloading { Definitions, World }
-import ./helpers { numbered }
+import ./helpers { migrate_undoably, numbered }
 
 const many = 250_000
 
@@ -90,4 +90,14 @@ test "any number of notes stay spent when their field or choice is renamed" {
   var world = World(Definitions.parse(text + rest))
   preview = world.preview(Definitions.parse(edited + rest))
   expect preview.renames.size == 1 and world.commit(preview).is_empty()
+}
+
+test "definitions with any number of fields, choices and notes are seen to be unchanged" {
+  set_time_limit(120s)
+  choices = numbered(many, i => "c{i} (was d{i})")
+  text = "enum E \{ {choices} } record A \{ {numbered(many, i => "x{i} (was y{i}): u8")} }"
+  var world = World(Definitions.parse(`record B { n: u8 }`))
+  for _ in 0..2 { migrate_undoably(edit world, text) }
+  expect world.undo()
+  expect world.create("B") succeeds
 }
