@@ -124,8 +124,8 @@ Console.print("{world.get(cell, "chg") == :int(90)}")  // true
 ```
 An undo puts back the definitions with their notes, the bytes and the roots, as they were just
 before the commit. **What the game has done since is thrown away.**
-- There's one step, and no redo. Only the latest commit that succeeded can be undone, and only if it
-  was undoable. Previews and refused commits leave the step in place.
+- There's one step, and no redo. An undoable commit replaces the step, and an ordinary one drops it.
+  Previews and refused commits leave it in place.
 - **So does an undoable commit of the definitions that the World already has,** so you can commit on
   every save. An undo then goes back to just before the commit that made the step. Spacing, optional
   commas and comments make no difference, but a changed default or note is an edit. Such a commit
@@ -162,9 +162,9 @@ if it would then lose more, or need more memory, than the preview said. In that 
 A commit never holds more than `extra_memory` plus 64 KiB, beyond what the program held before it.
 That covers the new buffer, the roots, the work on the definitions and every loss that the edit
 could cause. The figure is close when the buffer is most of it, and otherwise can be several times
-the real peak. Objects and roots that are added after the preview have to fit in it. **This promise is
-about the bytes that are asked for.** The system may round those up to whole pages, so the process
-can grow by more. With huge pages, that can be a few MB.
+the real peak. Objects and roots that are added after the preview have to fit in it.
+**This promise is about the bytes that are asked for.** The system may round those up to whole
+pages, so the process can grow by more. With huge pages, that can be a few MB.
 
 If `extra_memory` is above `memory_limit`, which is 2 GiB unless you give another number of bytes,
 the commit is refused before it takes the memory. The same preview can then be committed with a
@@ -211,7 +211,7 @@ preview and 0.4 s to commit.
 A record or a field *survives* if a note renames or moves it. It also survives if its old name is
 still there, unless a note gives that name to another. A value survives if it's in a live object
 whose record survives, and its field or element survives with a type of the same kind. A note only
-counts here if it acts.
+counts here if it acts, so a spent one doesn't, even on a renamed field or choice.
 
 The main claims are on `World.commit` and `World.undo`. core/rules.stet defines their terms, and
 core/routes.stet says where the notes send each value.
@@ -286,6 +286,6 @@ core/routes.stet says where the notes send each value.
 
 Made-up games are edited and migrated several times over, and compared, byte by byte, with a plain
 model (tests/model.tests). They have freed objects and links into them, required roots, the extremes
-of every number type, NaN and infinity, notes that swap, compete or stay in, and undos. Other tests
-damage their bytes, move links beyond 4 GiB, and try old Places and previews after an undo, and
-after a game is saved, loaded or rolled back.
+of every number type, NaN and infinity, notes that swap, compete or stay in through a rename,
+unchanged reloads and undos. Other tests damage their bytes, move links beyond 4 GiB, and try old
+Places and previews after an undo, and after a game is saved, loaded or rolled back.

@@ -127,7 +127,7 @@ pub fn Scope.new(matcher: Matcher, old_id: ShapeId, new_id: ShapeId, holes: Hole
     filled.add(move.new_path)
   }
 
-  // So do these.
+  // These save a long search too.
   prove every note: Route {
     if pair.acts(note) { taken.has_names(note.was) and filled.has_names(note.now) }
   }
