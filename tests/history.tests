@@ -19,7 +19,8 @@ type Step =
 
 type Steps = List<Step> where it.size <= 12
 
-data Game { world: World, version: Version, previous: Version = :first }
+// `previous` is the version that an undo would go back to.
+data Game { world: World, version: Version, previous: Version? = none }
 
 fn new_game() -> Game {
   var world = World(Definitions.parse(Version.first.text))
@@ -32,10 +33,22 @@ fn Game.take_step(edit self, edit backup: Game, step: Step) {
     :migrate(version) | :migrate_undoably(version) => {
       preview = @world.preview(Definitions.parse(version.text))
       @world.commit(preview, is_undoable: step is :migrate_undoably(_))
-      @previous = replace(edit @version, version)
+      if step is :migrate(_) {
+        @previous = none
+      } else if version != @version or @previous is none {
+        @previous = @version
+      }
+
+      @version = version
     }
-    :undo => if @world.undo() { @version = @previous }
-    :save_and_load => @world = World.adopt(Definitions.parse(@version.text), copy @world.bytes())
+    :undo => {
+      expect @world.undo() == (@previous is not none)
+      if @previous.take() is some(version) { @version = version }
+    }
+    :save_and_load => {
+      @world = World.adopt(Definitions.parse(@version.text), copy @world.bytes())
+      @previous = none
+    }
     :back_up => backup = copy self
     :roll_back => self = copy backup
   }
