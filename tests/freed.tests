@@ -77,6 +77,21 @@ test "a link to a freed object doesn't lead to the one that takes its place" {
   expect survivor.address == 16 and world.get(survivor, "hp") == :int(2)
 }
 
+test "a freed object can be reached, set and read until the next commit" {
+  text = `record A { n: u8, p: optional link A }`
+  var world = World(Definitions.parse(text))
+  (first, second) = (world.create("A"), world.create("A"))
+  world.set(first, "p", :link(second))
+  world.free([second])
+  expect world.objects("A") == [first] and first.address == 16
+  expect world.follow(first, "p") == second and second.address == 40
+  world.set(second, "n", :int(7))
+  expect world.get(second, "n") == :int(7) and world.bytes().size == 56
+
+  expect world.commit(world.preview(Definitions.parse(text))) == [one_cleared("A.p")]
+  expect world.bytes().size == 32
+}
+
 test "a link into a freed object is damage if no value of its type is there" {
   var world = after_a_kill()
   world.bytes().store_le64(40, each(17, 8, 12, 20, 24))

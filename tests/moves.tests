@@ -59,6 +59,18 @@ test "two fields swap once, and their notes can then stay or go" {
   }
 }
 
+test "two fields swap back if their notes are taken out and then put in again" {
+  swapped = `record A { a (was b): u8, b (was a): u8 }`
+  var world = world_with(swapped, "A", "a=2 b=1")
+  world.set_root("b", world.at(root(world, "a"), "b"))
+  expect migrate(edit world, `record A { a: u8, b: u8 }`).is_empty()
+  expect values(world, "a b") == [2, 1] and root(world, "b").address == 17
+
+  expect renames(world, swapped) == ["A.b -> A.a", "A.a -> A.b"]
+  expect migrate(edit world, swapped).is_empty()
+  expect values(world, "a b") == [1, 2] and root(world, "b").address == 16
+}
+
 test "a field that a note fills loses its own value, and one that's taken is new" {
   var world =
     world_with(`record A { hp: u8, max: u8, p: optional link u8 }`, "A", "hp=3 max=9 p=hp")
@@ -193,6 +205,14 @@ test "a note that has acted doesn't take a new field that has the old name" {
   _ = migrate(edit world, `record A { new (was old): u8, old: u8 = 2 }`)
   expect migrate(edit world, `record B (was A) { old: u8, new (was old): u8 }`).is_empty()
   expect values(world, "new old") == [1, 2]
+}
+
+test "a note that a record has long had still acts on a value that comes from another record" {
+  records = `record Vec { a: u8 } record Pos { x (was a): u8 }`
+  var world = world_with("{records} record A \{ p: Vec }", "A", "p.a=5")
+  edited = "{records} record A \{ p: Pos }"
+  expect renames(world, edited) == ["Vec.a -> Pos.x"]
+  expect migrate(edit world, edited).is_empty() and values(world, "p.x") == [5]
 }
 
 fn with_points(fields: Str) -> Text { "record P \{ x: u8, y: u8 } record A \{ {fields} }" }

@@ -25,6 +25,12 @@ test "a preview lists the renames before the losses, which use the old names" {
   ]
 }
 
+test "a preview lists the records' renames before the enumerations'" {
+  world = World(Definitions.parse(`enum E { a } record A { x: E }`))
+  expect renames(world, `enum E { b (was a) } record B (was A) { y (was x): E }`)
+    == ["A -> B", "A.x -> B.y", "E.a -> E.b"]
+}
+
 // An A whose x is 1, and a B whose x is 2. Each is a root.
 fn a_and_b() -> World {
   var world = world_with_a(`record A { x: u8 = 1 } record B { x: u8 = 2 } enum E { x }`).0

@@ -127,6 +127,25 @@ test "a changed default or note is an edit, and gets its own step" {
   expect world.set(a, "n", :int(300)) succeeds
 }
 
+test "it's an edit to reorder the enumerations, but not to move one past a record" {
+  (text, is_edit) = each(
+    (`enum E { p } record A { n: u16 } enum F { q }`, false),
+    (`enum F { q } enum E { p } record A { n: u16 }`, true),
+  )
+
+  var world = World(Definitions.parse(`record A { n: u8 }`))
+  migrate_undoably(edit world, `enum E { p } enum F { q } record A { n: u16 }`)
+  migrate_undoably(edit world, text)
+  expect world.undo()
+
+  a = world.create("A")
+  if is_edit {
+    expect world.set(a, "n", :int(300)) succeeds
+  } else {
+    expect world.set(a, "n", :int(300)) fails Misuse.wrong_type("u8")
+  }
+}
+
 test "an unchanged commit makes a step if there's none, and drops it unless it's undoable" {
   var world = world_with_a(`record A { n: u8 }`).0
   world.free([world.create("A")])

@@ -116,3 +116,11 @@ test "a byte that's no choice isn't turned into one" {
   edited = Definitions.parse(`enum E { p, q, r } record A { c: E }`)
   expect world.preview(edited) fails Damage { address: 16, fault: :bad_choice }
 }
+
+test "a byte that's no choice is carried unread if its enumeration is unchanged" {
+  var world = world_with_a(`enum E { p, q } record A { c: E }`).0
+  world.bytes()[16] = 2
+  expect migrate(edit world, `enum E { p, q } record A { n: u8, c: E }`).is_empty()
+  expect world.bytes()[16..18] == [0, 2]
+  expect world.get(root(world, "a"), "c") fails Damage { address: 17, fault: :bad_choice }
+}
