@@ -4,11 +4,10 @@ part soundness
 
 import fnv
 import scan { ParseError }
-import ./fields { FieldIndex }
-import ./notes { Clash, Notes, Path, Renaming }
+import ./notes { Notes, check_new_paths, read_notes }
 import ./numbers { Number, Width }
 import ./paths { Part }
-import ./syntax { Declaration, Note, Word }
+import ./syntax { Declaration, Word }
 
 // The most bytes that a List can hold, and so the most that a value or a whole buffer can take.
 pub const max_bytes = 1 << 48
@@ -74,7 +73,7 @@ pub fn Schema.parse(text: Str) -> Schema fails ParseError {
     panic("the definitions were laid out soundly")
   }
 
-  notes = builder.read_notes(declarations)
+  notes = read_notes(text, declarations)
   schema = Schema {
     record_count,
     fingerprint: fingerprint(builder.shapes),
@@ -84,10 +83,7 @@ pub fn Schema.parse(text: Str) -> Schema fails ParseError {
     ids: builder.ids,
   }
 
-  if find_stray_path(schema, declarations) is some(path) {
-    fail scan.new(text).error_at(path.at, "{path.text} isn't a field")
-  }
-
+  check_new_paths(text, declarations, schema)
   schema
 }
 
@@ -120,21 +116,6 @@ pub fn are_same_choices(a: Set<Text>, b: Set<Text>) -> Bool {
 
   a.size == b.size and every i in 0..a.size { a.key_at(i) == b.key_at(i) }
 }
-
-// The first new path in a note that leads to no field.
-fn find_stray_path(schema: Schema, declarations: [Declaration]) -> Word? {
-  if schema.notes.fields.is_empty() { return none }
-  index = FieldIndex(schema)
-  for id, record in declarations[..schema.record_count] {
-    for note in record.notes {
-      if index.find(schema, id, split_path(note.now)) is none { return note.now }
-    }
-  }
-
-  none
-}
-
-fn split_path(word: Word) -> Path { word.text.split('.').map(name => "{name}") }
 
 pub fn Schema.find(self, name: Str) -> ShapeId? { @ids.get(name) }
 
@@ -316,9 +297,7 @@ type Builder {
   started: Set<ShapeId> = Set(),
 }
 
-fn Builder.error(self, at: Size, message: Str) -> ParseError {
-  scan.new(@text).error_at(at, message)
-}
+fn Builder.error(self, at: Size, message: Str) -> ParseError { syntax.error_at(@text, at, message) }
 
 fn Builder.intern(edit self, name: Str, take kind: Kind, at: Size) -> ShapeId {
   if @ids.get(name) is some(id) { return id }
@@ -369,49 +348,6 @@ fn Builder.define_record(edit self, id: ShapeId, written: [syntax.Field]) fails 
   }
 
   @shapes[id].kind = :record(fields)
-}
-
-fn Builder.read_notes(self, declarations: [Declaration]) -> Notes fails ParseError {
-  var notes = Notes {}
-  for id, Declaration { name, old_names, body, notes: written } in declarations {
-    for was in old_names {
-      notes.records.add(was.text, name.text) catch clash { fail @clash_error(clash, was, name) }
-    }
-
-    if written.is_empty() { continue }
-    match body {
-      :record(_) => notes.fields[id] = @read_field_notes(written)
-      :enum(_) => notes.choices[id] = @read_choice_notes(written)
-    }
-  }
-
-  notes
-}
-
-fn Builder.read_field_notes(self, written: [Note]) -> Renaming<Path> fails ParseError {
-  var paths = Renaming<Path>.new()
-  for Note { was, now } in written {
-    paths.add(split_path(was), split_path(now)) catch clash { fail @clash_error(clash, was, now) }
-  }
-
-  paths
-}
-
-fn Builder.read_choice_notes(self, written: [Note]) -> Map<Text, Text> fails ParseError {
-  var new_names = Map<Text, Text>()
-  for Note { was, now } in written {
-    if new_names.has(was.text) { fail @clash_error(:same_old_name, was, now) }
-    new_names[was.text] = now.text
-  }
-
-  new_names
-}
-
-fn Builder.clash_error(self, clash: Clash, was: Word, now: Word) -> ParseError {
-  @error(was.at, match clash {
-    :same_old_name => "{was.text} is in two notes"
-    :same_new_name => "{now.text} has two notes"
-  })
 }
 
 fn Builder.resolve(edit self, type: syntax.Type, at: Size) -> ShapeId fails ParseError {

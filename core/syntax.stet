@@ -26,6 +26,11 @@ pub fn parse(text: Str) -> List<Declaration> fails ParseError {
   declarations
 }
 
+// A mistake that's only found once the whole text has been read.
+pub fn error_at(text: Str, at: Size, message: Str) -> ParseError {
+  scan.new(text).error_at(at, message)
+}
+
 fn parse_declaration(edit input: Scanner) -> Declaration fails ParseError {
   var notes = List<Note>()
   if input.eat_keyword("record", name_characters) {
