@@ -2,7 +2,11 @@
 // applies where the old definitions have it too, since then it's *spent*. It may stay spent when
 // the field or the choice that has it is renamed.
 
-import ./routes
+part proofs/matching
+
+import ./fields { FieldIndex, Slot }
+import ./notes { Path }
+import ./routes { Pair, Route }
 import ./schema { Schema, ShapeId }
 
 // The new record that an old one's objects become.
@@ -87,4 +91,62 @@ pub fn ChoiceNotes.rename_any(self, old_names: Set<Text>) -> Bool {
   claim result or every name in old_names { @final_name(name) == name }
 
   not @after.is_empty() and old_names.any(was => @new_name(was) is not none)
+}
+
+// A note that applies, with the fields that its two paths lead to.
+pub data FieldNote { old_path: Path, new_path: Path, was: Slot, now: Slot }
+
+pub type Matcher {
+  pub readonly before: read Schema,
+  pub readonly after: read Schema,
+  // These are empty unless the new definitions have a note on some field.
+  old_index: FieldIndex = FieldIndex {},
+  new_index: FieldIndex = FieldIndex {},
+}
+  claim @after.notes.fields.is_empty() or (@old_index.is_for(@before) and @new_index.is_for(@after))
+
+pub fn Matcher.new(before: Schema, after: Schema) -> Matcher {
+  claim identical(result.before, before) and identical(result.after, after)
+
+  if after.notes.fields.is_empty() { return Matcher { before, after } }
+  Matcher { before, after, old_index: FieldIndex(before), new_index: FieldIndex(after) }
+}
+
+// The new record's notes that apply to the old one, in the order of the text.
+pub fn Matcher.field_notes(self, old_id: ShapeId, new_id: ShapeId) -> List<FieldNote> {
+  spec pair = Pair { before: @before, after: @after, old_id, new_id }
+  proved require old_id < @before.shapes.size and new_id < @after.shapes.size
+  claim never panics
+  claim are_notes_of(pair, result)
+
+  var notes = List<FieldNote>()
+  written = @after.notes.fields.get(new_id) else return notes
+  for old_path, new_path in written.new_names {
+    invariant every note in notes { note.acts_in(pair) and not _rest.has(note.old_path) }
+    invariant are_distinct(notes)
+    invariant every was, now in written.new_names {
+      _rest.has(was) or not pair.applies(Route { was, now }) or has_route(notes, Route { was, now })
+    }
+
+    if @before.notes.fields.get(old_id) is some(old_notes)
+        and is_spent(old_notes.new_names, written.new_names, old_path, new_path) {
+      continue
+    }
+
+    if @old_index.find(@before, old_id, old_path) is some(was)
+        and @new_index.find(@after, new_id, new_path) is some(now) {
+      notes.push(FieldNote { old_path, new_path, was, now })
+    }
+  }
+
+  notes
+}
+
+// Whether a field already had this note. One on a part of it may be under the field's former name.
+// `before` and `after` go from old paths to new ones, for the notes of the two records.
+fn is_spent(before: Map<Path, Path>, after: Map<Path, Path>, was: Path, now: Path) -> Bool {
+  former = before.get(was) else return false
+  if former == now { return true }
+  is_same_part = former.size == now.size > 1 and former[1..] == now[1..]
+  is_same_part and after.get(former[..1]) == now[..1] and before.get(former[..1]) != now[..1]
 }

@@ -5,10 +5,11 @@
 import ./buffer
 import ./carry
 import ./losses { Loss }
+import ./matching { Matcher }
 import ./notes { Notes, Path }
 import ./plan { Mapping, Plan, RecordChange }
 import ./schema { Field, Schema, Shape }
-import ./scope { Holes, Matcher }
+import ./scope { Holes }
 import ./survey { Extent, Survey }
 
 // A commit may hold 64 KiB beyond its figure. Most of that goes to the work that even a small set
@@ -32,7 +33,7 @@ const loss_size = 64
 const root_size = 24
 const map_size = 56
 const piece_size = 48
-const noted_move_size = 96
+const field_note_size = 96
 
 // A preview's `extra_memory`. `work` is from `for_work`, and the rest can change as a game goes on.
 pub fn for_commit<Root>(work: Size, extent: Extent, roots: Map<Text, Root>) -> Size {
@@ -212,8 +213,8 @@ fn Tally.add_scope(edit self, matcher: Matcher, mapping: Mapping, holes: Holes) 
   proved require mapping.new_shape < matcher.after.shapes.size
 
   :record(change) = mapping.change else return
-  moves = matcher.moves(mapping.old_shape, mapping.new_shape)
-  if moves.is_empty() and holes.is_empty() { return }
+  notes = matcher.field_notes(mapping.old_shape, mapping.new_shape)
+  if notes.is_empty() and holes.is_empty() { return }
   (was, now) = (matcher.before.shapes[mapping.old_shape], matcher.after.shapes[mapping.new_shape])
   name_size = record_name_size(was.name, now.name)
   @add_keys(was)
@@ -221,16 +222,16 @@ fn Tally.add_scope(edit self, matcher: Matcher, mapping: Mapping, holes: Holes) 
   for path in holes.taken { @add_hole(name_size, path) }
   for path in holes.filled { @add_hole(name_size, path) }
 
-  // The moves are listed and sorted, and each gets a change and an entry in a boxed table.
-  @add_grown_list(moves.size, noted_move_size)
-  @add_list(moves.size, noted_move_size)
-  @add_list(moves.size, field_change_size)
-  @add_table(moves.size, 3 * int_size)
+  // The notes are listed and sorted, and each gets a change and an entry in a boxed table.
+  @add_grown_list(notes.size, field_note_size)
+  @add_list(notes.size, field_note_size)
+  @add_list(notes.size, field_change_size)
+  @add_table(notes.size, 3 * int_size)
   @add_list(1, map_size)
-  for move in moves {
-    @add_hole(name_size, move.old_path)
-    @add_hole(name_size, move.new_path)
-    @add_subjects(matcher.before.shapes[move.was.shape], subject_size(name_size, move.old_path))
+  for note in notes {
+    @add_hole(name_size, note.old_path)
+    @add_hole(name_size, note.new_path)
+    @add_subjects(matcher.before.shapes[note.was.shape], subject_size(name_size, note.old_path))
   }
 
   // The rest of a nested record is listed piece by piece. A remnant's texts are those of its risk.
@@ -248,7 +249,7 @@ fn Tally.add_keys(edit self, record: Shape) {
   }
 }
 
-// A path is in a `Move` and a `PathSet`, and is joined for a subject. The set also has its two
+// A path is in a `FieldNote` and a `PathSet`, and is joined for a subject. The set also has its two
 // parts for each record on its way. That record may be named, and have the rest of its fields
 // listed, and the path's tail may be handed on as a hole and looked up.
 fn Tally.add_hole(edit self, name_size: Size, path: Path) {

@@ -25,7 +25,7 @@ test "each type has the size that's counted for it" {
   expect size_of<plan.Addition>() == addition_size
   expect size_of<Loss>() == loss_size and size_of<survey.Destination>() == root_size
   expect size_of<Map<Text, Text>>() == map_size and size_of<scope.Piece>() == piece_size
-  expect size_of<scope.Move>() == noted_move_size
+  expect size_of<matching.FieldNote>() == field_note_size
 }
 
 fn table_of(count: Int, room: Int) -> Map<Int, Int> {

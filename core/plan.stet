@@ -5,14 +5,14 @@ part proofs/plan, proofs/plan_records, proofs/relocate
 
 import ./fields { Slot }
 import ./losses { Cause }
-import ./matching { ChoiceNotes }
+import ./matching { ChoiceNotes, FieldNote, Matcher }
 import ./notes { Path }
 import ./numbers { Number, Width }
 import ./paths { Part, Step, field_at, is_same_kind, part_at, starts_with }
 import ./routes { Pair, Route }
 import ./rules
 import ./schema { Field, Kind, Link, Schema, ShapeId, are_same_choices }
-import ./scope { Holes, Matcher, Move, Piece, Scope, finds_holes, finds_name }
+import ./scope { Holes, Piece, Scope, finds_holes, finds_name }
 
 // Positions in `Plan.mappings` and `Plan.risks`.
 pub type MappingId = Size
@@ -487,7 +487,7 @@ fn Plan.match_fields(
     remnants: [],
   }
 
-  change.fields.reserve_exact(old_fields.size + scope.moves.size)
+  change.fields.reserve_exact(old_fields.size + scope.notes.size)
   for at, field in old_fields {
     invariant @is_faithful(before, after) and @extends(old self)
     invariant change.fields.size == change.routes.size == at
@@ -538,12 +538,12 @@ fn Plan.match_fields(
     add_defaults(matcher, scope, path, now, edit change.additions, proof_only(pair.new_id))
   }
 
-  if not scope.moves.is_empty() { @match_moves(matcher, scope, record, edit change, pair) }
+  if not scope.notes.is_empty() { @match_notes(matcher, scope, record, edit change, pair) }
   proof fields_make_a_record(scope, pair, @mappings, @risks.size, old_fields, change)
   change
 }
 
-fn Plan.match_moves(
+fn Plan.match_notes(
   edit self,
   matcher: Matcher,
   scope: Scope,
@@ -558,19 +558,19 @@ fn Plan.match_moves(
   proved require has_sound_extras(pair, @risks.size, change)
   claim @is_faithful(before, after) and @extends(old self)
   claim change.extends(old change)
-  claim matches_moves(pair, @mappings, @risks.size, scope.moves, change)
+  claim matches_notes(pair, @mappings, @risks.size, scope.notes, change)
   claim has_sound_extras(pair, @risks.size, change) and change.has_positions()
 
   var positions = Map<(Size, ShapeId), Size>()
-  positions.reserve(scope.moves.size)
-  for at, Move { old_path, new_path, was, now } in scope.moves {
+  positions.reserve(scope.notes.size)
+  for at, FieldNote { old_path, new_path, was, now } in scope.notes {
     invariant @is_faithful(before, after) and @extends(old self)
-    invariant matches_moves(pair, @mappings, @risks.size, scope.moves[..at], change)
+    invariant matches_notes(pair, @mappings, @risks.size, scope.notes[..at], change)
     invariant has_sound_extras(pair, @risks.size, change)
     invariant are_positions(positions, change.own_count, change.fields)
 
-    spec route = scope.moves[at].route()
-    prove scope.moves[at].acts_in(pair)
+    spec route = scope.notes[at].route()
+    prove scope.notes[at].acts_in(pair)
     proof finds_holes(scope, pair, route, scope.holes(old_path, new_path))
     piece = Piece { subject: "{record}.{old_path.join(".")}", slot: was }
     fate = @keep(matcher, scope, old_path, new_path, piece, now, edit change.remnants)
@@ -579,7 +579,7 @@ fn Plan.match_moves(
       add_defaults(matcher, scope, new_path, place, edit change.additions, proof_only(pair.new_id))
     }
 
-    prove every earlier in scope.moves[..at] { earlier.was.part() != was.part() } by {
+    prove every earlier in scope.notes[..at] { earlier.was.part() != was.part() } by {
       if earlier.was.part() == was.part() {
         paths.fields_are_distinct(before, pair.old_id, earlier.old_path, old_path)
       }

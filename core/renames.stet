@@ -1,8 +1,7 @@
 // Lists the notes that apply to a migration, for its preview.
 
-import ./matching { ChoiceNotes }
+import ./matching { ChoiceNotes, Matcher }
 import ./schema { ShapeId }
-import ./scope { Matcher }
 import ./survey { Survey }
 
 // The names are those of a record ("Cell"), a field ("Unit.pos.x") or a choice ("Gem.ruby").
@@ -67,8 +66,8 @@ fn renamed_members(matcher: Matcher, old_id: ShapeId, new_id: ShapeId) -> List<R
 
   (old_shape, new_shape) = (matcher.before.shapes[old_id], matcher.after.shapes[new_id])
   (:enum(old_names), :enum(new_names)) = (old_shape.kind, new_shape.kind)
-    else return matcher.moves(old_id, new_id).map(move => {
-      Rename { old_name: move.old_path.join("."), new_name: move.new_path.join(".") }
+    else return matcher.field_notes(old_id, new_id).map(note => {
+      Rename { old_name: note.old_path.join("."), new_name: note.new_path.join(".") }
     })
 
   notes = ChoiceNotes(matcher.before, matcher.after, old_id, new_id, new_names)

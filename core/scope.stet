@@ -1,11 +1,13 @@
-// What the notes on fields do where one old record is carried into a new one.
+// Where one old record is carried into a new one, this fits the notes that core/matching.stet found
+// for it together with those of the records around it.
 //
 // A note can reach into nested records. It then leaves a *hole* in the old one, where it takes a
 // value, or in the new one, where it fills a place. A nested record is matched around its holes.
 
 part proofs/scope
 
-import ./fields { FieldIndex, Slot }
+import ./fields { Slot }
+import ./matching { FieldNote, Matcher, are_distinct, are_notes_of, has_route }
 import ./notes { Path }
 import ./routes { Names, Pair, Route, are_same }
 import ./schema { Schema, ShapeId, max_bytes }
@@ -15,69 +17,11 @@ pub data Holes { taken: List<Path> = [], filled: List<Path> = [] }
 
 pub fn Holes.is_empty(self) -> Bool { @taken.is_empty() and @filled.is_empty() }
 
-// A note that applies, with the fields that its two paths lead to.
-pub data Move { old_path: Path, new_path: Path, was: Slot, now: Slot }
-
-pub type Matcher {
-  pub readonly before: read Schema,
-  pub readonly after: read Schema,
-  // These are empty unless the new definitions have a note on some field.
-  old_index: FieldIndex = FieldIndex {},
-  new_index: FieldIndex = FieldIndex {},
-}
-  claim @after.notes.fields.is_empty() or (@old_index.is_for(@before) and @new_index.is_for(@after))
-
-pub fn Matcher.new(before: Schema, after: Schema) -> Matcher {
-  claim identical(result.before, before) and identical(result.after, after)
-
-  if after.notes.fields.is_empty() { return Matcher { before, after } }
-  Matcher { before, after, old_index: FieldIndex(before), new_index: FieldIndex(after) }
-}
-
-// The new record's notes that apply to the old one, in the order of the text.
-pub fn Matcher.moves(self, old_id: ShapeId, new_id: ShapeId) -> List<Move> {
-  spec pair = Pair { before: @before, after: @after, old_id, new_id }
-  proved require old_id < @before.shapes.size and new_id < @after.shapes.size
-  claim never panics
-  claim are_moves_of(pair, result)
-
-  var moves = List<Move>()
-  notes = @after.notes.fields.get(new_id) else return moves
-  for old_path, new_path in notes.new_names {
-    invariant every move in moves { move.acts_in(pair) and not _rest.has(move.old_path) }
-    invariant are_distinct(moves)
-    invariant every was, now in notes.new_names {
-      _rest.has(was) or not pair.applies(Route { was, now }) or has_move(moves, Route { was, now })
-    }
-
-    if @before.notes.fields.get(old_id) is some(old_notes)
-        and is_spent(old_notes.new_names, notes.new_names, old_path, new_path) {
-      continue
-    }
-
-    if @old_index.find(@before, old_id, old_path) is some(was)
-        and @new_index.find(@after, new_id, new_path) is some(now) {
-      moves.push(Move { old_path, new_path, was, now })
-    }
-  }
-
-  moves
-}
-
-// Whether a field already had this note. One on a part of it may be under the field's former name.
-// `before` and `after` go from old paths to new ones, for the notes of the two records.
-fn is_spent(before: Map<Path, Path>, after: Map<Path, Path>, was: Path, now: Path) -> Bool {
-  former = before.get(was) else return false
-  if former == now { return true }
-  is_same_part = former.size == now.size > 1 and former[1..] == now[1..]
-  is_same_part and after.get(former[..1]) == now[..1] and before.get(former[..1]) != now[..1]
-}
-
 pub type Scope {
-  // The moves that no outer note overrules. One that fills a place comes before any that fills a
+  // The notes that no outer note overrules. One that fills a place comes before any that fills a
   // part of it.
-  pub readonly moves: List<Move>,
-  // These have the moves' paths, and the holes of outer notes.
+  pub readonly notes: List<FieldNote>,
+  // These have the notes' paths, and the holes of outer notes.
   pub readonly taken: PathSet,
   pub readonly filled: PathSet,
 }
@@ -89,51 +33,51 @@ pub fn Scope.new(matcher: Matcher, old_id: ShapeId, new_id: ShapeId, holes: Hole
   claim result.is_for(pair)
 
   var taken = PathSet.of(holes.taken), filled = PathSet.of(holes.filled)
-  var moves = matcher.moves(old_id, new_id)
+  var notes = matcher.field_notes(old_id, new_id)
 
   // These steps aren't needed, but save a long search in each program that imports the package.
-  prove every move in moves {
-    taken.covers(move.old_path) == routes.covers(holes.taken, move.old_path)
-      and filled.covers(move.new_path) == routes.covers(holes.filled, move.new_path)
+  prove every note in notes {
+    taken.covers(note.old_path) == routes.covers(holes.taken, note.old_path)
+      and filled.covers(note.new_path) == routes.covers(holes.filled, note.new_path)
   }
 
-  prove every note: Route {
-    if pair.applies(note) { has_move(moves, note) }
+  prove every route: Route {
+    if pair.applies(route) { has_route(notes, route) }
   }
 
-  prove every move in moves { pair.applies(move.route()) }
-  moves.retain(move => not taken.covers(move.old_path) and not filled.covers(move.new_path))
-  prove are_distinct(moves)
-  prove every move in moves { move.acts_in(pair) }
-  prove are_moves_of(pair, moves)
-  moves.sort_by(move => move.new_path.size)
-  prove are_moves_of(pair, moves)
-  for at, move in moves {
+  prove every note in notes { pair.applies(note.route()) }
+  notes.retain(note => not taken.covers(note.old_path) and not filled.covers(note.new_path))
+  prove are_distinct(notes)
+  prove every note in notes { note.acts_in(pair) }
+  prove are_notes_of(pair, notes)
+  notes.sort_by(note => note.new_path.size)
+  prove are_notes_of(pair, notes)
+  for at, note in notes {
     invariant every path in taken.paths {
-      holes.taken.has(path) or any done in moves[..at] { done.old_path == path }
+      holes.taken.has(path) or any done in notes[..at] { done.old_path == path }
     }
 
     invariant every path in filled.paths {
-      holes.filled.has(path) or any done in moves[..at] { done.new_path == path }
+      holes.filled.has(path) or any done in notes[..at] { done.new_path == path }
     }
 
     invariant every path in holes.taken { taken.paths.has(path) }
     invariant every path in holes.filled { filled.paths.has(path) }
-    invariant every done in moves[..at] {
+    invariant every done in notes[..at] {
       taken.paths.has(done.old_path) and filled.paths.has(done.new_path)
     }
 
-    taken.add(move.old_path)
-    filled.add(move.new_path)
+    taken.add(note.old_path)
+    filled.add(note.new_path)
   }
 
   // These save a long search too.
-  prove every note: Route {
-    if pair.acts(note) { taken.has_names(note.was) and filled.has_names(note.now) }
+  prove every route: Route {
+    if pair.acts(route) { taken.has_names(route.was) and filled.has_names(route.now) }
   }
 
   prove taken.is_of(pair.all_taken()) and filled.is_of(pair.all_filled())
-  Scope { moves, taken, filled }
+  Scope { notes, taken, filled }
 }
 
 // The path to one of the record's own fields, to look up in this scope. Most scopes have nothing to

@@ -153,17 +153,17 @@ spec fn matches_field(
     }
 }
 
-spec fn matches_moves(
+spec fn matches_notes(
   pair: Pair,
   mappings: [Mapping],
   risk_count: Int,
-  moves: [Move],
+  notes: [FieldNote],
   change: RecordChange,
 ) -> Bool {
   RecordChange { fields, own_count, routes: all, .. } = change
-  fields.size == all.size == own_count + moves.size and every i in own_count..fields.size {
-    all[i] == moves[i - own_count].route()
-      and fields[i].old_part() == moves[i - own_count].was.part()
+  fields.size == all.size == own_count + notes.size and every i in own_count..fields.size {
+    all[i] == notes[i - own_count].route()
+      and fields[i].old_part() == notes[i - own_count].was.part()
       and is_known_fate(fields[i].fate, risk_count)
       and follows(pair, mappings, fields[i], all[i])
   }
@@ -181,10 +181,10 @@ proof fn fields_make_a_record(
   require change.own_count == fields.size, change.has_positions()
   require has_sound_extras(pair, risk_count, change)
   require matches_fields(pair, mappings, risk_count, fields, change)
-  require matches_moves(pair, mappings, risk_count, scope.moves, change)
+  require matches_notes(pair, mappings, risk_count, scope.notes, change)
   claim matches_record(pair, mappings, risk_count, change)
 
-  prove every k, move in scope.moves { change.routes[fields.size + k] == move.route() }
+  prove every k, note in scope.notes { change.routes[fields.size + k] == note.route() }
   prove change.has_old_fields(pair.before, pair.old_id)
   prove change.has_notes(pair)
 }

@@ -12,36 +12,12 @@ pub spec fn Holes.pair(
   Pair { before, after, old_id, new_id, taken: @taken, filled: @filled }
 }
 
-pub spec fn Move.route(self) -> Route { Route { was: @old_path, now: @new_path } }
-
-pub spec fn Move.acts_in(self, pair: Pair) -> Bool {
-  pair.acts(@route())
-    and @was.is_at(pair.before, pair.old_id, @old_path)
-    and @now.is_at(pair.after, pair.new_id, @new_path)
-}
-
-pub spec fn has_move(moves: [Move], note: Route) -> Bool {
-  any move in moves { move.route() == note }
-}
-
-spec fn are_distinct(moves: [Move]) -> Bool {
-  every j in 0..moves.size {
-    every i in 0..j { moves[i].old_path != moves[j].old_path }
-  }
-}
-
-spec fn are_moves_of(pair: Pair, moves: [Move]) -> Bool {
-  (every move in moves { move.acts_in(pair) }) and are_distinct(moves) and every note: Route {
-    if pair.acts(note) { has_move(moves, note) }
-  }
-}
-
 pub spec fn Scope.is_for(self, pair: Pair) -> Bool {
   @taken.is_of(pair.all_taken())
     and @filled.is_of(pair.all_filled())
-    and are_moves_of(pair, @moves)
-    and every j in 0..@moves.size {
-      every i in 0..j { @moves[i].new_path.size <= @moves[j].new_path.size }
+    and are_notes_of(pair, @notes)
+    and every j in 0..@notes.size {
+      every i in 0..j { @notes[i].new_path.size <= @notes[j].new_path.size }
     }
 }
 
