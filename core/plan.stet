@@ -1,7 +1,7 @@
 // Matches old definitions with new ones by their names and notes. A plan depends on the definitions
 // alone, and says where each part of an old value goes, and what can be lost on the way.
 
-part proofs/plan, proofs/plan_records, proofs/relocate
+part proofs/plan, proofs/plan_records
 
 import ./fields { Slot }
 import ./losses { Cause }
@@ -120,174 +120,6 @@ pub fn Plan.new(schemas: Schemas) -> Plan {
   }
 
   plan
-}
-
-// Where a part of an old object ends up: at an offset in the new object, with a new shape.
-pub type Relocation = moved(Size, ShapeId) | removed | no_such_part
-
-pub spec fn Relocation.part(self) -> Part? {
-  if self is :moved(offset, shape) { Part { at: offset, shape } } else { none }
-}
-
-// Follows the part of a record that has the `wanted` shape and is at `offset`.
-pub inline fn Plan.relocate(
-  self,
-  schemas: Schemas,
-  record: ShapeId,
-  offset: Size,
-  wanted: ShapeId,
-) -> Relocation {
-  spec after = schemas.after
-  spec new_record = routes.successor(schemas.before, after, record)
-  proved require @is_for(schemas.before, after) and record < schemas.before.record_count
-
-  claim never panics
-
-  // Whichever path leads to the part, it goes where that path leads in the new record.
-  claim every path: List<Step> {
-    if part_at(schemas.before, record, path) == Part { at: offset, shape: wanted } {
-      result.part()
-        == if new_record is some(id) {
-          Pair { before: schemas.before, after, old_id: record, new_id: id }.counterpart(path)
-        } else {
-          none
-        }
-    }
-  }
-
-  claim if result.part() is some(part) {
-    new_record is some(id) and paths.is_within(after, part, id)
-  }
-
-  spec is_there = paths.has_part(schemas.before, record, Part { at: offset, shape: wanted })
-  claim (result is not :no_such_part) == is_there
-
-  before = schemas.before
-  prove @is_right_fate(before, after, record)
-  :kept(start) = @objects[record] else return lost_part(before, record, offset, wanted)
-  var id = start, rest: Int = offset, new_offset = 0
-  spec var depth = 0
-  spec whole = @mappings[start]
-  spec goal = Part { at: offset, shape: wanted }
-  while @mappings[id].old_shape != wanted {
-    invariant id < @mappings.size and 0 <= rest <= offset and depth >= 0
-    invariant 0 <= new_offset and new_offset + @mappings[id].new_size <= whole.new_size
-    invariant is_on_the_way(before, after, whole, goal, depth, @mappings[id], rest, new_offset)
-    invariant is_there
-      == paths.has_part(before, @mappings[id].old_shape, Part { at: rest, shape: wanted })
-
-    spec mapping = @mappings[id]
-    spec inside = Part { at: rest, shape: wanted }
-    prove is_faithful_mapping(before, after, @mappings, @risks.size, mapping)
-    match @mappings[id].change {
-      :record(change) => {
-        index = change.find(before, @mappings[id].old_shape, rest, wanted)
-        field = change.fields[index]
-        proof enters_field(
-          before, after, self, whole, goal, depth, mapping, rest, new_offset, change, index,
-        )
-        rest -= field.old_offset
-        spec depth += change.routes[index].was.size
-        :kept(inner) = field.fate else return lost_part(before, field.old_shape, rest, wanted)
-        new_offset += field.new_offset
-        id = inner
-      }
-      :array(change) => {
-        element = @mappings[change.element]
-        prove is_faithful_mapping(before, after, @mappings, @risks.size, element)
-        index = rest / element.old_size
-        proof enters_element(
-          before, after, self, whole, goal, depth, mapping, rest, new_offset, change, index,
-        )
-        proof paths.part_of_element(
-          before, mapping.old_shape, element.old_shape, change.old_length, inside,
-        )
-        rest -= index * element.old_size
-        if index >= change.old_length { return :no_such_part }
-        if index >= change.kept_length { return lost_part(before, element.old_shape, rest, wanted) }
-        new_offset += index * element.new_size
-        spec depth += 1
-        id = change.element
-      }
-      :same_scalar | :number(_) | :choices(_) | :link(_) => {
-        proof paths.own_part(before, mapping.old_shape, inside)
-        return :no_such_part
-      }
-    }
-  }
-
-  prove is_faithful_mapping(before, after, @mappings, @risks.size, @mappings[id])
-  proof paths.own_part(before, wanted, Part { at: rest, shape: wanted })
-  if rest == 0 { :moved(new_offset, @mappings[id].new_shape) } else { :no_such_part }
-}
-
-// The position of the field that carries a part of the `record`. That's the innermost moved field
-// around it, or else the record's own.
-inline fn RecordChange.find(
-  self,
-  before: Schema,
-  record: ShapeId,
-  offset: Size,
-  wanted: ShapeId,
-) -> Size {
-  spec goal = Part { at: offset, shape: wanted }
-  proved require @has_old_fields(before, record) and record != wanted
-  claim never panics
-  claim @carries(before, record, result, goal)
-
-  if @moves is not none and @find_move(before, record, offset, wanted) is some(index) {
-    return index
-  }
-
-  own_fields = @fields[..@fields.size - (@moves?.size else 0)]
-  index = own_fields.partition_point(each => each.old_offset <= offset) - 1
-  proof finds_own_field(self, before, record, index, goal)
-  index
-}
-
-fn RecordChange.find_move(
-  self,
-  before: Schema,
-  record: ShapeId,
-  offset: Size,
-  wanted: ShapeId,
-) -> Size? {
-  spec goal = Part { at: offset, shape: wanted }
-  proved require @has_old_fields(before, record)
-  claim never panics
-  claim if result is some(index) {
-    @carries(before, record, index, goal)
-  } else {
-    @leaves(before, record, goal)
-  }
-
-  some(moves) = @moves else return none
-  var found: Size? = none, id = record, start = 0
-  spec var names = List<Text>()
-  while id != wanted and before.shapes[id].kind is :record(fields) {
-    invariant is_around(before, record, names, Part { at: start, shape: id }, goal)
-    invariant @is_innermost(names, found)
-    invariant if found is some(index) { holds(before, record, @fields[index].old_part(), goal) }
-
-    index = fields.partition_point(each => each.offset <= offset - start) - 1
-    field = fields[index]
-    proof steps_inward(before, record, names, Part { at: start, shape: id }, index, goal)
-    (id, start) = (field.shape, start + field.offset)
-    proof meets_move(self, before, record, names, field.name, found, start, id)
-    spec names = names + [field.name]
-    if moves.get((start, id)) is some(moved) { found = moved }
-  }
-
-  proof ends_at_innermost(self, before, record, names, Part { at: start, shape: id }, found, goal)
-  found
-}
-
-fn lost_part(before: Schema, lost: ShapeId, offset: Size, wanted: ShapeId) -> Relocation {
-  proved require lost < before.shapes.size
-  claim result.part() is none
-  claim (result is :removed) == paths.has_part(before, lost, Part { at: offset, shape: wanted })
-
-  if before.has_part(lost, offset, wanted) { :removed } else { :no_such_part }
 }
 
 fn Plan.risk(edit self, subject: Str, cause: Cause) -> RiskId {

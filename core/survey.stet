@@ -8,6 +8,7 @@ import ./matching
 import ./paths { Part }
 import ./plan { Plan, Schemas }
 import ./refusal { Refusal }
+import ./relocation { relocate }
 import ./routes
 import ./rules { Migration, Name }
 import ./schema { ByteCount, Schema, ShapeId }
@@ -177,7 +178,7 @@ pub inline fn Survey.follow(self, address: u64, wanted: ShapeId) -> Target {
   }
 
   schemas = Schemas { before: @before, after: @after }
-  match @plan.relocate(schemas, object.record, offset, wanted) {
+  match relocate(@plan, schemas, object.record, offset, wanted) {
     :moved(at, shape) => :moved(Destination { ordinal: entry.ordinal, offset: at, shape })
     :removed => :removed
     :no_such_part => :invalid

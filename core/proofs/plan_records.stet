@@ -29,7 +29,7 @@ spec fn RecordChange.is_open(self, pair: Pair, index: Int) -> Bool {
 }
 
 // Each change is for the field at the start of its route, and the record's own come first.
-spec fn RecordChange.has_old_fields(self, before: Schema, record: ShapeId) -> Bool {
+pub spec fn RecordChange.has_old_fields(self, before: Schema, record: ShapeId) -> Bool {
   some(:record(fields)) = before.shapes.get(record)?.kind else return false
   @own_count == fields.size <= @fields.size == @routes.size
     and (every i, field in fields { is_own(field, @fields[i], @routes[i]) })
@@ -216,7 +216,7 @@ pub spec fn RecordChange.sends(
 }
 
 // The change is that of the innermost moved field on the path, or else of the record's own.
-spec fn RecordChange.is_carrier(self, index: Int, path: [Step]) -> Bool {
+pub spec fn RecordChange.is_carrier(self, index: Int, path: [Step]) -> Bool {
   0 <= index < @routes.size
     and starts_with(path, @routes[index].was)
     and every i in @own_count..@routes.size {
@@ -226,7 +226,7 @@ spec fn RecordChange.is_carrier(self, index: Int, path: [Step]) -> Bool {
     }
 }
 
-proof fn follows_carrier(
+pub proof fn follows_carrier(
   pair: Pair,
   mappings: [Mapping],
   risk_count: Int,

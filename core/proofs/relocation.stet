@@ -1,6 +1,6 @@
 // Why following an offset through a plan gives what following its path would.
 
-part of plan
+part of relocation
 
 // Every path from `whole` to the `goal` goes through `inner` after `depth` steps. The goal is
 // `rest` bytes into that value, which has moved to `new_offset`.
@@ -58,7 +58,7 @@ proof fn enters_field(
   require is_faithful_mapping(before, after, plan.mappings, plan.risks.size, mapping)
   require is_on_the_way(before, after, whole, goal, depth, mapping, rest, new_offset)
   require identical(mapping.change, :record(change))
-  require change.carries(before, mapping.old_shape, index, Part { at: rest, shape: goal.shape })
+  require carries(change, before, mapping.old_shape, index, Part { at: rest, shape: goal.shape })
 
   spec field = change.fields[index]
   spec width = change.routes[index].was.size
@@ -146,7 +146,7 @@ proof fn finds_element(schema: Schema, id: ShapeId, path: [Step], goal: Part) {
   }
 }
 
-// The rest of this file says why `RecordChange.find` finds the change that carries a part.
+// The rest of this file says why `find_carrier` finds the change that carries a part.
 
 // The record has the goal exactly if this field of it does.
 spec fn holds(before: Schema, record: ShapeId, field: Part, goal: Part) -> Bool {
@@ -156,25 +156,27 @@ spec fn holds(before: Schema, record: ShapeId, field: Part, goal: Part) -> Bool 
       == paths.has_part(before, field.shape, goal.moved_by(-field.at))
 }
 
-spec fn RecordChange.carries(
-  self,
+spec fn carries(
+  change: RecordChange,
   before: Schema,
   record: ShapeId,
   index: Int,
   goal: Part,
 ) -> Bool {
-  0 <= index < @fields.size == @routes.size
-    and holds(before, record, @fields[index].old_part(), goal)
+  0 <= index < change.fields.size == change.routes.size
+    and holds(before, record, change.fields[index].old_part(), goal)
     and every path: List<Step> {
-      if part_at(before, record, path) == goal { @is_carrier(index, path) }
+      if part_at(before, record, path) == goal { change.is_carrier(index, path) }
     }
 }
 
 // No moved field is on the way to the goal.
-spec fn RecordChange.leaves(self, before: Schema, record: ShapeId, goal: Part) -> Bool {
+spec fn leaves(change: RecordChange, before: Schema, record: ShapeId, goal: Part) -> Bool {
   every path: List<Step> {
     if part_at(before, record, path) == goal {
-      every i in @own_count..@routes.size { not starts_with(path, @routes[i].was) }
+      every i in change.own_count..change.routes.size {
+        not starts_with(path, change.routes[i].was)
+      }
     }
   }
 }
@@ -186,11 +188,11 @@ proof fn finds_own_field(
   index: Int,
   goal: Part,
 ) {
-  require change.has_old_fields(before, record), change.leaves(before, record, goal)
+  require change.has_old_fields(before, record), leaves(change, before, record, goal)
   require record != goal.shape, 0 <= index < change.own_count
   require change.fields[index].old_offset <= goal.at
   require index + 1 == change.own_count or goal.at < change.fields[index + 1].old_offset
-  claim change.carries(before, record, index, goal)
+  claim carries(change, before, record, index, goal)
 
   steps_inward(before, record, [], Part { at: 0, shape: record }, index, goal)
 }
@@ -234,15 +236,15 @@ proof fn steps_inward(
 }
 
 // `found` is the innermost of the moved fields that the names lead to or into.
-spec fn RecordChange.is_innermost(self, names: [Text], found: Size?) -> Bool {
+spec fn is_innermost(change: RecordChange, names: [Text], found: Size?) -> Bool {
   (if found is some(index) {
-    @own_count <= index < @routes.size and @routes[index].was.is_prefix_of(names)
+    change.own_count <= index < change.routes.size and change.routes[index].was.is_prefix_of(names)
   } else {
     true
   })
-    and every i in @own_count..@routes.size {
-      if @routes[i].was.is_prefix_of(names) {
-        found is some(index) and @routes[i].was.size <= @routes[index].was.size
+    and every i in change.own_count..change.routes.size {
+      if change.routes[i].was.is_prefix_of(names) {
+        found is some(index) and change.routes[i].was.size <= change.routes[index].was.size
       }
     }
 }
@@ -257,10 +259,10 @@ proof fn meets_move(
   offset: Size,
   shape: ShapeId,
 ) {
-  require change.has_old_fields(before, record), change.is_innermost(names, found)
+  require change.has_old_fields(before, record), is_innermost(change, names, found)
   require field_at(before, record, names + [name]) == Part { at: offset, shape }
   claim if change.moves is some(moves) {
-    change.is_innermost(names + [name], moves.get((offset, shape)) else found)
+    is_innermost(change, names + [name], moves.get((offset, shape)) else found)
   }
 
   if change.moves is some(moves) and moves.get((offset, shape)) is some(index) {
@@ -277,7 +279,7 @@ proof fn ends_at_innermost(
   found: Size?,
   goal: Part,
 ) {
-  require change.has_old_fields(before, record), change.is_innermost(names, found)
+  require change.has_old_fields(before, record), is_innermost(change, names, found)
   require is_around(before, record, names, last, goal)
   require last.shape == goal.shape or before.shapes[last.shape].kind is not :record(_)
   claim if found is some(index) {
@@ -285,7 +287,7 @@ proof fn ends_at_innermost(
       if part_at(before, record, path) == goal { change.is_carrier(index, path) }
     }
   } else {
-    change.leaves(before, record, goal)
+    leaves(change, before, record, goal)
   }
 
   prove every path: List<Step> {
