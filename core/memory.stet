@@ -135,7 +135,8 @@ fn Tally.add_path_copies(edit self, count: Size, path: [Text]) {
   for name in path { @add_texts(count, name.size) }
 }
 
-// `Plan.new`. Each field has mappings of its own, so a plan can be far larger than its definitions.
+// `make_plan`. Each field has mappings of its own, so a plan can be far larger than its
+// definitions.
 fn Tally.add_plan(edit self, survey: Survey) {
   (before, after) = (survey.before, survey.after)
   @add_grown_list(survey.plan.objects.size, fate_size)
@@ -159,7 +160,7 @@ fn record_name_size(old_name: Str, new_name: Str) -> Size {
   old_name.size + if old_name == new_name { 0 } else { "( as )".size + new_name.size }
 }
 
-// `Plan.match_fields` makes a subject for each old field, and more for each level of its arrays.
+// `Planner.match_fields` makes a subject for each old field, and more for each level of its arrays.
 fn Tally.add_old_fields(edit self, before: Schema, name_size: Size, fields: [Field]) {
   @add_list(fields.size, field_change_size)
   for field in fields {
@@ -182,7 +183,7 @@ fn Tally.add_new_fields(edit self, name_size: Size, fields: [Field]) {
   }
 }
 
-// What `Plan.new` takes beyond that, if there's a note on some field.
+// What `make_plan` takes beyond that, if there's a note on some field.
 fn Tally.add_noted_fields(edit self, survey: Survey) {
   if survey.after.notes.fields.is_empty() { return }
   @add_field_index(survey.before)

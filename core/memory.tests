@@ -2,6 +2,7 @@
 // parts alone, with no margin.
 import sim
 import ./plan { Schemas }
+import ./planner { make_plan }
 
 fn size_of<T: Owned>() -> Int {
   sim.bytes_allocated(() => {
@@ -63,7 +64,7 @@ test "a plan and a copy of the definitions take no more than is counted" {
   (before, after) = (padded(each(versions), padding), padded(each(versions), padding))
   bytes = buffer.empty(before)
   surveyed = Survey(before, after, bytes)
-  expect sim.bytes_allocated(() => { _ = Plan(Schemas { before, after }) })
+  expect sim.bytes_allocated(() => { _ = make_plan(Schemas { before, after }) })
     <= tallied((edit tally) => tally.add_plan(surveyed))
       + tallied((edit tally) => tally.add_noted_fields(surveyed))
 
@@ -101,7 +102,7 @@ test "many notes, with long paths or short ones, take no more than is counted" {
   surveyed = Survey(before, after, bytes)
   counted = tallied((edit tally) => tally.add_plan(surveyed))
     + tallied((edit tally) => tally.add_noted_fields(surveyed))
-  allocated = sim.bytes_allocated(() => { _ = Plan(Schemas { before, after }) })
+  allocated = sim.bytes_allocated(() => { _ = make_plan(Schemas { before, after }) })
   expect allocated <= counted
 
   var kept: Schema? = none

@@ -1,3 +1,5 @@
+import ./planner { make_plan }
+
 const old_board = `
   record Board { cells: [[Cell; 3]; 2], turn: u8, score: u16 }
   record Cell { charge: u16, age: u8 }
@@ -12,7 +14,7 @@ const new_board = `
 test "a part is followed to its namesake, and an address that names no part is told apart" {
   before = Schema.parse(old_board)
   after = Schema.parse(new_board)
-  plan = Plan(Schemas { before, after })
+  plan = make_plan(Schemas { before, after })
   var moved = 0, removed = 0
   for record in 0..before.record_count {
     for offset in 0..40 {

@@ -7,6 +7,7 @@ import ./buffer { Damage, Directory, Entry, Object }
 import ./matching
 import ./paths { Part }
 import ./plan { Plan, Schemas }
+import ./planner { make_plan }
 import ./refusal { Refusal }
 import ./relocation { relocate }
 import ./routes
@@ -47,7 +48,7 @@ pub fn Survey.new(before: Schema, after: Schema, bytes: [u8]) -> Survey fails Da
   claim never panics except ["deep recursion"]
   claim if succeeds { identical(result.migration(), migration) }
 
-  plan = Plan(Schemas { before, after })
+  plan = make_plan(Schemas { before, after })
   new_footprints = footprints(before, after)
   prove are_footprints(migration, new_footprints)
   var total = i128(buffer.fingerprint_size)

@@ -24,17 +24,11 @@ pub spec fn Plan.is_faithful(self, before: Schema, after: Schema) -> Bool {
     and every key, id in @holed_mappings { maps_around(@mappings, id, key.0, key.1, key.2) }
 }
 
-spec fn Plan.extends(self, earlier: Plan) -> Bool {
-  earlier.mappings.is_prefix_of(@mappings)
-    and earlier.risks.size <= @risks.size
-    and earlier.objects == @objects
-}
-
 pub spec fn maps(mappings: [Mapping], id: MappingId, old_id: ShapeId, new_id: ShapeId) -> Bool {
   maps_around(mappings, id, old_id, new_id, Holes {})
 }
 
-spec fn maps_around(
+pub spec fn maps_around(
   mappings: [Mapping],
   id: MappingId,
   old_id: ShapeId,
@@ -121,18 +115,6 @@ pub spec fn matches_choices(
   }
 }
 
-spec fn follows_notes(
-  old_names: Set<Text>,
-  new_names: Set<Text>,
-  notes: ChoiceNotes,
-  choices: [NewChoice],
-) -> Bool {
-  choices.size <= old_names.size and every i, choice in choices {
-    name = notes.final_name(old_names.keys()[i])
-    not new_names.has(name) or new_names.keys().get(choice.bits) == name
-  }
-}
-
 pub spec fn are_usable_choices(change: ChoiceChange, risk_count: Int) -> Bool {
   change.old_width <= 4 and every choice in change.choices {
     numbers.fits(choice.bits, change.new_width) and is_known_risk(choice.risk, risk_count)
@@ -162,33 +144,6 @@ pub spec fn has_room_for(after: Schema, id: ShapeId, addition: Addition) -> Bool
     and numbers.fits(addition.default_bits, after.shapes[addition.shape].alignment)
 }
 
-spec fn has_fields(schema: Schema, id: ShapeId, fields: [Field]) -> Bool {
-  id < schema.shapes.size and schema.shapes[id].kind is :record(own) and own == fields
-}
-
 pub spec fn is_known_risk(risk: RiskId?, risk_count: Int) -> Bool {
   risk is none or risk is some(id) and id < risk_count
-}
-
-spec fn is_known_choice(
-  choice: NewChoice,
-  choice_count: Int,
-  default_bits: u64,
-  risk_count: Int,
-) -> Bool {
-  (choice.bits < choice_count or choice.bits == default_bits)
-    and is_known_risk(choice.risk, risk_count)
-}
-
-proof fn stays_faithful(
-  before: Schema,
-  after: Schema,
-  mappings: [Mapping],
-  more: [Mapping],
-  risk_count: Int,
-  mapping: Mapping,
-) {
-  require mappings.is_prefix_of(more),
-    is_faithful_mapping(before, after, mappings, risk_count, mapping)
-  claim is_faithful_mapping(before, after, more, risk_count, mapping)
 }

@@ -39,18 +39,18 @@ pub spec fn RecordChange.has_old_fields(self, before: Schema, record: ShapeId) -
     and @has_positions()
 }
 
-spec fn is_own(field: Field, change: FieldChange, route: Route) -> Bool {
+pub spec fn is_own(field: Field, change: FieldChange, route: Route) -> Bool {
   route == Route.namesake(field.name)
     and change.old_shape == field.shape
     and change.old_offset == field.offset
 }
 
-spec fn RecordChange.has_positions(self) -> Bool {
+pub spec fn RecordChange.has_positions(self) -> Bool {
   some(positions) = @moves else return @own_count == @fields.size
   are_positions(positions, @own_count, @fields)
 }
 
-spec fn are_positions(
+pub spec fn are_positions(
   positions: Map<(Size, ShapeId), Size>,
   own_count: Size,
   fields: [FieldChange],
@@ -65,7 +65,7 @@ spec fn are_positions(
 }
 
 // The rest are the notes that act, each once, and with no new path before a shorter one.
-spec fn RecordChange.has_notes(self, pair: Pair) -> Bool {
+pub spec fn RecordChange.has_notes(self, pair: Pair) -> Bool {
   (every i in @own_count..@routes.size { pair.acts(@routes[i]) })
     and (every note: Route {
       if pair.acts(note) {
@@ -80,7 +80,7 @@ spec fn RecordChange.has_notes(self, pair: Pair) -> Bool {
 }
 
 // A field is kept exactly when its route ends at one of the same kind.
-spec fn follows(pair: Pair, mappings: [Mapping], change: FieldChange, route: Route) -> Bool {
+pub spec fn follows(pair: Pair, mappings: [Mapping], change: FieldChange, route: Route) -> Bool {
   match (change.fate, pair.inner(route)) {
     (:kept(id), some(inner)) => {
       id < mappings.size
@@ -93,100 +93,21 @@ spec fn follows(pair: Pair, mappings: [Mapping], change: FieldChange, route: Rou
   }
 }
 
-spec fn has_sound_extras(pair: Pair, risk_count: Int, change: RecordChange) -> Bool {
+pub spec fn has_sound_extras(pair: Pair, risk_count: Int, change: RecordChange) -> Bool {
   have_room(pair.after, pair.new_id, change.additions)
     and are_known_risks(change.remnants, risk_count)
 }
 
-spec fn have_room(after: Schema, id: ShapeId, additions: [Addition]) -> Bool {
+pub spec fn have_room(after: Schema, id: ShapeId, additions: [Addition]) -> Bool {
   every added in additions { has_room_for(after, id, added) }
 }
 
-spec fn are_known_risks(risks: [RiskId], risk_count: Int) -> Bool {
+pub spec fn are_known_risks(risks: [RiskId], risk_count: Int) -> Bool {
   every risk in risks { risk < risk_count }
 }
 
-spec fn is_known_fate(fate: FieldFate, risk_count: Int) -> Bool {
+pub spec fn is_known_fate(fate: FieldFate, risk_count: Int) -> Bool {
   if fate is :lost(risk) { risk < risk_count } else { true }
-}
-
-// The next few say what each half of `Plan.match_fields` makes.
-
-spec fn is_scope(matcher: Matcher, scope: Scope, pair: Pair) -> Bool {
-  identical(pair.before, matcher.before)
-    and identical(pair.after, matcher.after)
-    and scope.is_for(pair)
-}
-
-spec fn RecordChange.extends(self, earlier: RecordChange) -> Bool {
-  @own_count == earlier.own_count
-    and earlier.fields.is_prefix_of(@fields)
-    and earlier.routes.is_prefix_of(@routes)
-}
-
-spec fn matches_fields(
-  pair: Pair,
-  mappings: [Mapping],
-  risk_count: Int,
-  fields: [Field],
-  change: RecordChange,
-) -> Bool {
-  fields.size <= change.fields.size == change.routes.size and every i, field in fields {
-    matches_field(pair, mappings, risk_count, field, change.fields[i], change.routes[i])
-  }
-}
-
-spec fn matches_field(
-  pair: Pair,
-  mappings: [Mapping],
-  risk_count: Int,
-  field: Field,
-  change: FieldChange,
-  route: Route,
-) -> Bool {
-  is_own(field, change, route)
-    and is_known_fate(change.fate, risk_count)
-    and if pair.is_free(field.name) {
-      follows(pair, mappings, change, route)
-    } else {
-      change.fate is not :kept(_)
-    }
-}
-
-spec fn matches_notes(
-  pair: Pair,
-  mappings: [Mapping],
-  risk_count: Int,
-  notes: [FieldNote],
-  change: RecordChange,
-) -> Bool {
-  RecordChange { fields, own_count, routes: all, .. } = change
-  fields.size == all.size == own_count + notes.size and every i in own_count..fields.size {
-    all[i] == notes[i - own_count].route()
-      and fields[i].old_part() == notes[i - own_count].was.part()
-      and is_known_fate(fields[i].fate, risk_count)
-      and follows(pair, mappings, fields[i], all[i])
-  }
-}
-
-proof fn fields_make_a_record(
-  scope: Scope,
-  pair: Pair,
-  mappings: [Mapping],
-  risk_count: Int,
-  fields: [Field],
-  change: RecordChange,
-) {
-  require scope.is_for(pair), has_fields(pair.before, pair.old_id, fields)
-  require change.own_count == fields.size, change.has_positions()
-  require has_sound_extras(pair, risk_count, change)
-  require matches_fields(pair, mappings, risk_count, fields, change)
-  require matches_notes(pair, mappings, risk_count, scope.notes, change)
-  claim matches_record(pair, mappings, risk_count, change)
-
-  prove every k, note in scope.notes { change.routes[fields.size + k] == note.route() }
-  prove change.has_old_fields(pair.before, pair.old_id)
-  prove change.has_notes(pair)
 }
 
 // The rest of this file says what follows from a match.

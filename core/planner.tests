@@ -1,5 +1,5 @@
 fn plan_for(before: Str, after: Str) -> Plan {
-  Plan(Schemas { before: Schema.parse(before), after: Schema.parse(after) })
+  make_plan(Schemas { before: Schema.parse(before), after: Schema.parse(after) })
 }
 
 fn is_copied(before: Str, after: Str) -> Bool {

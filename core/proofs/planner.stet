@@ -1,0 +1,129 @@
+// What holds of a plan while it's being made.
+
+part of planner
+
+spec fn Planner.is_faithful(self) -> Bool { @plan.is_faithful(@matcher.before, @matcher.after) }
+
+spec fn Planner.extends(self, earlier: Planner) -> Bool {
+  earlier.plan.mappings.is_prefix_of(@plan.mappings)
+    and earlier.plan.risks.size <= @plan.risks.size
+    and earlier.plan.objects == @plan.objects
+}
+
+spec fn follows_notes(
+  old_names: Set<Text>,
+  new_names: Set<Text>,
+  notes: ChoiceNotes,
+  choices: [NewChoice],
+) -> Bool {
+  choices.size <= old_names.size and every i, choice in choices {
+    name = notes.final_name(old_names.keys()[i])
+    not new_names.has(name) or new_names.keys().get(choice.bits) == name
+  }
+}
+
+spec fn is_known_choice(
+  choice: NewChoice,
+  choice_count: Int,
+  default_bits: u64,
+  risk_count: Int,
+) -> Bool {
+  (choice.bits < choice_count or choice.bits == default_bits)
+    and is_known_risk(choice.risk, risk_count)
+}
+
+proof fn stays_faithful(
+  before: Schema,
+  after: Schema,
+  mappings: [Mapping],
+  more: [Mapping],
+  risk_count: Int,
+  mapping: Mapping,
+) {
+  require mappings.is_prefix_of(more),
+    is_faithful_mapping(before, after, mappings, risk_count, mapping)
+  claim is_faithful_mapping(before, after, more, risk_count, mapping)
+}
+
+// The next few say what each half of `Planner.match_fields` makes.
+
+spec fn has_fields(schema: Schema, id: ShapeId, fields: [Field]) -> Bool {
+  id < schema.shapes.size and schema.shapes[id].kind is :record(own) and own == fields
+}
+
+spec fn is_scope(matcher: Matcher, scope: Scope, pair: Pair) -> Bool {
+  identical(pair.before, matcher.before)
+    and identical(pair.after, matcher.after)
+    and scope.is_for(pair)
+}
+
+spec fn extends_change(change: RecordChange, earlier: RecordChange) -> Bool {
+  change.own_count == earlier.own_count
+    and earlier.fields.is_prefix_of(change.fields)
+    and earlier.routes.is_prefix_of(change.routes)
+}
+
+spec fn matches_fields(
+  pair: Pair,
+  mappings: [Mapping],
+  risk_count: Int,
+  fields: [Field],
+  change: RecordChange,
+) -> Bool {
+  fields.size <= change.fields.size == change.routes.size and every i, field in fields {
+    matches_field(pair, mappings, risk_count, field, change.fields[i], change.routes[i])
+  }
+}
+
+spec fn matches_field(
+  pair: Pair,
+  mappings: [Mapping],
+  risk_count: Int,
+  field: Field,
+  change: FieldChange,
+  route: Route,
+) -> Bool {
+  is_own(field, change, route)
+    and is_known_fate(change.fate, risk_count)
+    and if pair.is_free(field.name) {
+      follows(pair, mappings, change, route)
+    } else {
+      change.fate is not :kept(_)
+    }
+}
+
+spec fn matches_notes(
+  pair: Pair,
+  mappings: [Mapping],
+  risk_count: Int,
+  notes: [FieldNote],
+  change: RecordChange,
+) -> Bool {
+  RecordChange { fields, own_count, routes: all, .. } = change
+  fields.size == all.size == own_count + notes.size and every i in own_count..fields.size {
+    all[i] == notes[i - own_count].route()
+      and fields[i].old_part() == notes[i - own_count].was.part()
+      and is_known_fate(fields[i].fate, risk_count)
+      and follows(pair, mappings, fields[i], all[i])
+  }
+}
+
+proof fn fields_make_a_record(
+  scope: Scope,
+  pair: Pair,
+  mappings: [Mapping],
+  risk_count: Int,
+  fields: [Field],
+  change: RecordChange,
+) {
+  require scope.is_for(pair), has_fields(pair.before, pair.old_id, fields)
+  require change.own_count == fields.size, change.has_positions()
+  require has_sound_extras(pair, risk_count, change)
+  require matches_fields(pair, mappings, risk_count, fields, change)
+  require matches_notes(pair, mappings, risk_count, scope.notes, change)
+  claim matches_record(pair, mappings, risk_count, change)
+
+  prove every k, note in scope.notes { change.routes[fields.size + k] == note.route() }
+  prove change.has_old_fields(pair.before, pair.old_id)
+  prove change.has_notes(pair)
+}
