@@ -41,7 +41,7 @@ pub fn World.preview(self, take definitions: Definitions) -> Preview fails Refus
     identical(result.schema, old definitions.schema) and is_current(result, self)
   }
 
-  survey = Survey(@schema, definitions.schema, @buffer)
+  survey = Survey(Schemas { before: @schema, after: definitions.schema }, @buffer)
   destinations = follow_roots(survey, @roots)
   lost = @list_losses(survey, carry.dry_run(survey), destinations)
   work_memory = memory.for_work(survey, lost)
@@ -177,12 +177,12 @@ fn World.migrated(self, preview: Preview) -> (World, List<Loss>) fails Refusal |
     result.0.generation == @generation + 1 and result.0.undo_step is none
   }
 
-  // Even the survey of a buffer that has grown could take more than the preview said.
-  if @buffer.size > preview.old_size {
-    @check_memory(preview, measure(@schema, preview.schema, @buffer))
-  }
+  schemas = Schemas { before: @schema, after: preview.schema }
 
-  survey = Survey(@schema, preview.schema, @buffer)
+  // Even the survey of a buffer that has grown could take more than the preview said.
+  if @buffer.size > preview.old_size { @check_memory(preview, measure(schemas, @buffer)) }
+
+  survey = Survey(schemas, @buffer)
   @check_memory(preview, survey.extent())
   destinations = follow_roots(survey, @roots)
   output = carry.build(survey)

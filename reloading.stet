@@ -8,6 +8,7 @@ import scan
 import ./core/buffer { Object }
 import ./core/carry { Output }
 import ./core/losses
+import ./core/matching { Schemas }
 import ./core/memory
 import ./core/numbers
 import ./core/paths { Part }

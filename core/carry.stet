@@ -61,7 +61,7 @@ pub fn build(survey: Survey) -> Output fails Damage | Refusal {
     loss_counts: List.filled(survey.plan.risks.size, 0),
   }
 
-  output.bytes.store_le64(0, survey.after.fingerprint)
+  output.bytes.store_le64(0, survey.schemas.after.fingerprint)
   output.carry_objects(survey)
   prove every name: Name { survey.migration().has_object(output.bytes, name.object) } by {
     if name.object >= 0 { is_counted(survey, name.object) }
@@ -82,12 +82,12 @@ fn Output.carry_objects(edit self, survey: Survey) fails Damage | Refusal {
     every object in 0..survey.object_count() { survey.migration().has_object(@bytes, object) }
   }
 
-  var batches = List.filled(survey.before.record_count, List<Move>())
+  var batches = List.filled(survey.schemas.before.record_count, List<Move>())
 
   // The survey has checked the headers.
   var from = buffer.fingerprint_size + buffer.header_size, to = from
   for ordinal in 0..survey.object_count() {
-    invariant from == buffer.address_of(survey.before, survey.bytes, ordinal)
+    invariant from == buffer.address_of(survey.schemas.before, survey.bytes, ordinal)
     invariant @is_for(survey) and to == survey.migration().new_address(ordinal)
     invariant are_waiting(survey, ordinal, batches)
     invariant if @is_building { are_done_or_waiting(survey, ordinal, batches, @bytes) }
@@ -95,7 +95,7 @@ fn Output.carry_objects(edit self, survey: Survey) fails Damage | Refusal {
     proof is_counted(survey, ordinal)
     proof rules.new_objects_are_apart(survey.migration(), ordinal, survey.object_count())
     object = buffer.read_header(survey.bytes, from)
-    from += buffer.footprint(survey.before.shapes[object.record])
+    from += buffer.footprint(survey.schemas.before.shapes[object.record])
     if not object.is_live { continue }
 
     edit batch = batches[object.record]
@@ -530,24 +530,27 @@ fn Output.carry_fields(
 
 fn Output.add(edit self, survey: Survey, addition: Addition, batch: [Move], offset: Move)
     fails Refusal {
-  proved require addition.shape < survey.after.shapes.size
+  proved require addition.shape < survey.schemas.after.shapes.size
   spec start = offset.to + addition.offset
-  spec size = addition.count * survey.after.shapes[addition.shape].size
+  spec size = addition.count * survey.schemas.after.shapes[addition.shape].size
   proved require @has_room(survey.bytes, batch, offset, 0, addition.offset + size)
-  proved require numbers.fits(addition.default_bits, survey.after.shapes[addition.shape].alignment)
+  proved require numbers.fits(
+    addition.default_bits,
+    survey.schemas.after.shapes[addition.shape].alignment,
+  )
   claim never panics except ["deep recursion"]
   claim changes_only(old @bytes, @bytes, batch, start, size)
 
-  if survey.after.path_to_required_link(addition.shape) is some(path) {
+  if survey.schemas.after.path_to_required_link(addition.shape) is some(path) {
     fail Refusal.link_empty("the new {addition.subject}{path}")
   }
 
-  shape = survey.after.shapes[addition.shape]
+  shape = survey.schemas.after.shapes[addition.shape]
   if not @is_building or (addition.default_bits == 0 and not shape.has_defaults) { return }
   for move in batch {
     for i in 0..addition.count {
       at = move.to + offset.to + addition.offset + i * shape.size
-      survey.after.write_defaults(edit @bytes, at, addition.shape, addition.default_bits)
+      survey.schemas.after.write_defaults(edit @bytes, at, addition.shape, addition.default_bits)
     }
   }
 }

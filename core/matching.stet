@@ -1,6 +1,8 @@
-// Decides which notes of the new definitions apply to the old ones, and what they do. A note never
-// applies where the old definitions have it too, since then it's *spent*. It may stay spent when
-// the field or the choice that has it is renamed.
+// Decides which notes of the new definitions apply to the old ones: first those on records, then on
+// choices, and then on fields. A note never applies where the old definitions have it too, since
+// then it's *spent*. It may stay spent when the field or the choice that has it is renamed.
+//
+// A field's note that applies can still lose to an outer record's, which core/scope.stet settles.
 
 part proofs/matching
 
@@ -9,24 +11,28 @@ import ./notes { Path }
 import ./routes { Pair, Route }
 import ./schema { Schema, ShapeId }
 
-// The new record that an old one's objects become.
-pub fn successor(before: Schema, after: Schema, record: ShapeId) -> ShapeId? {
-  proved require record < before.shapes.size
-  claim never panics
-  claim result == routes.successor(before, after, record)
+// The old definitions of a migration, and the new ones.
+pub data Schemas { before: read Schema, after: read Schema }
 
-  name = before.shapes[record].name
-  notes = after.notes.records
-  if notes.new_names.get(name) is some(now) and renames_record(before, name, now) {
-    return after.find_record(now)
+// The new record that an old one's objects become.
+pub fn Schemas.successor(self, record: ShapeId) -> ShapeId? {
+  proved require record < @before.shapes.size
+  claim never panics
+  claim result == routes.successor(@before, @after, record)
+
+  name = @before.shapes[record].name
+  notes = @after.notes.records
+  if notes.new_names.get(name) is some(now) and @renames_record(name, now) {
+    return @after.find_record(now)
   }
 
-  if notes.old_names.get(name) is some(was) and renames_record(before, was, name) { return none }
-  after.find_record(name)
+  if notes.old_names.get(name) is some(was) and @renames_record(was, name) { return none }
+  @after.find_record(name)
 }
 
-pub fn renames_record(before: Schema, was: Text, now: Text) -> Bool {
-  before.find_record(was) is not none and before.notes.records.new_names.get(was) != now
+// Whether a record's note, which the new definitions have, applies.
+pub fn Schemas.renames_record(self, was: Text, now: Text) -> Bool {
+  @before.find_record(was) is not none and @before.notes.records.new_names.get(was) != now
 }
 
 // The notes of an old enumeration, and those of the new one that its values become.
@@ -36,35 +42,28 @@ pub data ChoiceNotes {
   new_choices: read Set<Text>,
 }
 
-pub fn ChoiceNotes.new(
-  before: Schema,
-  after: Schema,
+pub fn Schemas.choice_notes(
+  self,
   old_id: ShapeId,
   new_id: ShapeId,
   new_choices: Set<Text>,
 ) -> ChoiceNotes {
   proved require every name: Text {
-    new_choices.has(name) == routes.has_choice(after, new_id, name)
+    new_choices.has(name) == routes.has_choice(@after, new_id, name)
   }
 
-  claim result.are_for(before, after, old_id, new_id)
+  claim result.are_for(self, old_id, new_id)
 
   ChoiceNotes {
-    before: before.notes.on_choices(old_id),
-    after: after.notes.on_choices(new_id),
+    before: @before.notes.on_choices(old_id),
+    after: @after.notes.on_choices(new_id),
     new_choices,
   }
 }
 
-pub spec fn ChoiceNotes.are_for(
-  self,
-  before: Schema,
-  after: Schema,
-  old_id: ShapeId,
-  new_id: ShapeId,
-) -> Bool {
+pub spec fn ChoiceNotes.are_for(self, schemas: Schemas, old_id: ShapeId, new_id: ShapeId) -> Bool {
   every name: Text {
-    routes.choice_name(before, after, old_id, new_id, name) == @final_name(name)
+    routes.choice_name(schemas.before, schemas.after, old_id, new_id, name) == @final_name(name)
   }
 }
 
@@ -93,28 +92,36 @@ pub fn ChoiceNotes.rename_any(self, old_names: Set<Text>) -> Bool {
   not @after.is_empty() and old_names.any(was => @new_name(was) is not none)
 }
 
-// A note that applies, with the fields that its two paths lead to.
+// A note on a field that applies, with the fields that its two paths lead to.
 pub data FieldNote { old_path: Path, new_path: Path, was: Slot, now: Slot }
 
-pub type Matcher {
-  pub readonly before: read Schema,
-  pub readonly after: read Schema,
-  // These are empty unless the new definitions have a note on some field.
-  old_index: FieldIndex = FieldIndex {},
-  new_index: FieldIndex = FieldIndex {},
+// Finds those fields. It's costly to make, so it's left empty if no field has a note.
+pub type PathIndex {
+  old_fields: FieldIndex = FieldIndex {},
+  new_fields: FieldIndex = FieldIndex {},
 }
-  claim @after.notes.fields.is_empty() or (@old_index.is_for(@before) and @new_index.is_for(@after))
 
-pub fn Matcher.new(before: Schema, after: Schema) -> Matcher {
-  claim identical(result.before, before) and identical(result.after, after)
+pub fn PathIndex.new(schemas: Schemas) -> PathIndex {
+  claim result.is_for(schemas)
 
-  if after.notes.fields.is_empty() { return Matcher { before, after } }
-  Matcher { before, after, old_index: FieldIndex(before), new_index: FieldIndex(after) }
+  if schemas.after.notes.fields.is_empty() { return PathIndex {} }
+  PathIndex { old_fields: FieldIndex(schemas.before), new_fields: FieldIndex(schemas.after) }
+}
+
+pub spec fn PathIndex.is_for(self, schemas: Schemas) -> Bool {
+  schemas.after.notes.fields.is_empty()
+    or (@old_fields.is_for(schemas.before) and @new_fields.is_for(schemas.after))
 }
 
 // The new record's notes that apply to the old one, in the order of the text.
-pub fn Matcher.field_notes(self, old_id: ShapeId, new_id: ShapeId) -> List<FieldNote> {
+pub fn Schemas.field_notes(
+  self,
+  index: PathIndex,
+  old_id: ShapeId,
+  new_id: ShapeId,
+) -> List<FieldNote> {
   spec pair = Pair { before: @before, after: @after, old_id, new_id }
+  proved require index.is_for(self)
   proved require old_id < @before.shapes.size and new_id < @after.shapes.size
   claim never panics
   claim are_notes_of(pair, result)
@@ -133,8 +140,8 @@ pub fn Matcher.field_notes(self, old_id: ShapeId, new_id: ShapeId) -> List<Field
       continue
     }
 
-    if @old_index.find(@before, old_id, old_path) is some(was)
-        and @new_index.find(@after, new_id, new_path) is some(now) {
+    if index.old_fields.find(@before, old_id, old_path) is some(was)
+        and index.new_fields.find(@after, new_id, new_path) is some(now) {
       notes.push(FieldNote { old_path, new_path, was, now })
     }
   }

@@ -5,7 +5,7 @@
 import ./buffer
 import ./carry
 import ./losses { Loss }
-import ./matching { Matcher }
+import ./matching { PathIndex, Schemas }
 import ./notes { Notes, Path }
 import ./plan { Mapping, Plan, RecordChange }
 import ./schema { Field, Schema, Shape }
@@ -61,18 +61,18 @@ pub fn for_work(survey: Survey, approved: [Loss]) -> Size {
   claim never panics
 
   var tally = Tally {}
-  tally.add_schema_copy(survey.after)
+  tally.add_schema_copy(survey.schemas.after)
   tally.add_plan(survey)
   tally.add_noted_fields(survey)
   tally.add_possible_losses(survey.plan)
   tally.add_approved_losses(approved)
 
   // A refusal has two paths in the old definitions, or one in the new.
-  tally.add_paths(2, survey.before)
-  tally.add_paths(1, survey.after)
+  tally.add_paths(2, survey.schemas.before)
+  tally.add_paths(1, survey.schemas.after)
 
   // The new footprints, which a buffer that has grown needs twice.
-  tally.add_list(survey.before.record_count, 2 * int_size)
+  tally.add_list(survey.schemas.before.record_count, 2 * int_size)
   tally.bytes
 }
 
@@ -138,7 +138,7 @@ fn Tally.add_path_copies(edit self, count: Size, path: [Text]) {
 // `make_plan`. Each field has mappings of its own, so a plan can be far larger than its
 // definitions.
 fn Tally.add_plan(edit self, survey: Survey) {
-  (before, after) = (survey.before, survey.after)
+  Schemas { before, after } = survey.schemas
   @add_grown_list(survey.plan.objects.size, fate_size)
   @add_grown_list(survey.plan.mappings.size, mapping_size)
   @add_grown_table(survey.plan.mappings.count(each => each.change is :record(_)), 3 * int_size)
@@ -185,17 +185,17 @@ fn Tally.add_new_fields(edit self, name_size: Size, fields: [Field]) {
 
 // What `make_plan` takes beyond that, if there's a note on some field.
 fn Tally.add_noted_fields(edit self, survey: Survey) {
-  if survey.after.notes.fields.is_empty() { return }
-  @add_field_index(survey.before)
-  @add_field_index(survey.after)
+  if survey.schemas.after.notes.fields.is_empty() { return }
+  @add_field_index(survey.schemas.before)
+  @add_field_index(survey.schemas.after)
   @add_grown_table(survey.plan.holed_mappings.size, 3 * int_size + 2 * list_size)
-  matcher = Matcher(survey.before, survey.after)
+  index = PathIndex(survey.schemas)
   for _, id in survey.plan.record_mappings {
-    @add_scope(matcher, survey.plan.mappings[id], Holes {})
+    @add_scope(survey.schemas, index, survey.plan.mappings[id], Holes {})
   }
 
   for (_, _, holes), id in survey.plan.holed_mappings {
-    @add_scope(matcher, survey.plan.mappings[id], holes)
+    @add_scope(survey.schemas, index, survey.plan.mappings[id], holes)
   }
 }
 
@@ -209,14 +209,15 @@ fn Tally.add_field_index(edit self, schema: Schema) {
 }
 
 // `Scope.new`, and the matching of a record's fields under its notes and around its holes.
-fn Tally.add_scope(edit self, matcher: Matcher, mapping: Mapping, holes: Holes) {
-  proved require mapping.old_shape < matcher.before.shapes.size
-  proved require mapping.new_shape < matcher.after.shapes.size
+fn Tally.add_scope(edit self, schemas: Schemas, index: PathIndex, mapping: Mapping, holes: Holes) {
+  proved require index.is_for(schemas)
+  proved require mapping.old_shape < schemas.before.shapes.size
+  proved require mapping.new_shape < schemas.after.shapes.size
 
   :record(change) = mapping.change else return
-  notes = matcher.field_notes(mapping.old_shape, mapping.new_shape)
+  notes = schemas.field_notes(index, mapping.old_shape, mapping.new_shape)
   if notes.is_empty() and holes.is_empty() { return }
-  (was, now) = (matcher.before.shapes[mapping.old_shape], matcher.after.shapes[mapping.new_shape])
+  (was, now) = (schemas.before.shapes[mapping.old_shape], schemas.after.shapes[mapping.new_shape])
   name_size = record_name_size(was.name, now.name)
   @add_keys(was)
   @add_keys(now)
@@ -232,7 +233,7 @@ fn Tally.add_scope(edit self, matcher: Matcher, mapping: Mapping, holes: Holes) 
   for note in notes {
     @add_hole(name_size, note.old_path)
     @add_hole(name_size, note.new_path)
-    @add_subjects(matcher.before.shapes[note.was.shape], subject_size(name_size, note.old_path))
+    @add_subjects(schemas.before.shapes[note.was.shape], subject_size(name_size, note.old_path))
   }
 
   // The rest of a nested record is listed piece by piece. A remnant's texts are those of its risk.

@@ -1,7 +1,6 @@
 // One tally's caution can hide another's mistake from a test of a whole commit, so these try the
 // parts alone, with no margin.
 import sim
-import ./plan { Schemas }
 import ./planner { make_plan }
 
 fn size_of<T: Owned>() -> Int {
@@ -63,7 +62,7 @@ test "a plan and a copy of the definitions take no more than is counted" {
   padding = each(1, 10_000)
   (before, after) = (padded(each(versions), padding), padded(each(versions), padding))
   bytes = buffer.empty(before)
-  surveyed = Survey(before, after, bytes)
+  surveyed = Survey(Schemas { before, after }, bytes)
   expect sim.bytes_allocated(() => { _ = make_plan(Schemas { before, after }) })
     <= tallied((edit tally) => tally.add_plan(surveyed))
       + tallied((edit tally) => tally.add_noted_fields(surveyed))
@@ -99,7 +98,7 @@ test "many notes, with long paths or short ones, take no more than is counted" {
 
   (before, after) = (nested(count, depth, old_top), nested(count, depth, new_top))
   bytes = buffer.empty(before)
-  surveyed = Survey(before, after, bytes)
+  surveyed = Survey(Schemas { before, after }, bytes)
   counted = tallied((edit tally) => tally.add_plan(surveyed))
     + tallied((edit tally) => tally.add_noted_fields(surveyed))
   allocated = sim.bytes_allocated(() => { _ = make_plan(Schemas { before, after }) })

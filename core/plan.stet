@@ -5,6 +5,7 @@
 part proofs/plan, proofs/plan_records
 
 import ./losses { Cause }
+import ./matching { Schemas }
 import ./numbers { Number, Width }
 import ./paths { Part, Step, field_at, is_same_kind, part_at, starts_with }
 import ./routes { Pair, Route }
@@ -93,5 +94,3 @@ pub data Plan {
   // The mappings of nested records that an outer note reaches into.
   holed_mappings: Map<(ShapeId, ShapeId, Holes), MappingId> = Map(),
 }
-
-pub data Schemas { before: read Schema, after: read Schema }

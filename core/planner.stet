@@ -4,13 +4,13 @@ part proofs/planner
 
 import ./fields { Slot }
 import ./losses { Cause }
-import ./matching { ChoiceNotes, FieldNote, Matcher }
+import ./matching { ChoiceNotes, FieldNote, PathIndex, Schemas }
 import ./notes { Path }
 import ./numbers
 import ./paths { is_same_kind }
 import ./plan {
   Addition, ArrayChange, Change, ChoiceChange, Fate, FieldChange, FieldFate, LinkChange, Mapping,
-  MappingId, NewChoice, NumberChange, Plan, RecordChange, Risk, RiskId, Schemas, are_known_risks,
+  MappingId, NewChoice, NumberChange, Plan, RecordChange, Risk, RiskId, are_known_risks,
   are_positions, follows, has_only_copies, has_room_for, has_sound_extras, have_room,
   is_faithful_mapping, is_known_fate, is_known_risk, is_own, maps_around, matches_record,
 }
@@ -19,21 +19,19 @@ import ./schema { Field, Schema, ShapeId, are_same_choices }
 import ./scope { Holes, Piece, Scope, finds_holes, finds_name }
 
 // `plan` is as much of it as has been made.
-type Planner { matcher: read Matcher, plan: Plan = Plan {} }
+type Planner { schemas: Schemas, index: PathIndex, plan: Plan = Plan {} }
+  claim @index.is_for(@schemas)
 
 pub fn make_plan(schemas: Schemas) -> Plan {
   claim never panics except ["deep recursion"]
-  claim result.is_for(schemas.before, schemas.after)
+  claim result.is_for(schemas)
 
-  matcher = Matcher(schemas.before, schemas.after)
-  var planner = Planner { matcher }
+  var planner = Planner { schemas, index: PathIndex(schemas) }
   for id, record in schemas.before.shapes[..schemas.before.record_count] {
     invariant planner.is_faithful() and planner.plan.objects.size == id
-    invariant every done in 0..id {
-      planner.plan.is_right_fate(schemas.before, schemas.after, done)
-    }
+    invariant every done in 0..id { planner.plan.is_right_fate(schemas, done) }
 
-    fate: Fate = if matching.successor(schemas.before, schemas.after, id) is some(new_id) {
+    fate: Fate = if schemas.successor(id) is some(new_id) {
       :kept(planner.map(id, new_id, Holes {}, record.name, 0) else panic("any two records match"))
     } else {
       :lost(planner.risk(record.name, :record_removed))
@@ -64,17 +62,17 @@ fn Planner.map(
   default_bits: u64,
 ) -> MappingId? {
   proved require @is_faithful()
-  proved require old_id < @matcher.before.shapes.size and new_id < @matcher.after.shapes.size
-  proved require numbers.fits(default_bits, @matcher.after.shapes[new_id].alignment)
+  proved require old_id < @schemas.before.shapes.size and new_id < @schemas.after.shapes.size
+  proved require numbers.fits(default_bits, @schemas.after.shapes[new_id].alignment)
   claim @is_faithful() and @extends(old self)
-  claim (result is not none) == is_same_kind(@matcher.before, @matcher.after, old_id, new_id)
+  claim (result is not none) == is_same_kind(@schemas.before, @schemas.after, old_id, new_id)
   claim if result is some(found) {
     maps_around(@plan.mappings, found, old_id, new_id, old holes)
   }
 
   if @find_mapping(old_id, new_id, holes) is some(known) { return known }
-  before = @matcher.before.shapes[old_id]
-  after = @matcher.after.shapes[new_id]
+  before = @schemas.before.shapes[old_id]
+  after = @schemas.after.shapes[new_id]
   change: Change = match (before.kind, after.kind) {
     (:bool, :bool) => :same_scalar
     (:number(old_type), :number(new_type)) if old_type == new_type => :same_scalar
@@ -84,7 +82,7 @@ fn Planner.map(
       :number(NumberChange { old_type, new_type, default_bits, rounded, out_of_range })
     }
     (:enum(old_names), :enum(new_names)) => {
-      notes = ChoiceNotes(@matcher.before, @matcher.after, old_id, new_id, new_names)
+      notes = @schemas.choice_notes(old_id, new_id, new_names)
       if are_same_choices(old_names, new_names) and not notes.rename_any(old_names) {
         :same_scalar
       } else {
@@ -112,7 +110,7 @@ fn Planner.map(
         default_bits,
       }
 
-      prove has_room_for(@matcher.after, new_id, added)
+      prove has_room_for(@schemas.after, new_id, added)
       addition = if added.count > 0 { some(added) } else { none }
       :array(ArrayChange {
         element,
@@ -123,11 +121,11 @@ fn Planner.map(
       })
     }
     (:record(old_fields), :record(new_fields)) => {
-      is_renamed = matching.successor(@matcher.before, @matcher.after, old_id) == new_id
+      is_renamed = @schemas.successor(old_id) == new_id
       is_same = is_renamed or before.name == after.name
       name = if is_same { before.name } else { "({before.name} as {after.name})" }
-      scope = Scope(@matcher, old_id, new_id, holes)
-      spec pair = holes.pair(@matcher.before, @matcher.after, old_id, new_id)
+      scope = Scope(@schemas, @index, old_id, new_id, holes)
+      spec pair = holes.pair(@schemas.before, @schemas.after, old_id, new_id)
       :record(@match_fields(scope, name, old_fields, new_fields, proof_only(pair)))
     }
     else => return none
@@ -153,25 +151,16 @@ fn Planner.find_mapping(self, old_id: ShapeId, new_id: ShapeId, holes: Holes) ->
 }
 
 fn Planner.add(edit self, take mapping: Mapping, take holes: Holes) -> MappingId {
-  spec before = old @matcher.before
-  spec after = old @matcher.after
   proved require @is_faithful()
-  proved require is_faithful_mapping(before, after, @plan.mappings, @plan.risks.size, mapping)
+  proved require is_faithful_mapping(@schemas, @plan.mappings, @plan.risks.size, mapping)
   proved require mapping.holes == holes
   claim @is_faithful() and @extends(old self)
   claim maps_around(@plan.mappings, result, old mapping.old_shape, old mapping.new_shape, old holes)
 
   prove every each in @plan.mappings + [mapping] {
-    is_faithful_mapping(before, after, @plan.mappings + [mapping], @plan.risks.size, each)
+    is_faithful_mapping(@schemas, @plan.mappings + [mapping], @plan.risks.size, each)
   } by {
-    stays_faithful(
-      before,
-      after,
-      @plan.mappings,
-      @plan.mappings + [mapping],
-      @plan.risks.size,
-      each,
-    )
+    stays_faithful(@schemas, @plan.mappings, @plan.mappings + [mapping], @plan.risks.size, each)
   }
 
   id = @plan.mappings.size
@@ -225,9 +214,9 @@ fn Planner.match_fields(
   new_fields: [Field],
   pair: ProofOnly<Pair>,
 ) -> RecordChange {
-  spec before = old @matcher.before
-  spec after = old @matcher.after
-  proved require @is_faithful() and is_scope(@matcher, scope, pair)
+  spec before = old @schemas.before
+  spec after = old @schemas.after
+  proved require @is_faithful() and is_scope(@schemas, scope, pair)
   proved require has_fields(before, pair.old_id, old_fields)
   proved require has_fields(after, pair.new_id, new_fields)
   claim @is_faithful() and @extends(old self)
@@ -306,8 +295,8 @@ fn Planner.match_notes(
   edit change: RecordChange,
   pair: ProofOnly<Pair>,
 ) {
-  spec before = old @matcher.before
-  proved require @is_faithful() and is_scope(@matcher, scope, pair)
+  spec before = old @schemas.before
+  proved require @is_faithful() and is_scope(@schemas, scope, pair)
   proved require change.fields.size == change.routes.size == change.own_count
   proved require has_sound_extras(pair, @plan.risks.size, change)
   claim @is_faithful() and @extends(old self)
@@ -366,8 +355,8 @@ fn Planner.keep(
   now: Slot,
   edit remnants: List<RiskId>,
 ) -> FieldFate {
-  spec before = old @matcher.before
-  spec after = old @matcher.after
+  spec before = old @schemas.before
+  spec after = old @schemas.after
   proved require @is_faithful() and are_known_risks(remnants, @plan.risks.size)
   proved require was.slot.fits(before, schema.max_bytes) and now.fits(after, schema.max_bytes)
   claim @is_faithful() and @extends(old self)
@@ -393,13 +382,13 @@ fn Planner.lose(
   cause: Cause,
   edit remnants: List<RiskId>,
 ) -> FieldFate {
-  proved require was.slot.fits(@matcher.before, schema.max_bytes)
+  proved require was.slot.fits(@schemas.before, schema.max_bytes)
   proved require are_known_risks(remnants, @plan.risks.size)
   claim result is not :kept(_) and @plan.risks.size >= old @plan.risks.size
   claim is_known_fate(result, @plan.risks.size) and are_known_risks(remnants, @plan.risks.size)
 
   if not scope.taken.has_inside(path) { return :lost(@risk(was.subject, cause)) }
-  for piece in scope.taken.rest_of(@matcher.before, path, was) {
+  for piece in scope.taken.rest_of(@schemas.before, path, was) {
     remnants.push(@risk(piece.subject, :field_removed))
   }
 
@@ -415,13 +404,13 @@ fn Planner.add_defaults(
   edit additions: List<Addition>,
   record: ProofOnly<ShapeId>,
 ) {
-  spec after = old @matcher.after
+  spec after = old @schemas.after
   proved require after.shapes.get(record) is some(shape) and now.slot.fits(after, shape.size)
   proved require have_room(after, record, additions)
   claim have_room(after, record, additions)
 
   if not scope.filled.has_inside(path) { return additions.push(addition_for(now)) }
-  for piece in take scope.filled.rest_of(@matcher.after, path, now) {
+  for piece in take scope.filled.rest_of(@schemas.after, path, now) {
     additions.push(addition_for(piece))
   }
 }
@@ -432,6 +421,7 @@ fn addition_for(take piece: Piece) -> Addition {
 }
 
 fn Planner.moves_nothing(self, change: Change, holes: Holes) -> Bool {
+  proved require has_known_parts(change, @plan.mappings.size)
   claim if result { has_only_copies(@plan.mappings, change) }
 
   match change {

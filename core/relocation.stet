@@ -2,10 +2,9 @@
 
 part proofs/relocation
 
+import ./matching { Schemas }
 import ./paths { Part, Step, field_at, part_at, starts_with }
-import ./plan {
-  ArrayChange, Mapping, Plan, RecordChange, Schemas, follows_carrier, is_faithful_mapping,
-}
+import ./plan { ArrayChange, Mapping, Plan, RecordChange, follows_carrier, is_faithful_mapping }
 import ./routes { Pair }
 import ./schema { Schema, ShapeId }
 
@@ -26,7 +25,7 @@ pub inline fn relocate(
 ) -> Relocation {
   spec after = schemas.after
   spec new_record = routes.successor(schemas.before, after, record)
-  proved require plan.is_for(schemas.before, after) and record < schemas.before.record_count
+  proved require plan.is_for(schemas) and record < schemas.before.record_count
 
   claim never panics
 
@@ -50,7 +49,7 @@ pub inline fn relocate(
   claim (result is not :no_such_part) == is_there
 
   before = schemas.before
-  prove plan.is_right_fate(before, after, record)
+  prove plan.is_right_fate(schemas, record)
   :kept(start) = plan.objects[record] else return lost_part(before, record, offset, wanted)
   var id = start, rest: Int = offset, new_offset = 0
   spec var depth = 0
@@ -59,19 +58,19 @@ pub inline fn relocate(
   while plan.mappings[id].old_shape != wanted {
     invariant id < plan.mappings.size and 0 <= rest <= offset and depth >= 0
     invariant 0 <= new_offset and new_offset + plan.mappings[id].new_size <= whole.new_size
-    invariant is_on_the_way(before, after, whole, goal, depth, plan.mappings[id], rest, new_offset)
+    invariant is_on_the_way(schemas, whole, goal, depth, plan.mappings[id], rest, new_offset)
     invariant is_there
       == paths.has_part(before, plan.mappings[id].old_shape, Part { at: rest, shape: wanted })
 
     spec mapping = plan.mappings[id]
     spec inside = Part { at: rest, shape: wanted }
-    prove is_faithful_mapping(before, after, plan.mappings, plan.risks.size, mapping)
+    prove is_faithful_mapping(schemas, plan.mappings, plan.risks.size, mapping)
     match plan.mappings[id].change {
       :record(change) => {
         index = find_carrier(change, before, plan.mappings[id].old_shape, rest, wanted)
         field = change.fields[index]
         proof enters_field(
-          before, after, plan, whole, goal, depth, mapping, rest, new_offset, change, index,
+          schemas, plan, whole, goal, depth, mapping, rest, new_offset, change, index,
         )
         rest -= field.old_offset
         spec depth += change.routes[index].was.size
@@ -81,10 +80,10 @@ pub inline fn relocate(
       }
       :array(change) => {
         element = plan.mappings[change.element]
-        prove is_faithful_mapping(before, after, plan.mappings, plan.risks.size, element)
+        prove is_faithful_mapping(schemas, plan.mappings, plan.risks.size, element)
         index = rest / element.old_size
         proof enters_element(
-          before, after, plan, whole, goal, depth, mapping, rest, new_offset, change, index,
+          schemas, plan, whole, goal, depth, mapping, rest, new_offset, change, index,
         )
         proof paths.part_of_element(
           before, mapping.old_shape, element.old_shape, change.old_length, inside,
@@ -103,7 +102,7 @@ pub inline fn relocate(
     }
   }
 
-  prove is_faithful_mapping(before, after, plan.mappings, plan.risks.size, plan.mappings[id])
+  prove is_faithful_mapping(schemas, plan.mappings, plan.risks.size, plan.mappings[id])
   proof paths.own_part(before, wanted, Part { at: rest, shape: wanted })
   if rest == 0 { :moved(new_offset, plan.mappings[id].new_shape) } else { :no_such_part }
 }

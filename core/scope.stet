@@ -7,7 +7,7 @@
 part proofs/scope
 
 import ./fields { Slot }
-import ./matching { FieldNote, Matcher, are_distinct, are_notes_of, has_route }
+import ./matching { FieldNote, PathIndex, Schemas, are_distinct, are_notes_of, has_route }
 import ./notes { Path }
 import ./routes { Names, Pair, Route, are_same }
 import ./schema { Schema, ShapeId, max_bytes }
@@ -26,14 +26,21 @@ pub type Scope {
   pub readonly filled: PathSet,
 }
 
-pub fn Scope.new(matcher: Matcher, old_id: ShapeId, new_id: ShapeId, holes: Holes) -> Scope {
-  spec pair = holes.pair(matcher.before, matcher.after, old_id, new_id)
-  proved require old_id < matcher.before.shapes.size and new_id < matcher.after.shapes.size
+pub fn Scope.new(
+  schemas: Schemas,
+  index: PathIndex,
+  old_id: ShapeId,
+  new_id: ShapeId,
+  holes: Holes,
+) -> Scope {
+  spec pair = holes.pair(schemas.before, schemas.after, old_id, new_id)
+  proved require index.is_for(schemas)
+  proved require old_id < schemas.before.shapes.size and new_id < schemas.after.shapes.size
   claim never panics
   claim result.is_for(pair)
 
   var taken = PathSet.of(holes.taken), filled = PathSet.of(holes.filled)
-  var notes = matcher.field_notes(old_id, new_id)
+  var notes = schemas.field_notes(index, old_id, new_id)
 
   // These steps aren't needed, but save a long search in each program that imports the package.
   prove every note in notes {

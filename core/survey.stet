@@ -4,19 +4,18 @@
 part proofs/survey
 
 import ./buffer { Damage, Directory, Entry, Object }
-import ./matching
+import ./matching { Schemas }
 import ./paths { Part }
-import ./plan { Plan, Schemas }
+import ./plan { Plan }
 import ./planner { make_plan }
 import ./refusal { Refusal }
 import ./relocation { relocate }
 import ./routes
 import ./rules { Migration, Name }
-import ./schema { ByteCount, Schema, ShapeId }
+import ./schema { ByteCount, ShapeId }
 
 pub type Survey {
-  pub readonly before: read Schema,
-  pub readonly after: read Schema,
+  pub readonly schemas: Schemas,
   pub readonly bytes: [u8],
   pub readonly plan: Plan,
   // The bytes that each old record's objects will take, which is 0 if it's removed.
@@ -24,13 +23,13 @@ pub type Survey {
   pub readonly new_size: ByteCount,
   directory: Directory,
 }
-  claim @plan.is_for(@before, @after)
-  claim identical(@directory.schema, @before) and @directory.bytes == @bytes
+  claim @plan.is_for(@schemas)
+  claim identical(@directory.schema, @schemas.before) and @directory.bytes == @bytes
   claim are_footprints(@migration(), @new_footprints)
   claim @new_size + 8 == @migration().new_address(@directory.object_count)
 
 pub spec fn Survey.migration(self) -> Migration {
-  Migration { before: @before, after: @after, bytes: @bytes }
+  Migration { before: @schemas.before, after: @schemas.after, bytes: @bytes }
 }
 
 spec fn are_footprints(migration: Migration, footprints: [Size]) -> Bool {
@@ -43,16 +42,16 @@ spec fn are_footprints(migration: Migration, footprints: [Size]) -> Bool {
 pub data Destination { ordinal: Size, offset: Size, shape: ShapeId }
 pub type Target = moved(Destination) | removed | freed | invalid
 
-pub fn Survey.new(before: Schema, after: Schema, bytes: [u8]) -> Survey fails Damage | Refusal {
-  spec migration = Migration { before, after, bytes }
+pub fn Survey.new(schemas: Schemas, bytes: [u8]) -> Survey fails Damage | Refusal {
+  spec migration = Migration { before: schemas.before, after: schemas.after, bytes }
   claim never panics except ["deep recursion"]
   claim if succeeds { identical(result.migration(), migration) }
 
-  plan = make_plan(Schemas { before, after })
-  new_footprints = footprints(before, after)
+  plan = make_plan(schemas)
+  new_footprints = footprints(schemas)
   prove are_footprints(migration, new_footprints)
   var total = i128(buffer.fingerprint_size)
-  directory = Directory.build(before, bytes, (ordinal, object) => {
+  directory = Directory.build(schemas.before, bytes, (ordinal, object) => {
     invariant total + 8 == migration.new_address(ordinal)
     invariant total <= (ordinal + 1) * 2 * schema.max_bytes
 
@@ -60,12 +59,12 @@ pub fn Survey.new(before: Schema, after: Schema, bytes: [u8]) -> Survey fails Da
   })
 
   if total > schema.max_bytes { fail Refusal.too_large }
-  Survey { before, after, bytes, plan, new_footprints, new_size: Int(total), directory }
+  Survey { schemas, bytes, plan, new_footprints, new_size: Int(total), directory }
 }
 
-fn footprints(before: Schema, after: Schema) -> List<Size> {
-  List.filled_by(before.record_count, record => match matching.successor(before, after, record) {
-    some(id) => buffer.footprint(after.shapes[id])
+fn footprints(schemas: Schemas) -> List<Size> {
+  List.filled_by(schemas.before.record_count, record => match schemas.successor(record) {
+    some(id) => buffer.footprint(schemas.after.shapes[id])
     none => 0
   })
 }
@@ -78,17 +77,17 @@ pub fn Survey.extent(self) -> Extent {
     old_size: @bytes.size,
     new_size: @new_size,
     object_count: @object_count(),
-    record_count: @before.record_count,
+    record_count: @schemas.before.record_count,
   }
 }
 
 // Finds what a survey's extent would be, with no memory that grows with the buffer.
-pub fn measure(before: Schema, after: Schema, bytes: [u8]) -> Extent fails Damage | Refusal {
+pub fn measure(schemas: Schemas, bytes: [u8]) -> Extent fails Damage | Refusal {
   claim never panics
 
-  new_footprints = footprints(before, after)
+  new_footprints = footprints(schemas)
   var total = i128(buffer.fingerprint_size), object_count = 0
-  buffer.each_object(before, bytes, (ordinal, object) => {
+  buffer.each_object(schemas.before, bytes, (ordinal, object) => {
     invariant object_count == ordinal and 0 <= total <= (ordinal + 1) * 2 * schema.max_bytes
 
     object_count += 1
@@ -100,7 +99,7 @@ pub fn measure(before: Schema, after: Schema, bytes: [u8]) -> Extent fails Damag
     old_size: bytes.size,
     new_size: Int(total),
     object_count,
-    record_count: before.record_count,
+    record_count: schemas.before.record_count,
   }
 }
 
@@ -112,7 +111,7 @@ pub fn Survey.new_addresses(self) -> List<Size> fails Damage {
 
   var addresses = List<Size>(), next = buffer.fingerprint_size + buffer.header_size
   addresses.reserve_exact(@directory.object_count)
-  buffer.each_object(@before, @bytes, (ordinal, object) => {
+  buffer.each_object(@schemas.before, @bytes, (ordinal, object) => {
     invariant addresses.size == ordinal and next == @migration().new_address(ordinal)
     invariant every done, address in addresses { address == @migration().new_address(done) }
 
@@ -171,15 +170,14 @@ pub inline fn Survey.follow(self, address: u64, wanted: ShapeId) -> Target {
   proof is_in_freed_owner(self, Part { at: address, shape: wanted }, found)
   entry = found else return :invalid
   proof rules.new_objects_are_apart(@migration(), entry.ordinal, @object_count())
-  prove buffer.is_whole(@before, @bytes, entry.ordinal)
+  prove buffer.is_whole(@schemas.before, @bytes, entry.ordinal)
   object = buffer.read_header(@bytes, entry.address)
   offset = Int(address) - object.address
   if not object.is_live {
-    return if @before.has_part(object.record, offset, wanted) { :freed } else { :invalid }
+    return if @schemas.before.has_part(object.record, offset, wanted) { :freed } else { :invalid }
   }
 
-  schemas = Schemas { before: @before, after: @after }
-  match relocate(@plan, schemas, object.record, offset, wanted) {
+  match relocate(@plan, @schemas, object.record, offset, wanted) {
     :moved(at, shape) => :moved(Destination { ordinal: entry.ordinal, offset: at, shape })
     :removed => :removed
     :no_such_part => :invalid
@@ -189,8 +187,8 @@ pub inline fn Survey.follow(self, address: u64, wanted: ShapeId) -> Target {
 pub spec fn Survey.is_inside(self, destination: Destination) -> Bool {
   address = @migration().new_address(destination.ordinal) + destination.offset
   destination.ordinal < @object_count()
-    and destination.shape < @after.shapes.size
-    and address + @after.shapes[destination.shape].size <= @new_size
+    and destination.shape < @schemas.after.shapes.size
+    and address + @schemas.after.shapes[destination.shape].size <= @new_size
 }
 
 pub spec fn Survey.new_part(self, target: Target) -> Part? {
@@ -209,7 +207,7 @@ pub fn Survey.describe(self, address: Size, shape: ShapeId) -> Text {
   proof is_in_freed_owner(self, part, found)
   entry = found else panic("the value is in an object")
   record = buffer.read_header(@bytes, entry.address).record
-  path =
-    @before.path_to(record, address - entry.address, shape) else panic("the value is a part of it")
-  "{@before.shapes[record].name}@{entry.address}{path}"
+  path = @schemas.before.path_to(record, address - entry.address, shape)
+    else panic("the value is a part of it")
+  "{@schemas.before.shapes[record].name}@{entry.address}{path}"
 }

@@ -1,3 +1,5 @@
+import ./schema { Schema }
+
 const old_text = `record Pair { left: u32, right: u32 } record Note { x: u8 }`
 const new_text = `record Pair { extra: u64, right: u32 }`
 
@@ -15,7 +17,7 @@ fn sample(before: Schema) -> List<u8> {
 test "surviving objects are packed in their old order" {
   (before, after) = (Schema.parse(old_text), Schema.parse(new_text))
   bytes = sample(before)
-  survey = Survey(before, after, bytes)
+  survey = Survey(Schemas { before, after }, bytes)
   addresses = survey.new_addresses()
   expect survey.object_count() == 4 and survey.new_size == 8 + 2 * 24
   expect addresses[0] == 16 and addresses[3] == 40
@@ -24,7 +26,7 @@ test "surviving objects are packed in their old order" {
 test "only the address of a value can be followed, and a freed one is told apart" {
   (before, after) = (Schema.parse(old_text), Schema.parse(new_text))
   bytes = sample(before)
-  survey = Survey(before, after, bytes)
+  survey = Survey(Schemas { before, after }, bytes)
   for address in 0..100 {
     right = Destination { ordinal: 0, offset: 8, shape: try after.find("u32") }
     expect survey.follow(u64(address), try before.find("u32")) == match address {
@@ -44,5 +46,5 @@ test "only the address of a value can be followed, and a freed one is told apart
 test "a new buffer that no list could hold is refused" {
   before = Schema.parse(old_text)
   after = Schema.parse(`record Pair { left: [u8; 200000000000000] }`)
-  expect Survey(before, after, sample(before)) fails Refusal.too_large
+  expect Survey(Schemas { before, after }, sample(before)) fails Refusal.too_large
 }

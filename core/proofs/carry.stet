@@ -10,9 +10,7 @@ pub spec fn Output.is_for(self, survey: Survey) -> Bool {
 }
 
 spec fn is_planned(survey: Survey, mapping: Mapping) -> Bool {
-  plan.is_faithful_mapping(
-    survey.before, survey.after, survey.plan.mappings, survey.plan.risks.size, mapping,
-  )
+  plan.is_faithful_mapping(survey.schemas, survey.plan.mappings, survey.plan.risks.size, mapping)
 }
 
 // The values are inside both buffers, and don't overlap in the new one.
@@ -122,8 +120,8 @@ proof fn stays(survey: Survey, before: [u8], after: [u8], mapping: Mapping, from
   prove every path: List<Step> {
     part_has_arrived(survey.migration(), after, mapping, from, to, path)
   } by {
-    if mapping.pair(survey.before, survey.after).counterpart(path) is some(now) {
-      same_bits(before, after, to + now.at, survey.after.shapes[now.shape].size)
+    if mapping.pair(survey.schemas.before, survey.schemas.after).counterpart(path) is some(now) {
+      same_bits(before, after, to + now.at, survey.schemas.after.shapes[now.shape].size)
     }
   }
 }

@@ -13,7 +13,7 @@ spec fn is_in(survey: Survey, batch: [Move], object: Int) -> Bool {
 
 // The batch has live objects of one record, in order, from among the first `count`.
 spec fn is_object_batch(survey: Survey, count: Int, record: ShapeId, batch: [Move]) -> Bool {
-  record < survey.before.record_count
+  record < survey.schemas.before.record_count
     and batch.size <= batch_size
     and are_apart(batch, survey.new_footprints[record])
     and every move in batch {
@@ -24,7 +24,7 @@ spec fn is_object_batch(survey: Survey, count: Int, record: ShapeId, batch: [Mov
 }
 
 spec fn are_waiting(survey: Survey, count: Int, batches: [List<Move>]) -> Bool {
-  batches.size == survey.before.record_count and every record, batch in batches {
+  batches.size == survey.schemas.before.record_count and every record, batch in batches {
     batch.size < batch_size and is_object_batch(survey, count, record, batch)
   }
 }
@@ -79,7 +79,7 @@ proof fn joins_batch(survey: Survey, object: Int, record: ShapeId, batch: [Move]
 proof fn objects_make_a_batch(survey: Survey, record: ShapeId, batch: [Move], mapping: Mapping) {
   require is_object_batch(survey, survey.object_count(), record, batch), is_planned(survey, mapping)
   require mapping.old_shape == record,
-    routes.successor(survey.before, survey.after, record) == mapping.new_shape
+    routes.successor(survey.schemas.before, survey.schemas.after, record) == mapping.new_shape
   require batch.size > 0
   claim is_batch(survey, batch, no_offset, mapping) and are_apart(batch, 8 + mapping.new_size)
   claim every move in batch { move.to >= 16 }
@@ -112,7 +112,7 @@ proof fn objects_arrive(
 
   require is_object_batch(survey, survey.object_count(), record, batch), is_planned(survey, mapping)
   require mapping.old_shape == record,
-    routes.successor(survey.before, survey.after, record) == mapping.new_shape
+    routes.successor(survey.schemas.before, survey.schemas.after, record) == mapping.new_shape
   require batch.size > 0, mapping.holes.is_empty()
   require changes_only(before, headed, batch, -8, 8), have_headers(headed, batch, mapping.new_shape)
   require has_carried(survey, headed, after, batch, no_offset, mapping)
@@ -163,7 +163,7 @@ proof fn others_are_unchanged(
   spec start = migration.new_address(object) - 8
 
   require is_object_batch(survey, survey.object_count(), record, batch), is_planned(survey, mapping)
-  require routes.successor(survey.before, survey.after, record) == mapping.new_shape
+  require routes.successor(survey.schemas.before, survey.schemas.after, record) == mapping.new_shape
   require changes_only(before, after, batch, -8, 8 + mapping.new_size),
     object >= 0,
     not is_in(survey, batch, object)

@@ -47,8 +47,8 @@ proof fn field_is_inside(survey: Survey, mapping: Mapping, change: RecordChange,
       and inner.old_shape == field.old_shape
       and field.old_offset + inner.old_size <= mapping.old_size
       and field.new_offset + inner.new_size <= mapping.new_size
-      and survey.before.shapes[inner.old_shape].height
-        < survey.before.shapes[mapping.old_shape].height
+      and survey.schemas.before.shapes[inner.old_shape].height
+        < survey.schemas.before.shapes[mapping.old_shape].height
   }
 }
 
@@ -81,15 +81,16 @@ proof fn field_stays(
   field_is_inside(survey, mapping, change, i)
   field_is_inside(survey, mapping, change, j)
   if field.fate is :kept(id) {
-    (pair, inner) = (mapping.pair(survey.before, survey.after), survey.plan.mappings[id])
+    (pair, inner) =
+      (mapping.pair(survey.schemas.before, survey.schemas.after), survey.plan.mappings[id])
     (old_at, new_at) = (from + field.old_offset, to + field.new_offset)
     prove every path: List<Step> {
       part_has_arrived(survey.migration(), after, inner, old_at, new_at, path)
     } by {
       plan.changes_are_apart(pair, survey.plan.mappings, survey.plan.risks.size, change, i, j, path)
-      if inner.pair(survey.before, survey.after).counterpart(path) is some(now)
-          and survey.after.shapes[now.shape].kind is not :record(_) {
-        same_bits(before, after, new_at + now.at, survey.after.shapes[now.shape].size)
+      if inner.pair(survey.schemas.before, survey.schemas.after).counterpart(path) is some(now)
+          and survey.schemas.after.shapes[now.shape].kind is not :record(_) {
+        same_bits(before, after, new_at + now.at, survey.schemas.after.shapes[now.shape].size)
       }
     }
   }
@@ -163,8 +164,8 @@ proof fn record_arrives(
   prove every path: List<Step> {
     part_has_arrived(survey.migration(), bytes, mapping, from, to, path)
   } by {
-    if path.size > 0 and part_at(survey.before, mapping.old_shape, path) is not none {
-      pair = mapping.pair(survey.before, survey.after)
+    if path.size > 0 and part_at(survey.schemas.before, mapping.old_shape, path) is not none {
+      pair = mapping.pair(survey.schemas.before, survey.schemas.after)
       plan.has_carrier(pair, survey.plan.mappings, survey.plan.risks.size, change, path)
       prove every i, field in change.fields {
         if change.sends(pair, survey.plan.mappings, i, path) {

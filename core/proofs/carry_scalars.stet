@@ -104,7 +104,7 @@ proof fn copy_arrives(survey: Survey, bytes: [u8], mapping: Mapping, from: Int, 
   require is_planned(survey, mapping),
     mapping.is_copy,
     is_copied(survey.bytes, bytes, from, to, mapping.old_size)
-  decreases survey.before.shapes.get(mapping.old_shape)?.height else 0
+  decreases survey.schemas.before.shapes.get(mapping.old_shape)?.height else 0
   claim has_arrived(survey.migration(), bytes, mapping, from, to)
 
   if mapping.change is :array(change) {

@@ -2,23 +2,24 @@
 
 part of plan
 
-pub spec fn Plan.is_for(self, before: Schema, after: Schema) -> Bool {
-  @is_faithful(before, after)
-    and @objects.size == before.record_count
-    and every record in 0..before.record_count { @is_right_fate(before, after, record) }
+pub spec fn Plan.is_for(self, schemas: Schemas) -> Bool {
+  @is_faithful(schemas)
+    and @objects.size == schemas.before.record_count
+    and every record in 0..schemas.before.record_count { @is_right_fate(schemas, record) }
 }
 
-pub spec fn Plan.is_right_fate(self, before: Schema, after: Schema, record: ShapeId) -> Bool {
-  record < @objects.size and match (@objects[record], routes.successor(before, after, record)) {
-    (:kept(id), some(new_record)) => maps(@mappings, id, record, new_record)
-    (:lost(risk), none) => risk < @risks.size
-    else => false
-  }
+pub spec fn Plan.is_right_fate(self, schemas: Schemas, record: ShapeId) -> Bool {
+  record < @objects.size
+    and match (@objects[record], routes.successor(schemas.before, schemas.after, record)) {
+      (:kept(id), some(new_record)) => maps(@mappings, id, record, new_record)
+      (:lost(risk), none) => risk < @risks.size
+      else => false
+    }
 }
 
-pub spec fn Plan.is_faithful(self, before: Schema, after: Schema) -> Bool {
+pub spec fn Plan.is_faithful(self, schemas: Schemas) -> Bool {
   (every mapping in @mappings {
-    is_faithful_mapping(before, after, @mappings, @risks.size, mapping)
+    is_faithful_mapping(schemas, @mappings, @risks.size, mapping)
   })
     and (every ids, id in @record_mappings { maps(@mappings, id, ids.0, ids.1) })
     and every key, id in @holed_mappings { maps_around(@mappings, id, key.0, key.1, key.2) }
@@ -46,12 +47,12 @@ pub spec fn Mapping.pair(self, before: Schema, after: Schema) -> Pair {
 }
 
 pub spec fn is_faithful_mapping(
-  before: Schema,
-  after: Schema,
+  schemas: Schemas,
   mappings: [Mapping],
   risk_count: Int,
   mapping: Mapping,
 ) -> Bool {
+  Schemas { before, after } = schemas
   was = before.shapes.get(mapping.old_shape) else return false
   now = after.shapes.get(mapping.new_shape) else return false
   is_right_change = match (mapping.change, was.kind, now.kind) {
@@ -70,7 +71,7 @@ pub spec fn is_faithful_mapping(
         and max(change.rounded, change.out_of_range) < risk_count
     }
     (:choices(change), :enum(old_names), :enum(_)) => {
-      matches_choices(before, after, mapping.old_shape, mapping.new_shape, change.choices)
+      matches_choices(schemas, mapping.old_shape, mapping.new_shape, change.choices)
         and change.choices.size == old_names.size
         and change.old_width == was.size
         and change.new_width == now.size
@@ -104,14 +105,13 @@ pub spec fn is_faithful_mapping(
 }
 
 pub spec fn matches_choices(
-  before: Schema,
-  after: Schema,
+  schemas: Schemas,
   old_id: ShapeId,
   new_id: ShapeId,
   choices: [NewChoice],
 ) -> Bool {
   every i, choice in choices {
-    rules.keeps_choice(before, after, old_id, u64.wrap(i), new_id, choice.bits)
+    rules.keeps_choice(schemas.before, schemas.after, old_id, u64.wrap(i), new_id, choice.bits)
   }
 }
 

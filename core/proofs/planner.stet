@@ -2,12 +2,23 @@
 
 part of planner
 
-spec fn Planner.is_faithful(self) -> Bool { @plan.is_faithful(@matcher.before, @matcher.after) }
+spec fn Planner.is_faithful(self) -> Bool { @plan.is_faithful(@schemas) }
 
 spec fn Planner.extends(self, earlier: Planner) -> Bool {
   earlier.plan.mappings.is_prefix_of(@plan.mappings)
     and earlier.plan.risks.size <= @plan.risks.size
     and earlier.plan.objects == @plan.objects
+}
+
+// The mappings that it names are among those made so far.
+spec fn has_known_parts(change: Change, mapping_count: Int) -> Bool {
+  match change {
+    :array(array) => array.element < mapping_count
+    :record(record) => every field in record.fields {
+      if field.fate is :kept(id) { id < mapping_count }
+    }
+    :same_scalar | :number(_) | :choices(_) | :link(_) => true
+  }
 }
 
 spec fn follows_notes(
@@ -33,16 +44,14 @@ spec fn is_known_choice(
 }
 
 proof fn stays_faithful(
-  before: Schema,
-  after: Schema,
+  schemas: Schemas,
   mappings: [Mapping],
   more: [Mapping],
   risk_count: Int,
   mapping: Mapping,
 ) {
-  require mappings.is_prefix_of(more),
-    is_faithful_mapping(before, after, mappings, risk_count, mapping)
-  claim is_faithful_mapping(before, after, more, risk_count, mapping)
+  require mappings.is_prefix_of(more), is_faithful_mapping(schemas, mappings, risk_count, mapping)
+  claim is_faithful_mapping(schemas, more, risk_count, mapping)
 }
 
 // The next few say what each half of `Planner.match_fields` makes.
@@ -51,9 +60,9 @@ spec fn has_fields(schema: Schema, id: ShapeId, fields: [Field]) -> Bool {
   id < schema.shapes.size and schema.shapes[id].kind is :record(own) and own == fields
 }
 
-spec fn is_scope(matcher: Matcher, scope: Scope, pair: Pair) -> Bool {
-  identical(pair.before, matcher.before)
-    and identical(pair.after, matcher.after)
+spec fn is_scope(schemas: Schemas, scope: Scope, pair: Pair) -> Bool {
+  identical(pair.before, schemas.before)
+    and identical(pair.after, schemas.after)
     and scope.is_for(pair)
 }
 

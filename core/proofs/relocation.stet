@@ -5,8 +5,7 @@ part of relocation
 // Every path from `whole` to the `goal` goes through `inner` after `depth` steps. The goal is
 // `rest` bytes into that value, which has moved to `new_offset`.
 spec fn is_on_the_way(
-  before: Schema,
-  after: Schema,
+  schemas: Schemas,
   whole: Mapping,
   goal: Part,
   depth: Int,
@@ -15,36 +14,29 @@ spec fn is_on_the_way(
   new_offset: Int,
 ) -> Bool {
   every path: List<Step> {
-    if part_at(before, whole.old_shape, path) == goal {
+    if part_at(schemas.before, whole.old_shape, path) == goal {
       0 <= depth <= path.size
-        and part_at(before, inner.old_shape, path[depth..]) == Part { at: rest, shape: goal.shape }
-        and new_part(before, after, whole, path, 0)
-          == new_part(before, after, inner, path[depth..], new_offset)
+        and part_at(schemas.before, inner.old_shape, path[depth..])
+          == Part { at: rest, shape: goal.shape }
+        and new_part(schemas, whole, path, 0) == new_part(schemas, inner, path[depth..], new_offset)
     }
   }
 }
 
-spec fn is_gone(before: Schema, after: Schema, whole: Mapping, goal: Part) -> Bool {
+spec fn is_gone(schemas: Schemas, whole: Mapping, goal: Part) -> Bool {
   every path: List<Step> {
-    if part_at(before, whole.old_shape, path) == goal {
-      new_part(before, after, whole, path, 0) is none
+    if part_at(schemas.before, whole.old_shape, path) == goal {
+      new_part(schemas, whole, path, 0) is none
     }
   }
 }
 
-spec fn new_part(
-  before: Schema,
-  after: Schema,
-  mapping: Mapping,
-  path: [Step],
-  start: Int,
-) -> Part? {
-  (try mapping.pair(before, after).counterpart(path)).moved_by(start)
+spec fn new_part(schemas: Schemas, mapping: Mapping, path: [Step], start: Int) -> Part? {
+  (try mapping.pair(schemas.before, schemas.after).counterpart(path)).moved_by(start)
 }
 
 proof fn enters_field(
-  before: Schema,
-  after: Schema,
+  schemas: Schemas,
   plan: Plan,
   whole: Mapping,
   goal: Part,
@@ -55,10 +47,10 @@ proof fn enters_field(
   change: RecordChange,
   index: Int,
 ) {
-  require is_faithful_mapping(before, after, plan.mappings, plan.risks.size, mapping)
-  require is_on_the_way(before, after, whole, goal, depth, mapping, rest, new_offset)
+  require is_faithful_mapping(schemas, plan.mappings, plan.risks.size, mapping)
+  require is_on_the_way(schemas, whole, goal, depth, mapping, rest, new_offset)
   require identical(mapping.change, :record(change))
-  require carries(change, before, mapping.old_shape, index, Part { at: rest, shape: goal.shape })
+  require carries(change, schemas.before, mapping.old_shape, index, Part { ..goal, at: rest })
 
   spec field = change.fields[index]
   spec width = change.routes[index].was.size
@@ -66,8 +58,7 @@ proof fn enters_field(
     id < plan.mappings.size
       and plan.mappings[id].old_shape == field.old_shape
       and is_on_the_way(
-        before,
-        after,
+        schemas,
         whole,
         goal,
         depth + width,
@@ -77,11 +68,11 @@ proof fn enters_field(
       )
   }
 
-  claim if field.fate is not :kept(_) { is_gone(before, after, whole, goal) }
+  claim if field.fate is not :kept(_) { is_gone(schemas, whole, goal) }
 
-  pair = mapping.pair(before, after)
+  pair = mapping.pair(schemas.before, schemas.after)
   prove every path: List<Step> {
-    if part_at(before, whole.old_shape, path) == goal {
+    if part_at(schemas.before, whole.old_shape, path) == goal {
       change.sends(pair, plan.mappings, index, path[depth..])
         and path[depth..][width..] == path[depth + width..]
     }
@@ -91,8 +82,7 @@ proof fn enters_field(
 }
 
 proof fn enters_element(
-  before: Schema,
-  after: Schema,
+  schemas: Schemas,
   plan: Plan,
   whole: Mapping,
   goal: Part,
@@ -103,9 +93,9 @@ proof fn enters_element(
   change: ArrayChange,
   index: Int,
 ) {
-  require plan.is_faithful(before, after)
-  require is_faithful_mapping(before, after, plan.mappings, plan.risks.size, mapping)
-  require is_on_the_way(before, after, whole, goal, depth, mapping, rest, new_offset)
+  require plan.is_faithful(schemas)
+  require is_faithful_mapping(schemas, plan.mappings, plan.risks.size, mapping)
+  require is_on_the_way(schemas, whole, goal, depth, mapping, rest, new_offset)
   require mapping.old_shape != goal.shape,
     identical(mapping.change, :array(change)),
     change.element < plan.mappings.size
@@ -116,8 +106,7 @@ proof fn enters_element(
 
   claim if index < change.kept_length {
     is_on_the_way(
-      before,
-      after,
+      schemas,
       whole,
       goal,
       depth + 1,
@@ -127,15 +116,15 @@ proof fn enters_element(
     ) and (index + 1) * element.new_size <= mapping.new_size
   }
 
-  claim if index >= change.kept_length { is_gone(before, after, whole, goal) }
+  claim if index >= change.kept_length { is_gone(schemas, whole, goal) }
 
-  prove is_faithful_mapping(before, after, plan.mappings, plan.risks.size, element)
+  prove is_faithful_mapping(schemas, plan.mappings, plan.risks.size, element)
   prove every path: List<Step> {
-    if part_at(before, whole.old_shape, path) == goal {
+    if part_at(schemas.before, whole.old_shape, path) == goal {
       depth < path.size and path[depth] == :element(index)
     }
   } by {
-    finds_element(before, mapping.old_shape, path[depth..], Part { at: rest, shape: goal.shape })
+    finds_element(schemas.before, mapping.old_shape, path[depth..], Part { ..goal, at: rest })
   }
 }
 

@@ -3,27 +3,34 @@ part of survey
 // There are no objects but those that the directory counted.
 pub proof fn is_counted(survey: Survey, ordinal: Int) {
   require ordinal >= 0
-  claim buffer.is_whole(survey.before, survey.bytes, ordinal) == (ordinal < survey.object_count())
+  claim buffer.is_whole(survey.schemas.before, survey.bytes, ordinal)
+    == (ordinal < survey.object_count())
 
   count = survey.object_count()
   if ordinal > count {
-    buffer.objects_are_apart(survey.before, survey.bytes, count, ordinal)
+    buffer.objects_are_apart(survey.schemas.before, survey.bytes, count, ordinal)
   }
 }
 
 proof fn finds_owner(survey: Survey, name: Name, part: Part, found: Entry?) {
   require survey.migration().old_part(name) == part or survey.migration().freed_part(name) == part
   require part.at >= survey.bytes.size
-    or buffer.is_last_before(survey.before, survey.bytes, survey.object_count(), part.at, found)
+    or buffer.is_last_before(
+      survey.schemas.before,
+      survey.bytes,
+      survey.object_count(),
+      part.at,
+      found,
+    )
   claim part.at < survey.bytes.size and found is some(owner) and owner.ordinal == name.object
 
   if found is some(owner) {
     if owner.ordinal + 1 < name.object {
-      buffer.objects_are_apart(survey.before, survey.bytes, owner.ordinal + 1, name.object)
+      buffer.objects_are_apart(survey.schemas.before, survey.bytes, owner.ordinal + 1, name.object)
     }
 
     if name.object < owner.ordinal {
-      buffer.objects_are_apart(survey.before, survey.bytes, name.object, owner.ordinal)
+      buffer.objects_are_apart(survey.schemas.before, survey.bytes, name.object, owner.ordinal)
     }
   }
 }
@@ -33,13 +40,19 @@ proof fn is_in_owner(survey: Survey, part: Part, found: Entry?) {
   spec migration = survey.migration()
 
   require part.at >= survey.bytes.size
-    or buffer.is_last_before(survey.before, survey.bytes, survey.object_count(), part.at, found)
+    or buffer.is_last_before(
+      survey.schemas.before,
+      survey.bytes,
+      survey.object_count(),
+      part.at,
+      found,
+    )
   require part.at < survey.bytes.size or found is none
 
   claim migration.has_old(part)
     == (found is some(entry)
       and migration.old_object(entry.ordinal) is some(object)
-      and paths.has_part(survey.before, object.shape, part.moved_by(-object.at)))
+      and paths.has_part(survey.schemas.before, object.shape, part.moved_by(-object.at)))
 
   if found is some(entry) {
     rules.part_gives_value(migration, entry.ordinal, part.moved_by(-entry.address))
@@ -49,7 +62,7 @@ proof fn is_in_owner(survey: Survey, part: Part, found: Entry?) {
     if migration.old_part(name) == part {
       found is some(entry)
         and migration.old_object(entry.ordinal) is some(object)
-        and paths.has_part(survey.before, object.shape, part.moved_by(-object.at))
+        and paths.has_part(survey.schemas.before, object.shape, part.moved_by(-object.at))
     }
   } by {
     finds_owner(survey, name, part, found)
@@ -61,13 +74,19 @@ proof fn is_in_freed_owner(survey: Survey, part: Part, found: Entry?) {
   spec migration = survey.migration()
 
   require part.at >= survey.bytes.size
-    or buffer.is_last_before(survey.before, survey.bytes, survey.object_count(), part.at, found)
+    or buffer.is_last_before(
+      survey.schemas.before,
+      survey.bytes,
+      survey.object_count(),
+      part.at,
+      found,
+    )
   require part.at < survey.bytes.size or found is none
 
   claim migration.has_freed(part)
     == (found is some(entry)
       and migration.freed_object(entry.ordinal) is some(object)
-      and paths.has_part(survey.before, object.shape, part.moved_by(-object.at)))
+      and paths.has_part(survey.schemas.before, object.shape, part.moved_by(-object.at)))
 
   if found is some(entry) {
     rules.part_gives_freed_value(migration, entry.ordinal, part.moved_by(-entry.address))
@@ -77,7 +96,7 @@ proof fn is_in_freed_owner(survey: Survey, part: Part, found: Entry?) {
     if migration.freed_part(name) == part {
       found is some(entry)
         and migration.freed_object(entry.ordinal) is some(object)
-        and paths.has_part(survey.before, object.shape, part.moved_by(-object.at))
+        and paths.has_part(survey.schemas.before, object.shape, part.moved_by(-object.at))
     }
   } by {
     finds_owner(survey, name, part, found)
