@@ -69,15 +69,15 @@ pub data ArrayChange {
 
 pub data RecordChange {
   // Each of the old record's own fields, in order, and then each field that a note moves.
-  fields: List<FieldChange>,
+  fields: List<FieldChange> = [],
   // How many of those are its own, and the route that each follows.
   own_count: ProofOnly<Size>,
   routes: ProofOnly<List<Route>>,
   // Where each moved field is in that list, by its old offset and shape.
-  moves: Box<Map<(Size, ShapeId), Size>>?,
-  additions: List<Addition>,
+  moves: Box<Map<(Size, ShapeId), Size>>? = none,
+  additions: List<Addition> = [],
   // The fields that are lost from nested records which notes have taken the rest of.
-  remnants: List<RiskId>,
+  remnants: List<RiskId> = [],
 }
 
 pub data FieldChange { old_shape: ShapeId, old_offset: Size, new_offset: Size, fate: FieldFate }

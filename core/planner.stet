@@ -1,6 +1,6 @@
 // Makes a plan, by matching each old type with the new one that its values become.
 
-part proofs/planner
+part planner_records, proofs/planner
 
 import ./fields { Slot }
 import ./losses { Cause }
@@ -120,14 +120,7 @@ fn Planner.map(
         addition,
       })
     }
-    (:record(old_fields), :record(new_fields)) => {
-      is_renamed = @schemas.successor(old_id) == new_id
-      is_same = is_renamed or before.name == after.name
-      name = if is_same { before.name } else { "({before.name} as {after.name})" }
-      scope = Scope(@schemas, @index, old_id, new_id, holes)
-      spec pair = holes.pair(@schemas.before, @schemas.after, old_id, new_id)
-      :record(@match_fields(scope, name, old_fields, new_fields, proof_only(pair)))
-    }
+    (:record(_), :record(_)) => :record(@match_records(old_id, new_id, holes))
     else => return none
   }
 
@@ -204,220 +197,6 @@ fn Planner.match_choices(
   }
 
   choices
-}
-
-fn Planner.match_fields(
-  edit self,
-  scope: Scope,
-  record: Str,
-  old_fields: [Field],
-  new_fields: [Field],
-  pair: ProofOnly<Pair>,
-) -> RecordChange {
-  spec before = old @schemas.before
-  spec after = old @schemas.after
-  proved require @is_faithful() and is_scope(@schemas, scope, pair)
-  proved require has_fields(before, pair.old_id, old_fields)
-  proved require has_fields(after, pair.new_id, new_fields)
-  claim @is_faithful() and @extends(old self)
-  claim matches_record(pair, @plan.mappings, @plan.risks.size, result)
-
-  var unfilled = Map.of(new_fields, field => (field.name, field))
-  var change = RecordChange {
-    fields: [],
-    own_count: proof_only(old_fields.size),
-    routes: proof_only([]),
-    moves: none,
-    additions: [],
-    remnants: [],
-  }
-
-  change.fields.reserve_exact(old_fields.size + scope.notes.size)
-  for at, field in old_fields {
-    invariant @is_faithful() and @extends(old self)
-    invariant change.fields.size == change.routes.size == at
-    invariant are_known_risks(change.remnants, @plan.risks.size)
-    invariant matches_fields(pair, @plan.mappings, @plan.risks.size, old_fields[..at], change)
-    invariant every name, new in unfilled { new.name == name and new_fields.has(new) }
-    invariant every new in new_fields {
-      unfilled.has(new.name) or any done in 0..at { old_fields[done].name == new.name }
-    }
-
-    path = scope.key(field.name)
-    was = Piece { subject: "{record}.{field.name}", slot: Slot(field) }
-    spec route = Route.namesake(field.name)
-    proof finds_name(scope.taken, pair.all_taken(), field.name, scope.taken.has(path))
-    proof finds_name(scope.filled, pair.all_filled(), field.name, scope.filled.has(path))
-    proof paths.own_field(before, pair.old_id, field.name)
-    proof paths.own_field(after, pair.new_id, field.name)
-    namesake = if scope.filled.has(path) { none } else { unfilled.get(field.name) }
-    (fate, new_offset): (FieldFate, Size) = match namesake {
-      _ if scope.taken.has(path) => (:taken, 0)
-      none => (@lose(scope, path, was, :field_removed, edit change.remnants), 0)
-      some(new) => {
-        proof finds_holes(scope, pair, route, scope.holes(path, path))
-        (@keep(scope, path, path, was, Slot(new), edit change.remnants), new.offset)
-      }
-    }
-
-    if fate is :kept(_) { _ = unfilled.swap_remove(field.name) }
-    change.fields.push(FieldChange {
-      old_shape: field.shape,
-      old_offset: field.offset,
-      new_offset,
-      fate,
-    })
-
-    change.routes = proof_only(change.routes + [route])
-
-    prove matches_field(pair, @plan.mappings, @plan.risks.size, field, change.fields[at], route)
-  }
-
-  change.additions.reserve_exact(unfilled.size)
-  for name, field in unfilled {
-    invariant have_room(after, pair.new_id, change.additions)
-
-    path = scope.key(name)
-    if scope.filled.has(path) { continue }
-    now = Piece { subject: "{record}.{name}", slot: Slot(field) }
-    @add_defaults(scope, path, now, edit change.additions, proof_only(pair.new_id))
-  }
-
-  if not scope.notes.is_empty() { @match_notes(scope, record, edit change, pair) }
-  proof fields_make_a_record(scope, pair, @plan.mappings, @plan.risks.size, old_fields, change)
-  change
-}
-
-fn Planner.match_notes(
-  edit self,
-  scope: Scope,
-  record: Str,
-  edit change: RecordChange,
-  pair: ProofOnly<Pair>,
-) {
-  spec before = old @schemas.before
-  proved require @is_faithful() and is_scope(@schemas, scope, pair)
-  proved require change.fields.size == change.routes.size == change.own_count
-  proved require has_sound_extras(pair, @plan.risks.size, change)
-  claim @is_faithful() and @extends(old self)
-  claim extends_change(change, old change)
-  claim matches_notes(pair, @plan.mappings, @plan.risks.size, scope.notes, change)
-  claim has_sound_extras(pair, @plan.risks.size, change) and change.has_positions()
-
-  var positions = Map<(Size, ShapeId), Size>()
-  positions.reserve(scope.notes.size)
-  for at, FieldNote { old_path, new_path, was, now } in scope.notes {
-    invariant @is_faithful() and @extends(old self)
-    invariant matches_notes(pair, @plan.mappings, @plan.risks.size, scope.notes[..at], change)
-    invariant has_sound_extras(pair, @plan.risks.size, change)
-    invariant are_positions(positions, change.own_count, change.fields)
-
-    spec route = scope.notes[at].route()
-    prove scope.notes[at].acts_in(pair)
-    proof finds_holes(scope, pair, route, scope.holes(old_path, new_path))
-    piece = Piece { subject: "{record}.{old_path.join(".")}", slot: was }
-    fate = @keep(scope, old_path, new_path, piece, now, edit change.remnants)
-    if fate is not :kept(_) {
-      place = Piece { subject: "{record}.{new_path.join(".")}", slot: now }
-      @add_defaults(scope, new_path, place, edit change.additions, proof_only(pair.new_id))
-    }
-
-    prove every earlier in scope.notes[..at] { earlier.was.part() != was.part() } by {
-      if earlier.was.part() == was.part() {
-        paths.fields_are_distinct(before, pair.old_id, earlier.old_path, old_path)
-      }
-    }
-
-    prove not positions.has((was.offset, was.shape))
-    positions[(was.offset, was.shape)] = change.fields.size
-    change.fields.push(FieldChange {
-      old_shape: was.shape,
-      old_offset: was.offset,
-      new_offset: now.offset,
-      fate,
-    })
-
-    change.routes = proof_only(change.routes + [route])
-
-    prove follows(pair, @plan.mappings, change.fields[change.own_count + at], route)
-  }
-
-  change.moves = Box.of(positions)
-}
-
-// Sends an old field to its new place, unless that's of another kind.
-fn Planner.keep(
-  edit self,
-  scope: Scope,
-  old_path: Path,
-  new_path: Path,
-  was: Piece,
-  now: Slot,
-  edit remnants: List<RiskId>,
-) -> FieldFate {
-  spec before = old @schemas.before
-  spec after = old @schemas.after
-  proved require @is_faithful() and are_known_risks(remnants, @plan.risks.size)
-  proved require was.slot.fits(before, schema.max_bytes) and now.fits(after, schema.max_bytes)
-  claim @is_faithful() and @extends(old self)
-  claim is_known_fate(result, @plan.risks.size) and are_known_risks(remnants, @plan.risks.size)
-  claim (result is :kept(_)) == is_same_kind(before, after, was.slot.shape, now.shape)
-  claim if result is :kept(id) {
-    maps_around(@plan.mappings, id, was.slot.shape, now.shape, scope.holes(old_path, new_path))
-  }
-
-  holes = scope.holes(old_path, new_path)
-  match @map(was.slot.shape, now.shape, holes, was.subject, now.default_bits) {
-    some(mapping) => :kept(mapping)
-    none => @lose(scope, old_path, was, :field_retyped, edit remnants)
-  }
-}
-
-// If notes have taken some of the field, only the rest of it is lost.
-fn Planner.lose(
-  edit self,
-  scope: Scope,
-  path: Path,
-  was: Piece,
-  cause: Cause,
-  edit remnants: List<RiskId>,
-) -> FieldFate {
-  proved require was.slot.fits(@schemas.before, schema.max_bytes)
-  proved require are_known_risks(remnants, @plan.risks.size)
-  claim result is not :kept(_) and @plan.risks.size >= old @plan.risks.size
-  claim is_known_fate(result, @plan.risks.size) and are_known_risks(remnants, @plan.risks.size)
-
-  if not scope.taken.has_inside(path) { return :lost(@risk(was.subject, cause)) }
-  for piece in scope.taken.rest_of(@schemas.before, path, was) {
-    remnants.push(@risk(piece.subject, :field_removed))
-  }
-
-  :taken
-}
-
-// Gives a new field of the `record` its defaults, apart from what notes fill in it.
-fn Planner.add_defaults(
-  self,
-  scope: Scope,
-  path: Path,
-  take now: Piece,
-  edit additions: List<Addition>,
-  record: ProofOnly<ShapeId>,
-) {
-  spec after = old @schemas.after
-  proved require after.shapes.get(record) is some(shape) and now.slot.fits(after, shape.size)
-  proved require have_room(after, record, additions)
-  claim have_room(after, record, additions)
-
-  if not scope.filled.has_inside(path) { return additions.push(addition_for(now)) }
-  for piece in take scope.filled.rest_of(@schemas.after, path, now) {
-    additions.push(addition_for(piece))
-  }
-}
-
-fn addition_for(take piece: Piece) -> Addition {
-  Slot { shape, offset, default_bits } = piece.slot
-  Addition { subject: take piece.subject, shape, offset, count: 1, default_bits }
 }
 
 fn Planner.moves_nothing(self, change: Change, holes: Holes) -> Bool {

@@ -54,16 +54,34 @@ proof fn stays_faithful(
   claim is_faithful_mapping(schemas, more, risk_count, mapping)
 }
 
-// The next few say what each half of `Planner.match_fields` makes.
+// The rest of this file is about the steps of `Planner.match_records`.
 
 spec fn has_fields(schema: Schema, id: ShapeId, fields: [Field]) -> Bool {
   id < schema.shapes.size and schema.shapes[id].kind is :record(own) and own == fields
 }
 
-spec fn is_scope(schemas: Schemas, scope: Scope, pair: Pair) -> Bool {
-  identical(pair.before, schemas.before)
-    and identical(pair.after, schemas.after)
-    and scope.is_for(pair)
+spec fn are_records(pair: Pair) -> Bool {
+  pair.before.shapes.get(pair.old_id)?.kind is some(:record(_))
+    and pair.after.shapes.get(pair.new_id)?.kind is some(:record(_))
+}
+
+// What each step needs of the plan and the draft, and leaves true for the next.
+spec fn Planner.can_extend(self, draft: Draft) -> Bool {
+  @is_faithful()
+    and identical(draft.pair.before, @schemas.before)
+    and identical(draft.pair.after, @schemas.after)
+    and draft.scope.is_for(draft.pair)
+    and has_sound_extras(draft.pair, @plan.risks.size, draft.change)
+}
+
+// It's the new record's field of that name, or none if there's no such field.
+spec fn is_namesake(pair: Pair, name: Text, found: Slot?) -> Bool {
+  slot = found else return paths.field_at(pair.after, pair.new_id, [name]) is none
+  slot.is_at(pair.after, pair.new_id, [name])
+}
+
+spec fn is_in_new_record(pair: Pair, slot: Slot) -> Bool {
+  pair.after.shapes.get(pair.new_id) is some(record) and slot.fits(pair.after, record.size)
 }
 
 spec fn extends_change(change: RecordChange, earlier: RecordChange) -> Bool {
