@@ -8,7 +8,7 @@ import ./losses { Loss }
 import ./matching { PathIndex, Schemas }
 import ./notes { Notes, Path }
 import ./plan { Mapping, Plan, RecordChange }
-import ./schema { Field, Schema, Shape }
+import ./schema { Field, Schema, Shape, ShapeId }
 import ./scope { Holes }
 import ./survey { Extent, Survey }
 
@@ -51,6 +51,8 @@ pub fn for_commit<Root>(work: Size, extent: Extent, roots: Map<Text, Root>) -> S
 
   // A root has a destination, and then either a new entry or a Loss, which is smaller.
   tally.add(roots.size, 2 * (text_size + root_size + reserved_slot_size))
+
+  // Its name is in the most texts if it's lost: the Loss, the key to look that up, and a refusal.
   for name, _ in roots { tally.add_texts(3, "root ".size + name.size) }
   tally.bytes
 }
@@ -90,6 +92,7 @@ fn Tally.add_schema_copy(edit self, schema: Schema) {
   @add_list(schema.shapes.size, shape_size)
   @add_table(schema.shapes.size, text_size + int_size)
   for shape in schema.shapes {
+    // The name is in the shape, and in the table of ids.
     @add_texts(2, shape.name.size)
     if shape.kind is :record(fields) {
       @add_list(fields.size, field_size)
@@ -143,6 +146,8 @@ fn Tally.add_plan(edit self, survey: Survey) {
   @add_grown_list(survey.plan.mappings.size, mapping_size)
   @add_grown_table(survey.plan.mappings.count(each => each.change is :record(_)), 3 * int_size)
   @add_grown_table(survey.plan.risks.size, risk_size)
+
+  // A risk's texts are passed to `Planner.risk`, copied into a Risk, and copied into the set.
   for risk in survey.plan.risks { @add_loss_texts(3, risk.subject, risk.cause) }
   for mapping in survey.plan.mappings {
     (was, now) = (before.shapes[mapping.old_shape], after.shapes[mapping.new_shape])
@@ -160,25 +165,32 @@ fn record_name_size(old_name: Str, new_name: Str) -> Size {
   old_name.size + if old_name == new_name { 0 } else { "( as )".size + new_name.size }
 }
 
-// `Planner.match_fields` makes a subject for each old field, and more for each level of its arrays.
+// `Planner.match_namesakes` makes a change for each old field, and names it.
 fn Tally.add_old_fields(edit self, before: Schema, name_size: Size, fields: [Field]) {
   @add_list(fields.size, field_change_size)
   for field in fields {
-    @add_subjects(before.shapes[field.shape], name_size + ".".size + field.name.size)
+    @add_subjects(before, field.shape, name_size + ".".size + field.name.size)
   }
 }
 
-fn Tally.add_subjects(edit self, shape: Shape, size: Size) {
-  levels = shape.name.skip(0, "[")
+// A field has one subject, of this size. Each level of its arrays makes two more, which are longer:
+// one for its elements, and one for the Addition at its end.
+fn Tally.add_subjects(edit self, schema: Schema, shape: ShapeId, size: Size) {
+  proved require shape < schema.shapes.size
+
+  levels = schema.array_depth(shape)
   @add_texts(1 + 2 * levels, size + "[]".size * levels)
 }
 
-// It keeps the new fields in a table, and any of them may become an Addition, and be refused.
+// The new fields are kept in a table, and any of them may become an Addition, and be refused.
 fn Tally.add_new_fields(edit self, name_size: Size, fields: [Field]) {
   @add_table(fields.size, text_size + field_size)
   @add_list(fields.size, addition_size)
   for field in fields {
+    // The name is in the table's key and in its Field. The third text is spare.
     @add_texts(3, field.name.size)
+
+    // The subject is in the Addition and in the refusal.
     @add_texts(2, name_size + ".".size + field.name.size)
   }
 }
@@ -233,12 +245,14 @@ fn Tally.add_scope(edit self, schemas: Schemas, index: PathIndex, mapping: Mappi
   for note in notes {
     @add_hole(name_size, note.old_path)
     @add_hole(name_size, note.new_path)
-    @add_subjects(schemas.before.shapes[note.was.shape], subject_size(name_size, note.old_path))
+    @add_subjects(schemas.before, note.was.shape, subject_size(name_size, note.old_path))
   }
 
   // The rest of a nested record is listed piece by piece. A remnant's texts are those of its risk.
   @add_grown_list(change.remnants.size, piece_size + int_size)
   @add_grown_list(change.additions.size, piece_size + addition_size)
+
+  // An Addition's subject is made from a path, and may be in a refusal. The fourth text is spare.
   for addition in change.additions { @add_texts(4, addition.subject.size) }
 }
 
@@ -272,25 +286,30 @@ fn subject_size(name_size: Size, path: [Text]) -> Size {
   tally.bytes
 }
 
-// Each risk has a count. Its Loss is listed, moved to make room for the roots', looked up, and
-// perhaps refused.
+// Each risk has a count, and its Loss is listed and then moved to make room for the roots'. Its
+// texts are in that Loss, in the key to look it up, and perhaps in a refusal.
 fn Tally.add_possible_losses(edit self, plan: Plan) {
   @add_list(plan.risks.size, int_size + 2 * loss_size)
   for risk in plan.risks { @add_loss_texts(3, risk.subject, risk.cause) }
 }
 
-// The table of `losses.first_unapproved`.
+// The table of `losses.first_unapproved`. A loss's texts are in a key to look it up, in a key to
+// add it, and in the table's own copy of that.
 fn Tally.add_approved_losses(edit self, approved: [Loss]) {
   @add_table(approved.size, loss_size)
   for loss in approved { @add_loss_texts(3, loss.subject, loss.cause) }
 }
 
-// A path has no name twice. It's made in pieces, grown, and then copied into its message.
+// A field's name is in the piece that's added to a path, and in the message that the path is copied
+// into. The path itself doubles as it grows, so its blocks add up to at most four times its size.
+const copies_of_path_name = 1 + 1 + 4
+
+// The texts of `count` paths in a refusal. At worst a path goes through every field, once each.
 fn Tally.add_paths(edit self, count: Size, schema: Schema) {
   for shape in schema.shapes {
     :record(fields) = shape.kind else continue
     @add(count, shape.name.size)
-    for field in fields { @add(6 * count, field.name.size) }
+    for field in fields { @add(count * copies_of_path_name, field.name.size) }
   }
 }
 

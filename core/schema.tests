@@ -11,6 +11,18 @@ test layout {
   `enum E { x } record A { a: E, b: optional link [A; 9] }`         => "[0, 8] in 16"
 }
 
+fn depth_of(type: Str) -> Int {
+  schema = Schema.parse("record A \{ x: {type} } record B \{ y: [u8; 2] }")
+  schema.array_depth(schema.find(type) else panic("a field has that type"))
+}
+
+test depth_of {
+  "u8"                => 0
+  "[[u8; 2]; 3]"      => 2
+  "[B; 3]"            => 1
+  "[link [u8; 2]; 3]" => 1
+}
+
 test "an enumeration is as wide as its choices need" {
   (count, size) = each((256, 1), (257, 2), (65_536, 2), (65_537, 4))
   choices = List.filled_by(count, i => "c{i}").join(" ")

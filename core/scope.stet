@@ -57,6 +57,11 @@ pub fn Scope.new(
   prove are_distinct(notes)
   prove every note in notes { note.acts_in(pair) }
   prove are_notes_of(pair, notes)
+
+  // Values are carried in this order, and carrying one is only proved to stay inside its new place.
+  // So a note that fills `p` has to come before one that fills `p.x`, or nothing would show that
+  // `p.x` isn't overwritten. The order also shows in a preview's losses and in what a refusal
+  // names.
   notes.sort_by(note => note.new_path.size)
   prove are_notes_of(pair, notes)
   for at, note in notes {

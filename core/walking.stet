@@ -93,6 +93,23 @@ fn Schema.descend(
   rest == 0
 }
 
+// How many arrays lie directly inside each other, so 2 for a grid and 0 for what isn't an array.
+pub fn Schema.array_depth(self, id: ShapeId) -> Size {
+  proved require id < @shapes.size
+  claim never panics
+  claim result <= syntax.max_nesting
+
+  var depth = 0, inner = id
+  while @shapes[inner].kind is :array(element, _) {
+    invariant inner < @shapes.size and 0 <= depth <= syntax.max_nesting - @shapes[inner].height
+    decreases @shapes[inner].height
+
+    (depth, inner) = (depth + 1, element)
+  }
+
+  depth
+}
+
 // The path to a shape's first required link, if it has one.
 pub fn Schema.path_to_required_link(self, id: ShapeId) -> Text? {
   proved require id < @shapes.size
