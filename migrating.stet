@@ -36,7 +36,7 @@ Preview is Shown {
 // Says what a migration would lose and need, without building anything. It fails if the migration
 // would be refused.
 pub fn World.preview(self, take definitions: Definitions) -> Preview fails Refusal | Damage {
-  claim never panics except ["deep recursion", losses.count_is_full]
+  claim never panics except ["deep recursion", counts.overflow]
   claim if succeeds {
     identical(result.schema, old definitions.schema) and is_current(result, self)
   }
@@ -99,7 +99,7 @@ pub fn World.commit(
   }
 
   // A panic would cost the game its board, and the bytes may hold anything.
-  claim never panics except ["deep recursion", losses.count_is_full]
+  claim never panics except ["deep recursion", counts.overflow]
 
   // A refused migration leaves every old byte and every root unchanged.
   claim if fails { identical(self, old self) }
@@ -154,7 +154,7 @@ pub fn World.undo(edit self) -> ignorable Bool {
 
   // No Place or preview comes back to life.
   claim if result { @generation == old @generation + 1 }
-  claim never panics except [losses.count_is_full]
+  claim never panics except [counts.overflow]
   claim never allocates
 
   step = @undo_step.take() else return false
@@ -162,7 +162,7 @@ pub fn World.undo(edit self) -> ignorable Bool {
 
   // The generation doesn't go back. If it did, the next commit would use the undone one's number
   // again, and a Place from the undone buffer could lead to another object.
-  self = World { schema, buffer: bytes, roots, generation: losses.counted(@generation, 1) }
+  self = World { schema, buffer: bytes, roots, generation: counts.add(@generation, 1) }
   true
 }
 
@@ -213,7 +213,7 @@ fn World.migrated(self, preview: Preview) -> (World, List<Loss>) fails Refusal |
       schema: preview.schema,
       buffer: take output.bytes,
       roots,
-      generation: losses.counted(@generation, 1),
+      generation: counts.add(@generation, 1),
     },
     lost,
   )

@@ -7,6 +7,7 @@ part access, migrating
 import scan
 import ./core/buffer { Object }
 import ./core/carry { Output }
+import ./core/counts
 import ./core/losses
 import ./core/matching { Schemas }
 import ./core/memory

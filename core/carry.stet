@@ -8,6 +8,7 @@ part proofs/carry, proofs/carry_arrays, proofs/carry_objects, proofs/carry_recor
 part proofs/carry_scalars
 
 import ./buffer { Damage, Object }
+import ./counts
 import ./losses { Loss }
 import ./numbers { Number, Width }
 import ./paths { Part, Step, part_at }
@@ -77,7 +78,7 @@ pub inline fn Output.address_of(self, destination: Destination) -> Size {
 
 fn Output.carry_objects(edit self, survey: Survey) fails Damage | Refusal {
   proved require @is_for(survey)
-  claim never panics except ["deep recursion", losses.count_is_full]
+  claim never panics except ["deep recursion", counts.overflow]
   claim if succeeds and @is_building {
     every object in 0..survey.object_count() { survey.migration().has_object(@bytes, object) }
   }
@@ -126,7 +127,7 @@ fn Output.carry_records(edit self, survey: Survey, old_record: ShapeId, batch: [
   spec migration = survey.migration()
   proved require @is_for(survey) and batch.size > 0
   proved require is_object_batch(survey, survey.object_count(), old_record, batch)
-  claim never panics except ["deep recursion", losses.count_is_full]
+  claim never panics except ["deep recursion", counts.overflow]
   claim if succeeds and @is_building {
     every object in 0..survey.object_count() {
       if migration.has_object(old @bytes, object) or is_in(survey, batch, object) {
@@ -165,7 +166,7 @@ fn Output.carry(edit self, survey: Survey, id: MappingId, batch: [Move], offset:
     fails Damage | Refusal {
   proved require @is_for(survey) and id < survey.plan.mappings.size
   proved require is_batch(survey, batch, offset, survey.plan.mappings[id])
-  claim never panics except ["deep recursion", losses.count_is_full]
+  claim never panics except ["deep recursion", counts.overflow]
   claim if succeeds and @is_building {
     has_carried(survey, old @bytes, @bytes, batch, offset, survey.plan.mappings[id])
   }
@@ -226,7 +227,7 @@ inline fn copy_each(source: [u8], edit bytes: [u8], batch: [Move], offset: Move,
 }
 
 inline fn Output.count(edit self, risk: RiskId, more: Int) {
-  @loss_counts[risk] = losses.counted(@loss_counts[risk], more)
+  @loss_counts[risk] = counts.add(@loss_counts[risk], more)
 }
 
 inline fn Output.store(edit self, at: Size, width: Width, bits: u64) {
@@ -244,7 +245,7 @@ fn Output.carry_numbers(
   proved require are_apart(batch, change.new_type.width) and change.old_type != change.new_type
   proved require numbers.fits(change.default_bits, change.new_type.width)
   proved require max(change.rounded, change.out_of_range) < @loss_counts.size
-  claim never panics except [losses.count_is_full]
+  claim never panics except [counts.overflow]
   claim changes_only(old @bytes, @bytes, batch, offset.to, change.new_type.width)
   claim if @is_building { are_converted(source, @bytes, batch, offset, change) }
 
@@ -278,7 +279,7 @@ fn Output.carry_choices(edit self, source: [u8], change: ChoiceChange, batch: [M
   proved require @has_room(source, batch, offset, change.old_width, change.new_width)
   proved require are_apart(batch, change.new_width)
     and plan.are_usable_choices(change, @loss_counts.size)
-  claim never panics except [losses.count_is_full]
+  claim never panics except [counts.overflow]
   claim changes_only(old @bytes, @bytes, batch, offset.to, change.new_width)
   claim if succeeds and @is_building { are_chosen(source, @bytes, batch, offset, change) }
 
@@ -305,7 +306,7 @@ fn Output.carry_links(
     and are_apart(batch, 8)
     and are_values(survey, batch, offset, shape)
   proved require @has_room(survey.bytes, batch, offset, 8, 8) and change.cleared < @loss_counts.size
-  claim never panics except [losses.count_is_full]
+  claim never panics except [counts.overflow]
   claim changes_only(old @bytes, @bytes, batch, offset.to, 8)
   claim if succeeds and @is_building { are_repaired(survey, @bytes, batch, offset, change) }
 
@@ -328,7 +329,7 @@ inline fn Output.repaired(
 ) -> u64 fails Damage | Refusal {
   proved require @is_for(survey) and survey.migration().has_old(Part { at: from, shape })
   proved require from + 8 <= survey.bytes.size and change.cleared < @loss_counts.size
-  claim never panics except [losses.count_is_full]
+  claim never panics except [counts.overflow]
   claim if succeeds and @is_building {
     survey.migration()
       .is_repaired(change.old_target, bits_at(survey.bytes, from, 8), change.new_link, result)
@@ -391,7 +392,7 @@ fn Output.carry_arrays(
     and is_planned(survey, mapping)
     and identical(mapping.change, :array(change))
   proved require is_batch(survey, batch, offset, mapping)
-  claim never panics except ["deep recursion", losses.count_is_full]
+  claim never panics except ["deep recursion", counts.overflow]
   claim if succeeds and @is_building {
     has_carried(survey, old @bytes, @bytes, batch, offset, mapping)
   }
@@ -430,7 +431,7 @@ inline fn Output.carry_elements(
   }
 
   proved require run.is_sound(survey)
-  claim never panics except ["deep recursion", losses.count_is_full]
+  claim never panics except ["deep recursion", counts.overflow]
   claim if succeeds and @is_building {
     run.is_carried(survey, old @bytes, @bytes, batch.size, 0, [])
   }
@@ -487,7 +488,7 @@ fn Output.carry_fields(
     and is_planned(survey, mapping)
     and identical(mapping.change, :record(change))
   proved require is_batch(survey, batch, offset, mapping)
-  claim never panics except ["deep recursion", losses.count_is_full]
+  claim never panics except ["deep recursion", counts.overflow]
   claim if succeeds and @is_building {
     has_carried(survey, old @bytes, @bytes, batch, offset, mapping)
   }

@@ -58,9 +58,3 @@ pub spec fn is_covered(loss: Loss, approved: [Loss]) -> Bool {
     limit.subject == loss.subject and limit.cause == loss.cause and loss.count <= limit.count
   }
 }
-
-// Adds to a count of values or of migrations. No game could bring one to 2^63, but that isn't
-// proved, so the claims that nothing panics make an exception for it.
-pub inline fn counted(count: Int, more: Int) -> Int { count.checked_add(more) else count_is_full() }
-
-pub fn count_is_full() -> never { panic("a count stays below 2^63") }
