@@ -167,6 +167,8 @@ fn record_name_size(old_name: Str, new_name: Str) -> Size {
 
 // `Planner.match_namesakes` makes a change for each old field, and names it.
 fn Tally.add_old_fields(edit self, before: Schema, name_size: Size, fields: [Field]) {
+  proved require every field in fields { field.shape < before.shapes.size }
+
   @add_list(fields.size, field_change_size)
   for field in fields {
     @add_subjects(before, field.shape, name_size + ".".size + field.name.size)
