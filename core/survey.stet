@@ -48,25 +48,42 @@ pub fn Survey.new(schemas: Schemas, bytes: [u8]) -> Survey fails Damage | Refusa
   claim if succeeds { identical(result.migration(), migration) }
 
   plan = make_plan(schemas)
-  new_footprints = footprints(schemas)
-  prove are_footprints(migration, new_footprints)
-  var total = i128(buffer.fingerprint_size)
+  var sizer = Sizer(schemas)
+  prove are_footprints(migration, sizer.footprints)
   directory = Directory.build(schemas.before, bytes, (ordinal, object) => {
-    invariant total + 8 == migration.new_address(ordinal)
-    invariant total <= (ordinal + 1) * 2 * schema.max_bytes
+    invariant sizer.is_bounded(ordinal) and sizer.total + 8 == migration.new_address(ordinal)
 
-    if object.is_live { total += new_footprints[object.record] }
+    sizer.add(object)
   })
 
-  if total > schema.max_bytes { fail Refusal.too_large }
-  Survey { schemas, bytes, plan, new_footprints, new_size: Int(total), directory }
+  new_size = sizer.new_size()
+  Survey { schemas, bytes, plan, new_footprints: take sizer.footprints, new_size, directory }
 }
 
-fn footprints(schemas: Schemas) -> List<Size> {
-  List.filled_by(schemas.before.record_count, record => match schemas.successor(record) {
-    some(id) => buffer.footprint(schemas.after.shapes[id])
-    none => 0
+// Adds up the size of the new buffer, from the old one's objects. `footprints` is by old record.
+type Sizer { footprints: List<Size>, total: i128 = buffer.fingerprint_size }
+
+fn Sizer.new(schemas: Schemas) -> Sizer {
+  footprints = List.filled_by(schemas.before.record_count, record => {
+    new_record = schemas.successor(record) else return 0
+    buffer.footprint(schemas.after.shapes[new_record])
   })
+
+  Sizer { footprints }
+}
+
+inline fn Sizer.add(edit self, object: Object) {
+  if object.is_live { @total += @footprints[object.record] }
+}
+
+fn Sizer.new_size(self) -> ByteCount fails Refusal {
+  if @total > schema.max_bytes { fail Refusal.too_large }
+  Int(@total)
+}
+
+// The total is no more than this many objects could make it, so it can't overflow.
+spec fn Sizer.is_bounded(self, object_count: Int) -> Bool {
+  0 <= @total <= (object_count + 1) * 2 * schema.max_bytes
 }
 
 // How large a migration's two buffers are, and how many objects and records the old one has.
@@ -85,19 +102,17 @@ pub fn Survey.extent(self) -> Extent {
 pub fn measure(schemas: Schemas, bytes: [u8]) -> Extent fails Damage | Refusal {
   claim never panics
 
-  new_footprints = footprints(schemas)
-  var total = i128(buffer.fingerprint_size), object_count = 0
+  var sizer = Sizer(schemas), object_count = 0
   buffer.each_object(schemas.before, bytes, (ordinal, object) => {
-    invariant object_count == ordinal and 0 <= total <= (ordinal + 1) * 2 * schema.max_bytes
+    invariant object_count == ordinal and sizer.is_bounded(ordinal)
 
     object_count += 1
-    if object.is_live { total += new_footprints[object.record] }
+    sizer.add(object)
   })
 
-  if total > schema.max_bytes { fail Refusal.too_large }
   Extent {
     old_size: bytes.size,
-    new_size: Int(total),
+    new_size: sizer.new_size(),
     object_count,
     record_count: schemas.before.record_count,
   }
