@@ -182,7 +182,6 @@ pub inline fn Survey.follow(self, address: u64, wanted: ShapeId) -> Target {
   }
 
   proof is_in_owner(self, Part { at: address, shape: wanted }, found)
-  proof is_in_freed_owner(self, Part { at: address, shape: wanted }, found)
   entry = found else return :invalid
   proof rules.new_objects_are_apart(@migration(), entry.ordinal, @object_count())
   prove buffer.is_whole(@schemas.before, @bytes, entry.ordinal)
@@ -219,7 +218,6 @@ pub fn Survey.describe(self, address: Size, shape: ShapeId) -> Text {
 
   found = @find(u64(address))
   proof is_in_owner(self, part, found)
-  proof is_in_freed_owner(self, part, found)
   entry = found else panic("the value is in an object")
   record = buffer.read_header(@bytes, entry.address).record
   path = @schemas.before.path_to(record, address - entry.address, shape)

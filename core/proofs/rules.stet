@@ -20,35 +20,27 @@ pub proof fn name_gives_value(migration: Migration, name: Name) {
   claim if migration.freed_part(name) is some(part) { migration.has_freed(part) }
 }
 
-pub proof fn part_gives_value(migration: Migration, ordinal: Int, part: Part) {
-  claim if migration.old_object(ordinal) is some(object)
-      and paths.has_part(migration.before, object.shape, part) {
-    migration.has_old(part.moved_by(object.at))
-  }
-
-  if migration.old_object(ordinal) is some(object) {
-    unfold paths.has_part(migration.before, object.shape, part)
-    prove every path: List<Step> {
-      if part_at(migration.before, object.shape, path) == part {
-        migration.has_old(part.moved_by(object.at))
-      }
-    } by {
-      name_gives_value(migration, Name { object: ordinal, path })
-    }
-  }
+// The object with this ordinal, whether it's live or freed.
+pub spec fn Migration.any_object(self, ordinal: Int) -> Part? {
+  @old_object(ordinal) else @freed_object(ordinal)
 }
 
-pub proof fn part_gives_freed_value(migration: Migration, ordinal: Int, part: Part) {
-  claim if migration.freed_object(ordinal) is some(object)
+// The old buffer has this value, and it's live or freed just as this object is.
+spec fn Migration.has_in_same_state(self, ordinal: Int, value: Part) -> Bool {
+  if @old_object(ordinal) is not none { @has_old(value) } else { @has_freed(value) }
+}
+
+pub proof fn part_gives_value(migration: Migration, ordinal: Int, part: Part) {
+  claim if migration.any_object(ordinal) is some(object)
       and paths.has_part(migration.before, object.shape, part) {
-    migration.has_freed(part.moved_by(object.at))
+    migration.has_in_same_state(ordinal, part.moved_by(object.at))
   }
 
-  if migration.freed_object(ordinal) is some(object) {
+  if migration.any_object(ordinal) is some(object) {
     unfold paths.has_part(migration.before, object.shape, part)
     prove every path: List<Step> {
       if part_at(migration.before, object.shape, path) == part {
-        migration.has_freed(part.moved_by(object.at))
+        migration.has_in_same_state(ordinal, part.moved_by(object.at))
       }
     } by {
       name_gives_value(migration, Name { object: ordinal, path })
