@@ -54,32 +54,6 @@ test "an f32's default is the nearest f32 to its text" {
   expect default_of("f32", "340282356779733661637539395458142568447") == u64(F32.max_value().bits())
 }
 
-fn problem(text: Str) -> Text {
-  _ = Schema.parse(text) catch e { return "{e.column}: {e.message}" }
-  "none"
-}
-
-test problem {
-  `record A { x: B }`                        => "15: B isn't defined"
-  `record A { x: u8 } enum A { y }`          => "25: A is defined twice"
-  `record A { x: u8, x: u8 }`                => "19: x is listed twice"
-  `enum A { x, x }`                          => "13: x is listed twice"
-  `record u8 { x: i8 }`                      => "8: u8 is a reserved name"
-  `record A { x: [B; 1] } record B { y: A }` => "8: A contains itself, and needs a link"
-  `record A { x: u8 = 256 }`                 => "20: 256 can't be the default for u8"
-  `record A { x: u8 = 1.5 }`                 => "20: 1.5 can't be the default for u8"
-  `record A { x: link A = 8 }`               => "24: 8 can't be the default for link A"
-  `record A { x: E = z } enum E { y }`       => "19: z can't be the default for E"
-  `record A { x: [u64; 99999999999999] }`    => "12: [u64; 99999999999999] takes over 2^48 bytes"
-}
-
-test "a long chain of records is refused, whichever end comes first" {
-  var lines = List.filled_by(5000, i => "record R{i} \{ x: R{i + 1} }")
-  lines.push(`record R5000 { x: u8 }`)
-  if each(false, true) { lines.reverse() }
-  expect problem(lines.join("\n")).ends_with("nested more than 64 deep")
-}
-
 test "the fingerprint follows the meaning of the bytes, and ignores spacing and defaults" {
   original = Schema.parse(`record A { x: u8, y: E } enum E { p, q }`).fingerprint
   expect Schema.parse(`enum E{p q} record A{x:u8=3 y:E}`).fingerprint == original

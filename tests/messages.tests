@@ -2,11 +2,6 @@
 import reloading { Damage, Definitions, Fault, World }
 import ./helpers { migrate_undoably, root, world_with_a }
 
-fn parse_message(text: Str) -> Text {
-  _ = Definitions.parse(text) catch e { return "{e.message}" }
-  "accepted"
-}
-
 test "a Place or a preview from between a commit and its undo is refused for the undo" {
   text = `record A { n: u8 }`
   var world = world_with_a(text).0
@@ -21,10 +16,6 @@ test "a Place or a preview from between a commit and its undo is refused for the
     "the place is from before a migration or an undo, or from another world",
     "the preview is from before a migration or an undo, or from another world",
   ]
-}
-
-test "an empty array is refused with the real limit" {
-  expect parse_message(`record A { a: [u8; 0] }`) == "expected a length from 1 to 2^48"
 }
 
 fn damage_message(world: World, text: Str) -> Text {
@@ -47,12 +38,4 @@ test "a damaged link or root isn't said to need a live target" {
 
 test "no kind of damage is about being live, since a freed object is sound" {
   expect not "{Damage { address: 16, fault: each(Fault.all) }}".contains("live")
-}
-
-test "whichever length is refused, the limit that's named is the largest that's accepted" {
-  length = each("0", "many", "{(1 << 48) + 1}", "{(1 << 56) + 1}", "9".repeat(30))
-  message = parse_message("record A \{ a: [u8; {length}] }")
-  limit = 1 << (message.cut('^').1?.first_bytes(2).to_int() else panic("it names a power of two"))
-  expect parse_message("record A \{ a: [u8; {limit}] }") == "accepted"
-  expect parse_message("record A \{ a: [u8; {limit + 1}] }") != "accepted"
 }

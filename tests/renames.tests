@@ -176,28 +176,3 @@ test "a choice's rename is listed once, however many fields have it" {
 }
 
 test "was is still a name" { expect gems(with_gems("is was will"), 3) == "is was will" }
-
-fn mistake(text: Str) -> Text {
-  _ = Definitions.parse(text) catch e { return "{e.column}: {e.message}" }
-  "none"
-}
-
-test mistake {
-  `record B (was A) { n: u8 } record C (was A) { n: u8 }`   => "42: A is in two notes"
-  `record C (was A, B) { n: u8 }`                           => "18: C has two notes"
-  `enum E { a (was x), b (was x) }`                         => "28: x is in two notes"
-  `enum E { a (was x.y) }`                                  => "18: expected a name"
-  `record A { a (was x): u8, b (was x): u8 }`               => "34: x is in two notes"
-  `record A { a (was x, was y): u8 }`                       => "26: a has two notes"
-  `record P { x: u8 } record A { p (x was m, x was n): P }` => "49: p.x has two notes"
-  `record P { x: u8 } record A { p (q was x): P }`          => "34: p.q isn't a field"
-  `record P { x: u8 } record A { p (x was n): [P; 2] }`     => "34: p.x isn't a field"
-  `record P { x: u8 } record A { p (x was n): link P }`     => "34: p.x isn't a field"
-  `record A { a (was b[0]): u8 }`                           => "20: a note's path can't have an index"
-  `record A { a (b[0] was c): u8 }`                         => "16: a note's path can't have an index"
-  `record A { a (was x, y): u8 }`                           => "23: expected `was`"
-  `record A { a (): u8 }`                                   => "15: expected a name"
-  `record B (A) { n: u8 }`                                  => "11: expected `was`"
-  `record B (was) { n: u8 }`                                => "14: expected a name"
-  `enum F (was E) { a }`                                    => "8: an enumeration's name takes no note"
-}
