@@ -1,6 +1,7 @@
 import random
 import reloading { Damage, Definitions, Misuse, Place, Refusal, Rename, Value, World }
 import ./generate
+import ./helpers { preview_of }
 import ./model { Field, Game, History, Object, Part, Types }
 
 fn place_of(world: World, part: Part) -> Place { world.place_at(part.address, part.type.text()) }
@@ -94,7 +95,7 @@ fn compare_edit(
   is_undoable: Bool = false,
 ) -> List<Text> {
   expected = game.migrate(types)
-  preview = world.preview(Definitions.parse(types.text())) catch Refusal(refusal) {
+  preview = preview_of(world, types.text()) catch Refusal(refusal) {
     expect expected is none
     is_root = "{refusal}".starts_with("root ")
     return [if is_root { refusal.name.replace("target", "root") } else { refusal.name }]
@@ -175,7 +176,7 @@ fn compare_with_notes(seed: Int) -> List<Text> {
 
     // After a refusal there may still be freed objects, which a reload would reclaim.
     if not events.has("committed") { continue }
-    reload = world.preview(Definitions.parse(game.types.text()))
+    reload = preview_of(world, game.types.text())
     expect reload.renames.is_empty() and world.commit(reload).is_empty()
     expect_bytes(world, game)
   }
@@ -219,7 +220,7 @@ fn rename_after_notes(seed: Int) -> List<Text> {
     // This much doesn't rely on the model's rule for spent notes.
     rename = generate.new_rename(edit rng, game.types) else continue
     (types, bytes) = (generate.renamed(game.types, rename), game.encode())
-    renames = world.preview(Definitions.parse(types.text())).renames
+    renames = preview_of(world, types.text()).renames
     expect renames.map(each => "{each}")
       == ["{rename.owner}.{rename.was} -> {rename.owner}.{rename.now}"]
     expect compare_edit(edit world, edit game, types)[0] == "committed" and game.encode() == bytes
@@ -363,9 +364,7 @@ test "a damaged buffer is migrated or refused, and a refusal changes nothing" (
   var rng = random.new(seed)
   game = generate.new_game(edit rng, 3)
   var world = world_for(game)
-  preview = world.preview(
-    Definitions.parse(generate.edited(edit rng, game.types).text())
-  ) catch Refusal(_) {
+  preview = preview_of(world, generate.edited(edit rng, game.types).text()) catch Refusal(_) {
     return
   }
 

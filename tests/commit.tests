@@ -1,5 +1,5 @@
 import reloading { Damage, Definitions, Loss, Misuse, Place, Preview, Refusal, World }
-import ./helpers { migrate, root, world_with_a }
+import ./helpers { migrate, preview_of, root, world_with_a }
 
 // Every score is 300, which is too large for its new type, but the last one is 0.
 fn previewed() -> (World, Preview) {
@@ -7,7 +7,7 @@ fn previewed() -> (World, Preview) {
   for i in 0..2 { world.set(a, "scores[{i}]", :int(300)) }
   world.set(a, "mark", :link(world.at(a, "y")))
   world.set_root("y", world.at(a, "y"), is_required: false)
-  preview = world.preview(Definitions.parse(`record A { scores: [u8; 3], y: u8, mark: link u8 }`))
+  preview = preview_of(world, `record A { scores: [u8; 3], y: u8, mark: link u8 }`)
   (world, preview)
 }
 
@@ -72,7 +72,7 @@ test "every earlier Place and preview stays stale, however many migrations follo
   var places = List<Place>(), previews = List<Preview>()
   for _ in 0..300 {
     places.push(root(world, "a"))
-    previews.push(world.preview(Definitions.parse(text)))
+    previews.push(preview_of(world, text))
     world.commit(previews[previews.size - 1])
     for place in places { expect world.get(place, "x") fails Misuse.stale_place }
     for preview in previews { expect world.commit(preview) fails Refusal.outdated_preview }
@@ -85,8 +85,8 @@ test "a root is as required, or as optional, after a migration as before it" {
   world.set_root("y", world.at(a, "y"), is_required: false)
   for _ in 0..each(1, 2) { _ = migrate(edit world, `record A { z: u8, y: u8, x: u8 }`) }
 
-  without_x = Definitions.parse(`record A { z: u8, y: u8 }`)
-  expect world.preview(without_x) fails Refusal.target_removed("root x", "A@16.x")
+  without_x = `record A { z: u8, y: u8 }`
+  expect preview_of(world, without_x) fails Refusal.target_removed("root x", "A@16.x")
   expect migrate(edit world, `record A { z: u8, x: u8 }`)
     .has("root y: 1 link cleared, as the target is gone or retyped")
 }
@@ -104,7 +104,7 @@ test "a Place from before a migration is still stale once the bytes are saved an
 
 test "a World refuses the preview of one that has other definitions" {
   menu = World(Definitions.parse(`record Menu { x: u8 }`))
-  preview = menu.preview(Definitions.parse(`record Menu { x: u16 }`))
+  preview = preview_of(menu, `record Menu { x: u16 }`)
   var game = World(Definitions.parse(`record Board { x: u8 }`))
   expect game.commit(preview) fails Refusal.outdated_preview
 }
@@ -116,5 +116,5 @@ test "a commit can clear a root for each of 300,000 objects" {
     world.set_root("spark {i}", world.create("Spark"), is_required: false)
   }
 
-  expect world.commit(world.preview(Definitions.parse(""))).size == 300_001
+  expect world.commit(preview_of(world, "")).size == 300_001
 }

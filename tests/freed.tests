@@ -1,5 +1,6 @@
 // Links and roots whose targets are in freed objects.
 import reloading { Damage, Definitions, Loss, Refusal, World }
+import ./helpers { preview_of }
 
 const battle = `
   record Enemy { hp: u32 }
@@ -21,7 +22,7 @@ fn one_cleared(subject: Str) -> Loss { Loss { subject, cause: :link_cleared, cou
 
 test "optional links and roots into a freed object are cleared and listed" {
   var world = after_a_kill()
-  preview = world.preview(Definitions.parse(battle))
+  preview = preview_of(world, battle)
   expect preview.old_size == 48 and preview.new_size == 32
   expect preview.losses == ["Turret.aim", "Turret.drain", "root boss"].map(one_cleared)
 
@@ -48,7 +49,7 @@ test "a required link or root into a freed object refuses the migration" {
 
   world = after_a_kill(is_boss_required)
   var message = "allowed"
-  _ = world.preview(Definitions.parse(edited)) catch Refusal(refusal) { message = "{refusal}" }
+  _ = preview_of(world, edited) catch Refusal(refusal) { message = "{refusal}" }
   expect message == expected
   expect world.bytes() == after_a_kill().bytes() and world.root("boss")?.address == 16
 }
@@ -61,14 +62,14 @@ test "a link to a freed object doesn't lead to the one that takes its place" {
     world.set(world.create("Turret"), "aim", :link(enemy))
   }
 
-  early = world.preview(Definitions.parse(battle))
+  early = preview_of(world, battle)
   expect early.losses.is_empty()
   world.free([enemies[0]])
   before = copy world.bytes()
   expect world.commit(early) fails Refusal.loses_more(one_cleared("Turret.aim"))
   expect world.bytes() == before
 
-  preview = world.preview(Definitions.parse(battle))
+  preview = preview_of(world, battle)
   expect preview.losses == [one_cleared("Turret.aim")]
   world.commit(preview)
   [first, second] = world.objects("Turret") else panic("there were two Turrets")
@@ -88,18 +89,18 @@ test "a freed object can be reached, set and read until the next commit" {
   world.set(second, "n", :int(7))
   expect world.get(second, "n") == :int(7) and world.bytes().size == 56
 
-  expect world.commit(world.preview(Definitions.parse(text))) == [one_cleared("A.p")]
+  expect world.commit(preview_of(world, text)) == [one_cleared("A.p")]
   expect world.bytes().size == 32
 }
 
 test "a link into a freed object is damage if no value of its type is there" {
   var world = after_a_kill()
   world.bytes().store_le64(40, each(17, 8, 12, 20, 24))
-  expect world.preview(Definitions.parse(battle)) fails Damage { address: 40, fault: :bad_link }
+  expect preview_of(world, battle) fails Damage { address: 40, fault: :bad_link }
 }
 
 test "a root into a freed object is damage if no value of its type is there" {
   var world = after_a_kill()
   world.set_root("boss", world.place_at(16, "u8"), is_required: each(false, true))
-  expect world.preview(Definitions.parse(battle)) fails Damage { address: 16, fault: :bad_root }
+  expect preview_of(world, battle) fails Damage { address: 16, fault: :bad_root }
 }

@@ -1,4 +1,4 @@
-import reloading { Definitions, Place, World }
+import reloading { Definitions, Place, Preview, World }
 
 // A world with one object of the record A, which is also the root "a".
 pub fn world_with_a(text: Str) -> (World, Place) {
@@ -10,20 +10,22 @@ pub fn world_with_a(text: Str) -> (World, Place) {
 
 pub fn root(world: World, name: Str) -> Place { world.root(name) else panic("{name} is a root") }
 
+pub fn preview_of(world: World, text: Str) -> Preview { world.preview(Definitions.parse(text)) }
+
 // Migrates a world, and returns the lines of what was lost.
 pub fn migrate(edit world: World, text: Str) -> List<Text> {
-  preview = world.preview(Definitions.parse(text))
+  preview = preview_of(world, text)
   world.commit(preview)
   preview.losses.map(loss => "{loss}")
 }
 
 pub fn migrate_undoably(edit world: World, text: Str) {
-  world.commit(world.preview(Definitions.parse(text)), is_undoable: true)
+  world.commit(preview_of(world, text), is_undoable: true)
 }
 
 // The lines of the renames that a preview lists.
 pub fn renames(world: World, text: Str) -> List<Text> {
-  world.preview(Definitions.parse(text)).renames.map(rename => "{rename}")
+  preview_of(world, text).renames.map(rename => "{rename}")
 }
 
 pub fn numbered(count: Int, item: fn(Int) -> Text) -> Text { List.filled_by(count, item).join(" ") }

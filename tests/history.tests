@@ -1,6 +1,7 @@
 // A game can migrate, undo, save and load, and go back to a copy, in any order. It keeps every
 // Place and preview that it ever had, and tries them all after each step.
 import reloading { Definitions, Misuse, Place, Preview, Refusal, World }
+import ./helpers { preview_of }
 
 table Version | text: Str {
   first       | `record A { score: u32 = 90, lives: u32 = 3 }`
@@ -31,7 +32,7 @@ fn new_game() -> Game {
 fn Game.take_step(edit self, edit backup: Game, step: Step) {
   match step {
     :migrate(version) | :migrate_undoably(version) => {
-      preview = @world.preview(Definitions.parse(version.text))
+      preview = preview_of(@world, version.text)
       @world.commit(preview, is_undoable: step is :migrate_undoably(_))
       if step is :migrate(_) {
         @previous = none
@@ -77,7 +78,7 @@ test "a Place that's accepted leads to the field that it was made for" (steps: S
 test "a preview that's accepted was made under the definitions that it replaces" (steps: Steps) {
   var game = new_game(), backup = new_game(), previews = List<(Version, Preview)>()
   for step in steps {
-    previews.push((game.version, game.world.preview(Definitions.parse(Version.first.text))))
+    previews.push((game.version, preview_of(game.world, Version.first.text)))
     game.take_step(edit backup, step)
     for (version, preview) in previews {
       var world = copy game.world

@@ -1,7 +1,7 @@
 // The limit that a caller puts on a commit's memory.
-import reloading { Definitions, Place, Preview, Refusal, World }
+import reloading { Place, Preview, Refusal, World }
 import sim
-import ./helpers { memory_margin, root, world_with_a }
+import ./helpers { memory_margin, preview_of, root, world_with_a }
 
 // A world whose A has 7 in x[3].
 fn board() -> (World, Place) {
@@ -11,7 +11,7 @@ fn board() -> (World, Place) {
 }
 
 fn with_length(world: World, length: Int) -> Preview {
-  world.preview(Definitions.parse("record A \{ x: [u8; {length}] }"))
+  preview_of(world, "record A \{ x: [u8; {length}] }")
 }
 
 test "a mistyped length is refused, and the game goes on" {

@@ -1,5 +1,5 @@
-import reloading { Damage, Definitions, Refusal, World }
-import ./helpers { migrate, root, world_with_a }
+import reloading { Damage, Refusal, World }
+import ./helpers { migrate, preview_of, root, world_with_a }
 
 test "links to a record, its first field and that field's first element part ways" {
   var (world, a) = world_with_a(`
@@ -64,7 +64,7 @@ fn each_harmful_edit() -> (Text, Refusal) {
 
 test "a required link can't lose its target" {
   (edited, refusal) = each_harmful_edit()
-  _ = watching().preview(Definitions.parse(edited)) catch Refusal(found) {
+  _ = preview_of(watching(), edited) catch Refusal(found) {
     expect found == refusal
     return
   }
@@ -92,7 +92,7 @@ test "a required link can't be left empty" {
     (`record A { b: B } record B { x: u8, owner: link A }`, "the new A.b.owner"),
   )
 
-  expect world.preview(Definitions.parse(edited)) fails Refusal.link_empty(link)
+  expect preview_of(world, edited) fails Refusal.link_empty(link)
 }
 
 test "a required link can be added to a record that has no objects" {
@@ -107,7 +107,7 @@ test "a root follows its target, and only a required one can refuse" {
   world.set_root("x", world.at(a, "x"))
   world.set_root("y", world.at(a, "y"))
   edited = `record A { z: u64, y: f32 }`
-  expect world.preview(Definitions.parse(edited)) fails Refusal.target_removed("root x", "A@16.x")
+  expect preview_of(world, edited) fails Refusal.target_removed("root x", "A@16.x")
 
   world.set_root("x", world.at(a, "x"), is_required: false)
   expect migrate(edit world, edited).has("root x: 1 link cleared, as the target is gone or retyped")
@@ -118,18 +118,15 @@ test "a link to a header, to padding, past the end or to another type is damage"
   var world = watching()
   world.bytes().store_le64(16, each(1, 8, 16, 24, 31, 36, 39, 40, u64.max_value()))
   edited = each(watcher, `record A { watched: optional link u8 }`)
-  expect world.preview(Definitions.parse(edited)) fails Damage { address: 16, fault: :bad_link }
+  expect preview_of(world, edited) fails Damage { address: 16, fault: :bad_link }
 }
 
 test "a required link or root can't lead into a freed object, unless the link is in one too" {
   var world = watching()
   world.free(world.objects("B"))
-  expect world.preview(Definitions.parse(watcher)) fails Refusal.target_freed(
-    "A@16.watched",
-    "B@32.row[2]",
-  )
+  expect preview_of(world, watcher) fails Refusal.target_freed("A@16.watched", "B@32.row[2]")
   world.free(world.objects("A"))
-  expect world.preview(Definitions.parse(watcher)) fails Refusal.target_freed("root a", "A@16")
+  expect preview_of(world, watcher) fails Refusal.target_freed("root a", "A@16")
   world.remove_root("a")
   expect migrate(edit world, watcher).is_empty()
 }
@@ -155,7 +152,7 @@ test "links and roots are repaired beyond 4 GiB, and from there back again" {
   world.set_root("mark", world.at(a, "row[2]"))
 
   for (text, least_address) in [(near.replace("; 1]", "; 4294967296]"), 1 << 32), (near, 0)] {
-    world.commit(world.preview(Definitions.parse(text)), memory_limit: 5 << 30)
+    world.commit(preview_of(world, text), memory_limit: 5 << 30)
     (new_a, new_b) = (root(world, "a"), root(world, "b"))
     element = world.at(new_a, "row[2]")
     expect element.address > least_address and world.objects("B") == [new_b]

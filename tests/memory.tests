@@ -1,6 +1,6 @@
 import reloading { Definitions, Refusal, World }
 import sim
-import ./helpers { memory_margin, migrate, migrate_undoably, numbered, root }
+import ./helpers { memory_margin, migrate, migrate_undoably, numbered, preview_of, root }
 
 const before = `record A { x: [u16; 3], next: link A, mark: link u16 } record B { y: u8 }`
 const after = `record A { mark: link u32, x: [u32; 5], next: link A }`
@@ -27,7 +27,7 @@ fn world_of(pair_count: Int) -> World {
 // This counts the bytes that were freed on the way too, so it's never below the peak.
 fn unlisted_memory(pair_count: Int) -> Int {
   var world = world_of(pair_count)
-  preview = world.preview(Definitions.parse(after))
+  preview = preview_of(world, after)
   sim.bytes_allocated(() => { world.commit(preview) }) - preview.extra_memory
 }
 
@@ -46,7 +46,7 @@ test "a preview builds nothing, and allocates only its directory" {
 
 test "a commit that would need more memory is refused before it takes it" {
   var world = world_of(10_000)
-  preview = world.preview(Definitions.parse(after))
+  preview = preview_of(world, after)
   _ = world.create("B")
   allocated = sim.bytes_allocated(() => {
     expect world.commit(preview) fails Refusal.needs_more_memory(_)
@@ -58,7 +58,7 @@ test "a commit that would need more memory is refused before it takes it" {
 // Commits an edit, and returns how many losses there were. The figure has to cover what that
 // allocates, and one that's far above it would be no use either.
 fn commit_within_preview(edit world: World, edited: Str) -> Int {
-  preview = world.preview(Definitions.parse(edited))
+  preview = preview_of(world, edited)
   allocated = sim.bytes_allocated(() => { world.commit(preview) })
   expect allocated - memory_margin <= preview.extra_memory <= 3 * allocated
   preview.losses.size
@@ -99,7 +99,7 @@ test "the preview's memory covers many fields that notes rename, or move in or o
 test "a commit stays within the memory of a preview that the game has far outgrown" {
   text = `record A { x: [u8; 1000000] }`
   var world = World(Definitions.parse(text))
-  preview = world.preview(Definitions.parse(text))
+  preview = preview_of(world, text)
   for _ in 0..10 { _ = world.create("A") }
   allocated = sim.bytes_allocated(() => {
     expect world.commit(preview) fails Refusal.needs_more_memory(_)
@@ -114,7 +114,7 @@ test "the preview's memory covers a loss of each choice in each field, listed or
   var world = World(Definitions.parse("enum E \{ {choices} } record A \{ {fields} }"))
   objects = List.filled_by(200, _ => world.create("A"))
   edited = "enum E \{ c0 } record A \{ {fields} }"
-  early = world.preview(Definitions.parse(edited))
+  early = preview_of(world, edited)
   for choice, a in objects {
     for i in 0..100 { world.set(a, "x{i}", :choice("c{choice}")) }
   }
@@ -138,7 +138,7 @@ test "the preview's memory covers a refusal that has two long paths" {
   var world = World(Definitions.parse(text))
   (a, b) = (world.create("A"), world.create("B"))
   world.set(a, "{to}[0]", :link(world.at(b, "{x}[0]")))
-  preview = world.preview(Definitions.parse(text))
+  preview = preview_of(world, text)
   world.free([b])
   allocated = sim.bytes_allocated(() => {
     expect world.commit(preview) fails Refusal.target_freed(_, _)
@@ -152,9 +152,9 @@ test "a root that's added after the preview has to fit in its memory, as an obje
   var world = World(Definitions.parse(text))
   a = world.create("A")
   world.set_root("first", a)
-  preview = world.preview(Definitions.parse(text))
+  preview = preview_of(world, text)
   world.set_root("later", a)
-  needed = world.preview(Definitions.parse(text)).extra_memory
+  needed = preview_of(world, text).extra_memory
   expect world.commit(preview) fails Refusal.needs_more_memory(needed)
   world.remove_root("first")
   expect world.commit(preview) succeeds
@@ -162,9 +162,9 @@ test "a root that's added after the preview has to fit in its memory, as an obje
 
 test "a buffer that has grown is refused with the figure that a new preview gives" {
   var world = world_of(100)
-  preview = world.preview(Definitions.parse(after))
+  preview = preview_of(world, after)
   _ = world.create("B")
-  needed = world.preview(Definitions.parse(after)).extra_memory
+  needed = preview_of(world, after).extra_memory
   expect world.commit(preview) fails Refusal.needs_more_memory(needed)
 }
 
@@ -172,7 +172,7 @@ test "a buffer may grow after the preview, if enough of it is freed" {
   text = `record A { x: [u8; 1000] } record B { x: u8 }`
   var world = World(Definitions.parse(text))
   a = world.create("A")
-  preview = world.preview(Definitions.parse(text))
+  preview = preview_of(world, text)
   _ = world.create("B")
   world.free([a])
   world.commit(preview)
@@ -183,7 +183,7 @@ test "an undoable commit copies nothing, and an undo allocates nothing" {
   var world = world_of(20_000)
   for i in 0..1000 { world.set_root("root {i}", root(world, "newest")) }
   var ordinary = copy world
-  preview = world.preview(Definitions.parse(after))
+  preview = preview_of(world, after)
   usual = sim.bytes_allocated(() => { ordinary.commit(preview) })
   allocated = sim.bytes_allocated(() => { world.commit(preview, is_undoable: true) })
   expect allocated <= min(usual + 1000, preview.extra_memory + memory_margin)
@@ -199,7 +199,7 @@ test "seeing that the definitions are unchanged allocates nothing" {
   var world = World(Definitions.parse(text))
   migrate_undoably(edit world, text)
   var ordinary = copy world
-  preview = world.preview(Definitions.parse(text))
+  preview = preview_of(world, text)
   expect sim.bytes_allocated(() => { world.commit(preview, is_undoable: true) })
     == sim.bytes_allocated(() => { ordinary.commit(preview) })
 }

@@ -1,12 +1,12 @@
 // What a message gives as its reason has to be true.
-import reloading { Damage, Definitions, Fault, World }
-import ./helpers { migrate_undoably, root, world_with_a }
+import reloading { Damage, Fault, World }
+import ./helpers { migrate_undoably, preview_of, root, world_with_a }
 
 test "a Place or a preview from between a commit and its undo is refused for the undo" {
   text = `record A { n: u8 }`
   var world = world_with_a(text).0
   migrate_undoably(edit world, text)
-  (a, preview) = (root(world, "a"), world.preview(Definitions.parse(text)))
+  (a, preview) = (root(world, "a"), preview_of(world, text))
   expect world.undo()
 
   var messages = List<Text>()
@@ -19,7 +19,7 @@ test "a Place or a preview from between a commit and its undo is refused for the
 }
 
 fn damage_message(world: World, text: Str) -> Text {
-  _ = world.preview(Definitions.parse(text)) catch Damage(damage) { return "{damage}" }
+  _ = preview_of(world, text) catch Damage(damage) { return "{damage}" }
   "sound"
 }
 

@@ -1,6 +1,6 @@
 // Notes on fields, which rename them and move them into and out of nested records.
 import reloading { Definitions, Refusal, World }
-import ./helpers { migrate, renames, root }
+import ./helpers { migrate, preview_of, renames, root }
 
 // A world with one object, which is the root "a". Each setting is a number, or else the path of a
 // link's target.
@@ -75,9 +75,10 @@ test "a field that a note fills loses its own value, and one that's taken is new
   var world =
     world_with(`record A { hp: u8, max: u8, p: optional link u8 }`, "A", "hp=3 max=9 p=hp")
   edited = `record A { hp (was max): u8, max: u8 = 7, p: optional link u8 }`
-  expect world.preview(
-    Definitions.parse(edited.replace("optional", ""))
-  ) fails Refusal.target_removed("A@16.p", "A@16.hp")
+  expect preview_of(world, edited.replace("optional", "")) fails Refusal.target_removed(
+    "A@16.p",
+    "A@16.hp",
+  )
   expect migrate(edit world, edited) == [
     "A.hp: 1 value dropped with the field",
     "A.p: 1 link cleared, as the target is gone or retyped",
@@ -197,7 +198,7 @@ test "a moved value of another kind is lost by its old path, and its place is ne
 test "a required link that no note fills is new, and is refused" {
   world = world_with(`record A { foe: link A }`, "A", "foe=")
   edited = `record Aim { at: link A, next: link A } record A { aim (at was foe): Aim }`
-  expect world.preview(Definitions.parse(edited)) fails Refusal.link_empty("the new A.aim.next")
+  expect preview_of(world, edited) fails Refusal.link_empty("the new A.aim.next")
 }
 
 test "a note that has acted doesn't take a new field that has the old name" {

@@ -1,5 +1,5 @@
 import reloading { Definitions, Refusal, World }
-import ./helpers { migrate, renames, root, world_with_a }
+import ./helpers { migrate, preview_of, renames, root, world_with_a }
 
 test "a renamed record keeps its objects, and the links and roots that lead into them" {
   var (world, a) = world_with_a(`record A { x: u8, me: link A, mark: link u8 }`)
@@ -16,7 +16,7 @@ test "a renamed record keeps its objects, and the links and roots that lead into
 test "a preview lists the renames before the losses, which use the old names" {
   world = world_with_a(`record A { x: u8, y: u8 } record Unused { x: u8 }`).0
   edited = `record Spare (was Unused) { x: u8 } record B (was A) { x: u8 }`
-  expect "{world.preview(Definitions.parse(edited))}".lines()[2..] == [
+  expect "{preview_of(world, edited)}".lines()[2..] == [
     "Renamed:",
     "  Unused -> Spare",
     "  A -> B",
@@ -69,8 +69,8 @@ test "a record's note is ignored unless there was such a record" {
 test "a link has to follow its target's new name" {
   var (world, a) = world_with_a(`record A { me: link A }`)
   world.set(a, "me", :link(a))
-  edited = Definitions.parse(`record B (was A) { me: link A } record A { x: u8 }`)
-  expect world.preview(edited) fails Refusal.target_retyped("A@16.me", "A@16")
+  edited = `record B (was A) { me: link A } record A { x: u8 }`
+  expect preview_of(world, edited) fails Refusal.target_retyped("A@16.me", "A@16")
 }
 
 // A world whose A has each of the choices of Gem, in order.

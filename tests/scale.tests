@@ -1,13 +1,13 @@
 // The benchmark grows the buffer. These grow everything else that a game can have many of, so far
 // that work which is quadratic in it passes the limit on a test's steps.
 import reloading { Definitions, World }
-import ./helpers { migrate_undoably, numbered }
+import ./helpers { migrate_undoably, numbered, preview_of }
 
 const many = 250_000
 
 // Each of the edits that are tried either keeps all of them, or makes each a loss of its own.
 fn loss_count(edit world: World, edited: Str) -> Int {
-  world.commit(world.preview(Definitions.parse(edited))).size
+  world.commit(preview_of(world, edited)).size
 }
 
 test "a migration keeps or loses any number of roots" {
@@ -88,7 +88,7 @@ test "any number of notes stay spent when their field or choice is renamed" {
 
   rest = " record A \{ e: E } record B \{ {fields} }"
   var world = World(Definitions.parse(text + rest))
-  preview = world.preview(Definitions.parse(edited + rest))
+  preview = preview_of(world, edited + rest)
   expect preview.renames.size == 1 and world.commit(preview).is_empty()
 }
 

@@ -1,6 +1,6 @@
 // Taking back the latest commit.
 import reloading { Definitions, Loss, Misuse, Refusal, World }
-import ./helpers { migrate, migrate_undoably, renames, root, world_with_a }
+import ./helpers { migrate, migrate_undoably, preview_of, renames, root, world_with_a }
 
 test "an undo brings back the value that a misspelled note dropped" {
   var world = World(Definitions.parse(`record Cell { chg: u8, age: u8 }`))
@@ -8,7 +8,7 @@ test "an undo brings back the value that a misspelled note dropped" {
   world.set(root(world, "cell"), "chg", :int(90))
   before = copy world.bytes()
 
-  misspelled = world.preview(Definitions.parse(`record Cell { charge (was chgg): u8, age: u8 }`))
+  misspelled = preview_of(world, `record Cell { charge (was chgg): u8, age: u8 }`)
   expect world.commit(misspelled, is_undoable: true)
     == [Loss { subject: "Cell.chg", cause: :field_removed, count: 1 }]
 
@@ -39,9 +39,9 @@ test "an undo brings back removed objects, links and roots, as optional or requi
   expect world.bytes() == before and before.size == 40
   expect root(world, "door").address == 32 and root(world, "hint").address == 16
   expect world.follow(root(world, "door"), "key") == root(world, "hint")
-  expect world.preview(Definitions.parse(edited)).losses
+  expect preview_of(world, edited).losses
     .has(Loss { subject: "root hint", cause: :link_cleared, count: 1 })
-  expect world.preview(Definitions.parse(`record Key { n: u8 }`)) fails Refusal.target_removed(
+  expect preview_of(world, `record Key { n: u8 }`) fails Refusal.target_removed(
     "root door",
     "Door@32",
   )
@@ -50,7 +50,7 @@ test "an undo brings back removed objects, links and roots, as optional or requi
 test "an undo goes back to the commit and not its preview, and drops what was done since" {
   var (world, a) = world_with_a(`record A { n: u8 }`)
   world.free([world.create("A")])
-  preview = world.preview(Definitions.parse(`record A { n: u16 }`))
+  preview = preview_of(world, `record A { n: u16 }`)
   world.set(a, "n", :int(5))
   before = copy world.bytes()
   world.commit(preview, is_undoable: true)
@@ -200,7 +200,7 @@ test keeps_step {
 test "a preview and a refused commit leave the step in place" {
   var world = world_with_a(`record A { n: u8 }`).0
   migrate_undoably(edit world, `record A { n: u16 }`)
-  preview = world.preview(Definitions.parse(`record A { n: u32 }`))
+  preview = preview_of(world, `record A { n: u32 }`)
   expect world.commit(preview, 0, each(false, true)) fails Refusal.over_memory_limit(_, 0)
 
   expect world.undo()
@@ -211,7 +211,7 @@ test "so does a commit that's only refused once it has built its buffer" {
   var world = world_with_a(`record A { n: u32 = 7 }`).0
   before = copy world.bytes()
   migrate_undoably(edit world, `record A { n: u16 }`)
-  preview = world.preview(Definitions.parse(`record A { n: u8 }`))
+  preview = preview_of(world, `record A { n: u8 }`)
   world.set(root(world, "a"), "n", :int(300))
   expect world.commit(preview, is_undoable: each(false, true)) fails Refusal.loses_more(_)
 
@@ -260,7 +260,7 @@ test "with nothing to undo, an undo says so and changes nothing" {
   }
 
   (before, a) = (copy world.bytes(), root(world, "a"))
-  preview = world.preview(Definitions.parse(wider))
+  preview = preview_of(world, wider)
   expect not world.undo()
   expect world.bytes() == before and root(world, "a") == a and world.get(a, "n") == :int(7)
   expect world.commit(preview) succeeds
@@ -272,7 +272,7 @@ test "a Place or a preview from before an undo stays stale, on either side of th
   var (world, first) = world_with_a(text)
   world.set_root("a", world.create("A"))
   world.free([first])
-  var kept = [(root(world, "a"), world.preview(Definitions.parse(text)))].list()
+  var kept = [(root(world, "a"), preview_of(world, text))].list()
 
   // The commit moves the root's object to where the freed one was, and the undo moves it back.
   for step in 0..8 {
@@ -282,6 +282,6 @@ test "a Place or a preview from before an undo stays stale, on either side of th
       expect world.commit(preview) fails Refusal.outdated_preview
     }
 
-    kept.push((root(world, "a"), world.preview(Definitions.parse(text))))
+    kept.push((root(world, "a"), preview_of(world, text)))
   }
 }

@@ -1,5 +1,5 @@
 import reloading { Damage, Definitions, Misuse, World }
-import ./helpers { migrate, root, world_with_a }
+import ./helpers { migrate, preview_of, root, world_with_a }
 
 test "fields keep their values by name, and new ones get their defaults" {
   var (world, a) = world_with_a(`record A { x: u8, gone: u32, y: i16 }`)
@@ -80,7 +80,7 @@ test "a removed record's objects are listed as lost, and freed ones just give up
 
 test "a preview can size a migration that's far too large to build" {
   (world, _) = world_with_a(`record A { x: [u8; 8] }`)
-  expect "{world.preview(Definitions.parse(`record A { x: [u8; 1000000000000] = 1 }`))}" == """
+  expect "{preview_of(world, `record A { x: [u8; 1000000000000] = 1 }`)}" == """
     The buffer goes from 24 to 1,000,000,000,016 bytes.
     Committing needs 1,000,000,000,290 more bytes until it's done.
     Nothing is lost.
@@ -113,8 +113,8 @@ test "choices are carried as an enumeration outgrows a byte, and shrinks again" 
 test "a byte that's no choice isn't turned into one" {
   var (world, a) = world_with_a(`enum E { p, q } record A { c: E }`)
   world.bytes()[a.address] = 2
-  edited = Definitions.parse(`enum E { p, q, r } record A { c: E }`)
-  expect world.preview(edited) fails Damage { address: 16, fault: :bad_choice }
+  edited = `enum E { p, q, r } record A { c: E }`
+  expect preview_of(world, edited) fails Damage { address: 16, fault: :bad_choice }
 }
 
 test "a byte that's no choice is carried unread if its enumeration is unchanged" {
