@@ -1,5 +1,5 @@
 import reloading { Damage, Definitions, Loss, Misuse, Place, Preview, Refusal, World }
-import ./helpers { migrate, preview_of, root, world_with_a }
+import ./helpers { failure_of, migrate, preview_of, root, world_with_a }
 
 // Every score is 300, which is too large for its new type, but the last one is 0.
 fn previewed() -> (World, Preview) {
@@ -52,9 +52,7 @@ test "a commit that's refused after the game went on changes nothing" {
   }
 
   before = copy world.bytes()
-  var message = "committed"
-  _ = world.commit(preview) catch e { message = "{e}" }
-  expect message.starts_with(expected)
+  expect failure_of(() => world.commit(preview)).starts_with(expected)
   expect world.bytes() == before
     and root(world, "a") == a
     and world.get(a, "scores[0]") == :int(300)

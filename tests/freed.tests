@@ -1,6 +1,6 @@
 // Links and roots whose targets are in freed objects.
 import reloading { Damage, Definitions, Loss, Refusal, World }
-import ./helpers { preview_of }
+import ./helpers { failure_of, preview_of }
 
 const battle = `
   record Enemy { hp: u32 }
@@ -48,9 +48,7 @@ test "a required link or root into a freed object refuses the migration" {
   )
 
   world = after_a_kill(is_boss_required)
-  var message = "allowed"
-  _ = preview_of(world, edited) catch Refusal(refusal) { message = "{refusal}" }
-  expect message == expected
+  expect failure_of(() => preview_of(world, edited)) == expected
   expect world.bytes() == after_a_kill().bytes() and world.root("boss")?.address == 16
 }
 

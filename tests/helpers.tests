@@ -28,6 +28,12 @@ pub fn renames(world: World, text: Str) -> List<Text> {
   preview_of(world, text).renames.map(rename => "{rename}")
 }
 
+// The message that a call fails with.
+pub fn failure_of<T, E: Shown>(call: fn() -> T fails E) -> Text {
+  _ = call() catch e { return "{e}" }
+  "none"
+}
+
 pub fn numbered(count: Int, item: fn(Int) -> Text) -> Text { List.filled_by(count, item).join(" ") }
 
 // What a commit may hold beyond its preview's `extra_memory`.

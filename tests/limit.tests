@@ -1,7 +1,7 @@
 // The limit that a caller puts on a commit's memory.
 import reloading { Place, Preview, Refusal, World }
 import sim
-import ./helpers { memory_margin, preview_of, root, world_with_a }
+import ./helpers { failure_of, memory_margin, preview_of, root, world_with_a }
 
 // A world whose A has 7 in x[3].
 fn board() -> (World, Place) {
@@ -19,9 +19,7 @@ test "a mistyped length is refused, and the game goes on" {
   preview = with_length(world, 8_000_000_000_000)
   expect preview.new_size == 8_000_000_000_016
 
-  var message = "committed"
-  _ = world.commit(preview) catch Refusal(refusal) { message = "{refusal}" }
-  expect message
+  expect failure_of(() => world.commit(preview))
     == "{preview.extra_memory.with_commas()} bytes are needed, which is over the limit of 2,147,483,648"
   expect world.get(a, "x[3]") == :int(7) and root(world, "a") == a
 }
