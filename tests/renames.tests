@@ -73,10 +73,14 @@ test "a link has to follow its target's new name" {
   expect preview_of(world, edited) fails Refusal.target_retyped("A@16.me", "A@16")
 }
 
-// A world whose A has each of the choices of Gem, in order.
-fn with_gems(choices: Str) -> World {
-  names = choices.words().list()
-  var (world, a) = world_with_a("enum Gem \{ {choices} } record A \{ g: [Gem; {names.size}] }")
+fn gem_text(choices: Str, count: Int) -> Text {
+  "enum Gem \{ {choices} } record A \{ g: [Gem; {count}] }"
+}
+
+// A world whose A has the gems that are `held`, in order.
+fn with_gems(choices: Str, held: Str) -> World {
+  names = held.words().list()
+  var (world, a) = world_with_a(gem_text(choices, names.size))
   for i, name in names { world.set(a, "g[{i}]", :choice(name)) }
   world
 }
@@ -91,9 +95,8 @@ fn gems(world: World, count: Int) -> Text {
 }
 
 test "choices are renamed and merged, which loses nothing" {
-  var world = with_gems("empty ruby garnet rose jade")
-  edited =
-    `enum Gem { empty, emerald (was jade), ruby (was garnet, rose) } record A { g: [Gem; 5] }`
+  var world = with_gems("empty ruby garnet rose jade", held: "empty ruby garnet rose jade")
+  edited = gem_text("empty, emerald (was jade), ruby (was garnet, rose)", 5)
   expect renames(world, edited)
     == ["Gem.jade -> Gem.emerald", "Gem.garnet -> Gem.ruby", "Gem.rose -> Gem.ruby"]
   expect migrate(edit world, edited).is_empty()
@@ -101,35 +104,24 @@ test "choices are renamed and merged, which loses nothing" {
 }
 
 test "two choices swap once, though the enumeration looks the same" {
-  var world = with_gems("a b c")
+  var world = with_gems("a b c", held: "a b c")
   for _ in 0..2 {
-    expect migrate(edit world, `enum Gem { a (was b), b (was a), c } record A { g: [Gem; 3] }`)
-      .is_empty()
+    expect migrate(edit world, gem_text("a (was b), b (was a), c", 3)).is_empty()
     expect gems(world, 3) == "b a c"
   }
 }
 
 test "each old name in a choice's note is judged separately" {
-  var world = with_gems("a b c")
-  _ = migrate(edit world, `enum Gem { a (was b), b (was c), c } record A { g: [Gem; 3] }`)
-  edited = `enum Gem { a (was b, z), b (was c, a), c } record A { g: [Gem; 3] }`
+  var world = with_gems("a b c", held: "a b c")
+  _ = migrate(edit world, gem_text("a (was b), b (was c), c", 3))
+  edited = gem_text("a (was b, z), b (was c, a), c", 3)
   expect gems(world, 3) == "a a b" and renames(world, edited) == ["Gem.a -> Gem.b"]
   expect migrate(edit world, edited).is_empty() and gems(world, 3) == "b b b"
 }
 
-// An A with a ruby and a garnet.
-fn ruby_and_garnet(choices: Str) -> World {
-  var (world, a) = world_with_a(two_gems(choices))
-  world.set(a, "g[0]", :choice("ruby"))
-  world.set(a, "g[1]", :choice("garnet"))
-  world
-}
-
-fn two_gems(choices: Str) -> Text { "enum Gem \{ {choices} } record A \{ g: [Gem; 2] }" }
-
 test "a choice's note stays spent when the choice is renamed" {
-  var world = ruby_and_garnet("ruby (was garnet), garnet")
-  edited = two_gems("red (was ruby, garnet), garnet")
+  var world = with_gems("ruby (was garnet), garnet", held: "ruby garnet")
+  edited = gem_text("red (was ruby, garnet), garnet", 2)
   expect renames(world, edited) == ["Gem.ruby -> Gem.red"]
   for _ in 0..2 {
     expect migrate(edit world, edited).is_empty() and gems(world, 2) == "red garnet"
@@ -143,26 +135,26 @@ test "a renamed choice still merges if its note is new, or names a choice that's
     ("ruby, garnet, jade (was garnet)", "red (was ruby, garnet), garnet"),
   )
 
-  var world = ruby_and_garnet(before)
-  expect renames(world, two_gems(after)) == ["Gem.ruby -> Gem.red", "Gem.garnet -> Gem.red"]
-  expect migrate(edit world, two_gems(after)).is_empty() and gems(world, 2) == "red red"
+  var world = with_gems(before, held: "ruby garnet")
+  expect renames(world, gem_text(after, 2)) == ["Gem.ruby -> Gem.red", "Gem.garnet -> Gem.red"]
+  expect migrate(edit world, gem_text(after, 2)).is_empty() and gems(world, 2) == "red red"
 }
 
 test "a renamed choice's note acts again if its former name is still a choice" {
-  var world = ruby_and_garnet("ruby (was garnet), garnet")
-  expect migrate(edit world, two_gems("red (was ruby, garnet), garnet, ruby")).is_empty()
+  var world = with_gems("ruby (was garnet), garnet", held: "ruby garnet")
+  expect migrate(edit world, gem_text("red (was ruby, garnet), garnet, ruby", 2)).is_empty()
   expect gems(world, 2) == "red red"
 }
 
 test "a note that's handed to another choice acts, if that one's rename is itself spent" {
-  var world = ruby_and_garnet("ruby (was garnet), garnet, red (was ruby)")
-  expect migrate(edit world, two_gems("empty, garnet, red (was ruby, garnet)"))
+  var world = with_gems("ruby (was garnet), garnet, red (was ruby)", held: "ruby garnet")
+  expect migrate(edit world, gem_text("empty, garnet, red (was ruby, garnet)", 2))
     == ["A.g[]: 1 value reset, as ruby is no longer a choice"]
   expect gems(world, 2) == "empty red"
 }
 
 test "a choice's note holds for a value that comes from another enumeration" {
-  var world = with_gems("a b")
+  var world = with_gems("a b", held: "a b")
   edited = `enum Stone { c, d (was a) } record A { g: [Stone; 2] }`
   expect renames(world, edited) == ["Gem.a -> Stone.d"]
   expect migrate(edit world, edited) == ["A.g[]: 1 value reset, as b is no longer a choice"]
@@ -175,4 +167,6 @@ test "a choice's rename is listed once, however many fields have it" {
   expect renames(world, "enum E \{ b (was a) } {record}") == ["E.a -> E.b"]
 }
 
-test "was is still a name" { expect gems(with_gems("is was will"), 3) == "is was will" }
+test "was is still a name" {
+  expect gems(with_gems("is was will", held: "is was will"), 3) == "is was will"
+}
