@@ -106,13 +106,3 @@ test "a World refuses the preview of one that has other definitions" {
   var game = World(Definitions.parse(`record Board { x: u8 }`))
   expect game.commit(preview) fails Refusal.outdated_preview
 }
-
-// A commit that's quadratic in its losses passes the limit on a test's steps.
-test "a commit can clear a root for each of 300,000 objects" {
-  var world = World(Definitions.parse(`record Spark { x: u32 }`))
-  for i in 0..300_000 {
-    world.set_root("spark {i}", world.create("Spark"), is_required: false)
-  }
-
-  expect world.commit(preview_of(world, "")).size == 300_001
-}

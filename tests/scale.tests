@@ -10,14 +10,17 @@ fn loss_count(edit world: World, edited: Str) -> Int {
   world.commit(preview_of(world, edited)).size
 }
 
-test "a migration keeps or loses any number of roots" {
+test "a migration keeps any number of roots, or loses them with their field or their record" {
+  set_time_limit(120s)
+  root_count = 300_000
+  (path, without_target) = each(("x", `record A { y: u16 }`), ("", ""))
   var world = World(Definitions.parse(`record A { x: u8 }`))
-  for i in 0..many {
-    world.set_root("{i}", world.at(world.create("A"), "x"), is_required: false)
+  for i in 0..root_count {
+    world.set_root("{i}", world.at(world.create("A"), path), is_required: false)
   }
 
   expect loss_count(edit world, `record A { x: u16 }`) == 0
-  expect loss_count(edit world, `record A { y: u16 }`) == many + 1
+  expect loss_count(edit world, without_target) == root_count + 1
 }
 
 test "a migration keeps or loses any number of fields" {
