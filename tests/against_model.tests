@@ -1,320 +1,156 @@
+// Compares the package with the model. Each kind of made-up game returns its events, so that a test
+// can check that the games aren't too tame to find a mistake.
 import random
-import reloading { Damage, Definitions, Misuse, Place, Refusal, Rename, Value, World }
+import reloading { Damage, Definitions, Misuse, Refusal, Value, World }
 import ./generate
-import ./helpers { preview_of }
-import ./model { Field, Game, History, Object, Part, Types }
+import ./helpers { count_events, preview_of }
+import ./model { Field, Game, History, Object, Types }
+import ./trial { Trial, expect_bytes, rename_event }
 
-fn place_of(world: World, part: Part) -> Place { world.place_at(part.address, part.type.text()) }
-
-// Padding and freed objects are filled with noise, which mustn't leak into any field.
-fn noisy_bytes(game: Game) -> List<u8> {
-  var bytes = game.encode().map(byte => byte else 0xaa)
-  bytes[..8].copy_from(World(Definitions.parse(game.types.text())).bytes())
-  bytes
-}
-
-fn world_for(game: Game) -> World {
-  var world = World.adopt(Definitions.parse(game.types.text()), noisy_bytes(game))
-  set_roots(edit world, Map(), game)
-  world
-}
-
-// The roots that are the same as before aren't set again, so they stay as the last commit left
-// them.
-fn set_roots(edit world: World, before: Map<Text, Bool>, game: Game) {
-  for path, _ in before {
-    if not game.roots.has(path) { world.remove_root(path) }
-  }
-
-  layout = game.layout()
-  for path, is_required in game.roots {
-    if before.get(path) == is_required { continue }
-    world.set_root(path, place_of(world, layout.target(path)), is_required)
-  }
-}
-
-// Does to a world what was done to its model, as a game would.
-fn catch_up(edit world: World, before: Game, game: Game) {
-  addresses = game.layout().addresses
-  for i, object in game.objects {
-    if i >= before.objects.size {
-      expect world.create(object.record).address == addresses[object.id]
-    }
-
-    was_live = before.objects.get(i)?.is_live else true
-    if was_live and not object.is_live {
-      world.free([world.place_at(addresses[object.id], object.record)])
-    }
-  }
-
-  world.bytes().copy_from(noisy_bytes(game))
-  set_roots(edit world, before.roots, game)
-}
-
-// Plays a made-up game, and tries to migrate it after each of several edits.
-fn compare(seed: Int, extra_objects: Int, edit_count: Int) -> List<Text> {
-  var rng = random.new(seed)
-  var game = generate.new_game(edit rng, extra_objects)
-  var world = world_for(game), names = List<Text>()
+// Tries to migrate a game after each of several edits, and sometimes plays in between.
+fn try_plain_edits(seed: Int, extra_objects: Int = 3, edit_count: Int = 4) -> List<Text> {
+  var trial = Trial.plain(seed, extra_objects)
   for _ in 0..edit_count {
-    names.append(compare_edit(edit world, edit game, generate.edited(edit rng, game.types)))
-    if rng.chance(0.5) {
-      next = generate.played(edit rng, game, 1)
-      catch_up(edit world, game, next)
-      game = next
-    }
+    trial.migrate(trial.plain_edit())
+    if trial.rng.chance(0.5) { trial.play() }
   }
 
-  names
-}
-
-fn expect_bytes(world: World, game: Game) {
-  bytes = game.encode()
-  expect world.bytes().size == bytes.size
-  for at, byte in bytes {
-    if byte is some(value) { expect world.bytes()[at] == value }
-  }
-}
-
-fn kind_of(rename: Rename, types: Types) -> Text {
-  match (rename.old_name.count("."), rename.new_name.count(".")) {
-    (0, _) => "record_renamed"
-    _ if types.enums.has(rename.new_name.cut('.').0) => "choice_renamed"
-    (1, 1) => "field_renamed"
-    (_, 1) => "moved_out"
-    else => "moved_in"
-  }
-}
-
-// Migrates a game with both the package and the model, and returns the names of the things that
-// happened, such as "link_empty" or "rounded".
-fn compare_edit(
-  edit world: World,
-  edit game: Game,
-  types: Types,
-  is_undoable: Bool = false,
-) -> List<Text> {
-  expected = game.migrate(types)
-  preview = preview_of(world, types.text()) catch Refusal(refusal) {
-    expect expected is none
-    is_root = "{refusal}".starts_with("root ")
-    return [if is_root { refusal.name.replace("target", "root") } else { refusal.name }]
-  }
-
-  outcome = expected else panic("the model refused a migration that the package allowed")
-  expect world.commit(preview, is_undoable: is_undoable) == preview.losses
-
-  expect_bytes(world, outcome.game)
-  expect preview.new_size == world.bytes().size
-
-  parts = outcome.game.layout().parts
-  for path, _ in game.roots {
-    expect world.root(path) == outcome.homes.get(path).map(home => place_of(world, parts[home]))
-  }
-
-  // A root is named by its path, so one that has moved is set again.
-  for path, _ in game.roots {
-    if outcome.homes.get(path) != path { world.remove_root(path) }
-  }
-
-  unmoved = game.roots.filter((path, _) => outcome.homes.get(path) == path)
-  set_roots(edit world, unmoved, outcome.game)
-  renames = Set.of(preview.renames.map(rename => "{rename}"))
-  expect renames.size == preview.renames.size and renames.has_all(outcome.renames)
-  expect renames.is_empty() or not types.notes.is_empty()
-
-  expect Map.of(preview.losses, loss => ((loss.subject, loss.cause), loss.count)) == outcome.losses
-  expect preview.losses.size == outcome.losses.size
-
-  var names: List<Text> = preview.losses.map(loss => loss.cause.name) + ["committed"]
-  names.append(preview.renames.map(rename => kind_of(rename, types)))
-  if game.roots.any((path, _) => (outcome.homes.get(path) else path) != path) {
-    names.push("root_moved")
-  }
-
-  if game.objects.any(object => not object.is_live) { names.push("reclaimed") }
-  freed = game.layout().freed
-  if game.roots.any((path, _) => freed.has(path)) { names.push("freed_root_cleared") }
-  if game.values.any((_, value) => value is :link(some(target)) and freed.has(target)) {
-    names.push("freed_link_cleared")
-  }
-
-  game = outcome.game
-  names
+  trial.events
 }
 
 test "each of a game's migrations gives the model's bytes, roots, losses and refusals" (seed: Int) {
-  expect compare(seed, 3, 4).size >= 4
+  expect try_plain_edits(seed).size >= 4
 }
 
 test "the made-up games meet every kind of loss and of refused link" {
   set_time_limit(120s)
-  var seen = Map<Text, Int>()
-  for seed in 0..300 {
-    for name in compare(seed, 3, 4) { seen.increment(name) }
-  }
-
-  expect seen["committed"] >= 400
-  for name in [
+  seen = count_events(300, seed => try_plain_edits(seed))
+  seen.expect_at_least(400, ["committed"])
+  seen.expect_at_least(3, [
     "record_removed", "field_removed", "field_retyped", "elements_removed", "choice_removed",
     "out_of_range", "rounded", "link_cleared", "target_removed", "target_retyped", "link_empty",
     "root_removed", "reclaimed", "target_freed", "root_freed", "freed_link_cleared",
     "freed_root_cleared",
-  ] {
-    expect (seen.get(name) else 0) >= 3
-  }
+  ])
 }
 
-// Like `compare`, but the edits have notes, and each is reloaded once more when it's been made.
-fn compare_with_notes(seed: Int) -> List<Text> {
-  var rng = random.new(seed)
-  var game = generate.new_nested_game(edit rng, 1)
-  var world = world_for(game), names = List<Text>()
-  for _ in 0..4 {
-    events = compare_edit(edit world, edit game, generate.regrouped(edit rng, game.types))
-    names.extend(events)
+test "games with several batches of each record agree with the model too" {
+  set_time_limit(120s)
+  seen = count_events(24, seed => try_plain_edits(seed, extra_objects: 900, edit_count: 1))
+  seen.expect_at_least(6, ["committed"])
+}
 
+// Each edit has notes, and is reloaded once more when it's been made.
+fn try_edits_with_notes(seed: Int) -> List<Text> {
+  var trial = Trial.nested(seed)
+  for _ in 0..4 {
     // After a refusal there may still be freed objects, which a reload would reclaim.
-    if not events.has("committed") { continue }
-    reload = preview_of(world, game.types.text())
-    expect reload.renames.is_empty() and world.commit(reload).is_empty()
-    expect_bytes(world, game)
+    if not trial.migrate(trial.edit_with_notes()) { continue }
+    reload = preview_of(trial.world, trial.game.types.text())
+    expect reload.renames.is_empty() and trial.world.commit(reload).is_empty()
+    expect_bytes(trial.world, trial.game)
   }
 
-  names
+  trial.events
 }
 
 test "migrations with notes agree with the model, and a note acts only once" (seed: Int) {
   set_time_limit(120s)
-  expect compare_with_notes(seed).size >= 4
+  expect try_edits_with_notes(seed).size >= 4
 }
 
 test "the made-up notes meet every kind of rename, loss and refused link" {
   set_time_limit(120s)
-  var seen = Map<Text, Int>()
-  for seed in 0..200 {
-    for name in compare_with_notes(seed) { seen.increment(name) }
-  }
-
-  expect seen["committed"] >= 250
-  for name in [
+  seen = count_events(200, try_edits_with_notes)
+  seen.expect_at_least(250, ["committed"])
+  seen.expect_at_least(3, [
     "record_renamed", "choice_renamed", "field_renamed", "moved_out", "moved_in", "root_moved",
     "record_removed", "field_removed", "field_retyped", "elements_removed", "choice_removed",
     "out_of_range", "rounded", "link_cleared", "target_removed", "target_retyped", "link_empty",
     "root_removed",
-  ] {
-    expect (seen.get(name) else 0) >= 3
-  }
+  ])
 }
 
 // Makes edits with notes, and after each renames some of the fields and choices that have those.
-// Returns the kind of each rename that took other notes along.
-fn rename_after_notes(seed: Int) -> List<Text> {
-  var rng = random.new(seed)
-  var game = generate.new_nested_game(edit rng, 1)
-  var world = world_for(game), kinds = List<Text>()
+fn try_renames_after_notes(seed: Int) -> List<Text> {
+  var trial = Trial.nested(seed)
   for _ in 0..3 {
-    edited = generate.regrouped(edit rng, game.types)
-    if not compare_edit(edit world, edit game, edited).has("committed") { continue }
+    if not trial.migrate(trial.edit_with_notes()) { continue }
 
     // This much doesn't rely on the model's rule for spent notes.
-    rename = generate.new_rename(edit rng, game.types) else continue
-    (types, bytes) = (generate.renamed(game.types, rename), game.encode())
-    renames = preview_of(world, types.text()).renames
-    expect renames.map(each => "{each}")
+    rename = generate.new_rename(edit trial.rng, trial.game.types) else continue
+    (types, bytes) = (generate.renamed(trial.game.types, rename), trial.game.encode())
+    preview = preview_of(trial.world, types.text())
+    expect preview.renames.map(each => "{each}")
       == ["{rename.owner}.{rename.was} -> {rename.owner}.{rename.now}"]
-    expect compare_edit(edit world, edit game, types)[0] == "committed" and game.encode() == bytes
+    expect preview.losses.is_empty() and trial.migrate(types) and trial.game.encode() == bytes
     if types.notes.count(note => note.now.starts_with(rename.now)) > 1 {
-      kinds.push(kind_of(renames[0], types))
+      trial.events.push("{rename_event(preview.renames[0], types)}_with_notes")
     }
 
     // The next rename comes with other edits.
-    next = generate.renamed(types, generate.new_rename(edit rng, types) else panic("it has a note"))
-    _ = compare_edit(edit world, edit game, generate.regrouped(edit rng, next))
+    next = generate.new_rename(edit trial.rng, types) else panic("it has a note")
+    trial.migrate(generate.regrouped(edit trial.rng, generate.renamed(types, next)))
   }
 
-  kinds
+  trial.events
 }
 
 test "renaming a field or a choice changes no value, whatever notes were left in" (seed: Int) {
   set_time_limit(120s)
-  _ = rename_after_notes(seed)
+  _ = try_renames_after_notes(seed)
 }
 
 test "the made-up renames often take notes along, for both fields and choices" {
   set_time_limit(120s)
-  kinds = List.filled_by(150, rename_after_notes).flat_map(each => each)
-  for kind in ["field_renamed", "choice_renamed"] { expect kinds.count(each => each == kind) >= 5 }
+  seen = count_events(150, try_renames_after_notes)
+  seen.expect_at_least(5, ["field_renamed_with_notes", "choice_renamed_with_notes"])
 }
 
 // Plays, edits, reloads and undoes in any order. The edits that follow an undo show whether it put
 // back the notes, and which roots are required.
-fn compare_with_undos(seed: Int) -> List<Text> {
-  var rng = random.new(seed)
-  var game = generate.new_nested_game(edit rng, 1), history = History {}
-  var world = world_for(game), names = List<Text>()
+fn try_undos(seed: Int) -> List<Text> {
+  var trial = Trial.nested(seed), history = History {}
 
   // The model has no padding, so these are the real bytes from before the step's commit.
   var committed_bytes = List<u8>()
   for _ in 0..14 {
-    (before, bytes) = (copy game, copy world.bytes())
-    match rng.below(7) {
-      0 => {
-        game = generate.played(edit rng, before, 1)
-        catch_up(edit world, before, game)
-      }
+    (before, bytes) = (copy trial.game, copy trial.world.bytes())
+    match trial.rng.below(7) {
+      0 => trial.play()
       1..=4 => {
-        types = if rng.chance(0.5) {
-          generate.regrouped(edit rng, game.types)
-        } else {
-          copy game.types
-        }
-
-        is_undoable = rng.chance(0.75)
-        if not compare_edit(edit world, edit game, types, is_undoable).has("committed") { continue }
+        types = if trial.rng.chance(0.5) { trial.edit_with_notes() } else { copy before.types }
+        is_undoable = trial.rng.chance(0.75)
+        if not trial.migrate(types, is_undoable) { continue }
         if history.add_commit(before, types, is_undoable) {
           committed_bytes = bytes
         } else {
-          names.push("step_kept")
+          trial.events.push("step_kept")
         }
       }
       else => {
         restored = history.undo()
-        expect world.undo() == (restored is not none)
-        expect world.bytes() == if restored is none { bytes } else { committed_bytes }
-        if restored is some(earlier) { game = copy earlier }
-        expect_bytes(world, game)
-        expect_roots(world, game, before.roots.keys() + game.roots.keys())
-        names.push(if restored is none { "nothing_undone" } else { "undone" })
+        expect trial.world.undo() == (restored is not none)
+        expect trial.world.bytes() == if restored is none { bytes } else { committed_bytes }
+        if restored is some(earlier) { trial.game = copy earlier }
+        expect_bytes(trial.world, trial.game)
+        trial.expect_roots(before.roots.keys() + trial.game.roots.keys())
+        trial.events.push(if restored is none { "nothing_undone" } else { "undone" })
       }
     }
   }
 
-  names
-}
-
-fn expect_roots(world: World, game: Game, paths: [Text]) {
-  layout = game.layout()
-  for path in paths {
-    if game.roots.has(path) {
-      expect world.root(path) == place_of(world, layout.target(path))
-    } else {
-      expect world.root(path) is none
-    }
-  }
+  trial.events
 }
 
 test "undos agree with the model, and so does all that follows them" (seed: Int) {
   set_time_limit(120s)
-  _ = compare_with_undos(seed)
+  _ = try_undos(seed)
 }
 
 test "the made-up undos often have something to undo, and often don't" {
   set_time_limit(120s)
-  names = List.filled_by(60, compare_with_undos).flat_map(each => each)
-  for name in ["undone", "nothing_undone", "step_kept"] {
-    expect names.count(each => each == name) >= 20
-  }
+  count_events(60, try_undos).expect_at_least(20, ["undone", "nothing_undone", "step_kept"])
 }
 
 fn array_of(number: Str, length: Int) -> Types {
@@ -328,8 +164,8 @@ test "every edge number goes from each type to each other as the model says" {
   var game = Game { types: array_of(from, numbers.size), objects: [Object { id: 0, record: "A" }] }
 
   for i, number in numbers { game.values["0.x[{i}]"] = :number(number) }
-  var world = world_for(game)
-  expect compare_edit(edit world, edit game, array_of(to, numbers.size)).has("committed")
+  var trial = Trial(game)
+  expect trial.migrate(array_of(to, numbers.size))
 }
 
 test "an integer of any size is set as the model says" (high: Int, low: u64, shift: u8) {
@@ -351,23 +187,14 @@ test "an integer of any size is set as the model says" (high: Int, low: u64, shi
   }
 }
 
-test "games with several batches of each record agree with the model too" {
-  set_time_limit(120s)
-  expect List.filled_by(24, seed => compare(seed, 900, 1)).count(names => names.has("committed"))
-    >= 6
-}
-
 test "a damaged buffer is migrated or refused, and a refusal changes nothing" (
   seed: Int,
   scribbles: List<(u16, u8)>,
 ) {
-  var rng = random.new(seed)
-  game = generate.new_game(edit rng, 3)
-  var world = world_for(game)
-  preview = preview_of(world, generate.edited(edit rng, game.types).text()) catch Refusal(_) {
-    return
-  }
-
+  var trial = Trial.plain(seed, 3)
+  edited = trial.plain_edit().text()
+  edit world = trial.world
+  preview = preview_of(world, edited) catch Refusal(_) { return }
   for (at, byte) in scribbles.first_items(3) { world.bytes()[Int(at) % preview.old_size] = byte }
 
   before = copy world.bytes()
@@ -408,17 +235,17 @@ fn migrate_damaged(edit world: World, definitions: Definitions) -> Text {
 }
 
 fn try_damage(seed: Int) -> List<Text> {
-  var rng = random.new(seed)
-  game = generate.new_game(edit rng, 3)
-  damage_before(edit rng, game, generate.edited(edit rng, game.types))
+  var trial = Trial.plain(seed, 3)
+  types = trial.plain_edit()
+  damage_before(edit trial, types)
 }
 
-fn damage_before(edit rng: random.Rng, game: Game, types: Types) -> List<Text> {
+// Damages 100 copies of the trial's world, and returns how each one's migration ended.
+fn damage_before(edit trial: Trial, types: Types) -> List<Text> {
   definitions = Definitions.parse(types.text())
-  sound = world_for(game)
   List.filled_by(100, _ => {
-    var world = copy sound
-    for _ in 0..rng.between(1, 4) { damage(edit rng, edit world.bytes()) }
+    var world = copy trial.world
+    for _ in 0..trial.rng.between(1, 4) { damage(edit trial.rng, edit world.bytes()) }
     migrate_damaged(edit world, definitions)
   })
 }
@@ -428,15 +255,13 @@ test "damage before a preview is reported, or else the commit leaves a sound buf
 }
 
 test "the same goes for damage before an edit with notes" (seed: Int) {
-  var rng = random.new(seed)
-  game = generate.new_nested_game(edit rng, 1)
-  expect damage_before(edit rng, game, generate.regrouped(edit rng, game.types)).size == 100
+  var trial = Trial.nested(seed)
+  types = trial.edit_with_notes()
+  expect damage_before(edit trial, types).size == 100
 }
 
 test "the made-up damage meets every fault behind the fingerprint" {
   set_time_limit(120s)
-  seen = Set.of(List.filled_by(100, try_damage).flat_map(names => names))
-  for name in ["committed", "bad_header", "cut_short", "bad_choice", "bad_link", "bad_root"] {
-    expect seen.has(name)
-  }
+  endings = ["committed", "bad_header", "cut_short", "bad_choice", "bad_link", "bad_root"]
+  count_events(100, try_damage).expect_at_least(1, endings)
 }

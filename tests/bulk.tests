@@ -3,7 +3,7 @@
 import random { Rng }
 import reloading { Definitions, Refusal, World }
 import sim
-import ./helpers { memory_margin, numbered }
+import ./helpers { count_events, memory_margin, numbered }
 
 // How much a game has of each thing, if it's the only one that's large, or one of two.
 table Bulk    | alone: Int | paired: Int {
@@ -127,8 +127,8 @@ fn Game.take_turn(edit self, turn: Turn) {
   }
 }
 
-// Returns "committed", or the name of the commit's refusal, or none if the preview was refused.
-fn try_commit(seed: Int, has_notes: Bool = false) -> Text? {
+// Returns "committed", or the name of the commit's refusal, or "preview_refused".
+fn try_commit(seed: Int, has_notes: Bool = false) -> Text {
   var rng = random.new(seed)
   large = rng.sample(Bulk.all, rng.between(1, 2))
   sizes = Sizes {
@@ -153,7 +153,7 @@ fn try_commit(seed: Int, has_notes: Bool = false) -> Text? {
   }
 
   definitions = Definitions.parse(after.text(sizes) + ` record Spare { x: [u8; 1000] }`)
-  preview = game.world.preview(definitions) catch Refusal(_) { return none }
+  preview = game.world.preview(definitions) catch Refusal(_) { return "preview_refused" }
   game.world.free([spare])
   game.take_turn(turn)
   var outcome = "committed"
@@ -177,8 +177,6 @@ test "the same goes for a commit whose renames have notes" (seed: Int) {
 
 test "the bulky games meet each way that a commit can end" {
   set_time_limit(120s)
-  seen = Set.of(List.filled_by(300, seed => try_commit(seed)).filter_map(outcome => outcome))
-  for name in ["committed", "needs_more_memory", "loses_more", "link_empty", "target_freed"] {
-    expect seen.has(name)
-  }
+  endings = ["committed", "needs_more_memory", "loses_more", "link_empty", "target_freed"]
+  count_events(300, seed => [try_commit(seed)]).expect_at_least(1, endings)
 }

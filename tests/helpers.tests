@@ -36,5 +36,23 @@ pub fn failure_of<T, E: Shown>(call: fn() -> T fails E) -> Text {
 
 pub fn numbered(count: Int, item: fn(Int) -> Text) -> Text { List.filled_by(count, item).join(" ") }
 
+// How often each thing happened in some made-up games.
+pub type EventCounts { counts: Map<Text, Int> }
+
+// Plays a game for each seed from 0. Each returns the names of the things that happened in it.
+pub fn count_events<E>(game_count: Int, play: fn(Int) -> List<Text> fails E) -> EventCounts {
+  var counts = Map<Text, Int>()
+  for seed in 0..game_count {
+    for event in play(seed) { counts.increment(event) }
+  }
+
+  EventCounts { counts }
+}
+
+pub fn EventCounts.expect_at_least(self, least: Int, events: [Str]) {
+  too_rare = events.filter(event => (@counts.get(event) else 0) < least)
+  expect too_rare == []
+}
+
 // What a commit may hold beyond its preview's `extra_memory`.
 pub const memory_margin = 64 << 10
