@@ -36,7 +36,8 @@ pub data Game {
   roots: Map<Text, Bool> = Map(),
 }
 
-// What an undo goes back to: the game just before its latest commit, if that was undoable.
+// The game just before each commit that counts, and whether that was undoable. An undo goes back to
+// the last of these, which may be from before some reloads of unchanged definitions.
 pub data History { commits: List<(Game, Bool)> = [], is_latest_undone: Bool = false }
 
 // Returns false if the commit doesn't count, since it's an undoable one that edits nothing, and

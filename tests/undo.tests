@@ -1,4 +1,4 @@
-// Taking back the latest commit.
+// Going back to just before the commit that made the step. Unchanged reloads may have followed it.
 import reloading { Definitions, Loss, Misuse, Refusal, World }
 import ./helpers { migrate, migrate_undoably, preview_of, renames, root, world_with_a }
 
@@ -83,7 +83,7 @@ test "an undo puts back the old notes, so a swap acts again" {
   expect world.get(a, "a") == :int(2) and world.get(a, "b") == :int(1)
 }
 
-test "only the latest commit is undone, and only once" {
+test "only the latest edit is undone, and only once" {
   var world = world_with_a(`record A { n: u8 }`).0
   migrate_undoably(edit world, `record A { n: u16 }`)
   migrate_undoably(edit world, `record A { n: u16, m: u8 }`)
