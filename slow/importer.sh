@@ -1,15 +1,20 @@
 #!/bin/sh
-# Proves and releases two programs that add the package as a game would. Each has to prove some of
+# Proves and releases some programs that add the package as a game would. Each has to prove some of
 # the package's claims again, without proofs/found, so they can fail there and pass here.
 set -e
 package=$PWD
 folder=$(mktemp -d)
 trap 'rm -rf "$folder"' EXIT
 
-# Prints README.md's first block in a language.
-first_block() {
-  awk -v fence='```'"$1" 'is_in && /^```/ { exit } is_in; $0 == fence { is_in = 1 }' \
-    "$package/README.md"
+# Prints one of README.md's examples, by its number. In `stet` that's the program, and in `text`
+# it's the output that follows it.
+example() {
+  awk -v number="$1" -v fence='```'"$2" '
+    is_in && /^```/ { exit }
+    is_in
+    $0 == "```stet" { count += 1 }
+    count == number && $0 == fence { is_in = 1 }
+  ' "$package/README.md"
 }
 
 # Makes a program of standard input, and compares what its release prints with the second argument.
@@ -25,7 +30,8 @@ try_game() (
   echo "$2" | diff - "$folder/printed"
 )
 
-first_block stet | try_game example "$(first_block text)"
+example 1 stet | try_game migrate "$(example 1 text)"
+example 2 stet | try_game undo "$(example 2 text)"
 
 try_game every_call 'Cell.chg -> Tile.charge: true
 0 losses, and 1 root
