@@ -439,6 +439,7 @@ inline fn Output.carry_elements(
   element = survey.plan.mappings[change.element]
   var elements = [no_offset; batch_size], count = 0
   for at, move in batch {
+    // The first `count` elements are waiting to be carried, and never fill a whole batch.
     invariant @is_for(survey) and 0 <= count < batch_size and run.has(at, 0, elements[..count])
     invariant if @is_building {
       run.is_carried(survey, old @bytes, @bytes, at, 0, elements[..count])
@@ -502,7 +503,6 @@ fn Output.carry_fields(
 
   for risk in change.remnants { @count(risk, batch.size) }
   for at, field in change.fields {
-    invariant @is_for(survey)
     invariant if @is_building {
       changes_only(old @bytes, @bytes, batch, offset.to, mapping.new_size)
         and have_fields(survey, @bytes, batch, offset, change.fields[..at])

@@ -148,8 +148,6 @@ fn Planner.add_new_fields(self, edit draft: Draft, unmatched: Map<Text, Field>) 
 
   draft.change.additions.reserve_exact(unmatched.size)
   for name, field in unmatched {
-    invariant @can_extend(draft)
-
     path = draft.scope.key(name)
     if draft.scope.filled.has(path) { continue }
     @add_defaults(edit draft, path, draft.piece(name, Slot(field)))
@@ -171,7 +169,6 @@ fn Planner.match_notes(edit self, edit draft: Draft) {
   positions.reserve(notes.size)
   for at, note in notes {
     invariant @can_extend(draft) and @extends(old self)
-    invariant extends_change(draft.change, old draft.change)
     invariant matches_notes(pair, @plan.mappings, @plan.risks.size, notes[..at], draft.change)
     invariant are_positions(positions, draft.change.own_count, draft.change.fields)
 

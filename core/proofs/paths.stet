@@ -51,6 +51,8 @@ pub proof fn part_of_field(schema: Schema, id: ShapeId, fields: [Field], index: 
   claim has_part(schema, id, part) == has_part(schema, fields[index].shape, inner)
 
   inner_part(schema, id, :field(fields[index].name), inner)
+
+  // Any path to the part starts with this field, so the rest of it is a path from there.
   prove every path: List<Step> {
     if part_at(schema, id, path) == part { has_part(schema, fields[index].shape, inner) }
   } by {
