@@ -6,7 +6,7 @@ part of planner
 // say `from constants`, which promises that the Planner won't keep its short-lived scope.
 data Draft {
   // What losses and refusals call the record.
-  name: Text,
+  name: Str,
   scope: read Scope,
   pair: ProofOnly<Pair>,
   change: RecordChange,
@@ -23,14 +23,16 @@ fn Planner.match_records(
   claim @is_faithful() and @extends(old self)
   claim matches_record(pair, @plan.mappings, @plan.risks.size, result)
 
-  (:record(old_fields), :record(new_fields)) = (
-    @schemas.before.shapes[old_id].kind,
-    @schemas.after.shapes[new_id].kind,
-  ) else panic("both are records")
+  before = @schemas.before.shapes[old_id]
+  after = @schemas.after.shapes[new_id]
+  :record(old_fields) = before.kind else panic("it's a record")
+  :record(new_fields) = after.kind else panic("it's a record")
+  is_same = before.name == after.name or @schemas.successor(old_id) == new_id
+  name = if is_same { before.name } else { "({before.name} as {after.name})" }
 
   scope = Scope(@schemas, @index, old_id, new_id, holes)
   var draft = Draft {
-    name: record_name(@schemas, old_id, new_id),
+    name,
     scope,
     pair: proof_only(pair),
     change: RecordChange { own_count: proof_only(old_fields.size), routes: proof_only([]) },
@@ -44,13 +46,6 @@ fn Planner.match_records(
     scope, pair, @plan.mappings, @plan.risks.size, old_fields, draft.change,
   )
   take draft.change
-}
-
-// That's its old name, unless its values are being carried into an unrelated record.
-fn record_name(schemas: Schemas, old_id: ShapeId, new_id: ShapeId) -> Text {
-  was = schemas.before.shapes[old_id].name
-  now = schemas.after.shapes[new_id].name
-  if was == now or schemas.successor(old_id) == new_id { was } else { "({was} as {now})" }
 }
 
 fn Draft.piece(self, field_name: Str, slot: Slot) -> Piece {
